@@ -1,0 +1,15 @@
+# Notes
+
+## Open questions about the spec
+- **What aired, if a call drops before it says?** The server can't know. Releasing the spots could take a campaign past its quota, and counting them could bill for spots that never aired. So they stay held, and not shown, until the caller reconnects and reports, or an operator does. Nothing releases them by itself.
+- **Who are rivals?** Any two campaigns in the same category, even if one advertiser bought both. Filler doesn't count as keeping them apart.
+- **Is the quota also the promise?** Yes. One number is both the most showings and the number promised, spread evenly between the campaign's start and its end.
+
+## Rules that must always hold
+1. A break never runs over its seconds, and filler makes up exactly the rest.
+2. Rivals never air side by side.
+3. A campaign never goes past its quota, however many calls come at once, and even across a crash.
+4. Only a spot that played to its end counts as shown, and it counts once.
+5. When play resumes early, every spot that didn't finish goes back to its campaign.
+6. A caller has a lineup by its deadline, even if that's only filler.
+7. A spot airs only to an audience that its campaign bought, and only within the campaign's dates.
