@@ -1,0 +1,39 @@
+// One campaign, and the count of its showings. Other modules can't write its fields.
+import server/store
+import ./rejection { Rejection }
+import ./units { Name, Price, Seconds, Showings }
+
+// The languages or the regions that a campaign has bought.
+pub type Reach = all | only(List<Name>)
+
+// What the advertiser bought.
+pub data Terms {
+  category: Name,  // Campaigns in the same category are rivals.
+  seconds: Seconds,
+  price: Price,
+  quota: Showings,  // Both the showings that were promised, and the most that may air.
+  starts: Moment,
+  ends: Moment,
+  languages: Reach,
+  regions: Reach,
+} where starts < ends
+
+pub type Campaign {
+  pub readonly terms: Terms,
+  pub readonly shown: Showings = 0,
+  pub readonly held: Showings = 0,  // Spots in breaks that haven't ended.
+}
+  // **Quota.** Even if every held spot airs, the campaign stays within its quota.
+  claim @shown + @held <= @terms.quota
+
+pub Campaign is store.Row
+
+pub fn Campaign.new(terms: Terms) -> Campaign { Campaign { terms } }
+
+pub fn Campaign.revise(edit self, terms: Terms) {
+  claim succeeds == (terms.quota >= old @shown + old @held)
+  claim @shown == old @shown and @held == old @held
+
+  if terms.quota < @shown + @held { fail Rejection.quota }
+  @terms = terms
+}

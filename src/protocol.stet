@@ -1,0 +1,51 @@
+// Parses a line into a request, and words the replies. README.md describes the commands.
+import time
+import ./campaigns { Campaign, Reach, Terms }
+import ./rejection { Rejection }
+import ./units { Name, Price, Seconds, Showings }
+
+pub type Request = set_campaign(name: Name, terms: Terms) | status(name: Name)
+
+pub fn parse(line: [u8]) -> Request {
+  text = line.utf8() else fail Rejection.unknown
+  words = text.words().list()
+  match words[..] {
+    ["CAMPAIGN", name, ..] => :set_campaign(parse_name(name), parse_terms(words[2..]))
+    ["STATUS", name] => :status(parse_name(name))
+    ["CAMPAIGN" | "STATUS", ..] => fail Rejection.args
+    else => fail Rejection.unknown
+  }
+}
+
+fn parse_terms(words: [Str]) -> Terms {
+  [category, seconds, price, quota, from, until, languages, regions] =
+    words else fail Rejection.args
+  starts = time.parse(from) else fail Rejection.bad
+  ends = time.parse(until) else fail Rejection.bad
+  if ends <= starts { fail Rejection.bad }
+
+  Terms {
+    category: parse_name(category),
+    seconds: parse_seconds(seconds),
+    price: Price.of(parse_number(price)) else fail Rejection.bad,
+    quota: Showings.of(parse_number(quota)) else fail Rejection.bad,
+    starts,
+    ends,
+    languages: parse_reach(languages),
+    regions: parse_reach(regions),
+  }
+}
+
+fn parse_reach(word: Str) -> Reach {
+  if word == "*" { :all } else { :only(word.split(',').map(name => parse_name(name))) }
+}
+
+fn parse_name(word: Str) -> Name { Name.of(word) else fail Rejection.bad }
+fn parse_number(word: Str) -> Int { word.parse_digits(10) else fail Rejection.bad }
+fn parse_seconds(word: Str) -> Seconds { Seconds.of(parse_number(word)) else fail Rejection.bad }
+
+// ## Replies
+
+pub fn counts(campaign: Campaign) -> Text {
+  "quota={campaign.terms.quota} shown={campaign.shown} held={campaign.held}"
+}
