@@ -1,12 +1,14 @@
 // breaks --listen HOST:PORT [--data DIR]
 //
 // Fills the advertising breaks of a live stream. README.md describes the protocol.
+// OPERATORS and PLAYERS hold the tokens, as name:token pairs with commas between them.
 import cli
 import net
 import system
 import tasks
 import server/listener
 import server/saved_state
+import ./access { Keyring }
 import ./state { database }
 import ./talk
 
@@ -15,13 +17,13 @@ data Options is cli.Cli {
   data: cli.File?,      // the folder that holds the campaigns and their counts (data by default)
 }
 
-fn run_listener(address: net.Address) {
+fn run_listener(address: net.Address, keyring: Keyring) {
   has_listened = listener.serve(
     address.host,
     address.port,
     talk.options,
     port => Console.line("listening on {address.line_with_port(port)}"),
-    connection => talk.handle_connection(edit connection),
+    connection => talk.handle_connection(edit connection, keyring),
     talk.send_goodbye,
   )
   if not has_listened { tasks.quit(1) }
@@ -32,8 +34,9 @@ fn run_listener(address: net.Address) {
 fn main() {
   system.private_file_modes()  // so that this machine's other users can't read what it saves
   options = cli.read<Options>("breaks")
+  keyring = access.read_keyring()
   data: Path = options.data?.path() else "data"
   with saved_state.Store = database.open_in(data) {
-    database.upkeep().run(() => run_listener(options.listen))
+    database.upkeep().run(() => run_listener(options.listen, keyring))
   }
 }

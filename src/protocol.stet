@@ -6,6 +6,9 @@ import ./units { Name, Price, Seconds, Showings }
 
 pub type Request = set_campaign(name: Name, terms: Terms) | status(name: Name)
 
+// Returns the token in a connection's first line.
+pub fn parse_sign_in(line: [u8]) -> Str? { (try line.utf8()).strip_prefix("AUTH ") }
+
 pub fn parse(line: [u8]) -> Request {
   text = line.utf8() else fail Rejection.unknown
   words = text.words().list()

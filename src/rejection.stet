@@ -3,6 +3,7 @@ pub type Rejection =
   | unknown  // There's no such command.
   | args     // It has the wrong number of arguments.
   | bad      // An argument is malformed or out of range.
+  | denied   // The caller may not do that.
   | missing  // There's no such campaign.
   | quota    // The new quota is less than what's already shown or held.
   | full     // There are too many campaigns.

@@ -4,6 +4,7 @@ import error
 import net
 import server/listener
 import server/rules
+import ./access { Caller, Keyring }
 import ./protocol { Request }
 import ./rejection { Rejection }
 import ./state { database }
@@ -16,11 +17,13 @@ pub const options: listener.Options = listener.Options {
   files_per_connection: 0,
 }
 
-pub fn handle_connection(edit connection: listener.Connection) {
+pub fn handle_connection(edit connection: listener.Connection, keyring: Keyring) {
+  caller = sign_in(edit connection, keyring) else return connection.send("ERR denied\n")
+  connection.send("OK\n")
   loop {
     connection.mark_idle()  // A shutdown doesn't wait for a connection that is between requests.
     line = connection.read_line(max_line_size)
-    reply = respond(protocol.parse(line)) catch e {
+    reply = respond(caller, protocol.parse(line)) catch e {
       match e {
         // The client may be speaking another protocol, so its later lines mustn't run as commands.
         Rejection(:unknown) => return connection.send("ERR unknown\n")
@@ -36,7 +39,14 @@ pub fn handle_connection(edit connection: listener.Connection) {
   }
 }
 
-fn respond(request: Request) -> Text {
+fn sign_in(edit connection: listener.Connection, keyring: Keyring) -> Caller? {
+  connection.mark_idle()
+  line = connection.read_line(max_line_size)
+  keyring.identify(connection.socket, try protocol.parse_sign_in(line))
+}
+
+fn respond(caller: Caller, request: Request) -> Text {
+  caller.check_operator()
   match request {
     :set_campaign(name, terms) => {
       database.change(rules.no_caller(), (state, _) => state.set_campaign(name, terms))
