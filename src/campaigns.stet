@@ -37,3 +37,29 @@ pub fn Campaign.revise(edit self, terms: Terms) {
   if terms.quota < @shown + @held { fail Rejection.quota }
   @terms = terms
 }
+
+// Returns the showings that are neither shown nor held.
+pub fn Campaign.left(self) -> Int {
+  claim result >= 0 and @shown + @held + result == @terms.quota
+
+  @terms.quota - @shown - @held
+}
+
+// Sets one showing aside for a break.
+pub fn Campaign.hold(edit self) {
+  require @left() > 0
+  claim @held == old @held + 1 and @shown == old @shown and @terms == old @terms
+
+  @held += 1
+}
+
+// Ends a hold. The showing is counted if its spot played to the end, and is free again if not.
+pub fn Campaign.settle(edit self, was_completed: Bool) {
+  require @held > 0
+  claim @held == old @held - 1 and @terms == old @terms
+  claim @shown == old @shown + Int(was_completed)
+  claim @left() == old @left() + Int(not was_completed)
+
+  @held -= 1
+  if was_completed { @shown += 1 }
+}

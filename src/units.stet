@@ -2,9 +2,10 @@
 // from a request or from the disk.
 
 pub const max_seconds = 600
+pub const max_price = 1_000_000_000_000
 
-pub type Seconds = Int where 1 <= it <= max_seconds      // The length of a spot or of a break.
-pub type Price = Int where 1 <= it <= 1_000_000_000_000  // What one showing pays, in any one unit.
+pub type Seconds = Int where 1 <= it <= max_seconds  // The length of a spot or of a break.
+pub type Price = Int where 1 <= it <= max_price      // What one showing pays, in any one unit.
 pub type Showings = Int where 0 <= it <= 1_000_000_000
 
 // The name of a campaign, a category, a language or a region.

@@ -1,0 +1,54 @@
+// Which campaigns may air in a break, and what each one's spot is worth.
+import ./campaigns { Campaign, Reach }
+import ./lineup { Spot }
+import ./units { Name, Seconds }
+
+pub data Audience { language: Name, region: Name }
+
+// A break that is to be filled.
+pub data Slot { audience: Audience, seconds: Seconds }
+
+// In hundredths of the unit of prices. It only ranks spots, and nobody is billed by it.
+pub type Worth = Int where 100 <= it <= 400 * units.max_price
+
+pub data Offer { spot: Spot, worth: Worth }
+
+pub fn offer(name: Name, campaign: Campaign, slot: Slot, now: Moment) -> Offer? {
+  if not may_air(campaign, slot, now) { return none }
+  terms = campaign.terms
+  Offer {
+    spot: Spot { campaign: name, category: terms.category, seconds: terms.seconds },
+    worth: terms.price * urgency(campaign, now),
+  }
+}
+
+// The whole break has to be within the campaign's dates, since its spot may air anywhere in it.
+fn may_air(campaign: Campaign, slot: Slot, now: Moment) -> Bool {
+  terms = campaign.terms
+  campaign.left() > 0
+    and terms.seconds <= slot.seconds
+    and terms.starts <= now
+    and now + Duration.from_seconds(slot.seconds) <= terms.ends
+    and covers(terms.languages, slot.audience.language)
+    and covers(terms.regions, slot.audience.region)
+}
+
+fn covers(reach: Reach, name: Name) -> Bool {
+  match reach {
+    :all => true
+    :only(names) => names.has(name)
+  }
+}
+
+// Returns how fast the campaign has to air from now on to keep its promise, as a percentage of the
+// even pace that was planned. Being ahead costs it nothing, and the cap keeps a cheap campaign
+// that's nearly out of time from pushing out every other.
+fn urgency(campaign: Campaign, now: Moment) -> Int {
+  require campaign.left() > 0, now < campaign.terms.ends
+  claim 100 <= result <= 400
+
+  terms = campaign.terms
+  needed = i128(campaign.left()) * (terms.ends - terms.starts).micros()
+  planned = i128(terms.quota) * (terms.ends - now).micros()
+  Int(max(100, min(100 * needed / planned, 400)))
+}

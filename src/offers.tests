@@ -1,0 +1,71 @@
+import ./campaigns { Terms }
+
+const slot = Slot { audience: Audience { language: "hi", region: "north" }, seconds: 60 }
+
+// It promises 10 showings over 10 hours.
+const terms = Terms {
+  category: "cola",
+  seconds: 20,
+  price: 7,
+  quota: 10,
+  starts: Moment.epoch(),
+  ends: Moment.epoch() + 10h,
+  languages: :all,
+  regions: :all,
+}
+
+fn worth(campaign: Campaign, after: Duration) -> Int? {
+  offer("fizz", campaign, slot, Moment.epoch() + after)?.worth
+}
+
+fn campaign_with(shown: Int, held: Int) -> Campaign {
+  var campaign = Campaign(terms)
+  for _ in 0..shown + held { campaign.hold() }
+  for _ in 0..shown { campaign.settle(true) }
+  campaign
+}
+
+test "a campaign airs only to an audience whose language and region it bought" {
+  cases = [
+    ("hi", "north", true),
+    ("hi", "south", false),
+    ("ta", "north", false),
+    ("north", "hi", false),
+  ]
+  for (language, region, is_offered) in cases {
+    campaign =
+      Campaign(Terms { ..terms, languages: :only(["en", language]), regions: :only([region]) })
+    expect (worth(campaign, 0s) is not none) == is_offered
+  }
+}
+
+test "a campaign airs only in a break that's wholly within its dates" {
+  expect worth(Campaign(terms), -1ms) is none
+  expect worth(Campaign(terms), 0s) is not none
+  expect worth(Campaign(terms), 10h - 60s) is not none
+  expect worth(Campaign(terms), 10h - 59s) is none
+}
+
+test "a campaign isn't offered if its spot is too long, or nothing is left of its quota" {
+  expect worth(Campaign(Terms { ..terms, seconds: 60 }), 0s) is not none
+  expect worth(Campaign(Terms { ..terms, seconds: 61 }), 0s) is none
+  expect worth(Campaign(Terms { ..terms, quota: 0 }), 0s) is none
+  expect worth(campaign_with(4, 5), 0s) is not none
+  expect worth(campaign_with(4, 6), 0s) is none
+}
+
+test "a campaign is worth more the further it's behind, up to four times its price" {
+  expect worth(campaign_with(9, 0), 5h) == 700  // It's ahead.
+  expect worth(campaign_with(5, 0), 5h) == 700  // It's on pace.
+  expect worth(campaign_with(2, 3), 5h) == 700  // What's held is about to air.
+  expect worth(campaign_with(4, 0), 5h) == 840
+  expect worth(campaign_with(0, 0), 5h) == 1_400
+  expect worth(campaign_with(0, 0), 9h) == 2_800
+}
+
+test "the largest terms don't overflow" {
+  ends = Moment.epoch() + 24h * 365 * 8_000
+  campaign = Campaign(Terms { ..terms, price: units.max_price, quota: 1_000_000_000, ends })
+  expect worth(campaign, 24h * 365 * 4_000) == 200 * units.max_price
+  expect worth(campaign, 24h * 365 * 7_999) == 400 * units.max_price
+}
