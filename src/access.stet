@@ -28,6 +28,19 @@ pub fn Keyring.identify(self, socket: net.Conn, token: Str) -> Caller? {
   none
 }
 
+pub fn Caller.player_name(self) -> Text {
+  :player(name) = self else fail Rejection.denied
+  name
+}
+
+// An operator can end a break for a player that never came back.
+pub fn Caller.may_manage(self, owner: Str) -> Bool {
+  match self {
+    :operator => true
+    :player(name) => name == owner
+  }
+}
+
 pub fn Caller.check_operator(self) {
   if self is not :operator { fail Rejection.denied }
 }

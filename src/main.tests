@@ -1,5 +1,6 @@
 // These tests run the real main on a simulated network, disk and clock.
-import server/scenarios { power_loss, set_disk_fault, start, write_bytes }
+import tasks
+import server/scenarios { close, power_loss, set_disk_fault, start, wait, write_bytes }
 
 with scenarios
 
@@ -37,6 +38,20 @@ fn set_campaign(words: Str) -> Text { send("desk", "CAMPAIGN {words} {any_time} 
 
 fn status(name: Str) -> Text { send("desk", "STATUS {name}") }
 
+fn add_campaigns(all: [Str]) {
+  for words in all { expect set_campaign(words) == "OK" }
+}
+
+// These three fill 45 seconds, in this order.
+const three: List<Str> = ["fizz cola 20 900 1", "vault bank 15 500 1", "pop cola 10 400 1"]
+
+// Asks for a break. Returns its id and its running order, or no id and the whole reply.
+fn ask(connection: Str, seconds: Int) -> (Text, Text) {
+  reply = send(connection, "BREAK hi north {seconds}")
+  (id, order) = (reply.strip_prefix("LINEUP ") else return ("", reply)).cut(' ')
+  (id, order else panic("a lineup has a running order"))
+}
+
 // ## Campaigns
 
 test "a campaign can be added and revised, and survives a power failure" {
@@ -58,6 +73,91 @@ test "a campaign that can't be saved isn't added" {
     expect set_campaign("fizz cola 20 900 5") == "ERR down"
     set_disk_fault(:ok)
     expect status("fizz") == "ERR missing"
+  })
+}
+
+// ## Breaks
+
+test "a call stays open through the longest break, and then its spots count as shown" {
+  with_server(() => {
+    add_campaigns(three)
+    (id, order) = ask("north", 600)
+    expect order == "fizz:20 vault:15 pop:10 filler=555"
+    expect status("pop") == "OK quota=1 shown=0 held=1"
+
+    wait(10m)
+    expect send("north", "END {id} 600000") == "OK shown=3 released=0"
+    expect status("pop") == "OK quota=1 shown=1 held=0"
+    expect ask("north", 45) == ("", "FILLER 45")
+  })
+}
+
+test "an early return releases the spot that was cut off and those after it, for another region" {
+  with_server(() => {
+    add_campaigns(three)
+    (id, _) = ask("north", 45)
+    expect ask("south", 45).1 == "FILLER 45"
+
+    expect send("north", "END {id} 34999") == "OK shown=1 released=2"
+    expect send("north", "END {id} 45000") == "ERR missing"
+    expect status("fizz") == "OK quota=1 shown=1 held=0"
+    expect status("vault") == "OK quota=1 shown=0 held=0"
+    expect ask("south", 45).1 == "vault:15 pop:10 filler=20"
+  })
+}
+
+test "a dropped call's spots stay held through a power failure, until its player reports" {
+  with_server(() => {
+    add_campaigns(three)
+    (id, _) = ask("north", 45)
+    close("north")
+    wait(1m)
+    power_loss()
+    start([])
+
+    sign_in("again", "north")
+    expect ask("again", 45).1 == "FILLER 45"
+    expect send("again", "END {id} 35000") == "OK shown=2 released=1"
+  })
+}
+
+test "only a player asks for a break, and only that player or an operator ends it" {
+  with_server(() => {
+    add_campaigns(three)
+    expect ask("desk", 45).1 == "ERR denied"
+    (id, _) = ask("north", 45)
+    expect send("south", "END {id} 0") == "ERR missing"
+    expect send("desk", "END {id} 0") == "OK shown=0 released=3"
+  })
+}
+
+test "new terms can't undercut what's held, and don't change a break that's playing" {
+  with_server(() => {
+    add_campaigns(three)
+    (id, _) = ask("north", 45)
+    expect set_campaign("fizz cola 20 900 0") == "ERR quota"
+    expect set_campaign("fizz cola 5 900 2") == "OK"
+    expect send("north", "END {id} 19000") == "OK shown=0 released=3"
+  })
+}
+
+test "calls that come at once share a quota, and those that miss it get the next best" {
+  with_server(() => {
+    add_campaigns(["fizz cola 30 900 2", "vault bank 30 500 1"])
+    for i in 0..4 { sign_in("feed-{i}", "north") }
+    orders = simulate(only: [], () => tasks.map_index(4, i => ask("feed-{i}", 30).1))
+    expect orders.sorted()
+      == ["FILLER 30", "fizz:30 filler=0", "fizz:30 filler=0", "vault:30 filler=0"]
+  })
+}
+
+test "when a break is ended twice at once, it counts once" {
+  with_server(() => {
+    add_campaigns(three)
+    (id, _) = ask("north", 45)
+    replies =
+      simulate(only: [], () => tasks.map(["north", "desk"], who => send(who, "END {id} 20000")))
+    expect replies.sorted() == ["ERR missing", "OK shown=1 released=2"]
   })
 }
 

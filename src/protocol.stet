@@ -1,10 +1,16 @@
 // Parses a line into a request, and words the replies. README.md describes the commands.
 import time
 import ./campaigns { Campaign, Reach, Terms }
+import ./lineup { Lineup }
+import ./offers { Audience, Slot }
 import ./rejection { Rejection }
-import ./units { Name, Price, Seconds, Showings }
+import ./units { BreakId, Name, Price, Seconds, Showings }
 
-pub type Request = set_campaign(name: Name, terms: Terms) | status(name: Name)
+pub type Request =
+  | set_campaign(name: Name, terms: Terms)
+  | status(name: Name)
+  | fill_break(slot: Slot)
+  | end_break(id: BreakId, played_ms: Size)
 
 // Returns the token in a connection's first line.
 pub fn parse_sign_in(line: [u8]) -> Str? { (try line.utf8()).strip_prefix("AUTH ") }
@@ -15,7 +21,13 @@ pub fn parse(line: [u8]) -> Request {
   match words[..] {
     ["CAMPAIGN", name, ..] => :set_campaign(parse_name(name), parse_terms(words[2..]))
     ["STATUS", name] => :status(parse_name(name))
-    ["CAMPAIGN" | "STATUS", ..] => fail Rejection.args
+    ["BREAK", language, region, seconds] => {
+      audience = Audience { language: parse_name(language), region: parse_name(region) }
+      :fill_break(Slot { audience, seconds: parse_seconds(seconds) })
+    }
+    ["END", id, played_ms] =>
+      :end_break(id, Size.of(parse_number(played_ms)) else fail Rejection.bad)
+    ["CAMPAIGN" | "STATUS" | "BREAK" | "END", ..] => fail Rejection.args
     else => fail Rejection.unknown
   }
 }
@@ -51,4 +63,15 @@ fn parse_seconds(word: Str) -> Seconds { Seconds.of(parse_number(word)) else fai
 
 pub fn counts(campaign: Campaign) -> Text {
   "quota={campaign.terms.quota} shown={campaign.shown} held={campaign.held}"
+}
+
+// A lineup with no spots holds nothing, so it has no id.
+pub fn filler_only(seconds: Seconds) -> Text { "FILLER {seconds}" }
+
+pub fn booked(id: BreakId, lineup: Lineup) -> Text { "LINEUP {id} {running_order(lineup)}" }
+
+fn running_order(lineup: Lineup) -> Text {
+  var words = Text()
+  for spot in lineup.spots { words.add("{spot.campaign}:{spot.seconds} ") }
+  words + "filler={lineup.filler()}"
 }

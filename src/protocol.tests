@@ -14,6 +14,9 @@ test "a malformed request is told why" {
     ("status fizz", :unknown),
     ("STATUS", :args),
     ("STATUS Fizz", :bad),
+    ("BREAK hi", :args),
+    ("END 1f", :args),
+    ("END 1f -1", :bad),
     ("CAMPAIGN", :args),
     ("CAMPAIGN fizz cola 20 900 5 {dates} *", :args),
     ("CAMPAIGN fizz cola 0 900 5 {dates} * *", :bad),

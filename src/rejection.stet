@@ -4,6 +4,6 @@ pub type Rejection =
   | args     // It has the wrong number of arguments.
   | bad      // An argument is malformed or out of range.
   | denied   // The caller may not do that.
-  | missing  // There's no such campaign.
+  | missing  // There's no such campaign, or the caller has no such open break.
   | quota    // The new quota is less than what's already shown or held.
-  | full     // There are too many campaigns.
+  | full     // There are too many campaigns, or the player has too many open breaks.

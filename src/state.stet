@@ -1,14 +1,31 @@
 // The stored data, and the rules that every change to it has to follow.
 import server/saved_state
 import server/store
+import ./access { Caller }
 import ./campaigns { Campaign, Terms }
+import ./lineup { Lineup }
+import ./offers { Audience, Offer, Slot }
 import ./rejection { Rejection }
-import ./units { Name }
+import ./units { BreakId, Name }
 
 const max_campaigns = 10_000
+const max_open_breaks = 10_000  // For each player.
+
+// A break whose end hasn't been reported. Each of its spots holds one showing of its campaign.
+pub data OpenBreak { player: Text, audience: Audience, booked: Moment, lineup: Lineup }
+
+data BreakIndexes { player: store.Index<Text>, campaign: store.Index<Text> }
+
+BreakIndexes is store.Indexes<BreakId, OpenBreak> {
+  fn add_keys(edit self, _id: BreakId, open: OpenBreak) {
+    @player.add(open.player)
+    for spot in open.lineup.spots { @campaign.add(spot.campaign) }
+  }
+}
 
 pub type State {
   pub readonly campaigns: store.Table<Name, Campaign> = store.Table(max_rows: max_campaigns),
+  breaks: store.Table<BreakId, OpenBreak, store.InMemory, BreakIndexes> = store.Table(),
 }
 
 pub State is store.Tables
@@ -16,7 +33,35 @@ pub State is store.Tables
 pub const database = saved_state.Database<State>.new()
 
 pub State is saved_state.Stored {
-  fn rules(_before: State, _after: State, edit _tx: saved_state.Tx) {}
+  // This runs after every change, and nothing is saved if a rule is broken.
+  fn rules(before: State, after: State, edit tx: saved_state.Tx) {
+    holds_match = after.campaigns.all_changes(
+      before.campaigns,
+      (name, _, _) => after.holds_match(name),
+    )
+      and after.breaks.all_changes(
+        before.breaks,
+        (_, was, now) => after.is_held(was) and after.is_held(now),
+      )
+    tx.guard_rule("a campaign holds one showing for each open break that it's in", holds_match)
+
+    shown_was_held = after.campaigns.all_changes(before.campaigns, (_, was, now) => {
+      campaign = now else return true
+      newly_shown = campaign.shown - (was?.shown else 0)
+      newly_shown == 0 or 0 < newly_shown <= (was?.held else 0) - campaign.held
+    })
+
+    tx.guard_rule("a showing is counted only as its hold ends, and stays counted", shown_was_held)
+  }
+}
+
+fn State.holds_match(self, name: Name) -> Bool {
+  (@campaigns.get(name)?.held else 0) == @breaks.count_by(it => it.campaign, name)
+}
+
+fn State.is_held(self, row: OpenBreak?) -> Bool {
+  open = row else return true
+  open.lineup.spots.all(spot => @holds_match(spot.campaign))
 }
 
 // ## Campaigns
@@ -30,4 +75,40 @@ pub fn State.set_campaign(edit self, name: Name, terms: Terms) {
   if edit @campaigns.get_to_edit(name) is some(campaign) { return campaign.revise(terms) }
   if @campaigns.size() >= max_campaigns { fail Rejection.full }
   @campaigns.insert(name, Campaign(terms))
+}
+
+pub fn State.offers(self, slot: Slot, now: Moment) -> List<Offer> {
+  var found = List<Offer>()
+  for row in @campaigns.all() {
+    if offers.offer(row.key(), row.value(), slot, now) is some(offer) { found.push(offer) }
+  }
+
+  found
+}
+
+fn State.campaign_to_edit(edit self, name: Name) -> edit Campaign {
+  edit campaign = @campaigns.get_to_edit(name) else panic("a lineup's campaigns exist")
+  campaign
+}
+
+// ## Breaks
+
+// Holds a showing for each spot. They all have to be on offer.
+pub fn State.open_break(edit self, id: BreakId, open: OpenBreak) {
+  if @breaks.count_by(it => it.player, open.player) >= max_open_breaks { fail Rejection.full }
+  for spot in open.lineup.spots { @campaign_to_edit(spot.campaign).hold() }
+  @breaks.insert(id, open)
+}
+
+pub data Settlement { shown: Size, released: Size }
+
+// Counts the spots that had finished after `played_ms`, and releases the rest.
+pub fn State.end_break(edit self, caller: Caller, id: BreakId, played_ms: Size) -> Settlement {
+  open = @breaks.get(id) else fail Rejection.missing
+  if not caller.may_manage(open.player) { fail Rejection.missing }
+
+  shown = open.lineup.completed(played_ms)
+  for at, spot in open.lineup.spots { @campaign_to_edit(spot.campaign).settle(at < shown) }
+  @breaks.remove(id)
+  Settlement { shown, released: open.lineup.spots.size - shown }
 }

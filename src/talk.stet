@@ -5,6 +5,7 @@ import net
 import server/listener
 import server/rules
 import ./access { Caller, Keyring }
+import ./filling
 import ./protocol { Request }
 import ./rejection { Rejection }
 import ./state { database }
@@ -12,6 +13,7 @@ import ./state { database }
 const max_line_size = 4_096
 
 pub const options: listener.Options = listener.Options {
+  idle_timeout: 15m,  // A call stays open, and silent, through the longest break.
   request_read_timeout: 30s,
   shutdown_timeout: 4s,
   files_per_connection: 0,
@@ -46,13 +48,21 @@ fn sign_in(edit connection: listener.Connection, keyring: Keyring) -> Caller? {
 }
 
 fn respond(caller: Caller, request: Request) -> Text {
-  caller.check_operator()
   match request {
     :set_campaign(name, terms) => {
+      caller.check_operator()
       database.change(rules.no_caller(), (state, _) => state.set_campaign(name, terms))
       "OK"
     }
-    :status(name) => "OK {protocol.counts(database.state().campaign(name))}"
+    :status(name) => {
+      caller.check_operator()
+      "OK {protocol.counts(database.state().campaign(name))}"
+    }
+    :fill_break(slot) => filling.fill(caller.player_name(), slot)
+    :end_break(id, played_ms) => {
+      settlement = filling.end(caller, id, played_ms)
+      "OK shown={settlement.shown} released={settlement.released}"
+    }
   }
 }
 

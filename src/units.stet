@@ -11,6 +11,8 @@ pub type Showings = Int where 0 <= it <= 1_000_000_000
 // The name of a campaign, a category, a language or a region.
 pub type Name = Text where is_name(it)
 
+pub type BreakId = Text
+
 fn is_name(text: Str) -> Bool {
   1 <= text.size <= 32 and text.bytes.all(c => c is 'a'..='z' | '0'..='9' | '-')
 }
