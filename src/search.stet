@@ -1,6 +1,7 @@
 // Chooses the spots for a break, by branch and bound. The search starts from a greedy choice and
 // can be stopped after any step, so there's always a best lineup so far.
 import ./ceiling { Ceiling, Item }
+import ./handicap { no_handicap }
 import ./lineup { Lineup }
 import ./offers { Offer }
 import ./ordering { arrange, can_keep_apart }
@@ -10,6 +11,7 @@ import ./units { Seconds }
 type Selection {
   room: Int,
   worth: Int = 0,
+  adjusted_worth: Int = 0,
   picks: List<Size> = [],
   counts: List<Int>,  // The number of picks in each category.
 }
@@ -18,6 +20,7 @@ fn Selection.push(edit self, at: Size, items: [Item]) {
   @picks.push(at)
   @room -= items[at].seconds
   @worth += items[at].worth
+  @adjusted_worth += items[at].adjusted_worth
   @counts[items[at].category] += 1
 }
 
@@ -25,6 +28,7 @@ fn Selection.pop(edit self, items: [Item]) -> Size? {
   at = try @picks.pop()
   @room += items[at].seconds
   @worth -= items[at].worth
+  @adjusted_worth -= items[at].adjusted_worth
   @counts[items[at].category] -= 1
   at
 }
@@ -38,6 +42,7 @@ pub type Search {
   offers: Frozen<List<Offer>>,
   items: List<Item>,  // One for each offer.
   ceiling: Frozen<Ceiling>,
+  toll: Int,
   best: Selection,
   trial: Selection,  // What this branch has taken of the items before `next`.
   next: Size = 0,
@@ -45,11 +50,18 @@ pub type Search {
 }
 
 pub fn Search.new(offers: [Offer], seconds: Seconds) -> Search {
-  ranked = shortlist(offers, seconds)
+  kept = shortlist(offers, seconds)
+  scoring = handicap.choose(kept, seconds)
+  ranked = scoring.rank(kept).map(at => kept[at])
   var categories = Map<Text, Size>(), items = List<Item>()
   for offer in ranked {
     category = categories.get_or_insert(offer.spot.category, categories.size)
-    items.push(Item { seconds: offer.spot.seconds, worth: offer.worth, category })
+    items.push(Item {
+      seconds: offer.spot.seconds,
+      worth: offer.worth,
+      adjusted_worth: scoring.adjusted_worth(offer),
+      category,
+    })
   }
 
   empty = Selection { room: seconds, counts: List.filled(categories.size, 0) }
@@ -58,6 +70,7 @@ pub fn Search.new(offers: [Offer], seconds: Seconds) -> Search {
     offers: Frozen.of(ranked),
     items,
     ceiling: Frozen.of(Ceiling(items, seconds)),
+    toll: scoring.toll,
     best: fill_greedily(empty, items),
     trial: empty,
   }
@@ -66,20 +79,15 @@ pub fn Search.new(offers: [Offer], seconds: Seconds) -> Search {
 // The offers of one length that are on the shortlist so far.
 type Shelf { total: Int = 0, largest: Int = 0, by_category: Map<Text, Int> = Map() }
 
-// Returns the offers that the best lineup may need, with the most worth for each second first.
+// Returns the offers that the best lineup may need.
 //
 // Say that a break has room for n spots of some length. An offer of that length isn't needed if n
 // better ones are in its own category, since one of them is free to take its place. Nor is it
 // needed if n better ones are outside their largest category, since a lineup has at most one other
 // category that can't take another spot.
 fn shortlist(offers: [Offer], seconds: Seconds) -> List<Offer> {
-  var order = List<Size>.filled_by(offers.size, at => at)
-  order.sort_with((a, b) => {
-    offers[a].worth * offers[b].spot.seconds > offers[b].worth * offers[a].spot.seconds
-  })
-
   var kept = List<Offer>(), shelves = Map<Int, Shelf>()
-  for at in order {
+  for at in no_handicap.rank(offers) {
     spot = offers[at].spot
     places = seconds / spot.seconds
     edit shelf = shelves.get_or_insert(spot.seconds, Shelf {})
@@ -119,7 +127,7 @@ pub fn Search.advance(edit self, steps: Size) {
 }
 
 fn Search.is_promising(self) -> Bool {
-  @trial.worth + @ceiling.most(@next, @trial.room) > @best.worth
+  @trial.adjusted_worth + @toll + @ceiling.most(@next, @trial.room) > @best.worth
 }
 
 fn Search.take_next(edit self) {

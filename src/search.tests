@@ -84,3 +84,9 @@ test "a break that can't be filled exactly doesn't prolong a search among equal 
   offers = List.filled_by(300, i => offer("c{i}", "{i % 7}", 5 + 5 * (i % 6), 5 + 5 * (i % 6)))
   expect finish(offers, 123).filler() == 3
 }
+
+test "a category that outbids all the others doesn't drown the search" {
+  var offers = List.filled_by(100, i => offer("game-{i}", "games", 10 + 5 * (i % 3), 900 + i))
+  offers.extend([offer("vault", "bank", 10, 5), offer("zoom", "car", 15, 4)])
+  expect names(finish(offers, 180)) == "game-99 vault game-98 zoom game-97"
+}
