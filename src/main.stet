@@ -9,6 +9,7 @@ import tasks
 import server/listener
 import server/saved_state
 import ./access { Keyring }
+import ./filling { Orders, Tickets }
 import ./state { database }
 import ./talk
 
@@ -25,6 +26,7 @@ fn run_listener(address: net.Address, keyring: Keyring) {
     port => Console.line("listening on {address.line_with_port(port)}"),
     connection => talk.handle_connection(edit connection, keyring),
     talk.send_goodbye,
+    background: filling.run_workers,
   )
   if not has_listened { tasks.quit(1) }
 }
@@ -36,7 +38,9 @@ fn main() {
   options = cli.read<Options>("breaks")
   keyring = access.read_keyring()
   data: Path = options.data?.path() else "data"
-  with saved_state.Store = database.open_in(data) {
+  with saved_state.Store = database.open_in(data),
+      Orders = filling.new_orders(),
+      Tickets = filling.new_tickets() {
     database.upkeep().run(() => run_listener(options.listen, keyring))
   }
 }

@@ -47,7 +47,7 @@ const three: List<Str> = ["fizz cola 20 900 1", "vault bank 15 500 1", "pop cola
 
 // Asks for a break. Returns its id and its running order, or no id and the whole reply.
 fn ask(connection: Str, seconds: Int) -> (Text, Text) {
-  reply = send(connection, "BREAK hi north {seconds}")
+  reply = send(connection, "BREAK hi north {seconds} 200")
   (id, order) = (reply.strip_prefix("LINEUP ") else return ("", reply)).cut(' ')
   (id, order else panic("a lineup has a running order"))
 }
@@ -158,6 +158,53 @@ test "when a break is ended twice at once, it counts once" {
     replies =
       simulate(only: [], () => tasks.map(["north", "desk"], who => send(who, "END {id} 20000")))
     expect replies.sorted() == ["ERR missing", "OK shown=1 released=2"]
+  })
+}
+
+// ## Deadlines
+
+test "if the disk is too slow, each call gets filler by its deadline, and nothing stays held" {
+  with_server(() => {
+    add_campaigns(three)
+    set_disk_fault(:slow(3s))
+    for _ in 0..2 {
+      expect write_bytes("north", "BREAK hi north 45 200\n", 200ms).bytes() == "FILLER 45\n"
+    }
+
+    wait(20s)
+    set_disk_fault(:ok)
+    expect ask("north", 45).1 == "fizz:20 vault:15 pop:10 filler=0"
+  })
+}
+
+test "if the disk is full, a call gets filler" {
+  with_server(() => {
+    add_campaigns(three)
+    set_disk_fault(:full)
+    expect ask("north", 45).1 == "FILLER 45"
+    set_disk_fault(:ok)
+    expect status("fizz") == "OK quota=1 shown=0 held=0"
+  })
+}
+
+test "a caller that hangs up before its lineup is ready holds nothing" {
+  with_server(() => {
+    add_campaigns(three)
+    set_disk_fault(:slow(1s))
+    expect write_bytes("north", "BREAK hi north 45 5000\n", 100ms).bytes() == ""
+    close("north")
+    wait(10s)
+    expect status("fizz") == "OK quota=1 shown=0 held=0"
+  })
+}
+
+test "when a save ends right at the deadline, the spots are held only if the caller got them" {
+  with_server(() => {
+    add_campaigns(three)
+    set_disk_fault(:slow(each(188ms, 189ms, 190ms, 191ms)))
+    (id, _) = simulate(only: [], () => ask("north", 45))
+    wait(10s)
+    expect status("fizz") == "OK quota=1 shown=0 held={Int(id != "")}"
   })
 }
 

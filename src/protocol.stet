@@ -6,10 +6,12 @@ import ./offers { Audience, Slot }
 import ./rejection { Rejection }
 import ./units { BreakId, Name, Price, Seconds, Showings }
 
+const max_deadline_ms = 10_000
+
 pub type Request =
   | set_campaign(name: Name, terms: Terms)
   | status(name: Name)
-  | fill_break(slot: Slot)
+  | fill_break(slot: Slot, deadline: Duration)
   | end_break(id: BreakId, played_ms: Size)
 
 // Returns the token in a connection's first line.
@@ -21,9 +23,9 @@ pub fn parse(line: [u8]) -> Request {
   match words[..] {
     ["CAMPAIGN", name, ..] => :set_campaign(parse_name(name), parse_terms(words[2..]))
     ["STATUS", name] => :status(parse_name(name))
-    ["BREAK", language, region, seconds] => {
+    ["BREAK", language, region, seconds, deadline_ms] => {
       audience = Audience { language: parse_name(language), region: parse_name(region) }
-      :fill_break(Slot { audience, seconds: parse_seconds(seconds) })
+      :fill_break(Slot { audience, seconds: parse_seconds(seconds) }, parse_deadline(deadline_ms))
     }
     ["END", id, played_ms] =>
       :end_break(id, Size.of(parse_number(played_ms)) else fail Rejection.bad)
@@ -53,6 +55,12 @@ fn parse_terms(words: [Str]) -> Terms {
 
 fn parse_reach(word: Str) -> Reach {
   if word == "*" { :all } else { :only(word.split(',').map(name => parse_name(name))) }
+}
+
+fn parse_deadline(word: Str) -> Duration {
+  ms = parse_number(word)
+  if not 1 <= ms <= max_deadline_ms { fail Rejection.bad }
+  Duration.from_ms(ms)
 }
 
 fn parse_name(word: Str) -> Name { Name.of(word) else fail Rejection.bad }

@@ -15,6 +15,8 @@ test "a malformed request is told why" {
     ("STATUS", :args),
     ("STATUS Fizz", :bad),
     ("BREAK hi", :args),
+    ("BREAK hi north 30 0", :bad),
+    ("BREAK hi north 30 10001", :bad),
     ("END 1f", :args),
     ("END 1f -1", :bad),
     ("CAMPAIGN", :args),

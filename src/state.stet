@@ -3,7 +3,7 @@ import server/saved_state
 import server/store
 import ./access { Caller }
 import ./campaigns { Campaign, Terms }
-import ./lineup { Lineup }
+import ./lineup { Lineup, Spot }
 import ./offers { Audience, Offer, Slot }
 import ./rejection { Rejection }
 import ./units { BreakId, Name }
@@ -31,6 +31,8 @@ pub type State {
 pub State is store.Tables
 
 pub const database = saved_state.Database<State>.new()
+
+pub fn State.new() -> State { State {} }
 
 pub State is saved_state.Stored {
   // This runs after every change, and nothing is saved if a rule is broken.
@@ -84,6 +86,11 @@ pub fn State.offers(self, slot: Slot, now: Moment) -> List<Offer> {
   }
 
   found
+}
+
+pub fn State.is_on_offer(self, spot: Spot, slot: Slot, now: Moment) -> Bool {
+  campaign = @campaigns.get(spot.campaign) else return false
+  offers.offer(spot.campaign, campaign, slot, now)?.spot == spot
 }
 
 fn State.campaign_to_edit(edit self, name: Name) -> edit Campaign {

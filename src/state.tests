@@ -1,5 +1,3 @@
-import ./lineup { Spot }
-
 const terms = Terms {
   category: "cola",
   seconds: 20,

@@ -5,6 +5,7 @@ import net
 import server/listener
 import server/rules
 import ./access { Caller, Keyring }
+import ./booking
 import ./filling
 import ./protocol { Request }
 import ./rejection { Rejection }
@@ -25,7 +26,7 @@ pub fn handle_connection(edit connection: listener.Connection, keyring: Keyring)
   loop {
     connection.mark_idle()  // A shutdown doesn't wait for a connection that is between requests.
     line = connection.read_line(max_line_size)
-    reply = respond(caller, protocol.parse(line)) catch e {
+    reply = respond(edit connection, caller, protocol.parse(line)) catch e {
       match e {
         // The client may be speaking another protocol, so its later lines mustn't run as commands.
         Rejection(:unknown) => return connection.send("ERR unknown\n")
@@ -34,10 +35,12 @@ pub fn handle_connection(edit connection: listener.Connection, keyring: Keyring)
           Log.line("can't save a change: {failure}")
           "ERR down"
         }
+        listener.EndReason(reason) => fail reason
       }
     }
 
     connection.send("{reply}\n")
+    connection.flush()  // A lineup mustn't wait for the requests that are queued behind it.
   }
 }
 
@@ -47,7 +50,7 @@ fn sign_in(edit connection: listener.Connection, keyring: Keyring) -> Caller? {
   keyring.identify(connection.socket, try protocol.parse_sign_in(line))
 }
 
-fn respond(caller: Caller, request: Request) -> Text {
+fn respond(edit connection: listener.Connection, caller: Caller, request: Request) -> Text {
   match request {
     :set_campaign(name, terms) => {
       caller.check_operator()
@@ -58,9 +61,18 @@ fn respond(caller: Caller, request: Request) -> Text {
       caller.check_operator()
       "OK {protocol.counts(database.state().campaign(name))}"
     }
-    :fill_break(slot) => filling.fill(caller.player_name(), slot)
+    :fill_break(slot, deadline) => match filling.fill(
+      edit connection,
+      caller.player_name(),
+      slot,
+      deadline,
+    ) {
+      :booked(it) => protocol.booked(it.id, it.lineup)
+      :filler => protocol.filler_only(slot.seconds)
+      :rejected(reason) => fail reason
+    }
     :end_break(id, played_ms) => {
-      settlement = filling.end(caller, id, played_ms)
+      settlement = booking.end(caller, id, played_ms)
       "OK shown={settlement.shown} released={settlement.released}"
     }
   }
