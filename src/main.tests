@@ -1,5 +1,6 @@
 // These tests run the real main on a simulated network, disk and clock.
 import tasks
+import time
 import server/scenarios { close, power_loss, set_disk_fault, start, wait, write_bytes }
 
 with scenarios
@@ -73,6 +74,21 @@ test "a campaign that can't be saved isn't added" {
     expect set_campaign("fizz cola 20 900 5") == "ERR down"
     set_disk_fault(:ok)
     expect status("fizz") == "ERR missing"
+  })
+}
+
+test "a campaign can be removed, unless it's in an open break" {
+  with_server(() => {
+    add_campaigns(three)
+    (id, _) = ask("north", 20)
+    expect send("desk", "REMOVE fizz") == "ERR held"
+    expect send("desk", "REMOVE vault") == "OK"
+    expect send("desk", "REMOVE vault") == "ERR missing"
+    expect send("desk", "LIST") == "OK 2\nfizz quota=1 shown=0 held=1\npop quota=1 shown=0 held=0"
+
+    expect send("north", "END {id} 20000") == "OK shown=1 released=0"
+    expect send("desk", "REMOVE fizz") == "OK"
+    expect send("desk", "LIST pop") == "OK 0"
   })
 }
 
@@ -161,6 +177,52 @@ test "when a break is ended twice at once, it counts once" {
   })
 }
 
+test "a player can list its own open breaks, and an operator everyone's" {
+  with_server(() => {
+    add_campaigns(three)
+    (first, _) = ask("north", 20)
+    (second, _) = ask("south", 30)
+    expect send("south", "OPEN").words().list()
+        is ["OK", "1", id, "south", "hi", "north", booked, "vault:15", "pop:10", "filler=5"]
+      and id == second
+      and time.parse(booked) is not none
+    expect send("desk", "OPEN").starts_with("OK 2\n{first} north ")
+    expect send("desk", "OPEN {first}").starts_with("OK 1\n{second} south ")
+    expect send("north", "OPEN {first}") == "OK 0"
+  })
+}
+
+// These run many times, each with a different crash, power loss or disk fault inside `simulate`.
+test "whatever fails, a lineup that was sent is held, and a quota of one airs only once" {
+  with_server(() => {
+    add_campaigns(["fizz cola 20 900 1"])
+    ids = simulate(() => tasks.map(["north", "south"], who => ask(who, 20).0))
+    wait(10s)  // A slow disk may still be saving the release of a lineup that came too late.
+
+    sign_in("after", "north")
+    sent = (ids + [ask("after", 20).0]).filter(id => id != "")
+    expect sent.size <= 1
+    sign_in("audit", "desk")
+    open = send("audit", "OPEN")
+    expect open.starts_with("OK 1\n") and sent.all(id => open.contains(id))
+  })
+}
+
+test "whatever fails, a report that's sent again counts exactly once" {
+  with_server(() => {
+    add_campaigns(three)
+    (id, _) = ask("north", 45)
+    reply = simulate(() => send("north", "END {id} 20000"))
+
+    sign_in("after", "desk")
+    again = send("after", "END {id} 20000")
+    expect again == "ERR missing"
+      or (again == "OK shown=1 released=2" and not reply.starts_with("OK"))
+    expect send("after", "LIST")
+      == "OK 3\nfizz quota=1 shown=1 held=0\npop quota=1 shown=0 held=0\nvault quota=1 shown=0 held=0"
+  })
+}
+
 // ## Deadlines
 
 test "if the disk is too slow, each call gets filler by its deadline, and nothing stays held" {
@@ -219,11 +281,14 @@ test "a connection that doesn't begin with a good token is closed" {
   })
 }
 
-test "a player can't set or read a campaign" {
+test "a player can't change or read the campaigns" {
   with_server(() => {
     expect set_campaign("fizz cola 20 900 5") == "OK"
     expect send("north", "CAMPAIGN fizz cola 20 900 9 {any_time} * *") == "ERR denied"
-    expect send("north", "STATUS fizz") == "ERR denied"
+    for request in ["STATUS fizz", "REMOVE fizz", "LIST"] {
+      expect send("north", request) == "ERR denied"
+    }
+
     expect status("fizz") == "OK quota=5 shown=0 held=0"
   })
 }

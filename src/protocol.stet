@@ -4,6 +4,7 @@ import ./campaigns { Campaign, Reach, Terms }
 import ./lineup { Lineup }
 import ./offers { Audience, Slot }
 import ./rejection { Rejection }
+import ./state { OpenBreak }
 import ./units { BreakId, Name, Price, Seconds, Showings }
 
 const max_deadline_ms = 10_000
@@ -11,6 +12,9 @@ const max_deadline_ms = 10_000
 pub type Request =
   | set_campaign(name: Name, terms: Terms)
   | status(name: Name)
+  | remove_campaign(name: Name)
+  | list_campaigns(after: Text)
+  | list_breaks(after: Text)
   | fill_break(slot: Slot, deadline: Duration)
   | end_break(id: BreakId, played_ms: Size)
 
@@ -23,13 +27,19 @@ pub fn parse(line: [u8]) -> Request {
   match words[..] {
     ["CAMPAIGN", name, ..] => :set_campaign(parse_name(name), parse_terms(words[2..]))
     ["STATUS", name] => :status(parse_name(name))
+    ["REMOVE", name] => :remove_campaign(parse_name(name))
+    ["LIST"] => :list_campaigns("")
+    ["LIST", after] => :list_campaigns(after)
+    ["OPEN"] => :list_breaks("")
+    ["OPEN", after] => :list_breaks(after)
     ["BREAK", language, region, seconds, deadline_ms] => {
       audience = Audience { language: parse_name(language), region: parse_name(region) }
       :fill_break(Slot { audience, seconds: parse_seconds(seconds) }, parse_deadline(deadline_ms))
     }
     ["END", id, played_ms] =>
       :end_break(id, Size.of(parse_number(played_ms)) else fail Rejection.bad)
-    ["CAMPAIGN" | "STATUS" | "BREAK" | "END", ..] => fail Rejection.args
+    ["CAMPAIGN" | "STATUS" | "REMOVE" | "LIST" | "OPEN" | "BREAK" | "END", ..] =>
+      fail Rejection.args
     else => fail Rejection.unknown
   }
 }
@@ -82,4 +92,21 @@ fn running_order(lineup: Lineup) -> Text {
   var words = Text()
   for spot in lineup.spots { words.add("{spot.campaign}:{spot.seconds} ") }
   words + "filler={lineup.filler()}"
+}
+
+pub fn campaign_listing(rows: [(Name, Campaign)]) -> Text {
+  listing(rows.map(((name, campaign)) => "{name} {counts(campaign)}"))
+}
+
+pub fn break_listing(rows: [(BreakId, OpenBreak)]) -> Text {
+  listing(rows.map(((id, open)) => {
+    Audience { language, region } = open.audience
+    "{id} {open.player} {language} {region} {open.booked} {running_order(open.lineup)}"
+  }))
+}
+
+fn listing(lines: [Text]) -> Text {
+  var reply = "OK {lines.size}"
+  for line in lines { reply.add("\n{line}") }
+  reply
 }

@@ -6,4 +6,5 @@ pub type Rejection =
   | denied   // The caller may not do that.
   | missing  // There's no such campaign, or the caller has no such open break.
   | quota    // The new quota is less than what's already shown or held.
+  | held     // The campaign can't be removed, because it's in an open break.
   | full     // There are too many campaigns, or the player has too many open breaks.

@@ -10,6 +10,7 @@ import ./units { BreakId, Name }
 
 const max_campaigns = 10_000
 const max_open_breaks = 10_000  // For each player.
+const page_size = 100
 
 // A break whose end hasn't been reported. Each of its spots holds one showing of its campaign.
 pub data OpenBreak { player: Text, audience: Audience, booked: Moment, lineup: Lineup }
@@ -24,7 +25,7 @@ BreakIndexes is store.Indexes<BreakId, OpenBreak> {
 }
 
 pub type State {
-  pub readonly campaigns: store.Table<Name, Campaign> = store.Table(max_rows: max_campaigns),
+  campaigns: store.Table<Name, Campaign> = store.Table(max_rows: max_campaigns),
   breaks: store.Table<BreakId, OpenBreak, store.InMemory, BreakIndexes> = store.Table(),
 }
 
@@ -79,6 +80,15 @@ pub fn State.set_campaign(edit self, name: Name, terms: Terms) {
   @campaigns.insert(name, Campaign(terms))
 }
 
+pub fn State.remove_campaign(edit self, name: Name) {
+  if @campaign(name).held > 0 { fail Rejection.held }
+  @campaigns.remove(name)
+}
+
+pub fn State.campaigns_after(self, name: Str) -> List<(Name, Campaign)> {
+  @campaigns.all().after(name).limit(page_size).to_list()
+}
+
 pub fn State.offers(self, slot: Slot, now: Moment) -> List<Offer> {
   var found = List<Offer>()
   for row in @campaigns.all() {
@@ -105,6 +115,15 @@ pub fn State.open_break(edit self, id: BreakId, open: OpenBreak) {
   if @breaks.count_by(it => it.player, open.player) >= max_open_breaks { fail Rejection.full }
   for spot in open.lineup.spots { @campaign_to_edit(spot.campaign).hold() }
   @breaks.insert(id, open)
+}
+
+// Returns a page of the breaks that the caller may end, oldest first.
+pub fn State.breaks_after(self, caller: Caller, id: Str) -> List<(BreakId, OpenBreak)> {
+  match caller {
+    :operator => @breaks.all().after(id).limit(page_size).to_list()
+    :player(name) =>
+      @breaks.all_with_key(it => it.player, name).after(id).limit(page_size).to_list()
+  }
 }
 
 pub data Settlement { shown: Size, released: Size }

@@ -59,3 +59,13 @@ test "a player that never ends its breaks is stopped, and the others aren't" {
   expect state.open_break("next", break_of_fizz("north")) fails :full
   state.open_break("next", break_of_fizz("south"))
 }
+
+test "there's room for 10,000 campaigns, which are listed 100 at a time" {
+  var state = State {}
+  for i in 10_000..20_000 { state.set_campaign("{i}", terms) }
+  expect state.set_campaign("more", terms) fails :full
+  state.set_campaign("10000", terms)
+
+  page = state.campaigns_after("10099")
+  expect page.size == 100 and page[0].0 == "10100"
+}

@@ -61,6 +61,16 @@ fn respond(edit connection: listener.Connection, caller: Caller, request: Reques
       caller.check_operator()
       "OK {protocol.counts(database.state().campaign(name))}"
     }
+    :remove_campaign(name) => {
+      caller.check_operator()
+      database.change(rules.no_caller(), (state, _) => state.remove_campaign(name))
+      "OK"
+    }
+    :list_campaigns(after) => {
+      caller.check_operator()
+      protocol.campaign_listing(database.state().campaigns_after(after))
+    }
+    :list_breaks(after) => protocol.break_listing(database.state().breaks_after(caller, after))
     :fill_break(slot, deadline) => match filling.fill(
       edit connection,
       caller.player_name(),
