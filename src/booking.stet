@@ -1,38 +1,24 @@
 // Plans a lineup and holds its spots. Many calls plan at once, each from a snapshot of the counts,
 // and then take turns to hold what they chose.
-import cores
-import tasks
 import server/rules
 import ./access { Caller }
 import ./lineup { Lineup }
-import ./offers { Slot }
+import ./offers { Offer, Slot }
 import ./search { Search }
 import ./state { database, OpenBreak, Settlement, State }
-import ./units { BreakId }
+import ./units { BreakId, Seconds }
 
-// Other changes wait for a search inside a change, so it gets about a tenth of a millisecond.
-const quick_steps = 20_000
-const steps_per_round = 100_000
+const steps_per_round = 20_000  // These take about a tenth of a millisecond.
 
 pub data Booking { id: BreakId, lineup: Lineup }
 
-// Returns the best lineup that's found by `search_until`, or none if there wasn't time for any.
-pub fn plan(slot: Slot, search_until: MonotonicTime) -> Lineup? {
-  offers = database.state().offers(slot, Clock.now())
-  var search = try cores.compute(() => advanced(Search(offers, slot.seconds), quick_steps))
-  tasks.limit_waits(search_until - Clock.monotonic(), () => {
-    while not search.is_finished {
-      search = cores.compute(() => advanced(search, steps_per_round)) else break
-    }
-  })
-
-  search.lineup()
-}
-
-fn advanced(take start: Search, steps: Size) -> Search {
-  var search = start
-  search.advance(steps)
-  search
+// Searches in rounds, for as long as `may_continue` allows, and returns the best lineup so far.
+pub fn plan(offers: [Offer], seconds: Seconds, may_continue: fn() -> Bool) -> Lineup {
+  var search = Search(offers, seconds)
+  loop {
+    search.advance(steps_per_round)
+    if search.is_finished or not may_continue() { return search.lineup() }
+  }
 }
 
 // Holds the planned spots, and returns once that's on disk. Returns none if there's nothing to air,
@@ -50,10 +36,11 @@ pub fn book(player: Str, slot: Slot, planned: Lineup, due: MonotonicTime) -> Boo
 }
 
 // Since the plan was made, another call may have taken a campaign's last showing, or an operator
-// may have changed its terms. If so, this plans again from what's really left.
+// may have changed its terms. If so, this plans again from what's really left. Other changes
+// wait for that search, so it gets one round.
 fn confirm(state: State, slot: Slot, planned: Lineup, now: Moment) -> Lineup {
   if planned.spots.all(spot => state.is_on_offer(spot, slot, now)) { return planned }
-  advanced(Search(state.offers(slot, now), slot.seconds), quick_steps).lineup()
+  plan(state.offers(slot, now), slot.seconds, () => false)
 }
 
 pub fn end(caller: Caller, id: BreakId, played_ms: Size) -> Settlement {

@@ -1,3 +1,4 @@
+import random
 import ./campaigns { Terms }
 import ./offers { Audience }
 import ./samples { names }
@@ -34,4 +35,32 @@ test "a plan is replaced if its campaign's terms no longer allow it" {
 
   state.set_campaign("fizz", Terms { ..terms, seconds: 15 })
   expect confirm(state, slot, planned, terms.starts).filler() == 5
+}
+
+test "a search that's stopped gives its best so far, and one with more time does better" {
+  var state = State(), rng = random.new(3)
+  for i in 0..200 {
+    seconds = [6, 10, 15, 20, 30, 45][rng.below(6)]
+    rate = rng.below(1_000) + if i % 2 == 0 { 3_000 } else { 500 }
+    state.set_campaign("c{i}", Terms {
+      ..terms,
+      category: "{i % 2}",
+      seconds,
+      price: rate * seconds,
+    })
+  }
+
+  offers = state.offers(Slot { ..slot, seconds: 180 }, terms.starts)
+  prices = [1, 20].map(limit => {
+    var rounds = 0
+    lineup = plan(offers, 180, () => {
+      rounds += 1
+      rounds < limit
+    })
+
+    expect rounds == limit
+    lineup.spots.sum(spot => state.campaign(spot.campaign).terms.price)
+  })
+
+  expect 0 < prices[0] < prices[1]
 }

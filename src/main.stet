@@ -3,15 +3,19 @@
 // Fills the advertising breaks of a live stream. README.md describes the protocol.
 // OPERATORS and PLAYERS hold the tokens, as name:token pairs with commas between them.
 import cli
+import cores
 import net
 import system
 import tasks
 import server/listener
 import server/saved_state
 import ./access { Keyring }
-import ./filling { Orders, Tickets }
+import ./desk { Desk, Tickets }
+import ./filling
 import ./state { database }
 import ./talk
+
+const max_cores = 256  // This is the most that the runtime starts.
 
 data Options is cli.Cli {
   listen: net.Address,  // where clients connect
@@ -26,9 +30,17 @@ fn run_listener(address: net.Address, keyring: Keyring) {
     port => Console.line("listening on {address.line_with_port(port)}"),
     connection => talk.handle_connection(edit connection, keyring),
     talk.send_goodbye,
-    background: filling.run_workers,
   )
   if not has_listened { tasks.quit(1) }
+}
+
+// The listener has a core to itself, so that no search can make it miss a deadline.
+fn run_cores(address: net.Address, keyring: Keyring) {
+  cores.each(cores.count().clamp(2, max_cores), core => {
+    if core > 0 { return filling.run_workers() }
+    run_listener(address, keyring)
+    Desk.stop()
+  })
 }
 
 // The exit code is 2 for a bad setting, 3 if the data is in use, 4 if it's damaged, and 1 for any
@@ -38,9 +50,7 @@ fn main() {
   options = cli.read<Options>("breaks")
   keyring = access.read_keyring()
   data: Path = options.data?.path() else "data"
-  with saved_state.Store = database.open_in(data),
-      Orders = filling.new_orders(),
-      Tickets = filling.new_tickets() {
-    database.upkeep().run(() => run_listener(options.listen, keyring))
+  with saved_state.Store = database.open_in(data), Desk = Tickets() {
+    database.upkeep().run(() => run_cores(options.listen, keyring))
   }
 }

@@ -1,7 +1,9 @@
 // These tests run the real main on a simulated network, disk and clock.
 import tasks
 import time
-import server/scenarios { close, power_loss, set_disk_fault, start, wait, write_bytes }
+import server/scenarios {
+  checkpoint, close, send_sigterm, power_loss, set_disk_fault, start, wait, write_bytes,
+}
 
 with scenarios
 
@@ -271,6 +273,27 @@ test "when a save ends right at the deadline, the spots are held only if the cal
 }
 
 // ## Connections
+
+test "a shutdown answers a call that's being filled, and its break can be ended after a restart" {
+  with_server(() => {
+    add_campaigns(three)
+    set_disk_fault(:slow(100ms))
+    since = checkpoint()
+    ((id, _), _) = tasks.all(
+      () => ask("north", 45),
+      () => {
+        wait(20ms)
+        send_sigterm()
+      },
+    )
+    expect since.exit_codes() == [0]
+
+    set_disk_fault(:ok)
+    start([])
+    sign_in("again", "north")
+    expect send("again", "END {id} 45000") == "OK shown=3 released=0"
+  })
+}
 
 test "a connection that doesn't begin with a good token is closed" {
   with_server(() => {
