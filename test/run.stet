@@ -1,9 +1,119 @@
-// Runs the built server on real sockets and a real disk.
+// Runs the built server on real sockets, cores and disk, for what a simulation can't show: a crowd
+// of calls at the largest sizes, and a search that the clock has to stop.
 //
 // This starts in an empty folder, with the program's path in PROGRAM and a free port in PORT.
 import exec
 import net
+import random
 import settings
+import tasks
+import server/listener
+
+const campaign_count = 10_000
+const feed_count = 200
+
+fn check(holds: Bool, what: Literal) {
+  if not holds { panic(what) }
+}
+
+fn send(edit connection: listener.Connection, request: Str) -> Text {
+  connection.send("{request}\n")
+  connection.read_line(1 << 16).utf8_lossy()
+}
+
+fn with_call<T: Owned>(
+  port: net.Port,
+  caller: Str,
+  talk: fn(edit listener.Connection) -> T fails listener.EndReason,
+) -> T {
+  socket = net.connect("127.0.0.1", port)
+  var connection = listener.wrap_outgoing(socket.id(), 60s)
+  check(send(edit connection, "AUTH the-test-token-of-{caller}") == "OK", "couldn't sign in")
+  talk(edit connection)
+}
+
+// A campaign's name is its number. Category 0 outbids the rest, which makes the search hard.
+fn category_of(campaign: Int) -> Int { campaign % 8 }
+
+fn add_campaigns(port: net.Port) {
+  _ = tasks.map_index(50, first => with_call(port, "desk", connection => {
+    var rng = random.new(first)
+    for number in first..campaign_count by 50 {
+      seconds = [6, 10, 15, 20, 30, 45][rng.below(6)]
+      price = seconds * (rng.below(1_000) + if category_of(number) == 0 { 3_000 } else { 500 })
+      terms =
+        "{category_of(number)} {seconds} {price} 1 2000-01-01T00:00:00Z 9000-01-01T00:00:00Z * *"
+      check(send(edit connection, "CAMPAIGN {number} {terms}") == "OK", "a campaign was refused")
+    }
+  }))
+}
+
+fn number_in(word: Str?) -> Int { word?.to_int() else panic("a reply is malformed") }
+
+// Asks for the longest break, and plays part of it. Returns the campaigns that were shown.
+fn play(
+  edit connection: listener.Connection,
+  deadline: Duration,
+  played_seconds: Int,
+) -> List<Int> {
+  start = Clock.monotonic()
+  reply = send(edit connection, "BREAK hi north 600 {deadline.ms()}")
+
+  // The allowance is for a busy machine. The simulated tests check the deadline exactly.
+  check(Clock.monotonic() - start < deadline + 500ms, "a reply was late")
+  if reply == "FILLER 600" { return [] }
+
+  words = reply.words().list()
+  ["LINEUP", id, .., filler] = words else panic("a reply is malformed")
+  var shown = List<Int>(), seconds = 0, previous = -1
+  for word in words[2..words.size - 1] {
+    (name, length) = word.cut(':')
+    campaign = number_in(name)
+    check(category_of(campaign) != previous, "rivals are side by side")
+    previous = category_of(campaign)
+    seconds += number_in(length)
+    if seconds <= played_seconds { shown.push(campaign) }
+  }
+
+  check(seconds + number_in(filler.strip_prefix("filler=")) == 600, "a break's length is wrong")
+  settled = "OK shown={shown.size} released={words.size - 3 - shown.size}"
+  check(send(edit connection, "END {id} {1_000 * played_seconds}") == settled, "wrong settlement")
+  shown
+}
+
+fn check_counts(edit connection: listener.Connection, shown: [Int]) {
+  once = Set.of(shown)
+  check(once.size == shown.size, "a campaign went past its quota")
+  for number in 0..campaign_count {
+    expected = "OK quota=1 shown={Int(once.has(number))} held=0"
+    check(send(edit connection, "STATUS {number}") == expected, "a campaign's counts are wrong")
+  }
+}
+
+fn run_match(port: net.Port) {
+  add_campaigns(port)
+  var shown = with_call(port, "feed", connection => play(edit connection, 2s, 600))
+  check(not shown.is_empty(), "a hard search gave no lineup")
+
+  // The first wicket gives too little time for every feed to be served, and the second gives more.
+  for deadline in [50ms, 5s] {
+    shown_by_feed = tasks.map_index(feed_count, feed => {
+      with_call(port, "feed", connection => play(edit connection, deadline, 45 + feed))
+    })
+
+    shown.append(shown_by_feed.flatten())
+  }
+
+  check(shown.size > feed_count, "few spots were shown")
+
+  // A lineup that came too late is released after its caller has had filler.
+  for _ in 0..300 {
+    if with_call(port, "desk", connection => send(edit connection, "OPEN")) == "OK 0" { break }
+    _ = tasks.sleep(100ms)
+  }
+
+  with_call(port, "desk", connection => check_counts(edit connection, shown))
+}
 
 fn main() {
   program = Env.get("PROGRAM") else panic("PROGRAM isn't set")
@@ -13,16 +123,10 @@ fn main() {
     exec.EnvVar { name: "OPERATORS", value: "desk:the-test-token-of-desk" },
     exec.EnvVar { name: "PLAYERS", value: "feed:the-test-token-of-feed" },
   ]
-  :started(server) = exec.start(command, exec.Start {
-    output: :pipe,
-    error: :inherit,
-    settings: tokens,
-  }) else panic("the server didn't start")
+  options = exec.Start { output: :pipe, error: :inherit, settings: tokens }
+  :started(server) = exec.start(command, options) else panic("the server didn't start")
+  check(Exec.stream(server, :output)?.next() is not none, "the server didn't start")
 
-  if Exec.stream(server, :output)?.next() is none { panic("the server didn't start") }
-
-  client = net.connect("127.0.0.1", port)
-  client.add("AUTH the-test-token-of-desk\n".bytes)
-  if (client.next() else []) != "OK\n" { panic("wrong reply") }
-  if exec.stop(server, :term, 10s) is not :exited(0) { panic("the server didn't stop cleanly") }
+  run_match(port)
+  check(exec.stop(server, :term, 10s) is :exited(0), "the server didn't stop cleanly")
 }
