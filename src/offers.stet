@@ -14,6 +14,27 @@ pub type Worth = Int where 100 <= it <= 400 * units.max_price
 pub data Offer { spot: Spot, worth: Worth }
 
 pub fn offer(name: Name, campaign: Campaign, slot: Slot, now: Moment) -> Offer? {
+  spec bought = campaign.terms
+
+  // **Targeting.** No advertiser pays for an audience or a time that it didn't buy.
+  claim if result is not none {
+    (if bought.languages is :only(names) { names.has(slot.audience.language) })
+      and (if bought.regions is :only(names) { names.has(slot.audience.region) })
+      and bought.starts <= now
+      and now + Duration.from_seconds(slot.seconds) <= bought.ends
+      and campaign.shown + campaign.held < bought.quota
+  }
+
+  // **Pacing.** It never costs a campaign its price, or gives it more than four times that.
+  claim if result is some(made) { 100 * bought.price <= made.worth <= 400 * bought.price }
+
+  // The rules on a lineup go by its spots, so a spot has to describe its campaign truly.
+  claim if result is some(made) {
+    made.spot.campaign == name
+      and made.spot.category == bought.category
+      and made.spot.seconds == bought.seconds
+  }
+
   if not may_air(campaign, slot, now) { return none }
   terms = campaign.terms
   Offer {

@@ -103,9 +103,10 @@ pub fn State.is_on_offer(self, spot: Spot, slot: Slot, now: Moment) -> Bool {
   offers.offer(spot.campaign, campaign, slot, now)?.spot == spot
 }
 
-fn State.campaign_to_edit(edit self, name: Name) -> edit Campaign {
-  edit campaign = @campaigns.get_to_edit(name) else panic("a lineup's campaigns exist")
-  campaign
+fn State.edit_campaign(edit self, name: Name, make_edit: fn(edit Campaign)) {
+  var campaign = @campaigns.get(name) else panic("a lineup's campaigns exist")
+  make_edit(edit campaign)
+  @campaigns.put(name, campaign)
 }
 
 // ## Breaks
@@ -113,7 +114,7 @@ fn State.campaign_to_edit(edit self, name: Name) -> edit Campaign {
 // Holds a showing for each spot. They all have to be on offer.
 pub fn State.open_break(edit self, id: BreakId, open: OpenBreak) {
   if @breaks.count_by(it => it.player, open.player) >= max_open_breaks { fail Rejection.full }
-  for spot in open.lineup.spots { @campaign_to_edit(spot.campaign).hold() }
+  for spot in open.lineup.spots { @edit_campaign(spot.campaign, campaign => campaign.hold()) }
   @breaks.insert(id, open)
 }
 
@@ -128,13 +129,53 @@ pub fn State.breaks_after(self, caller: Caller, id: Str) -> List<(BreakId, OpenB
 
 pub data Settlement { shown: Size, released: Size }
 
+spec fn is_settled(before: Campaign?, after: Campaign?, was_completed: Bool) -> Bool {
+  before is some(was)
+    and after is some(now)
+    and now.held == was.held - 1
+    and now.shown == was.shown + Int(was_completed)
+}
+
+fn State.settle(edit self, name: Name, was_completed: Bool) {
+  claim is_settled((old @campaigns).get(name), @campaigns.get(name), was_completed)
+  claim every other: Name {
+    other == name or identical(@campaigns.get(other), (old @campaigns).get(other))
+  }
+
+  @edit_campaign(name, campaign => campaign.settle(was_completed))
+}
+
 // Counts the spots that had finished after `played_ms`, and releases the rest.
 pub fn State.end_break(edit self, caller: Caller, id: BreakId, played_ms: Size) -> Settlement {
+  // **Settling.** A break ends once. A spot that finished is shown, and any other is free again.
+  claim if succeeds { (old @breaks).has(id) and not @breaks.has(id) }
+  claim if succeeds and (old @breaks).get(id) is some(open) {
+    result.shown == open.lineup.completed(played_ms) and every at, spot in open.lineup.spots {
+      is_settled(
+        (old @campaigns).get(spot.campaign),
+        @campaigns.get(spot.campaign),
+        at < result.shown,
+      )
+    }
+  }
+
   open = @breaks.get(id) else fail Rejection.missing
   if not caller.may_manage(open.player) { fail Rejection.missing }
 
   shown = open.lineup.completed(played_ms)
-  for at, spot in open.lineup.spots { @campaign_to_edit(spot.campaign).settle(at < shown) }
+  for at, spot in open.lineup.spots {
+    invariant every i, other in open.lineup.spots {
+      if i < at {
+        is_settled((old @campaigns).get(other.campaign), @campaigns.get(other.campaign), i < shown)
+      } else {
+        identical(@campaigns.get(other.campaign), (old @campaigns).get(other.campaign))
+      }
+    }
+
+    prove every i, other in open.lineup.spots { i == at or other.campaign != spot.campaign }
+    @settle(spot.campaign, at < shown)
+  }
+
   @breaks.remove(id)
   Settlement { shown, released: open.lineup.spots.size - shown }
 }

@@ -32,8 +32,8 @@ fn is_allowed(make_edit: fn(edit State) fails Rejection) -> Bool {
 
 test "holds and open breaks can only change together" {
   expect is_allowed(state => state.open_break("next", break_of_fizz("north")))
-  expect not is_allowed(state => state.campaign_to_edit("fizz").hold())
-  expect not is_allowed(state => state.campaign_to_edit("fizz").settle(false))
+  expect not is_allowed(state => state.edit_campaign("fizz", it => it.hold()))
+  expect not is_allowed(state => state.edit_campaign("fizz", it => it.settle(false)))
   expect not is_allowed(state => state.breaks.insert("next", break_of_fizz("north")))
   expect not is_allowed(state => state.breaks.remove("playing"))
   expect not is_allowed(state => state.campaigns.remove("fizz"))
@@ -42,13 +42,13 @@ test "holds and open breaks can only change together" {
 test "a showing can't be counted without a break, or forgotten" {
   expect is_allowed(state => { _ = state.end_break(:operator, "playing", 20_000) })
   expect not is_allowed(state => {
-    state.campaign_to_edit("fizz").hold()
-    state.campaign_to_edit("fizz").settle(true)
+    state.edit_campaign("fizz", it => it.hold())
+    state.edit_campaign("fizz", it => it.settle(true))
   })
 
   expect not is_allowed(state => {
     state.campaigns.put("fizz", Campaign(terms))
-    state.campaign_to_edit("fizz").hold()
+    state.edit_campaign("fizz", it => it.hold())
   })
 }
 
