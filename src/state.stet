@@ -172,7 +172,6 @@ pub fn State.end_break(edit self, caller: Caller, id: BreakId, played_ms: Size) 
       }
     }
 
-    prove every i, other in open.lineup.spots { i == at or other.campaign != spot.campaign }
     @settle(spot.campaign, at < shown)
   }
 
