@@ -13,3 +13,14 @@
 5. When play resumes early, every spot that didn't finish goes back to its campaign.
 6. A caller has a lineup by its deadline, even if that's only filler.
 7. A spot airs only to an audience that its campaign bought, and only within the campaign's dates.
+
+## Other rules that a user would notice
+- A player's report is trusted. The played time isn't compared with the server's clock, and one past the break's end counts every spot.
+- A deadline runs from when the server reads the request, and doesn't include the network. A connection handles one request at a time, so breaks that are wanted at once each need their own.
+- The server gives up a tenth of the deadline early, or 10 ms if that's less, to leave time to send filler.
+- A caller that hangs up, or closes its sending side, while it waits for a lineup gets none and holds nothing.
+- If the server crashes or its disk fails while it books a break, the break may be open although no caller got it. `OPEN` shows it.
+- A campaign airs only if the whole break is within its dates.
+- Held spots count toward a campaign's pace, as if they'd been shown.
+- New terms don't change a break that's already open, and a quota can't go below what's shown and held. To stop a campaign, move its end into the past.
+- A campaign can't be removed while it's in an open break. Removing one forgets its counts.

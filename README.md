@@ -1,3 +1,67 @@
 # Filling the Cricket Break
 
-An ad selection server, which speaks lines of text over TCP. SPEC.md says what it's for.
+An ad selection server for live streams. A player asks for a break with an audience, a length and a deadline, and gets an ordered lineup of spots, padded with filler. The call stays open while the break plays. The player then says how much of it aired: finished spots count as shown, and the rest go back to their campaigns. Campaigns, counts and open breaks are kept on disk.
+
+## Running it
+
+    stet build -o breaks
+    export OPERATORS=desk:change-this-desk-token PLAYERS=feed:change-this-feed-token
+    ./breaks --listen 127.0.0.1:9000 --data data
+
+Each variable holds `name:token` pairs, with commas between them. Use random tokens, and a private network, since the protocol isn't encrypted. It's lines of text over TCP, so `nc 127.0.0.1 9000` will do as a client. An operator sets up the campaigns:
+
+    > AUTH change-this-desk-token
+    OK
+    > CAMPAIGN fizz cola 20 900 500 2027-01-01T00:00:00Z 2099-01-01T00:00:00Z * *
+    OK
+    > CAMPAIGN pop cola 10 600 500 2027-01-01T00:00:00Z 2099-01-01T00:00:00Z hi,ta *
+    OK
+    > CAMPAIGN vault bank 15 300 500 2027-01-01T00:00:00Z 2099-01-01T00:00:00Z * north
+    OK
+
+A wicket falls, and a player wants 50 seconds within 100 ms. The bank comes between the colas. Play resumes after 38 seconds, partway through the third spot (your id will differ):
+
+    > AUTH change-this-feed-token
+    OK
+    > BREAK hi north 50 100
+    LINEUP 0668a13e1394f0d81deb552c8c0a6355 fizz:20 vault:15 pop:10 filler=5
+    > END 0668a13e1394f0d81deb552c8c0a6355 38000
+    OK shown=2 released=1
+
+## The protocol
+A connection begins with `AUTH token`. After that, each request gets one reply, in order.
+
+| Who | Request | Reply |
+|-|-|-|
+| player | `BREAK language region seconds deadline-ms` | `LINEUP id campaign:seconds … filler=seconds`, or `FILLER seconds`, which holds nothing and needs no `END` |
+| both | `END id played-ms` | `OK shown=n released=n`. Send it when the break is over or cut short |
+| both | `OPEN [after-id]` | `OK n`, and a line for each of up to 100 open breaks: id, player, language, region, time booked and lineup |
+| operator | `CAMPAIGN name category seconds price quota starts ends languages regions` | `OK`. It adds a campaign, or changes its terms and keeps its counts |
+| operator | `STATUS name` | `OK quota=n shown=n held=n` |
+| operator | `LIST [after-name]` | `OK n`, and a line for each of up to 100 campaigns: its name and its counts |
+| operator | `REMOVE name` | `OK` |
+
+Names have 1 to 32 of `a-z`, `0-9` and `-`. Languages and regions are names with commas between them, or `*` for all. Times are in RFC 3339. Seconds go from 1 to 600, a deadline from 1 to 10,000, the price of one showing from 1 to 10^12, and a quota from 0 to 10^9. There's room for 10,000 campaigns, and for 10,000 open breaks for each player.
+
+A rejection is `ERR word`, and changes nothing (src/rejection.stet explains the words). `ERR down` means that a write may or may not have been saved. It's safe to send `END` again, and `ERR missing` then means that the first one counted. The server closes the connection after a bad `AUTH`, `ERR unknown`, `ERR long` (a line over 4,096 bytes), `ERR busy` (too many connections), or 15 minutes of silence.
+
+**If a call drops,** its spots stay held. Connect again and send `END`. If the lineup itself was lost, find it with `OPEN`, and end it at 0. A player sees and ends only its own breaks, and an operator anyone's.
+
+## How spots are chosen
+A spot's worth is its price, times how much faster than planned its campaign has to air to keep its promise, from 1 to 4. So one with nothing shown at half time counts double. The server looks for the set of spots with the most worth that fits, and whose rivals can be kept apart. The most valuable go first, since an early return cuts off the end.
+
+The search stops when it knows that it has the best set, when another call is waiting for its first lineup, or in time to save its best so far: 100 ms before the deadline, or halfway to it if that's later. If another call has meanwhile taken a chosen campaign's last showing, a short second search uses what's left. A caller gets only filler if nothing can air, or if its spots can't be saved in time.
+
+On four cores, 200 calls at once among 300 campaigns all had lineups within 65 ms. Among 10,000 campaigns that took 180 ms, or up to 2 s for the longest breaks when every quota was 1.
+
+In src/, a call goes from talk to filling (the deadline), through desk to a worker, and on to booking. That uses offers (targeting and pacing), search with its ceiling and handicap, and ordering. The rules are in lineup, campaigns and state.
+
+## What's proved
+- A lineup's spots never run over its seconds, and its filler is exactly the rest. Neighbors are never in the same category, and no campaign is in it twice.
+- A campaign's shown and held spots together never exceed its quota.
+- When a break is ended, each spot that had finished by the reported time adds one showing to its campaign, each other spot is released, and the break can't be ended again.
+- A campaign is offered only to an audience that it bought, within its dates, with quota left, and at one to four times its price. That a lineup is made only of current offers is tested.
+
+These are checked on every change, and nothing is saved if one is broken: a campaign holds one showing for each open break that it's in, and a showing is counted only as a hold ends.
+
+The rest is only tested: deadlines, pacing, the order of spots, that a finished search is the best possible (against trying every running order), the wording of replies, who may do what, calls that come at once, and that a lineup that was sent stays held through crashes and power failures.
