@@ -1,0 +1,239 @@
+// Plays two days of cricket through the built server, one with small quotas and one with large.
+// It checks every lineup and every count, and prints what each day cost.
+//
+// This starts in an empty folder, with the program's path in PROGRAM and a free port in PORT.
+import exec
+import io
+import net
+import random
+import settings
+import tasks
+import server/listener
+
+const campaign_count = 3_000
+const category_count = 30
+const language_count = 10
+const region_count = 50
+const break_count = 100
+
+// An empty list of languages or regions means all of them.
+data Campaign {
+  category: Int,
+  seconds: Int,
+  price: Int,
+  quota: Int,
+  languages: List<Int>,
+  regions: List<Int>,
+  shown: Int = 0,
+}
+
+// One stream, and what it heard in the latest break.
+type Feed {
+  connection: listener.Connection,
+  language: Int,
+  region: Int,
+  lineup: Text = "",
+  settled: Text = "",
+  waited: Duration = 0s,
+}
+
+data Score {
+  served: Int = 0,
+  billed: Int = 0,
+  asking: Duration = 0s,
+  reporting: Duration = 0s,
+  waits: List<Duration> = [],
+}
+
+fn check(holds: Bool, what: Literal) {
+  if not holds { panic(what) }
+}
+
+fn send(edit connection: listener.Connection, request: Str) -> Text {
+  connection.send("{request}\n")
+  connection.read_line(1 << 16).utf8_lossy()
+}
+
+fn sign_in(port: net.Port, caller: Str) -> listener.Connection {
+  var connection = listener.wrap_outgoing(net.connect("127.0.0.1", port).into_id(), 60s)
+  check(send(edit connection, "AUTH the-test-token-of-{caller}") == "OK", "couldn't sign in")
+  connection
+}
+
+fn draw_reach(edit rng: random.Rng, count: Size, most: Int) -> List<Int> {
+  if rng.chance(0.5) { return [] }
+  rng.sample(List.filled_by(count, i => i), 1 + rng.below(most))
+}
+
+// Category 0 has a seventh of the campaigns, and pays about twice as much for each second.
+fn draw_campaign(edit rng: random.Rng, least_quota: Int, most_quota: Int) -> Campaign {
+  category = if rng.below(7) == 0 { 0 } else { 1 + rng.below(category_count - 1) }
+  seconds = 6 + rng.below(25)
+  Campaign {
+    category,
+    seconds,
+    price: seconds * (700 + rng.below(601)) * if category == 0 { 2 } else { 1 },
+    quota: least_quota + rng.below(most_quota - least_quota + 1),
+    languages: draw_reach(edit rng, language_count, 4),
+    regions: draw_reach(edit rng, region_count, 8),
+  }
+}
+
+fn reach_text(prefix: Str, reach: [Int]) -> Text {
+  if reach.is_empty() { "*" } else { reach.map(number => "{prefix}-{number}").join(",") }
+}
+
+// Each has eight hours left and has shown nothing, so the earlier it began, the further it's
+// behind.
+fn add_campaigns(edit desk: listener.Connection, edit rng: random.Rng, campaigns: [Campaign]) {
+  now = Clock.now()
+  for number, it in campaigns {
+    dates = "{now - Duration.from_seconds(60 + rng.below(24 * 3_600))} {now + 8h}"
+    reach = "{reach_text("language", it.languages)} {reach_text("region", it.regions)}"
+    terms = "category-{it.category} {it.seconds} {it.price} {it.quota} {dates} {reach}"
+    check(send(edit desk, "CAMPAIGN ad-{number} {terms}") == "OK", "a campaign was refused")
+  }
+}
+
+fn number_in(word: Str?) -> Int { word?.to_int() else panic("a reply is malformed") }
+fn covers(reach: [Int], number: Int) -> Bool { reach.is_empty() or reach.has(number) }
+
+// Checks what a feed was told, and counts the spots that it showed. Returns their price.
+fn audit(feed: Feed, edit campaigns: [Campaign], length: Int, played: Int) -> Int {
+  words = feed.lineup.words().list()
+  ["LINEUP", _, .., filler] = words else panic("a reply is malformed")
+  var billed = 0, shown = 0, seconds = 0, previous = -1
+  for word in words[2..words.size - 1] {
+    edit campaign = campaigns[number_in(word.cut(':').0.strip_prefix("ad-"))]
+    check(campaign.category != previous, "rivals are side by side")
+    check(covers(campaign.languages, feed.language), "a spot aired in the wrong language")
+    check(covers(campaign.regions, feed.region), "a spot aired in the wrong region")
+    previous = campaign.category
+    seconds += campaign.seconds
+    if seconds <= played {
+      campaign.shown += 1
+      shown += 1
+      billed += campaign.price
+    }
+  }
+
+  check(seconds + number_in(filler.strip_prefix("filler=")) == length, "a break's length is wrong")
+  check(feed.settled == "OK shown={shown} released={words.size - 3 - shown}", "wrong settlement")
+  billed
+}
+
+fn play_break(
+  edit feeds: [Feed],
+  edit campaigns: [Campaign],
+  edit rng: random.Rng,
+  edit score: Score,
+) {
+  length = 30 + rng.below(121)
+  played = if rng.chance(0.5) { rng.below(length) } else { length }
+  wicket = Clock.monotonic()
+  tasks.each(edit feeds, (_, feed) => {
+    request = "BREAK language-{feed.language} region-{feed.region} {length} 200"
+    feed.lineup = send(edit feed.connection, request)
+    feed.waited = Clock.monotonic() - wicket
+  })
+
+  resumed = Clock.monotonic()
+  tasks.each(edit feeds, (_, feed) => {
+    if feed.lineup.strip_prefix("LINEUP ") is some(rest) {
+      feed.settled = send(edit feed.connection, "END {rest.cut(' ').0} {1_000 * played}")
+    }
+  })
+
+  score.asking += resumed - wicket
+  score.reporting += Clock.monotonic() - resumed
+  for feed in feeds {
+    score.waits.push(feed.waited)
+    if feed.lineup == "FILLER {length}" { continue }
+    score.served += 1
+    score.billed += audit(feed, edit campaigns, length, played)
+  }
+}
+
+// A lineup that came too late is released after its caller has had filler.
+fn wait_for_releases(edit desk: listener.Connection) {
+  for _ in 0..300 {
+    open = number_in(send(edit desk, "OPEN").strip_prefix("OK "))
+    if open == 0 { return }
+    for _ in 0..open { desk.skip_line() }
+    _ = tasks.sleep(100ms)
+  }
+}
+
+fn check_counts(edit desk: listener.Connection, campaigns: [Campaign]) {
+  for number, it in campaigns {
+    check(it.shown <= it.quota, "a campaign went past its quota")
+    expected = "OK quota={it.quota} shown={it.shown} held=0"
+    check(send(edit desk, "STATUS ad-{number}") == expected, "a campaign's counts are wrong")
+  }
+}
+
+fn play_day(port: net.Port, least_quota: Int, most_quota: Int) -> Score {
+  var rng = random.new(least_quota), desk = sign_in(port, "desk"), score = Score {}
+  var campaigns =
+    List.filled_by(campaign_count, _ => draw_campaign(edit rng, least_quota, most_quota))
+  add_campaigns(edit desk, edit rng, campaigns)
+  var feeds = List.filled_by(language_count * region_count, i => Feed {
+    connection: sign_in(port, "feed"),
+    language: i % language_count,
+    region: i / language_count,
+  })
+
+  for _ in 0..break_count { play_break(edit feeds, edit campaigns, edit rng, edit score) }
+  wait_for_releases(edit desk)
+  check_counts(edit desk, campaigns)
+  score
+}
+
+fn report(score: Score) {
+  waits = score.waits.sorted()
+  Console.print("  served {score.served} of {waits.size} calls, and billed {score.billed}")
+  Console.print("  asking took {score.asking.ms()} ms, and reporting {score.reporting.ms()} ms")
+  Console.print(
+    "  half had an answer in {waits[waits.size / 2]}, and all in {waits[waits.size - 1]}"
+  )
+}
+
+// Prints the server's peak memory, if this system tells it, and its CPU time.
+fn stop(server: exec.Child) {
+  status = io.read("/proc/{Exec.pid(server)}/status") catch _ { [] }
+  for line in status.utf8_lossy().lines() {
+    if line.strip_prefix("VmHWM:") is some(peak) { Console.print("  peak memory {peak.trim()}") }
+  }
+
+  check(Exec.signal(server, :term, false) is :done, "the server couldn't be stopped")
+  _ = tasks.limit_waits(10s, () => Exec.wait_without_reaping(server))
+  if Exec.resource_usage(server) is :ok(user, system, _) {
+    Console.print(
+      "  CPU time {user / 1_000} ms in the server, and {system / 1_000} ms in the system"
+    )
+  }
+
+  check(exec.stop(server, :term, 1s) is :exited(0), "the server didn't stop cleanly")
+}
+
+fn main() {
+  program = Env.get("PROGRAM") else panic("PROGRAM isn't set")
+  port = settings.port("PORT") else panic("PORT isn't set")
+  tokens: List<exec.EnvVar> = [
+    exec.EnvVar { name: "OPERATORS", value: "desk:the-test-token-of-desk" },
+    exec.EnvVar { name: "PLAYERS", value: "feed:the-test-token-of-feed" },
+  ]
+  options = exec.Start { output: :pipe, error: :inherit, settings: tokens }
+  for (least_quota, most_quota) in [(5, 200), (1_000, 9_000)] {
+    words = ["--listen", "127.0.0.1:{port}", "--data", "data-{least_quota}"]
+    :started(server) =
+      exec.start(exec.any_program(program, words), options) else panic("the server didn't start")
+    check(Exec.stream(server, :output)?.next() is not none, "the server didn't start")
+
+    Console.print("quotas of {least_quota} to {most_quota}:")
+    score = play_day(port, least_quota, most_quota)
+    check(score.served > 0, "no call had a lineup")
+    report(score)
+    stop(server)
+  }
+}
