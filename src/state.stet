@@ -8,7 +8,7 @@ import ./offers { Audience, Offer, Slot }
 import ./rejection { Rejection }
 import ./units { BreakId, Name }
 
-const max_campaigns = 10_000
+pub const max_campaigns = 10_000
 const max_open_breaks = 10_000  // For each player.
 const page_size = 100
 

@@ -1,0 +1,105 @@
+// The campaigns and the open breaks, as they're kept in memory. Other modules can't write its
+// fields.
+import sorted
+import ./access { Caller }
+import ./campaigns { Campaign, Terms }
+import ./rejection { Rejection }
+import ./state { max_campaigns, OpenBreak, Settlement }
+import ./units { BreakId, Name }
+
+const max_open_breaks = 10_000  // For each player.
+const page_size = 100
+
+pub type Ledger {
+  pub readonly campaigns: Map<Name, Campaign> = Map(),
+  pub readonly breaks: Map<BreakId, OpenBreak> = Map(),
+  open_by_player: Map<Text, Int> = Map(),
+}
+
+pub fn Ledger.new() -> Ledger { Ledger {} }
+
+// ## Campaigns
+
+pub fn Ledger.campaign(self, name: Name) -> Campaign {
+  @campaigns.get(name) else fail Rejection.missing
+}
+
+// Adds a campaign, or gives it new terms and keeps its counts.
+pub fn Ledger.set_campaign(edit self, name: Name, terms: Terms) {
+  if edit @campaigns.get(name) is some(campaign) { return campaign.revise(terms) }
+  if @campaigns.size >= max_campaigns { fail Rejection.full }
+  @campaigns[name] = Campaign(terms)
+}
+
+pub fn Ledger.remove_campaign(edit self, name: Name) {
+  if @campaign(name).held > 0 { fail Rejection.held }
+  @campaigns.swap_remove(name)
+}
+
+pub fn Ledger.campaigns_after(self, after: Str) -> List<(Name, Campaign)> {
+  page_of(@campaigns, (name, _) => name > after)
+}
+
+// Returns the first rows that are wanted, in the order of their keys.
+fn page_of<K: Key + Ordered + Copy, V: Copy>(
+  rows: Map<K, V>,
+  is_wanted: fn(K, V) -> Bool,
+) -> List<(K, V)> {
+  var wanted = List<Int>()
+  for at in 0..rows.size {
+    if is_wanted(rows.key_at(at), rows.value_at(at)) { wanted.push(at) }
+  }
+
+  first = sorted.smallest(wanted, page_size, (a, b) => rows.key_at(a) < rows.key_at(b))
+  first.map(at => (copy rows.key_at(at), copy rows.value_at(at)))
+}
+
+// ## Breaks
+
+// Holds a showing for each spot. They all have to be on offer.
+pub fn Ledger.open_break(edit self, take id: BreakId, take open: OpenBreak) {
+  require not @breaks.has(id)
+
+  edit count = @open_by_player.get_or_insert(open.player, 0)
+  if count >= max_open_breaks { fail Rejection.full }
+  count += 1
+  for spot in open.lineup.spots { @campaigns[spot.campaign].hold() }
+  @breaks.put(id, open)
+}
+
+// Returns a page of the breaks that the caller may end, oldest first.
+pub fn Ledger.breaks_after(self, caller: Caller, after: Str) -> List<(BreakId, OpenBreak)> {
+  page_of(@breaks, (id, open) => id > after and caller.may_manage(open.player))
+}
+
+spec fn is_settled(before: Campaign?, after: Campaign?, was_completed: Bool) -> Bool {
+  before is some(was)
+    and after is some(now)
+    and now.held == was.held - 1
+    and now.shown == was.shown + Int(was_completed)
+}
+
+// Counts the spots that had finished after `played_ms`, and releases the rest.
+pub fn Ledger.end_break(edit self, caller: Caller, id: BreakId, played_ms: Size) -> Settlement {
+  // **Settling.** A break ends once. A spot that finished is shown, and any other is free again.
+  tested claim if succeeds { (old @breaks).has(id) and not @breaks.has(id) }
+  tested claim if succeeds and (old @breaks).get(id) is some(open) {
+    result.shown == open.lineup.completed(played_ms) and every at, spot in open.lineup.spots {
+      is_settled(
+        (old @campaigns).get(spot.campaign),
+        @campaigns.get(spot.campaign),
+        at < result.shown,
+      )
+    }
+  }
+
+  if not (@breaks.get(id) is some(found) and caller.may_manage(found.player)) {
+    fail Rejection.missing
+  }
+
+  open = @breaks.swap_remove(id) else panic("the break was just found")
+  @open_by_player[open.player] -= 1
+  shown = open.lineup.completed(played_ms)
+  for at, spot in open.lineup.spots { @campaigns[spot.campaign].settle(at < shown) }
+  Settlement { shown, released: open.lineup.spots.size - shown }
+}

@@ -1,0 +1,102 @@
+import random
+import ./lineup { Lineup, Spot }
+import ./offers { Audience }
+import ./state { State }
+
+const terms = Terms {
+  category: "cola",
+  seconds: 20,
+  price: 7,
+  quota: 1_000_000,
+  starts: Moment.epoch(),
+  ends: Moment.epoch() + 10h,
+  languages: :all,
+  regions: :all,
+}
+
+const audience = Audience { language: "hi", region: "north" }
+
+fn break_of_fizz(player: Str) -> OpenBreak {
+  var lineup = Lineup(30)
+  expect lineup.add(Spot { campaign: "fizz", category: "cola", seconds: 20 })
+  OpenBreak { player, audience, booked: Moment.epoch(), lineup }
+}
+
+test "a player that never ends its breaks is stopped, and the others aren't" {
+  var ledger = Ledger()
+  ledger.set_campaign("fizz", terms)
+  for i in 0..10_000 { ledger.open_break("{i}", break_of_fizz("north")) }
+  expect ledger.open_break("next", break_of_fizz("north")) fails :full
+  ledger.open_break("next", break_of_fizz("south"))
+
+  _ = ledger.end_break(:operator, "0", 0)
+  ledger.open_break("last", break_of_fizz("north"))
+}
+
+test "there's room for 10,000 campaigns, which are listed 100 at a time" {
+  var ledger = Ledger()
+  for i in reverse 10_000..20_000 { ledger.set_campaign("{i}", terms) }
+  expect ledger.set_campaign("more", terms) fails :full
+  ledger.set_campaign("10000", terms)
+
+  page = ledger.campaigns_after("10099")
+  expect page.map(row => copy row.0) == List<Name>.filled_by(100, i => "{10_100 + i}")
+}
+
+// Returns why a call was rejected, or what it returned.
+fn outcome(call: fn() -> Text fails Rejection) -> Text {
+  call() catch reason { "ERR {reason.name}" }
+}
+
+test "any commands have the answers that the plain tables give" (seed: u16) {
+  var rng = random.new(seed), ledger = Ledger(), plain = State()
+  callers: List<Caller> = [:operator, :player("north"), :player("south")]
+  for step in 0..80 {
+    name: Name = "c{rng.below(6)}"
+    caller = callers[rng.below(3)]
+    match rng.below(6) {
+      0 | 1 => {
+        next = Terms { ..terms, category: "{rng.below(3)}", quota: rng.below(5) }
+        expect outcome(() => {
+          ledger.set_campaign(name, next)
+          ""
+        })
+          == outcome(() => {
+            plain.set_campaign(name, next)
+            ""
+          })
+      }
+      2 => {
+        expect outcome(() => {
+          ledger.remove_campaign(name)
+          ""
+        })
+          == outcome(() => {
+            plain.remove_campaign(name)
+            ""
+          })
+      }
+      3 => {
+        var lineup = Lineup(60)
+        for offer in plain.offers(offers.Slot { audience, seconds: 60 }, terms.starts) {
+          _ = lineup.add(offer.spot)
+        }
+
+        player = ["north", "south"][rng.below(2)]
+        open = OpenBreak { player, audience, booked: terms.starts, lineup }
+        ledger.open_break("{step % 16}-{step}", open)
+        plain.open_break("{step % 16}-{step}", open)
+      }
+      else => {
+        id = rng.choice(ledger.breaks.keys()) else "none"
+        played_ms = 10_000 * rng.below(8)
+        expect outcome(() => "{ledger.end_break(caller, id, played_ms)}")
+          == outcome(() => "{plain.end_break(caller, id, played_ms)}")
+      }
+    }
+
+    after = ["", "3", "{name}"][rng.below(3)]
+    expect ledger.campaigns_after(after) == plain.campaigns_after(after)
+    expect ledger.breaks_after(caller, after) == plain.breaks_after(caller, after)
+  }
+}
