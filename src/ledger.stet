@@ -11,12 +11,19 @@ const max_open_breaks = 10_000  // For each player.
 const page_size = 100
 
 pub type Ledger {
-  pub readonly campaigns: Map<Name, Campaign> = Map(),
-  pub readonly breaks: Map<BreakId, OpenBreak> = Map(),
-  open_by_player: Map<Text, Int> = Map(),
+  pub readonly campaigns: Map<Name, Campaign>,
+  pub readonly breaks: Map<BreakId, OpenBreak>,
+  open_by_player: Map<Text, Int>,
 }
 
-pub fn Ledger.new() -> Ledger { Ledger {} }
+pub fn Ledger.new(
+  take campaigns: Map<Name, Campaign> = Map(),
+  take breaks: Map<BreakId, OpenBreak> = Map(),
+) -> Ledger {
+  var open_by_player = Map<Text, Int>()
+  for _, open in breaks { open_by_player.increment(open.player) }
+  Ledger { campaigns, breaks, open_by_player }
+}
 
 // ## Campaigns
 

@@ -29,6 +29,9 @@ test "a player that never ends its breaks is stopped, and the others aren't" {
   expect ledger.open_break("next", break_of_fizz("north")) fails :full
   ledger.open_break("next", break_of_fizz("south"))
 
+  ledger = Ledger(ledger.campaigns, ledger.breaks)  // A restart doesn't forget them.
+  expect ledger.open_break("last", break_of_fizz("north")) fails :full
+
   _ = ledger.end_break(:operator, "0", 0)
   ledger.open_break("last", break_of_fizz("north"))
 }

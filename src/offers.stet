@@ -1,5 +1,5 @@
 // Which campaigns may air in a break, and what each one's spot is worth.
-import ./campaigns { Campaign, Reach }
+import ./campaigns { Campaign, Reach, Terms }
 import ./lineup { Spot }
 import ./units { Name, Seconds }
 
@@ -36,11 +36,14 @@ pub fn offer(name: Name, campaign: Campaign, slot: Slot, now: Moment) -> Offer? 
   }
 
   if not may_air(campaign, slot, now) { return none }
-  terms = campaign.terms
   Offer {
-    spot: Spot { campaign: name, category: terms.category, seconds: terms.seconds },
-    worth: terms.price * urgency(campaign, now),
+    spot: spot_of(name, campaign.terms),
+    worth: campaign.terms.price * urgency(campaign, now),
   }
+}
+
+pub fn spot_of(name: Name, terms: Terms) -> Spot {
+  Spot { campaign: name, category: terms.category, seconds: terms.seconds }
 }
 
 // The whole break has to be within the campaign's dates, since its spot may air anywhere in it.

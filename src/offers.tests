@@ -1,5 +1,3 @@
-import ./campaigns { Terms }
-
 const slot = Slot { audience: Audience { language: "hi", region: "north" }, seconds: 60 }
 
 // It promises 10 showings over 10 hours.

@@ -15,18 +15,22 @@ const page_size = 100
 // A break whose end hasn't been reported. Each of its spots holds one showing of its campaign.
 pub data OpenBreak { player: Text, audience: Audience, booked: Moment, lineup: Lineup }
 
-data BreakIndexes { player: store.Index<Text>, campaign: store.Index<Text> }
+pub data BreakIndexes { player: store.Index<Text>, campaign: store.Index<Text> }
 
-BreakIndexes is store.Indexes<BreakId, OpenBreak> {
+pub BreakIndexes is store.Indexes<BreakId, OpenBreak> {
   fn add_keys(edit self, _id: BreakId, open: OpenBreak) {
     @player.add(open.player)
     for spot in open.lineup.spots { @campaign.add(spot.campaign) }
   }
 }
 
-pub type State {
+// The changes that were saved together, as journal.stet writes them.
+pub data Page { entries: List<u8> = [] }
+
+pub data State {
   campaigns: store.Table<Name, Campaign> = store.Table(max_rows: max_campaigns),
   breaks: store.Table<BreakId, OpenBreak, store.InMemory, BreakIndexes> = store.Table(),
+  log: store.Table<Int, Page> = store.Table(),  // What has happened since. It counts from 0.
 }
 
 pub State is store.Tables

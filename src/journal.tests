@@ -1,0 +1,67 @@
+import random
+import ./offers { Slot }
+
+const terms = Terms {
+  category: "cola",
+  seconds: 20,
+  price: 7,
+  quota: 9,
+  starts: Moment.epoch(),
+  ends: Moment.epoch() + 10h,
+  languages: :only(["hi", "ta"]),
+  regions: :all,
+}
+
+const slot = Slot { audience: Audience { language: "hi", region: "north" }, seconds: 60 }
+
+// Makes one change, and logs it unless it's rejected.
+fn change(edit ledger: Ledger, edit page: Page, edit rng: random.Rng, id: Str) {
+  name: Name = "c{rng.below(6)}"
+  match rng.below(6) {
+    0 | 1 => {
+      next = Terms { ..terms, category: "{rng.below(3)}", seconds: 5 + rng.below(20) }
+      ledger.set_campaign(name, next)
+      write(edit page, :set_campaign(name, next))
+    }
+    2 => {
+      ledger.remove_campaign(name)
+      write(edit page, :remove_campaign(name))
+    }
+    3 => {
+      var lineup = Lineup(slot.seconds)
+      for each_name, campaign in ledger.campaigns {
+        offer = offers.offer(each_name, campaign, slot, terms.starts) else continue
+        _ = lineup.add(offer.spot)
+      }
+
+      open = OpenBreak { player: "north", audience: slot.audience, booked: terms.starts, lineup }
+      ledger.open_break(id, open)
+      write(edit page, opening(id, open))
+    }
+    else => {
+      ended = rng.choice(ledger.breaks.keys()) else "none"
+      played_ms = 10_000 * rng.below(8)
+      _ = ledger.end_break(:operator, ended, played_ms)
+      write(edit page, :end_break(ended, played_ms))
+    }
+  }
+}
+
+test "the ledger is loaded as it was, whenever the log is folded" (seed: u16) {
+  var rng = random.new(seed), ledger = Ledger(), state = State()
+  for batch in 0..20 {
+    var page = Page {}
+    for i in 0..rng.below(6) {
+      change(edit ledger, edit page, edit rng, "{batch}-{i}") catch _ {}
+    }
+
+    state.log.insert(state.log.size(), page)
+    if rng.below(5) == 0 {
+      fold(edit state, ledger)
+      expect state.log.size() == 0
+    }
+
+    loaded = load(state)
+    expect loaded.campaigns == ledger.campaigns and loaded.breaks == ledger.breaks
+  }
+}
