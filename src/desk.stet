@@ -1,34 +1,66 @@
-// Where connections leave orders for the workers, and collect their answers. All cores share it.
+// Where connections leave orders for the clerk and collect their answers, and where the clerk
+// leaves searches for the workers. All cores share it.
 import tasks
-import ./booking { Booking }
-import ./offers { Slot }
-import ./rejection { Rejection }
+import ./access { Caller }
+import ./lineup { Lineup }
+import ./offers { Offer, Slot }
+import ./protocol { Command }
+import ./units { BreakId }
 
 const max_waiting_orders = 10_000
+const max_waiting_searches = 4
 
 pub const orders_changed = tasks.Notify.new()
+pub const searches_changed = tasks.Notify.new()
 const answer_posted = tasks.Notify.new()
 
 pub type TicketId = distinct Int
-pub data Order { player: Text, slot: Slot, search_until: MonotonicTime, due: MonotonicTime }
-pub type Answer = booked(Booking) | filler | rejected(Rejection)
+
+// A player's request for a break.
+pub data Call { player: Text, slot: Slot, search_until: MonotonicTime, due: MonotonicTime }
+
+pub type Job =
+  | fill(Call)
+  | hold(Call, planned: Lineup)  // A worker has searched for this call.
+  | release(BreakId)             // No caller has seen this lineup.
+  | run(Caller, Command)
+
+pub data Order { ticket: TicketId, job: Job }
+pub data Assignment { ticket: TicketId, call: Call, offers: List<Offer> }
+
+pub type Answer =
+  | booked(id: BreakId, reply: Text)
+  | reply(Text)
+  | unserved  // There's nothing to air, or no time, or the disk has failed.
+
+pub fn Answer.into_reply(take self) -> Text? {
+  match take self {
+    :booked(_, reply) | :reply(reply) => reply
+    :unserved => none
+  }
+}
 
 pub locked port Desk = Tickets {
   submit,
   has_answer,
-  close,
-  next_order,
+  collect,
+  abandon,
   has_orders,
+  take_orders,
   post,
+  assign,
+  next_search,
+  has_searches,
+  hand_back,
   stop,
   is_stopped,
 }
 
-// A ticket is open for as long as its caller is waiting. Each answer is either refused by `post` or
-// returned by `close`, so exactly one task has to deal with it.
+// A ticket is open for as long as its caller is waiting. A lineup that isn't collected is released.
 pub type Tickets {
   issued: Int = 0,
-  waiting: Deque<(TicketId, Order)> = Deque(),
+  orders: Deque<Order> = Deque(),
+  searches: Deque<Assignment> = Deque(),
   answers: Map<TicketId, Answer?> = Map(),
   was_stopped: Bool = false,
 }
@@ -38,46 +70,85 @@ pub fn Tickets.new() -> Tickets { Tickets {} }
 // Returns the key that's woken when this ticket has an answer.
 pub fn answered(ticket: TicketId) -> tasks.Notify { answer_posted.derive(Int(ticket)) }
 
+fn Tickets.enqueue(edit self, take order: Order, is_urgent: Bool) {
+  if @orders.is_empty() { orders_changed.wake_all() }
+  if is_urgent { @orders.push_front(order) } else { @orders.push_back(order) }
+}
+
+fn Tickets.discard(edit self, ticket: TicketId, answer: Answer?) {
+  if answer is some(:booked(id, _)) { @enqueue(Order { ticket, job: :release(id) }, true) }
+}
+
 // ## For connections
 
-// Returns none if too many orders are waiting.
-fn Tickets.submit(edit self, order: Order) -> TicketId? {
-  if @waiting.size >= max_waiting_orders { return none }
+// Returns none for a call if too many orders are waiting. Commands can't pile up, since a
+// connection never gives up on one.
+fn Tickets.submit(edit self, take job: Job) -> TicketId? {
+  if job is :fill(_) and @orders.size >= max_waiting_orders { return none }
   @issued += 1
   ticket = TicketId(@issued)
   @answers[ticket] = none
-  @waiting.push_back((ticket, order))
-  orders_changed.wake_all()
+  @enqueue(Order { ticket, job }, false)
   ticket
 }
 
 fn Tickets.has_answer(self, ticket: TicketId) -> Bool { @answers.get(ticket) is some(some(_)) }
 
-fn Tickets.close(edit self, ticket: TicketId) -> Answer? { try @answers.swap_remove(ticket) }
+// Closes the ticket, and returns its answer if it has one.
+fn Tickets.collect(edit self, ticket: TicketId) -> Answer? { try @answers.swap_remove(ticket) }
 
-// ## For workers
+fn Tickets.abandon(edit self, ticket: TicketId) { @discard(ticket, @collect(ticket)) }
 
-// Returns the oldest order whose caller is still waiting.
-fn Tickets.next_order(edit self) -> (TicketId, Order)? {
-  loop {
-    (ticket, order) = try @waiting.pop_front()
-    if @answers.has(ticket) { return (ticket, order) }
+// ## For the clerk
+
+fn Tickets.has_orders(self) -> Bool { not @orders.is_empty() }
+
+// Returns the oldest orders, skipping those whose callers have stopped waiting.
+fn Tickets.take_orders(edit self, most: Size) -> List<Order> {
+  var taken = List<Order>()
+  while taken.size < most {
+    order = @orders.pop_front() else break
+    if order.job is :release(_) or @answers.has(order.ticket) { taken.push(order) }
+  }
+
+  taken
+}
+
+fn Tickets.post(edit self, take answers: List<(TicketId, Answer)>) {
+  for (ticket, answer) in take answers {
+    if edit @answers.get(ticket) is some(place) {
+      place = answer
+      answered(ticket).wake_all()
+    } else {
+      @discard(ticket, answer)
+    }
   }
 }
 
-fn Tickets.has_orders(self) -> Bool { not @waiting.is_empty() }
-
-// Returns false if the caller has stopped waiting.
-fn Tickets.post(edit self, ticket: TicketId, answer: Answer) -> Bool {
-  if not @answers.has(ticket) { return false }
-  @answers[ticket] = answer
-  answered(ticket).wake_all()
+// Returns false if the workers are behind.
+fn Tickets.assign(edit self, take search: Assignment) -> Bool {
+  if @searches.size >= max_waiting_searches { return false }
+  @searches.push_back(search)
+  searches_changed.wake_all()
   true
 }
+
+// ## For workers
+
+fn Tickets.next_search(edit self) -> Assignment? { @searches.pop_front() }
+fn Tickets.has_searches(self) -> Bool { not @searches.is_empty() }
+
+// The call has already had its turn in the line.
+fn Tickets.hand_back(edit self, ticket: TicketId, take call: Call, take planned: Lineup) {
+  @enqueue(Order { ticket, job: :hold(call, planned) }, true)
+}
+
+// ## For main
 
 fn Tickets.stop(edit self) {
   @was_stopped = true
   orders_changed.wake_all()
+  searches_changed.wake_all()
 }
 
 fn Tickets.is_stopped(self) -> Bool { @was_stopped }

@@ -3,8 +3,10 @@
 import sorted
 import ./access { Caller }
 import ./campaigns { Campaign, Terms }
+import ./lineup { Spot }
+import ./offers { Offer, Slot }
 import ./rejection { Rejection }
-import ./state { max_campaigns, OpenBreak, Settlement }
+import ./state { max_campaigns, OpenBreak }
 import ./units { BreakId, Name }
 
 const max_open_breaks = 10_000  // For each player.
@@ -47,6 +49,18 @@ pub fn Ledger.campaigns_after(self, after: Str) -> List<(Name, Campaign)> {
   page_of(@campaigns, (name, _) => name > after)
 }
 
+// Returns them in the order of their names.
+pub fn Ledger.offers(self, slot: Slot, now: Moment) -> List<Offer> {
+  var found = @campaigns.filter_map((name, campaign) => offers.offer(name, campaign, slot, now))
+  found.sort_by(offer => offer.spot.campaign[..])
+  found
+}
+
+pub fn Ledger.is_on_offer(self, spot: Spot, slot: Slot, now: Moment) -> Bool {
+  campaign = @campaigns.get(spot.campaign) else return false
+  offers.offer(spot.campaign, campaign, slot, now)?.spot == spot
+}
+
 // Returns the first rows that are wanted, in the order of their keys.
 fn page_of<K: Key + Ordered + Copy, V: Copy>(
   rows: Map<K, V>,
@@ -78,6 +92,8 @@ pub fn Ledger.open_break(edit self, take id: BreakId, take open: OpenBreak) {
 pub fn Ledger.breaks_after(self, caller: Caller, after: Str) -> List<(BreakId, OpenBreak)> {
   page_of(@breaks, (id, open) => id > after and caller.may_manage(open.player))
 }
+
+pub data Settlement { shown: Size, released: Size }
 
 spec fn is_settled(before: Campaign?, after: Campaign?, was_completed: Bool) -> Bool {
   before is some(was)

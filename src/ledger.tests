@@ -1,7 +1,7 @@
 import random
-import ./lineup { Lineup, Spot }
+import ./lineup { Lineup }
 import ./offers { Audience }
-import ./state { State }
+import ./plain { Plain }
 
 const terms = Terms {
   category: "cola",
@@ -52,7 +52,7 @@ fn outcome(call: fn() -> Text fails Rejection) -> Text {
 }
 
 test "any commands have the answers that the plain tables give" (seed: u16) {
-  var rng = random.new(seed), ledger = Ledger(), plain = State()
+  var rng = random.new(seed), ledger = Ledger(), plain = Plain()
   callers: List<Caller> = [:operator, :player("north"), :player("south")]
   for step in 0..80 {
     name: Name = "c{rng.below(6)}"

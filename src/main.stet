@@ -10,6 +10,7 @@ import tasks
 import server/listener
 import server/saved_state
 import ./access { Keyring }
+import ./clerk
 import ./desk { Desk, Tickets }
 import ./filling
 import ./state { database }
@@ -34,10 +35,11 @@ fn run_listener(address: net.Address, keyring: Keyring) {
   if not has_listened { tasks.quit(1) }
 }
 
-// The listener has a core to itself, so that no search can make it miss a deadline.
+// The listener and the clerk each have a core, so that no search can make a call miss its deadline.
 fn run_cores(address: net.Address, keyring: Keyring) {
-  cores.each(cores.count().clamp(2, max_cores), core => {
-    if core > 0 { return filling.run_workers() }
+  cores.each(cores.count().clamp(3, max_cores), core => {
+    if core == 1 { return clerk.run() }
+    if core > 1 { return filling.run_workers() }
     run_listener(address, keyring)
     Desk.stop()
   })
@@ -50,7 +52,10 @@ fn main() {
   options = cli.read<Options>("breaks")
   keyring = access.read_keyring()
   data: Path = options.data?.path() else "data"
-  with saved_state.Store = database.open_in(data), Desk = Tickets() {
+
+  // A fold has to be one change, however much it writes.
+  saving = saved_state.Options { max_change_bytes: system.no_limit }
+  with saved_state.Store = database.open_in(data, saving), Desk = Tickets() {
     database.upkeep().run(() => run_cores(options.listen, keyring))
   }
 }

@@ -225,6 +225,43 @@ test "whatever fails, a report that's sent again counts exactly once" {
   })
 }
 
+test "whatever fails while the log is folded into the tables, no count changes" {
+  with_server(() => {
+    add_campaigns(three)
+    (first, _) = ask("north", 20)
+    expect send("north", "END {first} 20000") == "OK shown=1 released=0"
+    (second, _) = ask("north", 45)
+    simulate(() => wait(11s))
+
+    sign_in("after", "desk")
+    expect send("after", "LIST")
+      == "OK 3\nfizz quota=1 shown=1 held=0\npop quota=1 shown=0 held=1\nvault quota=1 shown=0 held=1"
+    expect send("after", "END {second} 15000") == "OK shown=1 released=1"
+  })
+}
+
+test "ids keep their order when the clock goes back, even across a restart" {
+  with_server(() => {
+    add_campaigns(["fizz cola 20 900 9"])
+    (first, _) = ask("north", 20)
+    scenarios.move_clock(-1h)
+    (second, _) = ask("north", 20)
+    power_loss()
+    start([])
+    sign_in("after", "north")
+    expect first.size == 32 and first < second < ask("after", 20).0
+  })
+}
+
+test "a read doesn't see or share the failure of the writes that came with it" {
+  with_server(() => {
+    add_campaigns(three)
+    set_disk_fault(:full)
+    replies = simulate(only: [], () => tasks.all(() => ask("north", 45).1, () => status("fizz")))
+    expect replies == ("FILLER 45", "OK quota=1 shown=0 held=0")
+  })
+}
+
 // ## Deadlines
 
 test "if the disk is too slow, each call gets filler by its deadline, and nothing stays held" {

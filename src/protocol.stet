@@ -9,14 +9,15 @@ import ./units { BreakId, Name, Price, Seconds, Showings }
 
 const max_deadline_ms = 10_000
 
-pub type Request =
+pub type Command =
   | set_campaign(name: Name, terms: Terms)
   | status(name: Name)
   | remove_campaign(name: Name)
   | list_campaigns(after: Text)
   | list_breaks(after: Text)
-  | fill_break(slot: Slot, deadline: Duration)
   | end_break(id: BreakId, played_ms: Size)
+
+pub type Request = fill_break(slot: Slot, deadline: Duration) | command(Command)
 
 // Returns the token in a connection's first line.
 pub fn parse_sign_in(line: [u8]) -> Str? { (try line.utf8()).strip_prefix("AUTH ") }
@@ -24,7 +25,14 @@ pub fn parse_sign_in(line: [u8]) -> Str? { (try line.utf8()).strip_prefix("AUTH 
 pub fn parse(line: [u8]) -> Request {
   text = line.utf8() else fail Rejection.unknown
   words = text.words().list()
-  match words[..] {
+  ["BREAK", language, region, seconds, deadline_ms] =
+    words else return :command(parse_command(words))
+  audience = Audience { language: parse_name(language), region: parse_name(region) }
+  :fill_break(Slot { audience, seconds: parse_seconds(seconds) }, parse_deadline(deadline_ms))
+}
+
+fn parse_command(words: [Str]) -> Command {
+  match words {
     ["CAMPAIGN", name, ..] => :set_campaign(parse_name(name), parse_terms(words[2..]))
     ["STATUS", name] => :status(parse_name(name))
     ["REMOVE", name] => :remove_campaign(parse_name(name))
@@ -32,10 +40,6 @@ pub fn parse(line: [u8]) -> Request {
     ["LIST", after] => :list_campaigns(after)
     ["OPEN"] => :list_breaks("")
     ["OPEN", after] => :list_breaks(after)
-    ["BREAK", language, region, seconds, deadline_ms] => {
-      audience = Audience { language: parse_name(language), region: parse_name(region) }
-      :fill_break(Slot { audience, seconds: parse_seconds(seconds) }, parse_deadline(deadline_ms))
-    }
     ["END", id, played_ms] =>
       :end_break(id, Size.of(parse_number(played_ms)) else fail Rejection.bad)
     ["CAMPAIGN" | "STATUS" | "REMOVE" | "LIST" | "OPEN" | "BREAK" | "END", ..] =>

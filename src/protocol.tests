@@ -1,7 +1,8 @@
 const dates = "2027-01-01T00:00:00Z 2027-01-02T05:30:00+05:30"
 
 test "a campaign's terms are read" {
-  expect parse("CAMPAIGN fizz cola 20 900 5 {dates} hi,ta *") is :set_campaign("fizz", terms)
+  expect parse("CAMPAIGN fizz cola 20 900 5 {dates} hi,ta *")
+      is :command(:set_campaign("fizz", terms))
     and (terms.category, terms.seconds, terms.price, terms.quota) == ("cola", 20, 900, 5)
     and terms.ends - terms.starts == 24h
     and terms.languages == :only(["hi", "ta"])

@@ -1,3 +1,6 @@
+import ./campaigns { Terms }
+import ./lineup { Spot }
+
 const terms = Terms {
   category: "cola",
   seconds: 20,
@@ -16,13 +19,15 @@ fn break_of_fizz(player: Str) -> OpenBreak {
   OpenBreak { player, audience, booked: Moment.epoch(), lineup }
 }
 
-// Returns whether the rules allow this edit, to a State in which fizz has been shown once, and is
-// in the break "playing".
-fn is_allowed(make_edit: fn(edit State) fails Rejection) -> Bool {
+fn State.hold_fizz(edit self) { expect @campaigns.update("fizz", it => it.hold()) }
+fn State.settle_fizz(edit self) { expect @campaigns.update("fizz", it => it.settle(false)) }
+
+// Returns whether the rules allow this edit, to a State in which fizz is in the break "playing".
+fn is_allowed(make_edit: fn(edit State)) -> Bool {
   var before = State {}
-  before.set_campaign("fizz", terms)
-  for id in ["over", "playing"] { before.open_break(id, break_of_fizz("north")) }
-  _ = before.end_break(:operator, "over", 20_000)
+  before.campaigns.insert("fizz", Campaign(terms))
+  before.hold_fizz()
+  before.breaks.insert("playing", break_of_fizz("north"))
 
   var after = copy before, tx = saved_state.fake_tx("", Moment.epoch())
   make_edit(edit after)
@@ -31,41 +36,19 @@ fn is_allowed(make_edit: fn(edit State) fails Rejection) -> Bool {
 }
 
 test "holds and open breaks can only change together" {
-  expect is_allowed(state => state.open_break("next", break_of_fizz("north")))
-  expect not is_allowed(state => state.edit_campaign("fizz", it => it.hold()))
-  expect not is_allowed(state => state.edit_campaign("fizz", it => it.settle(false)))
+  expect is_allowed(state => {
+    state.hold_fizz()
+    state.breaks.insert("next", break_of_fizz("north"))
+  })
+
+  expect is_allowed(state => {
+    state.settle_fizz()
+    state.breaks.remove("playing")
+  })
+
+  expect not is_allowed(state => state.hold_fizz())
+  expect not is_allowed(state => state.settle_fizz())
   expect not is_allowed(state => state.breaks.insert("next", break_of_fizz("north")))
   expect not is_allowed(state => state.breaks.remove("playing"))
   expect not is_allowed(state => state.campaigns.remove("fizz"))
-}
-
-test "a showing can't be counted without a break, or forgotten" {
-  expect is_allowed(state => { _ = state.end_break(:operator, "playing", 20_000) })
-  expect not is_allowed(state => {
-    state.edit_campaign("fizz", it => it.hold())
-    state.edit_campaign("fizz", it => it.settle(true))
-  })
-
-  expect not is_allowed(state => {
-    state.campaigns.put("fizz", Campaign(terms))
-    state.edit_campaign("fizz", it => it.hold())
-  })
-}
-
-test "a player that never ends its breaks is stopped, and the others aren't" {
-  var state = State {}
-  state.set_campaign("fizz", terms)
-  for i in 0..10_000 { state.open_break("{i}", break_of_fizz("north")) }
-  expect state.open_break("next", break_of_fizz("north")) fails :full
-  state.open_break("next", break_of_fizz("south"))
-}
-
-test "there's room for 10,000 campaigns, which are listed 100 at a time" {
-  var state = State {}
-  for i in 10_000..20_000 { state.set_campaign("{i}", terms) }
-  expect state.set_campaign("more", terms) fails :full
-  state.set_campaign("10000", terms)
-
-  page = state.campaigns_after("10099")
-  expect page.size == 100 and page[0].0 == "10100"
 }

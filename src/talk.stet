@@ -1,15 +1,11 @@
 // Handles one connection. A write gets its reply only once it's on disk, and a read sees only
 // what's on disk.
-import error
 import net
 import server/listener
-import server/rules
 import ./access { Caller, Keyring }
-import ./booking
 import ./filling
 import ./protocol { Request }
 import ./rejection { Rejection }
-import ./state { database }
 
 const max_line_size = 4_096
 
@@ -31,10 +27,6 @@ pub fn handle_connection(edit connection: listener.Connection, keyring: Keyring)
         // The client may be speaking another protocol, so its later lines mustn't run as commands.
         Rejection(:unknown) => return connection.send("ERR unknown\n")
         Rejection(reason) => "ERR {reason.name}"
-        error.Error(failure) => {
-          Log.line("can't save a change: {failure}")
-          "ERR down"
-        }
         listener.EndReason(reason) => fail reason
       }
     }
@@ -50,41 +42,14 @@ fn sign_in(edit connection: listener.Connection, keyring: Keyring) -> Caller? {
   keyring.identify(connection.socket, try protocol.parse_sign_in(line))
 }
 
-fn respond(edit connection: listener.Connection, caller: Caller, request: Request) -> Text {
-  match request {
-    :set_campaign(name, terms) => {
-      caller.check_operator()
-      database.change(rules.no_caller(), (state, _) => state.set_campaign(name, terms))
-      "OK"
+fn respond(edit connection: listener.Connection, caller: Caller, take request: Request) -> Text {
+  match take request {
+    :fill_break(slot, deadline) => {
+      seconds = slot.seconds
+      answer = filling.fill(edit connection, caller.player_name(), slot, deadline)
+      answer.into_reply() else protocol.filler_only(seconds)
     }
-    :status(name) => {
-      caller.check_operator()
-      "OK {protocol.counts(database.state().campaign(name))}"
-    }
-    :remove_campaign(name) => {
-      caller.check_operator()
-      database.change(rules.no_caller(), (state, _) => state.remove_campaign(name))
-      "OK"
-    }
-    :list_campaigns(after) => {
-      caller.check_operator()
-      protocol.campaign_listing(database.state().campaigns_after(after))
-    }
-    :list_breaks(after) => protocol.break_listing(database.state().breaks_after(caller, after))
-    :fill_break(slot, deadline) => match filling.fill(
-      edit connection,
-      caller.player_name(),
-      slot,
-      deadline,
-    ) {
-      :booked(it) => protocol.booked(it.id, it.lineup)
-      :filler => protocol.filler_only(slot.seconds)
-      :rejected(reason) => fail reason
-    }
-    :end_break(id, played_ms) => {
-      settlement = booking.end(caller, id, played_ms)
-      "OK shown={settlement.shown} released={settlement.released}"
-    }
+    :command(command) => filling.run(caller, command).into_reply() else "ERR down"
   }
 }
 

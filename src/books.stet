@@ -1,0 +1,120 @@
+// The clerk's ledger, together with what it takes to keep the store in step with it.
+import codec
+import server/rules
+import ./access { Caller }
+import ./campaigns { Terms }
+import ./journal
+import ./ledger { Ledger, Settlement }
+import ./state { database, OpenBreak, Page, State }
+import ./units { BreakId, Name }
+
+// A fold takes time for each row, and most for an open break, so it waits for a log to match.
+const least_log_to_fold = 256 << 10
+const most_log_to_keep = 2 << 20
+const log_per_campaign = 100
+const log_per_break = 2_000
+
+const id_stamp_digits = 14
+const id_secret_size = 9
+
+// A change that failed was saved after all, so the ledger is out of date.
+pub data Stale {}
+
+pub type Books {
+  pub readonly ledger: Ledger,
+  unsaved: Page = Page {},
+  page_count: Size,        // The store's log has this many pages, unless the ledger is stale.
+  log_growth: Int,         // The bytes that have been logged since a fold was last tried.
+  last_stamp: Int,         // The time in the latest id.
+  secrets: List<u8> = [],  // Random bytes for the next ids.
+}
+
+pub fn Books.new(state: State) -> Books {
+  ledger = journal.load(state)
+  var last_stamp = 0
+  for id, _ in ledger.breaks {
+    stamp = id.first_bytes(id_stamp_digits).parse_digits(16) else panic("an id begins with a time")
+    last_stamp = max(last_stamp, stamp)
+  }
+
+  log_growth = state.log.all().map(row => row.read(page => page.entries.size)).sum()
+  Books { ledger, page_count: state.log.size(), log_growth, last_stamp }
+}
+
+// ## Changes, which last once they're saved
+
+pub fn Books.set_campaign(edit self, name: Name, terms: Terms) {
+  @ledger.set_campaign(name, terms)
+  journal.write(edit @unsaved, :set_campaign(name, terms))
+}
+
+pub fn Books.remove_campaign(edit self, name: Name) {
+  @ledger.remove_campaign(name)
+  journal.write(edit @unsaved, :remove_campaign(name))
+}
+
+pub fn Books.open_break(edit self, id: BreakId, take open: OpenBreak) {
+  @ledger.open_break(id, open)
+  journal.write(edit @unsaved, journal.opening(id, @ledger.breaks[id]))
+}
+
+pub fn Books.end_break(edit self, caller: Caller, id: BreakId, played_ms: Size) -> Settlement {
+  settlement = @ledger.end_break(caller, id, played_ms)
+  journal.write(edit @unsaved, :end_break(id, played_ms))
+  settlement
+}
+
+// Returns 32 hex digits: the time, and then some that can't be guessed. It sorts after the id of
+// every open break, even if the clock has gone back.
+pub fn Books.new_id(edit self, now: Moment) -> BreakId {
+  if @secrets.is_empty() { @secrets = Random.bytes(256 * id_secret_size) }
+  @last_stamp = max(@last_stamp + 1, now.micros())
+  var id = @last_stamp.hex(id_stamp_digits)
+  rest = @secrets.size - id_secret_size
+  codec.add_hex(edit id, @secrets[rest..])
+  @secrets.truncate(rest)
+  id
+}
+
+// ## Saving
+
+// Returns once the changes are on disk. If it fails, the books have to be reloaded.
+pub fn Books.save(edit self, may_use_reserve: Bool) {
+  if @unsaved.entries.is_empty() { return }
+  database.change(rules.no_caller(), (state, tx) => {
+    if may_use_reserve { tx.allow_when_full() }
+    if state.log.size() != @page_count { fail Stale {} }
+    state.log.insert(@page_count, @unsaved)
+  })
+
+  @page_count += 1
+  @log_growth += @unsaved.entries.size
+  @unsaved.entries.clear()
+}
+
+// Goes back to what's on disk.
+pub fn Books.reload(edit self) { self = Books(database.state()) }
+
+pub fn Books.reload_if_stale(edit self) {
+  if database.state().log.size() != @page_count { @reload() }
+}
+
+pub fn Books.has_log(self) -> Bool { @page_count > 0 }
+
+pub fn Books.is_fold_due(self) -> Bool {
+  allowance = log_per_campaign * @ledger.campaigns.size + log_per_break * @ledger.breaks.size
+  @log_growth >= min(least_log_to_fold + allowance, most_log_to_keep)
+}
+
+// If this fails, the log still has every change.
+pub fn Books.fold(edit self) {
+  require @unsaved.entries.is_empty()
+
+  @log_growth = 0
+  database.change(rules.no_caller(), (state, _) => {
+    if state.log.size() != @page_count { fail Stale {} }
+    journal.fold(edit state, @ledger)
+  })
+
+  @page_count = 0
+}

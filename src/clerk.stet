@@ -1,0 +1,176 @@
+// The one task that reads and changes the books. It serves orders in batches, so that many share a
+// sync, and it answers none of a batch until the batch is on disk.
+import error
+import ./access { Caller }
+import ./booking
+import ./books { Books, Stale }
+import ./desk { Answer, Assignment, Call, Desk, Job, Order, TicketId }
+import ./lineup { Lineup }
+import ./protocol { Command }
+import ./state { database, OpenBreak }
+
+const orders_per_visit = 16  // Taking several at once keeps the desk free for the connections.
+const least_batch_time = 250us
+const most_batch_time = 10ms
+const quiet_time = 10s  // After this long with no orders, a fold is unlikely to keep one waiting.
+
+// What a job needs from the disk. A full one keeps a reserve, so that breaks can still end.
+type Need = nothing | reserve | room
+
+fn need_of(job: Job) -> Need {
+  match job {
+    :run(_, :status(_) | :list_campaigns(_) | :list_breaks(_)) => :nothing
+    :release(_) | :run(_, :end_break(_, _) | :remove_campaign(_)) => :reserve
+    :fill(_) | :hold(_, _) | :run(_, :set_campaign(_, _)) => :room
+  }
+}
+
+// Orders that have been served, and whose answers are waiting for a save.
+type Batch { served: List<(Order, Answer)> = [], need: Need = :nothing }
+
+// Runs until the desk is stopped and has no orders left.
+pub fn run() {
+  var books = Books(database.state()), batch_time = least_batch_time
+  loop {
+    is_quiet =
+      not desk.orders_changed.wait_until(quiet_time, () => Desk.has_orders() or Desk.is_stopped())
+    books.reload_if_stale()
+    batch = serve_for(edit books, batch_time)
+
+    // A batch is as long as a save, so a slow disk gets fewer syncs and a quick one answers sooner.
+    start = Clock.monotonic()
+    finish(edit books, batch)
+    batch_time = min(max(Clock.monotonic() - start, least_batch_time), most_batch_time)
+
+    is_over = Desk.is_stopped() and not Desk.has_orders()
+    if books.is_fold_due() or (books.has_log() and (is_quiet or is_over)) { fold(edit books) }
+    if is_over { return }
+  }
+}
+
+fn fold(edit books: Books) {
+  books.fold() catch e {
+    if e is error.Error(failure) { Log.line("can't fold the log into the tables: {failure}") }
+  }
+}
+
+// Serves orders until there are no more or the time is up.
+fn serve_for(edit books: Books, time: Duration) -> Batch {
+  until = Clock.monotonic() + time
+  var batch = Batch {}
+  loop {
+    orders = Desk.take_orders(orders_per_visit)
+    if orders.is_empty() { return batch }
+    for order in take orders { batch.serve(edit books, order) }
+    if Clock.monotonic() >= until { return batch }
+  }
+}
+
+fn Batch.serve(edit self, edit books: Books, take order: Order) {
+  answer = answer_to(edit books, order) catch reason { :reply("ERR {reason.name}") } else return
+  if Int(need_of(order.job)) > Int(@need) { @need = need_of(order.job) }
+  @served.push((order, answer))
+}
+
+// Saves the batch, and posts its answers.
+fn finish(edit books: Books, take batch: Batch) {
+  books.save(batch.need is not :room) catch e {
+    had_no_effect = match e {
+      Stale(_) => true
+      error.Error(failure) => {
+        Log.line("can't save a change: {failure}")
+        failure.had_no_effect()
+      }
+    }
+
+    return recover(edit books, batch, had_no_effect)
+  }
+
+  var answers = List<(TicketId, Answer)>()
+  answers.reserve(batch.served.size)
+  for (order, answer) in take batch.served { answers.push((order.ticket, answer)) }
+  Desk.post(answers)
+}
+
+// Undoes a batch that couldn't be saved. Its orders that need less of the disk get another try,
+// unless they'd then be done twice.
+fn recover(edit books: Books, failed: Batch, had_no_effect: Bool) {
+  books.reload()
+  var again = Batch {}
+  for (order, _) in failed.served {
+    need = need_of(order.job)
+    if need is :nothing or (had_no_effect and need != failed.need) {
+      again.serve(edit books, order)
+    } else if order.job is :release(id) {
+      Log.line("break {id} was never sent, and may still hold its spots")
+    } else {
+      Desk.post([(order.ticket, :unserved)])
+    }
+  }
+
+  finish(edit books, again)
+}
+
+// Returns none if the order has gone on to a worker.
+fn answer_to(edit books: Books, order: Order) -> Answer? {
+  match order.job {
+    :fill(call) => fill(edit books, order.ticket, call)
+    :hold(call, planned) => hold(edit books, call, planned)
+    :release(id) => :reply(run_command(edit books, :operator, :end_break(id, 0)))
+    :run(caller, command) => :reply(run_command(edit books, caller, command))
+  }
+}
+
+fn fill(edit books: Books, ticket: TicketId, call: Call) -> Answer? {
+  if Clock.monotonic() >= call.due { return :unserved }
+  offers = books.ledger.offers(call.slot, Clock.now())
+  if Desk.assign(Assignment { ticket, call, offers }) { return none }
+  hold(edit books, call, booking.plan(offers, call.slot.seconds, () => false))
+}
+
+fn hold(edit books: Books, call: Call, planned: Lineup) -> Answer {
+  if Clock.monotonic() >= call.due { return :unserved }
+  now = Clock.now()
+  lineup = booking.confirm(books.ledger, call.slot, planned, now)
+  if lineup.spots.is_empty() { return :unserved }
+
+  id = books.new_id(now)
+  reply = protocol.booked(id, lineup)
+  booked = now.round_down(1ms)
+  books.open_break(id, OpenBreak {
+    player: call.player,
+    audience: call.slot.audience,
+    booked,
+    lineup,
+  })
+
+  :booked(id, reply)
+}
+
+fn run_command(edit books: Books, caller: Caller, command: Command) -> Text {
+  match command {
+    :set_campaign(name, terms) => {
+      caller.check_operator()
+      books.set_campaign(name, terms)
+      "OK"
+    }
+    :status(name) => {
+      caller.check_operator()
+      "OK {protocol.counts(books.ledger.campaign(name))}"
+    }
+    :remove_campaign(name) => {
+      caller.check_operator()
+      books.remove_campaign(name)
+      "OK"
+    }
+    :list_campaigns(after) => {
+      caller.check_operator()
+      protocol.campaign_listing(books.ledger.campaigns_after(after))
+    }
+    :list_breaks(after) => protocol.break_listing(books.ledger.breaks_after(caller, after))
+    :end_break(id, played_ms) => {
+      settlement = books.end_break(caller, id, played_ms)
+      "OK shown={settlement.shown} released={settlement.released}"
+    }
+  }
+}

@@ -1,0 +1,95 @@
+// The plain model of the books, which works straight on tables and looks at every campaign for each
+// call. The tests compare the server's own code with it.
+import server/store
+import ./access { Caller }
+import ./campaigns { Campaign, Terms }
+import ./ledger { Settlement }
+import ./offers { Offer, Slot }
+import ./rejection { Rejection }
+import ./state { OpenBreak }
+import ./units { BreakId, Name }
+
+const max_campaigns = 10_000
+const max_open_breaks = 10_000  // For each player.
+const page_size = 100
+
+data BreakIndexes { player: store.Index<Text> }
+
+BreakIndexes is store.Indexes<BreakId, OpenBreak> {
+  fn add_keys(edit self, _id: BreakId, open: OpenBreak) { @player.add(open.player) }
+}
+
+pub type Plain {
+  campaigns: store.Table<Name, Campaign> = store.Table(),
+  breaks: store.Table<BreakId, OpenBreak, store.InMemory, BreakIndexes> = store.Table(),
+}
+
+pub fn Plain.new() -> Plain { Plain {} }
+
+// ## Campaigns
+
+pub fn Plain.campaign(self, name: Name) -> Campaign {
+  @campaigns.get(name) else fail Rejection.missing
+}
+
+// Adds a campaign, or gives it new terms and keeps its counts.
+pub fn Plain.set_campaign(edit self, name: Name, terms: Terms) {
+  if edit @campaigns.get_to_edit(name) is some(campaign) { return campaign.revise(terms) }
+  if @campaigns.size() >= max_campaigns { fail Rejection.full }
+  @campaigns.insert(name, Campaign(terms))
+}
+
+pub fn Plain.remove_campaign(edit self, name: Name) {
+  if @campaign(name).held > 0 { fail Rejection.held }
+  @campaigns.remove(name)
+}
+
+pub fn Plain.campaigns_after(self, name: Str) -> List<(Name, Campaign)> {
+  @campaigns.all().after(name).limit(page_size).to_list()
+}
+
+pub fn Plain.offers(self, slot: Slot, now: Moment) -> List<Offer> {
+  var found = List<Offer>()
+  for row in @campaigns.all() {
+    if offers.offer(row.key(), row.value(), slot, now) is some(offer) { found.push(offer) }
+  }
+
+  found
+}
+
+fn Plain.edit_campaign(edit self, name: Name, make_edit: fn(edit Campaign)) {
+  var campaign = @campaigns.get(name) else panic("a lineup's campaigns exist")
+  make_edit(edit campaign)
+  @campaigns.put(name, campaign)
+}
+
+// ## Breaks
+
+// Holds a showing for each spot. They all have to be on offer.
+pub fn Plain.open_break(edit self, id: BreakId, open: OpenBreak) {
+  if @breaks.count_by(it => it.player, open.player) >= max_open_breaks { fail Rejection.full }
+  for spot in open.lineup.spots { @edit_campaign(spot.campaign, campaign => campaign.hold()) }
+  @breaks.insert(id, open)
+}
+
+// Returns a page of the breaks that the caller may end, oldest first.
+pub fn Plain.breaks_after(self, caller: Caller, id: Str) -> List<(BreakId, OpenBreak)> {
+  match caller {
+    :operator => @breaks.all().after(id).limit(page_size).to_list()
+    :player(name) =>
+      @breaks.all_with_key(it => it.player, name).after(id).limit(page_size).to_list()
+  }
+}
+
+pub fn Plain.end_break(edit self, caller: Caller, id: BreakId, played_ms: Size) -> Settlement {
+  open = @breaks.get(id) else fail Rejection.missing
+  if not caller.may_manage(open.player) { fail Rejection.missing }
+
+  shown = open.lineup.completed(played_ms)
+  for at, spot in open.lineup.spots {
+    @edit_campaign(spot.campaign, campaign => campaign.settle(at < shown))
+  }
+
+  @breaks.remove(id)
+  Settlement { shown, released: open.lineup.spots.size - shown }
+}
