@@ -1,6 +1,6 @@
 // Plans a lineup. Workers plan from the offers as they were, so the clerk confirms each plan before
 // it holds the spots.
-import ./ledger { Ledger }
+import ./books { Books }
 import ./lineup { Lineup }
 import ./offers { Offer, Slot }
 import ./search { Search }
@@ -20,7 +20,7 @@ pub fn plan(offers: [Offer], seconds: Seconds, may_continue: fn() -> Bool) -> Li
 // Since the plan was made, another call may have taken a campaign's last showing, or an operator
 // may have changed its terms. If so, this plans again from what's really left. Other orders
 // wait for that search, so it gets one round.
-pub fn confirm(ledger: Ledger, slot: Slot, take planned: Lineup, now: Moment) -> Lineup {
-  if planned.spots.all(spot => ledger.is_on_offer(spot, slot, now)) { return planned }
-  plan(ledger.offers(slot, now), slot.seconds, () => false)
+pub fn confirm(edit books: Books, slot: Slot, take planned: Lineup, now: Moment) -> Lineup {
+  if planned.spots.all(spot => books.ledger.is_on_offer(spot, slot, now)) { return planned }
+  plan(books.offers(slot, now), slot.seconds, () => false)
 }

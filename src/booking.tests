@@ -2,6 +2,7 @@ import random
 import ./campaigns { Terms }
 import ./offers { Audience }
 import ./samples { names }
+import ./state { State }
 
 const slot = Slot { audience: Audience { language: "hi", region: "north" }, seconds: 20 }
 
@@ -17,11 +18,11 @@ const terms = Terms {
 }
 
 test "a plan is replaced if its campaign's terms no longer allow it" {
-  var ledger = Ledger()
-  ledger.set_campaign("fizz", terms)
-  planned = Search(ledger.offers(slot, terms.starts), slot.seconds).lineup()
-  ledger.set_campaign("pop", Terms { ..terms, price: 1 })
-  expect names(confirm(ledger, slot, planned, terms.starts)) == "fizz"
+  var books = Books(State())
+  books.set_campaign("fizz", terms)
+  planned = Search(books.offers(slot, terms.starts), slot.seconds).lineup()
+  books.set_campaign("pop", Terms { ..terms, price: 1 })
+  expect names(confirm(edit books, slot, planned, terms.starts)) == "fizz"
 
   for revised in [
     Terms { ..terms, quota: 0 },
@@ -29,20 +30,20 @@ test "a plan is replaced if its campaign's terms no longer allow it" {
     Terms { ..terms, regions: :only(["south"]) },
     Terms { ..terms, ends: terms.starts + 1s },
   ] {
-    ledger.set_campaign("fizz", revised)
-    expect names(confirm(ledger, slot, planned, terms.starts)) == "pop"
+    books.set_campaign("fizz", revised)
+    expect names(confirm(edit books, slot, planned, terms.starts)) == "pop"
   }
 
-  ledger.set_campaign("fizz", Terms { ..terms, seconds: 15 })
-  expect confirm(ledger, slot, planned, terms.starts).filler() == 5
+  books.set_campaign("fizz", Terms { ..terms, seconds: 15 })
+  expect confirm(edit books, slot, planned, terms.starts).filler() == 5
 }
 
 test "a search that's stopped gives its best so far, and one with more time does better" {
-  var ledger = Ledger(), rng = random.new(3)
+  var books = Books(State()), rng = random.new(3)
   for i in 0..200 {
     seconds = [6, 10, 15, 20, 30, 45][rng.below(6)]
     rate = rng.below(1_000) + if i % 2 == 0 { 3_000 } else { 500 }
-    ledger.set_campaign("c{i}", Terms {
+    books.set_campaign("c{i}", Terms {
       ..terms,
       category: "{i % 2}",
       seconds,
@@ -50,7 +51,7 @@ test "a search that's stopped gives its best so far, and one with more time does
     })
   }
 
-  offers = ledger.offers(Slot { ..slot, seconds: 180 }, terms.starts)
+  offers = books.offers(Slot { ..slot, seconds: 180 }, terms.starts)
   prices = [1, 20].map(limit => {
     var rounds = 0
     lineup = plan(offers, 180, () => {
@@ -59,7 +60,7 @@ test "a search that's stopped gives its best so far, and one with more time does
     })
 
     expect rounds == limit
-    lineup.spots.sum(spot => ledger.campaign(spot.campaign).terms.price)
+    lineup.spots.sum(spot => books.ledger.campaign(spot.campaign).terms.price)
   })
 
   expect 0 < prices[0] < prices[1]

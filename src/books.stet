@@ -5,6 +5,9 @@ import ./access { Caller }
 import ./campaigns { Terms }
 import ./journal
 import ./ledger { Ledger, Settlement }
+import ./lineup { Spot }
+import ./offers { Offer, Slot }
+import ./shelves { Shelves }
 import ./state { database, OpenBreak, Page, State }
 import ./units { BreakId, Name }
 
@@ -22,6 +25,7 @@ pub data Stale {}
 
 pub type Books {
   pub readonly ledger: Ledger,
+  shelves: Shelves? = none,  // They are made when a call needs them.
   unsaved: Page = Page {},
   page_count: Size,        // The store's log has this many pages, unless the ledger is stale.
   log_growth: Int,         // The bytes that have been logged since a fold was last tried.
@@ -41,25 +45,48 @@ pub fn Books.new(state: State) -> Books {
   Books { ledger, page_count: state.log.size(), log_growth, last_stamp }
 }
 
+// Returns the offers that the best lineup may need, in the order of their names.
+pub fn Books.offers(edit self, slot: Slot, now: Moment) -> List<Offer> {
+  if @shelves is none { @shelves = Shelves(@ledger.campaigns, now) }
+  edit shelves = @shelves else panic("they were just made")
+  shelves.move_to(now, @ledger.campaigns)
+  shelves.offers(slot, @ledger.campaigns)
+}
+
+fn reprice(edit shelves: Shelves?, ledger: Ledger, spots: [Spot]) {
+  edit current = shelves else return
+  for spot in spots {
+    number = ledger.campaigns.position(spot.campaign) else panic("a lineup's campaigns exist")
+    current.reprice(number, ledger.campaigns.value_at(number))
+  }
+}
+
 // ## Changes, which last once they're saved
 
 pub fn Books.set_campaign(edit self, name: Name, terms: Terms) {
   @ledger.set_campaign(name, terms)
+  @shelves = none
   journal.write(edit @unsaved, :set_campaign(name, terms))
 }
 
 pub fn Books.remove_campaign(edit self, name: Name) {
   @ledger.remove_campaign(name)
+  @shelves = none
   journal.write(edit @unsaved, :remove_campaign(name))
 }
 
 pub fn Books.open_break(edit self, id: BreakId, take open: OpenBreak) {
   @ledger.open_break(id, open)
-  journal.write(edit @unsaved, journal.opening(id, @ledger.breaks[id]))
+  opened = @ledger.breaks[id]
+  reprice(edit @shelves, @ledger, opened.lineup.spots)
+  journal.write(edit @unsaved, journal.opening(id, opened))
 }
 
 pub fn Books.end_break(edit self, caller: Caller, id: BreakId, played_ms: Size) -> Settlement {
-  settlement = @ledger.end_break(caller, id, played_ms)
+  (lineup, settlement) = @ledger.end_break(caller, id, played_ms)
+
+  // A spot that was shown already counted toward its campaign's pace.
+  reprice(edit @shelves, @ledger, lineup.spots[settlement.shown..])
   journal.write(edit @unsaved, :end_break(id, played_ms))
   settlement
 }

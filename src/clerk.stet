@@ -123,7 +123,7 @@ fn answer_to(edit books: Books, order: Order) -> Answer? {
 
 fn fill(edit books: Books, ticket: TicketId, call: Call) -> Answer? {
   if Clock.monotonic() >= call.due { return :unserved }
-  offers = books.ledger.offers(call.slot, Clock.now())
+  offers = books.offers(call.slot, Clock.now())
   if Desk.assign(Assignment { ticket, call, offers }) { return none }
   hold(edit books, call, booking.plan(offers, call.slot.seconds, () => false))
 }
@@ -131,7 +131,7 @@ fn fill(edit books: Books, ticket: TicketId, call: Call) -> Answer? {
 fn hold(edit books: Books, call: Call, planned: Lineup) -> Answer {
   if Clock.monotonic() >= call.due { return :unserved }
   now = Clock.now()
-  lineup = booking.confirm(books.ledger, call.slot, planned, now)
+  lineup = booking.confirm(edit books, call.slot, planned, now)
   if lineup.spots.is_empty() { return :unserved }
 
   id = books.new_id(now)

@@ -3,8 +3,8 @@
 import sorted
 import ./access { Caller }
 import ./campaigns { Campaign, Terms }
-import ./lineup { Spot }
-import ./offers { Offer, Slot }
+import ./lineup { Lineup, Spot }
+import ./offers { Slot }
 import ./rejection { Rejection }
 import ./state { max_campaigns, OpenBreak }
 import ./units { BreakId, Name }
@@ -47,13 +47,6 @@ pub fn Ledger.remove_campaign(edit self, name: Name) {
 
 pub fn Ledger.campaigns_after(self, after: Str) -> List<(Name, Campaign)> {
   page_of(@campaigns, (name, _) => name > after)
-}
-
-// Returns them in the order of their names.
-pub fn Ledger.offers(self, slot: Slot, now: Moment) -> List<Offer> {
-  var found = @campaigns.filter_map((name, campaign) => offers.offer(name, campaign, slot, now))
-  found.sort_by(offer => offer.spot.campaign[..])
-  found
 }
 
 pub fn Ledger.is_on_offer(self, spot: Spot, slot: Slot, now: Moment) -> Bool {
@@ -103,15 +96,20 @@ spec fn is_settled(before: Campaign?, after: Campaign?, was_completed: Bool) -> 
 }
 
 // Counts the spots that had finished after `played_ms`, and releases the rest.
-pub fn Ledger.end_break(edit self, caller: Caller, id: BreakId, played_ms: Size) -> Settlement {
+pub fn Ledger.end_break(
+  edit self,
+  caller: Caller,
+  id: BreakId,
+  played_ms: Size,
+) -> (Lineup, Settlement) {
   // **Settling.** A break ends once. A spot that finished is shown, and any other is free again.
   tested claim if succeeds { (old @breaks).has(id) and not @breaks.has(id) }
   tested claim if succeeds and (old @breaks).get(id) is some(open) {
-    result.shown == open.lineup.completed(played_ms) and every at, spot in open.lineup.spots {
+    result.1.shown == open.lineup.completed(played_ms) and every at, spot in open.lineup.spots {
       is_settled(
         (old @campaigns).get(spot.campaign),
         @campaigns.get(spot.campaign),
-        at < result.shown,
+        at < result.1.shown,
       )
     }
   }
@@ -124,5 +122,6 @@ pub fn Ledger.end_break(edit self, caller: Caller, id: BreakId, played_ms: Size)
   @open_by_player[open.player] -= 1
   shown = open.lineup.completed(played_ms)
   for at, spot in open.lineup.spots { @campaigns[spot.campaign].settle(at < shown) }
-  Settlement { shown, released: open.lineup.spots.size - shown }
+  settlement = Settlement { shown, released: open.lineup.spots.size - shown }
+  (open.lineup, settlement)
 }

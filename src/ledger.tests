@@ -1,5 +1,4 @@
 import random
-import ./lineup { Lineup }
 import ./offers { Audience }
 import ./plain { Plain }
 
@@ -93,7 +92,7 @@ test "any commands have the answers that the plain tables give" (seed: u16) {
       else => {
         id = rng.choice(ledger.breaks.keys()) else "none"
         played_ms = 10_000 * rng.below(8)
-        expect outcome(() => "{ledger.end_break(caller, id, played_ms)}")
+        expect outcome(() => "{ledger.end_break(caller, id, played_ms).1}")
           == outcome(() => "{plain.end_break(caller, id, played_ms)}")
       }
     }

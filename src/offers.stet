@@ -13,6 +13,8 @@ pub type Worth = Int where 100 <= it <= 400 * units.max_price
 
 pub data Offer { spot: Spot, worth: Worth }
 
+const end_of_time = Moment.epoch() + forever
+
 pub fn offer(name: Name, campaign: Campaign, slot: Slot, now: Moment) -> Offer? {
   spec bought = campaign.terms
 
@@ -53,8 +55,11 @@ fn may_air(campaign: Campaign, slot: Slot, now: Moment) -> Bool {
     and terms.seconds <= slot.seconds
     and terms.starts <= now
     and now + Duration.from_seconds(slot.seconds) <= terms.ends
-    and covers(terms.languages, slot.audience.language)
-    and covers(terms.regions, slot.audience.region)
+    and reaches(terms, slot.audience)
+}
+
+pub fn reaches(terms: Terms, audience: Audience) -> Bool {
+  covers(terms.languages, audience.language) and covers(terms.regions, audience.region)
 }
 
 fn covers(reach: Reach, name: Name) -> Bool {
@@ -75,4 +80,20 @@ fn urgency(campaign: Campaign, now: Moment) -> Int {
   needed = i128(campaign.left()) * (terms.ends - terms.starts).micros()
   planned = i128(terms.quota) * (terms.ends - now).micros()
   Int(max(100, min(100 * needed / planned, 400)))
+}
+
+// Returns the worth that an offer of this campaign would have, or 0 if no break can have one. That
+// stays the same until the time that's returned with it, unless the campaign changes.
+pub fn quote(campaign: Campaign, now: Moment) -> (Int, Moment) {
+  terms = campaign.terms
+  if campaign.left() == 0 or now >= terms.ends { return (0, end_of_time) }
+  if now < terms.starts { return (0, terms.starts) }
+
+  percent = urgency(campaign, now)
+  if percent == 400 { return (terms.price * percent, terms.ends) }
+
+  // The next percent is reached when this many microseconds are left.
+  needed = i128(campaign.left()) * (terms.ends - terms.starts).micros()
+  micros_left = Int(100 * needed / (i128(terms.quota) * (percent + 1)))
+  (terms.price * percent, terms.ends - 1us * micros_left)
 }

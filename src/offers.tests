@@ -67,3 +67,17 @@ test "the largest terms don't overflow" {
   expect worth(campaign, 24h * 365 * 4_000) == 200 * units.max_price
   expect worth(campaign, 24h * 365 * 7_999) == 400 * units.max_price
 }
+
+type Aired = Int where 0 <= it <= 9
+type Elapsed = Int where 0 <= it <= 35_000
+
+test "a quote is the offer's worth, up to the microsecond at which it runs out" (
+  shown: Aired,
+  seconds: Elapsed,
+) {
+  campaign = campaign_with(shown, 0)
+  (quoted, until) = quote(campaign, Moment.epoch() + Duration.from_seconds(seconds))
+  expect quoted == worth(campaign, Duration.from_seconds(seconds))
+  expect quote(campaign, until - 1us) == (quoted, until)
+  expect quote(campaign, until).0 != quoted
+}

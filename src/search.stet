@@ -85,7 +85,7 @@ type Shelf { total: Int = 0, largest: Int = 0, by_category: Map<Text, Int> = Map
 // better ones are in its own category, since one of them is free to take its place. Nor is it
 // needed if n better ones are outside their largest category, since a lineup has at most one other
 // category that can't take another spot.
-fn shortlist(offers: [Offer], seconds: Seconds) -> List<Offer> {
+pub fn shortlist(offers: [Offer], seconds: Seconds) -> List<Offer> {
   var kept = List<Offer>(), shelves = Map<Int, Shelf>()
   for at in no_handicap.rank(offers) {
     spot = offers[at].spot

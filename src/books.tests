@@ -1,0 +1,99 @@
+import random
+import ./campaigns { Reach }
+import ./lineup { Lineup }
+import ./offers { Audience }
+import ./plain { Plain }
+import ./search
+
+// How varied one run's campaigns are. With few of everything, offers often tie or crowd each other.
+data Market {
+  campaigns: Int,
+  categories: Int,
+  lengths: Int,
+  prices: Int,
+  names: Int,  // Of languages and regions. Over 63 of them have to share bits.
+  longest_break: Int,
+}
+
+fn pick(edit rng: random.Rng, choices: [Int]) -> Int { choices[rng.below(choices.size)] }
+
+fn draw_market(edit rng: random.Rng) -> Market {
+  Market {
+    campaigns: pick(edit rng, [3, 12, 60]),
+    categories: pick(edit rng, [1, 2, 4, 30]),
+    lengths: pick(edit rng, [1, 3, 25]),
+    prices: pick(edit rng, [1, 5, 100_000, units.max_price / 2]),
+    names: pick(edit rng, [2, 5, 150]),
+    longest_break: pick(edit rng, [12, 40, 90]),
+  }
+}
+
+fn Market.draw_reach(self, edit rng: random.Rng) -> Reach {
+  if rng.below(2) == 0 { return :all }
+  :only(List<Name>.filled_by(1 + rng.below(@names / 4 + 1), _ => "n{rng.below(@names)}"))
+}
+
+// Some haven't started, and some end soon.
+fn Market.draw_terms(self, edit rng: random.Rng, now: Moment) -> Terms {
+  category = rng.below(@categories)
+  starts = now + Duration.from_seconds(200 - rng.below(3_000))
+  Terms {
+    category: "{category}",
+    seconds: 6 + rng.below(@lengths),
+    price: (1 + rng.below(@prices)) * if category == 0 { 2 } else { 1 },
+    quota: rng.below(pick(edit rng, [3, 40])),
+    starts,
+    ends: max(starts, now) + Duration.from_seconds(1 + rng.below(2_000)),
+    languages: @draw_reach(edit rng),
+    regions: @draw_reach(edit rng),
+  }
+}
+
+fn Market.draw_slot(self, edit rng: random.Rng) -> Slot {
+  audience = Audience { language: "n{rng.below(@names + 1)}", region: "n{rng.below(@names + 1)}" }
+  Slot { audience, seconds: 1 + rng.below(@longest_break) }
+}
+
+// Makes the same changes to the books and to the plain model, while the clock goes forward and
+// sometimes back. For each call, `choose` compares them and returns the lineup to hold.
+fn play(seed: Int, choose: fn(edit Books, Plain, Slot, Moment) -> Lineup) {
+  var rng = random.new(seed), books = Books(State()), plain = Plain()
+  var now = Moment.epoch() + 10h
+  market = draw_market(edit rng)
+  for step in 0..market.campaigns + 40 {
+    name: Name = "c{rng.below(2 * market.campaigns)}"
+    match if step < market.campaigns { 0 } else { rng.below(16) } {
+      0 => {
+        terms = market.draw_terms(edit rng, now)
+        books.set_campaign(name, terms) catch _ { continue }
+        plain.set_campaign(name, terms)
+      }
+      1 => {
+        books.remove_campaign(name) catch _ { continue }
+        plain.remove_campaign(name)
+      }
+      2..=4 => now += Duration.from_ms(rng.below(200_000) - 40_000)
+      5..=8 => {
+        id = rng.choice(books.ledger.breaks.keys()) else continue
+        played_ms = rng.below(40_000)
+        expect books.end_break(:operator, id, played_ms)
+          == plain.end_break(:operator, id, played_ms)
+      }
+      else => {
+        slot = market.draw_slot(edit rng)
+        lineup = choose(edit books, plain, slot, now)
+        open = OpenBreak { player: "north", audience: slot.audience, booked: now, lineup }
+        books.open_break("{step}", open)
+        plain.open_break("{step}", open)
+      }
+    }
+  }
+}
+
+test "the shelves give the shortlist that a look at every campaign does" (seed: u32) {
+  play(seed, (edit books, plain, slot, now) => {
+    expected = search.shortlist(plain.offers(slot, now), slot.seconds)
+    expect books.offers(slot, now) == expected.sorted_by(offer => offer.spot.campaign[..])
+    search.Search(expected, slot.seconds).lineup()
+  })
+}
