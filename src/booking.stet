@@ -1,12 +1,14 @@
-// Plans a lineup. Workers plan from the offers as they were, so the clerk confirms each plan before
-// it holds the spots.
-import ./books { Books }
+// Plans a lineup. The planner finds the best one for most calls, and the rest get a search that can
+// be stopped at any point.
+import ./books { Books, Found }
 import ./lineup { Lineup }
 import ./offers { Offer, Slot }
 import ./search { Search }
 import ./units { Seconds }
 
 const steps_per_round = 20_000  // These take about a tenth of a millisecond.
+const steps_per_look = 500
+const most_steps_on_a_tie = 5 * steps_per_round
 
 // Searches in rounds, for as long as `may_continue` allows, and returns the best lineup so far.
 pub fn plan(offers: [Offer], seconds: Seconds, may_continue: fn() -> Bool) -> Lineup {
@@ -17,10 +19,23 @@ pub fn plan(offers: [Offer], seconds: Seconds, may_continue: fn() -> Bool) -> Li
   }
 }
 
-// Since the plan was made, another call may have taken a campaign's last showing, or an operator
-// may have changed its terms. If so, this plans again from what's really left. Other orders
-// wait for that search, so it gets one round.
+// Which of several equal lineups the planner finds depends on the calls before. This returns the
+// one that the search would, unless that takes long.
+pub fn break_tie(offers: [Offer], seconds: Seconds, take found: Found) -> Lineup {
+  var search = Search(offers, seconds)
+  for _ in 0..most_steps_on_a_tie by steps_per_look {
+    if search.worth() == found.worth { return search.lineup() }
+    search.advance(steps_per_look)
+  }
+
+  found.lineup
+}
+
+// Since a worker made its plan, another call may have taken a campaign's last showing, or an
+// operator may have changed its terms. If so, this plans again from what's really left. Other
+// orders wait for that, so a search gets one round.
 pub fn confirm(edit books: Books, slot: Slot, take planned: Lineup, now: Moment) -> Lineup {
-  if planned.spots.all(spot => books.ledger.is_on_offer(spot, slot, now)) { return planned }
+  if books.ledger.are_on_offer(planned.spots, slot, now) { return planned }
+  if take books.find_best(slot, now) is some(found) { return found.lineup }
   plan(books.offers(slot, now), slot.seconds, () => false)
 }

@@ -65,3 +65,15 @@ test "a search that's stopped gives its best so far, and one with more time does
 
   expect 0 < prices[0] < prices[1]
 }
+
+test "a tie is broken as the search breaks it" {
+  var books = Books(State())
+  for (name, seconds) in [("a", 10), ("b", 10), ("c", 20), ("d", 5), ("e", 15), ("f", 5)] {
+    books.set_campaign(name, Terms { ..terms, category: name, seconds, price: seconds })
+  }
+
+  found = books.find_best(slot, terms.starts) else panic("the planner gave up")
+  offers = books.offers(slot, terms.starts)
+  expect found.is_tied and names(break_tie(offers, 20, found)) == "a b"
+  expect names(plan(offers, 20, () => true)) == "a b"
+}

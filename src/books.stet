@@ -5,9 +5,11 @@ import ./access { Caller }
 import ./campaigns { Terms }
 import ./journal
 import ./ledger { Ledger, Settlement }
-import ./lineup { Spot }
+import ./lineup { Lineup, Spot }
 import ./offers { Offer, Slot }
-import ./shelves { Shelves }
+import ./ordering
+import ./planner { Planner }
+import ./shelves { offer_of, Shelves }
 import ./state { database, OpenBreak, Page, State }
 import ./units { BreakId, Name }
 
@@ -26,6 +28,7 @@ pub data Stale {}
 pub type Books {
   pub readonly ledger: Ledger,
   shelves: Shelves? = none,  // They are made when a call needs them.
+  planner: Planner = Planner(),
   unsaved: Page = Page {},
   page_count: Size,        // The store's log has this many pages, unless the ledger is stale.
   log_growth: Int,         // The bytes that have been logged since a fold was last tried.
@@ -45,12 +48,35 @@ pub fn Books.new(state: State) -> Books {
   Books { ledger, page_count: state.log.size(), log_growth, last_stamp }
 }
 
+// ## Offers
+
+fn stock(edit shelves: Shelves?, ledger: Ledger, now: Moment) -> edit Shelves {
+  if shelves is none { shelves = Shelves(ledger.campaigns, now) }
+  edit current = shelves else panic("they were just made")
+  current.move_to(now, ledger.campaigns)
+  current
+}
+
 // Returns the offers that the best lineup may need, in the order of their names.
 pub fn Books.offers(edit self, slot: Slot, now: Moment) -> List<Offer> {
-  if @shelves is none { @shelves = Shelves(@ledger.campaigns, now) }
-  edit shelves = @shelves else panic("they were just made")
-  shelves.move_to(now, @ledger.campaigns)
-  shelves.offers(slot, @ledger.campaigns)
+  stock(edit @shelves, @ledger, now).offers(slot, @ledger.campaigns)
+}
+
+// A lineup that no other is worth more than.
+pub data Found { lineup: Lineup, worth: Int, is_tied: Bool }
+
+// Returns none if it would take too long to find.
+pub fn Books.find_best(edit self, slot: Slot, now: Moment) -> Found? {
+  edit shelves = stock(edit @shelves, @ledger, now)
+  var best = try @planner.find_best(edit shelves, shelves.filter(slot, @ledger.campaigns))
+  best.picks.sort_by(pick => -pick.worth)
+  var is_tied = best.is_tied
+  for at in 1..best.picks.size {
+    if best.picks[at - 1].worth == best.picks[at].worth { is_tied = true }
+  }
+
+  lineup = ordering.arrange(best.picks.map(pick => offer_of(pick, @ledger.campaigns)), slot.seconds)
+  Found { lineup, worth: best.worth, is_tied }
 }
 
 fn reprice(edit shelves: Shelves?, ledger: Ledger, spots: [Spot]) {

@@ -1,6 +1,5 @@
 import random
 import ./campaigns { Reach }
-import ./lineup { Lineup }
 import ./offers { Audience }
 import ./plain { Plain }
 import ./search
@@ -96,4 +95,73 @@ test "the shelves give the shortlist that a look at every campaign does" (seed: 
     expect books.offers(slot, now) == expected.sorted_by(offer => offer.spot.campaign[..])
     search.Search(expected, slot.seconds).lineup()
   })
+}
+
+fn worth_of(lineup: Lineup, offers: [Offer]) -> Int {
+  lineup.spots.sum(
+    spot => offers.first_where(it => it.spot == spot)?.worth else panic("it's on offer")
+  )
+}
+
+test "the planner gives the lineup that a finished search does, or one that ties with it" (
+  seed: u32,
+) {
+  play(seed, (edit books, plain, slot, now) => {
+    offers = plain.offers(slot, now)
+    var full = search.Search(offers, slot.seconds)
+    full.advance(200_000)
+    found = books.find_best(slot, now) else return full.lineup()
+    expect worth_of(found.lineup, offers) == found.worth and found.worth >= full.worth()
+    if full.is_finished {
+      expect found.worth == full.worth()
+      if not found.is_tied { expect found.lineup == full.lineup() }
+    }
+
+    found.lineup
+  })
+}
+
+test "on a day like the ticket's, the planner answers every call, whichever category leads" {
+  var rng = random.new(5), books = Books(State()), plain = Plain()
+  now = Moment.epoch() + 100h
+  market = Market {
+    campaigns: 0,
+    categories: 1,
+    lengths: 25,
+    prices: 1,
+    names: 10,
+    longest_break: 0,
+  }
+
+  for i in 0..600 {
+    var terms = market.draw_terms(edit rng, now)
+    category = if i % 7 == 6 { 29 } else { rng.below(29) }
+    terms.category = "{category}"
+    terms.price = terms.seconds * (700 + rng.below(600)) * if category == 29 { 2 } else { 1 }
+    terms = Terms {
+      ..terms,
+      quota: 5 + rng.below(20),
+      starts: now - 1m * rng.below(1_400),
+      ends: now + 8h,
+    }
+
+    books.set_campaign("c{i}", terms)
+    plain.set_campaign("c{i}", terms)
+  }
+
+  for call in 0..40 {
+    slot = Slot {
+      ..Market { ..market, longest_break: 1 }.draw_slot(edit rng),
+      seconds: 150 - 3 * call,
+    }
+
+    found = books.find_best(slot, now) else panic("the planner gave up")
+    var full = search.Search(plain.offers(slot, now), slot.seconds)
+    full.advance(200_000)
+    expect if full.is_finished { found.worth == full.worth() } else { found.worth >= full.worth() }
+
+    open = OpenBreak { player: "north", audience: slot.audience, booked: now, lineup: found.lineup }
+    books.open_break("{call}", open)
+    plain.open_break("{call}", open)
+  }
 }

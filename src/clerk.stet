@@ -61,13 +61,15 @@ fn serve_for(edit books: Books, time: Duration) -> Batch {
   loop {
     orders = Desk.take_orders(orders_per_visit)
     if orders.is_empty() { return batch }
-    for order in take orders { batch.serve(edit books, order) }
+    is_alone = orders.size == 1 and batch.served.is_empty()
+    for order in take orders { batch.serve(edit books, order, is_alone) }
     if Clock.monotonic() >= until { return batch }
   }
 }
 
-fn Batch.serve(edit self, edit books: Books, take order: Order) {
-  answer = answer_to(edit books, order) catch reason { :reply("ERR {reason.name}") } else return
+fn Batch.serve(edit self, edit books: Books, take order: Order, is_alone: Bool) {
+  answer =
+    answer_to(edit books, order, is_alone) catch reason { :reply("ERR {reason.name}") } else return
   if Int(need_of(order.job)) > Int(@need) { @need = need_of(order.job) }
   @served.push((order, answer))
 }
@@ -100,7 +102,7 @@ fn recover(edit books: Books, failed: Batch, had_no_effect: Bool) {
   for (order, _) in failed.served {
     need = need_of(order.job)
     if need is :nothing or (had_no_effect and need != failed.need) {
-      again.serve(edit books, order)
+      again.serve(edit books, order, is_alone: false)
     } else if order.job is :release(id) {
       Log.line("break {id} was never sent, and may still hold its spots")
     } else {
@@ -112,27 +114,43 @@ fn recover(edit books: Books, failed: Batch, had_no_effect: Bool) {
 }
 
 // Returns none if the order has gone on to a worker.
-fn answer_to(edit books: Books, order: Order) -> Answer? {
+fn answer_to(edit books: Books, order: Order, is_alone: Bool) -> Answer? {
   match order.job {
-    :fill(call) => fill(edit books, order.ticket, call)
-    :hold(call, planned) => hold(edit books, call, planned)
+    :fill(call) | :hold(call, _) if Clock.monotonic() >= call.due => :unserved
+    :fill(call) => {
+      now = Clock.now()
+      hold(edit books, call, try plan(edit books, order.ticket, call, now, is_alone), now)
+    }
+    :hold(call, planned) => {
+      now = Clock.now()
+      hold(edit books, call, booking.confirm(edit books, call.slot, planned, now), now)
+    }
     :release(id) => :reply(run_command(edit books, :operator, :end_break(id, 0)))
     :run(caller, command) => :reply(run_command(edit books, caller, command))
   }
 }
 
-fn fill(edit books: Books, ticket: TicketId, call: Call) -> Answer? {
-  if Clock.monotonic() >= call.due { return :unserved }
-  offers = books.offers(call.slot, Clock.now())
+// Returns none if a worker is to search for the lineup.
+fn plan(edit books: Books, ticket: TicketId, call: Call, now: Moment, is_alone: Bool) -> Lineup? {
+  if take books.find_best(call.slot, now) is some(found) {
+    // A tie isn't worth making anyone else wait for.
+    if not (found.is_tied and is_alone and not Desk.has_orders()) { return found.lineup }
+    return booking.break_tie(books.offers(call.slot, now), call.slot.seconds, found)
+  }
+
+  offers = books.offers(call.slot, now)
   if Desk.assign(Assignment { ticket, call, offers }) { return none }
-  hold(edit books, call, booking.plan(offers, call.slot.seconds, () => false))
+  booking.plan(offers, call.slot.seconds, () => false)
 }
 
-fn hold(edit books: Books, call: Call, planned: Lineup) -> Answer {
-  if Clock.monotonic() >= call.due { return :unserved }
-  now = Clock.now()
-  lineup = booking.confirm(edit books, call.slot, planned, now)
+fn hold(edit books: Books, call: Call, take lineup: Lineup, now: Moment) -> Answer {
   if lineup.spots.is_empty() { return :unserved }
+
+  // The shelves only propose a spot. Its campaign's own terms decide.
+  if not books.ledger.are_on_offer(lineup.spots, call.slot, now) {
+    Log.line("a lineup was dropped, since it had a spot that isn't on offer")
+    return :unserved
+  }
 
   id = books.new_id(now)
   reply = protocol.booked(id, lineup)

@@ -1,17 +1,18 @@
-// Finds the best set among a few candidates, by dynamic programming. A table gives the most worth
-// for each amount of room, while keeping apart the rivals of one category, the *leader*. A walk
-// back through the table then finds the best set whose other rivals can be kept apart too.
+// Finds the best set among a few candidates, by dynamic programming. A table gives the least loss
+// for each amount of room, while keeping apart the rivals of the leading category. A walk back
+// through the table then finds the best set whose other rivals can be kept apart too.
+//
+// A set's *loss* is how far its worth is below the ceiling (see prices.stet). Only small losses
+// matter, so a cell needs just 16 bits. Cells are rounded down, and the walk is exact.
 import ./ordering { can_keep_apart }
-import ./shelves { Candidate }
+import ./prices { Candidate, Prices }
 import ./units { Seconds }
 
-const lanes = 16
-const max_cells = 1 << 19
+const lanes = 32
+const max_cells = 1 << 20
 const max_steps = 20_000
-const impossible = -F32.infinity()
-
-// Cells count worth in units that are rounded up, and large enough that an F32 adds them exactly.
-const exact_bits = 23
+const first_reach = 32        // In cells' units. It allows for their rounding.
+const hopeless: u16 = 0xffff  // This stands for any loss that's as large or larger.
 
 pub data Best {
   picks: List<Candidate> = [],
@@ -19,176 +20,251 @@ pub data Best {
   is_tied: Bool = false,  // Another set is worth as much.
 }
 
+// A candidate, and what it costs to take it or to leave it out.
+data Item { candidate: Candidate, is_leader: Bool, taking: Int, leaving: Int }
+
 // Its lists are kept from one call to the next, so that it seldom allocates.
 pub type Knapsack {
-  items: List<Candidate> = [],  // The leader's come last.
-  leader: u16 = 0,
-  unit_bits: Int = 0,
+  items: List<Item> = [],  // The leader's come last.
+  toll: Int = 0,
+  unit_bits: UnitBits = 0,
+  rows: Size = 0,
   width: Size = 0,
-  layer_size: Size = 0,
 
-  // Layer n is for the first n items. In it, row r and column s have the most worth that fits in s
-  // seconds, and has spots enough to part r more of the leader's. There's a row of padding first.
-  cells: List<F32> = [],
-  columns: List<F32> = [],  // The column of each cell in a layer.
+  // There's a row of padding, and then a layer for each count of items. Row r and column s are for
+  // the sets that fit in s seconds, and have spots enough to part r more of the leader's.
+  cells: List<u16> = [],
+  columns: List<u16> = [],  // The column of each cell in a layer.
 
   trial: List<Candidate> = [],
-  least_units: F32 = 0.0,  // A set with fewer can't match the best so far.
+  most_loss: Int = 0,  // A set that loses more is of no interest.
+  pub readonly ceiling: Int = 0,
   pub readonly best: Best = Best {},
   pub readonly steps: Int = 0,
-  pub readonly crowding: u16? = none,  // A category that spoiled some set in the walk.
+  pub readonly crowding: u16? = none,  // Another category, whose rivals spoiled a set in the walk.
 }
+
+type UnitBits = Int where 0 <= it <= 47
 
 pub fn Knapsack.new() -> Knapsack { Knapsack {} }
 
-// Sets `best`, and returns true. Returns false if that would take too long. The candidates have to
-// fit in the break, and be in order of length.
-pub fn Knapsack.solve(edit self, candidates: [Candidate], leader: u16, seconds: Seconds) -> Bool {
-  (@leader, @steps, @crowding, @least_units) = (leader, 0, none, 0.0)
+// Returns false if this would take too long. Otherwise `best` is the best set, provided that it
+// loses no more than `slack`. If it loses more, `best` is some set that can air.
+//
+// The candidates have to fit in the break, and be in order of length.
+pub fn Knapsack.solve(
+  edit self,
+  candidates: [Candidate],
+  prices: Prices,
+  slack: Int,
+  seconds: Seconds,
+) -> Bool {
+  (@toll, @steps, @crowding, @unit_bits) = (prices.toll, 0, none, 0)
   @best.picks.clear()
   (@best.worth, @best.is_tied) = (0, false)
-  @items.clear()
-  for item in candidates {
-    if item.category != leader { @items.push(item) }
-  }
-
-  others = @items.size
-  for item in candidates {
-    if item.category == leader { @items.push(item) }
-  }
-
-  rows = max(most_leaders(@items[others..], @items[..others], seconds), 1) + 1
+  @ceiling = prices.ceiling(candidates, seconds)
+  @rows = @set_items(candidates, prices, seconds) + 1
   @width = (seconds + 1).round_up(lanes)
-  @layer_size = rows * @width
-  if (@items.size + 1) * @layer_size > max_cells { return false }
+  if (@items.size + 1) * @rows * @width > max_cells { return false }
 
-  @unit_bits = 0
-  total = @items.sum(item => item.worth)
-  while total >> @unit_bits >= 1 << exact_bits { @unit_bits += 1 }
-  @fill_table()
-  @walk(@items.size, 0, seconds, 0, 0.0)
-  @steps <= max_steps
+  while slack >> @unit_bits >= 1 << 14 { @unit_bits += 1 }
+  @fill_table(prices.second)
+
+  // The table's least loss is nearly always the answer, so the walk looks close to that first.
+  least = Int(@cells[@items.size * @rows * @width + @width + seconds])
+  var reach = first_reach
+  loop {
+    @most_loss = min(least + reach, Int(hopeless - 1)) << @unit_bits
+    @walk(@items.size, 0, seconds, 0)
+    if @steps > max_steps { return false }
+    if @best.worth > 0 or least + reach >= Int(hopeless) { return true }
+    reach *= 4
+  }
 }
 
 // Returns how many of the leader's spots can fit, with others between them.
-fn most_leaders(leaders: [Candidate], others: [Candidate], seconds: Seconds) -> Int {
-  var room: Int = seconds
-  for count, item in leaders {
-    room -= item.seconds
-    if count > 0 { room -= (others.get(count - 1) else return count).seconds }
+fn Knapsack.set_items(edit self, candidates: [Candidate], prices: Prices, seconds: Int) -> Size {
+  others = candidates.count(candidate => not prices.is_leader(candidate))
+  blank = Item {
+    candidate: candidates.first() else Candidate.blank(),
+    is_leader: false,
+    taking: 0,
+    leaving: 0,
+  }
+
+  @items.truncate(candidates.size)
+  @items.grow_to(candidates.size, blank)
+  var next_other = 0, next_leader = others
+  for candidate in candidates {
+    (margin, is_leader) = (prices.margin(candidate), prices.is_leader(candidate))
+    at = if is_leader { next_leader } else { next_other }
+    @items[at] = Item { candidate, is_leader, taking: max(-margin, 0), leaving: max(margin, 0) }
+    next_leader += Int(is_leader)
+    next_other += Int(not is_leader)
+  }
+
+  var room = seconds
+  for count, item in @items[others..] {
+    if count > others { return count }
+    room -= item.candidate.seconds
+    if count > 0 { room -= @items[count - 1].candidate.seconds }
     if room < 0 { return count }
   }
 
-  leaders.size
+  @items.size - others
 }
 
-fn units_of(worth: Int, unit_bits: Int) -> F32 { F32(-(-worth >> unit_bits)) }
+// ## The table
 
-simd fn Knapsack.fill_table(edit self) {
-  (width, size) = (@width, @layer_size)
-  @cells.grow_to(width + (@items.size + 1) * size, 0.0)
-  if @columns.get(width - 1) != F32(width - 1) or @columns.get(width) != 0.0 { @columns.clear() }
-  while @columns.size < size { @columns.push(F32(@columns.size % width)) }
+fn to_cell(loss: Int, unit_bits: UnitBits) -> u16 { u16(min(loss >> unit_bits, Int(hopeless))) }
 
-  // With no other spots, there's a place for just one of the leader's.
-  @cells[..3 * width].fill(0.0)
-  @cells[3 * width..width + size].fill(impossible)
+simd fn Knapsack.fill_table(edit self, second: Int) {
+  (width, size, bits) = (@width, @rows * @width, @unit_bits)
+  @cells.grow_to(width + (@items.size + 1) * size, hopeless)
+  if @columns.get(width - 1) != u16(width - 1) or @columns.get(width) != 0 { @columns.clear() }
+  while @columns.size <= size { @columns.push(u16(@columns.size % width)) }
+
+  // With no spots, every second is lost. So is a toll, unless one of the leader's is still to come.
+  @cells[width..width + size].fill(hopeless)
+  for row in 0..min(@rows, 2) {
+    for room in 0..width {
+      cell = to_cell(second * room + (1 - row) * @toll, bits)
+      if cell == hopeless { break }
+      @cells[(row + 1) * width + room] = cell
+    }
+  }
 
   for n, item in @items {
     end = width + (n + 1) * size
     step = Step {
-      seconds: item.seconds,
-      units: units_of(item.worth, @unit_bits),
+      seconds: item.candidate.seconds,
+      taking: to_cell(item.taking, bits),
+      leaving: to_cell(item.leaving, bits),
       columns: @columns,
     }
 
-    step.add_layer(edit @cells[end..], @cells[..end], size, width, item.category == @leader)
+    if item.is_leader {
+      step.add_leader(edit @cells[end..], @cells[..end], size, width)
+    } else {
+      step.add_other(
+        edit @cells[end..],
+        @cells[..end],
+        size,
+        width,
+        to_cell(item.taking + @toll, bits),
+      )
+    }
   }
 }
 
 // One item, as the table sees it.
-type Step { seconds: Seconds, units: F32, columns: [F32] }
+type Step { seconds: Seconds, taking: u16, leaving: u16, columns: [u16] }
 
-// A leader's spot uses up a spot that parts it, and any other spot gives one.
-inline fn Step.add_layer(
+// A leader's spot needs another to part it, and the last row has no place for one.
+inline fn Step.add_leader(self, edit layer: [u16], earlier: [u16], size: Size, width: Size) {
+  without = earlier[earlier.size - size..]
+  beside = earlier[earlier.size - size + width - @seconds..]
+  @choose(edit layer[..size - width], without, beside, @taking)
+  @choose(edit layer[size - width..size], without[size - width..], beside, hopeless)
+}
+
+// In the first row there's nothing for the spot to part, so its toll is lost.
+inline fn Step.add_other(
   self,
-  edit layer: [F32],
-  earlier: [F32],
+  edit layer: [u16],
+  earlier: [u16],
   size: Size,
   width: Size,
-  is_leader: Bool,
+  taking_spare: u16,
 ) {
   without = earlier[earlier.size - size..]
-  shifted = earlier[earlier.size - size - @seconds..]
-  if is_leader {
-    @choose(edit layer[..size - width], without, shifted[width..])
-    layer[size - width..size].copy_from(without[size - width..])
-  } else {
-    @choose(edit layer[..width], without, shifted)
-    @choose(edit layer[width..size], without[width..], shifted)
-  }
+  beside = earlier[earlier.size - size - @seconds..]
+  @choose(edit layer[..width], without, beside, taking_spare)
+  @choose(edit layer[width..size], without[width..], beside, @taking)
 }
 
 // Gives each cell the better of leaving the item out, and adding it to what fits beside it.
-inline fn Step.choose(self, edit out: [F32], without: [F32], beside: [F32]) {
+inline fn Step.choose(self, edit out: [u16], without: [u16], beside: [u16], taking: u16) {
   require out.size <= without.size, out.size <= beside.size, out.size <= @columns.size
 
-  columns = @columns
-  length = F32(@seconds)
+  (columns, length, leaving) = (@columns, u16(@seconds), @leaving)
   var at: Size = 0
   while at + lanes <= out.size {
-    var best = [F32(0); lanes]
+    (rooms, rest, kept) = (columns[at..at + lanes], beside[at..at + lanes], without[at..at + lanes])
+    var least = [hopeless; lanes]
     for k in 0..lanes {
-      taken = if columns[at + k] >= length { beside[at + k] + @units } else { impossible }
-      best[k] = if taken > without[at + k] { taken } else { without[at + k] }
+      // These sums stop at `hopeless`. Written this way, they stay in 16-bit lanes.
+      fitted = min(rest[k], hopeless - taking) + taking
+      left = min(kept[k], hopeless - leaving) + leaving
+      least[k] = min(if rooms[k] >= length { fitted } else { hopeless }, left)
     }
 
-    for k in 0..lanes { out[at + k] = best[k] }
+    for k in 0..lanes { out[at + k] = least[k] }
     at += lanes
   }
 }
 
-fn Knapsack.cell(self, layer: Int, row: Int, room: Int) -> F32 {
-  @cells[layer * @layer_size + (row + 1) * @width + room]
+// ## The walk
+
+// Tries each way to add to the trial from the first `count` items, unless it would lose too much.
+fn Knapsack.walk(edit self, count: Size, row: Size, room: Int, loss_so_far: Int) {
+  var loss = loss_so_far, left = count
+  while @steps <= max_steps {
+    before = left
+    choice = @next_choice(edit left, row, room, edit loss)
+    @steps += before - left
+    (next_row, taken) = choice else return @judge_trial()
+    candidate = @items[left].candidate
+    @trial.push(candidate)
+    @walk(left, next_row, room - candidate.seconds, taken)
+    @trial.pop()
+    if loss + @loss_at((left * @rows + row + 1) * @width + room) > @most_loss { return }
+  }
 }
 
-// Tries each way to add to the trial from the first `count` items, the most promising first.
-fn Knapsack.walk(edit self, count: Int, row: Int, room: Int, worth: Int, units: F32) {
-  for n in reverse 0..count {
-    @steps += 1
-    if @steps > max_steps or units + @cell(n + 1, row, room) < @least_units { return }
+fn Knapsack.loss_at(self, cell: Int) -> Int { Int(@cells[cell]) << @unit_bits }
 
-    item = @items[n]
-    next_row = if item.category == @leader { row + 1 } else { max(row - 1, 0) }
-    if item.seconds > room or (next_row + 1) * @width > @layer_size { continue }
-    gained = units + units_of(item.worth, @unit_bits)
-    promise = gained + @cell(n, next_row, room - item.seconds)
-    if promise < @least_units { continue }
-
-    is_better_without = promise < units + @cell(n, row, room)
-    if is_better_without { @walk(n, row, room, worth, units) }
-    @trial.push(item)
-    @walk(n, next_row, room - item.seconds, worth + item.worth, gained)
-    @trial.pop()
-    if is_better_without { return }
+// Leaves items out, up to and including one that's worth trying. Returns the row and the loss that
+// taking that one would lead to.
+inline fn Knapsack.next_choice(
+  self,
+  edit left: Size,
+  row: Size,
+  room: Int,
+  edit loss: Int,
+) -> (Size, Int)? {
+  size = @rows * @width
+  var cell = left * size + (row + 1) * @width + room
+  while left > 0 {
+    left -= 1
+    cell -= size
+    item = @items[left]
+    rows_on = if item.is_leader { 1 } else if row > 0 { -1 } else { 0 }
+    taken = loss + item.taking + if rows_on == 0 { @toll } else { 0 }
+    loss += item.leaving
+    seconds = item.candidate.seconds
+    if seconds > room or row + rows_on == @rows { continue }
+    if taken + @loss_at(cell + rows_on * @width - seconds) <= @most_loss {
+      return (row + rows_on, taken)
+    }
   }
 
-  @judge_trial(worth)
+  none
 }
 
-fn Knapsack.judge_trial(edit self, worth: Int) {
-  if worth < @best.worth or @trial.is_empty() { return }
-  for item in @trial {
-    if can_keep_apart(@trial.count(other => other.category == item.category), @trial.size) {
-      continue
+fn Knapsack.judge_trial(edit self) {
+  worth = @trial.sum(pick => pick.worth)
+  if @ceiling - worth > @most_loss or @trial.is_empty() { return }
+  for pick in @trial {
+    rivals = @trial.count(other => other.category == pick.category)
+    if not can_keep_apart(rivals, @trial.size) {
+      @crowding = pick.category
+      return
     }
-
-    if item.category != @leader { @crowding = item.category }
-    return
   }
 
   @best.is_tied = worth == @best.worth
-  @least_units = units_of(worth + Int(@best.is_tied), @unit_bits)
+  @most_loss = @ceiling - worth - Int(@best.is_tied)
   if @best.is_tied { return }
   @best.worth = worth
   @best.picks.clear()

@@ -30,7 +30,6 @@ fn draw_items(edit rng: random.Rng, seconds: Seconds) -> List<Candidate> {
       worth: base + rng.below(spread),
       seconds: 1 + rng.below(min(seconds, 20)),
       number: u16(i),
-      rank: u16(i),
       category: u16(rng.below(categories)),
     })
   }
@@ -38,38 +37,43 @@ fn draw_items(edit rng: random.Rng, seconds: Seconds) -> List<Candidate> {
   items.sorted_by(item => item.seconds)
 }
 
-test "it finds the best of all sets, and whether that's tied, whichever category leads" (
-  seed: u32,
-) {
+// Any prices will do.
+fn draw_prices(edit rng: random.Rng, items: [Candidate]) -> Prices {
+  item = rng.choice(items) else return Prices {}
+  second = rng.below(item.worth / item.seconds + 1)
+  if rng.below(3) == 0 { return Prices { second } }
+  Prices { leader: u16(rng.below(4)), second, toll: rng.below(item.worth) }
+}
+
+test "it finds the best of all sets if that's within the slack, and whether it's tied" (seed: u32) {
   var rng = random.new(seed), knapsack = Knapsack()
   for _ in 0..4 {
     seconds: Seconds = 1 + rng.below(50)
     items = draw_items(edit rng, seconds)
-    expect knapsack.solve(items, u16(rng.below(4)), seconds)
-
+    prices = draw_prices(edit rng, items)
     (most, count) = best_of_all(items, seconds)
+    loss = prices.ceiling(items, seconds) - most
+    slack = [loss, 9 * loss, loss / 9][rng.below(3)]
+    expect loss >= 0 and knapsack.solve(items, prices, slack, seconds)
+
     best = knapsack.best
-    expect best.worth == most and best.is_tied == (count > 1)
-    expect best.picks.sum(item => item.worth) == most
-    expect best_of_all(best.picks, seconds).0 == most
+    expect best.picks.sum(item => item.worth) == best.worth
+    expect best_of_all(best.picks, seconds).0 == best.worth
+    if loss <= slack { expect best.worth == most and best.is_tied == (count > 1) }
   }
 }
 
 fn alike(count: Size, category: u16, worth: Int) -> List<Candidate> {
-  List.filled_by(count, i => Candidate {
-    worth: worth + i,
-    seconds: 5,
-    number: 0,
-    rank: 0,
-    category,
-  })
+  List.filled_by(count, i => Candidate { worth: worth + i, seconds: 5, number: 0, category })
 }
 
 test "it gives up on a table that's too large, or a walk that's too long" {
   var knapsack = Knapsack()
-  expect not knapsack.solve(alike(60, 0, 900) + alike(60, 1, 100), 0, 600)
+  slack = 100_000
+  expect not knapsack.solve(alike(60, 0, 900) + alike(60, 1, 100), Prices { leader: 0 }, slack, 600)
 
   crowded = alike(30, 0, 900) + alike(30, 1, 100)
-  expect not knapsack.solve(crowded, 2, 100) and knapsack.crowding == 0
-  expect knapsack.solve(crowded, 0, 100) and knapsack.best.picks.size == 20
+  expect not knapsack.solve(crowded, Prices {}, slack, 100) and knapsack.crowding == 0
+  expect knapsack.solve(crowded, Prices { leader: 0, second: 104, toll: 400 }, 400, 100)
+  expect knapsack.best.picks.size == 20
 }

@@ -49,9 +49,13 @@ pub fn Ledger.campaigns_after(self, after: Str) -> List<(Name, Campaign)> {
   page_of(@campaigns, (name, _) => name > after)
 }
 
-pub fn Ledger.is_on_offer(self, spot: Spot, slot: Slot, now: Moment) -> Bool {
-  campaign = @campaigns.get(spot.campaign) else return false
-  offers.offer(spot.campaign, campaign, slot, now)?.spot == spot
+pub fn Ledger.are_on_offer(self, spots: [Spot], slot: Slot, now: Moment) -> Bool {
+  spots.all(spot => {
+    campaign = @campaigns.get(spot.campaign) else return false
+    offers.may_air(campaign, slot, now)
+      and spot.category == campaign.terms.category
+      and spot.seconds == campaign.terms.seconds
+  })
 }
 
 // Returns the first rows that are wanted, in the order of their keys.

@@ -13,7 +13,7 @@ pub type Worth = Int where 100 <= it <= 400 * units.max_price
 
 pub data Offer { spot: Spot, worth: Worth }
 
-const end_of_time = Moment.epoch() + forever
+const end_of_time = Moment.from_seconds(576_460_752_303)  // The latest that there is.
 
 pub fn offer(name: Name, campaign: Campaign, slot: Slot, now: Moment) -> Offer? {
   spec bought = campaign.terms
@@ -49,7 +49,7 @@ pub fn spot_of(name: Name, terms: Terms) -> Spot {
 }
 
 // The whole break has to be within the campaign's dates, since its spot may air anywhere in it.
-fn may_air(campaign: Campaign, slot: Slot, now: Moment) -> Bool {
+pub fn may_air(campaign: Campaign, slot: Slot, now: Moment) -> Bool {
   terms = campaign.terms
   campaign.left() > 0
     and terms.seconds <= slot.seconds

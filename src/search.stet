@@ -144,5 +144,7 @@ fn Search.backtrack(edit self) {
   if @trial.pop(@items) is some(at) { @next = at + 1 } else { @is_finished = true }
 }
 
+pub fn Search.worth(self) -> Int { @best.worth }
+
 // Returns the best lineup so far.
 pub fn Search.lineup(self) -> Lineup { arrange(@best.picks.map(at => @offers[at]), @seconds) }

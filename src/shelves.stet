@@ -1,43 +1,42 @@
 // The campaigns, sorted so that a call only has to look at the few that it might air. There's a
-// shelf for each length of spot, with the most worth first. It has to be told when a campaign's
-// showings change, and made again when any terms do.
+// shelf for each length of spot, with the most worth first, and then the first by name. It has to
+// be told when a campaign's showings change, and made again when any terms do.
+import masks
 import ./campaigns { Campaign, Reach }
 import ./offers { Audience, Offer, Slot }
+import ./prices { Candidate, Prices }
 import ./units { Name, Seconds }
 
 // Each language or region that a campaign names has a bit. If there are more, they share.
 const named_bits = 63
 const unnamed_bit = u64(1) << named_bits
 
-// A campaign on its shelf. `number` is its position in the ledger, and `rank` in the order of
-// names.
-data Listing {
-  worth: Int,  // 0 if it can't air now.
-  languages: u64,
-  regions: u64,
-  ends: Moment,
-  number: u16,
-  rank: u16,
-  category: u16,
+const block_size = 32
+
+// A range of the listings.
+data Shelf { seconds: Seconds, start: Size, end: Size }
+
+// The shelves, one after another, and then a block of padding. Each field has a list of its own, so
+// that a block can be tested at once.
+type Listings {
+  worths: List<Int> = [],  // 0 for a campaign that can't air now.
+  languages: List<u64> = [],
+  regions: List<u64> = [],
+  categories: List<u16> = [],
+  numbers: List<u16> = [],  // Positions in the ledger.
 }
 
-// Of two campaigns with the same worth, the first by name is preferred.
-fn Listing.is_ahead_of(self, worth: Int, rank: u16) -> Bool {
-  @worth > worth or (@worth == worth and @rank < rank)
-}
-
-type Shelf { seconds: Seconds, listings: List<Listing> = [] }
-
-// What it takes to find a campaign's listing.
-data Place { worth: Int, shelf: u16, rank: u16 }
+// What else is known of a campaign. `rank` is its position in the order of names.
+data Place { worth: Int, ends: Moment, shelf: u16, rank: u16 }
 
 pub type Shelves {
   shelves: List<Shelf>,  // Shortest first.
-  places: List<Place>,   // By number, as is the next.
+  listings: Listings,
+  places: List<Place>,  // By number, as is the next.
   lasts_until: List<Moment>,
   languages: Map<Name, u64>,
   regions: Map<Name, u64>,
-  rivals: List<Int>,    // Scratch space: a count for each category, which is 0 between uses.
+  rivals: List<u16>,    // Scratch space: a count for each category, which is 0 between uses.
   priced_from: Moment,  // Every worth is right from then, and until the next.
   priced_until: Moment,
 }
@@ -53,40 +52,43 @@ fn mask_of(reach: Reach, edit bits: Map<Name, u64>) -> u64 {
 }
 
 pub fn Shelves.new(campaigns: Map<Name, Campaign>, now: Moment) -> Shelves {
-  var lengths = campaigns.map((_, campaign) => campaign.terms.seconds)
-  lengths.sort_by_int(seconds => seconds)
-  lengths.dedup()
-
-  var shelves = lengths.map(seconds => Shelf { seconds })
-  var places = List.filled(campaigns.size, Place { worth: 0, shelf: 0, rank: 0 })
-  var lasts_until = List.filled(campaigns.size, now)
-  var languages = Map<Name, u64>(), regions = Map<Name, u64>(), categories = Map<Str, Int>()
-  var by_name = List<Int>.filled_by(campaigns.size, number => number)
-  by_name.sort_by(number => campaigns.key_at(number)[..])
-  for rank, number in by_name {
-    campaign = campaigns.value_at(number)
+  var places = List<Place>(), lasts_until = List<Moment>()
+  for _, campaign in campaigns {
     (worth, until) = offers.quote(campaign, now)
-    shelf = lengths.partition_point(seconds => seconds < campaign.terms.seconds)
-    places[number] = Place { worth, shelf: u16(shelf), rank: u16(rank) }
-    lasts_until[number] = until
-    shelves[shelf].listings.push(Listing {
-      worth,
-      languages: mask_of(campaign.terms.languages, edit languages),
-      regions: mask_of(campaign.terms.regions, edit regions),
-      ends: campaign.terms.ends,
-      number: u16(number),
-      rank: u16(rank),
-      category: u16(categories.get_or_insert(campaign.terms.category, categories.size)),
-    })
+    places.push(Place { worth, ends: campaign.terms.ends, shelf: 0, rank: 0 })
+    lasts_until.push(until)
   }
 
-  for edit shelf in shelves {
-    shelf.listings.shrink_to_fit()
-    shelf.listings.sort_by_int(listing => -listing.worth)
+  var numbers = List<u16>.filled_by(campaigns.size, number => u16(number))
+  numbers.sort_by(number => campaigns.key_at(number)[..])
+  for rank, number in numbers { places[number].rank = u16(rank) }
+  numbers.sort_by_int(number => -places[number].worth)
+  numbers.sort_by_int(number => campaigns.value_at(number).terms.seconds)
+
+  var shelves = List<Shelf>(), listings = Listings {}
+  var languages = Map<Name, u64>(), regions = Map<Name, u64>(), categories = Map<Str, Int>()
+  for at, number in numbers {
+    terms = campaigns.value_at(number).terms
+    if shelves.last()?.seconds != terms.seconds {
+      shelves.push(Shelf { seconds: terms.seconds, start: at, end: at })
+    }
+
+    shelves[shelves.size - 1].end += 1
+    places[number].shelf = u16(shelves.size - 1)
+    listings.worths.push(places[number].worth)
+    listings.languages.push(mask_of(terms.languages, edit languages))
+    listings.regions.push(mask_of(terms.regions, edit regions))
+    listings.categories.push(u16(categories.get_or_insert(terms.category, categories.size)))
   }
 
+  listings.numbers = numbers
+  listings.worths.grow_by(block_size, 0)
+  listings.languages.grow_by(block_size, 0)
+  listings.regions.grow_by(block_size, 0)
+  listings.categories.grow_by(block_size, 0)
   Shelves {
     shelves,
+    listings,
     places,
     priced_until: lasts_until.min() else now,
     lasts_until,
@@ -105,21 +107,40 @@ pub fn Shelves.reprice(edit self, number: Size, campaign: Campaign) {
   @lasts_until[number] = until
   @priced_until = min(@priced_until, until)
 
-  edit place = @places[number]
+  place = @places[number]
   if worth == place.worth { return }
-  edit listings = @shelves[place.shelf].listings
-  from = listings.partition_point(other => other.is_ahead_of(place.worth, place.rank))
-  var to = listings.partition_point(other => other.is_ahead_of(worth, place.rank))
-  moved = Listing { ..listings[from], worth }
+  from = @count_ahead(place)
+  ahead = @count_ahead(Place { ..place, worth })
+  to = if ahead > from { ahead - 1 } else { ahead }
+  move(edit @listings.worths, from, to)
+  move(edit @listings.languages, from, to)
+  move(edit @listings.regions, from, to)
+  move(edit @listings.categories, from, to)
+  move(edit @listings.numbers, from, to)
+  @listings.worths[to] = worth
+  @places[number].worth = worth
+}
+
+// Returns how many listings belong before this place.
+fn Shelves.count_ahead(self, place: Place) -> Size {
+  Shelf { start, end, .. } = @shelves[place.shelf]
+  first = start + @listings.worths[start..end].partition_point(worth => worth > place.worth)
+  if @listings.worths[first] != place.worth { return first }
+  equal = @listings.worths[first..end].partition_point(worth => worth == place.worth)
+  first + @listings.numbers[first..first + equal].partition_point(
+    other => @places[other].rank < place.rank
+  )
+}
+
+fn move<T: Plain>(edit items: [T], from: Size, to: Size) {
+  moved = items[from]
   if to > from {
-    to -= 1
-    listings.copy_items(from + 1, from, to - from)
+    items.copy_items(from + 1, from, to - from)
   } else {
-    listings.copy_items(to, to + 1, from - to)
+    items.copy_items(to, to + 1, from - to)
   }
 
-  listings[to] = moved
-  place.worth = worth
+  items[to] = moved
 }
 
 // Reprices the campaigns that time has changed.
@@ -136,9 +157,6 @@ pub fn Shelves.move_to(edit self, now: Moment, campaigns: Map<Name, Campaign>) {
 }
 
 // ## Finding a call's offers
-
-// An offer, in numbers.
-pub data Candidate { worth: Int, seconds: Seconds, number: u16, rank: u16, category: u16 }
 
 // What one call needs of a campaign.
 pub type Filter {
@@ -166,50 +184,134 @@ pub fn Shelves.filter(self, slot: Slot, campaigns: Map<Name, Campaign>) -> Filte
   }
 }
 
-inline fn Filter.accepts(self, listing: Listing) -> Bool {
-  is_likely = (listing.languages & @language != 0)
-    & (listing.regions & @region != 0)
-    & (listing.ends >= @ends)
-  is_likely
-    and (not @has_shared_bits
-      or offers.reaches(@campaigns.value_at(listing.number).terms, @audience))
+// Returns a bit for each listing in a block that seems to reach the audience, and is worth enough.
+inline fn Listings.sift(self, at: Size, end: Size, filter: Filter, least: Int) -> u64 {
+  worths = @worths[at..at + block_size]
+  languages = @languages[at..at + block_size]
+  regions = @regions[at..at + block_size]
+  (language, region) = (filter.language, filter.region)
+  found = masks.bitmask_x32(k => worths[k] >= least)
+    & masks.bitmask_x32(k => languages[k] & language != 0)
+    & masks.bitmask_x32(k => regions[k] & region != 0)
+  u64(found) & ((u64(1) << min(end - at, block_size)) - 1)
 }
 
-// Finds the offers that the best lineup may need, as search.shortlist would among all of them.
-pub fn Shelves.shortlist(edit self, filter: Filter, edit found: List<Candidate>) {
+// Returns a bit for each listing in a block that's in the category, and worth less than `limit`.
+inline fn Listings.rivals_under(self, at: Size, category: u16, limit: Int) -> u64 {
+  worths = @worths[at..at + block_size]
+  categories = @categories[at..at + block_size]
+  u64(masks.bitmask_x32(k => worths[k] < limit) & masks.bitmask_x32(k => categories[k] == category))
+}
+
+// Returns the offer of a listing that has been sifted, unless a closer look rules it out.
+inline fn Shelves.candidate(self, shelf: Shelf, at: Size, filter: Filter) -> Candidate? {
+  number = @listings.numbers[at]
+  if @places[number].ends < filter.ends { return none }
+  if filter.has_shared_bits
+      and not offers.reaches(filter.campaigns.value_at(number).terms, filter.audience) {
+    return none
+  }
+
+  Candidate {
+    worth: @listings.worths[at],
+    seconds: shelf.seconds,
+    number,
+    category: @listings.categories[at],
+  }
+}
+
+// Finds the best few offers of each length, both in the leading category and outside it. They're
+// only for a guess at the prices, so it doesn't take a closer look.
+pub simd fn Shelves.tops(
+  self,
+  filter: Filter,
+  leader: u16,
+  edit leaders: List<Candidate>,
+  edit others: List<Candidate>,
+) {
+  leaders.clear()
+  others.clear()
+  depth = 1 + filter.seconds / (8 * @shelves.size + 1)
+  for shelf in @shelves {
+    if shelf.seconds > filter.seconds { break }
+    (most_leaders, most_others) = (leaders.size + depth, others.size + depth)
+    var block = shelf.start
+    while block < shelf.end and others.size < most_others and @listings.worths[block] > 0 {
+      found = @listings.sift(block, shelf.end, filter, 1)
+      led = @listings.rivals_under(block, leader, Int.max_value())
+      @add_first(shelf, block, found & led, filter, edit leaders, most_leaders)
+      @add_first(shelf, block, found & ~led, filter, edit others, most_others)
+      block += block_size
+    }
+  }
+}
+
+inline fn Shelves.add_first(
+  self,
+  shelf: Shelf,
+  block: Size,
+  sifted: u64,
+  filter: Filter,
+  edit found: List<Candidate>,
+  most: Size,
+) {
+  var mask = sifted
+  while mask != 0 and found.size < most {
+    if @candidate(shelf, block + masks.first_set_bit(mask), filter) is some(it) { found.push(it) }
+    mask = masks.clear_first_set_bit(mask)
+  }
+}
+
+// Finds the offers that the best lineup may need, as search.shortlist would among those whose
+// margins are no more than `slack` below 0. They're in order of length.
+pub simd fn Shelves.shortlist(
+  edit self,
+  filter: Filter,
+  prices: Prices,
+  slack: Int,
+  edit found: List<Candidate>,
+) {
   found.clear()
   for shelf in @shelves {
     if shelf.seconds > filter.seconds { break }
-    places = filter.seconds / shelf.seconds
     start = found.size
-    var largest = 0
-    for listing in shelf.listings {
-      if listing.worth == 0 { break }
-      if not filter.accepts(listing) { continue }
-      edit rivals = @rivals[listing.category]
-      if rivals >= places { continue }
+    floor = prices.second * shelf.seconds - slack
+    (least_leader, least_other) = (floor + prices.toll, max(floor - prices.toll, 1))
+    places = filter.seconds / shelf.seconds
+    var block = shelf.start, largest = 0
+    while block < shelf.end
+        and @listings.worths[block] >= least_other
+        and found.size - start - largest < places {
+      var mask = @listings.sift(block, shelf.end, filter, least_other)
+        & ~@listings.rivals_under(block, prices.leader, least_leader)
+      while mask != 0 and found.size - start - largest < places {
+        at = block + masks.first_set_bit(mask)
+        mask = masks.clear_first_set_bit(mask)
+        candidate = @candidate(shelf, at, filter) else continue
+        edit rivals = @rivals[candidate.category]
+        if rivals >= places { continue }
+        rivals += 1
+        largest = max(largest, rivals)
+        found.push(candidate)
+      }
 
-      rivals += 1
-      largest = max(largest, rivals)
-      Listing { worth, number, rank, category, .. } = listing
-      found.push(Candidate { worth, seconds: shelf.seconds, number, rank, category })
-      if found.size - start - largest >= places { break }
+      block += block_size
     }
 
     for candidate in found[start..] { @rivals[candidate.category] = 0 }
   }
 }
 
-// Returns the shortlist as offers, in the order of their names.
+pub fn offer_of(candidate: Candidate, campaigns: Map<Name, Campaign>) -> Offer {
+  spot =
+    offers.spot_of(campaigns.key_at(candidate.number), campaigns.value_at(candidate.number).terms)
+  Offer { spot, worth: candidate.worth }
+}
+
+// Returns the whole shortlist as offers, in the order of their names.
 pub fn Shelves.offers(edit self, slot: Slot, campaigns: Map<Name, Campaign>) -> List<Offer> {
   var found = List<Candidate>()
-  @shortlist(@filter(slot, campaigns), edit found)
-  found.sort_by_int(candidate => candidate.rank)
-  found.map(candidate => Offer {
-    spot: offers.spot_of(
-      campaigns.key_at(candidate.number),
-      campaigns.value_at(candidate.number).terms,
-    ),
-    worth: candidate.worth,
-  })
+  @shortlist(@filter(slot, campaigns), Prices {}, 0, edit found)
+  found.sort_by_int(candidate => @places[candidate.number].rank)
+  found.map(candidate => offer_of(candidate, campaigns))
 }

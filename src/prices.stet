@@ -1,0 +1,81 @@
+// Prices show which offers a break's best lineup may need.
+//
+// Put a price on each second of the break, and a toll on the spots of the leading category, which
+// is paid to the spots that part them (see handicap.stet). An offer's *margin* is its worth at
+// those prices. No lineup is worth more than the *ceiling*: the price of the break, one toll, and
+// all the margins over 0. One that has an offer with a margin below 0 is at least that far short of
+// it.
+//
+// That holds for any prices and any leader, so a poor guess at them only costs time.
+import ./units { Seconds }
+
+// An offer, in numbers. `number` is its campaign's position in the ledger.
+pub data Candidate { worth: Int, seconds: Seconds, number: u16, category: u16 }
+
+pub fn Candidate.blank() -> Candidate { Candidate { worth: 0, seconds: 1, number: 0, category: 0 } }
+
+pub const no_leader: u16 = 0xffff  // There are fewer categories than this.
+
+pub data Prices { leader: u16 = no_leader, second: Size = 0, toll: Size = 0 }
+
+pub fn Prices.is_leader(self, candidate: Candidate) -> Bool { candidate.category == @leader }
+
+pub fn Prices.margin(self, candidate: Candidate) -> Int {
+  toll = (2 * Int(@is_leader(candidate)) - 1) * @toll
+  candidate.worth - @second * candidate.seconds - toll
+}
+
+// Returns the margins over 0, added up.
+pub fn Prices.surplus(self, candidates: [Candidate]) -> Int {
+  candidates.sum(candidate => max(@margin(candidate), 0))
+}
+
+pub fn Prices.ceiling(self, candidates: [Candidate], seconds: Seconds) -> Int {
+  @second * seconds + @toll + @surplus(candidates)
+}
+
+// Fills the break greedily, and sets the prices by the last spots to go in. It uses up the list.
+pub fn guess(
+  leader: u16,
+  edit leaders: List<Candidate>,
+  edit others: List<Candidate>,
+  seconds: Seconds,
+) -> Prices {
+  var prices = Prices { leader }, room: Int = seconds, free_places = 1, round = 0
+  while room > 0 {
+    // The first rounds take nothing. They only bring the price near to the best rate.
+    round += 1
+    is_trial = round <= 2
+    lead = find_top(leaders, prices.second)
+    other = find_top(others, prices.second)
+    if lead is some(at) and not (other is some(rival) and pays_more(others[rival], leaders[at])) {
+      if free_places > 0 and not (is_trial and other is not none) {
+        prices = Prices { leader, second: leaders[at].worth / leaders[at].seconds }
+        if is_trial { continue }
+        free_places -= 1
+        room -= leaders.swap_remove(at).seconds
+      } else {
+        parting = other else return Prices { leader, toll: leaders[at].worth }
+        (a, b) = (leaders[at], others[parting])
+        second = (a.worth + b.worth) / (a.seconds + b.seconds)
+        prices = Prices { leader, second, toll: a.worth - second * a.seconds }
+        if is_trial { continue }
+        room -= leaders.swap_remove(at).seconds + others.swap_remove(parting).seconds
+      }
+    } else {
+      at = other else return Prices { leader }
+      prices = Prices { leader, second: others[at].worth / others[at].seconds }
+      if is_trial { continue }
+      free_places += 1
+      room -= others.swap_remove(at).seconds
+    }
+  }
+
+  prices
+}
+
+fn find_top(candidates: [Candidate], second: Int) -> Int? {
+  candidates.find_max_by(candidate => candidate.worth - second * candidate.seconds)
+}
+
+fn pays_more(a: Candidate, b: Candidate) -> Bool { a.worth * b.seconds >= b.worth * a.seconds }
