@@ -19,6 +19,9 @@ const most_log_to_keep = 2 << 20
 const log_per_campaign = 100
 const log_per_break = 2_000
 
+// New terms are saved whole by the next fold, which needs much memory if there are many.
+const weight_of_terms = 1_500
+
 const id_stamp_digits = 14
 const id_secret_size = 9
 
@@ -31,7 +34,7 @@ pub type Books {
   planner: Planner = Planner(),
   unsaved: Page = Page {},
   page_count: Size,        // The store's log has this many pages, unless the ledger is stale.
-  log_growth: Int,         // The bytes that have been logged since a fold was last tried.
+  log_growth: Int,         // About how many bytes have been logged since a fold was last tried.
   last_stamp: Int,         // The time in the latest id.
   secrets: List<u8> = [],  // Random bytes for the next ids.
 }
@@ -92,6 +95,7 @@ fn reprice(edit shelves: Shelves?, ledger: Ledger, spots: [Spot]) {
 pub fn Books.set_campaign(edit self, name: Name, terms: Terms) {
   @ledger.set_campaign(name, terms)
   @shelves = none
+  @log_growth += weight_of_terms
   journal.write(edit @unsaved, :set_campaign(name, terms))
 }
 

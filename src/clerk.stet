@@ -85,6 +85,7 @@ fn finish(edit books: Books, take batch: Batch) {
       }
     }
 
+    // allow(may-not-terminate): each try has less need, and one with none has nothing to save
     return recover(edit books, batch, had_no_effect)
   }
 

@@ -208,6 +208,8 @@ inline fn Step.choose(self, edit out: [u16], without: [u16], beside: [u16], taki
 
 // Tries each way to add to the trial from the first `count` items, unless it would lose too much.
 fn Knapsack.walk(edit self, count: Size, row: Size, room: Int, loss_so_far: Int) {
+  decreases count
+
   var loss = loss_so_far, left = count
   while @steps <= max_steps {
     before = left
@@ -216,6 +218,8 @@ fn Knapsack.walk(edit self, count: Size, row: Size, room: Int, loss_so_far: Int)
     (next_row, taken) = choice else return @judge_trial()
     candidate = @items[left].candidate
     @trial.push(candidate)
+
+    // allow(deep-input): it goes one deeper for each spot, and a break has 600 at most
     @walk(left, next_row, room - candidate.seconds, taken)
     @trial.pop()
     if loss + @loss_at((left * @rows + row + 1) * @width + room) > @most_loss { return }
@@ -233,6 +237,8 @@ inline fn Knapsack.next_choice(
   room: Int,
   edit loss: Int,
 ) -> (Size, Int)? {
+  claim left <= old left and (result is none or left < old left)
+
   size = @rows * @width
   var cell = left * size + (row + 1) * @width + room
   while left > 0 {

@@ -31,9 +31,9 @@ pub fn Lineup.filler(self) -> Int {
 }
 
 // Puts a spot at the end, or returns false if it can't go there.
-pub fn Lineup.add(edit self, spot: Spot) -> Bool {
+pub fn Lineup.add(edit self, take spot: Spot) -> Bool {
   claim @seconds == old @seconds
-  claim @spots == if result { old @spots + [spot] } else { old @spots }
+  claim @spots == if result { old @spots + [old spot] } else { old @spots }
 
   if spot.seconds > @filler() { return false }
   if @spots.last() is some(last) and last.category == spot.category { return false }

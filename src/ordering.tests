@@ -1,13 +1,41 @@
 import ./samples { names, offer }
+import ./units { Name }
+
+// The plain version, which counts every category for each spot.
+fn plain_arrange(chosen: [Offer], seconds: Seconds) -> Lineup {
+  var waiting = chosen.sorted_by(offer => -offer.worth), lineup = Lineup(seconds)
+  while not waiting.is_empty() {
+    offer = waiting.remove(plain_pick_next(waiting, lineup.spots.last()?.category))
+    if not lineup.add(offer.spot) { panic("the chosen spots don't make a lineup") }
+  }
+
+  lineup
+}
+
+// Returns the first spot that can air next and still leave a way to order the rest.
+fn plain_pick_next(waiting: [Offer], previous: Name?) -> Size {
+  var counts = Map<Str, Int>()
+  for offer in waiting { counts.increment(offer.spot.category) }
+
+  // A category with over half of the spots needs every other place, starting with this one.
+  urgent = waiting.find_where(offer => 2 * counts[offer.spot.category] > waiting.size)
+  urgent
+    else waiting.find_where(offer => previous != offer.spot.category)
+    else panic("only rivals are left")
+}
 
 test "the most valuable spots go first" {
-  chosen = [offer("c", "car", 5, 1), offer("a", "cola", 5, 3), offer("b", "bank", 5, 2)]
+  chosen: List<Offer> = [
+    offer("c", "car", 5, 1),
+    offer("a", "cola", 5, 3),
+    offer("b", "bank", 5, 2),
+  ]
   expect names(arrange(chosen, 15)) == "a b c"
   expect names(arrange([], 15)) == ""
 }
 
 test "a cheaper spot moves up to come between rivals" {
-  chosen = [
+  chosen: List<Offer> = [
     offer("fizz", "cola", 5, 9),
     offer("pop", "cola", 5, 8),
     offer("vault", "bank", 5, 2),
@@ -17,7 +45,11 @@ test "a cheaper spot moves up to come between rivals" {
 }
 
 test "the most valuable spot waits if it's needed between rivals" {
-  chosen = [offer("vault", "bank", 5, 9), offer("fizz", "cola", 5, 2), offer("pop", "cola", 5, 1)]
+  chosen: List<Offer> = [
+    offer("vault", "bank", 5, 9),
+    offer("fizz", "cola", 5, 2),
+    offer("pop", "cola", 5, 1),
+  ]
   expect names(arrange(chosen, 15)) == "fizz vault pop"
 }
 
@@ -29,6 +61,7 @@ test "any seven spots of three categories are all placed, if their rivals can be
       if not can_keep_apart(largest, size) { continue }
       chosen = List.filled_by(size, i => offer("c{i}", "{categories[i]}", 5, 9 - i))
       expect arrange(chosen, 35).spots.size == size
+      expect arrange(chosen, 35) == plain_arrange(chosen, 35)
     }
   }
 }

@@ -90,12 +90,17 @@ pub fn counts(campaign: Campaign) -> Text {
 // A lineup with no spots holds nothing, so it has no id.
 pub fn filler_only(seconds: Seconds) -> Text { "FILLER {seconds}" }
 
-pub fn booked(id: BreakId, lineup: Lineup) -> Text { "LINEUP {id} {running_order(lineup)}" }
+pub fn booked(id: BreakId, lineup: Lineup) -> Text {
+  var reply = Text()
+  reply.reserve(64 + 16 * lineup.spots.size)
+  reply.add("LINEUP {id} ")
+  add_running_order(edit reply, lineup)
+  reply
+}
 
-fn running_order(lineup: Lineup) -> Text {
-  var words = Text()
-  for spot in lineup.spots { words.add("{spot.campaign}:{spot.seconds} ") }
-  words + "filler={lineup.filler()}"
+fn add_running_order(edit line: Text, lineup: Lineup) {
+  for spot in lineup.spots { line.add("{spot.campaign}:{spot.seconds} ") }
+  line.add("filler={lineup.filler()}")
 }
 
 pub fn campaign_listing(rows: [(Name, Campaign)]) -> Text {
@@ -105,7 +110,9 @@ pub fn campaign_listing(rows: [(Name, Campaign)]) -> Text {
 pub fn break_listing(rows: [(BreakId, OpenBreak)]) -> Text {
   listing(rows.map(((id, open)) => {
     Audience { language, region } = open.audience
-    "{id} {open.player} {language} {region} {open.booked} {running_order(open.lineup)}"
+    var line = "{id} {open.player} {language} {region} {open.booked} "
+    add_running_order(edit line, open.lineup)
+    line
   }))
 }
 
