@@ -27,6 +27,13 @@ pub fn Ledger.new(
   Ledger { campaigns, breaks, open_by_player }
 }
 
+// The showings that are shown, and those that are held.
+spec fn counts(campaign: Campaign?) -> (Int, Int) {
+  (campaign?.shown else 0, campaign?.held else 0)
+}
+
+spec fn is_in(spots: [Spot], name: Name) -> Bool { spots.any(spot => spot.campaign == name) }
+
 // ## Campaigns
 
 pub fn Ledger.campaign(self, name: Name) -> Campaign {
@@ -35,12 +42,21 @@ pub fn Ledger.campaign(self, name: Name) -> Campaign {
 
 // Adds a campaign, or gives it new terms and keeps its counts.
 pub fn Ledger.set_campaign(edit self, name: Name, terms: Terms) {
+  claim every other: Name {
+    counts(@campaigns.get(other)) == counts((old @campaigns).get(other))
+  }
+
   if edit @campaigns.get(name) is some(campaign) { return campaign.revise(terms) }
   if @campaigns.size >= max_campaigns { fail Rejection.full }
   @campaigns[name] = Campaign(terms)
 }
 
 pub fn Ledger.remove_campaign(edit self, name: Name) {
+  claim if succeeds { counts((old @campaigns).get(name)).1 == 0 }
+  claim every other: Name {
+    (succeeds and other == name) or identical(@campaigns.get(other), (old @campaigns).get(other))
+  }
+
   if @campaign(name).held > 0 { fail Rejection.held }
   @campaigns.swap_remove(name)
 }
@@ -50,6 +66,13 @@ pub fn Ledger.campaigns_after(self, after: Str) -> List<(Name, Campaign)> {
 }
 
 pub fn Ledger.are_on_offer(self, spots: [Spot], slot: Slot, now: Moment) -> Bool {
+  claim if result {
+    every spot in spots {
+      @campaigns.get(spot.campaign) is some(campaign)
+        and offers.offer(spot.campaign, campaign, slot, now)?.spot == spot
+    }
+  }
+
   spots.all(spot => {
     campaign = @campaigns.get(spot.campaign) else return false
     offers.may_air(campaign, slot, now)
@@ -78,10 +101,25 @@ fn page_of<K: Key + Ordered + Copy, V: Copy>(
 pub fn Ledger.open_break(edit self, take id: BreakId, take open: OpenBreak) {
   require not @breaks.has(id)
 
+  // **Holding.** It holds one showing for each spot and no others, and counts none as shown.
+  spec spots = (old open).lineup.spots
+  claim every name: Name {
+    was = counts((old @campaigns).get(name))
+    counts(@campaigns.get(name)) == (was.0, was.1 + Int(succeeds and is_in(spots, name)))
+  }
+
   edit count = @open_by_player.get_or_insert(open.player, 0)
   if count >= max_open_breaks { fail Rejection.full }
   count += 1
-  for spot in open.lineup.spots { @campaigns[spot.campaign].hold() }
+  for at, spot in open.lineup.spots {
+    invariant every name: Name {
+      was = counts((old @campaigns).get(name))
+      counts(@campaigns.get(name)) == (was.0, was.1 + Int(is_in(spots[..at], name)))
+    }
+
+    @campaigns[spot.campaign].hold()
+  }
+
   @breaks.put(id, open)
 }
 
@@ -107,8 +145,8 @@ pub fn Ledger.end_break(
   played_ms: Size,
 ) -> (Lineup, Settlement) {
   // **Settling.** A break ends once. A spot that finished is shown, and any other is free again.
-  tested claim if succeeds { (old @breaks).has(id) and not @breaks.has(id) }
-  tested claim if succeeds and (old @breaks).get(id) is some(open) {
+  claim if succeeds { (old @breaks).has(id) and not @breaks.has(id) }
+  claim if succeeds and (old @breaks).get(id) is some(open) {
     result.1.shown == open.lineup.completed(played_ms) and every at, spot in open.lineup.spots {
       is_settled(
         (old @campaigns).get(spot.campaign),
@@ -118,6 +156,12 @@ pub fn Ledger.end_break(
     }
   }
 
+  // No other campaign is counted or released.
+  claim every name: Name {
+    (succeeds and (old @breaks).get(id) is some(open) and is_in(open.lineup.spots, name))
+      or identical(@campaigns.get(name), (old @campaigns).get(name))
+  }
+
   if not (@breaks.get(id) is some(found) and caller.may_manage(found.player)) {
     fail Rejection.missing
   }
@@ -125,7 +169,22 @@ pub fn Ledger.end_break(
   open = @breaks.swap_remove(id) else panic("the break was just found")
   @open_by_player[open.player] -= 1
   shown = open.lineup.completed(played_ms)
-  for at, spot in open.lineup.spots { @campaigns[spot.campaign].settle(at < shown) }
+  for at, spot in open.lineup.spots {
+    invariant every i, other in open.lineup.spots {
+      if i < at {
+        is_settled((old @campaigns).get(other.campaign), @campaigns.get(other.campaign), i < shown)
+      } else {
+        identical(@campaigns.get(other.campaign), (old @campaigns).get(other.campaign))
+      }
+    }
+
+    invariant every name: Name {
+      is_in(open.lineup.spots, name) or identical(@campaigns.get(name), (old @campaigns).get(name))
+    }
+
+    @campaigns[spot.campaign].settle(at < shown)
+  }
+
   settlement = Settlement { shown, released: open.lineup.spots.size - shown }
   (open.lineup, settlement)
 }

@@ -15,6 +15,7 @@ pub data Offer { spot: Spot, worth: Worth }
 
 const end_of_time = Moment.from_seconds(576_460_752_303)  // The latest that there is.
 
+// This defines an offer. The server gets the same ones faster, from `quote` and the shelves.
 pub fn offer(name: Name, campaign: Campaign, slot: Slot, now: Moment) -> Offer? {
   spec bought = campaign.terms
 
@@ -53,7 +54,7 @@ pub fn may_air(campaign: Campaign, slot: Slot, now: Moment) -> Bool {
   terms = campaign.terms
   campaign.left() > 0
     and terms.seconds <= slot.seconds
-    and terms.starts <= now
+    and terms.starts <= now < terms.ends
     and now + Duration.from_seconds(slot.seconds) <= terms.ends
     and reaches(terms, slot.audience)
 }
@@ -85,6 +86,10 @@ fn urgency(campaign: Campaign, now: Moment) -> Int {
 // Returns the worth that an offer of this campaign would have, or 0 if no break can have one. That
 // stays the same until the time that's returned with it, unless the campaign changes.
 pub fn quote(campaign: Campaign, now: Moment) -> (Int, Moment) {
+  claim every name: Name, slot: Slot {
+    if offer(name, campaign, slot, now) is some(made) { result.0 == made.worth }
+  }
+
   terms = campaign.terms
   if campaign.left() == 0 or now >= terms.ends { return (0, end_of_time) }
   if now < terms.starts { return (0, terms.starts) }

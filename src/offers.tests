@@ -66,6 +66,11 @@ test "the largest terms don't overflow" {
   campaign = Campaign(Terms { ..terms, price: units.max_price, quota: 1_000_000_000, ends })
   expect worth(campaign, 24h * 365 * 4_000) == 200 * units.max_price
   expect worth(campaign, 24h * 365 * 7_999) == 400 * units.max_price
+
+  (quoted, until) = quote(campaign, Moment.epoch() + 24h * 365 * 4_000)
+  expect quote(campaign, until - 1us).0 == quoted
+  expect quote(campaign, until).0 == 201 * units.max_price
+  expect quote(campaign, ends).1 > ends  // A campaign that's over never needs another look.
 }
 
 type Aired = Int where 0 <= it <= 9
