@@ -259,14 +259,12 @@ inline fn Knapsack.next_choice(
 }
 
 fn Knapsack.judge_trial(edit self) {
+  @steps += @trial.size
   worth = @trial.sum(pick => pick.worth)
   if @ceiling - worth > @most_loss or @trial.is_empty() { return }
-  for pick in @trial {
-    rivals = @trial.count(other => other.category == pick.category)
-    if not can_keep_apart(rivals, @trial.size) {
-      @crowding = pick.category
-      return
-    }
+  if find_crowding(@trial) is some(category) {
+    @crowding = category
+    return
   }
 
   @best.is_tied = worth == @best.worth
@@ -275,4 +273,20 @@ fn Knapsack.judge_trial(edit self) {
   @best.worth = worth
   @best.picks.clear()
   @best.picks.extend(@trial)
+}
+
+// Returns the category whose rivals can't be kept apart. It would have over half of the picks, so
+// it's the one that's left when unlike picks cancel out.
+fn find_crowding(picks: [Candidate]) -> u16? {
+  var left_over: u16 = 0, lead = 0
+  for pick in picks {
+    if lead == 0 { left_over = pick.category }
+    lead += if pick.category == left_over { 1 } else { -1 }
+  }
+
+  if can_keep_apart(picks.count(pick => pick.category == left_over), picks.size) {
+    none
+  } else {
+    left_over
+  }
 }

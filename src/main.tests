@@ -169,6 +169,16 @@ test "calls that come at once share a quota, and those that miss it get the next
   })
 }
 
+test "calls with too many offers for the planner go to the workers, and still share the quotas" {
+  set_time_limit(120s)
+  with_server(() => {
+    for i in 0..450 { expect set_campaign("c{i} {i % 3} 2 9 1") == "OK" }
+    orders = tasks.map(["north", "south"], who => ask(who, 600).1)
+    expect orders.map(order => order.count(":2 ")).sorted() == [150, 300]
+    expect Set.of(orders.join(" ").words().list()).size == 450 + 2  // Each has its own filler.
+  })
+}
+
 test "when a break is ended twice at once, it counts once" {
   with_server(() => {
     add_campaigns(three)
