@@ -59,10 +59,12 @@ fn replay(edit ledger: Ledger, entry: Entry) {
     :open_break(id, player, language, region, booked, seconds, campaigns) => {
       var lineup = Lineup(seconds)
       for name in campaigns {
+        // allow(slow-guard): a name has 32 bytes at most
         spot = offers.spot_of(name, ledger.campaign(name).terms)
         if not lineup.add(spot) { panic("the logged spots don't make a lineup") }
       }
 
+      // allow(slow-guard): a name has 32 bytes at most
       audience = Audience { language, region }
       ledger.open_break(id, OpenBreak { player, audience, booked, lineup })
     }

@@ -39,7 +39,11 @@ fn Planner.solve(edit self, edit shelves: Shelves, filter: Filter) -> Bool {
   var slack = step * @usual_slack
   loop {
     shelves.shortlist(filter, prices, slack, edit @candidates)
-    if not @choose(prices, slack, filter) { return false }
+    if not @choose(prices, slack, filter) {
+      @usual_slack /= 2  // Too much of it may be the cause, and would fail the next call too.
+      return false
+    }
+
     loss = @knapsack.ceiling - @knapsack.best.worth
     if loss <= slack {
       @learn_slack(loss / step)
