@@ -20,6 +20,8 @@
 - The server gives up a tenth of the deadline early, or 10 ms if that's less, to leave time to send filler.
 - A caller that hangs up, or closes its sending side, while it waits for a lineup gets none and holds nothing.
 - If the server crashes or its disk fails while it books a break, the break may be open although no caller got it. `OPEN` shows it.
+- Of several lineups with the same worth, a lone call gets the one that the search comes to first, unless that takes over about a millisecond. When other requests are waiting, it may get any of them.
+- Requests are saved in batches, one batch at a time. So a slow disk also delays `STATUS`, `LIST` and `OPEN`, and a write that would have been rejected may get `ERR down` if its batch can't be saved.
 - A campaign airs only if the whole break is within its dates.
 - Held spots count toward a campaign's pace, as if they'd been shown.
 - New terms don't change a break that's already open, and a quota can't go below what's shown and held. To stop a campaign, move its end into the past.

@@ -50,18 +50,21 @@ A rejection is `ERR word`, and changes nothing (src/rejection.stet explains the 
 ## How spots are chosen
 A spot's worth is its price, times how much faster than planned its campaign has to air to keep its promise, from 1 to 4. So one with nothing shown at half time counts double. The server looks for the set of spots with the most worth that fits, and whose rivals can be kept apart. The most valuable go first, since an early return cuts off the end.
 
-The search stops when it knows that it has the best set, when another call is waiting for its first lineup, or in time to save its best so far: 100 ms before the deadline, or halfway to it if that's later. If another call has meanwhile taken a chosen campaign's last showing, a short second search uses what's left. A caller gets only filler if nothing can air, or if its spots can't be saved in time.
+For most calls, a planner finds the best set in a few microseconds. A call with too many likely spots for that, as in a very long break, gets a search. It stops when it knows that it has the best set, when other searches are waiting, or in time to save its best so far: 100 ms before the deadline, or halfway to it if that's later. If another call has meanwhile taken a chosen campaign's last showing, a short second plan uses what's left. A caller gets only filler if nothing can air, or if its spots can't be saved in time.
 
-On four cores, 200 calls at once among 300 campaigns all had lineups within 65 ms. Among 10,000 campaigns that took 180 ms, or up to 2 s for the longest breaks when every quota was 1.
+test/day.stet plays a day of 100 breaks, at each of which 500 feeds ask at once among 3,000 campaigns. On four cores, which it shared with the server, every call had its lineup. All 500 were typically answered in 6 ms, the whole day took about 1 s, and the server's peak memory was 24 MB. Among 10,000 campaigns, 200 calls at once for the longest break all had lineups within a deadline of 200 ms.
 
-In src/, a call goes from talk to filling (the deadline), through desk to a worker, and on to booking. That uses offers (targeting and pacing), search with its ceiling and handicap, and ordering. The rules are in lineup, campaigns and state.
+In src/, a request goes from talk to filling (the deadline), and through desk to the clerk. That one task keeps the books: a ledger in memory, which journal saves in the store as a log, with one page for each batch of requests. For a lineup it uses offers (targeting and pacing), shelves, the planner with its prices and knapsack, and ordering. Workers run booking's search, with its ceiling and handicap. The rules are in lineup, campaigns, ledger and state.
+
+src/main.counts is a profile, which saves about 6% of the server's CPU time. After a large change, take it again with `stet build --profile`, under both scripts in test/.
 
 ## What's proved
 - A lineup's spots never run over its seconds, and its filler is exactly the rest. Neighbors are never in the same category, and no campaign is in it twice.
 - A campaign's shown and held spots together never exceed its quota.
 - When a break is ended, each spot that had finished by the reported time adds one showing to its campaign, each other spot is released, and the break can't be ended again.
-- A campaign is offered only to an audience that it bought, within its dates, with quota left, and at one to four times its price. That a lineup is made only of current offers is tested.
+- In the ledger, opening a break holds one showing for each of its spots and no others, and only ending one counts a showing or releases a hold. A campaign that holds any can't be removed.
+- A campaign is offered only to an audience that it bought, within its dates, with quota left, and at one to four times its price. Each lineup is checked against that just before it's held. That the shelves keep every campaign's worth up to date is only tested.
 
-These are checked on every change, and nothing is saved if one is broken: a campaign holds one showing for each open break that it's in, and a showing is counted only as a hold ends.
+Each time that the log is folded into the store's tables, it's checked that a campaign holds one showing for each open break that it's in. If not, the fold isn't saved.
 
-The rest is only tested: deadlines, pacing, the order of spots, that a finished search is the best possible (against trying every running order), the wording of replies, who may do what, calls that come at once, and that a lineup that was sent stays held through crashes and power failures.
+The rest is only tested: deadlines, pacing, the order of spots, that the planner or a finished search gives the best possible set (against trying every one, and against each other), the wording of replies, who may do what, calls that come at once, that the log reads back as the ledger was, and that a lineup that was sent stays held through crashes and power failures.
