@@ -1,4 +1,3 @@
-import arrays
 import ./offers { Audience }
 
 fn call() -> Call {
@@ -10,7 +9,7 @@ fn Tickets.submit_one(edit self) -> TicketId { @submit(:fill(call())) else panic
 
 test "a lineup is collected once, or released if its caller has left" {
   var tickets = Tickets()
-  [early, late, gone] = arrays.map([0; 3], _ => tickets.submit_one())
+  (early, late, gone) = (tickets.submit_one(), tickets.submit_one(), tickets.submit_one())
   expect tickets.take_orders(9).size == 3
 
   tickets.post([(early, :booked("a", "")), (gone, :booked("c", ""))])
