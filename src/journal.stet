@@ -39,7 +39,8 @@ pub fn opening(id: Str, open: OpenBreak) -> Entry {
 
 // Returns the ledger that the tables and the log add up to.
 pub fn load(state: State) -> Ledger {
-  var ledger = Ledger(state.campaigns.all().to_map(), state.breaks.all().to_map())
+  var ledger = Ledger.of(state.campaigns.all().to_map(), state.breaks.all().to_map())
+    else panic("the store keeps holds in step with breaks")
   for row in state.log.all() {
     page = row.value()
     var at = 0

@@ -17,14 +17,68 @@ pub type Ledger {
   pub readonly breaks: Map<BreakId, OpenBreak>,
   open_by_player: Map<Text, Int>,
 }
+  // **Holds.** A campaign holds one showing for each open break that it's in, and no others.
+  claim every name: Name { counts(@campaigns.get(name)).1 == breaks_with(@breaks, name) }
 
-pub fn Ledger.new(
-  take campaigns: Map<Name, Campaign> = Map(),
-  take breaks: Map<BreakId, OpenBreak> = Map(),
-) -> Ledger {
-  var open_by_player = Map<Text, Int>()
-  for _, open in breaks { open_by_player.increment(open.player) }
+  claim every player: Text {
+    (@open_by_player.get(player) else 0) == breaks_of(@breaks, player)
+  }
+
+pub fn Ledger.new() -> Ledger {
+  Ledger { campaigns: Map(), breaks: Map(), open_by_player: Map() }
+}
+
+// Returns none if the campaigns' holds don't match the open breaks.
+pub fn Ledger.of(
+  take campaigns: Map<Name, Campaign>,
+  take breaks: Map<BreakId, OpenBreak>,
+) -> Ledger? {
+  claim if result is some(made) {
+    identical(made.campaigns, old campaigns) and identical(made.breaks, old breaks)
+  }
+
+  claim (result is not none) == every name: Name {
+    counts((old campaigns).get(name)).1 == breaks_with(old breaks, name)
+  }
+
+  var open_by_player = Map<Text, Int>(), holds = Map<Name, Int>()
+  for at in 0..breaks.size {
+    spec done = breaks.values()[..at]
+
+    invariant every player: Text {
+      (open_by_player.get(player) else 0) == done.count(open => open.player == player)
+    }
+
+    invariant every name: Name {
+      (holds.get(name) else 0) == done.count(open => is_in(open.lineup.spots, name))
+    }
+
+    open = breaks.value_at(at)
+    open_by_player.get_or_insert(open.player, 0) += 1
+    count_holds(edit holds, open.lineup)
+  }
+
+  if not (every name, campaign in campaigns { campaign.held == (holds.get(name) else 0) }) {
+    return none
+  }
+
+  if not (every name, count in holds { count == 0 or campaigns.has(name) }) { return none }
   Ledger { campaigns, breaks, open_by_player }
+}
+
+fn count_holds(edit holds: Map<Name, Int>, lineup: Lineup) {
+  claim every name: Name {
+    (holds.get(name) else 0) == ((old holds).get(name) else 0) + Int(is_in(lineup.spots, name))
+  }
+
+  for at, spot in lineup.spots {
+    invariant every name: Name {
+      (holds.get(name) else 0)
+        == ((old holds).get(name) else 0) + Int(is_in(lineup.spots[..at], name))
+    }
+
+    holds.get_or_insert(spot.campaign, 0) += 1
+  }
 }
 
 // The showings that are shown, and those that are held.
@@ -33,6 +87,14 @@ spec fn counts(campaign: Campaign?) -> (Int, Int) {
 }
 
 spec fn is_in(spots: [Spot], name: Name) -> Bool { spots.any(spot => spot.campaign == name) }
+
+spec fn breaks_with(breaks: Map<BreakId, OpenBreak>, name: Name) -> Int {
+  breaks.values().count(open => is_in(open.lineup.spots, name))
+}
+
+spec fn breaks_of(breaks: Map<BreakId, OpenBreak>, player: Str) -> Int {
+  breaks.values().count(open => open.player == player)
+}
 
 // ## Campaigns
 

@@ -28,11 +28,27 @@ test "a player that never ends its breaks is stopped, and the others aren't" {
   expect ledger.open_break("next", break_of_fizz("north")) fails :full
   ledger.open_break("next", break_of_fizz("south"))
 
-  ledger = Ledger(ledger.campaigns, ledger.breaks)  // A restart doesn't forget them.
+  // A restart doesn't forget them.
+  ledger = Ledger.of(ledger.campaigns, ledger.breaks) else panic("it's sound")
   expect ledger.open_break("last", break_of_fizz("north")) fails :full
 
   _ = ledger.end_break(:operator, "0", 0)
   ledger.open_break("last", break_of_fizz("north"))
+}
+
+test "a ledger can't be made from holds and breaks that don't match" {
+  var idle = Ledger()
+  idle.set_campaign("fizz", terms)
+  var once = copy idle
+  once.open_break("first", break_of_fizz("north"))
+  var twice = copy once
+  twice.open_break("second", break_of_fizz("south"))
+
+  ledgers: List<Ledger> = [idle, once, twice]
+  (holding, playing) = (each(0..3), each(0..3))
+  made = Ledger.of(ledgers[holding].campaigns, ledgers[playing].breaks)
+  expect (made is not none) == (holding == playing)
+  expect Ledger.of(Map(), once.breaks) is none
 }
 
 test "there's room for 10,000 campaigns, which are listed 100 at a time" {
