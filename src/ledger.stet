@@ -24,6 +24,13 @@ pub type Ledger {
     (@open_by_player.get(player) else 0) == breaks_of(@breaks, player)
   }
 
+  // **Counting.** Only ending a break counts a showing, and only removing a campaign forgets any.
+  claim every method except [end_break, remove_campaign] {
+    every name: Name {
+      counts(@campaigns.get(name)).0 == counts((old @campaigns).get(name)).0
+    }
+  }
+
 pub fn Ledger.new() -> Ledger {
   Ledger { campaigns: Map(), breaks: Map(), open_by_player: Map() }
 }
@@ -96,10 +103,35 @@ spec fn breaks_of(breaks: Map<BreakId, OpenBreak>, player: Str) -> Int {
   breaks.values().count(open => open.player == player)
 }
 
+spec fn differ_only_at<K: Key + Equal + Owned, V: Equal + Owned>(
+  a: Map<K, V>,
+  b: Map<K, V>,
+  key: K,
+) -> Bool {
+  every other: K { other == key or a.get(other) == b.get(other) }
+}
+
+// They have the same campaigns and open breaks, in any order.
+pub spec fn is_same(a: Ledger, b: Ledger) -> Bool {
+  a.campaigns == b.campaigns and a.breaks == b.breaks
+}
+
 // ## Campaigns
 
 pub fn Ledger.campaign(self, name: Name) -> Campaign {
   @campaigns.get(name) else fail Rejection.missing
+}
+
+pub spec fn Ledger.may_set(self, name: Name, terms: Terms) -> Bool {
+  campaign = @campaigns.get(name) else return @campaigns.size < max_campaigns
+  campaign.shown + campaign.held <= terms.quota
+}
+
+pub spec fn is_set(before: Ledger, name: Name, terms: Terms, after: Ledger) -> Bool {
+  after.campaigns.get(name)?.terms == terms
+    and counts(after.campaigns.get(name)) == counts(before.campaigns.get(name))
+    and differ_only_at(before.campaigns, after.campaigns, name)
+    and after.breaks == before.breaks
 }
 
 // Adds a campaign, or gives it new terms and keeps its counts.
@@ -108,12 +140,27 @@ pub fn Ledger.set_campaign(edit self, name: Name, terms: Terms) {
     counts(@campaigns.get(other)) == counts((old @campaigns).get(other))
   }
 
+  claim succeeds == (old self).may_set(name, terms)
+  claim if succeeds { is_set(old self, name, terms, self) } else { is_same(old self, self) }
+
   if edit @campaigns.get(name) is some(campaign) { return campaign.revise(terms) }
   if @campaigns.size >= max_campaigns { fail Rejection.full }
   @campaigns[name] = Campaign(terms)
 }
 
+pub spec fn Ledger.may_remove(self, name: Name) -> Bool {
+  @campaigns.has(name) and breaks_with(@breaks, name) == 0
+}
+
+pub spec fn is_removed(before: Ledger, name: Name, after: Ledger) -> Bool {
+  not after.campaigns.has(name)
+    and differ_only_at(before.campaigns, after.campaigns, name)
+    and after.breaks == before.breaks
+}
+
 pub fn Ledger.remove_campaign(edit self, name: Name) {
+  claim succeeds == (old self).may_remove(name)
+  claim if succeeds { is_removed(old self, name, self) } else { is_same(old self, self) }
   claim if succeeds { counts((old @campaigns).get(name)).1 == 0 }
   claim every other: Name {
     (succeeds and other == name) or identical(@campaigns.get(other), (old @campaigns).get(other))
@@ -127,13 +174,13 @@ pub fn Ledger.campaigns_after(self, after: Str) -> List<(Name, Campaign)> {
   page_of(@campaigns, (name, _) => name > after)
 }
 
+pub spec fn Ledger.is_on_offer(self, spot: Spot, slot: Slot, now: Moment) -> Bool {
+  @campaigns.get(spot.campaign) is some(campaign)
+    and offers.offer(spot.campaign, campaign, slot, now)?.spot == spot
+}
+
 pub fn Ledger.are_on_offer(self, spots: [Spot], slot: Slot, now: Moment) -> Bool {
-  claim if result {
-    every spot in spots {
-      @campaigns.get(spot.campaign) is some(campaign)
-        and offers.offer(spot.campaign, campaign, slot, now)?.spot == spot
-    }
-  }
+  claim result == every spot in spots { @is_on_offer(spot, slot, now) }
 
   spots.all(spot => {
     campaign = @campaigns.get(spot.campaign) else return false
@@ -159,17 +206,37 @@ fn page_of<K: Key + Ordered + Copy, V: Copy>(
 
 // ## Breaks
 
+pub spec fn Ledger.has_room_for(self, player: Str) -> Bool {
+  breaks_of(@breaks, player) < max_open_breaks
+}
+
+spec fn has_same_terms(a: Ledger, b: Ledger) -> Bool {
+  every name: Name { a.campaigns.get(name)?.terms == b.campaigns.get(name)?.terms }
+}
+
+// The break is recorded as given, and holds one showing for each of its spots. Nothing else
+// changes.
+pub spec fn is_opened(before: Ledger, id: BreakId, open: OpenBreak, after: Ledger) -> Bool {
+  after.breaks.get(id) == open
+    and differ_only_at(before.breaks, after.breaks, id)
+    and has_same_terms(before, after)
+    and every name: Name {
+      was = counts(before.campaigns.get(name))
+      counts(after.campaigns.get(name)) == (was.0, was.1 + Int(is_in(open.lineup.spots, name)))
+    }
+}
+
 // Holds a showing for each spot. They all have to be on offer.
 pub fn Ledger.open_break(edit self, take id: BreakId, take open: OpenBreak) {
   require not @breaks.has(id)
 
-  // **Holding.** It holds one showing for each spot and no others, and counts none as shown.
-  spec spots = (old open).lineup.spots
-  claim every name: Name {
-    was = counts((old @campaigns).get(name))
-    counts(@campaigns.get(name)) == (was.0, was.1 + Int(succeeds and is_in(spots, name)))
-  }
+  // It's only refused if the player has too many breaks open.
+  claim succeeds == (old self).has_room_for((old open).player)
 
+  // **Holding.** It holds one showing for each spot and no others, and counts none as shown.
+  claim if succeeds { is_opened(old self, old id, old open, self) } else { is_same(old self, self) }
+
+  spec spots = open.lineup.spots
   edit count = @open_by_player.get_or_insert(open.player, 0)
   if count >= max_open_breaks { fail Rejection.full }
   count += 1
@@ -177,6 +244,10 @@ pub fn Ledger.open_break(edit self, take id: BreakId, take open: OpenBreak) {
     invariant every name: Name {
       was = counts((old @campaigns).get(name))
       counts(@campaigns.get(name)) == (was.0, was.1 + Int(is_in(spots[..at], name)))
+    }
+
+    invariant every name: Name {
+      @campaigns.get(name)?.terms == (old @campaigns).get(name)?.terms
     }
 
     @campaigns[spot.campaign].hold()
@@ -199,6 +270,20 @@ spec fn is_settled(before: Campaign?, after: Campaign?, was_completed: Bool) -> 
     and now.shown == was.shown + Int(was_completed)
 }
 
+// The break is gone, and so are its holds. Its first spots count as shown. Nothing else changes.
+pub spec fn is_ended(before: Ledger, id: BreakId, shown: Int, after: Ledger) -> Bool {
+  before.breaks.get(id) is some(open)
+    and 0 <= shown <= open.lineup.spots.size
+    and not after.breaks.has(id)
+    and differ_only_at(before.breaks, after.breaks, id)
+    and has_same_terms(before, after)
+    and every name: Name {
+      (was, spots) = (counts(before.campaigns.get(name)), open.lineup.spots)
+      counts(after.campaigns.get(name))
+        == (was.0 + Int(is_in(spots[..shown], name)), was.1 - Int(is_in(spots, name)))
+    }
+}
+
 // Counts the spots that had finished after `played_ms`, and releases the rest.
 pub fn Ledger.end_break(
   edit self,
@@ -206,6 +291,23 @@ pub fn Ledger.end_break(
   id: BreakId,
   played_ms: Size,
 ) -> (Lineup, Settlement) {
+  // An open break can always be ended by its own player or an operator, and by nobody else.
+  claim never panics
+  claim succeeds
+    == ((old @breaks).get(id) is some(open)
+      and (caller is :operator or caller == :player(open.player)))
+  claim if succeeds {
+    is_ended(old self, id, result.1.shown, self)
+  } else {
+    is_same(old self, self)
+  }
+
+  claim if succeeds {
+    (lineup, settlement) = result
+    lineup == (old @breaks)[id].lineup
+      and settlement.shown + settlement.released == lineup.spots.size
+  }
+
   // **Settling.** A break ends once. A spot that finished is shown, and any other is free again.
   claim if succeeds { (old @breaks).has(id) and not @breaks.has(id) }
   claim if succeeds and (old @breaks).get(id) is some(open) {
@@ -242,6 +344,10 @@ pub fn Ledger.end_break(
 
     invariant every name: Name {
       is_in(open.lineup.spots, name) or identical(@campaigns.get(name), (old @campaigns).get(name))
+    }
+
+    invariant every name: Name {
+      @campaigns.get(name)?.terms == (old @campaigns).get(name)?.terms
     }
 
     @campaigns[spot.campaign].settle(at < shown)

@@ -28,6 +28,16 @@ pub fn offer(name: Name, campaign: Campaign, slot: Slot, now: Moment) -> Offer? 
       and campaign.shown + campaign.held < bought.quota
   }
 
+  // Nor is a campaign passed over for a break that it did buy.
+  claim if (if bought.languages is :only(names) { names.has(slot.audience.language) })
+      and (if bought.regions is :only(names) { names.has(slot.audience.region) })
+      and bought.starts <= now < bought.ends
+      and now + Duration.from_seconds(slot.seconds) <= bought.ends
+      and campaign.shown + campaign.held < bought.quota
+      and bought.seconds <= slot.seconds {
+    result is not none
+  }
+
   // **Pacing.** It never costs a campaign its price, or gives it more than four times that.
   claim if result is some(made) { 100 * bought.price <= made.worth <= 400 * bought.price }
 
