@@ -12,6 +12,8 @@ const most_steps_on_a_tie = 5 * steps_per_round
 
 // Searches in rounds, for as long as `may_continue` allows, and returns the best lineup so far.
 pub fn plan(offers: [Offer], seconds: Seconds, may_continue: fn() -> Bool) -> Lineup {
+  claim result.seconds == seconds
+
   var search = Search(offers, seconds)
   loop {
     search.advance(steps_per_round)
@@ -22,6 +24,8 @@ pub fn plan(offers: [Offer], seconds: Seconds, may_continue: fn() -> Bool) -> Li
 // Which of several equal lineups the planner finds depends on the calls before. This returns the
 // one that the search would, unless that takes long.
 pub fn break_tie(offers: [Offer], seconds: Seconds, take found: Found) -> Lineup {
+  claim result.seconds == seconds or result == (old found).lineup
+
   var search = Search(offers, seconds)
   for _ in 0..most_steps_on_a_tie by steps_per_look {
     if search.worth() == found.worth { return search.lineup() }
@@ -35,7 +39,13 @@ pub fn break_tie(offers: [Offer], seconds: Seconds, take found: Found) -> Lineup
 // operator may have changed its terms. If so, this plans again from what's really left. Other
 // orders wait for that, so a search gets one round.
 pub fn confirm(edit books: Books, slot: Slot, take planned: Lineup, now: Moment) -> Lineup {
-  if books.ledger.are_on_offer(planned.spots, slot, now) { return planned }
+  claim result.seconds == slot.seconds
+  claim identical(books.ledger, (old books).ledger)
+
+  if planned.seconds == slot.seconds and books.ledger.are_on_offer(planned.spots, slot, now) {
+    return planned
+  }
+
   if take books.find_best(slot, now) is some(found) { return found.lineup }
   plan(books.offers(slot, now), slot.seconds, () => false)
 }

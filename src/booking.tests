@@ -38,6 +38,13 @@ test "a plan is replaced if its campaign's terms no longer allow it" {
   expect confirm(edit books, slot, planned, terms.starts).filler() == 5
 }
 
+test "a plan for a break of another length is replaced" {
+  var books = Books(State())
+  books.set_campaign("fizz", terms)
+  planned = Search(books.offers(slot, terms.starts), 30).lineup()
+  expect confirm(edit books, slot, planned, terms.starts).seconds == 20
+}
+
 test "a search that's stopped gives its best so far, and one with more time does better" {
   var books = Books(State()), rng = random.new(3)
   for i in 0..200 {

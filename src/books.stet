@@ -70,6 +70,8 @@ pub data Found { lineup: Lineup, worth: Int, is_tied: Bool }
 
 // Returns none if it would take too long to find.
 pub fn Books.find_best(edit self, slot: Slot, now: Moment) -> Found? {
+  claim if result is some(found) { found.lineup.seconds == slot.seconds }
+
   edit shelves = stock(edit @shelves, @ledger, now)
   var best = try @planner.find_best(edit shelves, shelves.filter(slot, @ledger.campaigns))
   best.picks.sort_by(pick => -pick.worth)

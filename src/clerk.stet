@@ -6,6 +6,8 @@ import ./booking
 import ./books { Books, Stale }
 import ./desk { Answer, Assignment, Call, Desk, Job, Order, TicketId }
 import ./lineup { Lineup }
+import ./ledger { Ledger }
+import ./units { BreakId }
 import ./protocol { Command }
 import ./state { database, OpenBreak }
 
@@ -114,8 +116,33 @@ fn recover(edit books: Books, failed: Batch, had_no_effect: Bool) {
   finish(edit books, again)
 }
 
+// The break that was opened is this call's, has its length, and has only spots on offer for it.
+spec fn is_booked(before: Ledger, call: Call, now: Moment, id: BreakId, after: Ledger) -> Bool {
+  after.breaks.get(id) is some(open)
+    and not before.breaks.has(id)
+    and ledger.is_opened(before, id, open, after)
+    and open.player == call.player
+    and open.audience == call.slot.audience
+    and open.lineup.seconds == call.slot.seconds
+    and every spot in open.lineup.spots { before.is_on_offer(spot, call.slot, now) }
+}
+
 // Returns none if the order has gone on to a worker.
 fn answer_to(edit books: Books, order: Order, is_alone: Bool) -> Answer? {
+  // **Booking.** The lineup that a call is sent is the one that's held for it. A call that gets any
+  // other answer holds nothing.
+  claim if order.job is :fill(call) | :hold(call, _) {
+    if succeeds and result is some(:booked(id, reply)) {
+      books.ledger.breaks.get(id) is some(open)
+        and reply == protocol.booked(id, open.lineup)
+        and any Clock.now returned now {
+          is_booked((old books).ledger, call, now, id, books.ledger)
+        }
+    } else {
+      ledger.is_same((old books).ledger, books.ledger)
+    }
+  }
+
   match order.job {
     :fill(call) | :hold(call, _) if Clock.monotonic() >= call.due => :unserved
     :fill(call) => {
@@ -133,6 +160,8 @@ fn answer_to(edit books: Books, order: Order, is_alone: Bool) -> Answer? {
 
 // Returns none if a worker is to search for the lineup.
 fn plan(edit books: Books, ticket: TicketId, call: Call, now: Moment, is_alone: Bool) -> Lineup? {
+  claim if result is some(lineup) { lineup.seconds == call.slot.seconds }
+
   if take books.find_best(call.slot, now) is some(found) {
     // A tie isn't worth making anyone else wait for.
     if not (found.is_tied and is_alone and not Desk.has_orders()) { return found.lineup }
@@ -145,6 +174,21 @@ fn plan(edit books: Books, ticket: TicketId, call: Call, now: Moment, is_alone: 
 }
 
 fn hold(edit books: Books, call: Call, take lineup: Lineup, now: Moment) -> Answer {
+  proved require lineup.seconds == call.slot.seconds
+  spec is_valid = not (old lineup).spots.is_empty()
+    and every spot in (old lineup).spots { (old books).ledger.is_on_offer(spot, call.slot, now) }
+
+  // A lineup that's on offer is held, unless its player has too many breaks open.
+  claim (succeeds and result is :booked(_, _))
+    == (is_valid and (old books).ledger.has_room_for(call.player))
+  claim if succeeds and result is :booked(id, reply) {
+    books.ledger.breaks.get(id)?.lineup == old lineup
+      and is_booked((old books).ledger, call, now, id, books.ledger)
+      and reply == protocol.booked(id, old lineup)
+  } else {
+    ledger.is_same((old books).ledger, books.ledger)
+  }
+
   if lineup.spots.is_empty() { return :unserved }
 
   // The shelves only propose a spot. Its campaign's own terms decide.

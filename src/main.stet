@@ -10,11 +10,15 @@ import tasks
 import server/listener
 import server/saved_state
 import ./access { Keyring }
+import ./books { Books }
 import ./clerk
 import ./desk { Desk, Tickets }
 import ./filling
 import ./state { database }
 import ./talk
+
+// No break is opened but by the function that checks its lineup against its call.
+claim never uses Books.open_break except [clerk.answer_to]
 
 const max_cores = 256  // This is the most that the runtime starts.
 
