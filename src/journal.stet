@@ -23,7 +23,7 @@ pub type Entry =
   )
   | end_break(id: Str, played_ms: Size)
 
-Entry is Bytes
+pub Entry is Bytes
 
 pub fn write(edit page: Page, entry: Entry) { bytes.encode_to(entry, edit page.entries) }
 

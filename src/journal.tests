@@ -1,4 +1,5 @@
 import random
+import server/saved_state
 import ./offers { Slot }
 
 const terms = Terms {
@@ -57,7 +58,11 @@ test "the ledger is loaded as it was, whenever the log is folded" (seed: u16) {
 
     state.log.insert(state.log.size(), page)
     if rng.below(5) == 0 {
+      before = copy state
       fold(edit state, ledger)
+      var tx = saved_state.fake_tx("", Moment.epoch())
+      saved_state.run_rules(before, state, edit tx)
+      expect tx.broken_rule is none
       expect state.log.size() == 0
     }
 

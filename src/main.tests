@@ -235,6 +235,27 @@ test "whatever fails, a report that's sent again counts exactly once" {
   })
 }
 
+test "the store accepts a fold, and then the next, of a campaign that's removed and added again" {
+  with_server(() => {
+    since = checkpoint()
+    add_campaigns(three)
+    (id, _) = ask("north", 45)
+    wait(11s)
+    expect send("north", "END {id} 35000") == "OK shown=2 released=1"
+    wait(11s)
+    expect send("desk", "REMOVE fizz") == "OK"
+    add_campaigns(["fizz cola 20 900 1"])
+    wait(11s)
+    expect not since.was_logged("can't fold")
+
+    power_loss()
+    start([])
+    sign_in("after", "desk")
+    expect send("after", "LIST")
+      == "OK 3\nfizz quota=1 shown=0 held=0\npop quota=1 shown=0 held=0\nvault quota=1 shown=1 held=0"
+  })
+}
+
 test "whatever fails while the log is folded into the tables, no count changes" {
   with_server(() => {
     add_campaigns(three)

@@ -1,6 +1,7 @@
-// The stored data, and the rule that every change to its tables has to follow.
+// The stored data, and the rules that every change to it has to follow.
 import server/saved_state
 import server/store
+import ./audit
 import ./campaigns { Campaign }
 import ./lineup { Lineup }
 import ./offers { Audience }
@@ -46,7 +47,26 @@ pub State is saved_state.Stored {
         (_, was, now) => after.is_held(was) and after.is_held(now),
       )
     tx.guard_rule("a campaign holds one showing for each open break that it's in", holds_match)
+
+    // A fold saves many breaks that opened and ended since the last one, so this counts the log
+    // too.
+    counts_stay = only_adds_a_page(before, after) or has_same_counts(before, after)
+    tx.guard_rule("a showing is counted only as its hold ends, and stays counted", counts_stay)
   }
+}
+
+// A page has no counts in it to get wrong. It only says which breaks were opened and ended.
+fn only_adds_a_page(before: State, after: State) -> Bool {
+  after.campaigns.all_changes(before.campaigns, (_, _, _) => false)
+    and after.breaks.all_changes(before.breaks, (_, _, _) => false)
+    and after.log.all_changes(
+      before.log,
+      (number, was, _) => was is none and number == before.log.size(),
+    )
+}
+
+fn has_same_counts(before: State, after: State) -> Bool {
+  audit.saved_counts(before) is some(counts) and audit.saved_counts(after) == counts
 }
 
 fn State.holds_match(self, name: Name) -> Bool {

@@ -1,4 +1,5 @@
 import ./campaigns { Terms }
+import ./journal { Entry }
 import ./lineup { Spot }
 
 const terms = Terms {
@@ -22,33 +23,107 @@ fn break_of_fizz(player: Str) -> OpenBreak {
 fn State.hold_fizz(edit self) { expect @campaigns.update("fizz", it => it.hold()) }
 fn State.settle_fizz(edit self) { expect @campaigns.update("fizz", it => it.settle(false)) }
 
-// Returns whether the rules allow this edit, to a State in which fizz is in the break "playing".
-fn is_allowed(make_edit: fn(edit State)) -> Bool {
-  var before = State {}
-  before.campaigns.insert("fizz", Campaign(terms))
-  before.hold_fizz()
-  before.breaks.insert("playing", break_of_fizz("north"))
+// Adds a page with these entries to the log.
+fn State.add_page(edit self, entries: [Entry]) {
+  var page = Page {}
+  for entry in entries { journal.write(edit page, entry) }
+  @log.insert(@log.size(), page)
+}
 
+// Returns a State in which fizz has been shown once, and is in the break "playing".
+fn sample() -> State {
+  var state = State {}
+  state.campaigns.insert("fizz", fizz_with(1, 1))
+  state.breaks.insert("playing", break_of_fizz("north"))
+  state
+}
+
+fn fizz_with(shown: Int, held: Int) -> Campaign {
+  var campaign = Campaign(terms)
+  for _ in 0..shown + held { campaign.hold() }
+  for _ in 0..shown { campaign.settle(true) }
+  campaign
+}
+
+// Returns the rule that this edit breaks, or "" if it's allowed.
+fn broken_rule(before: State, make_edit: fn(edit State)) -> Text {
   var after = copy before, tx = saved_state.fake_tx("", Moment.epoch())
   make_edit(edit after)
   saved_state.run_rules(before, after, edit tx)
-  tx.broken_rule is none
+  tx.broken_rule?.text() else ""
 }
 
+const holds_rule = "a campaign holds one showing for each open break that it's in"
+const counts_rule = "a showing is counted only as its hold ends, and stays counted"
+
 test "holds and open breaks can only change together" {
-  expect is_allowed(state => {
+  var opened = sample(), ended = sample()
+  opened.add_page([journal.opening("next", break_of_fizz("north"))])
+  expect broken_rule(opened, state => {
+    state.log.clear()
     state.hold_fizz()
     state.breaks.insert("next", break_of_fizz("north"))
-  })
+  }) == ""
 
-  expect is_allowed(state => {
+  ended.add_page([:end_break("playing", 0)])
+  expect broken_rule(ended, state => {
+    state.log.clear()
     state.settle_fizz()
     state.breaks.remove("playing")
-  })
+  }) == ""
 
-  expect not is_allowed(state => state.hold_fizz())
-  expect not is_allowed(state => state.settle_fizz())
-  expect not is_allowed(state => state.breaks.insert("next", break_of_fizz("north")))
-  expect not is_allowed(state => state.breaks.remove("playing"))
-  expect not is_allowed(state => state.campaigns.remove("fizz"))
+  expect broken_rule(sample(), state => state.hold_fizz()) == holds_rule
+  expect broken_rule(sample(), state => state.settle_fizz()) == holds_rule
+  expect broken_rule(sample(), state => state.breaks.insert("next", break_of_fizz("north")))
+    == holds_rule
+  expect broken_rule(sample(), state => state.breaks.remove("playing")) == holds_rule
+  expect broken_rule(sample(), state => state.campaigns.remove("fizz")) == holds_rule
+}
+
+test "a showing can't be counted without a break, or forgotten" {
+  shown = each(0, 2)
+  expect broken_rule(sample(), state => state.campaigns.put("fizz", fizz_with(shown, 1)))
+    == counts_rule
+}
+
+test "a fold has to save just the showings that the log reports" {
+  var logged = sample()
+  logged.add_page([:end_break("playing", 20_000), journal.opening("cut", break_of_fizz("north"))])
+  logged.add_page([:end_break("cut", 19_999), journal.opening("whole", break_of_fizz("north"))])
+  logged.add_page([
+    :set_campaign("fizz", Terms { ..terms, seconds: 30 }),
+    :end_break("whole", 20_000),
+  ])
+  shown = each(0..6)
+  expect broken_rule(logged, state => {
+    state.log.clear()
+    state.breaks.clear()
+    state.campaigns.put("fizz", fizz_with(shown, 0))
+  }) == if shown == 3 { "" } else { counts_rule }
+}
+
+test "a campaign's showings are only forgotten if the log says that it was removed" {
+  var logged = sample()
+  logged.add_page([:end_break("playing", 20_000)])
+  (was_removed, is_added_again) = (each(false, true), each(false, true))
+  if was_removed { logged.add_page([:remove_campaign("fizz")]) }
+  if is_added_again { logged.add_page([:set_campaign("fizz", terms)]) }
+  expect broken_rule(logged, state => {
+    state.log.clear()
+    state.breaks.clear()
+    if is_added_again {
+      state.campaigns.put("fizz", Campaign(terms))
+    } else {
+      state.campaigns.remove("fizz")
+    }
+  }) == if was_removed { "" } else { counts_rule }
+}
+
+test "a page can be added to the log, but a report in it can't be dropped, changed or skipped" {
+  var logged = sample()
+  logged.add_page([:end_break("playing", 20_000)])
+  expect broken_rule(logged, state => state.add_page([:remove_campaign("fizz")])) == ""
+  expect broken_rule(logged, state => state.log.clear()) == counts_rule
+  expect broken_rule(logged, state => state.log.put(0, Page {})) == counts_rule
+  expect broken_rule(logged, state => state.log.put(0, Page { entries: [0xff] })) == counts_rule
 }

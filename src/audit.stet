@@ -1,0 +1,83 @@
+// Works out each campaign's counts from what's saved, for the store's rules. It doesn't use the
+// ledger or the journal's replay, so a slip in either can't pass by being made twice.
+import bytes
+import ./journal { Entry }
+import ./state { State }
+
+pub data Counts { shown: Int, held: Int }
+
+data Account { seconds: Int = 0, counts: Counts = Counts { shown: 0, held: 0 } }
+
+// A spot of an open break. `account` is a position among the tally's accounts.
+data Airing { account: Size, ends_ms: Int }
+
+type Tally {
+  accounts: Map<Text, Account> = Map(),  // None is removed, so their positions last.
+  playing: Map<Text, List<Airing>> = Map(),
+}
+
+// Returns the counts that the tables and the log add up to, for each campaign that has any. Returns
+// none if the log makes no sense.
+pub fn saved_counts(state: State) -> Map<Text, Counts>? {
+  var tally = Tally {}
+  for row in state.campaigns.all() {
+    tally.accounts[row.key()] = row.read(it => Account {
+      seconds: it.terms.seconds,
+      counts: Counts { shown: it.shown, held: it.held },
+    })
+  }
+
+  for row in state.log.all() {
+    page = row.value()
+    var at = 0
+    while at < page.entries.size {
+      try tally.add(try bytes.try_decode_at<Entry>(page.entries, edit at), state)
+    }
+  }
+
+  var found = Map<Text, Counts>()
+  for name, account in tally.accounts {
+    if account != Account { seconds: account.seconds } { found[name] = account.counts }
+  }
+
+  found
+}
+
+fn Tally.add(edit self, entry: Entry, state: State) -> ()? {
+  match entry {
+    :set_campaign(name, terms) => @accounts.get_or_insert(name, Account {}).seconds = terms.seconds
+    :remove_campaign(name) => @accounts[name] = Account {}
+    :open_break(id, _, _, _, _, _, campaigns) => {
+      var airings = List<Airing>(), ends_ms = 0
+      airings.reserve(campaigns.size)
+      for name in campaigns {
+        account = try @accounts.position(name)
+        @accounts.value_at(account).counts.held += 1
+        ends_ms += 1000 * @accounts.value_at(account).seconds
+        airings.push(Airing { account, ends_ms })
+      }
+
+      @playing[id] = airings
+    }
+    :end_break(id, played_ms) => {
+      for airing in @playing.swap_remove(id) else try @airings_in_table(id, state) {
+        edit counts = @accounts.value_at(airing.account).counts
+        counts.held -= 1
+        counts.shown += Int(airing.ends_ms <= played_ms)
+      }
+    }
+  }
+
+  ()
+}
+
+// This is for a break that was opened before the last fold.
+fn Tally.airings_in_table(self, id: Str, state: State) -> List<Airing>? {
+  var airings = List<Airing>(), ends_ms = 0
+  for spot in (try state.breaks.get(id)).lineup.spots {
+    ends_ms += 1000 * spot.seconds
+    airings.push(Airing { account: try @accounts.position(spot.campaign), ends_ms })
+  }
+
+  airings
+}
