@@ -1,9 +1,11 @@
 // Saves the ledger in the store. Rewriting a row for every spot is slow, so each batch of changes
 // is saved as one page of a log. Now and then the log is folded into the tables, which empties it.
+part proofs/journal
+
 import bytes { Bytes }
 import ./campaigns { Terms }
-import ./ledger { Ledger }
-import ./lineup { Lineup }
+import ./ledger { is_ended, is_opened, is_removed, is_same, is_set, Ledger }
+import ./lineup { Lineup, Spot }
 import ./offers { Audience }
 import ./state { OpenBreak, Page, State }
 import ./units { Name, Seconds }
@@ -25,12 +27,100 @@ pub type Entry =
 
 pub Entry is Bytes
 
-pub fn write(edit page: Page, entry: Entry) { bytes.encode_to(entry, edit page.entries) }
+// A spot is as its campaign's terms are now, so its campaign's name is enough to log it by.
+pub spec fn is_current(spot: Spot, ledger: Ledger) -> Bool {
+  ledger.campaigns.get(spot.campaign) is some(campaign)
+    and spot.category == campaign.terms.category
+    and spot.seconds == campaign.terms.seconds
+    and campaign.shown + campaign.held < campaign.terms.quota
+}
+
+spec fn lists(campaigns: [Str], spots: [Spot], ledger: Ledger) -> Bool {
+  campaigns.size == spots.size
+    and every at, spot in spots { spot.campaign == campaigns[at] and is_current(spot, ledger) }
+}
+
+// The entry says all that changed between these two ledgers.
+pub spec fn records(entry: Entry, before: Ledger, after: Ledger) -> Bool {
+  match entry {
+    :set_campaign(name, terms) => before.may_set(name, terms) and is_set(before, name, terms, after)
+    :remove_campaign(name) => before.may_remove(name) and is_removed(before, name, after)
+    :open_break(id, player, language, region, booked, seconds, campaigns) => after.breaks.get(id)
+        is some(open)
+      and (open.player == player and open.booked == booked and open.lineup.seconds == seconds)
+      and (open.audience.language == language and open.audience.region == region)
+      and lists(campaigns, open.lineup.spots, before)
+      and not before.breaks.has(id)
+      and before.has_room_for(player)
+      and is_opened(before, id, open, after)
+    :end_break(id, played_ms) => before.breaks.get(id) is some(open)
+      and is_ended(before, id, open.lineup.completed(played_ms), after)
+  }
+}
+
+// A page's entries, with where each one starts and the ledger before it. The last offset and the
+// last ledger are those at the page's end.
+spec data History { entries: List<Entry>, offsets: List<Int>, ledgers: List<Ledger> }
+
+spec fn History.is_told_by(self, page: [u8]) -> Bool {
+  count = @entries.size
+  @offsets.size == count + 1
+    and @ledgers.size == count + 1
+    and @offsets[0] == 0
+    and @offsets[count] == page.size
+    and every i in 0..count {
+      0 <= @offsets[i] < @offsets[i + 1] <= page.size
+        and bytes.spells(page[@offsets[i]..@offsets[i + 1]], @entries[i])
+        and records(@entries[i], @ledgers[i], @ledgers[i + 1])
+    }
+}
+
+spec fn History.runs(self, before: Ledger, page: [u8], after: Ledger) -> Bool {
+  @is_told_by(page) and is_same(before, @ledgers[0]) and is_same(after, @ledgers[@entries.size])
+}
+
+// The page records every change between these two ledgers, in order, and has nothing else.
+pub spec fn leads(before: Ledger, page: Page, after: Ledger) -> Bool {
+  opaque
+  any history: History { history.runs(before, page.entries, after) }
+}
+
+pub fn write(edit page: Page, entry: Entry) {
+  claim every start: Ledger, before: Ledger, after: Ledger {
+    if leads(start, old page, before) and records(entry, before, after) {
+      leads(start, page, after)
+    }
+  }
+
+  spec was = page
+  bytes.encode_to(entry, edit page.entries)
+  prove page.entries.size > was.entries.size
+  prove every start: Ledger, before: Ledger, after: Ledger {
+    if leads(start, was, before) and records(entry, before, after) { leads(start, page, after) }
+  } by {
+    one_more_entry(start, was, before, entry, page, after)
+  }
+}
 
 pub fn opening(id: Str, open: OpenBreak) -> Entry {
+  claim every before: Ledger, after: Ledger {
+    if not before.breaks.has(id)
+        and before.has_room_for(open.player)
+        and is_opened(before, id, open, after)
+        and open.lineup.spots.all(spot => is_current(spot, before)) {
+      records(result, before, after)
+    }
+  }
+
   var campaigns = List<Str>()
   campaigns.reserve(open.lineup.spots.size)
-  for spot in open.lineup.spots { campaigns.push(spot.campaign) }
+  for at, spot in open.lineup.spots {
+    invariant campaigns.size == at
+      and every i in 0..at { campaigns[i] == open.lineup.spots[i].campaign }
+
+    campaigns.push(spot.campaign)
+  }
+
   :open_break(
     id, open.player, open.audience.language, open.audience.region, open.booked, open.lineup.seconds,
     campaigns,
@@ -42,35 +132,102 @@ pub fn load(state: State) -> Ledger {
   var ledger = Ledger.of(state.campaigns.all().to_map(), state.breaks.all().to_map())
     else panic("the store keeps holds in step with breaks")
   for row in state.log.all() {
-    page = row.value()
-    var at = 0
-    while at < page.entries.size {
-      entry = bytes.try_decode_at<Entry>(page.entries, edit at) else panic("a page reads back")
-      replay(edit ledger, entry) catch _ { panic("only changes that were accepted are logged") }
-    }
+    replay_page(edit ledger, row.value()) catch _ { panic("a page reads back") }
   }
 
   ledger
 }
 
+// What's saved makes no sense. Nothing that this program saves can cause that.
+pub data Damaged {}
+
+fn replay_page(edit ledger: Ledger, page: Page) {
+  claim every after: Ledger {
+    if leads(old ledger, page, after) { succeeds and is_same(ledger, after) }
+  }
+
+  var at = 0
+  spec var done = 0
+  while at < page.entries.size {
+    invariant done >= 0 and every history: History {
+      if history.is_told_by(page.entries) and is_same(old ledger, history.ledgers[0]) {
+        done <= history.entries.size
+          and at == history.offsets[done]
+          and is_same(ledger, history.ledgers[done])
+      }
+    }
+
+    spec before = ledger
+    entry = bytes.try_decode_at<Entry>(page.entries, edit at) else fail Damaged {}
+    prove every history: History {
+      if history.is_told_by(page.entries) and is_same(old ledger, history.ledgers[0]) {
+        done < history.entries.size
+          and at == history.offsets[done + 1]
+          and records(entry, before, history.ledgers[done + 1])
+      }
+    } by {
+      prove done < history.entries.size
+      prove entry == history.entries[done]
+      any_order(entry, history.ledgers[done], before, history.ledgers[done + 1])
+    }
+
+    replay(edit ledger, entry)
+    prove every after: Ledger {
+      if records(entry, before, after) { is_same(ledger, after) }
+    } by {
+      one_outcome(entry, before, ledger, after)
+    }
+
+    spec done += 1
+  }
+}
+
 fn replay(edit ledger: Ledger, entry: Entry) {
+  claim never panics
+  claim if succeeds { records(entry, old ledger, ledger) }
+  claim every after: Ledger {
+    if records(entry, old ledger, after) { succeeds }
+  }
+
   match entry {
     :set_campaign(name, terms) => ledger.set_campaign(name, terms)
     :remove_campaign(name) => ledger.remove_campaign(name)
     :open_break(id, player, language, region, booked, seconds, campaigns) => {
-      var lineup = Lineup(seconds)
-      for name in campaigns {
-        // allow(slow-guard): a name has 32 bytes at most
-        spot = offers.spot_of(name, ledger.campaign(name).terms)
-        if not lineup.add(spot) { panic("the logged spots don't make a lineup") }
+      if ledger.breaks.has(id) { fail Damaged {} }
+      lineup = lineup_of(campaigns, seconds, ledger) else fail Damaged {}
+      audience = Audience {
+        language: Name.of(language) else fail Damaged {},
+        region: Name.of(region) else fail Damaged {},
       }
 
-      // allow(slow-guard): a name has 32 bytes at most
-      audience = Audience { language, region }
       ledger.open_break(id, OpenBreak { player, audience, booked, lineup })
     }
     :end_break(id, played_ms) => _ = ledger.end_break(:operator, id, played_ms)
   }
+}
+
+fn lineup_of(campaigns: [Str], seconds: Seconds, ledger: Ledger) -> Lineup? {
+  claim if result is some(lineup) {
+    lineup.seconds == seconds and lists(campaigns, lineup.spots, ledger)
+  }
+
+  claim every logged: Lineup {
+    if logged.seconds == seconds and lists(campaigns, logged.spots, ledger) { result == logged }
+  }
+
+  var lineup = Lineup(seconds)
+  for at, word in campaigns {
+    invariant lineup.seconds == seconds and lists(campaigns[..at], lineup.spots, ledger)
+    invariant every logged: Lineup {
+      if lists(campaigns, logged.spots, ledger) { lineup.spots == logged.spots[..at] }
+    }
+
+    name = try Name.of(word)
+    campaign = try ledger.campaigns.get(name)
+    if campaign.left() == 0 or not lineup.add(offers.spot_of(name, campaign.terms)) { return none }
+  }
+
+  lineup
 }
 
 // Makes the tables match the ledger, which has to hold just what they and the log do.

@@ -116,6 +116,27 @@ pub spec fn is_same(a: Ledger, b: Ledger) -> Bool {
   a.campaigns == b.campaigns and a.breaks == b.breaks
 }
 
+pub proof fn same_by_parts(a: Ledger, b: Ledger) {
+  require every name: Name {
+    a.campaigns.get(name)?.terms == b.campaigns.get(name)?.terms
+      and counts(a.campaigns.get(name)) == counts(b.campaigns.get(name))
+  }
+
+  require every id: BreakId { a.breaks.get(id) == b.breaks.get(id) }
+  claim is_same(a, b)
+
+  prove every name: Name { a.campaigns.get(name) == b.campaigns.get(name) }
+}
+
+// The order of the open breaks doesn't change how many there are of any kind.
+pub proof fn same_breaks_count_alike(a: Ledger, b: Ledger) {
+  require is_same(a, b)
+  claim every player: Text { a.has_room_for(player) == b.has_room_for(player) }
+  claim every name: Name { a.may_remove(name) == b.may_remove(name) }
+
+  permutation_of_equal_maps(a.breaks, b.breaks)
+}
+
 // ## Campaigns
 
 pub fn Ledger.campaign(self, name: Name) -> Campaign {

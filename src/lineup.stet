@@ -35,6 +35,12 @@ pub fn Lineup.add(edit self, take spot: Spot) -> Bool {
   claim @seconds == old @seconds
   claim @spots == if result { old @spots + [old spot] } else { old @spots }
 
+  // It only refuses a spot that would break one of the rules.
+  claim result
+    == ((old @spots).sum(it => it.seconds) + old spot.seconds <= @seconds
+      and (old @spots).last()?.category != old spot.category
+      and every other in old @spots { other.campaign != old spot.campaign })
+
   if spot.seconds > @filler() { return false }
   if @spots.last() is some(last) and last.category == spot.category { return false }
   if @spots.any(other => other.campaign == spot.campaign) { return false }
