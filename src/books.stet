@@ -40,7 +40,7 @@ pub type Books {
 }
 
 pub fn Books.new(state: State) -> Books {
-  ledger = journal.load(state)
+  ledger = journal.load(state) catch _ { panic("the store only has what the journal wrote") }
   var last_stamp = 0
   for id, _ in ledger.breaks {
     stamp = id.first_bytes(id_stamp_digits).parse_digits(16) else panic("an id begins with a time")
@@ -143,7 +143,7 @@ pub fn Books.save(edit self, may_use_reserve: Bool) {
   database.change(rules.no_caller(), (state, tx) => {
     if may_use_reserve { tx.allow_when_full() }
     if state.log.size() != @page_count { fail Stale {} }
-    state.log.insert(@page_count, @unsaved)
+    journal.add_page(edit state, @unsaved)
   })
 
   @page_count += 1

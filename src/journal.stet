@@ -3,12 +3,13 @@
 part proofs/journal
 
 import bytes { Bytes }
+import server/store
 import ./campaigns { Terms }
 import ./ledger { is_ended, is_opened, is_removed, is_same, is_set, Ledger }
 import ./lineup { Lineup, Spot }
 import ./offers { Audience }
 import ./state { OpenBreak, Page, State }
-import ./units { Name, Seconds }
+import ./units { BreakId, Name, Seconds }
 
 // One change to the ledger. A break's spots are as their campaigns' terms were at the time.
 pub type Entry =
@@ -127,15 +128,93 @@ pub fn opening(id: Str, open: OpenBreak) -> Entry {
   )
 }
 
+spec fn tables_hold(state: State, ledger: Ledger) -> Bool {
+  (every name: Name { state.campaigns.row(name) == ledger.campaigns.get(name) })
+    and every id: BreakId { state.breaks.row(id) == ledger.breaks.get(id) }
+}
+
+// The ledger that the tables hold, and then the one after each page.
+spec data Stages { ledgers: List<Ledger> }
+
+spec fn Stages.are_in(self, state: State) -> Bool {
+  @ledgers.size == state.log.size() + 1
+    and tables_hold(state, @ledgers[0])
+    and every number in 0..state.log.size() {
+      state.log.row(number) is some(page) and leads(@ledgers[number], page, @ledgers[number + 1])
+    }
+}
+
+spec fn Stages.end_in(self, state: State, ledger: Ledger) -> Bool {
+  @are_in(state) and is_same(ledger, @ledgers[state.log.size()])
+}
+
+// The tables and the log add up to this ledger.
+pub spec fn stores(state: State, ledger: Ledger) -> Bool {
+  opaque
+  any stages: Stages { stages.end_in(state, ledger) }
+}
+
 // Returns the ledger that the tables and the log add up to.
 pub fn load(state: State) -> Ledger {
-  var ledger = Ledger.of(state.campaigns.all().to_map(), state.breaks.all().to_map())
-    else panic("the store keeps holds in step with breaks")
-  for row in state.log.all() {
-    replay_page(edit ledger, row.value()) catch _ { panic("a page reads back") }
+  // **Reading back.** What was stored is accepted, and gives the same campaigns and open breaks.
+  claim every saved: Ledger {
+    if stores(state, saved) { succeeds and is_same(result, saved) }
+  }
+
+  var ledger = load_tables(state) else fail Damaged {}
+  for number in 0..state.log.size() {
+    invariant every stages: Stages {
+      if stages.are_in(state) { is_same(ledger, stages.ledgers[number]) }
+    }
+
+    page = state.log.get(number) else fail Damaged {}
+    prove every stages: Stages {
+      if stages.are_in(state) { leads(ledger, page, stages.ledgers[number + 1]) }
+    } by {
+      leads_from_same(stages.ledgers[number], ledger, page, stages.ledgers[number + 1])
+    }
+
+    replay_page(edit ledger, page)
+  }
+
+  prove every saved: Ledger, stages: Stages {
+    if stages.end_in(state, saved) { is_same(ledger, saved) }
   }
 
   ledger
+}
+
+fn load_tables(state: State) -> Ledger? {
+  claim every saved: Ledger {
+    if tables_hold(state, saved) { result is some(loaded) and is_same(loaded, saved) }
+  }
+
+  (campaigns, breaks) = (state.campaigns.all().to_map(), state.breaks.all().to_map())
+  prove every saved: Ledger {
+    if tables_hold(state, saved) { campaigns == saved.campaigns and breaks == saved.breaks }
+  }
+
+  prove every saved: Ledger {
+    if tables_hold(state, saved) { ledger.holds_match(campaigns, breaks) }
+  } by {
+    ledger.holds_match_in_any_order(saved, campaigns, breaks)
+  }
+
+  Ledger.of(campaigns, breaks)
+}
+
+pub fn add_page(edit state: State, page: Page) {
+  claim every before: Ledger, after: Ledger {
+    if stores(old state, before) and leads(before, page, after) { stores(state, after) }
+  }
+
+  spec was = state
+  state.log.insert(state.log.size(), page)
+  prove every before: Ledger, after: Ledger {
+    if stores(was, before) and leads(before, page, after) { stores(state, after) }
+  } by {
+    one_more_page(was, before, page, state, after)
+  }
 }
 
 // What's saved makes no sense. Nothing that this program saves can cause that.
@@ -232,21 +311,38 @@ fn lineup_of(campaigns: [Str], seconds: Seconds, ledger: Ledger) -> Lineup? {
 
 // Makes the tables match the ledger, which has to hold just what they and the log do.
 pub fn fold(edit state: State, ledger: Ledger) {
+  claim stores(state, ledger) and state.log.size() == 0
+
   state.log.clear()
-  for name in state.campaigns.all().keys() {
-    if not ledger.campaigns.has(name) { state.campaigns.remove(name) }
+  copy_rows(edit state.campaigns, ledger.campaigns)
+  copy_rows(edit state.breaks, ledger.breaks)
+  prove Stages { ledgers: [ledger] }.end_in(state, ledger)
+}
+
+// It leaves the rows that are right alone, so that the store needn't write them again.
+fn copy_rows<K: store.SavedKey + Key, V: Copy + Owned + Equal, By: store.Indexes<K, V>>(
+  edit table: store.Table<K, V, store.InMemory, By>,
+  rows: Map<K, V>,
+) {
+  claim every key: K { table.row(key) == rows.get(key) }
+
+  keys = table.all().keys()
+  for done, key in keys {
+    invariant every other: K {
+      if table.row(other) is not none { rows.has(other) or keys[done..].has(other) }
+    }
+
+    if not rows.has(key) { table.remove(key) }
   }
 
-  for name, campaign in ledger.campaigns {
-    is_saved = state.campaigns.read(name, saved => saved == campaign) else false
-    if not is_saved { state.campaigns.put(name, campaign) }
-  }
+  for key, row in rows {
+    invariant every other: K {
+      if table.row(other) is not none { rows.has(other) }
+    }
 
-  for id in state.breaks.all().keys() {
-    if not ledger.breaks.has(id) { state.breaks.remove(id) }
-  }
+    invariant every other: K { _rest.has(other) or table.row(other) == rows.get(other) }
 
-  for id, open in ledger.breaks {
-    if not state.breaks.has(id) { state.breaks.insert(id, open) }
+    is_saved = table.read(key, saved => saved == row) else false
+    if not is_saved { table.put(key, row) }
   }
 }

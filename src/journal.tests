@@ -56,7 +56,7 @@ test "the ledger is loaded as it was, whenever the log is folded" (seed: u16) {
       change(edit ledger, edit page, edit rng, "{batch}-{i}") catch _ {}
     }
 
-    state.log.insert(state.log.size(), page)
+    add_page(edit state, page)
     if rng.below(5) == 0 {
       before = copy state
       fold(edit state, ledger)
@@ -69,4 +69,37 @@ test "the ledger is loaded as it was, whenever the log is folded" (seed: u16) {
     loaded = load(state)
     expect loaded.campaigns == ledger.campaigns and loaded.breaks == ledger.breaks
   }
+}
+
+fn break_of(name: Name, ledger: Ledger) -> OpenBreak {
+  var lineup = Lineup(slot.seconds)
+  expect lineup.add(offers.spot_of(name, ledger.campaigns[name].terms))
+  OpenBreak { player: "north", audience: slot.audience, booked: terms.starts, lineup }
+}
+
+test "a fold replaces a break whose id has been used again" {
+  var ledger = Ledger(), state = State()
+  for name in ["fizz", "pop"] { ledger.set_campaign(name, terms) }
+  ledger.open_break("id", break_of("fizz", ledger))
+  fold(edit state, ledger)
+  _ = ledger.end_break(:operator, "id", 0)
+  ledger.open_break("id", break_of("pop", ledger))
+  fold(edit state, ledger)
+  expect load(state).breaks == ledger.breaks
+}
+
+test "a log that makes no sense isn't loaded" {
+  var ledger = Ledger(), state = State(), page = Page {}
+  ledger.set_campaign("fizz", Terms { ..terms, quota: 1 })
+  fold(edit state, ledger)
+  open = break_of("fizz", ledger)
+  write(edit page, opening("first", open))
+  match each(0..3) {
+    0 => page.entries.truncate(page.entries.size - 1)
+    1 => write(edit page, opening("first", open))
+    else => write(edit page, opening("past the quota", open))
+  }
+
+  add_page(edit state, page)
+  expect load(state) fails Damaged {}
 }

@@ -18,7 +18,7 @@ pub type Ledger {
   open_by_player: Map<Text, Int>,
 }
   // **Holds.** A campaign holds one showing for each open break that it's in, and no others.
-  claim every name: Name { counts(@campaigns.get(name)).1 == breaks_with(@breaks, name) }
+  claim holds_match(@campaigns, @breaks)
 
   claim every player: Text {
     (@open_by_player.get(player) else 0) == breaks_of(@breaks, player)
@@ -44,9 +44,7 @@ pub fn Ledger.of(
     identical(made.campaigns, old campaigns) and identical(made.breaks, old breaks)
   }
 
-  claim (result is not none) == every name: Name {
-    counts((old campaigns).get(name)).1 == breaks_with(old breaks, name)
-  }
+  claim (result is not none) == holds_match(old campaigns, old breaks)
 
   var open_by_player = Map<Text, Int>(), holds = Map<Name, Int>()
   for at in 0..breaks.size {
@@ -99,6 +97,10 @@ spec fn breaks_with(breaks: Map<BreakId, OpenBreak>, name: Name) -> Int {
   breaks.values().count(open => is_in(open.lineup.spots, name))
 }
 
+pub spec fn holds_match(campaigns: Map<Name, Campaign>, breaks: Map<BreakId, OpenBreak>) -> Bool {
+  every name: Name { counts(campaigns.get(name)).1 == breaks_with(breaks, name) }
+}
+
 spec fn breaks_of(breaks: Map<BreakId, OpenBreak>, player: Str) -> Int {
   breaks.values().count(open => open.player == player)
 }
@@ -135,6 +137,17 @@ pub proof fn same_breaks_count_alike(a: Ledger, b: Ledger) {
   claim every name: Name { a.may_remove(name) == b.may_remove(name) }
 
   permutation_of_equal_maps(a.breaks, b.breaks)
+}
+
+pub proof fn holds_match_in_any_order(
+  ledger: Ledger,
+  campaigns: Map<Name, Campaign>,
+  breaks: Map<BreakId, OpenBreak>,
+) {
+  require campaigns == ledger.campaigns, breaks == ledger.breaks
+  claim holds_match(campaigns, breaks)
+
+  permutation_of_equal_maps(ledger.breaks, breaks)
 }
 
 // ## Campaigns

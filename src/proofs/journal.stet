@@ -57,3 +57,38 @@ proof fn one_more_entry(
     prove longer.runs(start, page.entries, after)
   }
 }
+
+pub proof fn leads_from_same(a: Ledger, b: Ledger, page: Page, after: Ledger) {
+  require is_same(a, b), leads(a, page, after)
+  claim leads(b, page, after)
+
+  prove every history: History {
+    if history.runs(a, page.entries, after) { history.runs(b, page.entries, after) }
+  }
+}
+
+proof fn one_more_page(was: State, before: Ledger, page: Page, state: State, after: Ledger) {
+  require stores(was, before), leads(before, page, after)
+  require identical(state.campaigns, was.campaigns), identical(state.breaks, was.breaks)
+  require state.log.size() == was.log.size() + 1,
+    identical(state.log.row(was.log.size()), some(page))
+  require every number in 0..was.log.size() {
+    identical(state.log.row(number), was.log.row(number))
+  }
+
+  claim stores(state, after)
+
+  prove every stages: Stages {
+    if stages.end_in(was, before) { stores(state, after) }
+  } by {
+    leads_from_same(before, stages.ledgers[was.log.size()], page, after)
+    prove Stages { ledgers: stages.ledgers + [after] }.end_in(state, after)
+  }
+}
+
+// This is where it all starts: a new store holds an empty ledger.
+pub proof fn new_store_is_empty() {
+  claim stores(State(), Ledger())
+
+  prove Stages { ledgers: [Ledger()] }.end_in(State(), Ledger())
+}
