@@ -1,10 +1,11 @@
 // The clerk's ledger, together with what it takes to keep the store in step with it.
 import codec
 import server/rules
+import server/saved_state
 import ./access { Caller }
 import ./campaigns { Terms }
 import ./journal
-import ./ledger { Ledger, Settlement }
+import ./ledger { is_same, Ledger, Settlement }
 import ./lineup { Lineup, Spot }
 import ./offers { Offer, Slot }
 import ./ordering
@@ -32,14 +33,24 @@ pub type Books {
   pub readonly ledger: Ledger,
   shelves: Shelves? = none,  // They are made when a call needs them.
   planner: Planner = Planner(),
+  saved: ProofOnly<Ledger>,  // The ledger as it was last loaded or saved.
   unsaved: Page = Page {},
   page_count: Size,        // The store's log has this many pages, unless the ledger is stale.
   log_growth: Int,         // About how many bytes have been logged since a fold was last tried.
   last_stamp: Int,         // The time in the latest id.
   secrets: List<u8> = [],  // Random bytes for the next ids.
 }
+  // **Logging.** Every change since the last save is on the page that the next one writes.
+  claim journal.leads(@saved, @unsaved, @ledger)
+  claim every method except [save, reload, reload_if_stale] { identical(@saved, old @saved) }
 
 pub fn Books.new(state: State) -> Books {
+  claim every stored: Ledger {
+    if journal.stores(state, stored) { is_same(result.ledger, stored) }
+  }
+
+  claim identical(result.saved, result.ledger)
+
   ledger = journal.load(state) catch _ { panic("the store only has what the journal wrote") }
   var last_stamp = 0
   for id, _ in ledger.breaks {
@@ -48,7 +59,8 @@ pub fn Books.new(state: State) -> Books {
   }
 
   log_growth = state.log.all().map(row => row.read(page => page.entries.size)).sum()
-  Books { ledger, page_count: state.log.size(), log_growth, last_stamp }
+  proof journal.empty_page_leads_nowhere(Page {}, ledger, ledger)
+  Books { saved: proof_only(ledger), ledger, page_count: state.log.size(), log_growth, last_stamp }
 }
 
 // ## Offers
@@ -108,6 +120,8 @@ pub fn Books.remove_campaign(edit self, name: Name) {
 }
 
 pub fn Books.open_break(edit self, id: BreakId, take open: OpenBreak) {
+  proved require every spot in open.lineup.spots { journal.is_current(spot, @ledger) }
+
   @ledger.open_break(id, open)
   opened = @ledger.breaks[id]
   reprice(edit @shelves, @ledger, opened.lineup.spots)
@@ -139,16 +153,41 @@ pub fn Books.new_id(edit self, now: Moment) -> BreakId {
 
 // Returns once the changes are on disk. If it fails, the books have to be reloaded.
 pub fn Books.save(edit self, may_use_reserve: Bool) {
+  claim if succeeds {
+    is_same(@saved, @ledger) and @unsaved.entries.is_empty()
+  } else {
+    identical(self, old self)
+  }
+
+  claim if succeeds and not (old @unsaved).entries.is_empty() {
+    saved_state.Database.change returned _
+  }
+
+  proof if @unsaved.entries.is_empty() {
+    journal.empty_page_leads_nowhere(@unsaved, @saved, @ledger)
+  }
+
   if @unsaved.entries.is_empty() { return }
   database.change(rules.no_caller(), (state, tx) => {
+    claim if succeeds { Books.add_page returned _ }
+
     if may_use_reserve { tx.allow_when_full() }
-    if state.log.size() != @page_count { fail Stale {} }
-    journal.add_page(edit state, @unsaved)
+    @add_page(edit state)
   })
 
   @page_count += 1
   @log_growth += @unsaved.entries.size
   @unsaved.entries.clear()
+  @saved = proof_only(@ledger)
+  proof journal.empty_page_leads_nowhere(@unsaved, @saved, @ledger)
+}
+
+fn Books.add_page(self, edit state: State) {
+  // **Saving.** If the store had the ledger as it was last saved, it now has the ledger as it is.
+  claim if succeeds and journal.stores(old state, @saved) { journal.stores(state, @ledger) }
+
+  if state.log.size() != @page_count { fail Stale {} }
+  journal.add_page(edit state, @unsaved)
 }
 
 // Goes back to what's on disk.
@@ -171,6 +210,8 @@ pub fn Books.fold(edit self) {
 
   @log_growth = 0
   database.change(rules.no_caller(), (state, _) => {
+    claim if succeeds { journal.stores(state, @ledger) }
+
     if state.log.size() != @page_count { fail Stale {} }
     journal.fold(edit state, @ledger)
   })

@@ -78,6 +78,9 @@ fn Batch.serve(edit self, edit books: Books, take order: Order, is_alone: Bool) 
 
 // Saves the batch, and posts its answers.
 fn finish(edit books: Books, take batch: Batch) {
+  // **Durability.** A batch is only answered once it has been saved.
+  claim before post_answers(_) { last Books.save returned _ }
+
   books.save(batch.need is not :room) catch e {
     had_no_effect = match e {
       Stale(_) => true
@@ -91,6 +94,10 @@ fn finish(edit books: Books, take batch: Batch) {
     return recover(edit books, batch, had_no_effect)
   }
 
+  post_answers(batch)
+}
+
+fn post_answers(take batch: Batch) {
   var answers = List<(TicketId, Answer)>()
   answers.reserve(batch.served.size)
   for (order, answer) in take batch.served { answers.push((order.ticket, answer)) }

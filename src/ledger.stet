@@ -175,7 +175,7 @@ pub fn Ledger.set_campaign(edit self, name: Name, terms: Terms) {
   }
 
   claim succeeds == (old self).may_set(name, terms)
-  claim if succeeds { is_set(old self, name, terms, self) } else { is_same(old self, self) }
+  claim if succeeds { is_set(old self, name, terms, self) } else { identical(self, old self) }
 
   if edit @campaigns.get(name) is some(campaign) { return campaign.revise(terms) }
   if @campaigns.size >= max_campaigns { fail Rejection.full }
@@ -194,7 +194,7 @@ pub spec fn is_removed(before: Ledger, name: Name, after: Ledger) -> Bool {
 
 pub fn Ledger.remove_campaign(edit self, name: Name) {
   claim succeeds == (old self).may_remove(name)
-  claim if succeeds { is_removed(old self, name, self) } else { is_same(old self, self) }
+  claim if succeeds { is_removed(old self, name, self) } else { identical(self, old self) }
   claim if succeeds { counts((old @campaigns).get(name)).1 == 0 }
   claim every other: Name {
     (succeeds and other == name) or identical(@campaigns.get(other), (old @campaigns).get(other))
@@ -268,7 +268,11 @@ pub fn Ledger.open_break(edit self, take id: BreakId, take open: OpenBreak) {
   claim succeeds == (old self).has_room_for((old open).player)
 
   // **Holding.** It holds one showing for each spot and no others, and counts none as shown.
-  claim if succeeds { is_opened(old self, old id, old open, self) } else { is_same(old self, self) }
+  claim if succeeds {
+    is_opened(old self, old id, old open, self)
+  } else {
+    identical(self, old self)
+  }
 
   spec spots = open.lineup.spots
   edit count = @open_by_player.get_or_insert(open.player, 0)
@@ -333,7 +337,7 @@ pub fn Ledger.end_break(
   claim if succeeds {
     is_ended(old self, id, result.1.shown, self)
   } else {
-    is_same(old self, self)
+    identical(self, old self)
   }
 
   claim if succeeds {

@@ -20,6 +20,9 @@ import ./talk
 // No break is opened but by the function that checks its lineup against its call.
 claim never uses Books.open_break except [clerk.answer_to]
 
+// Nor is anything saved but a page of the log, or a fold.
+claim never uses saved_state.Database.change except [Books.save, Books.fold]
+
 const max_cores = 256  // This is the most that the runtime starts.
 
 data Options is cli.Cli {
