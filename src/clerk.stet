@@ -1,6 +1,7 @@
 // The one task that reads and changes the books. It serves orders in batches, so that many share a
 // sync, and it answers none of a batch until the batch is on disk.
 import error
+import tasks
 import ./access { Caller }
 import ./booking
 import ./books { Books, Stale }
@@ -30,8 +31,26 @@ fn need_of(job: Job) -> Need {
 // Orders that have been served, and whose answers are waiting for a save.
 type Batch { served: List<(Order, Answer)> = [], need: Need = :nothing }
 
-// Runs until the desk is stopped and has no orders left.
+// Runs until the desk is stopped and has no orders left. A panic, as in planning a lineup, costs
+// only the batch that it's in, since the books can be loaded again from the store.
 pub fn run() {
+  var was_unprovoked = false
+  loop {
+    tasks.isolated(keep_books) catch tasks.StopReport(report) {
+      Log.line("the clerk dropped a batch: {report}")
+
+      // If this keeps happening with no caller's order in hand, starting again won't cure it.
+      is_unprovoked = not Desk.drop_batch()
+      if is_unprovoked and was_unprovoked { tasks.quit(1) }
+      was_unprovoked = is_unprovoked
+      continue
+    }
+
+    return
+  }
+}
+
+fn keep_books() {
   var books = Books(database.state()), batch_time = least_batch_time
   loop {
     is_quiet =
@@ -42,6 +61,7 @@ pub fn run() {
     // A batch is as long as a save, so a slow disk gets fewer syncs and a quick one answers sooner.
     start = Clock.monotonic()
     finish(edit books, batch)
+    Desk.close_batch()
     batch_time = min(max(Clock.monotonic() - start, least_batch_time), most_batch_time)
 
     is_over = Desk.is_stopped() and not Desk.has_orders()

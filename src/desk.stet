@@ -48,6 +48,8 @@ pub locked port Desk = Tickets {
   has_orders,
   take_orders,
   post,
+  close_batch,
+  drop_batch,
   assign,
   next_search,
   has_searches,
@@ -63,6 +65,10 @@ pub type Tickets {
   searches: Deque<Assignment> = Deque(),
   answers: Map<TicketId, Answer?> = Map(),
   was_stopped: Bool = false,
+
+  // What the clerk has taken for its batch, in case it panics.
+  taken_tickets: List<TicketId> = [],
+  taken_releases: List<Order> = [],
 }
 
 pub fn Tickets.new() -> Tickets { Tickets {} }
@@ -108,7 +114,15 @@ fn Tickets.take_orders(edit self, most: Size) -> List<Order> {
   var taken = List<Order>()
   while taken.size < most {
     order = @orders.pop_front() else break
-    if order.job is :release(_) or @answers.has(order.ticket) { taken.push(order) }
+    if order.job is :release(_) {
+      @taken_releases.push(order)
+    } else if @answers.has(order.ticket) {
+      @taken_tickets.push(order.ticket)
+    } else {
+      continue
+    }
+
+    taken.push(order)
   }
 
   taken
@@ -123,6 +137,24 @@ fn Tickets.post(edit self, take answers: List<(TicketId, Answer)>) {
       @discard(ticket, answer)
     }
   }
+}
+
+// The clerk has dealt with every order that it took.
+fn Tickets.close_batch(edit self) {
+  @taken_tickets.clear()
+  @taken_releases.clear()
+}
+
+// The clerk has panicked, so its batch's callers go unserved, and its releases go back in the line.
+// Returns whether the batch had any callers.
+fn Tickets.drop_batch(edit self) -> Bool {
+  had_callers = not @taken_tickets.is_empty()
+  for ticket in replace(edit @taken_tickets, []) {
+    if not @has_answer(ticket) { @post([(ticket, :unserved)]) }
+  }
+
+  for order in take replace(edit @taken_releases, []) { @enqueue(order, true) }
+  had_callers
 }
 
 // Returns false if the workers are behind.

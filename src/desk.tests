@@ -46,3 +46,24 @@ test "only a few searches wait for a worker, and one that's done goes to the fro
   tickets.hand_back(ticket, call(), Lineup(20))
   expect tickets.take_orders(1) is [Order { job: :hold(_, _), .. }]
 }
+
+test "a batch that's dropped leaves no caller waiting, and loses no release" {
+  var tickets = Tickets()
+  (done, gone) = (tickets.submit_one(), tickets.submit_one())
+  _ = tickets.take_orders(9)
+  tickets.close_batch()
+  tickets.post([(gone, :booked("a", ""))])
+  tickets.abandon(gone)
+
+  (answered, dropped, waiting) = (tickets.submit_one(), tickets.submit_one(), tickets.submit_one())
+  expect tickets.take_orders(3).size == 3
+  tickets.post([(answered, :booked("b", ""))])
+  expect tickets.drop_batch()
+  expect tickets.collect(answered) is some(:booked("b", _))
+  expect tickets.collect(dropped) is some(:unserved)
+  expect not tickets.has_answer(done) and not tickets.has_answer(waiting)
+
+  expect tickets.take_orders(1) is [Order { job: :release("a"), .. }]
+  expect not tickets.drop_batch()
+  expect tickets.take_orders(9).size == 2
+}
