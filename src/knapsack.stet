@@ -20,6 +20,34 @@ pub data Best {
   is_tied: Bool = false,  // Another set is worth as much.
 }
 
+// The picks fit in the break, their rivals can be kept apart, and `worth` is theirs.
+pub spec fn Best.can_air(self, seconds: Int) -> Bool {
+  @picks.sum(pick => pick.seconds) <= seconds
+    and @worth == @picks.sum(pick => pick.worth)
+    and every category: u16 { not is_crowded(@picks, category) }
+}
+
+spec fn is_crowded(picks: [Candidate], category: u16) -> Bool {
+  2 * picks.count(pick => pick.category == category) > picks.size + 1
+}
+
+// Each pick is one of the candidates, and none is picked twice.
+pub spec fn are_among(picks: [Candidate], candidates: [Candidate]) -> Bool {
+  every candidate: Candidate {
+    picks.count(it => it == candidate) <= candidates.count(it => it == candidate)
+  }
+}
+
+spec fn copies(items: [Item], candidate: Candidate) -> Int {
+  items.count(item => item.candidate == candidate)
+}
+
+spec fn are_in(picks: [Candidate], items: [Item]) -> Bool {
+  every candidate: Candidate {
+    picks.count(it => it == candidate) <= copies(items, candidate)
+  }
+}
+
 // A candidate, and what it costs to take it or to leave it out.
 data Item { candidate: Candidate, is_leader: Bool, taking: Int, leaving: Int }
 
@@ -59,6 +87,10 @@ pub fn Knapsack.solve(
   slack: Int,
   seconds: Seconds,
 ) -> Bool {
+  // However good or bad the table is, the set that it leads to can air.
+  claim @best.can_air(seconds) and are_among(@best.picks, candidates)
+
+  @trial.clear()
   (@toll, @steps, @crowding, @unit_bits) = (prices.toll, 0, none, 0)
   @best.picks.clear()
   (@best.worth, @best.is_tied) = (0, false)
@@ -73,7 +105,11 @@ pub fn Knapsack.solve(
   // The table's least loss is nearly always the answer, so the walk looks close to that first.
   least = Int(@cells[@items.size * @rows * @width + @width + seconds])
   var reach = first_reach
+  spec items = @items
   loop {
+    invariant @trial.is_empty() and @items == items
+    invariant @best.can_air(seconds) and are_in(@best.picks, items)
+
     @most_loss = min(least + reach, Int(hopeless - 1)) << @unit_bits
     @walk(@items.size, 0, seconds, 0)
     if @steps > max_steps { return false }
@@ -84,6 +120,10 @@ pub fn Knapsack.solve(
 
 // Returns how many of the leader's spots can fit, with others between them.
 fn Knapsack.set_items(edit self, candidates: [Candidate], prices: Prices, seconds: Int) -> Size {
+  claim every candidate: Candidate {
+    copies(@items, candidate) == candidates.count(it => it == candidate)
+  }
+
   others = candidates.count(candidate => not prices.is_leader(candidate))
   blank = Item {
     candidate: candidates.first() else Candidate.blank(),
@@ -95,7 +135,16 @@ fn Knapsack.set_items(edit self, candidates: [Candidate], prices: Prices, second
   @items.truncate(candidates.size)
   @items.grow_to(candidates.size, blank)
   var next_other = 0, next_leader = others
-  for candidate in candidates {
+  for done, candidate in candidates {
+    invariant @items.size == candidates.size
+    invariant next_other == candidates[..done].count(it => not prices.is_leader(it))
+    invariant next_leader == others + done - next_other
+    invariant next_other <= others <= next_leader <= candidates.size
+    invariant every one: Candidate {
+      copies(@items[..next_other], one) + copies(@items[others..next_leader], one)
+        == candidates[..done].count(it => it == one)
+    }
+
     (margin, is_leader) = (prices.margin(candidate), prices.is_leader(candidate))
     at = if is_leader { next_leader } else { next_other }
     @items[at] = Item { candidate, is_leader, taking: max(-margin, 0), leaving: max(margin, 0) }
@@ -209,9 +258,19 @@ inline fn Step.choose(self, edit out: [u16], without: [u16], beside: [u16], taki
 // Tries each way to add to the trial from the first `count` items, unless it would lose too much.
 fn Knapsack.walk(edit self, count: Size, row: Size, room: Int, loss_so_far: Int) {
   decreases count
+  proved require count <= @items.size, room >= 0, are_in(@trial, @items[count..])
+  spec seconds = room + (old @trial).sum(pick => pick.seconds)
+  claim @trial == old @trial and @items == old @items
+  claim if (old @best).can_air(seconds) { @best.can_air(seconds) }
+  claim if are_in((old @best).picks, @items) { are_in(@best.picks, @items) }
 
   var loss = loss_so_far, left = count
   while @steps <= max_steps {
+    invariant @trial == old @trial and @items == old @items
+    invariant left <= count and are_in(@trial, @items[left..])
+    invariant if (old @best).can_air(seconds) { @best.can_air(seconds) }
+    invariant if are_in((old @best).picks, @items) { are_in(@best.picks, @items) }
+
     before = left
     choice = @next_choice(edit left, row, room, edit loss)
     @steps += before - left
@@ -238,6 +297,9 @@ inline fn Knapsack.next_choice(
   edit loss: Int,
 ) -> (Size, Int)? {
   claim left <= old left and (result is none or left < old left)
+  claim if result is not none {
+    left < @items.size and @items[left].candidate.seconds <= room
+  }
 
   size = @rows * @width
   var cell = left * size + (row + 1) * @width + room
@@ -259,6 +321,9 @@ inline fn Knapsack.next_choice(
 }
 
 fn Knapsack.judge_trial(edit self) {
+  claim (@best.picks == old @best.picks and @best.worth == old @best.worth)
+    or (@best.picks == @trial and @best.can_air(@trial.sum(pick => pick.seconds)))
+
   @steps += @trial.size
   worth = @trial.sum(pick => pick.worth)
   if @ceiling - worth > @most_loss or @trial.is_empty() { return }
@@ -278,8 +343,16 @@ fn Knapsack.judge_trial(edit self) {
 // Returns the category whose rivals can't be kept apart. It would have over half of the picks, so
 // it's the one that's left when unlike picks cancel out.
 fn find_crowding(picks: [Candidate]) -> u16? {
+  claim every category: u16 { is_crowded(picks, category) == (result == category) }
+
   var left_over: u16 = 0, lead = 0
-  for pick in picks {
+  for at, pick in picks {
+    invariant 0 <= lead <= at
+    invariant every category: u16 {
+      2 * picks[..at].count(it => it.category == category)
+        <= at + if category == left_over { lead } else { -lead }
+    }
+
     if lead == 0 { left_over = pick.category }
     lead += if pick.category == left_over { 1 } else { -1 }
   }

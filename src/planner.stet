@@ -26,13 +26,23 @@ pub fn Planner.new() -> Planner { Planner {} }
 
 // Returns none if that would take too long.
 pub fn Planner.find_best(edit self, edit shelves: Shelves, filter: Filter) -> Best? {
+  claim if result is some(best) {
+    best.can_air(filter.seconds) and knapsack.are_among(best.picks, @candidates)
+  }
+
   leader = @prices.leader
   is_found =
     @solve(edit shelves, filter) or (@prices.leader != leader and @solve(edit shelves, filter))
   if is_found { @knapsack.best } else { none }
 }
 
+spec fn Planner.has_chosen(self, filter: Filter) -> Bool {
+  @knapsack.best.can_air(filter.seconds) and knapsack.are_among(@knapsack.best.picks, @candidates)
+}
+
 fn Planner.solve(edit self, edit shelves: Shelves, filter: Filter) -> Bool {
+  claim if result { @has_chosen(filter) }
+
   @update_prices(shelves, filter)
   prices = @prices
   step = prices.second / slack_steps + 1
@@ -67,6 +77,8 @@ fn Planner.update_prices(edit self, shelves: Shelves, filter: Filter) {
 }
 
 fn Planner.choose(edit self, prices: Prices, slack: Int, filter: Filter) -> Bool {
+  claim if result { @has_chosen(filter) }
+
   if @candidates.size > max_candidates { return false }
 
   // With no toll, the leader's rivals are seldom a problem, and the table is far smaller without
