@@ -44,6 +44,9 @@ pub type Books {
   claim journal.leads(@saved, @unsaved, @ledger)
   claim every method except [save, reload, reload_if_stale] { identical(@saved, old @saved) }
 
+  // **Pricing.** The shelves never go by a campaign's old terms or counts.
+  claim if @shelves is some(shelves) { shelves.is_priced(@ledger.campaigns) }
+
 pub fn Books.new(state: State) -> Books {
   claim every stored: Ledger {
     if journal.stores(state, stored) { is_same(result.ledger, stored) }
@@ -96,11 +99,24 @@ pub fn Books.find_best(edit self, slot: Slot, now: Moment) -> Found? {
   Found { lineup, worth: best.worth, is_tied }
 }
 
+// Brings the shelves up to date, if only these spots' campaigns are out of date.
 fn reprice(edit shelves: Shelves?, ledger: Ledger, spots: [Spot]) {
+  proved require if shelves is some(stale) { is_priced_but_for(stale, ledger, spots) }
+  claim if shelves is some(fresh) { fresh.is_priced(ledger.campaigns) }
+
   edit current = shelves else return
-  for spot in spots {
+  for done, spot in spots {
+    invariant is_priced_but_for(current, ledger, spots[done..])
+
     number = ledger.campaigns.position(spot.campaign) else panic("a lineup's campaigns exist")
     current.reprice(number, ledger.campaigns.value_at(number))
+  }
+}
+
+spec fn is_priced_but_for(shelves: Shelves, ledger: Ledger, spots: [Spot]) -> Bool {
+  shelves.size() == ledger.campaigns.size and every number in 0..ledger.campaigns.size {
+    spots.any(spot => spot.campaign == ledger.campaigns.key_at(number))
+      or shelves.has_priced(number, ledger.campaigns.value_at(number))
   }
 }
 

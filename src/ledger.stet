@@ -264,6 +264,8 @@ pub spec fn is_opened(before: Ledger, id: BreakId, open: OpenBreak, after: Ledge
 pub fn Ledger.open_break(edit self, take id: BreakId, take open: OpenBreak) {
   require not @breaks.has(id)
 
+  claim @campaigns.keys() == (old @campaigns).keys()  // The shelves go by their positions.
+
   // It's only refused if the player has too many breaks open.
   claim succeeds == (old self).has_room_for((old open).player)
 
@@ -329,6 +331,8 @@ pub fn Ledger.end_break(
   id: BreakId,
   played_ms: Size,
 ) -> (Lineup, Settlement) {
+  claim @campaigns.keys() == (old @campaigns).keys()  // The shelves go by their positions.
+
   // An open break can always be ended by its own player or an operator, and by nobody else.
   claim never panics
   claim succeeds

@@ -40,6 +40,7 @@ pub fn offer(name: Name, campaign: Campaign, slot: Slot, now: Moment) -> Offer? 
 
   // **Pacing.** It never costs a campaign its price, or gives it more than four times that.
   claim if result is some(made) { 100 * bought.price <= made.worth <= 400 * bought.price }
+  claim if result is some(made) { made.worth == worth_at(campaign, now) }
 
   // The rules on a lineup go by its spots, so a spot has to describe its campaign truly.
   claim if result is some(made) {
@@ -93,6 +94,28 @@ fn urgency(campaign: Campaign, now: Moment) -> Int {
   Int(max(100, min(100 * needed / planned, 400)))
 }
 
+// What a campaign is worth at some time, or 0 if it can't air then.
+pub spec fn worth_at(campaign: Campaign, now: Moment) -> Int {
+  terms = campaign.terms
+  left = terms.quota - campaign.shown - campaign.held
+  if left <= 0 or not terms.starts <= now < terms.ends { return 0 }
+  terms.price * pace(
+    100 * left * (terms.ends - terms.starts).micros(),
+    terms.quota * (terms.ends - now).micros(),
+  )
+}
+
+spec fn pace(needed: Int, planned: Int) -> Int {
+  if planned <= 0 { 400 } else { max(100, min(needed / planned, 400)) }
+}
+
+// The campaign has this worth at `start`, and from then until `end`.
+pub spec fn is_worth(campaign: Campaign, worth: Int, start: Moment, end: Moment) -> Bool {
+  every time: Moment {
+    if time == start or start <= time < end { worth_at(campaign, time) == worth }
+  }
+}
+
 // Returns the worth that an offer of this campaign would have, or 0 if no break can have one. That
 // stays the same until the time that's returned with it, unless the campaign changes.
 pub fn quote(campaign: Campaign, now: Moment) -> (Int, Moment) {
@@ -100,15 +123,64 @@ pub fn quote(campaign: Campaign, now: Moment) -> (Int, Moment) {
     if offer(name, campaign, slot, now) is some(made) { result.0 == made.worth }
   }
 
+  claim is_worth(campaign, result.0, now, result.1)
+
   terms = campaign.terms
   if campaign.left() == 0 or now >= terms.ends { return (0, end_of_time) }
   if now < terms.starts { return (0, terms.starts) }
 
   percent = urgency(campaign, now)
+  prove percent == pace(
+    100 * campaign.left() * (terms.ends - terms.starts).micros(),
+    terms.quota * (terms.ends - now).micros(),
+  )
+  prove every time: Moment {
+    if percent == 400 and now <= time < terms.ends {
+      worth_at(campaign, time) == terms.price * percent
+    }
+  } by {
+    same_pace(
+      100 * campaign.left() * (terms.ends - terms.starts).micros(),
+      terms.quota,
+      (terms.ends - now).micros(),
+      (terms.ends - time).micros(),
+      percent,
+    )
+  }
+
   if percent == 400 { return (terms.price * percent, terms.ends) }
 
   // The next percent is reached when this many microseconds are left.
   needed = i128(campaign.left()) * (terms.ends - terms.starts).micros()
   micros_left = Int(100 * needed / (i128(terms.quota) * (percent + 1)))
+  prove every time: Moment {
+    if now <= time < terms.ends - 1us * micros_left {
+      worth_at(campaign, time) == terms.price * percent
+    }
+  } by {
+    same_pace(
+      100 * needed,
+      terms.quota,
+      (terms.ends - now).micros(),
+      (terms.ends - time).micros(),
+      percent,
+    )
+  }
+
   (terms.price * percent, terms.ends - 1us * micros_left)
+}
+
+// As the time that's left runs down, the pace stays the same until it's due for its next percent.
+proof fn same_pace(needed: Int, quota: Int, time_left: Int, later: Int, percent: Int) {
+  require needed >= 0, quota > 0, 0 < later <= time_left, percent == pace(needed, quota * time_left)
+  require percent == 400 or later > needed / (quota * (percent + 1))
+  claim pace(needed, quota * later) == percent
+
+  prove 0 < quota * later <= quota * time_left
+  prove needed / (quota * time_left) <= needed / (quota * later)
+
+  if percent < 400 {
+    prove needed < later * (quota * (percent + 1))
+    prove needed / (quota * later) < percent + 1
+  }
 }

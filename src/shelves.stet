@@ -36,9 +36,24 @@ pub type Shelves {
   lasts_until: List<Moment>,
   languages: Map<Name, u64>,
   regions: Map<Name, u64>,
-  rivals: List<u16>,    // Scratch space: a count for each category, which is 0 between uses.
-  priced_from: Moment,  // Every worth is right from then, and until the next.
+  rivals: List<u16>,  // Scratch space: a count for each category, which is 0 between uses.
+  pub readonly priced_from: Moment,  // Every worth is right from then, and until the next.
   priced_until: Moment,
+}
+  claim @lasts_until.size == @places.size
+
+pub spec fn Shelves.size(self) -> Int { @places.size }
+
+// Every campaign has its true worth at this time, and will be repriced before that changes.
+pub spec fn Shelves.is_priced(self, campaigns: Map<Name, Campaign>) -> Bool {
+  @places.size == campaigns.size
+    and every number in 0..campaigns.size { @has_priced(number, campaigns.value_at(number)) }
+}
+
+pub spec fn Shelves.has_priced(self, number: Int, campaign: Campaign) -> Bool {
+  0 <= number < @places.size
+    and offers.is_worth(campaign, @places[number].worth, @priced_from, @lasts_until[number])
+    and @priced_until <= @lasts_until[number]
 }
 
 fn mask_of(reach: Reach, edit bits: Map<Name, u64>) -> u64 {
@@ -52,22 +67,40 @@ fn mask_of(reach: Reach, edit bits: Map<Name, u64>) -> u64 {
 }
 
 pub fn Shelves.new(campaigns: Map<Name, Campaign>, now: Moment) -> Shelves {
+  claim result.is_priced(campaigns) and result.priced_from == now
+
   var places = List<Place>(), lasts_until = List<Moment>()
-  for _, campaign in campaigns {
+  for number in 0..campaigns.size {
+    invariant places.size == number and lasts_until.size == number
+    invariant every i in 0..number {
+      offers.is_worth(campaigns.value_at(i), places[i].worth, now, lasts_until[i])
+    }
+
+    campaign = campaigns.value_at(number)
     (worth, until) = offers.quote(campaign, now)
     places.push(Place { worth, ends: campaign.terms.ends, shelf: 0, rank: 0 })
     lasts_until.push(until)
   }
 
+  spec quoted = places
   var numbers = List<u16>.filled_by(campaigns.size, number => u16(number))
   numbers.sort_by(number => campaigns.key_at(number)[..])
-  for rank, number in numbers { places[number].rank = u16(rank) }
+  for rank, number in numbers {
+    invariant places.size == quoted.size
+      and every i, place in places { place.worth == quoted[i].worth }
+
+    places[number].rank = u16(rank)
+  }
+
   numbers.sort_by_int(number => -places[number].worth)
   numbers.sort_by_int(number => campaigns.value_at(number).terms.seconds)
 
   var shelves = List<Shelf>(), listings = Listings {}
   var languages = Map<Name, u64>(), regions = Map<Name, u64>(), categories = Map<Str, Int>()
   for at, number in numbers {
+    invariant places.size == quoted.size
+      and every i, place in places { place.worth == quoted[i].worth }
+
     terms = campaigns.value_at(number).terms
     if shelves.last()?.seconds != terms.seconds {
       shelves.push(Shelf { seconds: terms.seconds, start: at, end: at })
@@ -103,6 +136,14 @@ pub fn Shelves.new(campaigns: Map<Name, Campaign>, now: Moment) -> Shelves {
 
 // Moves a campaign to where it now belongs.
 pub fn Shelves.reprice(edit self, number: Size, campaign: Campaign) {
+  claim @places.size == old @places.size and @priced_from == old @priced_from
+  claim @has_priced(number, campaign) and @priced_until <= old @priced_until
+  claim every other in 0..@places.size {
+    other == number
+      or (@places[other] == (old @places)[other]
+        and @lasts_until[other] == (old @lasts_until)[other])
+  }
+
   (worth, until) = offers.quote(campaign, @priced_from)
   @lasts_until[number] = until
   @priced_until = min(@priced_until, until)
@@ -145,11 +186,25 @@ fn move<T: Plain>(edit items: [T], from: Size, to: Size) {
 
 // Reprices the campaigns that time has changed.
 pub fn Shelves.move_to(edit self, now: Moment, campaigns: Map<Name, Campaign>) {
+  claim @priced_from == now
+  claim if (old self).is_priced(campaigns) { @is_priced(campaigns) }
+
   has_gone_back = now < @priced_from
   @priced_from = now
   if not has_gone_back and now < @priced_until { return }
 
   for number in 0..campaigns.size {
+    invariant @places.size == old @places.size and @priced_from == now
+    invariant if (old self).is_priced(campaigns) {
+      every i in 0..campaigns.size {
+        if i < number {
+          offers.is_worth(campaigns.value_at(i), @places[i].worth, now, @lasts_until[i])
+        } else {
+          @places[i] == (old @places)[i] and @lasts_until[i] == (old @lasts_until)[i]
+        }
+      }
+    }
+
     if has_gone_back or @lasts_until[number] <= now { @reprice(number, campaigns.value_at(number)) }
   }
 
