@@ -5,7 +5,7 @@ import server/saved_state
 import ./access { Caller }
 import ./campaigns { Terms }
 import ./journal
-import ./ledger { is_same, Ledger, Settlement }
+import ./ledger { is_opened, is_same, Ledger, Settlement }
 import ./lineup { Lineup, Spot }
 import ./offers { Offer, Slot }
 import ./ordering
@@ -137,6 +137,12 @@ pub fn Books.remove_campaign(edit self, name: Name) {
 
 pub fn Books.open_break(edit self, id: BreakId, take open: OpenBreak) {
   proved require every spot in open.lineup.spots { journal.is_current(spot, @ledger) }
+  claim succeeds == (old @ledger).has_room_for((old open).player)
+  claim if succeeds {
+    not (old @ledger).breaks.has(id) and is_opened(old @ledger, id, old open, @ledger)
+  } else {
+    identical(@ledger, old @ledger)
+  }
 
   @ledger.open_break(id, open)
   opened = @ledger.breaks[id]

@@ -1,6 +1,8 @@
 // The campaigns, sorted so that a call only has to look at the few that it might air. There's a
 // shelf for each length of spot, with the most worth first, and then the first by name. It has to
 // be told when a campaign's showings change, and made again when any terms do.
+part proofs/shelves
+
 import masks
 import ./campaigns { Campaign, Reach }
 import ./offers { Audience, Offer, Slot }
@@ -27,7 +29,7 @@ type Listings {
 }
 
 // What else is known of a campaign. `rank` is its position in the order of names.
-data Place { worth: Int, ends: Moment, shelf: u16, rank: u16 }
+data Place { worth: Size, ends: Moment, shelf: u16, category: u16, rank: u16 }
 
 pub type Shelves {
   shelves: List<Shelf>,  // Shortest first.
@@ -40,7 +42,27 @@ pub type Shelves {
   pub readonly priced_from: Moment,  // Every worth is right from then, and until the next.
   priced_until: Moment,
 }
-  claim @lasts_until.size == @places.size
+  claim @lasts_until.size == @places.size and @listings.has_size(@places.size)
+  claim are_in_a_row(@shelves, @places.size)
+  claim every place in @places { place.category < @rivals.size }
+
+  // **Listing.** Each campaign is listed once, on its own shelf, and each shelf is in order.
+  claim lists_each_once(@listings.numbers)
+  claim every at in 0..@places.size { @listings.is_true_at(at, @places, @shelves) }
+  claim is_ordered(@listings.numbers, @places)
+  claim have_own_ranks(@places)
+
+// Each campaign is on the shelf for its length, and rivals have the same category number.
+pub spec fn Shelves.describes(self, campaigns: Map<Name, Campaign>) -> Bool {
+  @places.size == campaigns.size and every j, place in @places {
+    terms = campaigns.value_at(j).terms
+    @shelves.get(place.shelf)?.seconds == terms.seconds and every i in 0..@places.size {
+      if campaigns.value_at(i).terms.category == terms.category {
+        @places[i].category == place.category
+      }
+    }
+  }
+}
 
 pub spec fn Shelves.size(self) -> Int { @places.size }
 
@@ -66,8 +88,49 @@ fn mask_of(reach: Reach, edit bits: Map<Name, u64>) -> u64 {
   mask
 }
 
+// Gives each campaign its rank. Returns their numbers by length, then by worth, and then by rank.
+fn put_in_order(edit places: [Place], campaigns: Map<Name, Campaign>) -> List<u16> {
+  require places.size == campaigns.size
+  claim result.size == places.size and lists_each_once(result) and have_own_ranks(places)
+  claim every i, place in places { place.worth == (old places)[i].worth }
+  claim every j in 0..result.size {
+    every i in 0..j {
+      (a, b) =
+        (campaigns.value_at(result[i]).terms.seconds, campaigns.value_at(result[j]).terms.seconds)
+      a < b or (a == b and is_ahead(places[result[i]], places[result[j]]))
+    }
+  }
+
+  var numbers = List<u16>.filled_by(campaigns.size, number => u16(number))
+  prove every number in 0..numbers.size { numbers[number] == number }
+  prove lists_each_once(numbers)
+  numbers.sort_by(number => campaigns.key_at(number)[..])
+  prove lists_each_once(numbers)
+  for rank, number in numbers {
+    invariant every i, place in places { place.worth == (old places)[i].worth }
+    invariant every i in 0..rank { places[numbers[i]].rank == i }
+
+    places[number].rank = u16(rank)
+  }
+
+  prove have_own_ranks(places)
+  prove every j in 0..numbers.size {
+    every i in 0..j { places[numbers[i]].rank < places[numbers[j]].rank }
+  }
+
+  numbers.sort_by_int(number => -places[number].worth)
+  prove lists_each_once(numbers)
+  prove every j in 0..numbers.size {
+    every i in 0..j { is_ahead(places[numbers[i]], places[numbers[j]]) }
+  }
+
+  numbers.sort_by_int(number => campaigns.value_at(number).terms.seconds)
+  numbers
+}
+
 pub fn Shelves.new(campaigns: Map<Name, Campaign>, now: Moment) -> Shelves {
   claim result.is_priced(campaigns) and result.priced_from == now
+  claim result.describes(campaigns)
 
   var places = List<Place>(), lasts_until = List<Moment>()
   for number in 0..campaigns.size {
@@ -78,28 +141,36 @@ pub fn Shelves.new(campaigns: Map<Name, Campaign>, now: Moment) -> Shelves {
 
     campaign = campaigns.value_at(number)
     (worth, until) = offers.quote(campaign, now)
-    places.push(Place { worth, ends: campaign.terms.ends, shelf: 0, rank: 0 })
+    places.push(Place { worth, ends: campaign.terms.ends, shelf: 0, category: 0, rank: 0 })
     lasts_until.push(until)
   }
 
-  spec quoted = places
-  var numbers = List<u16>.filled_by(campaigns.size, number => u16(number))
-  numbers.sort_by(number => campaigns.key_at(number)[..])
-  for rank, number in numbers {
-    invariant places.size == quoted.size
-      and every i, place in places { place.worth == quoted[i].worth }
-
-    places[number].rank = u16(rank)
-  }
-
-  numbers.sort_by_int(number => -places[number].worth)
-  numbers.sort_by_int(number => campaigns.value_at(number).terms.seconds)
-
+  numbers = put_in_order(edit places, campaigns)
+  spec ranked = places
   var shelves = List<Shelf>(), listings = Listings {}
   var languages = Map<Name, u64>(), regions = Map<Name, u64>(), categories = Map<Str, Int>()
   for at, number in numbers {
-    invariant places.size == quoted.size
-      and every i, place in places { place.worth == quoted[i].worth }
+    invariant places.size == ranked.size and every i, place in places {
+      place.worth == ranked[i].worth and place.rank == ranked[i].rank
+    }
+
+    invariant listings.worths.size == at and listings.categories.size == at
+    invariant listings.languages.size == at and listings.regions.size == at
+    invariant are_in_a_row(shelves, at) and (shelves.last()?.end else 0) == at
+    invariant if shelves.last() is some(last) {
+      at > 0 and last.seconds == campaigns.value_at(numbers[at - 1]).terms.seconds
+    }
+
+    invariant every _, id in categories { 0 <= id < categories.size }
+    invariant every i in 0..at {
+      (place, its_terms) = (places[numbers[i]], campaigns.value_at(numbers[i]).terms)
+      shelves.get(place.shelf) is some(shelf)
+        and shelf.start <= i < shelf.end
+        and shelf.seconds == its_terms.seconds
+        and listings.worths[i] == place.worth
+        and listings.categories[i] == place.category
+        and categories.get(its_terms.category) == Int(place.category)
+    }
 
     terms = campaigns.value_at(number).terms
     if shelves.last()?.seconds != terms.seconds {
@@ -108,10 +179,11 @@ pub fn Shelves.new(campaigns: Map<Name, Campaign>, now: Moment) -> Shelves {
 
     shelves[shelves.size - 1].end += 1
     places[number].shelf = u16(shelves.size - 1)
+    places[number].category = u16(categories.get_or_insert(terms.category, categories.size))
     listings.worths.push(places[number].worth)
     listings.languages.push(mask_of(terms.languages, edit languages))
     listings.regions.push(mask_of(terms.regions, edit regions))
-    listings.categories.push(u16(categories.get_or_insert(terms.category, categories.size)))
+    listings.categories.push(places[number].category)
   }
 
   listings.numbers = numbers
@@ -136,7 +208,11 @@ pub fn Shelves.new(campaigns: Map<Name, Campaign>, now: Moment) -> Shelves {
 
 // Moves a campaign to where it now belongs.
 pub fn Shelves.reprice(edit self, number: Size, campaign: Campaign) {
+  require number < @places.size
+  claim never panics
   claim @places.size == old @places.size and @priced_from == old @priced_from
+  claim @shelves == old @shelves
+    and @places[number] == Place { ..(old @places)[number], worth: @places[number].worth }
   claim @has_priced(number, campaign) and @priced_until <= old @priced_until
   claim every other in 0..@places.size {
     other == number
@@ -150,9 +226,17 @@ pub fn Shelves.reprice(edit self, number: Size, campaign: Campaign) {
 
   place = @places[number]
   if worth == place.worth { return }
+  prove any at in 0..@places.size { @listings.numbers[at] == number }
+  prove place.shelf < @shelves.size
   from = @count_ahead(place)
+  prove every at in 0..@places.size {
+    if @listings.numbers[at] == number { at == from }
+  }
+
+  prove from < @places.size and @listings.numbers[from] == number
   ahead = @count_ahead(Place { ..place, worth })
   to = if ahead > from { ahead - 1 } else { ahead }
+  spec was = @listings
   move(edit @listings.worths, from, to)
   move(edit @listings.languages, from, to)
   move(edit @listings.regions, from, to)
@@ -160,11 +244,31 @@ pub fn Shelves.reprice(edit self, number: Size, campaign: Campaign) {
   move(edit @listings.numbers, from, to)
   @listings.worths[to] = worth
   @places[number].worth = worth
+  proof moving_keeps_each_once(was.numbers, from, to, @listings.numbers)
 }
 
 // Returns how many listings belong before this place.
 fn Shelves.count_ahead(self, place: Place) -> Size {
+  require place.shelf < @shelves.size
+  spec shelf = @shelves[place.shelf]
+  claim never panics
+  claim shelf.start <= result <= shelf.end
+  claim every at in shelf.start..shelf.end {
+    is_ahead(@places[@listings.numbers[at]], place) == (at < result)
+  }
+
   Shelf { start, end, .. } = @shelves[place.shelf]
+  prove every at in start..end {
+    @places[@listings.numbers[at]].shelf == place.shelf
+      and @listings.worths[at] == @places[@listings.numbers[at]].worth
+  }
+
+  prove every j in start..end {
+    every i in start..j {
+      is_ahead(@places[@listings.numbers[i]], @places[@listings.numbers[j]])
+    }
+  }
+
   first = start + @listings.worths[start..end].partition_point(worth => worth > place.worth)
   if @listings.worths[first] != place.worth { return first }
   equal = @listings.worths[first..end].partition_point(worth => worth == place.worth)
@@ -174,6 +278,9 @@ fn Shelves.count_ahead(self, place: Place) -> Size {
 }
 
 fn move<T: Plain>(edit items: [T], from: Size, to: Size) {
+  require from < items.size, to < items.size
+  claim every at in 0..items.size { identical(items[at], (old items)[source(at, from, to)]) }
+
   moved = items[from]
   if to > from {
     items.copy_items(from + 1, from, to - from)
@@ -188,6 +295,7 @@ fn move<T: Plain>(edit items: [T], from: Size, to: Size) {
 pub fn Shelves.move_to(edit self, now: Moment, campaigns: Map<Name, Campaign>) {
   claim @priced_from == now
   claim if (old self).is_priced(campaigns) { @is_priced(campaigns) }
+  claim if (old self).describes(campaigns) { @describes(campaigns) }
 
   has_gone_back = now < @priced_from
   @priced_from = now
@@ -195,6 +303,7 @@ pub fn Shelves.move_to(edit self, now: Moment, campaigns: Map<Name, Campaign>) {
 
   for number in 0..campaigns.size {
     invariant @places.size == old @places.size and @priced_from == now
+    invariant if (old self).describes(campaigns) { @describes(campaigns) }
     invariant if (old self).is_priced(campaigns) {
       every i in 0..campaigns.size {
         if i < number {
