@@ -10,7 +10,7 @@ import ./lineup { Lineup, Spot }
 import ./offers { Offer, Slot }
 import ./ordering
 import ./planner { Planner }
-import ./shelves { offer_of, Shelves }
+import ./shelves { offer_of, picks_can_air, same_terms_are_described, Shelves }
 import ./state { database, OpenBreak, Page, State }
 import ./units { BreakId, Name }
 
@@ -45,7 +45,9 @@ pub type Books {
   claim every method except [save, reload, reload_if_stale] { identical(@saved, old @saved) }
 
   // **Pricing.** The shelves never go by a campaign's old terms or counts.
-  claim if @shelves is some(shelves) { shelves.is_priced(@ledger.campaigns) }
+  claim if @shelves is some(shelves) {
+    shelves.is_priced(@ledger.campaigns) and shelves.describes(@ledger.campaigns)
+  }
 
 pub fn Books.new(state: State) -> Books {
   claim every stored: Ledger {
@@ -95,14 +97,18 @@ pub fn Books.find_best(edit self, slot: Slot, now: Moment) -> Found? {
     if best.picks[at - 1].worth == best.picks[at].worth { is_tied = true }
   }
 
-  lineup = ordering.arrange(best.picks.map(pick => offer_of(pick, @ledger.campaigns)), slot.seconds)
+  chosen = best.picks.map(pick => offer_of(pick, @ledger.campaigns))
+  proof picks_can_air(shelves, @ledger.campaigns, best, chosen, slot.seconds)
+  lineup = ordering.arrange(chosen, slot.seconds)
   Found { lineup, worth: best.worth, is_tied }
 }
 
 // Brings the shelves up to date, if only these spots' campaigns are out of date.
 fn reprice(edit shelves: Shelves?, ledger: Ledger, spots: [Spot]) {
   proved require if shelves is some(stale) { is_priced_but_for(stale, ledger, spots) }
-  claim if shelves is some(fresh) { fresh.is_priced(ledger.campaigns) }
+  claim if shelves is some(fresh) {
+    fresh.is_priced(ledger.campaigns) and fresh.describes(ledger.campaigns)
+  }
 
   edit current = shelves else return
   for done, spot in spots {
@@ -114,7 +120,7 @@ fn reprice(edit shelves: Shelves?, ledger: Ledger, spots: [Spot]) {
 }
 
 spec fn is_priced_but_for(shelves: Shelves, ledger: Ledger, spots: [Spot]) -> Bool {
-  shelves.size() == ledger.campaigns.size and every number in 0..ledger.campaigns.size {
+  shelves.describes(ledger.campaigns) and every number in 0..ledger.campaigns.size {
     spots.any(spot => spot.campaign == ledger.campaigns.key_at(number))
       or shelves.has_priced(number, ledger.campaigns.value_at(number))
   }
@@ -145,6 +151,14 @@ pub fn Books.open_break(edit self, id: BreakId, take open: OpenBreak) {
   }
 
   @ledger.open_break(id, open)
+  prove every number in 0..@ledger.campaigns.size {
+    @ledger.campaigns.value_at(number).terms == (old @ledger).campaigns.value_at(number).terms
+  }
+
+  proof if @shelves is some(stocked) {
+    same_terms_are_described(stocked, (old @ledger).campaigns, @ledger.campaigns)
+  }
+
   opened = @ledger.breaks[id]
   reprice(edit @shelves, @ledger, opened.lineup.spots)
   journal.write(edit @unsaved, journal.opening(id, opened))
@@ -152,6 +166,13 @@ pub fn Books.open_break(edit self, id: BreakId, take open: OpenBreak) {
 
 pub fn Books.end_break(edit self, caller: Caller, id: BreakId, played_ms: Size) -> Settlement {
   (lineup, settlement) = @ledger.end_break(caller, id, played_ms)
+  prove every number in 0..@ledger.campaigns.size {
+    @ledger.campaigns.value_at(number).terms == (old @ledger).campaigns.value_at(number).terms
+  }
+
+  proof if @shelves is some(stocked) {
+    same_terms_are_described(stocked, (old @ledger).campaigns, @ledger.campaigns)
+  }
 
   // A spot that was shown already counted toward its campaign's pace.
   reprice(edit @shelves, @ledger, lineup.spots[settlement.shown..])

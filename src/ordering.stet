@@ -18,14 +18,16 @@ pub spec fn can_air(chosen: [Offer], seconds: Int) -> Bool {
     and every category: Name { 2 * rivals(chosen, category) <= chosen.size + 1 }
 }
 
-// The spots have to fit in the break, and it has to be possible to keep their rivals apart.
 pub fn arrange(take chosen: List<Offer>, seconds: Seconds) -> Lineup {
+  proved require can_air(chosen, seconds)
+  claim never panics
   claim result.seconds == seconds
 
   try_arrange(chosen, seconds) else panic("the chosen spots don't make a lineup")
 }
 
-fn try_arrange(take chosen: List<Offer>, seconds: Seconds) -> Lineup? {
+// Returns none if the spots can't air together.
+pub fn try_arrange(take chosen: List<Offer>, seconds: Seconds) -> Lineup? {
   claim never panics
 
   // **Ordering.** Spots that can air together always get an order, with none lost or added.

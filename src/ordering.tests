@@ -65,3 +65,11 @@ test "any seven spots of three categories are all placed, if their rivals can be
     }
   }
 }
+
+test "spots that can't air together get no order" {
+  (fizz, pop, vault) =
+    (offer("fizz", "cola", 5, 9), offer("pop", "cola", 5, 8), offer("vault", "bank", 5, 2))
+  expect try_arrange([fizz, pop], 15) is none
+  expect try_arrange([fizz, vault, fizz], 15) is none
+  expect try_arrange([fizz, vault, pop], 14) is none
+}

@@ -6,7 +6,7 @@
 // What it remembers from earlier calls only makes it quicker, and never changes the best worth.
 import ./knapsack { Best, Knapsack }
 import ./prices { Candidate, no_leader, Prices }
-import ./shelves { Filter, Shelves }
+import ./shelves { Filter, picks_are_listed, Shelves }
 
 const max_candidates = 400
 const long_walk = 1_000
@@ -26,13 +26,18 @@ pub fn Planner.new() -> Planner { Planner {} }
 
 // Returns none if that would take too long.
 pub fn Planner.find_best(edit self, edit shelves: Shelves, filter: Filter) -> Best? {
+  // **Planning.** Its set is made of listed campaigns, with none twice, and can air.
   claim if result is some(best) {
-    best.can_air(filter.seconds) and knapsack.are_among(best.picks, @candidates)
+    best.can_air(filter.seconds) and shelves.lists_all(best.picks, filter.seconds)
   }
 
   leader = @prices.leader
   is_found =
     @solve(edit shelves, filter) or (@prices.leader != leader and @solve(edit shelves, filter))
+  proof if is_found {
+    picks_are_listed(shelves, @candidates, @knapsack.best.picks, filter.seconds)
+  }
+
   if is_found { @knapsack.best } else { none }
 }
 
@@ -41,6 +46,7 @@ spec fn Planner.has_chosen(self, filter: Filter) -> Bool {
 }
 
 fn Planner.solve(edit self, edit shelves: Shelves, filter: Filter) -> Bool {
+  claim shelves.is_shortlist(@candidates, filter.seconds)
   claim if result { @has_chosen(filter) }
 
   @update_prices(shelves, filter)

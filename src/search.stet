@@ -4,7 +4,7 @@ import ./ceiling { Ceiling, Item }
 import ./handicap { no_handicap }
 import ./lineup { Lineup }
 import ./offers { Offer }
-import ./ordering { arrange, can_keep_apart }
+import ./ordering { can_keep_apart, try_arrange }
 import ./units { Seconds }
 
 // A set of items that fits in the break. Its rivals may still need more spots to keep them apart.
@@ -147,4 +147,7 @@ fn Search.backtrack(edit self) {
 pub fn Search.worth(self) -> Int { @best.worth }
 
 // Returns the best lineup so far.
-pub fn Search.lineup(self) -> Lineup { arrange(@best.picks.map(at => @offers[at]), @seconds) }
+pub fn Search.lineup(self) -> Lineup {
+  try_arrange(@best.picks.map(at => @offers[at]), @seconds)
+    else panic("the search only keeps a set that can air")
+}

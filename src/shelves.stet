@@ -5,6 +5,8 @@ part proofs/shelves
 
 import masks
 import ./campaigns { Campaign, Reach }
+import ./knapsack { Best }
+import ./ordering
 import ./offers { Audience, Offer, Slot }
 import ./prices { Candidate, Prices }
 import ./units { Name, Seconds }
@@ -63,8 +65,6 @@ pub spec fn Shelves.describes(self, campaigns: Map<Name, Campaign>) -> Bool {
     }
   }
 }
-
-pub spec fn Shelves.size(self) -> Int { @places.size }
 
 // Every campaign has its true worth at this time, and will be repriced before that changes.
 pub spec fn Shelves.is_priced(self, campaigns: Map<Name, Campaign>) -> Bool {
@@ -348,8 +348,34 @@ pub fn Shelves.filter(self, slot: Slot, campaigns: Map<Name, Campaign>) -> Filte
   }
 }
 
+// The candidate is one of the campaigns, as the shelves have it, and is short enough for the break.
+pub spec fn Shelves.lists(self, candidate: Candidate, seconds: Int) -> Bool {
+  @places.get(candidate.number) is some(place)
+    and candidate.worth == place.worth
+    and candidate.category == place.category
+    and @shelves.get(place.shelf)?.seconds == candidate.seconds
+    and candidate.seconds <= seconds
+}
+
+pub spec fn Shelves.lists_all(self, picks: [Candidate], seconds: Int) -> Bool {
+  every j, pick in picks {
+    @lists(pick, seconds) and every i in 0..j { picks[i].number != pick.number }
+  }
+}
+
+// Each is listed and fits, none comes twice, and they're in order of length.
+pub spec fn Shelves.is_shortlist(self, found: [Candidate], seconds: Int) -> Bool {
+  @lists_all(found, seconds) and every j, candidate in found {
+    every i in 0..j { found[i].seconds <= candidate.seconds }
+  }
+}
+
 // Returns a bit for each listing in a block that seems to reach the audience, and is worth enough.
 inline fn Listings.sift(self, at: Size, end: Size, filter: Filter, least: Int) -> u64 {
+  claim every k in 0..64 {
+    if has_bit(result, k) { k < block_size and at + k < end }
+  }
+
   worths = @worths[at..at + block_size]
   languages = @languages[at..at + block_size]
   regions = @regions[at..at + block_size]
@@ -435,9 +461,16 @@ pub simd fn Shelves.shortlist(
   slack: Int,
   edit found: List<Candidate>,
 ) {
+  claim @is_shortlist(found, filter.seconds)
+
   found.clear()
-  for shelf in @shelves {
+  for index, shelf in @shelves {
+    invariant @rivals.size == old @rivals.size
+    invariant (old self).is_shortlist(found, filter.seconds)
+    invariant every it in found { @places[it.number].shelf < index }
+
     if shelf.seconds > filter.seconds { break }
+    prove every at in shelf.start..shelf.end { @places[@listings.numbers[at]].shelf == index }
     start = found.size
     floor = prices.second * shelf.seconds - slack
     (least_leader, least_other) = (floor + prices.toll, max(floor - prices.toll, 1))
@@ -446,9 +479,29 @@ pub simd fn Shelves.shortlist(
     while block < shelf.end
         and @listings.worths[block] >= least_other
         and found.size - start - largest < places {
+      invariant @rivals.size == old @rivals.size and block >= shelf.start
+      invariant (old self).is_shortlist(found, filter.seconds)
+      invariant every it in found { @places[it.number].shelf <= index }
+      invariant every p in block..shelf.end {
+        every it in found { it.number != @listings.numbers[p] }
+      }
+
       var mask = @listings.sift(block, shelf.end, filter, least_other)
         & ~@listings.rivals_under(block, prices.leader, least_leader)
       while mask != 0 and found.size - start - largest < places {
+        invariant @rivals.size == old @rivals.size
+        invariant (old self).is_shortlist(found, filter.seconds)
+        invariant every it in found { @places[it.number].shelf <= index }
+        invariant every k in 0..64 {
+          if has_bit(mask, k) { k < block_size and block + k < shelf.end }
+        }
+
+        invariant every p in block..shelf.end {
+          if p >= block + block_size or has_bit(mask, p - block) {
+            every it in found { it.number != @listings.numbers[p] }
+          }
+        }
+
         at = block + masks.first_set_bit(mask)
         mask = masks.clear_first_set_bit(mask)
         candidate = @candidate(shelf, at, filter) else continue
@@ -466,7 +519,21 @@ pub simd fn Shelves.shortlist(
   }
 }
 
+pub spec fn is_offer_of(
+  offer: Offer,
+  candidate: Candidate,
+  campaigns: Map<Name, Campaign>,
+) -> Bool {
+  candidate.number < campaigns.size
+    and offer.worth == candidate.worth
+    and offer.spot.campaign == campaigns.key_at(candidate.number)
+    and offer.spot.category == campaigns.value_at(candidate.number).terms.category
+    and offer.spot.seconds == campaigns.value_at(candidate.number).terms.seconds
+}
+
 pub fn offer_of(candidate: Candidate, campaigns: Map<Name, Campaign>) -> Offer {
+  claim is_offer_of(result, candidate, campaigns)
+
   spot =
     offers.spot_of(campaigns.key_at(candidate.number), campaigns.value_at(candidate.number).terms)
   Offer { spot, worth: candidate.worth }

@@ -81,3 +81,87 @@ proof fn moving_keeps_each_once(before: [u16], from: Int, to: Int, after: [u16])
 
   prove every at in 0..before.size { after[source(at, to, from)] == before[at] }
 }
+
+proof fn count_two(picks: [Candidate], i: Int, j: Int) {
+  require 0 <= i < j < picks.size, picks[i] == picks[j]
+  claim picks.count(it => it == picks[j]) >= 2
+
+  prove picks[..j].count(it => it == picks[j]) >= 1
+  prove picks[j..].count(it => it == picks[j]) >= 1
+}
+
+pub proof fn picks_are_listed(
+  shelves: Shelves,
+  found: [Candidate],
+  picks: [Candidate],
+  seconds: Int,
+) {
+  require shelves.lists_all(found, seconds), knapsack.are_among(picks, found)
+  claim shelves.lists_all(picks, seconds)
+
+  prove every pick in picks { found.has(pick) } by { prove picks.count(it => it == pick) >= 1 }
+  prove every pick in picks { found.count(it => it == pick) <= 1 }
+  prove every j in 0..picks.size {
+    every i in 0..j { picks[i] != picks[j] }
+  } by {
+    if picks[i] == picks[j] { count_two(picks, i, j) }
+  }
+}
+
+// What's true of the picks' numbers is true of their campaigns' names.
+pub proof fn picks_can_air(
+  shelves: Shelves,
+  campaigns: Map<Name, Campaign>,
+  best: Best,
+  chosen: [Offer],
+  seconds: Int,
+) {
+  require shelves.describes(campaigns),
+    shelves.lists_all(best.picks, seconds),
+    best.can_air(seconds)
+  require chosen.size == best.picks.size,
+    every i, pick in best.picks { is_offer_of(chosen[i], pick, campaigns) }
+  claim ordering.can_air(chosen, seconds)
+
+  picks = best.picks
+  prove every i, pick in picks { chosen[i].spot.seconds == pick.seconds }
+  prove every n in 0..=picks.size {
+    chosen[..n].sum(offer => offer.spot.seconds) == picks[..n].sum(pick => pick.seconds)
+  }
+
+  prove every j in 0..picks.size {
+    every i in 0..j { chosen[i].spot.campaign != chosen[j].spot.campaign }
+  }
+
+  prove every name: Name { chosen.count(offer => offer.spot.campaign == name) <= 1 }
+  prove every category: Name {
+    2 * chosen.count(offer => offer.spot.category == category) <= chosen.size + 1
+  } by {
+    if chosen.find_where(offer => offer.spot.category == category) is some(first) {
+      rival = picks[first].category
+      prove every i, pick in picks {
+        if chosen[i].spot.category == category { pick.category == rival }
+      }
+
+      prove every n in 0..=picks.size {
+        chosen[..n].count(offer => offer.spot.category == category)
+          <= picks[..n].count(pick => pick.category == rival)
+      }
+
+      prove 2 * picks.count(pick => pick.category == rival) <= picks.size + 1
+    }
+  }
+}
+
+pub proof fn same_terms_are_described(
+  shelves: Shelves,
+  before: Map<Name, Campaign>,
+  after: Map<Name, Campaign>,
+) {
+  require shelves.describes(before), after.size == before.size
+  require every number in 0..after.size {
+    after.value_at(number).terms == before.value_at(number).terms
+  }
+
+  claim shelves.describes(after)
+}
