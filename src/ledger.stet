@@ -24,6 +24,8 @@ pub type Ledger {
     (@open_by_player.get(player) else 0) == breaks_of(@breaks, player)
   }
 
+  claim @campaigns.size <= max_campaigns
+
   // **Counting.** Only ending a break counts a showing, and only removing a campaign forgets any.
   claim every method except [end_break, remove_campaign] {
     every name: Name {
@@ -35,7 +37,7 @@ pub fn Ledger.new() -> Ledger {
   Ledger { campaigns: Map(), breaks: Map(), open_by_player: Map() }
 }
 
-// Returns none if the campaigns' holds don't match the open breaks.
+// Returns none if there are too many campaigns, or their holds don't match the open breaks.
 pub fn Ledger.of(
   take campaigns: Map<Name, Campaign>,
   take breaks: Map<BreakId, OpenBreak>,
@@ -44,8 +46,10 @@ pub fn Ledger.of(
     identical(made.campaigns, old campaigns) and identical(made.breaks, old breaks)
   }
 
-  claim (result is not none) == holds_match(old campaigns, old breaks)
+  claim (result is not none)
+    == (old campaigns.size <= max_campaigns and holds_match(old campaigns, old breaks))
 
+  if campaigns.size > max_campaigns { return none }
   var open_by_player = Map<Text, Int>(), holds = Map<Name, Int>()
   for at in 0..breaks.size {
     spec done = breaks.values()[..at]

@@ -11,6 +11,9 @@ pub data Slot { audience: Audience, seconds: Seconds }
 // In hundredths of the unit of prices. It only ranks spots, and nobody is billed by it.
 pub type Worth = Int where 100 <= it <= 400 * units.max_price
 
+// A worth, or a price that's worked out from some. It may be 0.
+pub type Amount = Int where 0 <= it <= 400 * units.max_price
+
 pub data Offer { spot: Spot, worth: Worth }
 
 const end_of_time = Moment.from_seconds(576_460_752_303)  // The latest that there is.
@@ -118,12 +121,14 @@ pub spec fn is_worth(campaign: Campaign, worth: Int, start: Moment, end: Moment)
 
 // Returns the worth that an offer of this campaign would have, or 0 if no break can have one. That
 // stays the same until the time that's returned with it, unless the campaign changes.
-pub fn quote(campaign: Campaign, now: Moment) -> (Int, Moment) {
+pub fn quote(campaign: Campaign, now: Moment) -> (Amount, Moment) {
+  claim never panics
   claim every name: Name, slot: Slot {
     if offer(name, campaign, slot, now) is some(made) { result.0 == made.worth }
   }
 
   claim is_worth(campaign, result.0, now, result.1)
+  claim result.0 == 0 or result.0 >= 100
 
   terms = campaign.terms
   if campaign.left() == 0 or now >= terms.ends { return (0, end_of_time) }

@@ -26,6 +26,8 @@ pub fn Planner.new() -> Planner { Planner {} }
 
 // Returns none if that would take too long.
 pub fn Planner.find_best(edit self, edit shelves: Shelves, filter: Filter) -> Best? {
+  proved require shelves.serves(filter)
+
   // **Planning.** Its set is made of listed campaigns, with none twice, and can air.
   claim if result is some(best) {
     best.can_air(filter.seconds) and shelves.lists_all(best.picks, filter.seconds)
@@ -46,6 +48,7 @@ spec fn Planner.has_chosen(self, filter: Filter) -> Bool {
 }
 
 fn Planner.solve(edit self, edit shelves: Shelves, filter: Filter) -> Bool {
+  proved require shelves.serves(filter)
   claim shelves.is_shortlist(@candidates, filter.seconds)
   claim if result { @has_chosen(filter) }
 
@@ -72,6 +75,9 @@ fn Planner.solve(edit self, edit shelves: Shelves, filter: Filter) -> Bool {
 
 // Keeps the last call's prices, unless a fresh guess gives a lower ceiling.
 fn Planner.update_prices(edit self, shelves: Shelves, filter: Filter) {
+  proved require shelves.serves(filter)
+  claim never panics
+
   shelves.tops(filter, @prices.leader, edit @leaders, edit @others)
   @candidates.clear()
   @candidates.extend(@leaders)

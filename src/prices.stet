@@ -7,16 +7,23 @@
 // it.
 //
 // That holds for any prices and any leader, so a poor guess at them only costs time.
+import ./offers { Amount }
 import ./units { Seconds }
 
 // An offer, in numbers. `number` is its campaign's position in the ledger.
-pub data Candidate { worth: Int, seconds: Seconds, number: u16, category: u16 }
+pub data Candidate { worth: Amount, seconds: Seconds, number: u16, category: u16 }
 
 pub fn Candidate.blank() -> Candidate { Candidate { worth: 0, seconds: 1, number: 0, category: 0 } }
 
+// The margins of this many candidates can be added up without overflow.
+pub const max_summed = 10_000
+
+// How far below the ceiling to look. It never needs to be more than the ceiling.
+pub type Slack = Int where 0 <= it < 1 << 59
+
 pub const no_leader: u16 = 0xffff  // There are fewer categories than this.
 
-pub data Prices { leader: u16 = no_leader, second: Size = 0, toll: Size = 0 }
+pub data Prices { leader: u16 = no_leader, second: Amount = 0, toll: Amount = 0 }
 
 pub fn Prices.is_leader(self, candidate: Candidate) -> Bool { candidate.category == @leader }
 
@@ -27,10 +34,16 @@ pub fn Prices.margin(self, candidate: Candidate) -> Int {
 
 // Returns the margins over 0, added up.
 pub fn Prices.surplus(self, candidates: [Candidate]) -> Int {
+  require candidates.size <= max_summed
+  claim never panics
+  claim 0 <= result <= 800 * units.max_price * candidates.size
+
   candidates.sum(candidate => max(@margin(candidate), 0))
 }
 
 pub fn Prices.ceiling(self, candidates: [Candidate], seconds: Seconds) -> Int {
+  require candidates.size <= max_summed
+
   @second * seconds + @toll + @surplus(candidates)
 }
 
@@ -41,8 +54,14 @@ pub fn guess(
   edit others: List<Candidate>,
   seconds: Seconds,
 ) -> Prices {
+  claim never panics
+
   var prices = Prices { leader }, room: Int = seconds, free_places = 1, round = 0
   while room > 0 {
+    invariant round >= 0
+      and 0 <= free_places <= round + 1
+      and round + room <= seconds + min(round, 2)
+
     // The first rounds take nothing. They only bring the price near to the best rate.
     round += 1
     is_trial = round <= 2
@@ -74,7 +93,7 @@ pub fn guess(
   prices
 }
 
-fn find_top(candidates: [Candidate], second: Int) -> Int? {
+fn find_top(candidates: [Candidate], second: Amount) -> Int? {
   candidates.find_max_by(candidate => candidate.worth - second * candidate.seconds)
 }
 

@@ -7,8 +7,9 @@ import masks
 import ./campaigns { Campaign, Reach }
 import ./knapsack { Best }
 import ./ordering
-import ./offers { Audience, Offer, Slot }
-import ./prices { Candidate, Prices }
+import ./offers { Amount, Audience, Offer, Slot }
+import ./prices { Candidate, Prices, Slack }
+import ./state { max_campaigns }
 import ./units { Name, Seconds }
 
 // Each language or region that a campaign names has a bit. If there are more, they share.
@@ -23,7 +24,7 @@ data Shelf { seconds: Seconds, start: Size, end: Size }
 // The shelves, one after another, and then a block of padding. Each field has a list of its own, so
 // that a block can be tested at once.
 type Listings {
-  worths: List<Int> = [],  // 0 for a campaign that can't air now.
+  worths: List<Amount> = [],  // 0 for a campaign that can't air now.
   languages: List<u64> = [],
   regions: List<u64> = [],
   categories: List<u16> = [],
@@ -31,7 +32,7 @@ type Listings {
 }
 
 // What else is known of a campaign. `rank` is its position in the order of names.
-data Place { worth: Size, ends: Moment, shelf: u16, category: u16, rank: u16 }
+data Place { worth: Amount, ends: Moment, shelf: u16, category: u16, rank: u16 }
 
 pub type Shelves {
   shelves: List<Shelf>,  // Shortest first.
@@ -46,7 +47,9 @@ pub type Shelves {
 }
   claim @lasts_until.size == @places.size and @listings.has_size(@places.size)
   claim are_in_a_row(@shelves, @places.size)
-  claim every place in @places { place.category < @rivals.size }
+  claim every place in @places {
+    place.category < @rivals.size and (place.worth == 0 or place.worth >= 100)
+  }
 
   // **Listing.** Each campaign is listed once, on its own shelf, and each shelf is in order.
   claim lists_each_once(@listings.numbers)
@@ -90,7 +93,8 @@ fn mask_of(reach: Reach, edit bits: Map<Name, u64>) -> u64 {
 
 // Gives each campaign its rank. Returns their numbers by length, then by worth, and then by rank.
 fn put_in_order(edit places: [Place], campaigns: Map<Name, Campaign>) -> List<u16> {
-  require places.size == campaigns.size
+  require places.size == campaigns.size <= max_campaigns
+  claim never panics
   claim result.size == places.size and lists_each_once(result) and have_own_ranks(places)
   claim every i, place in places { place.worth == (old places)[i].worth }
   claim every j in 0..result.size {
@@ -129,12 +133,15 @@ fn put_in_order(edit places: [Place], campaigns: Map<Name, Campaign>) -> List<u1
 }
 
 pub fn Shelves.new(campaigns: Map<Name, Campaign>, now: Moment) -> Shelves {
+  require campaigns.size <= max_campaigns
+  claim never panics
   claim result.is_priced(campaigns) and result.priced_from == now
   claim result.describes(campaigns)
 
   var places = List<Place>(), lasts_until = List<Moment>()
   for number in 0..campaigns.size {
     invariant places.size == number and lasts_until.size == number
+    invariant every place in places { place.worth == 0 or place.worth >= 100 }
     invariant every i in 0..number {
       offers.is_worth(campaigns.value_at(i), places[i].worth, now, lasts_until[i])
     }
@@ -161,7 +168,7 @@ pub fn Shelves.new(campaigns: Map<Name, Campaign>, now: Moment) -> Shelves {
       at > 0 and last.seconds == campaigns.value_at(numbers[at - 1]).terms.seconds
     }
 
-    invariant every _, id in categories { 0 <= id < categories.size }
+    invariant categories.size <= at and every _, id in categories { 0 <= id < categories.size }
     invariant every i in 0..at {
       (place, its_terms) = (places[numbers[i]], campaigns.value_at(numbers[i]).terms)
       shelves.get(place.shelf) is some(shelf)
@@ -293,6 +300,8 @@ fn move<T: Plain>(edit items: [T], from: Size, to: Size) {
 
 // Reprices the campaigns that time has changed.
 pub fn Shelves.move_to(edit self, now: Moment, campaigns: Map<Name, Campaign>) {
+  require campaigns.size == @places.size
+  claim never panics
   claim @priced_from == now
   claim if (old self).is_priced(campaigns) { @is_priced(campaigns) }
   claim if (old self).describes(campaigns) { @describes(campaigns) }
@@ -333,6 +342,8 @@ pub type Filter {
   has_shared_bits: Bool,
 }
 
+pub spec fn Shelves.serves(self, filter: Filter) -> Bool { filter.campaigns.size == @places.size }
+
 // The call is at the time that the shelves were last moved to.
 pub fn Shelves.filter(self, slot: Slot, campaigns: Map<Name, Campaign>) -> Filter {
   from slot, campaigns
@@ -351,7 +362,7 @@ pub fn Shelves.filter(self, slot: Slot, campaigns: Map<Name, Campaign>) -> Filte
 // The candidate is one of the campaigns, as the shelves have it, and is short enough for the break.
 pub spec fn Shelves.lists(self, candidate: Candidate, seconds: Int) -> Bool {
   @places.get(candidate.number) is some(place)
-    and candidate.worth == place.worth
+    and candidate.worth == place.worth >= 100
     and candidate.category == place.category
     and @shelves.get(place.shelf)?.seconds == candidate.seconds
     and candidate.seconds <= seconds
@@ -373,7 +384,7 @@ pub spec fn Shelves.is_shortlist(self, found: [Candidate], seconds: Int) -> Bool
 // Returns a bit for each listing in a block that seems to reach the audience, and is worth enough.
 inline fn Listings.sift(self, at: Size, end: Size, filter: Filter, least: Int) -> u64 {
   claim every k in 0..64 {
-    if has_bit(result, k) { k < block_size and at + k < end }
+    if has_bit(result, k) { k < block_size and at + k < end and @worths[at + k] >= least }
   }
 
   worths = @worths[at..at + block_size]
@@ -419,14 +430,25 @@ pub simd fn Shelves.tops(
   edit leaders: List<Candidate>,
   edit others: List<Candidate>,
 ) {
+  proved require @serves(filter)
+  claim never panics
+  claim leaders.size + others.size <= prices.max_summed
+
   leaders.clear()
   others.clear()
   depth = 1 + filter.seconds / (8 * @shelves.size + 1)
-  for shelf in @shelves {
+  prove depth * @shelves.size <= @shelves.size + 75
+  for index, shelf in @shelves {
+    invariant leaders.size <= index * depth and others.size <= index * depth
+    invariant index <= 600 and every later in @shelves[index..] { index < later.seconds }
+    invariant index * depth <= index + 75
+
     if shelf.seconds > filter.seconds { break }
     (most_leaders, most_others) = (leaders.size + depth, others.size + depth)
     var block = shelf.start
     while block < shelf.end and others.size < most_others and @listings.worths[block] > 0 {
+      invariant leaders.size <= most_leaders and others.size <= most_others and block >= shelf.start
+
       found = @listings.sift(block, shelf.end, filter, 1)
       led = @listings.rivals_under(block, leader, Int.max_value())
       @add_first(shelf, block, found & led, filter, edit leaders, most_leaders)
@@ -458,9 +480,11 @@ pub simd fn Shelves.shortlist(
   edit self,
   filter: Filter,
   prices: Prices,
-  slack: Int,
+  slack: Slack,
   edit found: List<Candidate>,
 ) {
+  proved require @serves(filter)
+  claim never panics
   claim @is_shortlist(found, filter.seconds)
 
   found.clear()
@@ -493,7 +517,9 @@ pub simd fn Shelves.shortlist(
         invariant (old self).is_shortlist(found, filter.seconds)
         invariant every it in found { @places[it.number].shelf <= index }
         invariant every k in 0..64 {
-          if has_bit(mask, k) { k < block_size and block + k < shelf.end }
+          if has_bit(mask, k) {
+            k < block_size and block + k < shelf.end and @listings.worths[block + k] > 0
+          }
         }
 
         invariant every p in block..shelf.end {
@@ -532,6 +558,8 @@ pub spec fn is_offer_of(
 }
 
 pub fn offer_of(candidate: Candidate, campaigns: Map<Name, Campaign>) -> Offer {
+  require candidate.number < campaigns.size, candidate.worth >= 100
+  claim never panics
   claim is_offer_of(result, candidate, campaigns)
 
   spot =
@@ -541,8 +569,13 @@ pub fn offer_of(candidate: Candidate, campaigns: Map<Name, Campaign>) -> Offer {
 
 // Returns the whole shortlist as offers, in the order of their names.
 pub fn Shelves.offers(edit self, slot: Slot, campaigns: Map<Name, Campaign>) -> List<Offer> {
+  require campaigns.size == @places.size
+  claim never panics
+
   var found = List<Candidate>()
   @shortlist(@filter(slot, campaigns), Prices {}, 0, edit found)
+  prove every candidate in found { candidate.number < campaigns.size and candidate.worth >= 100 }
   found.sort_by_int(candidate => @places[candidate.number].rank)
+  prove every candidate in found { candidate.number < campaigns.size and candidate.worth >= 100 }
   found.map(candidate => offer_of(candidate, campaigns))
 }
