@@ -87,6 +87,7 @@ pub data Found { lineup: Lineup, worth: Int, is_tied: Bool }
 
 // Returns none if it would take too long to find.
 pub fn Books.find_best(edit self, slot: Slot, now: Moment) -> Found? {
+  claim never panics except ["deep recursion"]
   claim if result is some(found) { found.lineup.seconds == slot.seconds }
 
   edit shelves = stock(edit @shelves, @ledger, now)

@@ -5,8 +5,14 @@
 // A set's *loss* is how far its worth is below the ceiling (see prices.stet). Only small losses
 // matter, so a cell needs just 16 bits. Cells are rounded down, and the walk is exact.
 import ./ordering { can_keep_apart }
-import ./prices { Candidate, Prices }
+
+part proofs/knapsack
+
+import ./offers { Amount }
+import ./prices { Candidate, Prices, Slack }
 import ./units { Seconds }
+
+pub const max_candidates = 400
 
 const lanes = 32
 const max_cells = 1 << 20
@@ -38,23 +44,18 @@ pub spec fn are_among(picks: [Candidate], candidates: [Candidate]) -> Bool {
   }
 }
 
-spec fn copies(items: [Item], candidate: Candidate) -> Int {
-  items.count(item => item.candidate == candidate)
-}
-
-spec fn are_in(picks: [Candidate], items: [Item]) -> Bool {
-  every candidate: Candidate {
-    picks.count(it => it == candidate) <= copies(items, candidate)
-  }
-}
-
 // A candidate, and what it costs to take it or to leave it out.
-data Item { candidate: Candidate, is_leader: Bool, taking: Int, leaving: Int }
+data Item { candidate: Candidate, is_leader: Bool, taking: Taking, leaving: Leaving }
+
+type Taking = Int where 0 <= it <= 601 * 400 * units.max_price
+type Leaving = Int where 0 <= it <= max_leaving
+
+const max_leaving = 800 * units.max_price
 
 // Its lists are kept from one call to the next, so that it seldom allocates.
 pub type Knapsack {
   items: List<Item> = [],  // The leader's come last.
-  toll: Int = 0,
+  toll: Amount = 0,
   unit_bits: UnitBits = 0,
   rows: Size = 0,
   width: Size = 0,
@@ -66,13 +67,13 @@ pub type Knapsack {
 
   trial: List<Candidate> = [],
   most_loss: Int = 0,  // A set that loses more is of no interest.
-  pub readonly ceiling: Int = 0,
+  pub readonly ceiling: Slack = 0,
   pub readonly best: Best = Best {},
   pub readonly steps: Int = 0,
   pub readonly crowding: u16? = none,  // Another category, whose rivals spoiled a set in the walk.
 }
 
-type UnitBits = Int where 0 <= it <= 47
+type UnitBits = Int where 0 <= it <= 45
 
 pub fn Knapsack.new() -> Knapsack { Knapsack {} }
 
@@ -84,9 +85,13 @@ pub fn Knapsack.solve(
   edit self,
   candidates: [Candidate],
   prices: Prices,
-  slack: Int,
+  slack: Slack,
   seconds: Seconds,
 ) -> Bool {
+  require candidates.size <= max_candidates
+  proved require every candidate in candidates { candidate.seconds <= seconds }
+  claim never panics except ["deep recursion"]
+
   // However good or bad the table is, the set that it leads to can air.
   claim @best.can_air(seconds) and are_among(@best.picks, candidates)
 
@@ -108,6 +113,9 @@ pub fn Knapsack.solve(
   spec items = @items
   loop {
     invariant @trial.is_empty() and @items == items
+    invariant @has_table(seconds)
+      and first_reach <= reach <= 4 * Int(hopeless)
+      and 0 <= @steps <= max_steps
     invariant @best.can_air(seconds) and are_in(@best.picks, items)
 
     @most_loss = min(least + reach, Int(hopeless - 1)) << @unit_bits
@@ -119,7 +127,20 @@ pub fn Knapsack.solve(
 }
 
 // Returns how many of the leader's spots can fit, with others between them.
-fn Knapsack.set_items(edit self, candidates: [Candidate], prices: Prices, seconds: Int) -> Size {
+fn Knapsack.set_items(
+  edit self,
+  candidates: [Candidate],
+  prices: Prices,
+  seconds: Seconds,
+) -> Size {
+  proved require every candidate in candidates { candidate.seconds <= seconds }
+  require candidates.size <= max_candidates
+  claim never panics
+  claim @items.size == candidates.size and result <= candidates.size
+  claim every item in @items {
+    item.candidate.seconds <= seconds and (result > 0 or not item.is_leader)
+  }
+
   claim every candidate: Candidate {
     copies(@items, candidate) == candidates.count(it => it == candidate)
   }
@@ -140,6 +161,11 @@ fn Knapsack.set_items(edit self, candidates: [Candidate], prices: Prices, second
     invariant next_other == candidates[..done].count(it => not prices.is_leader(it))
     invariant next_leader == others + done - next_other
     invariant next_other <= others <= next_leader <= candidates.size
+    invariant every i in 0..next_other {
+      not @items[i].is_leader and @items[i].candidate.seconds <= seconds
+    }
+
+    invariant every i in others..next_leader { @items[i].candidate.seconds <= seconds }
     invariant every one: Candidate {
       copies(@items[..next_other], one) + copies(@items[others..next_leader], one)
         == candidates[..done].count(it => it == one)
@@ -152,8 +178,10 @@ fn Knapsack.set_items(edit self, candidates: [Candidate], prices: Prices, second
     next_other += Int(not is_leader)
   }
 
-  var room = seconds
+  var room: Int = seconds
   for count, item in @items[others..] {
+    invariant 0 <= room <= seconds and (count > 0 or room == seconds)
+
     if count > others { return count }
     room -= item.candidate.seconds
     if count > 0 { room -= @items[count - 1].candidate.seconds }
@@ -167,7 +195,11 @@ fn Knapsack.set_items(edit self, candidates: [Candidate], prices: Prices, second
 
 fn to_cell(loss: Int, unit_bits: UnitBits) -> u16 { u16(min(loss >> unit_bits, Int(hopeless))) }
 
-simd fn Knapsack.fill_table(edit self, second: Int) {
+simd fn Knapsack.fill_table(edit self, second: Amount) {
+  proved require @has_shape(1)
+  claim never panics
+  claim @has_table(1)
+
   (width, size, bits) = (@width, @rows * @width, @unit_bits)
   @cells.grow_to(width + (@items.size + 1) * size, hopeless)
   if @columns.get(width - 1) != u16(width - 1) or @columns.get(width) != 0 { @columns.clear() }
@@ -184,6 +216,10 @@ simd fn Knapsack.fill_table(edit self, second: Int) {
   }
 
   for n, item in @items {
+    invariant @cells.size >= width + (@items.size + 1) * size
+
+    prove (n + 1) * size + size <= (@items.size + 1) * size and (n + 1) * size >= size >= width
+    prove if item.is_leader { size >= 2 * width }
     end = width + (n + 1) * size
     step = Step {
       seconds: item.candidate.seconds,
@@ -259,6 +295,12 @@ inline fn Step.choose(self, edit out: [u16], without: [u16], beside: [u16], taki
 fn Knapsack.walk(edit self, count: Size, row: Size, room: Int, loss_so_far: Int) {
   decreases count
   proved require count <= @items.size, room >= 0, are_in(@trial, @items[count..])
+  proved require @has_table(1), row < @rows, room < @width, @trial.size + count <= @items.size
+  proved require 0 <= @steps <= max_steps + max_candidates,
+    0 <= loss_so_far <= most_loss_ever,
+    @most_loss <= most_loss_ever
+  claim never panics except ["deep recursion"]
+  claim 0 <= @steps <= max_steps + 2 * max_candidates and @most_loss <= old @most_loss
   spec seconds = room + (old @trial).sum(pick => pick.seconds)
   claim @trial == old @trial and @items == old @items
   claim if (old @best).can_air(seconds) { @best.can_air(seconds) }
@@ -268,6 +310,10 @@ fn Knapsack.walk(edit self, count: Size, row: Size, room: Int, loss_so_far: Int)
   while @steps <= max_steps {
     invariant @trial == old @trial and @items == old @items
     invariant left <= count and are_in(@trial, @items[left..])
+    invariant @has_table(1)
+      and 0 <= @steps <= max_steps + 2 * max_candidates
+      and @most_loss <= old @most_loss
+    invariant 0 <= loss <= loss_so_far + (count - left) * max_leaving
     invariant if (old @best).can_air(seconds) { @best.can_air(seconds) }
     invariant if are_in((old @best).picks, @items) { are_in(@best.picks, @items) }
 
@@ -281,6 +327,7 @@ fn Knapsack.walk(edit self, count: Size, row: Size, room: Int, loss_so_far: Int)
     // allow(deep-input): it goes one deeper for each spot, and a break has 600 at most
     @walk(left, next_row, room - candidate.seconds, taken)
     @trial.pop()
+    proof cell_is_inside(left, @items.size, row, @rows, @width)
     if loss + @loss_at((left * @rows + row + 1) * @width + room) > @most_loss { return }
   }
 }
@@ -296,14 +343,23 @@ inline fn Knapsack.next_choice(
   room: Int,
   edit loss: Int,
 ) -> (Size, Int)? {
+  proved require @has_table(1), left <= @items.size, row < @rows, 0 <= room < @width
+  proved require 0 <= loss <= most_loss_ever + (max_candidates - left) * max_leaving
+  claim never panics
+  claim old loss <= loss <= old loss + (old left - left) * max_leaving
+  claim if result is some((next_row, taken)) { next_row < @rows and 0 <= taken <= @most_loss }
   claim left <= old left and (result is none or left < old left)
   claim if result is not none {
     left < @items.size and @items[left].candidate.seconds <= room
   }
 
   size = @rows * @width
+  proof cell_is_inside(left, @items.size, row, @rows, @width)
   var cell = left * size + (row + 1) * @width + room
   while left > 0 {
+    invariant left <= old left and cell == left * size + (row + 1) * @width + room
+    invariant old loss <= loss <= old loss + (old left - left) * max_leaving
+
     left -= 1
     cell -= size
     item = @items[left]
@@ -312,6 +368,7 @@ inline fn Knapsack.next_choice(
     loss += item.leaving
     seconds = item.candidate.seconds
     if seconds > room or row + rows_on == @rows { continue }
+    proof cell_is_inside(left, @items.size, row + rows_on, @rows, @width)
     if taken + @loss_at(cell + rows_on * @width - seconds) <= @most_loss {
       return (row + rows_on, taken)
     }
@@ -321,6 +378,9 @@ inline fn Knapsack.next_choice(
 }
 
 fn Knapsack.judge_trial(edit self) {
+  proved require @trial.size <= max_candidates, 0 <= @steps <= max_steps + max_candidates
+  claim never panics
+  claim @steps == old @steps + @trial.size and @most_loss <= old @most_loss
   claim (@best.picks == old @best.picks and @best.worth == old @best.worth)
     or (@best.picks == @trial and @best.can_air(@trial.sum(pick => pick.seconds)))
 

@@ -4,18 +4,19 @@
 // improve on it. If not, it tries again with more slack.
 //
 // What it remembers from earlier calls only makes it quicker, and never changes the best worth.
-import ./knapsack { Best, Knapsack }
-import ./prices { Candidate, no_leader, Prices }
+import ./knapsack { Best, Knapsack, max_candidates }
+import ./prices { Candidate, no_leader, Prices, Slack }
 import ./shelves { Filter, picks_are_listed, Shelves }
 
-const max_candidates = 400
 const long_walk = 1_000
 const slack_steps = 4_096  // The usual slack is kept in these parts of the price of a second.
+
+type UsualSlack = Int where 0 <= it <= 5 * slack_steps
 
 // Its lists are kept from one call to the next, so that it seldom allocates.
 pub type Planner {
   prices: Prices = Prices { leader: 0 },  // The leader is the category that last crowded a break.
-  usual_slack: Int = slack_steps / 4,
+  usual_slack: UsualSlack = slack_steps / 4,
   knapsack: Knapsack = Knapsack(),
   leaders: List<Candidate> = [],
   others: List<Candidate> = [],
@@ -27,6 +28,8 @@ pub fn Planner.new() -> Planner { Planner {} }
 // Returns none if that would take too long.
 pub fn Planner.find_best(edit self, edit shelves: Shelves, filter: Filter) -> Best? {
   proved require shelves.serves(filter)
+
+  claim never panics except ["deep recursion"]
 
   // **Planning.** Its set is made of listed campaigns, with none twice, and can air.
   claim if result is some(best) {
@@ -55,7 +58,7 @@ fn Planner.solve(edit self, edit shelves: Shelves, filter: Filter) -> Bool {
   @update_prices(shelves, filter)
   prices = @prices
   step = prices.second / slack_steps + 1
-  var slack = step * @usual_slack
+  var slack: Slack = step * @usual_slack
   loop {
     shelves.shortlist(filter, prices, slack, edit @candidates)
     if not @choose(prices, slack, filter) {
@@ -88,7 +91,8 @@ fn Planner.update_prices(edit self, shelves: Shelves, filter: Filter) {
   }
 }
 
-fn Planner.choose(edit self, prices: Prices, slack: Int, filter: Filter) -> Bool {
+fn Planner.choose(edit self, prices: Prices, slack: Slack, filter: Filter) -> Bool {
+  proved require every candidate in @candidates { candidate.seconds <= filter.seconds }
   claim if result { @has_chosen(filter) }
 
   if @candidates.size > max_candidates { return false }
