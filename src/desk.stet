@@ -70,6 +70,7 @@ pub type Tickets {
   taken_tickets: List<TicketId> = [],
   taken_releases: List<Order> = [],
 }
+  claim every ticket, _ in @answers { Int(ticket) <= @issued }
 
 pub fn Tickets.new() -> Tickets { Tickets {} }
 
@@ -90,6 +91,14 @@ fn Tickets.discard(edit self, ticket: TicketId, answer: Answer?) {
 // Returns none for a call if too many orders are waiting. Commands can't pile up, since a
 // connection never gives up on one.
 fn Tickets.submit(edit self, take job: Job) -> TicketId? {
+  // No two callers have the same ticket.
+  claim if result is some(ticket) {
+    Int(ticket) > old @issued
+      and Int(ticket) == @issued
+      and not (old @answers).has(ticket)
+      and @answers.get(ticket) is some(none)
+  }
+
   if job is :fill(_) and @orders.size >= max_waiting_orders { return none }
   @issued += 1
   ticket = TicketId(@issued)
@@ -129,6 +138,13 @@ fn Tickets.take_orders(edit self, most: Size) -> List<Order> {
 }
 
 fn Tickets.post(edit self, take answers: List<(TicketId, Answer)>) {
+  // A ticket only gets an answer that was posted for it.
+  claim every ticket: TicketId {
+    @answers.get(ticket) == (old @answers).get(ticket) or any posted in old answers {
+      posted.0 == ticket and @answers.get(ticket) == some(some(posted.1))
+    }
+  }
+
   for (ticket, answer) in take answers {
     if edit @answers.get(ticket) is some(place) {
       place = answer

@@ -98,3 +98,35 @@ fn find_top(candidates: [Candidate], second: Amount) -> Int? {
 }
 
 fn pays_more(a: Candidate, b: Candidate) -> Bool { a.worth * b.seconds >= b.worth * a.seconds }
+
+// **Ceiling.** No set of the candidates that can air is worth more, whatever the prices are.
+pub proof fn ceiling_is_never_beaten(
+  prices: Prices,
+  picks: [Candidate],
+  rest: [Candidate],
+  candidates: [Candidate],
+  seconds: Seconds,
+) {
+  require candidates.size <= max_summed, is_permutation(picks + rest, candidates)
+  require picks.sum(pick => pick.seconds) <= seconds
+  require 2 * picks.count(pick => pick.category == prices.leader) <= picks.size + 1
+  claim picks.sum(pick => pick.worth) <= prices.ceiling(candidates, seconds)
+
+  (length, lead) = (
+    picks.sum(pick => pick.seconds),
+    2 * picks.count(pick => pick.category == prices.leader) - picks.size,
+  )
+  worth_by_margins(prices, picks)
+  prove prices.second * length <= prices.second * seconds and prices.toll * lead <= prices.toll
+  permutation_sum(picks + rest, candidates, it => max(prices.margin(it), 0))
+  prove rest.sum(it => max(prices.margin(it), 0)) >= 0
+}
+
+proof fn worth_by_margins(prices: Prices, picks: [Candidate]) {
+  claim picks.sum(pick => pick.worth)
+    <= picks.sum(pick => max(prices.margin(pick), 0))
+      + prices.second * picks.sum(pick => pick.seconds)
+      + prices.toll * (2 * picks.count(pick => pick.category == prices.leader) - picks.size)
+
+  if not picks.is_empty() { worth_by_margins(prices, picks[..picks.size - 1]) }
+}

@@ -90,7 +90,15 @@ pub fn counts(campaign: Campaign) -> Text {
 // A lineup with no spots holds nothing, so it has no id.
 pub fn filler_only(seconds: Seconds) -> Text { "FILLER {seconds}" }
 
+spec fn running_order(lineup: Lineup) -> [u8] {
+  lineup.spots.flat_map(spot => "{spot.campaign}:{spot.seconds} ".bytes)
+    + "filler={lineup.filler()}".bytes
+}
+
 pub fn booked(id: BreakId, lineup: Lineup) -> Text {
+  // The reply has each of the lineup's spots, in order, and then its filler.
+  claim result.bytes == "LINEUP {id} ".bytes + running_order(lineup)
+
   var reply = Text()
   reply.reserve(64 + 16 * lineup.spots.size)
   reply.add("LINEUP {id} ")
@@ -99,6 +107,8 @@ pub fn booked(id: BreakId, lineup: Lineup) -> Text {
 }
 
 fn add_running_order(edit line: Text, lineup: Lineup) {
+  claim line.bytes == (old line).bytes + running_order(lineup)
+
   for spot in lineup.spots { line.add("{spot.campaign}:{spot.seconds} ") }
   line.add("filler={lineup.filler()}")
 }
