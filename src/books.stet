@@ -5,7 +5,7 @@ import server/saved_state
 import ./access { Caller }
 import ./campaigns { Terms }
 import ./journal
-import ./ledger { is_opened, is_same, Ledger, Settlement }
+import ./ledger { is_ended, is_opened, is_same, Ledger, Settlement }
 import ./lineup { Lineup, Spot }
 import ./offers { Offer, Slot }
 import ./ordering
@@ -166,6 +166,16 @@ pub fn Books.open_break(edit self, id: BreakId, take open: OpenBreak) {
 }
 
 pub fn Books.end_break(edit self, caller: Caller, id: BreakId, played_ms: Size) -> Settlement {
+  claim succeeds == ((old @ledger).breaks.get(id) is some(open) and caller.may_manage(open.player))
+  claim if succeeds {
+    lineup = (old @ledger).breaks[id].lineup
+    result.shown == lineup.completed(played_ms)
+      and result.released == lineup.spots.size - result.shown
+      and is_ended(old @ledger, id, result.shown, @ledger)
+  } else {
+    identical(@ledger, old @ledger)
+  }
+
   (lineup, settlement) = @ledger.end_break(caller, id, played_ms)
   prove every number in 0..@ledger.campaigns.size {
     @ledger.campaigns.value_at(number).terms == (old @ledger).campaigns.value_at(number).terms
@@ -235,7 +245,15 @@ fn Books.add_page(self, edit state: State) {
 }
 
 // Goes back to what's on disk.
-pub fn Books.reload(edit self) { self = Books(database.state()) }
+pub fn Books.reload(edit self) {
+  claim any saved_state.Database<State>.state returned state {
+    every stored: Ledger {
+      if journal.stores(state, stored) { is_same(@ledger, stored) }
+    }
+  }
+
+  self = Books(database.state())
+}
 
 pub fn Books.reload_if_stale(edit self) {
   if database.state().log.size() != @page_count { @reload() }

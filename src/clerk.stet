@@ -238,6 +238,26 @@ fn hold(edit books: Books, call: Call, take lineup: Lineup, now: Moment) -> Answ
 }
 
 fn run_command(edit books: Books, caller: Caller, command: Command) -> Text {
+  spec was = (old books).ledger
+
+  // **Reporting.** END settles the break by the time that it gives, and says what it did.
+  claim if command is :end_break(id, _) {
+    succeeds == (was.breaks.get(id) is some(open) and caller.may_manage(open.player))
+  }
+
+  claim if succeeds and command is :end_break(id, played_ms) {
+    lineup = was.breaks[id].lineup
+    shown = lineup.completed(played_ms)
+    ledger.is_ended(was, id, shown, books.ledger)
+      and result == "OK shown={shown} released={lineup.spots.size - shown}"
+  }
+
+  // A rejection changes nothing, and a player can only list and end breaks.
+  claim if fails { identical(books.ledger, was) }
+  claim if succeeds {
+    caller is :operator or command is :list_breaks(_) | :end_break(_, _)
+  }
+
   match command {
     :set_campaign(name, terms) => {
       caller.check_operator()
