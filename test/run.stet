@@ -1,5 +1,5 @@
 // Runs the built server on real sockets, cores and disk, for what a simulation can't show: a crowd
-// of calls at the largest sizes, and a search that the clock has to stop.
+// of calls at the largest sizes, a search that the clock has to stop, and a restart after a crash.
 //
 // This starts in an empty folder, with the program's path in PROGRAM and a free port in PORT.
 import exec
@@ -56,11 +56,11 @@ fn play(
   deadline: Duration,
   played_seconds: Int,
 ) -> List<Int> {
-  start = Clock.monotonic()
+  asked = Clock.monotonic()
   reply = send(edit connection, "BREAK hi north 600 {deadline.ms()}")
 
   // The allowance is for a busy machine. The simulated tests check the deadline exactly.
-  check(Clock.monotonic() - start < deadline + 500ms, "a reply was late")
+  check(Clock.monotonic() - asked < deadline + 500ms, "a reply was late")
   if reply == "FILLER 600" { return [] }
 
   words = reply.words().list()
@@ -90,7 +90,8 @@ fn check_counts(edit connection: listener.Connection, shown: [Int]) {
   }
 }
 
-fn run_match(port: net.Port) {
+// Returns the campaigns that were shown.
+fn run_match(port: net.Port) -> List<Int> {
   add_campaigns(port)
   var shown = with_call(port, "feed", connection => play(edit connection, 2s, 600))
   check(not shown.is_empty(), "a hard search gave no lineup")
@@ -113,11 +114,11 @@ fn run_match(port: net.Port) {
   }
 
   with_call(port, "desk", connection => check_counts(edit connection, shown))
+  shown
 }
 
-fn main() {
+fn start(port: net.Port) -> exec.Child {
   program = Env.get("PROGRAM") else panic("PROGRAM isn't set")
-  port = settings.port("PORT") else panic("PORT isn't set")
   command = exec.any_program(program, ["--listen", "127.0.0.1:{port}"])
   tokens: List<exec.EnvVar> = [
     exec.EnvVar { name: "OPERATORS", value: "desk:the-test-token-of-desk" },
@@ -126,7 +127,19 @@ fn main() {
   options = exec.Start { output: :pipe, error: :inherit, settings: tokens }
   :started(server) = exec.start(command, options) else panic("the server didn't start")
   check(Exec.stream(server, :output)?.next() is not none, "the server didn't start")
+  server
+}
 
-  run_match(port)
-  check(exec.stop(server, :term, 10s) is :exited(0), "the server didn't stop cleanly")
+fn main() {
+  port = settings.port("PORT") else panic("PORT isn't set")
+  first = start(port)
+  shown = run_match(port)
+  _ = exec.stop(first, :kill, 10s)
+
+  // The first restart replays the log, and the second reads the tables that it was folded into.
+  for _ in 0..2 {
+    server = start(port)
+    with_call(port, "desk", connection => check_counts(edit connection, shown))
+    check(exec.stop(server, :term, 10s) is :exited(0), "the server didn't stop cleanly")
+  }
 }
