@@ -177,13 +177,6 @@ pub fn Books.end_break(edit self, caller: Caller, id: BreakId, played_ms: Size) 
   }
 
   (lineup, settlement) = @ledger.end_break(caller, id, played_ms)
-  prove every number in 0..@ledger.campaigns.size {
-    @ledger.campaigns.value_at(number).terms == (old @ledger).campaigns.value_at(number).terms
-  }
-
-  proof if @shelves is some(stocked) {
-    same_terms_are_described(stocked, (old @ledger).campaigns, @ledger.campaigns)
-  }
 
   // A spot that was shown already counted toward its campaign's pace.
   reprice(edit @shelves, @ledger, lineup.spots[settlement.shown..])
@@ -233,7 +226,6 @@ pub fn Books.save(edit self, may_use_reserve: Bool) {
   @log_growth += @unsaved.entries.size
   @unsaved.entries.clear()
   @saved = proof_only(@ledger)
-  proof journal.empty_page_leads_nowhere(@unsaved, @saved, @ledger)
 }
 
 fn Books.add_page(self, edit state: State) {

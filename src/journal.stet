@@ -95,7 +95,6 @@ pub fn write(edit page: Page, entry: Entry) {
 
   spec was = page
   bytes.encode_to(entry, edit page.entries)
-  prove page.entries.size > was.entries.size
   prove every start: Ledger, before: Ledger, after: Ledger {
     if leads(start, was, before) and records(entry, before, after) { leads(start, page, after) }
   } by {
@@ -336,10 +335,6 @@ fn copy_rows<K: store.SavedKey + Key, V: Copy + Owned + Equal, By: store.Indexes
   }
 
   for key, row in rows {
-    invariant every other: K {
-      if table.row(other) is not none { rows.has(other) }
-    }
-
     invariant every other: K { _rest.has(other) or table.row(other) == rows.get(other) }
 
     is_saved = table.read(key, saved => saved == row) else false

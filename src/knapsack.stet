@@ -110,13 +110,9 @@ pub fn Knapsack.solve(
   // The table's least loss is nearly always the answer, so the walk looks close to that first.
   least = Int(@cells[@items.size * @rows * @width + @width + seconds])
   var reach = first_reach
-  spec items = @items
   loop {
-    invariant @trial.is_empty() and @items == items
-    invariant @has_table(seconds)
-      and first_reach <= reach <= 4 * Int(hopeless)
-      and 0 <= @steps <= max_steps
-    invariant @best.can_air(seconds) and are_in(@best.picks, items)
+    // Each walk puts back all that it tried, and only replaces the best set with one that can air.
+    invariant @trial.is_empty() and @best.can_air(seconds) and are_in(@best.picks, @items)
 
     @most_loss = min(least + reach, Int(hopeless - 1)) << @unit_bits
     @walk(@items.size, 0, seconds, 0)
@@ -216,10 +212,6 @@ simd fn Knapsack.fill_table(edit self, second: Amount) {
   }
 
   for n, item in @items {
-    invariant @cells.size >= width + (@items.size + 1) * size
-
-    prove (n + 1) * size + size <= (@items.size + 1) * size and (n + 1) * size >= size >= width
-    prove if item.is_leader { size >= 2 * width }
     end = width + (n + 1) * size
     step = Step {
       seconds: item.candidate.seconds,
@@ -354,7 +346,6 @@ inline fn Knapsack.next_choice(
   }
 
   size = @rows * @width
-  proof cell_is_inside(left, @items.size, row, @rows, @width)
   var cell = left * size + (row + 1) * @width + room
   while left > 0 {
     invariant left <= old left and cell == left * size + (row + 1) * @width + room
@@ -368,7 +359,6 @@ inline fn Knapsack.next_choice(
     loss += item.leaving
     seconds = item.candidate.seconds
     if seconds > room or row + rows_on == @rows { continue }
-    proof cell_is_inside(left, @items.size, row + rows_on, @rows, @width)
     if taken + @loss_at(cell + rows_on * @width - seconds) <= @most_loss {
       return (row + rows_on, taken)
     }

@@ -80,14 +80,7 @@ fn count_holds(edit holds: Map<Name, Int>, lineup: Lineup) {
     (holds.get(name) else 0) == ((old holds).get(name) else 0) + Int(is_in(lineup.spots, name))
   }
 
-  for at, spot in lineup.spots {
-    invariant every name: Name {
-      (holds.get(name) else 0)
-        == ((old holds).get(name) else 0) + Int(is_in(lineup.spots[..at], name))
-    }
-
-    holds.get_or_insert(spot.campaign, 0) += 1
-  }
+  for spot in lineup.spots { holds.get_or_insert(spot.campaign, 0) += 1 }
 }
 
 // The showings that are shown, and those that are held.
@@ -130,8 +123,6 @@ pub proof fn same_by_parts(a: Ledger, b: Ledger) {
 
   require every id: BreakId { a.breaks.get(id) == b.breaks.get(id) }
   claim is_same(a, b)
-
-  prove every name: Name { a.campaigns.get(name) == b.campaigns.get(name) }
 }
 
 // The order of the open breaks doesn't change how many there are of any kind.

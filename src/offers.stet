@@ -139,19 +139,6 @@ pub fn quote(campaign: Campaign, now: Moment) -> (Amount, Moment) {
     100 * campaign.left() * (terms.ends - terms.starts).micros(),
     terms.quota * (terms.ends - now).micros(),
   )
-  prove every time: Moment {
-    if percent == 400 and now <= time < terms.ends {
-      worth_at(campaign, time) == terms.price * percent
-    }
-  } by {
-    same_pace(
-      100 * campaign.left() * (terms.ends - terms.starts).micros(),
-      terms.quota,
-      (terms.ends - now).micros(),
-      (terms.ends - time).micros(),
-      percent,
-    )
-  }
 
   if percent == 400 { return (terms.price * percent, terms.ends) }
 
@@ -181,11 +168,7 @@ proof fn same_pace(needed: Int, quota: Int, time_left: Int, later: Int, percent:
   require percent == 400 or later > needed / (quota * (percent + 1))
   claim pace(needed, quota * later) == percent
 
-  prove 0 < quota * later <= quota * time_left
   prove needed / (quota * time_left) <= needed / (quota * later)
 
-  if percent < 400 {
-    prove needed < later * (quota * (percent + 1))
-    prove needed / (quota * later) < percent + 1
-  }
+  if percent < 400 { prove needed < later * (quota * (percent + 1)) }
 }

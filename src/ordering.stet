@@ -42,7 +42,6 @@ pub fn try_arrange(take chosen: List<Offer>, seconds: Seconds) -> Lineup? {
   var waiting = chosen, lineup = Lineup(seconds)
   waiting.sort_by(offer => -offer.worth)
   while not waiting.is_empty() {
-    invariant lineup.seconds == seconds
     invariant every spot: Spot {
       lineup.spots.count(it => it == spot) + waiting.count(offer => offer.spot == spot)
         == all.count(offer => offer.spot == spot)
@@ -71,9 +70,6 @@ pub fn try_arrange(take chosen: List<Offer>, seconds: Seconds) -> Lineup? {
 
     offer = waiting.remove(at)
     prove waiting.sum(it => it.spot.seconds) >= 0
-    prove if can_air(all, seconds) {
-      lineup.spots.sum(spot => spot.seconds) + next.seconds <= seconds
-    }
 
     if not lineup.add(take offer.spot) { return none }
   }

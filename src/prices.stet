@@ -112,14 +112,8 @@ pub proof fn ceiling_is_never_beaten(
   require 2 * picks.count(pick => pick.category == prices.leader) <= picks.size + 1
   claim picks.sum(pick => pick.worth) <= prices.ceiling(candidates, seconds)
 
-  (length, lead) = (
-    picks.sum(pick => pick.seconds),
-    2 * picks.count(pick => pick.category == prices.leader) - picks.size,
-  )
   worth_by_margins(prices, picks)
-  prove prices.second * length <= prices.second * seconds and prices.toll * lead <= prices.toll
   permutation_sum(picks + rest, candidates, it => max(prices.margin(it), 0))
-  prove rest.sum(it => max(prices.margin(it), 0)) >= 0
 }
 
 proof fn worth_by_margins(prices: Prices, picks: [Candidate]) {

@@ -106,20 +106,12 @@ fn put_in_order(edit places: [Place], campaigns: Map<Name, Campaign>) -> List<u1
   }
 
   var numbers = List<u16>.filled_by(campaigns.size, number => u16(number))
-  prove every number in 0..numbers.size { numbers[number] == number }
-  prove lists_each_once(numbers)
   numbers.sort_by(number => campaigns.key_at(number)[..])
   prove lists_each_once(numbers)
   for rank, number in numbers {
-    invariant every i, place in places { place.worth == (old places)[i].worth }
     invariant every i in 0..rank { places[numbers[i]].rank == i }
 
     places[number].rank = u16(rank)
-  }
-
-  prove have_own_ranks(places)
-  prove every j in 0..numbers.size {
-    every i in 0..j { places[numbers[i]].rank < places[numbers[j]].rank }
   }
 
   numbers.sort_by_int(number => -places[number].worth)
@@ -234,7 +226,6 @@ pub fn Shelves.reprice(edit self, number: Size, campaign: Campaign) {
   place = @places[number]
   if worth == place.worth { return }
   prove any at in 0..@places.size { @listings.numbers[at] == number }
-  prove place.shelf < @shelves.size
   from = @count_ahead(place)
   prove every at in 0..@places.size {
     if @listings.numbers[at] == number { at == from }
@@ -311,8 +302,6 @@ pub fn Shelves.move_to(edit self, now: Moment, campaigns: Map<Name, Campaign>) {
   if not has_gone_back and now < @priced_until { return }
 
   for number in 0..campaigns.size {
-    invariant @places.size == old @places.size and @priced_from == now
-    invariant if (old self).describes(campaigns) { @describes(campaigns) }
     invariant if (old self).is_priced(campaigns) {
       every i in 0..campaigns.size {
         if i < number {
@@ -437,18 +426,14 @@ pub simd fn Shelves.tops(
   leaders.clear()
   others.clear()
   depth = 1 + filter.seconds / (8 * @shelves.size + 1)
-  prove depth * @shelves.size <= @shelves.size + 75
   for index, shelf in @shelves {
     invariant leaders.size <= index * depth and others.size <= index * depth
     invariant index <= 600 and every later in @shelves[index..] { index < later.seconds }
-    invariant index * depth <= index + 75
 
     if shelf.seconds > filter.seconds { break }
     (most_leaders, most_others) = (leaders.size + depth, others.size + depth)
     var block = shelf.start
     while block < shelf.end and others.size < most_others and @listings.worths[block] > 0 {
-      invariant leaders.size <= most_leaders and others.size <= most_others and block >= shelf.start
-
       found = @listings.sift(block, shelf.end, filter, 1)
       led = @listings.rivals_under(block, leader, Int.max_value())
       @add_first(shelf, block, found & led, filter, edit leaders, most_leaders)
@@ -574,8 +559,6 @@ pub fn Shelves.offers(edit self, slot: Slot, campaigns: Map<Name, Campaign>) -> 
 
   var found = List<Candidate>()
   @shortlist(@filter(slot, campaigns), Prices {}, 0, edit found)
-  prove every candidate in found { candidate.number < campaigns.size and candidate.worth >= 100 }
   found.sort_by_int(candidate => @places[candidate.number].rank)
-  prove every candidate in found { candidate.number < campaigns.size and candidate.worth >= 100 }
   found.map(candidate => offer_of(candidate, campaigns))
 }

@@ -82,14 +82,6 @@ proof fn moving_keeps_each_once(before: [u16], from: Int, to: Int, after: [u16])
   prove every at in 0..before.size { after[source(at, to, from)] == before[at] }
 }
 
-proof fn count_two(picks: [Candidate], i: Int, j: Int) {
-  require 0 <= i < j < picks.size, picks[i] == picks[j]
-  claim picks.count(it => it == picks[j]) >= 2
-
-  prove picks[..j].count(it => it == picks[j]) >= 1
-  prove picks[j..].count(it => it == picks[j]) >= 1
-}
-
 pub proof fn picks_are_listed(
   shelves: Shelves,
   found: [Candidate],
@@ -100,12 +92,6 @@ pub proof fn picks_are_listed(
   claim shelves.lists_all(picks, seconds)
 
   prove every pick in picks { found.has(pick) } by { prove picks.count(it => it == pick) >= 1 }
-  prove every pick in picks { found.count(it => it == pick) <= 1 }
-  prove every j in 0..picks.size {
-    every i in 0..j { picks[i] != picks[j] }
-  } by {
-    if picks[i] == picks[j] { count_two(picks, i, j) }
-  }
 }
 
 // What's true of the picks' numbers is true of their campaigns' names.
@@ -124,10 +110,6 @@ pub proof fn picks_can_air(
   claim ordering.can_air(chosen, seconds)
 
   picks = best.picks
-  prove every i, pick in picks { chosen[i].spot.seconds == pick.seconds }
-  prove every n in 0..=picks.size {
-    chosen[..n].sum(offer => offer.spot.seconds) == picks[..n].sum(pick => pick.seconds)
-  }
 
   prove every j in 0..picks.size {
     every i in 0..j { chosen[i].spot.campaign != chosen[j].spot.campaign }
@@ -147,8 +129,6 @@ pub proof fn picks_can_air(
         chosen[..n].count(offer => offer.spot.category == category)
           <= picks[..n].count(pick => pick.category == rival)
       }
-
-      prove 2 * picks.count(pick => pick.category == rival) <= picks.size + 1
     }
   }
 }
