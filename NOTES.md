@@ -9,10 +9,11 @@
 1. A break never runs over its seconds, and filler makes up exactly the rest.
 2. Rivals never air side by side.
 3. A campaign never goes past its quota, however many calls come at once, and even across a crash.
-4. Only a spot that played to its end counts as shown, and it counts once.
+4. Only a spot that played to its end counts as shown, and it counts once. It stays counted until its campaign is removed.
 5. When play resumes early, every spot that didn't finish goes back to its campaign.
 6. A caller has a lineup by its deadline, even if that's only filler.
 7. A spot airs only to an audience that its campaign bought, and only within the campaign's dates.
+8. A campaign holds one showing for each open break that it's in, and no others.
 
 ## Other rules that a user would notice
 - A player's report is trusted. The played time isn't compared with the server's clock, and one past the break's end counts every spot.
@@ -22,6 +23,8 @@
 - If the server crashes or its disk fails while it books a break, the break may be open although no caller got it. `OPEN` shows it.
 - Of several lineups with the same worth, a lone call gets the one that the search comes to first, unless that takes over about a millisecond. When other requests are waiting, it may get any of them.
 - Requests are saved in batches, one batch at a time. So a slow disk also delays `STATUS`, `LIST` and `OPEN`, and a write that would have been rejected may get `ERR down` if its batch can't be saved.
+- On a full disk, calls get filler and `CAMPAIGN` gets `ERR down`, but `END` and `REMOVE` work for as long as the store's reserve lasts.
+- If a bug makes the server panic while it serves a batch, that batch's calls get filler and its other requests `ERR down`, and the server goes on from what's saved. It exits with 1 if that happens twice running with no request to blame, as when its data can't be loaded.
 - A campaign airs only if the whole break is within its dates.
 - Held spots count toward a campaign's pace, as if they'd been shown.
 - New terms don't change a break that's already open, and a quota can't go below what's shown and held. To stop a campaign, move its end into the past.

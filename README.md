@@ -52,19 +52,46 @@ A spot's worth is its price, times how much faster than planned its campaign has
 
 For most calls, a planner finds the best set in a few microseconds. A call with too many likely spots for that, as in a very long break, gets a search. It stops when it knows that it has the best set, when other searches are waiting, or in time to save its best so far: 100 ms before the deadline, or halfway to it if that's later. If another call has meanwhile taken a chosen campaign's last showing, a short second plan uses what's left. A caller gets only filler if nothing can air, or if its spots can't be saved in time.
 
-test/day.stet plays a day of 100 breaks, at each of which 500 feeds ask at once among 3,000 campaigns. On four cores, which it shared with the server, every call had its lineup. All 500 were typically answered in 6 ms, the whole day took about 1 s, and the server's peak memory was 24 MB. Among 10,000 campaigns, 200 calls at once for the longest break all had lineups within a deadline of 200 ms.
+test/day.stet plays a day of 100 breaks, at each of which 500 feeds ask at once among 3,000 campaigns. On four cores, which it shared with the server, every call had its lineup. All 500 were typically answered in 6 ms, the whole day took about 1 s, and the server's peak memory was about 25 MB. Among 10,000 campaigns, 200 calls at once for the longest break all had lineups within a deadline of 200 ms.
 
-In src/, a request goes from talk to filling (the deadline), and through desk to the clerk. That one task keeps the books: a ledger in memory, which journal saves in the store as a log, with one page for each batch of requests. For a lineup it uses offers (targeting and pacing), shelves, the planner with its prices and knapsack, and ordering. Workers run booking's search, with its ceiling and handicap. The rules are in lineup, campaigns, ledger and state.
+In src/, a request goes from talk to filling (the deadline), and through desk to the clerk. That one task keeps the books: a ledger in memory, which journal saves in the store as a log, with one page for each batch of requests. For a lineup it uses offers (targeting and pacing), shelves, the planner with its prices and knapsack, and ordering. Workers run booking's search, with its ceiling and handicap. The rules are in lineup, campaigns, ledger and state, whose rule on counts has its own tally in audit. Longer proofs are in src/proofs/.
 
 src/main.counts is a profile, which saves about 6% of the server's CPU time. After a large change, take it again with `stet build --profile`, under both scripts in test/.
 
 ## What's proved
+**Lineups**
 - A lineup's spots never run over its seconds, and its filler is exactly the rest. Neighbors are never in the same category, and no campaign is in it twice.
+- A campaign is on offer just if it bought the call's audience, the break is within its dates, its spot fits and it has quota left. Its worth follows the pacing rule, from one to four times its price.
+- The break that's held for a call has that call's length, player and audience, and only spots on offer for it. That they're on offer is checked on every call, as is the length of a worker's plan, and it's proved that no break is opened without that. A lineup that passes is held, unless its player has too many breaks open.
+- The `LINEUP` reply lists just the spots that are held, in order, and a ticket at the desk only gets an answer that was posted for it. Parsing the request, and carrying it and its reply between the connection and the clerk, are only tested.
+
+**Counts**
 - A campaign's shown and held spots together never exceed its quota.
-- When a break is ended, each spot that had finished by the reported time adds one showing to its campaign, each other spot is released, and the break can't be ended again.
-- In the ledger, opening a break holds one showing for each of its spots and no others, and only ending one counts a showing or releases a hold. A campaign that holds any can't be removed.
-- A campaign is offered only to an audience that it bought, within its dates, with quota left, and at one to four times its price. Each lineup is checked against that just before it's held. That the shelves keep every campaign's worth up to date is only tested.
+- A campaign always holds one showing for each open break that it's in, and no others, so it can't be removed while it's in one.
+- Opening a break records it as given, and holds one showing for each of its spots. It changes no other campaign or break.
+- `END` works for an open break's own player or an operator, and for nobody else. Each spot that had finished by the reported time adds one showing to its campaign, each other spot is released, and the reply gives those two numbers. The break can't be ended again, and no other campaign or break changes.
+- Nothing else in the ledger counts a showing, and only removing a campaign forgets any. A rejected command changes nothing, and the only commands that a player can run are `OPEN` and `END`.
 
-Each time that the log is folded into the store's tables, it's checked that a campaign holds one showing for each open break that it's in. If not, the fold isn't saved.
+**Saving**
+- Every change to the ledger is on the page that's saved next, and a batch is only answered once its save has succeeded.
+- If the store had the ledger as it was last saved, then with that page it has the ledger as it is now. A fold leaves it with that ledger too, and loading gives back the same campaigns and open breaks.
+- Those proofs take the store's word that it keeps what it's given, through crashes too. That, and catching up after a save whose outcome is unknown, are only tested.
 
-The rest is only tested: deadlines, pacing, the order of spots, that the planner or a finished search gives the best possible set (against trying every one, and against each other), the wording of replies, who may do what, calls that come at once, that the log reads back as the ledger was, and that a lineup that was sent stays held through crashes and power failures.
+**Planning**
+- The shelves list each campaign once, in order, and at its true worth, even if the clock goes back.
+- The planner's set has only campaigns that are running and have quota left, with none twice. It fits the break and its rivals can be kept apart, and any such set is put in order with no spot lost. The planner may also give up, and that it seldom does is only tested.
+- Planning a call with the shelves, the prices, the knapsack and the ordering never panics. That leaves out running out of stack, and the search that takes over for long breaks and ties.
+- No set of the candidates that can air is worth more than the planner's ceiling. That the planner finds the best set is only tested.
+
+## What's checked as it runs
+The store refuses any change that breaks one of these, whatever code makes it. A fold that's refused is logged, and the log still has every change.
+- In the tables, a campaign holds one showing for each open break that it's in. That's checked again when they're loaded.
+- A showing is counted only as its hold ends, and stays counted. A change either just adds a page to the log, or leaves every campaign's counts as the tables and the log had them, by a tally that shares no code with the ledger.
+
+## What's only tested
+- Deadlines, and calls that come at once.
+- That the planner or a finished search gives the best possible set (against trying every one, and against each other), that the shelves leave out no offer that it needs, and that the most valuable spots go first.
+- That the search's sets can air. If one couldn't, it would panic, and nothing would be held.
+- That a panic in the clerk costs only its batch.
+- Signing in, whose breaks `OPEN` lists, parsing, and the wording of the other replies.
+- That a lineup that was sent stays held through crashes and power failures, that one that wasn't collected is released, and that a break can be ended on a full disk.
