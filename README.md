@@ -73,7 +73,7 @@ src/main.counts is a profile, which saves about 6% of the server's CPU time. Aft
 - Nothing else in the ledger counts a showing, and only removing a campaign forgets any. A rejected command changes nothing, and the only commands that a player can run are `OPEN` and `END`.
 
 **Saving**
-- Every change to the ledger is on the page that's saved next, and a batch is only answered once its save has succeeded.
+- Every change to the ledger is on the page that's saved next, and a request gets no answer but filler or `ERR down` until its batch has been saved.
 - If the store had the ledger as it was last saved, then with that page it has the ledger as it is now. A fold leaves it with that ledger too, and loading gives back the same campaigns and open breaks.
 - Those proofs take the store's word that it keeps what it's given, through crashes too. That, and catching up after a save whose outcome is unknown, are only tested.
 

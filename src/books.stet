@@ -79,6 +79,9 @@ fn stock(edit shelves: Shelves?, ledger: Ledger, now: Moment) -> edit Shelves {
 
 // Returns the offers that the best lineup may need, in the order of their names.
 pub fn Books.offers(edit self, slot: Slot, now: Moment) -> List<Offer> {
+  claim never panics
+  claim @shelves is some(shelves) and shelves.priced_from == now
+
   stock(edit @shelves, @ledger, now).offers(slot, @ledger.campaigns)
 }
 
@@ -88,6 +91,7 @@ pub data Found { lineup: Lineup, worth: Int, is_tied: Bool }
 // Returns none if it would take too long to find.
 pub fn Books.find_best(edit self, slot: Slot, now: Moment) -> Found? {
   claim never panics except ["deep recursion"]
+  claim @shelves is some(stocked) and stocked.priced_from == now
   claim if result is some(found) { found.lineup.seconds == slot.seconds }
 
   edit shelves = stock(edit @shelves, @ledger, now)

@@ -100,6 +100,9 @@ fn Batch.serve(edit self, edit books: Books, take order: Order, is_alone: Bool) 
 fn finish(edit books: Books, take batch: Batch) {
   // **Durability.** A batch is only answered once it has been saved.
   claim before post_answers(_) { last Books.save returned _ }
+  claim before Desk.post(posted) {
+    last Books.save returned _ or every (_, answer) in posted { answer is :unserved }
+  }
 
   books.save(batch.need is not :room) catch e {
     had_no_effect = match e {

@@ -164,6 +164,11 @@ fn Tickets.close_batch(edit self) {
 // The clerk has panicked, so its batch's callers go unserved, and its releases go back in the line.
 // Returns whether the batch had any callers.
 fn Tickets.drop_batch(edit self) -> Bool {
+  claim every ticket: TicketId {
+    @answers.get(ticket) == (old @answers).get(ticket)
+      or @answers.get(ticket) is some(some(:unserved))
+  }
+
   had_callers = not @taken_tickets.is_empty()
   for ticket in replace(edit @taken_tickets, []) {
     if not @has_answer(ticket) { @post([(ticket, :unserved)]) }

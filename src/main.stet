@@ -23,6 +23,9 @@ claim never uses Books.open_break except [clerk.answer_to]
 // Nor is anything saved but a page of the log, or a fold.
 claim never uses saved_state.Database.change except [Books.save, Books.fold]
 
+// Nor is an order answered but by the function that saves its batch, or as unserved.
+claim never uses Desk.post except [clerk.finish, Desk.drop_batch]
+
 const max_cores = 256  // This is the most that the runtime starts.
 
 data Options is cli.Cli {

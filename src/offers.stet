@@ -29,6 +29,7 @@ pub fn offer(name: Name, campaign: Campaign, slot: Slot, now: Moment) -> Offer? 
       and bought.starts <= now
       and now + Duration.from_seconds(slot.seconds) <= bought.ends
       and campaign.shown + campaign.held < bought.quota
+      and bought.seconds <= slot.seconds
   }
 
   // Nor is a campaign passed over for a break that it did buy.
