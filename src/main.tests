@@ -427,6 +427,41 @@ test "if the disk is too slow, each call gets filler by its deadline, and nothin
   })
 }
 
+// Filling 300 seconds from these is too much for the planner, and keeps a search busy for long.
+fn add_hard_campaigns() {
+  for i in 0..900 {
+    (category, seconds) = (i % 2, 5 + i % 13)
+    rate = 500 + i * 37 % 1_009 + 2_500 * category
+    expect set_campaign("c{i} {category} {seconds} {rate * seconds} 9") == "OK"
+  }
+}
+
+// Work takes next to no time in a scene. So that a search lasts this long, this freezes the server,
+// and only lets it run for a moment now and then.
+fn crawl(time: Duration) {
+  wait(3ms)  // A request has to reach it first.
+  for _ in 0..5 {
+    wait(1ms)
+    scenarios.main_host().pause(time / 5)
+    wait(time / 5)
+  }
+}
+
+// Returns the reply that a call has had by its deadline.
+fn call_by(deadline: Duration, seconds: Int) -> Text {
+  write_bytes("north", "BREAK hi north {seconds} {deadline.ms()}\n", deadline).bytes().utf8_lossy()
+}
+
+test "a long search leaves time to save its lineup on a slow disk" {
+  set_time_limit(120s)
+  with_server(() => {
+    add_hard_campaigns()
+    set_disk_fault(:slow(150ms))
+    (reply, _) = tasks.all(() => call_by(2s, 300), () => crawl(1_900ms))
+    expect reply.starts_with("LINEUP ")
+  })
+}
+
 test "if the disk is full, a call gets filler" {
   with_server(() => {
     add_campaigns(three)
