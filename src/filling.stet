@@ -7,7 +7,7 @@ import ./access { Caller }
 import ./booking
 import ./desk { Answer, Assignment, Call, Desk, TicketId }
 import ./offers { Slot }
-import ./protocol { Command }
+import ./protocol { Command, Deadline }
 
 const workers_per_core = 64
 
@@ -30,8 +30,19 @@ pub fn fill(
   edit connection: listener.Connection,
   take player: Text,
   take slot: Slot,
-  deadline: Duration,
+  deadline: Deadline,
 ) -> Answer {
+  // **Time to save.** The search and the save each get a third of the deadline or more, so a longer
+  // deadline makes up for a slower disk.
+  claim before Desk.submit(job) {
+    job is :fill(call)
+      and any Clock.monotonic returned asked {
+        asked + deadline / 3 <= call.search_until
+          and call.search_until + deadline / 3 <= call.due
+          and call.due <= asked + deadline
+      }
+  }
+
   now = Clock.monotonic()
   due = now + wait_time(deadline)
   call = Call { player, slot, search_until: now + search_time(deadline), due }

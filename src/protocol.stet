@@ -7,7 +7,9 @@ import ./rejection { Rejection }
 import ./state { OpenBreak }
 import ./units { BreakId, Name, Price, Seconds, Showings }
 
-const max_deadline_ms = 10_000
+const max_deadline = 10s
+
+pub type Deadline = Duration where 1ms <= it <= max_deadline
 
 pub type Command =
   | set_campaign(name: Name, terms: Terms)
@@ -17,7 +19,7 @@ pub type Command =
   | list_breaks(after: Text)
   | end_break(id: BreakId, played_ms: Size)
 
-pub type Request = fill_break(slot: Slot, deadline: Duration) | command(Command)
+pub type Request = fill_break(slot: Slot, deadline: Deadline) | command(Command)
 
 // Returns the token in a connection's first line.
 pub fn parse_sign_in(line: [u8]) -> Str? { (try line.utf8()).strip_prefix("AUTH ") }
@@ -71,10 +73,8 @@ fn parse_reach(word: Str) -> Reach {
   if word == "*" { :all } else { :only(word.split(',').map(name => parse_name(name))) }
 }
 
-fn parse_deadline(word: Str) -> Duration {
-  ms = parse_number(word)
-  if not 1 <= ms <= max_deadline_ms { fail Rejection.bad }
-  Duration.from_ms(ms)
+fn parse_deadline(word: Str) -> Deadline {
+  Deadline.of(Duration.from_ms(parse_number(word))) else fail Rejection.bad
 }
 
 fn parse_name(word: Str) -> Name { Name.of(word) else fail Rejection.bad }
