@@ -50,7 +50,7 @@ A rejection is `ERR word`, and changes nothing (src/rejection.stet explains the 
 ## How spots are chosen
 A spot's worth is its price, times how much faster than planned its campaign has to air to keep its promise, from 1 to 4. So one with nothing shown at half time counts double. The server looks for the set of spots with the most worth that fits, and whose rivals can be kept apart. The most valuable go first, since an early return cuts off the end.
 
-For most calls, a planner finds the best set in a few microseconds. A call with too many likely spots for that, as in a very long break, gets a search. It stops when it knows that it has the best set, when other searches are waiting, or in time to save its best so far: 100 ms before the deadline, or halfway to it if that's later. If another call has meanwhile taken a chosen campaign's last showing, a short second plan uses what's left. A caller gets only filler if nothing can air, or if its spots can't be saved in time.
+For most calls, a planner finds the best set in a few microseconds. A call with too many likely spots for that, as in a very long break, gets a search. It stops when it knows that it has the best set, when other searches are waiting, or halfway to the deadline, which leaves time to save its best so far. If another call has meanwhile taken a chosen campaign's last showing, a short second plan uses what's left. A caller gets only filler if nothing can air, or if its spots can't be saved in time.
 
 test/day.stet plays a day of 100 breaks, at each of which 500 feeds ask at once among 3,000 campaigns. On four cores, which it shared with the server, every call had its lineup. All 500 were typically answered in 6 ms, the whole day took about 1 s, and the server's peak memory was about 25 MB. Among 10,000 campaigns, 200 calls at once for the longest break all had lineups within a deadline of 200 ms.
 
@@ -63,6 +63,7 @@ src/main.counts is a profile, which saves about 6% of the server's CPU time. Aft
 - A lineup's spots never run over its seconds, and its filler is exactly the rest. Neighbors are never in the same category, and no campaign is in it twice.
 - A campaign is on offer just if it bought the call's audience, the break is within its dates, its spot fits and it has quota left. Its worth follows the pacing rule, from one to four times its price.
 - The break that's held for a call has that call's length, player and audience, and only spots on offer for it. That they're on offer is checked on every call, as is the length of a worker's plan, and it's proved that no break is opened without that. A lineup that passes is held, unless its player has too many breaks open.
+- The times that are set for a call give its search and its save a third of the deadline each, or more. Keeping to them is only tested.
 - The `LINEUP` reply lists just the spots that are held, in order, and a ticket at the desk only gets an answer that was posted for it. Parsing the request, and carrying it and its reply between the connection and the clerk, are only tested.
 
 **Counts**
@@ -89,7 +90,7 @@ The store refuses any change that breaks one of these, whatever code makes it. A
 - A showing is counted only as its hold ends, and stays counted. A change either just adds a page to the log, or leaves every campaign's counts as the tables and the log had them, by a tally that shares no code with the ledger.
 
 ## What's only tested
-- Deadlines, and calls that come at once.
+- That replies come by their deadlines, and calls that come at once.
 - That the planner or a finished search gives the best possible set (against trying every one, and against each other), that the shelves leave out no offer that it needs, and that the most valuable spots go first.
 - That the search's sets can air. If one couldn't, it would panic, and nothing would be held.
 - That a panic in the clerk costs only its batch.

@@ -23,7 +23,7 @@ fn Ticket.collect(take self) -> Answer {
 }
 
 // The search leaves time to save its lineup, and the wait leaves time to send it.
-fn search_time(deadline: Duration) -> Duration { max(deadline / 2, deadline - 100ms) }
+fn search_time(deadline: Duration) -> Duration { deadline / 2 }
 fn wait_time(deadline: Duration) -> Duration { deadline - min(deadline / 10, 10ms) }
 
 pub fn fill(
