@@ -495,24 +495,45 @@ test "when a save ends right at the deadline, the spots are held only if the cal
 
 // ## Connections
 
+fn shut_down_after(time: Duration) {
+  since = checkpoint()
+  wait(time)
+  send_sigterm()
+  expect since.exit_codes() == [0]
+}
+
 test "a shutdown answers a call that's being filled, and its break can be ended after a restart" {
   with_server(() => {
     add_campaigns(three)
     set_disk_fault(:slow(100ms))
-    since = checkpoint()
-    ((id, _), _) = tasks.all(
-      () => ask("north", 45),
-      () => {
-        wait(20ms)
-        send_sigterm()
-      },
-    )
-    expect since.exit_codes() == [0]
+    ((id, _), _) = tasks.all(() => ask("north", 45), () => shut_down_after(20ms))
 
     set_disk_fault(:ok)
     start([])
     sign_in("again", "north")
     expect send("again", "END {id} 45000") == "OK shown=3 released=0"
+  })
+}
+
+test "a shutdown doesn't drop a call that's waiting for a slow disk" {
+  with_server(() => {
+    add_campaigns(three)
+    set_disk_fault(:slow(4s))
+    (reply, _) = tasks.all(() => call_by(10s, 45), () => shut_down_after(20ms))
+    expect reply.ends_with(" fizz:20 vault:15 pop:10 filler=0\n")
+  })
+}
+
+test "a shutdown ends a search, whose caller gets the best lineup so far" {
+  set_time_limit(120s)
+  with_server(() => {
+    add_hard_campaigns()
+    (reply, _, _) = tasks.all(
+      () => write_bytes("north", "BREAK hi north 300 10000\n", 4s),
+      () => shut_down_after(3ms),
+      () => crawl(4s),
+    )
+    expect reply.bytes().starts_with("LINEUP ")
   })
 }
 
