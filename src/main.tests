@@ -4,6 +4,7 @@ import time
 import server/scenarios {
   checkpoint, close, send_sigterm, power_loss, set_disk_fault, start, wait, write_bytes,
 }
+import ./protocol
 
 with scenarios
 
@@ -534,6 +535,24 @@ test "a shutdown ends a search, whose caller gets the best lineup so far" {
       () => crawl(4s),
     )
     expect reply.bytes().starts_with("LINEUP ")
+  })
+}
+
+test "whenever a shutdown comes, a call is answered by its deadline, and holds just what it got" {
+  set_time_limit(120s)
+  with_server(() => {
+    add_campaigns(three)
+    deadline = each(200ms, 4s, protocol.max_deadline)
+    set_disk_fault(:slow(deadline * each(1, 8, 12) / 10))
+    (reply, _) =
+      tasks.all(() => call_by(deadline, 45), () => shut_down_after(each(5ms, deadline / 2)))
+    was_booked = reply.starts_with("LINEUP ")
+    expect was_booked or reply == "FILLER 45\n"
+
+    set_disk_fault(:ok)
+    start([])
+    sign_in("after", "desk")
+    expect send("after", "STATUS fizz") == "OK quota=1 shown=0 held={Int(was_booked)}"
   })
 }
 

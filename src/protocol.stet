@@ -7,7 +7,7 @@ import ./rejection { Rejection }
 import ./state { OpenBreak }
 import ./units { BreakId, Name, Price, Seconds, Showings }
 
-const max_deadline = 10s
+pub const max_deadline = 10s
 
 pub type Deadline = Duration where 1ms <= it <= max_deadline
 
