@@ -19,6 +19,7 @@
 - A player's report is trusted. The played time isn't compared with the server's clock, and one past the break's end counts every spot.
 - A deadline runs from when the server reads the request, and doesn't include the network. A connection handles one request at a time, so breaks that are wanted at once each need their own.
 - The server gives up a tenth of the deadline early, or 10 ms if that's less, to leave time to send filler.
+- On SIGTERM, calls that are waiting get their answers, and connections are closed within 11 s. Open breaks stay open, and can be ended after the restart.
 - A caller that hangs up, or closes its sending side, while it waits for a lineup gets none and holds nothing.
 - If the server crashes or its disk fails while it books a break, the break may be open although no caller got it. `OPEN` shows it.
 - Of several lineups with the same worth, a lone call gets the one that the search comes to first, unless that takes over about a millisecond. When other requests are waiting, it may get any of them.

@@ -86,7 +86,10 @@ fn work_on(search: Assignment) {
 
   // Another call's first lineup matters more than a slightly better one for this call.
   planned = booking.plan(offers, call.slot.seconds, () => {
-    tasks.sleep(0s) is :woke and Clock.monotonic() < call.search_until and not Desk.has_searches()
+    tasks.sleep(0s) is :woke
+      and Clock.monotonic() < call.search_until
+      and not Desk.has_searches()
+      and not listener.is_stopping()
   })
 
   Desk.hand_back(ticket, call, planned)

@@ -544,12 +544,18 @@ test "whenever a shutdown comes, a call is answered by its deadline, and holds j
     add_campaigns(three)
     deadline = each(200ms, 4s, protocol.max_deadline)
     set_disk_fault(:slow(deadline * each(1, 8, 12) / 10))
-    (reply, _) =
-      tasks.all(() => call_by(deadline, 45), () => shut_down_after(each(5ms, deadline / 2)))
+    (reply, _, _) = tasks.all(
+      () => call_by(deadline, 45),
+      () => shut_down_after(each(5ms, deadline / 2)),
+      () => {
+        // A scene kills the server after 30 s, so the disk recovers in time for the last fold.
+        wait(2 * deadline)
+        set_disk_fault(:ok)
+      },
+    )
     was_booked = reply.starts_with("LINEUP ")
     expect was_booked or reply == "FILLER 45\n"
 
-    set_disk_fault(:ok)
     start([])
     sign_in("after", "desk")
     expect send("after", "STATUS fizz") == "OK quota=1 shown=0 held={Int(was_booked)}"

@@ -12,7 +12,7 @@ const max_line_size = 4_096
 pub const options: listener.Options = listener.Options {
   idle_timeout: 15m,  // A call stays open, and silent, through the longest break.
   request_read_timeout: 30s,
-  shutdown_timeout: 4s,
+  shutdown_timeout: protocol.max_deadline + 1s,  // A call that's waiting still gets its answer.
   files_per_connection: 0,
 }
 
