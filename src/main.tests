@@ -494,6 +494,20 @@ test "when a save ends right at the deadline, the spots are held only if the cal
   })
 }
 
+test "a lineup that came too late is released, even if the disk refuses that at first" {
+  with_server(() => {
+    add_campaigns(three)
+    set_disk_fault(:slow(1s))
+    expect ask("north", 45).1 == "FILLER 45"
+    set_disk_fault(each(:full, :error))
+    wait(3s)
+    expect status("fizz").starts_with("OK ")
+
+    set_disk_fault(:ok)
+    expect ask("south", 45).1 == "fizz:20 vault:15 pop:10 filler=0"
+  })
+}
+
 // ## Connections
 
 fn shut_down_after(time: Duration) {
