@@ -221,6 +221,32 @@ test "whatever fails, a lineup that was sent is held, and a quota of one airs on
   })
 }
 
+// Only a crash can make the server forget which lineups it sent.
+test "whatever fails short of a crash, a lineup stays held, and a call that got filler holds nothing" {
+  with_server(() => {
+    add_campaigns(three)
+    set_disk_fault(each(:ok, :slow(1s)))
+    (id, order) = simulate(except: [:crash, :power_loss], () => {
+      reply = ask("north", 45)
+      wait(3s)
+      reply
+    })
+
+    set_disk_fault(:ok)
+    wait(1m)
+    power_loss()
+    start([])
+    sign_in("after", "desk")
+    if id != "" {
+      expect send("after", "STATUS fizz") == "OK quota=1 shown=0 held=1"
+    }
+
+    if order == "FILLER 45" {
+      expect send("after", "STATUS fizz") == "OK quota=1 shown=0 held=0"
+    }
+  })
+}
+
 test "whatever fails, a report that's sent again counts exactly once" {
   with_server(() => {
     add_campaigns(three)
