@@ -21,7 +21,7 @@
 - The server gives up a tenth of the deadline early, or 10 ms if that's less, to leave time to send filler.
 - On SIGTERM, calls that are waiting get their answers, and connections are closed within 11 s. Open breaks stay open, and can be ended after the restart.
 - A caller that hangs up, or closes its sending side, while it waits for a lineup gets none and holds nothing.
-- If the server crashes or its disk fails while it books a break, the break may be open although no caller got it. `OPEN` shows it.
+- A lineup that came too late, or whose save failed, is released. If the disk refuses that, the server tries again before each batch, and every 10 s. If it stops or crashes first, the break may be open although no caller got it, and `OPEN` shows it.
 - Of several lineups with the same worth, a lone call gets the one that the search comes to first, unless that takes over about a millisecond. When other requests are waiting, it may get any of them.
 - Requests are saved in batches, one batch at a time. So a slow disk also delays `STATUS`, `LIST` and `OPEN`, and a write that would have been rejected may get `ERR down` if its batch can't be saved.
 - On a full disk, calls get filler and `CAMPAIGN` gets `ERR down`, but `END` and `REMOVE` work for as long as the store's reserve lasts.

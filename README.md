@@ -95,4 +95,4 @@ The store refuses any change that breaks one of these, whatever code makes it. A
 - That the search's sets can air. If one couldn't, it would panic, and nothing would be held.
 - That a panic in the clerk costs only its batch.
 - Signing in, whose breaks `OPEN` lists, parsing, and the wording of the other replies.
-- That a lineup that was sent stays held through crashes and power failures, that one that wasn't collected is released, and that a break can be ended on a full disk.
+- That a lineup that was sent stays held through crashes and power failures, that one that wasn't collected is released whatever fails short of a crash, and that a break can be ended on a full disk.

@@ -255,6 +255,17 @@ pub fn Books.reload_if_stale(edit self) {
   if database.state().log.size() != @page_count { @reload() }
 }
 
+// Fails if a save that these books don't know of has gone through, or is about to. It saves
+// nothing, but only a change waits for those before it.
+pub fn Books.check_fresh(self) {
+  database.change(rules.no_caller(), (state, tx) => {
+    claim identical(state, old state)
+
+    tx.allow_when_full()
+    if state.log.size() != @page_count { fail Stale {} }
+  })
+}
+
 pub fn Books.has_log(self) -> Bool { @page_count > 0 }
 
 pub fn Books.is_fold_due(self) -> Bool {

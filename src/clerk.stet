@@ -56,6 +56,7 @@ fn keep_books() {
     is_quiet =
       not desk.orders_changed.wait_until(quiet_time, () => Desk.has_orders() or Desk.is_stopped())
     books.reload_if_stale()
+    release_unsent(edit books)
     batch = serve_for(edit books, batch_time)
 
     // A batch is as long as a save, so a slow disk gets fewer syncs and a quick one answers sooner.
@@ -68,6 +69,34 @@ fn keep_books() {
     if books.is_fold_due() or (books.has_log() and (is_quiet or is_over)) { fold(edit books) }
     if is_over { return }
   }
+}
+
+// Releases the breaks that a failure has left open. If it can't, it tries again before the next
+// batch.
+fn release_unsent(edit books: Books) {
+  claim before Books.end_break(_, _, id, played_ms) {
+    played_ms == 0 and any Desk.list_unsent returned unsent { unsent.has(id) }
+  }
+
+  ids = Desk.list_unsent()
+  if ids.is_empty() { return }
+  for id in ids {
+    if not books.ledger.breaks.has(id) { continue }
+    _ = books.end_break(:operator, id, 0) catch _ { panic("an operator can end any open break") }
+  }
+
+  {
+    books.save(may_use_reserve: true)
+    books.check_fresh()  // A break that's missing may be in a save that's still under way.
+  } catch e {
+    if e is error.Error(failure) {
+      Log.line("can't release the breaks that weren't sent: {failure}")
+    }
+
+    return books.reload()
+  }
+
+  Desk.clear_unsent()
 }
 
 fn fold(edit books: Books) {
@@ -96,6 +125,10 @@ fn Batch.serve(edit self, edit books: Books, take order: Order, is_alone: Bool) 
   @served.push((order, answer))
 }
 
+fn Batch.booked_ids(self) -> List<BreakId> {
+  @served.filter_map(((_, answer)) => if answer is :booked(id, _) { id } else { none })
+}
+
 // Saves the batch, and posts its answers.
 fn finish(edit books: Books, take batch: Batch) {
   // **Durability.** A batch is only answered once it has been saved.
@@ -104,6 +137,8 @@ fn finish(edit books: Books, take batch: Batch) {
     last Books.save returned _ or every (_, answer) in posted { answer is :unserved }
   }
 
+  // A save that fails or is stopped may still go through.
+  Desk.add_unsent(batch.booked_ids())
   books.save(batch.need is not :room) catch e {
     had_no_effect = match e {
       Stale(_) => true
@@ -138,6 +173,7 @@ fn recover(edit books: Books, failed: Batch, had_no_effect: Bool) {
       again.serve(edit books, order, is_alone: false)
     } else if order.job is :release(id) {
       Log.line("break {id} was never sent, and may still hold its spots")
+      Desk.add_unsent([id])
     } else {
       Desk.post([(order.ticket, :unserved)])
     }

@@ -78,6 +78,30 @@ fn fill_job() -> Job {
   :fill(Call { player: "north", slot, search_until: due, due })
 }
 
+test "an unsent break is released even if its save lands after the books were loaded" {
+  with saved_state.Store = database.open_in("data"), Desk = Tickets() {
+    database.upkeep().run(() => {
+      var books = Books(database.state())
+      running = Terms { ..terms, ends: Clock.now() + 10h }
+      expect serve_together(edit books, [:set_campaign("fizz", running)]) == ["OK"]
+      sent = submit(fill_job())
+      first = serve_for(edit books, 1s)
+      finish(edit books, first)
+      :booked(sent_id, _) = wait_for_answer(sent) else panic("it's on offer")
+
+      // The clerk is stopped in its next save, and starts again before that has landed.
+      _ = submit(fill_job())
+      Desk.add_unsent(serve_for(edit books, 1s).booked_ids())
+      var restarted = Books(database.state())
+      books.save(may_use_reserve: false)
+
+      for _ in 0..2 { release_unsent(edit restarted) }
+      expect Desk.list_unsent().is_empty()
+      expect Books(database.state()).ledger.breaks.keys() == [sent_id]
+    })
+  }
+}
+
 test "a panic costs only its own batch, none of which is saved" with Random = Tripwire {} {
   sim.allow_panics(3)
   running = Terms { ..terms, ends: Clock.now() + 10h }

@@ -50,6 +50,9 @@ pub locked port Desk = Tickets {
   post,
   close_batch,
   drop_batch,
+  add_unsent,
+  list_unsent,
+  clear_unsent,
   assign,
   next_search,
   has_searches,
@@ -69,6 +72,10 @@ pub type Tickets {
   // What the clerk has taken for its batch, in case it panics.
   taken_tickets: List<TicketId> = [],
   taken_releases: List<Order> = [],
+
+  // Breaks that may be open in the store, though no caller has had them and no order will release
+  // them. They're kept here so that they outlast a panic in the clerk.
+  unsent: Set<BreakId> = Set(),
 }
   claim every ticket, _ in @answers { Int(ticket) <= @issued }
 
@@ -145,7 +152,13 @@ fn Tickets.post(edit self, take answers: List<(TicketId, Answer)>) {
     }
   }
 
+  // A lineup that a caller may collect isn't left among those that the clerk will release.
+  claim every (_, answer) in old answers {
+    if answer is :booked(id, _) { not @unsent.has(id) }
+  }
+
   for (ticket, answer) in take answers {
+    if answer is :booked(id, _) { @unsent.swap_remove(id) }
     if edit @answers.get(ticket) is some(place) {
       place = answer
       answered(ticket).wake_all()
@@ -177,6 +190,13 @@ fn Tickets.drop_batch(edit self) -> Bool {
   for order in take replace(edit @taken_releases, []) { @enqueue(order, true) }
   had_callers
 }
+
+fn Tickets.add_unsent(edit self, take ids: List<BreakId>) {
+  for id in take ids { @unsent.add(id) }
+}
+
+fn Tickets.list_unsent(self) -> List<BreakId> { @unsent.keys() }
+fn Tickets.clear_unsent(edit self) { @unsent.clear() }
 
 // Returns false if the workers are behind.
 fn Tickets.assign(edit self, take search: Assignment) -> Bool {

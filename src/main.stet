@@ -20,8 +20,8 @@ import ./talk
 // No break is opened but by the function that checks its lineup against its call.
 claim never uses Books.open_break except [clerk.answer_to]
 
-// Nor is anything saved but a page of the log, or a fold.
-claim never uses saved_state.Database.change except [Books.save, Books.fold]
+// Nor is anything saved but a page of the log, or a fold. The last of these changes nothing.
+claim never uses saved_state.Database.change except [Books.save, Books.fold, Books.check_fresh]
 
 // Nor is an order answered but by the function that saves its batch, or as unserved.
 claim never uses Desk.post except [clerk.finish, Desk.drop_batch]

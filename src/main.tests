@@ -221,29 +221,29 @@ test "whatever fails, a lineup that was sent is held, and a quota of one airs on
   })
 }
 
-// Only a crash can make the server forget which lineups it sent.
-test "whatever fails short of a crash, a lineup stays held, and a call that got filler holds nothing" {
+test "whatever fails, a lineup stays held, and short of a crash, filler holds nothing" {
   with_server(() => {
     add_campaigns(three)
     set_disk_fault(each(:ok, :slow(1s)))
-    (id, order) = simulate(except: [:crash, :power_loss], () => {
+    since = checkpoint()
+    (id, order) = simulate(() => {
       reply = ask("north", 45)
+      _ = status("fizz")  // This wakes the clerk while a save may still be under way.
       wait(3s)
       reply
     })
 
     set_disk_fault(:ok)
     wait(1m)
+
+    // After a crash, the server can't know which lineups it sent.
+    has_crashed = since.output().contains("listening on")
     power_loss()
     start([])
     sign_in("after", "desk")
-    if id != "" {
-      expect send("after", "STATUS fizz") == "OK quota=1 shown=0 held=1"
-    }
-
-    if order == "FILLER 45" {
-      expect send("after", "STATUS fizz") == "OK quota=1 shown=0 held=0"
-    }
+    counts = send("after", "STATUS fizz")
+    if id != "" { expect counts == "OK quota=1 shown=0 held=1" }
+    if order == "FILLER 45" and not has_crashed { expect counts == "OK quota=1 shown=0 held=0" }
   })
 }
 
