@@ -71,10 +71,11 @@ src/main.counts is a profile, which saves about 6% of the server's CPU time. Aft
 - A campaign always holds one showing for each open break that it's in, and no others, so it can't be removed while it's in one.
 - Opening a break records it as given, and holds one showing for each of its spots. It changes no other campaign or break.
 - `END` works for an open break's own player or an operator, and for nobody else. Each spot that had finished by the reported time adds one showing to its campaign, each other spot is released, and the reply gives those two numbers. The break can't be ended again, and no other campaign or break changes.
+- The clerk runs a command with its own caller's rights, and counts no showing when it releases a lineup that nobody got.
 - Nothing else in the ledger counts a showing, and only removing a campaign forgets any. A rejected command changes nothing, and the only commands that a player can run are `OPEN` and `END`.
 
 **Saving**
-- Every change to the ledger is on the page that's saved next, and a request gets no answer but filler or `ERR down` until its batch has been saved.
+- Every change to the ledger is on the page that's saved next, and the clerk gives a request no answer but filler or `ERR down` until its batch has been saved.
 - If the store had the ledger as it was last saved, then with that page it has the ledger as it is now. A fold leaves it with that ledger too, and loading gives back the same campaigns and open breaks.
 - Those proofs take the store's word that it keeps what it's given, through crashes too. That, and catching up after a save whose outcome is unknown, are only tested.
 

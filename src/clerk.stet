@@ -209,6 +209,17 @@ fn answer_to(edit books: Books, order: Order, is_alone: Bool) -> Answer? {
     }
   }
 
+  // A lineup that nobody got is never billed, and its spots all go back.
+  claim if order.job is :release(id) and (old books).ledger.breaks.has(id) {
+    succeeds and ledger.is_ended((old books).ledger, id, 0, books.ledger)
+  }
+
+  // A command is run as it was given, and with its own caller's rights.
+  claim before run_command(_, caller, command) {
+    order.job is :release(_)
+      or (order.job is :run(asker, asked) and caller == asker and command == asked)
+  }
+
   match order.job {
     :fill(call) | :hold(call, _) if Clock.monotonic() >= call.due => :unserved
     :fill(call) => {
