@@ -1,5 +1,7 @@
+import codec
 import random
 import server/saved_state
+import ./audit
 import ./offers { Slot }
 
 const terms = Terms {
@@ -102,4 +104,39 @@ test "a log that makes no sense isn't loaded" {
 
   add_page(edit state, page)
   expect load(state) fails Damaged {}
+}
+
+// A page as servers have saved it, with each kind of entry. To the store it's only bytes, so
+// `stet accept` wouldn't notice if a rename made it unreadable. Never change it.
+const saved_page: List<Str> = [
+  "c2e66e4466697a7a887701d8136e4e5e8d0d8f5cab7cb403dbc0e1581c0068c461080744636f6c61",
+  "c1691462426869427461140009c2e66e43706f70887701d8136e4e5e8d0d8f5cab7cb403dbc0e158",
+  "1c0068c461080744636f6c61c1691462426869427461140009c78ca2456669727374456e6f727468",
+  "426869456e6f72746800183c614466697a7ac78ca2467365636f6e64456e6f727468426869456e6f",
+  "72746800183c614466697a7ac253ca45666972737419204ec14a6143706f70",
+]
+
+fn sample_page() -> Page {
+  Page { entries: codec.from_hex(saved_page.join("")) else panic("it's hex") }
+}
+
+test "a page that an earlier build saved still loads" {
+  var state = State()
+  add_page(edit state, sample_page())
+  loaded = load(state)
+  fizz = loaded.campaign("fizz")
+  expect loaded.campaigns.size == 1 and (fizz.terms, fizz.shown, fizz.held) == (terms, 1, 1)
+  expect loaded.breaks == Map.of_pairs([("second", break_of("fizz", loaded))])
+}
+
+test "a damaged page is refused, or loads with the counts that the audit finds" (at: u8, byte: u8) {
+  var state = State(), page = sample_page()
+  page.entries[at % page.entries.size] = byte
+  add_page(edit state, page)
+  loaded = load(state) catch _ { return }
+  counts = audit.saved_counts(state) else panic("the audit refuses a page that loads")
+  for name, campaign in loaded.campaigns {
+    found = counts.get(name) else audit.Counts { shown: 0, held: 0 }
+    expect (found.shown, found.held) == (campaign.shown, campaign.held)
+  }
 }
