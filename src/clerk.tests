@@ -140,3 +140,32 @@ test "the server ends if its books can't be loaded" {
 
   expect tasks.Exit.quit(1) called
 }
+
+// Every call waits for a fold, so it can't take time for each pair of breaks.
+test "a fold that ends very many breaks is quick" {
+  with saved_state.Store = database.open_in("data") {
+    database.upkeep().run(() => {
+      count = 400_000
+      var books = Books(database.state()), lineup = Lineup(20)
+      books.set_campaign("fizz", Terms { ..terms, quota: count })
+      expect lineup.add(offers.spot_of("fizz", terms))
+      audience = Audience { language: "hi", region: "north" }
+      ids = List.filled_by(count, _ => books.new_id(terms.starts))
+      for i, id in ids {
+        books.open_break(id, OpenBreak {
+          player: "{i % 40}",
+          audience,
+          booked: terms.starts,
+          lineup,
+        })
+      }
+
+      books.save(may_use_reserve: false)
+      books.fold()
+      for id in ids { _ = books.end_break(:operator, id, 20_000) }
+      books.save(may_use_reserve: false)
+      books.fold()
+      expect database.state().campaigns.get("fizz")?.shown == count
+    })
+  }
+}
