@@ -38,14 +38,7 @@ pub fn State.new() -> State { State {} }
 pub State is saved_state.Stored {
   // This runs after every change, and nothing is saved if a rule is broken.
   fn rules(before: State, after: State, edit tx: saved_state.Tx) {
-    holds_match = after.campaigns.all_changes(
-      before.campaigns,
-      (name, _, _) => after.holds_match(name),
-    )
-      and after.breaks.all_changes(
-        before.breaks,
-        (_, was, now) => after.is_held(was) and after.is_held(now),
-      )
+    holds_match = touched_campaigns(before, after).all(name => after.holds_match(name))
     tx.guard_rule("a campaign holds one showing for each open break that it's in", holds_match)
 
     // A fold saves many breaks that opened and ended since the last one, so this counts the log
@@ -73,7 +66,25 @@ fn State.holds_match(self, name: Name) -> Bool {
   (@campaigns.get(name)?.held else 0) == @breaks.count_by(it => it.campaign, name)
 }
 
-fn State.is_held(self, row: OpenBreak?) -> Bool {
-  open = row else return true
-  open.lineup.spots.all(spot => @holds_match(spot.campaign))
+// Returns the campaigns whose rows or open breaks have changed. Counting one's breaks takes time
+// for each of them, so a fold mustn't do that for every spot.
+fn touched_campaigns(before: State, after: State) -> Set<Name> {
+  var names = Set<Name>()
+  _ = after.campaigns.all_changes(before.campaigns, (name, _, _) => {
+    names.add(name)
+    true
+  })
+
+  _ = after.breaks.all_changes(before.breaks, (_, was, now) => {
+    add_campaigns(edit names, was)
+    add_campaigns(edit names, now)
+    true
+  })
+
+  names
+}
+
+fn add_campaigns(edit names: Set<Name>, row: OpenBreak?) {
+  open = row else return
+  for spot in open.lineup.spots { names.add(spot.campaign) }
 }
