@@ -1,5 +1,6 @@
 // Runs the built server on real sockets, cores and disk, for what a simulation can't show: a crowd
-// of calls at the largest sizes, a search that the clock has to stop, and a restart after a crash.
+// of calls at the largest sizes, a search that the clock has to stop, a restart after a crash, and
+// a limit on memory.
 //
 // This starts in an empty folder, with the program's path in PROGRAM and a free port in PORT.
 import exec
@@ -117,17 +118,64 @@ fn run_match(port: net.Port) -> List<Int> {
   shown
 }
 
-fn start(port: net.Port) -> exec.Child {
+fn start(port: net.Port, folder: Str = "data", memory: Setting = "1G") -> exec.Child {
   program = Env.get("PROGRAM") else panic("PROGRAM isn't set")
-  command = exec.any_program(program, ["--listen", "127.0.0.1:{port}"])
-  tokens: List<exec.EnvVar> = [
+  command = exec.any_program(program, ["--listen", "127.0.0.1:{port}", "--data", folder])
+  variables: List<exec.EnvVar> = [
+    exec.EnvVar { name: "STET_MEMORY", value: memory },
     exec.EnvVar { name: "OPERATORS", value: "desk:the-test-token-of-desk" },
     exec.EnvVar { name: "PLAYERS", value: "feed:the-test-token-of-feed" },
   ]
-  options = exec.Start { output: :pipe, error: :inherit, settings: tokens }
+  options = exec.Start { output: :pipe, error: :inherit, settings: variables }
   :started(server) = exec.start(command, options) else panic("the server didn't start")
   check(Exec.stream(server, :output)?.next() is not none, "the server didn't start")
   server
+}
+
+fn stop(server: exec.Child) {
+  check(exec.stop(server, :term, 10s) is :exited(0), "the server didn't stop cleanly")
+}
+
+// Asks for breaks until it's refused, and ends none. Returns their ids.
+fn ask_until_refused(edit connection: listener.Connection, seconds: Int) -> List<Text> {
+  var ids = List<Text>()
+  loop {
+    reply = send(edit connection, "BREAK hi north {seconds} 10000")
+    if reply == "FILLER {seconds}" or reply == "ERR full" { return ids }
+    ids.push((reply.strip_prefix("LINEUP ") else panic("a reply is malformed")).cut(' ').0)
+  }
+}
+
+// A player that never ends its breaks fills a small server's memory. Each stop folds the log.
+fn hoard(port: net.Port, name_size: Size, spots: Int) {
+  folder = "hoard-{name_size}-{spots}"
+  first = start(port, folder, "64M")
+  with_call(port, "desk", connection => {
+    for i in 0..spots {
+      names = "{i.zero_pad(name_size)} {(i % 30).zero_pad(name_size)}"
+      terms = "1 {1_000 + i} 1000000 2000-01-01T00:00:00Z 9000-01-01T00:00:00Z * *"
+      check(send(edit connection, "CAMPAIGN {names} {terms}") == "OK", "a campaign was refused")
+    }
+  })
+
+  ids_by_feed =
+    tasks.map_index(16, _ => with_call(port, "feed", it => ask_until_refused(edit it, spots)))
+  check(ids_by_feed.flatten().size * spots >= 10_000, "few spots were held")
+  stop(first)
+
+  second = start(port, folder, "64M")
+  _ = tasks.map(ids_by_feed, ids => with_call(port, "feed", connection => {
+    for id in ids {
+      check(
+        send(edit connection, "END {id} 0") == "OK shown=0 released={spots}",
+        "wrong settlement",
+      )
+    }
+  }))
+
+  reply = with_call(port, "feed", connection => send(edit connection, "BREAK hi north 1 10000"))
+  check(reply.starts_with("LINEUP "), "calls are still refused")
+  stop(second)
 }
 
 fn main() {
@@ -140,6 +188,8 @@ fn main() {
   for _ in 0..2 {
     server = start(port)
     with_call(port, "desk", connection => check_counts(edit connection, shown))
-    check(exec.stop(server, :term, 10s) is :exited(0), "the server didn't stop cleanly")
+    stop(server)
   }
+
+  hoard(port, name_size: 32, spots: 600)
 }
