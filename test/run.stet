@@ -191,5 +191,8 @@ fn main() {
     stop(server)
   }
 
-  hoard(port, name_size: 32, spots: 600)
+  // Short names put many spots in the log before it's folded, and long ones make large rows.
+  for name_size in [1, 12, 32] {
+    for spots in [2, 20, 600] { hoard(port, name_size, spots) }
+  }
 }
