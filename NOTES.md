@@ -25,6 +25,7 @@
 - Of several lineups with the same worth, a lone call gets the one that the search comes to first, unless that takes over about a millisecond. When other requests are waiting, it may get any of them.
 - Requests are saved in batches, one batch at a time. So a slow disk also delays `STATUS`, `LIST` and `OPEN`, and a write that would have been rejected may get `ERR down` if its batch can't be saved.
 - On a full disk, calls get filler and `CAMPAIGN` gets `ERR down`, but `END` and `REMOVE` work for as long as the store's reserve lasts.
+- Calls get filler, and the server logs it, while the open breaks would need over 70% of its memory (`STET_MEMORY`), at about 1 KB for each held spot. `END` still works.
 - If a bug makes the server panic while it serves a batch, that batch's calls get filler and its other requests `ERR down`, and the server goes on from what's saved. It exits with 1 if that happens twice running with no request to blame, as when its data can't be loaded.
 - A campaign airs only if the whole break is within its dates.
 - Held spots count toward a campaign's pace, as if they'd been shown.

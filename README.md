@@ -50,7 +50,7 @@ A rejection is `ERR word`, and changes nothing (src/rejection.stet explains the 
 ## How spots are chosen
 A spot's worth is its price, times how much faster than planned its campaign has to air to keep its promise, from 1 to 4. So one with nothing shown at half time counts double. The server looks for the set of spots with the most worth that fits, and whose rivals can be kept apart. The most valuable go first, since an early return cuts off the end.
 
-For most calls, a planner finds the best set in a few microseconds. A call with too many likely spots for that, as in a very long break, gets a search. It stops when it knows that it has the best set, when other searches are waiting, when the server is told to stop, or halfway to the deadline, which leaves time to save its best so far. If another call has meanwhile taken a chosen campaign's last showing, a short second plan uses what's left. A caller gets only filler if nothing can air, or if its spots can't be saved in time.
+For most calls, a planner finds the best set in a few microseconds. A call with too many likely spots for that, as in a very long break, gets a search. It stops when it knows that it has the best set, when other searches are waiting, when the server is told to stop, or halfway to the deadline, which leaves time to save its best so far. If another call has meanwhile taken a chosen campaign's last showing, a short second plan uses what's left. A caller gets only filler if nothing can air, if its spots can't be saved in time, or if memory is short.
 
 test/day.stet plays a day of 100 breaks, at each of which 500 feeds ask at once among 3,000 campaigns. On four cores, which it shared with the server, every call had its lineup. All 500 were typically answered in 6 ms, the whole day took about 1 s, and the server's peak memory was about 25 MB. Among 10,000 campaigns, 200 calls at once for the longest break all had lineups within a deadline of 200 ms.
 
@@ -94,6 +94,6 @@ The store refuses any change that breaks one of these, whatever code makes it. A
 - That replies come by their deadlines, and calls that come at once.
 - That the planner or a finished search gives the best possible set (against trying every one, and against each other), that the shelves leave out no offer that it needs, and that the most valuable spots go first.
 - That the search's sets can air. If one couldn't, it would panic, and nothing would be held.
-- That a panic in the clerk costs only its batch.
+- That a panic in the clerk costs only its batch, and that open breaks can't use up the server's memory.
 - Signing in, whose breaks `OPEN` lists, parsing, and the wording of the other replies.
 - That a lineup that was sent stays held through crashes and power failures, that one that wasn't collected is released whatever fails short of a crash, and that a break can be ended on a full disk.

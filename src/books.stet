@@ -1,5 +1,6 @@
 // The clerk's ledger, together with what it takes to keep the store in step with it.
 import codec
+import server/config
 import server/rules
 import server/saved_state
 import ./access { Caller }
@@ -23,6 +24,11 @@ const log_per_break = 2_000
 // New terms are saved whole by the next fold, which needs much memory if there are many.
 const weight_of_terms = 1_500
 
+// The bytes that an open break takes in the ledger and during a fold, which the store doesn't
+// count.
+const memory_per_break = 1_500
+const memory_per_spot = 800
+
 const id_stamp_digits = 14
 const id_secret_size = 9
 
@@ -37,6 +43,7 @@ pub type Books {
   unsaved: Page = Page {},
   page_count: Size,        // The store's log has this many pages, unless the ledger is stale.
   log_growth: Int,         // About how many bytes have been logged since a fold was last tried.
+  held_spots: Int,         // In all the open breaks.
   last_stamp: Int,         // The time in the latest id.
   secrets: List<u8> = [],  // Random bytes for the next ids.
 }
@@ -57,15 +64,23 @@ pub fn Books.new(state: State) -> Books {
   claim identical(result.saved, result.ledger)
 
   ledger = journal.load(state) catch _ { panic("the store only has what the journal wrote") }
-  var last_stamp = 0
-  for id, _ in ledger.breaks {
+  var last_stamp = 0, held_spots = 0
+  for id, open in ledger.breaks {
     stamp = id.first_bytes(id_stamp_digits).parse_digits(16) else panic("an id begins with a time")
     last_stamp = max(last_stamp, stamp)
+    held_spots += open.lineup.spots.size
   }
 
   log_growth = state.log.all().map(row => row.read(page => page.entries.size)).sum()
   proof journal.empty_page_leads_nowhere(Page {}, ledger, ledger)
-  Books { saved: proof_only(ledger), ledger, page_count: state.log.size(), log_growth, last_stamp }
+  Books {
+    saved: proof_only(ledger),
+    ledger,
+    page_count: state.log.size(),
+    log_growth,
+    held_spots,
+    last_stamp,
+  }
 }
 
 // ## Offers
@@ -146,6 +161,13 @@ pub fn Books.remove_campaign(edit self, name: Name) {
   journal.write(edit @unsaved, :remove_campaign(name))
 }
 
+// Returns false if any more open breaks could leave too little memory to fold or load them.
+pub fn Books.has_memory_for_breaks(self) -> Bool {
+  config.has_memory_for_growth(
+    memory_per_break * @ledger.breaks.size + memory_per_spot * @held_spots
+  )
+}
+
 pub fn Books.open_break(edit self, id: BreakId, take open: OpenBreak) {
   proved require every spot in open.lineup.spots { journal.is_current(spot, @ledger) }
   claim succeeds == (old @ledger).has_room_for((old open).player)
@@ -165,6 +187,7 @@ pub fn Books.open_break(edit self, id: BreakId, take open: OpenBreak) {
   }
 
   opened = @ledger.breaks[id]
+  @held_spots += opened.lineup.spots.size
   reprice(edit @shelves, @ledger, opened.lineup.spots)
   journal.write(edit @unsaved, journal.opening(id, opened))
 }
@@ -181,6 +204,7 @@ pub fn Books.end_break(edit self, caller: Caller, id: BreakId, played_ms: Size) 
   }
 
   (lineup, settlement) = @ledger.end_break(caller, id, played_ms)
+  @held_spots -= lineup.spots.size
 
   // A spot that was shown already counted toward its campaign's pace.
   reprice(edit @shelves, @ledger, lineup.spots[settlement.shown..])

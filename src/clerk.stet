@@ -51,7 +51,7 @@ pub fn run() {
 }
 
 fn keep_books() {
-  var books = Books(database.state()), batch_time = least_batch_time
+  var books = Books(database.state()), batch_time = least_batch_time, had_memory = true
   loop {
     is_quiet =
       not desk.orders_changed.wait_until(quiet_time, () => Desk.has_orders() or Desk.is_stopped())
@@ -64,6 +64,13 @@ fn keep_books() {
     finish(edit books, batch)
     Desk.close_batch()
     batch_time = min(max(Clock.monotonic() - start, least_batch_time), most_batch_time)
+
+    has_memory = books.has_memory_for_breaks()
+    if had_memory and not has_memory {
+      Log.line("memory is short, so calls get filler until breaks end")
+    }
+
+    had_memory = has_memory
 
     is_over = Desk.is_stopped() and not Desk.has_orders()
     if books.is_fold_due() or (books.has_log() and (is_quiet or is_over)) { fold(edit books) }
@@ -222,6 +229,7 @@ fn answer_to(edit books: Books, order: Order, is_alone: Bool) -> Answer? {
 
   match order.job {
     :fill(call) | :hold(call, _) if Clock.monotonic() >= call.due => :unserved
+    :fill(_) if not books.has_memory_for_breaks() => :unserved
     :fill(call) => {
       now = Clock.now()
       hold(edit books, call, try plan(edit books, order.ticket, call, now, is_alone), now)
