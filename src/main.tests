@@ -424,6 +424,23 @@ test "a break can be ended on a full disk, and its counts survive a power failur
   })
 }
 
+test "a fold that a full disk refuses loses nothing, and is done once there's room" {
+  with_server(() => {
+    add_campaigns(three)
+    (id, _) = ask("north", 45)
+    expect send("north", "END {id} 20000") == "OK shown=1 released=2"
+    since = checkpoint()
+    set_disk_fault(:full)
+    wait(11s)
+    expect since.was_logged("can't fold") and not scenarios.stored_rows("log").is_empty()
+
+    set_disk_fault(:ok)
+    wait(11s)
+    expect scenarios.stored_rows("log").is_empty()
+    expect status("fizz") == "OK quota=1 shown=1 held=0"
+  })
+}
+
 test "if the disk refuses every write, a break stays open, and counts once when it's ended again" {
   with_server(() => {
     add_campaigns(three)
