@@ -1,23 +1,26 @@
 # Notes
 
 ## Open questions about the spec
-- **What aired, if a call drops before it says?** The server can't know. Releasing the spots could take a campaign past its quota, and counting them could bill for spots that never aired. So they stay held, and not shown, until the caller reconnects and reports, or an operator does. Nothing releases them by itself.
-- **Who are rivals?** Any two campaigns in the same category, even if one advertiser bought both. Filler doesn't count as keeping them apart.
-- **Is the quota also the promise?** Yes. One number is both the most showings and the number promised, spread evenly between the campaign's start and its end.
-- **Should players be kept from crowding each other out?** They aren't. Requests are served in the order that they come, and players share the quotas and the memory. So one that floods the server, or never ends its breaks, can leave the others with filler. The alternative is a share for each player, which would also limit one that has many feeds.
-- **How many regions, and how many long breaks at once?** The server is sized for README.md's day, and calls that it can't plan in time get filler. Planning is far slower if campaigns name over 63 languages or regions between them and each lists many, or if long breaks are filled from hundreds of spot lengths. Larger markets would need an index by region, or a rougher lineup when calls are queuing.
+None.
 
 ## Rules that must always hold
 1. A break never runs over its seconds, and filler makes up exactly the rest.
-2. Rivals never air side by side.
+2. Rivals never air side by side. Any two campaigns in the same category are rivals, even if one advertiser bought both, and filler doesn't part them.
 3. A campaign never goes past its quota, however many calls come at once, and even across a crash.
 4. Only a spot that played to its end counts as shown, and it counts once. It stays counted until its campaign is removed.
 5. When play resumes early, every spot that didn't finish goes back to its campaign.
 6. A caller has a lineup by its deadline, even if that's only filler.
 7. A spot airs only to an audience that its campaign bought, and only within the campaign's dates.
 8. A campaign holds one showing for each open break that it's in, and no others.
+9. A campaign is never booked for an audience whose count has reached its cap, however many calls come at once, and even across a crash.
+10. A spot that was released never uses up a cap.
+11. With no caps set, every answer is as it would be without caps, and as quick.
 
 ## Other rules that a user would notice
+- A dropped call's spots stay held, and not shown, until its caller or an operator reports. Nothing releases them by itself.
+- The quota is also the promise: both the most showings and the number promised, spread evenly between the campaign's start and its end.
+- Players have no shares of their own. Requests are served in the order that they come, so one player that floods the server, never ends its breaks or names ever more audiences can leave the others with filler.
+- Markets larger than README.md's day needn't be planned in time, and calls that aren't get filler.
 - A player's report is trusted. The played time isn't compared with the server's clock, and one past the break's end counts every spot.
 - A deadline runs from when the server reads the request, and doesn't include the network. A connection handles one request at a time, so breaks that are wanted at once each need their own.
 - The server gives up a tenth of the deadline early, or 10 ms if that's less, to leave time to send filler.
@@ -34,3 +37,7 @@
 - Held spots count toward a campaign's pace, as if they'd been shown.
 - New terms don't change a break that's already open, and a quota can't go below what's shown and held. To stop a campaign, move its end into the past.
 - A campaign can't be removed while it's in an open break. Removing one forgets its counts.
+- A spot counts toward its campaign's cap, for its break's language and region, from its booking until one span later, unless it's released first. The span is the one in force at the booking, and the booking's time is the one that `OPEN` shows, in whole milliseconds.
+- Spots that were booked while their campaign had no cap never count. Nor do those from before an `UNCAP` or a `REMOVE`.
+- A new number of showings applies at once to the spots that still count. No cap changes a break that's already open.
+- Spots that no longer count don't pile up in memory or on disk.
