@@ -1,0 +1,179 @@
+// The campaigns' caps, and the spots that count toward them for each audience. Other modules can't
+// write its fields.
+import ./offers { Audience }
+import ./state { OpenBreak }
+import ./units { BreakId, CapShowings, Name, Span }
+
+pub data Cap { showings: CapShowings, span: Span }
+
+// A spot that was booked under a cap. `holder` is its break, until the spot has been shown.
+pub data Mark { until: Moment, holder: BreakId? }
+
+// One audience's marks, by campaign.
+pub data Seen { marks: Map<Name, List<Mark>> = Map() }
+
+pub type Caps {
+  pub readonly by_campaign: Map<Name, Cap> = Map(),
+  pub readonly seen: Map<Audience, Seen> = Map(),
+}
+
+pub fn Caps.new() -> Caps { Caps {} }
+
+// ## Counts
+
+pub spec fn Caps.marks(self, audience: Audience, name: Name) -> [Mark] {
+  seen = @seen.get(audience) else return []
+  seen.marks.get(name) else []
+}
+
+// How many of a campaign's spots count for an audience at this time.
+pub spec fn Caps.counted(self, audience: Audience, name: Name, now: Moment) -> Int {
+  @marks(audience, name).count(mark => now < mark.until)
+}
+
+pub spec fn Caps.is_at_cap(self, audience: Audience, name: Name, now: Moment) -> Bool {
+  @by_campaign.get(name) is some(cap) and @counted(audience, name, now) >= cap.showings
+}
+
+fn count_at(marks: [Mark], now: Moment) -> Size { marks.count(mark => now < mark.until) }
+
+// What SEEN reports. `wait` is in seconds.
+pub data Standing { cap: Cap, counted: Size, wait: Int }
+
+// Returns none if the campaign has no cap.
+pub fn Caps.standing(self, audience: Audience, name: Name, now: Moment) -> Standing? {
+  claim result?.cap == @by_campaign.get(name)
+  claim if result is some(it) { it.counted == @counted(audience, name, now) }
+
+  // The wait is the fewest whole seconds after which the count is under the cap.
+  claim if result is some(it) {
+    it.wait >= 0 and every later: Moment {
+      if later >= now and (later - now).micros() % 1_000_000 == 0 {
+        @is_at_cap(audience, name, later) == ((later - now).micros() < 1_000_000 * it.wait)
+      }
+    }
+  }
+
+  cap = try @by_campaign.get(name)
+  marks = @seen.get(audience)?.marks.get(name) else return Standing { cap, counted: 0, wait: 0 }
+  var opens = now
+  for mark in marks {
+    if mark.until > opens and marks.count(other => other.until >= mark.until) >= cap.showings {
+      opens = mark.until
+    }
+  }
+
+  Standing { cap, counted: count_at(marks, now), wait: (opens - now).micros().ceil_div(1_000_000) }
+}
+
+// ## Changes
+
+// They have the same caps and marks, however those are laid out.
+pub spec fn is_same(a: Caps, b: Caps) -> Bool {
+  a.by_campaign == b.by_campaign
+    and every audience: Audience, name: Name { a.marks(audience, name) == b.marks(audience, name) }
+}
+
+// The campaign has this cap, and keeps its marks. With no cap, it has none. Nothing else changes.
+pub spec fn is_set(before: Caps, name: Name, cap: Cap?, after: Caps) -> Bool {
+  (every other: Name {
+    after.by_campaign.get(other) == if other == name { cap } else { before.by_campaign.get(other) }
+  })
+    and every audience: Audience, other: Name {
+      after.marks(audience, other)
+        == if other == name and cap is none { [] } else { before.marks(audience, other) }
+    }
+}
+
+// Gives a campaign a cap, or takes its cap off and forgets what counted toward it.
+pub fn Caps.set(edit self, name: Name, cap: Cap?) {
+  claim never panics
+  claim is_set(old self, name, cap, self)
+
+  if cap is some(given) {
+    @by_campaign[name] = given
+    return
+  }
+
+  @by_campaign.swap_remove(name)
+  for at in 0..@seen.size { @seen.value_at(at).marks.swap_remove(name) }
+}
+
+// Each of the break's capped spots has a mark, for its audience, that lasts for one span from its
+// booking. Nothing else changes.
+pub spec fn is_booked(before: Caps, id: BreakId, open: OpenBreak, after: Caps) -> Bool {
+  after.by_campaign == before.by_campaign and every audience: Audience, name: Name {
+    after.marks(audience, name)
+      == if audience == open.audience and open.lineup.spots.any(spot => spot.campaign == name) {
+        with_mark(before.marks(audience, name), before.by_campaign.get(name), id, open.booked)
+      } else {
+        before.marks(audience, name)
+      }
+  }
+}
+
+spec fn with_mark(marks: [Mark], cap: Cap?, id: BreakId, booked: Moment) -> [Mark] {
+  given = cap else return marks
+  marks + [Mark { until: booked + Duration.from_seconds(given.span), holder: id }]
+}
+
+pub fn Caps.book(edit self, id: BreakId, open: OpenBreak) {
+  claim is_booked(old self, id, open, self)
+
+  for spot in open.lineup.spots {
+    cap = @by_campaign.get(spot.campaign) else continue
+    edit seen = @seen.get_or_insert(open.audience, Seen {})
+    until = open.booked + Duration.from_seconds(cap.span)
+    seen.marks.get_or_insert(spot.campaign, []).push(Mark { until, holder: id })
+  }
+}
+
+// The marks of the break's first spots stay, and its others are gone. Nothing else changes.
+pub spec fn is_settled(
+  before: Caps,
+  id: BreakId,
+  open: OpenBreak,
+  shown: Int,
+  after: Caps,
+) -> Bool {
+  spots = open.lineup.spots
+  0 <= shown <= spots.size
+    and after.by_campaign == before.by_campaign
+    and every audience: Audience, name: Name {
+      after.marks(audience, name)
+        == if audience == open.audience and spots.any(spot => spot.campaign == name) {
+          was_shown = spots[..shown].any(spot => spot.campaign == name)
+          settled(before.marks(audience, name), id, was_shown)
+        } else {
+          before.marks(audience, name)
+        }
+    }
+}
+
+spec fn settled(marks: [Mark], id: BreakId, was_shown: Bool) -> [Mark] {
+  if not was_shown { return marks.filter(mark => mark.holder != id) }
+  marks.map(mark => if mark.holder == id { Mark { ..mark, holder: none } } else { mark })
+}
+
+// The break has ended, and this many of its spots were shown.
+pub fn Caps.settle(edit self, id: BreakId, open: OpenBreak, shown: Size) {
+  proved require shown <= open.lineup.spots.size
+  claim never panics
+  claim is_settled(old self, id, open, shown, self)
+
+  edit seen = @seen.get(open.audience) else return
+  for at, spot in open.lineup.spots {
+    edit marks = seen.marks.get(spot.campaign) else continue
+    settle_marks(edit marks, id, at < shown)
+  }
+}
+
+fn settle_marks(edit marks: List<Mark>, id: BreakId, was_shown: Bool) {
+  claim never panics
+  claim marks == settled(old marks, id, was_shown)
+
+  if not was_shown { return marks.retain(mark => mark.holder != id) }
+  for edit mark in marks {
+    if mark.holder == id { mark.holder = none }
+  }
+}
