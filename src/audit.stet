@@ -47,6 +47,7 @@ fn Tally.add(edit self, entry: Entry, state: State) -> ()? {
   match entry {
     :set_campaign(name, terms) => @accounts.get_or_insert(name, Account {}).seconds = terms.seconds
     :remove_campaign(name) => @accounts[name] = Account {}
+    :set_cap(_, _) => {}
     :open_break(id, _, _, _, _, _, campaigns) => {
       var airings = List<Airing>(), ends_ms = 0
       airings.reserve(campaigns.size)

@@ -1,10 +1,13 @@
 // The campaigns' caps, and the spots that count toward them for each audience. Other modules can't
 // write its fields.
+import bytes { Bytes }
 import ./offers { Audience }
 import ./state { OpenBreak }
 import ./units { BreakId, CapShowings, Name, Span }
 
 pub data Cap { showings: CapShowings, span: Span }
+
+pub Cap is Bytes
 
 // A spot that was booked under a cap. `holder` is its break, until the spot has been shown.
 pub data Mark { until: Moment, holder: BreakId? }
@@ -12,12 +15,18 @@ pub data Mark { until: Moment, holder: BreakId? }
 // One audience's marks, by campaign.
 pub data Seen { marks: Map<Name, List<Mark>> = Map() }
 
+pub Seen is Bytes
+
 pub type Caps {
   pub readonly by_campaign: Map<Name, Cap> = Map(),
   pub readonly seen: Map<Audience, Seen> = Map(),
 }
 
 pub fn Caps.new() -> Caps { Caps {} }
+
+pub fn Caps.of(take by_campaign: Map<Name, Cap>, take seen: Map<Audience, Seen>) -> Caps {
+  Caps { by_campaign, seen }
+}
 
 // ## Counts
 

@@ -5,13 +5,15 @@ part proofs/journal
 import bytes { Bytes }
 import server/store
 import ./campaigns { Terms }
-import ./ledger { is_ended, is_opened, is_removed, is_same, is_set, Ledger }
+import ./caps { Cap, Caps, Seen }
+import ./ledger { is_cap_set, is_ended, is_opened, is_removed, is_same, is_set, Ledger }
 import ./lineup { Lineup, Spot }
 import ./offers { Audience }
-import ./state { OpenBreak, Page, State }
+import ./state { OpenBreak, Packed, Page, State }
 import ./units { BreakId, Name, Seconds }
 
-// One change to the ledger. A break's spots are as their campaigns' terms were at the time.
+// One change to the ledger. A break's spots are as their campaigns' terms and caps were at the
+// time.
 pub type Entry =
   | set_campaign(name: Name, terms: Terms)
   | remove_campaign(name: Name)
@@ -25,6 +27,7 @@ pub type Entry =
     campaigns: List<Str>,
   )
   | end_break(id: Str, played_ms: Size)
+  | set_cap(name: Name, cap: Cap?)
 
 pub Entry is Bytes
 
@@ -56,6 +59,7 @@ pub spec fn records(entry: Entry, before: Ledger, after: Ledger) -> Bool {
       and is_opened(before, id, open, after)
     :end_break(id, played_ms) => before.breaks.get(id) is some(open)
       and is_ended(before, id, open.lineup.completed(played_ms), after)
+    :set_cap(name, cap) => before.campaigns.has(name) and is_cap_set(before, name, cap, after)
   }
 }
 
@@ -129,7 +133,16 @@ pub fn opening(id: Str, open: OpenBreak) -> Entry {
 
 spec fn tables_hold(state: State, ledger: Ledger) -> Bool {
   (every name: Name { state.campaigns.row(name) == ledger.campaigns.get(name) })
-    and every id: BreakId { state.breaks.row(id) == ledger.breaks.get(id) }
+    and (every id: BreakId { state.breaks.row(id) == ledger.breaks.get(id) })
+    and (every name: Name { state.caps.row(name) == ledger.caps.by_campaign.get(name) })
+    and every audience: Audience {
+      packs(state.audiences.row(audience), ledger.caps.seen.get(audience))
+    }
+}
+
+spec fn packs(row: Packed?, seen: Seen?) -> Bool {
+  packed = row else return seen is none
+  seen is some(it) and bytes.spells(packed.seen, it)
 }
 
 // The ledger that the tables hold, and then the one after each page.
@@ -155,7 +168,7 @@ pub spec fn stores(state: State, ledger: Ledger) -> Bool {
 
 // Returns the ledger that the tables and the log add up to.
 pub fn load(state: State) -> Ledger {
-  // **Reading back.** What was stored is accepted, and gives the same campaigns and open breaks.
+  // **Reading back.** What was stored is accepted, and gives the same ledger.
   claim every saved: Ledger {
     if stores(state, saved) { succeeds and is_same(result, saved) }
   }
@@ -199,7 +212,20 @@ fn load_tables(state: State) -> Ledger? {
     ledger.holds_match_in_any_order(saved, campaigns, breaks)
   }
 
-  Ledger.of(campaigns, breaks)
+  Ledger.of(campaigns, breaks, try load_caps(state))
+}
+
+fn load_caps(state: State) -> Caps? {
+  claim every saved: Ledger {
+    if tables_hold(state, saved) { result is some(loaded) and caps.is_same(loaded, saved.caps) }
+  }
+
+  var seen = Map<Audience, Seen>()
+  for audience, packed in state.audiences.all().to_map() {
+    seen[audience] = try bytes.try_decode<Seen>(packed.seen)
+  }
+
+  Caps.of(state.caps.all().to_map(), seen)
 }
 
 pub fn add_page(edit state: State, page: Page) {
@@ -281,6 +307,7 @@ fn replay(edit ledger: Ledger, entry: Entry) {
       ledger.open_break(id, OpenBreak { player, audience, booked, lineup })
     }
     :end_break(id, played_ms) => _ = ledger.end_break(:operator, id, played_ms)
+    :set_cap(name, cap) => ledger.set_cap(name, cap)
   }
 }
 
@@ -315,7 +342,17 @@ pub fn fold(edit state: State, ledger: Ledger) {
   state.log.clear()
   copy_rows(edit state.campaigns, ledger.campaigns)
   copy_rows(edit state.breaks, ledger.breaks)
+  copy_rows(edit state.caps, ledger.caps.by_campaign)
+  copy_rows(edit state.audiences, pack(ledger.caps.seen))
   prove Stages { ledgers: [ledger] }.end_in(state, ledger)
+}
+
+fn pack(audiences: Map<Audience, Seen>) -> Map<Audience, Packed> {
+  claim every audience: Audience { packs(result.get(audience), audiences.get(audience)) }
+
+  var rows = Map<Audience, Packed>()
+  for audience, seen in audiences { rows[audience] = Packed { seen: bytes.encode(seen) } }
+  rows
 }
 
 // It leaves the rows that are right alone, so that the store needn't write them again.

@@ -20,7 +20,7 @@ const slot = Slot { audience: Audience { language: "hi", region: "north" }, seco
 // Makes one change, and logs it unless it's rejected.
 fn change(edit ledger: Ledger, edit page: Page, edit rng: random.Rng, id: Str) {
   name: Name = "c{rng.below(6)}"
-  match rng.below(6) {
+  match rng.below(8) {
     0 | 1 => {
       next = Terms { ..terms, category: "{rng.below(3)}", seconds: 5 + rng.below(20) }
       ledger.set_campaign(name, next)
@@ -30,7 +30,12 @@ fn change(edit ledger: Ledger, edit page: Page, edit rng: random.Rng, id: Str) {
       ledger.remove_campaign(name)
       write(edit page, :remove_campaign(name))
     }
-    3 => {
+    3 | 4 => {
+      cap: Cap? = if rng.below(4) == 0 { none } else { Cap { showings: 2, span: 1 + rng.below(9) } }
+      ledger.set_cap(name, cap)
+      write(edit page, :set_cap(name, cap))
+    }
+    5 => {
       var lineup = Lineup(slot.seconds)
       for each_name, campaign in ledger.campaigns {
         offer = offers.offer(each_name, campaign, slot, terms.starts) else continue
@@ -70,6 +75,8 @@ test "the ledger is loaded as it was, whenever the log is folded" (seed: u16) {
 
     loaded = load(state)
     expect loaded.campaigns == ledger.campaigns and loaded.breaks == ledger.breaks
+    expect loaded.caps.by_campaign == ledger.caps.by_campaign
+    expect loaded.caps.seen == ledger.caps.seen
   }
 }
 
@@ -127,6 +134,7 @@ test "a page that an earlier build saved still loads" {
   fizz = loaded.campaign("fizz")
   expect loaded.campaigns.size == 1 and (fizz.terms, fizz.shown, fizz.held) == (terms, 1, 1)
   expect loaded.breaks == Map.of_pairs([("second", break_of("fizz", loaded))])
+  expect loaded.caps.by_campaign.is_empty() and loaded.caps.seen.is_empty()
 }
 
 test "a damaged page is refused, or loads with the counts that the audit finds" (at: u8, byte: u8) {
@@ -139,4 +147,31 @@ test "a damaged page is refused, or loads with the counts that the audit finds" 
     found = counts.get(name) else audit.Counts { shown: 0, held: 0 }
     expect (found.shown, found.held) == (campaign.shown, campaign.held)
   }
+}
+
+// These are only bytes to the store too. The page changes fizz's cap and takes pop's off. The row
+// has two marks of fizz, of which the break "second" holds one. Never change them.
+const saved_cap_page = "c284ae4466697a7a82292dc0ab0305c284ae43706f70e0"
+const saved_marks = "815fe1624466697a7aa202fa9bcec91b0046c323e01b0046c323467365636f6e64"
+
+test "caps and marks that an earlier build saved still load, and damaged marks don't" {
+  var ledger = Ledger(), state = State()
+  for name in ["fizz", "pop"] {
+    ledger.set_campaign(name, terms)
+    ledger.set_cap(name, Cap { showings: 2, span: 600 })
+  }
+
+  for id in ["first", "second"] { ledger.open_break(id, break_of("fizz", ledger)) }
+  _ = ledger.end_break(:operator, "first", 20_000)
+  fold(edit state, ledger)
+
+  seen = codec.from_hex(saved_marks) else panic("it's hex")
+  state.audiences.put(slot.audience, Packed { seen })
+  add_page(edit state, Page { entries: codec.from_hex(saved_cap_page) else panic("it's hex") })
+  loaded = load(state).caps
+  expect loaded.by_campaign == Map.of_pairs([("fizz", Cap { showings: 3, span: 5 })])
+  expect loaded.seen == ledger.caps.seen
+
+  state.audiences.put(slot.audience, Packed { seen: seen[..seen.size - 1] })
+  expect load(state) fails Damaged {}
 }

@@ -1,8 +1,9 @@
-// The campaigns and the open breaks, as they're kept in memory. Other modules can't write its
-// fields.
+// The campaigns, their caps and the open breaks, as they're kept in memory. Other modules can't
+// write its fields.
 import sorted
 import ./access { Caller }
 import ./campaigns { Campaign, Terms }
+import ./caps { Cap, Caps }
 import ./lineup { Lineup, Spot }
 import ./offers { Slot }
 import ./rejection { Rejection }
@@ -15,6 +16,7 @@ const page_size = 100
 pub type Ledger {
   pub readonly campaigns: Map<Name, Campaign>,
   pub readonly breaks: Map<BreakId, OpenBreak>,
+  pub readonly caps: Caps,
   open_by_player: Map<Text, Int>,
 }
   // **Holds.** A campaign holds one showing for each open break that it's in, and no others.
@@ -34,16 +36,19 @@ pub type Ledger {
   }
 
 pub fn Ledger.new() -> Ledger {
-  Ledger { campaigns: Map(), breaks: Map(), open_by_player: Map() }
+  Ledger { campaigns: Map(), breaks: Map(), caps: Caps(), open_by_player: Map() }
 }
 
 // Returns none if there are too many campaigns, or their holds don't match the open breaks.
 pub fn Ledger.of(
   take campaigns: Map<Name, Campaign>,
   take breaks: Map<BreakId, OpenBreak>,
+  take caps: Caps,
 ) -> Ledger? {
   claim if result is some(made) {
-    identical(made.campaigns, old campaigns) and identical(made.breaks, old breaks)
+    identical(made.campaigns, old campaigns)
+      and identical(made.breaks, old breaks)
+      and identical(made.caps, old caps)
   }
 
   claim (result is not none)
@@ -72,7 +77,7 @@ pub fn Ledger.of(
   }
 
   if not (every name, count in holds { count == 0 or campaigns.has(name) }) { return none }
-  Ledger { campaigns, breaks, open_by_player }
+  Ledger { campaigns, breaks, caps, open_by_player }
 }
 
 fn count_holds(edit holds: Map<Name, Int>, lineup: Lineup) {
@@ -110,9 +115,9 @@ spec fn differ_only_at<K: Key + Equal + Owned, V: Equal + Owned>(
   every other: K { other == key or a.get(other) == b.get(other) }
 }
 
-// They have the same campaigns and open breaks, in any order.
+// They have the same campaigns, caps and open breaks, in any order.
 pub spec fn is_same(a: Ledger, b: Ledger) -> Bool {
-  a.campaigns == b.campaigns and a.breaks == b.breaks
+  a.campaigns == b.campaigns and a.breaks == b.breaks and caps.is_same(a.caps, b.caps)
 }
 
 pub proof fn same_by_parts(a: Ledger, b: Ledger) {
@@ -122,6 +127,7 @@ pub proof fn same_by_parts(a: Ledger, b: Ledger) {
   }
 
   require every id: BreakId { a.breaks.get(id) == b.breaks.get(id) }
+  require caps.is_same(a.caps, b.caps)
   claim is_same(a, b)
 }
 
@@ -161,9 +167,10 @@ pub spec fn is_set(before: Ledger, name: Name, terms: Terms, after: Ledger) -> B
     and counts(after.campaigns.get(name)) == counts(before.campaigns.get(name))
     and differ_only_at(before.campaigns, after.campaigns, name)
     and after.breaks == before.breaks
+    and caps.is_same(before.caps, after.caps)
 }
 
-// Adds a campaign, or gives it new terms and keeps its counts.
+// Adds a campaign, or gives it new terms and keeps its counts and its cap.
 pub fn Ledger.set_campaign(edit self, name: Name, terms: Terms) {
   claim every other: Name {
     counts(@campaigns.get(other)) == counts((old @campaigns).get(other))
@@ -185,6 +192,7 @@ pub spec fn is_removed(before: Ledger, name: Name, after: Ledger) -> Bool {
   not after.campaigns.has(name)
     and differ_only_at(before.campaigns, after.campaigns, name)
     and after.breaks == before.breaks
+    and caps.is_set(before.caps, name, none, after.caps)
 }
 
 pub fn Ledger.remove_campaign(edit self, name: Name) {
@@ -197,6 +205,23 @@ pub fn Ledger.remove_campaign(edit self, name: Name) {
 
   if @campaign(name).held > 0 { fail Rejection.held }
   @campaigns.swap_remove(name)
+  @caps.set(name, none)
+}
+
+pub spec fn is_cap_set(before: Ledger, name: Name, cap: Cap?, after: Ledger) -> Bool {
+  caps.is_set(before.caps, name, cap, after.caps)
+    and after.campaigns == before.campaigns
+    and after.breaks == before.breaks
+}
+
+// Gives a campaign a cap, or with none takes it off.
+pub fn Ledger.set_cap(edit self, name: Name, cap: Cap?) {
+  claim identical(@campaigns, old @campaigns)  // The shelves go by their positions.
+  claim succeeds == (old @campaigns).has(name)
+  claim if succeeds { is_cap_set(old self, name, cap, self) } else { identical(self, old self) }
+
+  if not @campaigns.has(name) { fail Rejection.missing }
+  @caps.set(name, cap)
 }
 
 pub fn Ledger.campaigns_after(self, after: Str) -> List<(Name, Campaign)> {
@@ -243,10 +268,11 @@ spec fn has_same_terms(a: Ledger, b: Ledger) -> Bool {
   every name: Name { a.campaigns.get(name)?.terms == b.campaigns.get(name)?.terms }
 }
 
-// The break is recorded as given, and holds one showing for each of its spots. Nothing else
-// changes.
+// The break is recorded as given, and holds one showing for each of its spots. Those with a cap
+// count toward it. Nothing else changes.
 pub spec fn is_opened(before: Ledger, id: BreakId, open: OpenBreak, after: Ledger) -> Bool {
   after.breaks.get(id) == open
+    and caps.is_booked(before.caps, id, open, after.caps)
     and differ_only_at(before.breaks, after.breaks, id)
     and has_same_terms(before, after)
     and every name: Name {
@@ -288,6 +314,7 @@ pub fn Ledger.open_break(edit self, take id: BreakId, take open: OpenBreak) {
     @campaigns[spot.campaign].hold()
   }
 
+  @caps.book(id, open)
   @breaks.put(id, open)
 }
 
@@ -305,11 +332,13 @@ spec fn is_settled(before: Campaign?, after: Campaign?, was_completed: Bool) -> 
     and now.shown == was.shown + Int(was_completed)
 }
 
-// The break is gone, and so are its holds. Its first spots count as shown. Nothing else changes.
+// The break is gone, and so are its holds. Its first spots count as shown, and the rest no longer
+// count toward a cap. Nothing else changes.
 pub spec fn is_ended(before: Ledger, id: BreakId, shown: Int, after: Ledger) -> Bool {
   before.breaks.get(id) is some(open)
     and 0 <= shown <= open.lineup.spots.size
     and not after.breaks.has(id)
+    and caps.is_settled(before.caps, id, open, shown, after.caps)
     and differ_only_at(before.breaks, after.breaks, id)
     and has_same_terms(before, after)
     and every name: Name {
@@ -390,6 +419,7 @@ pub fn Ledger.end_break(
     @campaigns[spot.campaign].settle(at < shown)
   }
 
+  @caps.settle(id, open, shown)
   settlement = Settlement { shown, released: open.lineup.spots.size - shown }
   (open.lineup, settlement)
 }

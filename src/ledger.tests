@@ -29,7 +29,7 @@ test "a player that never ends its breaks is stopped, and the others aren't" {
   ledger.open_break("next", break_of_fizz("south"))
 
   // A restart doesn't forget them.
-  ledger = Ledger.of(ledger.campaigns, ledger.breaks) else panic("it's sound")
+  ledger = Ledger.of(ledger.campaigns, ledger.breaks, Caps()) else panic("it's sound")
   expect ledger.open_break("last", break_of_fizz("north")) fails :full
 
   _ = ledger.end_break(:operator, "0", 0)
@@ -46,9 +46,9 @@ test "a ledger can't be made from holds and breaks that don't match" {
 
   ledgers: List<Ledger> = [idle, once, twice]
   (holding, playing) = (each(0..3), each(0..3))
-  made = Ledger.of(ledgers[holding].campaigns, ledgers[playing].breaks)
+  made = Ledger.of(ledgers[holding].campaigns, ledgers[playing].breaks, Caps())
   expect (made is not none) == (holding == playing)
-  expect Ledger.of(Map(), once.breaks) is none
+  expect Ledger.of(Map(), once.breaks, Caps()) is none
 }
 
 test "there's room for 10,000 campaigns, which are listed 100 at a time" {

@@ -5,6 +5,8 @@ import ./units { Name, Seconds }
 
 pub data Audience { language: Name, region: Name }
 
+pub Audience is Ordered
+
 // A break that is to be filled.
 pub data Slot { audience: Audience, seconds: Seconds }
 

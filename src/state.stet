@@ -3,6 +3,7 @@ import server/saved_state
 import server/store
 import ./audit
 import ./campaigns { Campaign }
+import ./caps { Cap }
 import ./lineup { Lineup }
 import ./offers { Audience }
 import ./units { BreakId, Name }
@@ -23,9 +24,15 @@ pub BreakIndexes is store.Indexes<BreakId, OpenBreak> {
 // The changes that were saved together, as journal.stet writes them.
 pub data Page { entries: List<u8> = [] }
 
+// An audience's marks, as journal.stet writes them. A fold may have to save those of every
+// audience, and the store takes over three times as long for rows that have a field for each.
+pub data Packed { seen: List<u8> }
+
 pub data State {
   campaigns: store.Table<Name, Campaign> = store.Table(max_rows: max_campaigns),
   breaks: store.Table<BreakId, OpenBreak, store.InMemory, BreakIndexes> = store.Table(),
+  caps: store.Table<Name, Cap> = store.Table(),
+  audiences: store.Table<Audience, Packed> = store.Table(),
   log: store.Table<Int, Page> = store.Table(),  // What has happened since. It counts from 0.
 }
 
