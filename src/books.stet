@@ -5,6 +5,7 @@ import server/rules
 import server/saved_state
 import ./access { Caller }
 import ./campaigns { Terms }
+import ./caps { Cap }
 import ./journal
 import ./ledger { is_ended, is_opened, is_same, Ledger, Settlement }
 import ./lineup { Lineup, Spot }
@@ -159,6 +160,11 @@ pub fn Books.remove_campaign(edit self, name: Name) {
   @ledger.remove_campaign(name)
   @shelves = none
   journal.write(edit @unsaved, :remove_campaign(name))
+}
+
+pub fn Books.set_cap(edit self, name: Name, cap: Cap?) {
+  @ledger.set_cap(name, cap)
+  journal.write(edit @unsaved, :set_cap(name, cap))
 }
 
 // Returns false if any more open breaks could leave too little memory to fold or load them.

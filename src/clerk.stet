@@ -22,9 +22,9 @@ type Need = nothing | reserve | room
 
 fn need_of(job: Job) -> Need {
   match job {
-    :run(_, :status(_) | :list_campaigns(_) | :list_breaks(_)) => :nothing
-    :release(_) | :run(_, :end_break(_, _) | :remove_campaign(_)) => :reserve
-    :fill(_) | :hold(_, _) | :run(_, :set_campaign(_, _)) => :room
+    :run(_, :status(_) | :list_campaigns(_) | :list_breaks(_) | :seen(_, _)) => :nothing
+    :release(_) | :run(_, :end_break(_, _) | :remove_campaign(_) | :set_cap(_, none)) => :reserve
+    :fill(_) | :hold(_, _) | :run(_, :set_campaign(_, _) | :set_cap(_, some(_))) => :room
   }
 }
 
@@ -330,6 +330,15 @@ fn run_command(edit books: Books, caller: Caller, command: Command) -> Text {
       caller.check_operator()
       books.remove_campaign(name)
       "OK"
+    }
+    :set_cap(name, cap) => {
+      caller.check_operator()
+      books.set_cap(name, cap)
+      "OK"
+    }
+    :seen(name, audience) => {
+      caller.check_operator()
+      "OK {protocol.standing(books.ledger.standing(name, audience, Clock.now()))}"
     }
     :list_campaigns(after) => {
       caller.check_operator()

@@ -3,9 +3,9 @@
 import sorted
 import ./access { Caller }
 import ./campaigns { Campaign, Terms }
-import ./caps { Cap, Caps }
+import ./caps { Cap, Caps, Standing }
 import ./lineup { Lineup, Spot }
-import ./offers { Slot }
+import ./offers { Audience, Slot }
 import ./rejection { Rejection }
 import ./state { max_campaigns, OpenBreak }
 import ./units { BreakId, Name }
@@ -222,6 +222,12 @@ pub fn Ledger.set_cap(edit self, name: Name, cap: Cap?) {
 
   if not @campaigns.has(name) { fail Rejection.missing }
   @caps.set(name, cap)
+}
+
+// Returns none if the campaign has no cap.
+pub fn Ledger.standing(self, name: Name, audience: Audience, now: Moment) -> Standing? {
+  if not @campaigns.has(name) { fail Rejection.missing }
+  @caps.standing(audience, name, now)
 }
 
 pub fn Ledger.campaigns_after(self, after: Str) -> List<(Name, Campaign)> {

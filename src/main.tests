@@ -405,7 +405,93 @@ test "however far a campaign is behind, it counts for four times its price at mo
   })
 }
 
+// ## Caps
+
+const for_caps: List<Str> = ["fizz cola 20 900 500", "pop cola 20 600 500", "vault bank 10 300 500"]
+
+// Starts the server with those campaigns, and runs these commands.
+fn with_caps(commands: [Str], scenario: fn()) {
+  with_server(() => {
+    add_campaigns(for_caps)
+    operate(commands)
+    scenario()
+  })
+}
+
+fn operate(commands: [Str]) {
+  for command in commands { expect send("desk", command) == "OK" }
+}
+
+fn seen_fizz(connection: Str = "desk") -> Text { send(connection, "SEEN fizz hi north") }
+
+// Asks for 20 seconds, which have to go to this campaign. Returns the break's id.
+fn book(name: Str, connection: Str = "north") -> Text {
+  (id, order) = ask(connection, 20)
+  expect order == "{name}:20 filler=0"
+  id
+}
+
+fn end(id: Str, played_ms: Int) {
+  expect send("desk", "END {id} {played_ms}").starts_with("OK ")
+}
+
+test "a command on caps that's rejected changes nothing" {
+  with_caps([], () => {
+    for (who, request, word) in [
+      ("desk", "CAP fizz 0 600", "bad"),
+      ("desk", "CAP fizz 101 600", "bad"),
+      ("desk", "CAP fizz 1 0", "bad"),
+      ("desk", "CAP fizz 1 86401", "bad"),
+      ("desk", "SEEN fizz * north", "bad"),
+      ("desk", "CAP fizz 1", "args"),
+      ("desk", "UNCAP", "args"),
+      ("desk", "SEEN fizz hi", "args"),
+      ("desk", "CAP nobody 1 600", "missing"),
+      ("desk", "UNCAP nobody", "missing"),
+      ("desk", "SEEN nobody hi north", "missing"),
+      ("north", "CAP fizz 1 600", "denied"),
+      ("north", "UNCAP fizz", "denied"),
+      ("north", "SEEN fizz hi north", "denied"),
+    ] {
+      expect send(who, request) == "ERR {word}"
+    }
+
+    expect seen_fizz() == "OK cap=none"
+    operate(["UNCAP fizz", "CAP fizz 100 86400"])
+    expect send("north", "UNCAP fizz") == "ERR denied"
+    expect seen_fizz() == "OK cap=100 span=86400 counted=0 wait=0"
+  })
+}
+
+test "caps and counts survive a power failure, before or after a fold, and can still be released" {
+  with_caps(["CAP fizz 3 600", "CAP pop 1 5", "UNCAP pop"], () => {
+    end(book("fizz"), 20_000)
+    end(book("fizz"), 19_999)
+    open = book("fizz")
+    wait(each(0s, 11s))
+    power_loss()
+    start([])
+
+    sign_in("after", "desk")
+    expect seen_fizz("after") == "OK cap=3 span=600 counted=2 wait=0"
+    expect send("after", "SEEN pop hi north") == "OK cap=none"
+    expect send("after", "END {open} 0") == "OK shown=0 released=1"
+    expect seen_fizz("after") == "OK cap=3 span=600 counted=1 wait=0"
+  })
+}
+
 // ## A full disk
+
+test "on a full disk, a cap can be read and taken off, but not set" {
+  with_caps(["CAP fizz 2 600"], () => {
+    _ = book("fizz")
+    scenarios.main_host().edit_disk(disk => disk.free_bytes = 0)
+    expect send("desk", "CAP fizz 1 5") == "ERR down"
+    expect seen_fizz() == "OK cap=2 span=600 counted=1 wait=0"
+    operate(["UNCAP fizz"])
+    expect seen_fizz() == "OK cap=none"
+  })
+}
 
 test "a break can be ended on a full disk, and its counts survive a power failure" {
   with_server(() => {

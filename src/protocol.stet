@@ -1,11 +1,12 @@
 // Parses a line into a request, and words the replies. README.md describes the commands.
 import time
 import ./campaigns { Campaign, Reach, Terms }
+import ./caps { Cap, Standing }
 import ./lineup { Lineup }
 import ./offers { Audience, Slot }
 import ./rejection { Rejection }
 import ./state { OpenBreak }
-import ./units { BreakId, Name, Price, Seconds, Showings }
+import ./units { BreakId, CapShowings, Name, Price, Seconds, Showings, Span }
 
 pub const max_deadline = 10s
 
@@ -18,6 +19,8 @@ pub type Command =
   | list_campaigns(after: Text)
   | list_breaks(after: Text)
   | end_break(id: BreakId, played_ms: Size)
+  | set_cap(name: Name, cap: Cap?)
+  | seen(name: Name, audience: Audience)
 
 pub type Request = fill_break(slot: Slot, deadline: Deadline) | command(Command)
 
@@ -29,7 +32,7 @@ pub fn parse(line: [u8]) -> Request {
   words = text.words().list()
   ["BREAK", language, region, seconds, deadline_ms] =
     words else return :command(parse_command(words))
-  audience = Audience { language: parse_name(language), region: parse_name(region) }
+  audience = parse_audience(language, region)
   :fill_break(Slot { audience, seconds: parse_seconds(seconds) }, parse_deadline(deadline_ms))
 }
 
@@ -44,8 +47,12 @@ fn parse_command(words: [Str]) -> Command {
     ["OPEN", after] => :list_breaks(after)
     ["END", id, played_ms] =>
       :end_break(id, Size.of(parse_number(played_ms)) else fail Rejection.bad)
+    ["CAP", name, showings, span] => :set_cap(parse_name(name), parse_cap(showings, span))
+    ["UNCAP", name] => :set_cap(parse_name(name), none)
+    ["SEEN", name, language, region] => :seen(parse_name(name), parse_audience(language, region))
     ["CAMPAIGN" | "STATUS" | "REMOVE" | "LIST" | "OPEN" | "BREAK" | "END", ..] =>
       fail Rejection.args
+    ["CAP" | "UNCAP" | "SEEN", ..] => fail Rejection.args
     else => fail Rejection.unknown
   }
 }
@@ -69,6 +76,17 @@ fn parse_terms(words: [Str]) -> Terms {
   }
 }
 
+fn parse_cap(showings: Str, span: Str) -> Cap {
+  Cap {
+    showings: CapShowings.of(parse_number(showings)) else fail Rejection.bad,
+    span: Span.of(parse_number(span)) else fail Rejection.bad,
+  }
+}
+
+fn parse_audience(language: Str, region: Str) -> Audience {
+  Audience { language: parse_name(language), region: parse_name(region) }
+}
+
 fn parse_reach(word: Str) -> Reach {
   if word == "*" { :all } else { :only(word.split(',').map(name => parse_name(name))) }
 }
@@ -85,6 +103,11 @@ fn parse_seconds(word: Str) -> Seconds { Seconds.of(parse_number(word)) else fai
 
 pub fn counts(campaign: Campaign) -> Text {
   "quota={campaign.terms.quota} shown={campaign.shown} held={campaign.held}"
+}
+
+pub fn standing(found: Standing?) -> Text {
+  Standing { cap, counted, wait } = found else return "cap=none"
+  "cap={cap.showings} span={cap.span} counted={counted} wait={wait}"
 }
 
 // A lineup with no spots holds nothing, so it has no id.
