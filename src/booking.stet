@@ -35,9 +35,9 @@ pub fn break_tie(offers: [Offer], seconds: Seconds, take found: Found) -> Lineup
   found.lineup
 }
 
-// Since a worker made its plan, another call may have taken a campaign's last showing, or an
-// operator may have changed its terms. If so, this plans again from what's really left. Other
-// orders wait for that, so a search gets one round.
+// Since a worker made its plan, another call may have taken a campaign's last showing or
+// reached its cap, or an operator may have changed its terms. If so, this plans again from what's
+// really left. Other orders wait for that, so a search gets one round.
 pub fn confirm(edit books: Books, slot: Slot, take planned: Lineup, now: Moment) -> Lineup {
   claim result.seconds == slot.seconds
   claim identical(books.ledger, (old books).ledger)

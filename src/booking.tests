@@ -1,8 +1,9 @@
 import random
 import ./campaigns { Terms }
+import ./caps { Cap }
 import ./offers { Audience }
 import ./samples { names }
-import ./state { State }
+import ./state { OpenBreak, State }
 
 const slot = Slot { audience: Audience { language: "hi", region: "north" }, seconds: 20 }
 
@@ -36,6 +37,24 @@ test "a plan is replaced if its campaign's terms no longer allow it" {
 
   books.set_campaign("fizz", Terms { ..terms, seconds: 15 })
   expect confirm(edit books, slot, planned, terms.starts).filler() == 5
+}
+
+test "a plan is replaced if another call has since brought its audience to a cap" {
+  var books = Books(State())
+  books.set_campaign("fizz", Terms { ..terms, quota: 9 })
+  books.set_campaign("pop", Terms { ..terms, price: 1 })
+  books.set_cap("fizz", Cap { showings: 1, span: 5 })
+  now = terms.starts
+  planned = Search(books.offers(slot, now), slot.seconds).lineup()
+  books.open_break("other", OpenBreak {
+    player: "south",
+    audience: slot.audience,
+    booked: now,
+    lineup: planned,
+  })
+
+  expect names(confirm(edit books, slot, planned, now + 5s - 1us)) == "pop"
+  expect names(confirm(edit books, slot, planned, now + 5s)) == "fizz"
 }
 
 test "a plan for a break of another length is replaced" {

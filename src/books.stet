@@ -98,7 +98,7 @@ pub fn Books.offers(edit self, slot: Slot, now: Moment) -> List<Offer> {
   claim never panics
   claim @shelves is some(shelves) and shelves.priced_from == now
 
-  stock(edit @shelves, @ledger, now).offers(slot, @ledger.campaigns)
+  stock(edit @shelves, @ledger, now).offers(slot, @ledger.campaigns, @ledger.caps)
 }
 
 // A lineup that no other is worth more than.
@@ -111,7 +111,8 @@ pub fn Books.find_best(edit self, slot: Slot, now: Moment) -> Found? {
   claim if result is some(found) { found.lineup.seconds == slot.seconds }
 
   edit shelves = stock(edit @shelves, @ledger, now)
-  var best = try @planner.find_best(edit shelves, shelves.filter(slot, @ledger.campaigns))
+  filter = shelves.filter(slot, @ledger.campaigns, @ledger.caps)
+  var best = try @planner.find_best(edit shelves, filter)
   best.picks.sort_by(pick => -pick.worth)
   var is_tied = best.is_tied
   for at in 1..best.picks.size {

@@ -12,6 +12,7 @@ data Market {
   prices: Int,
   names: Int,  // Of languages and regions. Over 63 of them have to share bits.
   longest_break: Int,
+  caps: Int = 0,  // In four of the campaigns that are added or changed.
 }
 
 fn pick(edit rng: random.Rng, choices: [Int]) -> Int { choices[rng.below(choices.size)] }
@@ -24,6 +25,7 @@ fn draw_market(edit rng: random.Rng) -> Market {
     prices: pick(edit rng, [1, 5, 100_000, units.max_price / 2]),
     names: pick(edit rng, [2, 5, 150]),
     longest_break: pick(edit rng, [12, 40, 90]),
+    caps: pick(edit rng, [0, 1, 4]),
   }
 }
 
@@ -48,6 +50,10 @@ fn Market.draw_terms(self, edit rng: random.Rng, now: Moment) -> Terms {
   }
 }
 
+fn draw_cap(edit rng: random.Rng) -> Cap {
+  Cap { showings: 1 + rng.below(2), span: 1 + rng.below(600) }
+}
+
 fn Market.draw_slot(self, edit rng: random.Rng) -> Slot {
   audience = Audience { language: "n{rng.below(@names + 1)}", region: "n{rng.below(@names + 1)}" }
   Slot { audience, seconds: 1 + rng.below(@longest_break) }
@@ -59,13 +65,22 @@ fn play(seed: Int, choose: fn(edit Books, Plain, Slot, Moment) -> Lineup) {
   var rng = random.new(seed), books = Books(State()), plain = Plain()
   var now = Moment.epoch() + 10h
   market = draw_market(edit rng)
+  regular = market.draw_slot(edit rng).audience  // It asks often enough to reach caps.
   for step in 0..market.campaigns + 40 {
     name: Name = "c{rng.below(2 * market.campaigns)}"
-    match if step < market.campaigns { 0 } else { rng.below(16) } {
+    match if step < market.campaigns {
+      0
+    } else {
+      rng.below(if market.caps == 0 { 16 } else { 18 })
+    } {
       0 => {
         terms = market.draw_terms(edit rng, now)
         books.set_campaign(name, terms) catch _ { continue }
         plain.set_campaign(name, terms)
+        if rng.below(4) >= market.caps { continue }
+        cap = draw_cap(edit rng)
+        books.set_cap(name, cap)
+        plain.set_cap(name, cap)
       }
       1 => {
         books.remove_campaign(name) catch _ { continue }
@@ -78,12 +93,22 @@ fn play(seed: Int, choose: fn(edit Books, Plain, Slot, Moment) -> Lineup) {
         expect books.end_break(:operator, id, played_ms)
           == plain.end_break(:operator, id, played_ms)
       }
+      16 | 17 => {
+        cap: Cap? = if rng.below(2) == 0 { none } else { draw_cap(edit rng) }
+        books.set_cap(name, cap) catch _ { continue }
+        plain.set_cap(name, cap)
+      }
       else => {
-        slot = market.draw_slot(edit rng)
+        var slot = market.draw_slot(edit rng)
+        if market.caps > 0 and rng.below(4) > 0 { slot.audience = regular }
         lineup = choose(edit books, plain, slot, now)
         open = OpenBreak { player: "north", audience: slot.audience, booked: now, lineup }
         books.open_break("{step}", open)
         plain.open_break("{step}", open)
+        for spot in open.lineup.spots.first_items(2) {
+          expect books.ledger.standing(spot.campaign, slot.audience, now)
+            == plain.standing(spot.campaign, slot.audience, now)
+        }
       }
     }
   }

@@ -1,6 +1,7 @@
 // The campaigns' caps, and the spots that count toward them for each audience. Other modules can't
 // write its fields.
 import bytes { Bytes }
+import ./lineup { Spot }
 import ./offers { Audience }
 import ./state { OpenBreak }
 import ./units { BreakId, CapShowings, Name, Span }
@@ -45,6 +46,35 @@ pub spec fn Caps.is_at_cap(self, audience: Audience, name: Name, now: Moment) ->
 }
 
 fn count_at(marks: [Mark], now: Moment) -> Size { marks.count(mark => now < mark.until) }
+
+// Returns whether the audience is under the cap of each of these spots' campaigns that has one.
+pub fn Caps.allow(self, audience: Audience, spots: [Spot], now: Moment) -> Bool {
+  claim result == every spot in spots { not @is_at_cap(audience, spot.campaign, now) }
+
+  seen = @seen.get(audience) else return true
+  not spots.any(
+    spot => seen.marks.get(spot.campaign) is some(marks) and @is_full(spot.campaign, marks, now)
+  )
+}
+
+// Returns the campaigns whose caps the audience has reached.
+pub fn Caps.reached(self, audience: Audience, now: Moment) -> List<Str> {
+  from self
+  claim never panics
+  claim every name: Name { result.has(name) == @is_at_cap(audience, name, now) }
+
+  var names = List<Str>()
+  seen = @seen.get(audience) else return names
+  for name, marks in seen.marks {
+    if @is_full(name, marks, now) { names.push(name) }
+  }
+
+  names
+}
+
+fn Caps.is_full(self, name: Name, marks: [Mark], now: Moment) -> Bool {
+  @by_campaign.get(name) is some(cap) and count_at(marks, now) >= cap.showings
+}
 
 // What SEEN reports. `wait` is in seconds.
 pub data Standing { cap: Cap, counted: Size, wait: Int }

@@ -1,4 +1,4 @@
-import ./lineup { Lineup, Spot }
+import ./lineup { Lineup }
 
 const start = Moment.epoch() + 10h
 const hindi = Audience { language: "hi", region: "north" }

@@ -237,11 +237,13 @@ pub fn Ledger.campaigns_after(self, after: Str) -> List<(Name, Campaign)> {
 pub spec fn Ledger.is_on_offer(self, spot: Spot, slot: Slot, now: Moment) -> Bool {
   @campaigns.get(spot.campaign) is some(campaign)
     and offers.offer(spot.campaign, campaign, slot, now)?.spot == spot
+    and not @caps.is_at_cap(slot.audience, spot.campaign, now)
 }
 
 pub fn Ledger.are_on_offer(self, spots: [Spot], slot: Slot, now: Moment) -> Bool {
   claim result == every spot in spots { @is_on_offer(spot, slot, now) }
 
+  if not @caps.allow(slot.audience, spots, now) { return false }
   spots.all(spot => {
     campaign = @campaigns.get(spot.campaign) else return false
     offers.may_air(campaign, slot, now)

@@ -480,6 +480,144 @@ test "caps and counts survive a power failure, before or after a fold, and can s
   })
 }
 
+test "a campaign at its cap isn't on offer to that audience, and still is to others" {
+  with_caps(["CAP fizz 2 600"], () => {
+    for name in ["fizz", "fizz", "pop"] { end(book(name), 20_000) }
+    expect seen_fizz() == "OK cap=2 span=600 counted=2 wait=600"
+    expect send("desk", "SEEN fizz ta north") == "OK cap=2 span=600 counted=0 wait=0"
+    for audience in ["ta north", "hi south"] {
+      expect send("north", "BREAK {audience} 20 1000").ends_with(" fizz:20 filler=0")
+    }
+  })
+}
+
+test "a held spot counts for every player, and a released one stops counting at once" {
+  with_caps(["CAP fizz 1 600", "CAP vault 1 600"], () => {
+    (id, order) = ask("north", 30)
+    expect order == "fizz:20 vault:10 filler=0"
+    expect ask("south", 30).1 == "pop:20 filler=10"
+    expect send("north", "END {id} 25000") == "OK shown=1 released=1"
+    expect ask("north", 30).1 == "pop:20 vault:10 filler=0"
+  })
+}
+
+test "calls that come at once share a cap, which holds across a crash" {
+  with_caps(["CAP fizz 3 600"], () => {
+    for i in 0..50 { sign_in("feed-{i}", "north") }
+    calls = tasks.map_index(50, i => ask("feed-{i}", 20))
+    fizzes = calls.filter(call => call.1 == "fizz:20 filler=0")
+    expect fizzes.size == 3 and calls.count(call => call.1 == "pop:20 filler=0") == 47
+
+    power_loss()
+    start([])
+    sign_in("audit", "desk")
+    sign_in("after", "north")
+    expect seen_fizz("audit").contains(" counted=3 ")
+    _ = book("pop", "after")
+    expect send("after", "END {fizzes[1].0} 0") == "OK shown=0 released=1"
+    _ = book("fizz", "after")
+  })
+}
+
+test "a spot stops counting after one span, even if its break is still open" {
+  with_caps(["CAP fizz 1 5"], () => {
+    first = book("fizz")
+    wait(4s)
+    _ = book("pop")
+    wait(1s)
+    _ = book("fizz")
+
+    played_ms = each(20_000, 0)
+    end(first, played_ms)
+    expect status("fizz") == "OK quota=500 shown={played_ms / 20_000} held=1"
+    expect seen_fizz() == "OK cap=1 span=5 counted=1 wait=5"
+  })
+}
+
+test "a new number of showings applies at once, and a new span only to later spots" {
+  with_caps(["CAP fizz 3 600"], () => {
+    for _ in 0..3 {
+      end(book("fizz"), 20_000)
+      wait(10s)
+    }
+
+    operate(["CAP fizz 2 5"])
+    expect seen_fizz() == "OK cap=2 span=5 counted=3 wait=580"
+    wait(575s)
+    _ = book("pop")
+    wait(5s)
+    _ = book("fizz")
+  })
+}
+
+test "CAMPAIGN keeps a cap and its counts, and UNCAP and REMOVE forget them" {
+  with_caps([], () => {
+    first = book("fizz")
+    operate(["CAP fizz 1 600"])
+    second = book("fizz")
+    end(first, 0)
+    add_campaigns(["fizz cola 20 950 500"])
+    _ = book("pop")
+
+    operate(["UNCAP fizz", "CAP fizz 1 600"])
+    fourth = book("fizz")
+    end(second, 0)
+    _ = book("pop")
+
+    end(fourth, 20_000)
+    operate(["REMOVE fizz"])
+    add_campaigns(["fizz cola 20 900 500"])
+    expect seen_fizz() == "OK cap=none"
+    operate(["CAP fizz 1 600"])
+    expect seen_fizz() == "OK cap=1 span=600 counted=0 wait=0"
+  })
+}
+
+test "an audience that has reached every cap gets filler" {
+  with_caps(["CAP fizz 1 600", "CAP pop 1 600", "CAP vault 1 600"], () => {
+    for order in ["fizz:20 filler=0", "pop:20 filler=0", "vault:10 filler=10", "FILLER 20"] {
+      expect ask("north", 20).1 == order
+    }
+  })
+}
+
+test "calls that go to the workers share the caps too" {
+  set_time_limit(120s)
+  with_server(() => {
+    for i in 0..450 {
+      operate(["CAMPAIGN c{i} {i % 3} 2 9 9 {any_time} * *", "CAP c{i} 1 600"])
+    }
+
+    orders = tasks.map(["north", "south"], who => ask(who, 600).1)
+    expect orders.map(order => order.count(":2 ")).sorted() == [150, 300]
+    expect Set.of(orders.join(" ").words().list()).size == 450 + 2  // Each has its own filler.
+  })
+}
+
+test "a lineup that nobody got doesn't use up a cap" {
+  with_caps(["CAP fizz 1 600"], () => {
+    set_disk_fault(:slow(1s))
+    expect ask("north", 20).1 == "FILLER 20"
+    set_disk_fault(each(:ok, :full, :error))
+    wait(3s)
+    set_disk_fault(:ok)
+    _ = book("fizz")
+  })
+}
+
+test "whatever fails, a cap of one is used once, by a break that's open" {
+  with_caps(["CAP fizz 1 600"], () => {
+    orders = simulate(() => tasks.map(["north", "south"], who => ask(who, 20).1))
+    wait(10s)  // A slow disk may still be saving the release of a lineup that came too late.
+
+    sign_in("after", "north")
+    expect (orders + [ask("after", 20).1]).count(order => order.starts_with("fizz")) <= 1
+    sign_in("audit", "desk")
+    expect seen_fizz("audit").contains(" counted=1 ")
+    expect send("audit", "STATUS fizz") == "OK quota=500 shown=0 held=1"
+  })
+}
+
 // ## A full disk
 
 test "on a full disk, a cap can be read and taken off, but not set" {

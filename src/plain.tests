@@ -3,8 +3,9 @@
 import server/store
 import ./access { Caller }
 import ./campaigns { Campaign, Terms }
+import ./caps { Cap, Standing }
 import ./ledger { Settlement }
-import ./offers { Offer, Slot }
+import ./offers { Audience, Offer, Slot }
 import ./rejection { Rejection }
 import ./state { OpenBreak }
 import ./units { BreakId, Name }
@@ -19,7 +20,12 @@ BreakIndexes is store.Indexes<BreakId, OpenBreak> {
   fn add_keys(edit self, _id: BreakId, open: OpenBreak) { @player.add(open.player) }
 }
 
+// A spot that was booked under a cap.
+data Booked { id: BreakId, campaign: Name, audience: Audience, at: Moment, span: Duration }
+
 pub type Plain {
+  caps: Map<Name, Cap> = Map(),
+  booked: List<Booked> = [],
   campaigns: store.Table<Name, Campaign> = store.Table(),
   breaks: store.Table<BreakId, OpenBreak, store.InMemory, BreakIndexes> = store.Table(),
 }
@@ -41,7 +47,30 @@ pub fn Plain.set_campaign(edit self, name: Name, terms: Terms) {
 
 pub fn Plain.remove_campaign(edit self, name: Name) {
   if @campaign(name).held > 0 { fail Rejection.held }
+  @set_cap(name, none)
   @campaigns.remove(name)
+}
+
+pub fn Plain.set_cap(edit self, name: Name, cap: Cap?) {
+  _ = @campaign(name)
+  if cap is some(given) {
+    @caps[name] = given
+  } else {
+    @caps.swap_remove(name)
+    @booked.retain(spot => spot.campaign != name)
+  }
+}
+
+fn Plain.counted(self, name: Name, audience: Audience, now: Moment) -> Size {
+  @booked.count(it => it.campaign == name and it.audience == audience and now - it.at < it.span)
+}
+
+pub fn Plain.standing(self, name: Name, audience: Audience, now: Moment) -> Standing? {
+  _ = @campaign(name)
+  cap = try @caps.get(name)
+  var wait = 0
+  while @counted(name, audience, now + 1s * wait) >= cap.showings { wait += 1 }
+  Standing { cap, counted: @counted(name, audience, now), wait }
 }
 
 pub fn Plain.campaigns_after(self, name: Str) -> List<(Name, Campaign)> {
@@ -51,6 +80,11 @@ pub fn Plain.campaigns_after(self, name: Str) -> List<(Name, Campaign)> {
 pub fn Plain.offers(self, slot: Slot, now: Moment) -> List<Offer> {
   var found = List<Offer>()
   for row in @campaigns.all() {
+    if @caps.get(row.key()) is some(cap)
+        and @counted(row.key(), slot.audience, now) >= cap.showings {
+      continue
+    }
+
     if offers.offer(row.key(), row.value(), slot, now) is some(offer) { found.push(offer) }
   }
 
@@ -69,6 +103,17 @@ fn Plain.edit_campaign(edit self, name: Name, make_edit: fn(edit Campaign)) {
 pub fn Plain.open_break(edit self, id: BreakId, open: OpenBreak) {
   if @breaks.count_by(it => it.player, open.player) >= max_open_breaks { fail Rejection.full }
   for spot in open.lineup.spots { @edit_campaign(spot.campaign, campaign => campaign.hold()) }
+  for spot in open.lineup.spots {
+    span = 1s * (@caps.get(spot.campaign) else continue).span
+    @booked.push(Booked {
+      id,
+      campaign: spot.campaign,
+      audience: open.audience,
+      at: open.booked,
+      span,
+    })
+  }
+
   @breaks.insert(id, open)
 }
 
@@ -88,6 +133,9 @@ pub fn Plain.end_break(edit self, caller: Caller, id: BreakId, played_ms: Size) 
   shown = open.lineup.completed(played_ms)
   for at, spot in open.lineup.spots {
     @edit_campaign(spot.campaign, campaign => campaign.settle(at < shown))
+    if at >= shown {
+      @booked.retain(it => (it.id, it.campaign) != (id, spot.campaign))
+    }
   }
 
   @breaks.remove(id)

@@ -1,4 +1,5 @@
 import ./campaigns { Campaign, Terms }
+import ./caps { Caps }
 import ./offers { Audience, Slot }
 import ./units { Name }
 
@@ -21,7 +22,7 @@ test "a planner that has learned too much slack recovers" {
   var shelves = Shelves(campaigns, Moment.epoch())
   var planner = Planner { usual_slack: 4 * slack_steps }
   slot = Slot { audience: Audience { language: "hi", region: "north" }, seconds: 200 }
-  filter = shelves.filter(slot, campaigns)
+  filter = shelves.filter(slot, campaigns, Caps())
   expect planner.find_best(edit shelves, filter) is none
   for _ in 0..10 { _ = planner.find_best(edit shelves, filter) }
   expect planner.find_best(edit shelves, filter) is not none

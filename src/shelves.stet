@@ -5,6 +5,7 @@ part proofs/shelves
 
 import masks
 import ./campaigns { Campaign, Reach }
+import ./caps { Caps }
 import ./knapsack { Best }
 import ./ordering
 import ./offers { Amount, Audience, Offer, Slot }
@@ -329,13 +330,20 @@ pub type Filter {
   audience: read Audience,
   campaigns: read Map<Name, Campaign>,
   has_shared_bits: Bool,
+  is_at_cap: List<Bool>,  // By number. It's empty if the audience has reached no cap.
 }
 
 pub spec fn Shelves.serves(self, filter: Filter) -> Bool { filter.campaigns.size == @places.size }
 
 // The call is at the time that the shelves were last moved to.
-pub fn Shelves.filter(self, slot: Slot, campaigns: Map<Name, Campaign>) -> Filter {
+pub fn Shelves.filter(self, slot: Slot, campaigns: Map<Name, Campaign>, caps: Caps) -> Filter {
   from slot, campaigns
+
+  reached = caps.reached(slot.audience, @priced_from)
+  var is_at_cap = List.filled(if reached.is_empty() { 0 } else { campaigns.size }, false)
+  for name in reached {
+    if campaigns.position(name) is some(number) { is_at_cap[number] = true }
+  }
 
   Filter {
     seconds: slot.seconds,
@@ -345,6 +353,7 @@ pub fn Shelves.filter(self, slot: Slot, campaigns: Map<Name, Campaign>) -> Filte
     audience: slot.audience,
     campaigns,
     has_shared_bits: max(@languages.size, @regions.size) > named_bits,
+    is_at_cap,
   }
 }
 
@@ -397,6 +406,7 @@ inline fn Listings.rivals_under(self, at: Size, category: u16, limit: Int) -> u6
 inline fn Shelves.candidate(self, shelf: Shelf, at: Size, filter: Filter) -> Candidate? {
   number = @listings.numbers[at]
   if @places[number].ends < filter.ends { return none }
+  if filter.is_at_cap.get(number) == true { return none }
   if filter.has_shared_bits
       and not offers.reaches(filter.campaigns.value_at(number).terms, filter.audience) {
     return none
@@ -553,12 +563,17 @@ pub fn offer_of(candidate: Candidate, campaigns: Map<Name, Campaign>) -> Offer {
 }
 
 // Returns the whole shortlist as offers, in the order of their names.
-pub fn Shelves.offers(edit self, slot: Slot, campaigns: Map<Name, Campaign>) -> List<Offer> {
+pub fn Shelves.offers(
+  edit self,
+  slot: Slot,
+  campaigns: Map<Name, Campaign>,
+  caps: Caps,
+) -> List<Offer> {
   require campaigns.size == @places.size
   claim never panics
 
   var found = List<Candidate>()
-  @shortlist(@filter(slot, campaigns), Prices {}, 0, edit found)
+  @shortlist(@filter(slot, campaigns, caps), Prices {}, 0, edit found)
   found.sort_by_int(candidate => @places[candidate.number].rank)
   found.map(candidate => offer_of(candidate, campaigns))
 }
