@@ -50,7 +50,7 @@ pub type Books {
 }
   // **Logging.** Every change since the last save is on the page that the next one writes.
   claim journal.leads(@saved, @unsaved, @ledger)
-  claim every method except [save, reload, reload_if_stale] { identical(@saved, old @saved) }
+  claim every method except [save, fold, reload, reload_if_stale] { identical(@saved, old @saved) }
 
   // **Pricing.** The shelves never go by a campaign's old terms or counts.
   claim if @shelves is some(shelves) {
@@ -297,16 +297,38 @@ pub fn Books.check_fresh(self) {
   })
 }
 
-pub fn Books.has_log(self) -> Bool { @page_count > 0 }
+pub fn Books.has_work_for_fold(self, now: Moment) -> Bool {
+  @page_count > 0 or @ledger.caps.is_sweep_due(now)
+}
 
 pub fn Books.is_fold_due(self) -> Bool {
   allowance = log_per_campaign * @ledger.campaigns.size + log_per_break * @ledger.breaks.size
   @log_growth >= min(least_log_to_fold + allowance, most_log_to_keep)
 }
 
-// If this fails, the log still has every change.
-pub fn Books.fold(edit self) {
+// It also forgets the spots that no longer count toward a cap. If it fails, the log still has every
+// change.
+pub fn Books.fold(edit self, now: Moment) {
   require @unsaved.entries.is_empty()
+
+  // What's taken as saved only changes by a sweep that the store has, or by loading it again.
+  claim identical(@saved, old @saved)
+    or if succeeds {
+      saved_state.Database.change returned _
+        and identical(@saved, @ledger)
+        and identical(@ledger.campaigns, (old @ledger).campaigns)
+        and identical(@ledger.breaks, (old @ledger).breaks)
+        and caps.is_swept((old @ledger).caps, now, @ledger.caps)
+    } else {
+      Books.reload returned _
+    }
+
+  is_sweeping = @ledger.caps.is_sweep_due(now)
+  if is_sweeping {
+    @ledger.sweep(now)
+    @saved = proof_only(@ledger)
+    proof journal.empty_page_leads_nowhere(@unsaved, @saved, @ledger)
+  }
 
   @log_growth = 0
   database.change(rules.no_caller(), (state, _) => {
@@ -314,7 +336,14 @@ pub fn Books.fold(edit self) {
 
     if state.log.size() != @page_count { fail Stale {} }
     journal.fold(edit state, @ledger)
-  })
+  }) catch e {
+    if is_sweeping {
+      @reload()  // The log has no entry for a sweep.
+      @log_growth = 0
+    }
+
+    fail e
+  }
 
   @page_count = 0
 }

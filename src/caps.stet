@@ -21,12 +21,15 @@ pub Seen is Bytes
 pub type Caps {
   pub readonly by_campaign: Map<Name, Cap> = Map(),
   pub readonly seen: Map<Audience, Seen> = Map(),
+  sweep_from: Moment? = none,  // A sweep would free nothing before then.
 }
 
 pub fn Caps.new() -> Caps { Caps {} }
 
 pub fn Caps.of(take by_campaign: Map<Name, Cap>, take seen: Map<Audience, Seen>) -> Caps {
-  Caps { by_campaign, seen }
+  claim identical(result.by_campaign, old by_campaign) and identical(result.seen, old seen)
+
+  Caps { by_campaign, sweep_from: first_expiry(seen), seen }
 }
 
 // ## Counts
@@ -135,7 +138,9 @@ pub fn Caps.set(edit self, name: Name, cap: Cap?) {
   }
 
   @by_campaign.swap_remove(name)
-  for at in 0..@seen.size { @seen.value_at(at).marks.swap_remove(name) }
+  for at in 0..@seen.size {
+    if @seen.value_at(at).marks.swap_remove(name) is not none { @sweep_from = Moment.epoch() }
+  }
 }
 
 // Each of the break's capped spots has a mark, for its audience, that lasts for one span from its
@@ -164,6 +169,7 @@ pub fn Caps.book(edit self, id: BreakId, open: OpenBreak) {
     edit seen = @seen.get_or_insert(open.audience, Seen {})
     until = open.booked + Duration.from_seconds(cap.span)
     seen.marks.get_or_insert(spot.campaign, []).push(Mark { until, holder: id })
+    @sweep_from = min(@sweep_from else until, until)
   }
 }
 
@@ -204,6 +210,7 @@ pub fn Caps.settle(edit self, id: BreakId, open: OpenBreak, shown: Size) {
   for at, spot in open.lineup.spots {
     edit marks = seen.marks.get(spot.campaign) else continue
     settle_marks(edit marks, id, at < shown)
+    if at >= shown { @sweep_from = Moment.epoch() }
   }
 }
 
@@ -215,4 +222,51 @@ fn settle_marks(edit marks: List<Mark>, id: BreakId, was_shown: Bool) {
   for edit mark in marks {
     if mark.holder == id { mark.holder = none }
   }
+}
+
+// ## Sweeping
+
+pub fn Caps.is_sweep_due(self, now: Moment) -> Bool { @sweep_from is some(time) and time <= now }
+
+// Just the marks that no longer count are gone.
+pub spec fn is_swept(before: Caps, now: Moment, after: Caps) -> Bool {
+  after.by_campaign == before.by_campaign and every audience: Audience, name: Name {
+    after.marks(audience, name) == before.marks(audience, name).filter(mark => now < mark.until)
+  }
+}
+
+// Forgets the marks that no longer count, and frees the memory of those that are gone.
+pub fn Caps.sweep(edit self, now: Moment) {
+  claim is_swept(old self, now, self)
+
+  for at in 0..@seen.size { @seen.value_at(at).sweep(now) }
+  @seen.retain((_, seen) => not seen.marks.is_empty())
+  @seen.shrink_to_fit()
+  @sweep_from = first_expiry(@seen)
+}
+
+fn Seen.sweep(edit self, now: Moment) {
+  claim every name: Name {
+    (@marks.get(name) else []) == ((old @marks).get(name) else []).filter(mark => now < mark.until)
+  }
+
+  for at in 0..@marks.size {
+    edit marks = @marks.value_at(at)
+    marks.retain(mark => now < mark.until)
+    marks.shrink_to_fit()
+  }
+
+  @marks.retain((_, marks) => not marks.is_empty())
+  @marks.shrink_to_fit()
+}
+
+fn first_expiry(audiences: Map<Audience, Seen>) -> Moment? {
+  var first: Moment? = none
+  for _, seen in audiences {
+    for _, marks in seen.marks {
+      for mark in marks { first = min(first else mark.until, mark.until) }
+    }
+  }
+
+  first
 }

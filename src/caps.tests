@@ -73,3 +73,31 @@ test "the wait goes by when spots stop counting, and not by when they were booke
     expect caps.fizz_at(0s) == (4, wait)
   }
 }
+
+test "a sweep leaves only the marks that still count, and is due just when it would free some" {
+  var caps = capped(3, 5)
+  tamil = Audience { language: "ta", region: "north" }
+  caps.book("early", break_of(["fizz"], audience: tamil))
+  caps.book("late", break_of(["fizz"], 2s))
+  expect not caps.is_sweep_due(start + 5s - 1us) and caps.is_sweep_due(start + 5s)
+  caps.sweep(start + 5s)
+  expect caps.seen.keys() == [hindi] and caps.fizz_at(5s) == (1, 0)
+  expect not caps.is_sweep_due(start + 5s)
+
+  // Ending a break whose mark has been swept frees nothing else.
+  caps.book("again", break_of(["fizz"], 5s, tamil))
+  caps.settle("early", break_of(["fizz"], audience: tamil), 0)
+  expect caps.fizz_at(5s, tamil) == (1, 0)
+  caps.sweep(start + 5s)
+
+  if each(false, true) {
+    caps.set("fizz", none)
+  } else {
+    caps.settle("late", break_of(["fizz"], 2s), 0)
+    caps.settle("again", break_of(["fizz"], 5s, tamil), 0)
+  }
+
+  expect caps.is_sweep_due(start + 5s)
+  caps.sweep(start + 5s)
+  expect caps.seen.is_empty() and not caps.is_sweep_due(start + 24h)
+}

@@ -73,7 +73,10 @@ fn keep_books() {
     had_memory = has_memory
 
     is_over = Desk.is_stopped() and not Desk.has_orders()
-    if books.is_fold_due() or (books.has_log() and (is_quiet or is_over)) { fold(edit books) }
+    if books.is_fold_due() or ((is_quiet or is_over) and books.has_work_for_fold(Clock.now())) {
+      fold(edit books)
+    }
+
     if is_over { return }
   }
 }
@@ -107,7 +110,7 @@ fn release_unsent(edit books: Books) {
 }
 
 fn fold(edit books: Books) {
-  books.fold() catch e {
+  books.fold(Clock.now()) catch e {
     if e is error.Error(failure) { Log.line("can't fold the log into the tables: {failure}") }
   }
 }

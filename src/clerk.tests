@@ -161,10 +161,10 @@ test "a fold that ends very many breaks is quick" {
       }
 
       books.save(may_use_reserve: false)
-      books.fold()
+      books.fold(terms.starts)
       for id in ids { _ = books.end_break(:operator, id, 20_000) }
       books.save(may_use_reserve: false)
-      books.fold()
+      books.fold(terms.starts)
       expect database.state().campaigns.get("fizz")?.shown == count
     })
   }

@@ -224,6 +224,14 @@ pub fn Ledger.set_cap(edit self, name: Name, cap: Cap?) {
   @caps.set(name, cap)
 }
 
+// Forgets the spots that no longer count toward a cap.
+pub fn Ledger.sweep(edit self, now: Moment) {
+  claim identical(@campaigns, old @campaigns) and identical(@breaks, old @breaks)
+  claim caps.is_swept(old @caps, now, @caps)
+
+  @caps.sweep(now)
+}
+
 // Returns none if the campaign has no cap.
 pub fn Ledger.standing(self, name: Name, audience: Audience, now: Moment) -> Standing? {
   if not @campaigns.has(name) { fail Rejection.missing }

@@ -618,6 +618,39 @@ test "whatever fails, a cap of one is used once, by a break that's open" {
   })
 }
 
+test "spots that no longer count leave the disk, even with no more requests, and the rest stay" {
+  with_caps(["CAP fizz 1 60", "CAP vault 1 600"], () => {
+    end(book("fizz"), 20_000)
+    expect send("north", "BREAK ta north 30 200").ends_with(" fizz:20 vault:10 filler=0")
+    wait(30s)
+    expect scenarios.stored_rows("audiences").size == 2
+
+    set_disk_fault(each(:ok, :full))
+    wait(1m)
+    set_disk_fault(:ok)
+    expect send("desk", "SEEN vault ta north").contains(" counted=1 ")
+    wait(11s)
+    expect scenarios.stored_rows("audiences").size == 1
+    wait(10m)
+    expect scenarios.stored_rows("audiences").is_empty()
+  })
+}
+
+test "whatever fails while spots are swept, those that still count are kept" {
+  with_caps(["CAP fizz 3 5"], () => {
+    end(book("fizz"), 20_000)
+    operate(["CAP fizz 3 86400"])
+    end(book("fizz"), 20_000)
+    open = book("fizz")
+    simulate(() => wait(11s))
+
+    sign_in("after", "desk")
+    expect seen_fizz("after") == "OK cap=3 span=86400 counted=2 wait=0"
+    expect send("after", "END {open} 0") == "OK shown=0 released=1"
+    expect seen_fizz("after") == "OK cap=3 span=86400 counted=1 wait=0"
+  })
+}
+
 // ## A full disk
 
 test "on a full disk, a cap can be read and taken off, but not set" {
