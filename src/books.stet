@@ -30,6 +30,10 @@ const weight_of_terms = 1_500
 const memory_per_break = 1_500
 const memory_per_spot = 800
 
+// The same for what counts toward caps. A reload has two ledgers at once.
+const memory_per_audience = 1_500
+const memory_per_mark = 400
+
 const id_stamp_digits = 14
 const id_secret_size = 9
 
@@ -168,10 +172,13 @@ pub fn Books.set_cap(edit self, name: Name, cap: Cap?) {
   journal.write(edit @unsaved, :set_cap(name, cap))
 }
 
-// Returns false if any more open breaks could leave too little memory to fold or load them.
+// Returns false if any more breaks could leave too little memory to fold or load them.
 pub fn Books.has_memory_for_breaks(self) -> Bool {
   config.has_memory_for_growth(
-    memory_per_break * @ledger.breaks.size + memory_per_spot * @held_spots
+    memory_per_break * @ledger.breaks.size
+      + memory_per_spot * @held_spots
+      + memory_per_audience * @ledger.caps.seen.size
+      + memory_per_mark * @ledger.caps.size
   )
 }
 

@@ -21,6 +21,7 @@ pub Seen is Bytes
 pub type Caps {
   pub readonly by_campaign: Map<Name, Cap> = Map(),
   pub readonly seen: Map<Audience, Seen> = Map(),
+  pub readonly size: Int = 0,  // The marks that take memory. One that's gone does until a sweep.
   sweep_from: Moment? = none,  // A sweep would free nothing before then.
 }
 
@@ -29,7 +30,7 @@ pub fn Caps.new() -> Caps { Caps {} }
 pub fn Caps.of(take by_campaign: Map<Name, Cap>, take seen: Map<Audience, Seen>) -> Caps {
   claim identical(result.by_campaign, old by_campaign) and identical(result.seen, old seen)
 
-  Caps { by_campaign, sweep_from: first_expiry(seen), seen }
+  Caps { by_campaign, size: count_marks(seen), sweep_from: first_expiry(seen), seen }
 }
 
 // ## Counts
@@ -168,7 +169,10 @@ pub fn Caps.book(edit self, id: BreakId, open: OpenBreak) {
     cap = @by_campaign.get(spot.campaign) else continue
     edit seen = @seen.get_or_insert(open.audience, Seen {})
     until = open.booked + Duration.from_seconds(cap.span)
-    seen.marks.get_or_insert(spot.campaign, []).push(Mark { until, holder: id })
+    edit marks = seen.marks.get_or_insert(spot.campaign, [])
+    if marks.is_empty() { marks.reserve(1) }  // Most never have a second.
+    marks.push(Mark { until, holder: id })
+    @size += 1
     @sweep_from = min(@sweep_from else until, until)
   }
 }
@@ -242,6 +246,7 @@ pub fn Caps.sweep(edit self, now: Moment) {
   for at in 0..@seen.size { @seen.value_at(at).sweep(now) }
   @seen.retain((_, seen) => not seen.marks.is_empty())
   @seen.shrink_to_fit()
+  @size = count_marks(@seen)
   @sweep_from = first_expiry(@seen)
 }
 
@@ -258,6 +263,15 @@ fn Seen.sweep(edit self, now: Moment) {
 
   @marks.retain((_, marks) => not marks.is_empty())
   @marks.shrink_to_fit()
+}
+
+fn count_marks(audiences: Map<Audience, Seen>) -> Int {
+  var count = 0
+  for _, seen in audiences {
+    for _, marks in seen.marks { count += marks.size }
+  }
+
+  count
 }
 
 fn first_expiry(audiences: Map<Audience, Seen>) -> Moment? {

@@ -52,11 +52,13 @@ pub fn run() {
 
 fn keep_books() {
   var books = Books(database.state()), batch_time = least_batch_time, had_memory = true
+  var next_sweep = Clock.monotonic()
   loop {
     is_quiet =
       not desk.orders_changed.wait_until(quiet_time, () => Desk.has_orders() or Desk.is_stopped())
     books.reload_if_stale()
     release_unsent(edit books)
+    sweep_if_short(edit books, edit next_sweep)
     batch = serve_for(edit books, batch_time)
 
     // A batch is as long as a save, so a slow disk gets fewer syncs and a quick one answers sooner.
@@ -67,7 +69,7 @@ fn keep_books() {
 
     has_memory = books.has_memory_for_breaks()
     if had_memory and not has_memory {
-      Log.line("memory is short, so calls get filler until breaks end")
+      Log.line("memory is short, so calls get filler until breaks end or spots stop counting")
     }
 
     had_memory = has_memory
@@ -107,6 +109,17 @@ fn release_unsent(edit books: Books) {
   }
 
   Desk.clear_unsent()
+}
+
+// Calls that get filler add nothing to the log, so no fold would come due while they kept coming.
+// This leaves four fifths of the time for orders.
+fn sweep_if_short(edit books: Books, edit next_sweep: MonotonicTime) {
+  if not books.ledger.caps.is_sweep_due(Clock.now()) or books.has_memory_for_breaks() { return }
+  start = Clock.monotonic()
+  if start < next_sweep { return }
+  fold(edit books)
+  finished = Clock.monotonic()
+  next_sweep = finished + 4 * (finished - start)
 }
 
 fn fold(edit books: Books) {

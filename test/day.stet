@@ -1,5 +1,5 @@
-// Plays two days of cricket through the built server, one with small quotas and one with large.
-// It checks every lineup and every count, and prints what each day cost.
+// Plays days of cricket through the built server, with small quotas and with large, and then with
+// every campaign capped too. It checks every lineup and every count, and prints what each day cost.
 //
 // This starts in an empty folder, with the program's path in PROGRAM and a free port in PORT.
 import exec
@@ -15,6 +15,8 @@ const category_count = 30
 const language_count = 10
 const region_count = 50
 const break_count = 100
+const cap_showings = 2
+const cap_span = 600
 
 // An empty list of languages or regions means all of them.
 data Campaign {
@@ -24,6 +26,7 @@ data Campaign {
   quota: Int,
   languages: List<Int>,
   regions: List<Int>,
+  is_capped: Bool = false,
   shown: Int = 0,
 }
 
@@ -35,6 +38,7 @@ type Feed {
   lineup: Text = "",
   settled: Text = "",
   waited: Duration = 0s,
+  seen: Map<Int, Int> = Map(),  // The showings of each campaign.
 }
 
 data Score {
@@ -92,6 +96,8 @@ fn add_campaigns(edit desk: listener.Connection, edit rng: random.Rng, campaigns
     reach = "{reach_text("language", it.languages)} {reach_text("region", it.regions)}"
     terms = "category-{it.category} {it.seconds} {it.price} {it.quota} {dates} {reach}"
     check(send(edit desk, "CAMPAIGN ad-{number} {terms}") == "OK", "a campaign was refused")
+    if not it.is_capped { continue }
+    check(send(edit desk, "CAP ad-{number} {cap_showings} {cap_span}") == "OK", "a cap was refused")
   }
 }
 
@@ -99,12 +105,17 @@ fn number_in(word: Str?) -> Int { word?.to_int() else panic("a reply is malforme
 fn covers(reach: [Int], number: Int) -> Bool { reach.is_empty() or reach.has(number) }
 
 // Checks what a feed was told, and counts the spots that it showed. Returns their price.
-fn audit(feed: Feed, edit campaigns: [Campaign], length: Int, played: Int) -> Int {
+fn audit(edit feed: Feed, edit campaigns: [Campaign], length: Int, played: Int) -> Int {
   words = feed.lineup.words().list()
   ["LINEUP", _, .., filler] = words else panic("a reply is malformed")
   var billed = 0, shown = 0, seconds = 0, previous = -1
   for word in words[2..words.size - 1] {
-    edit campaign = campaigns[number_in(word.cut(':').0.strip_prefix("ad-"))]
+    number = number_in(word.cut(':').0.strip_prefix("ad-"))
+    edit campaign = campaigns[number]
+    check(
+      not campaign.is_capped or (feed.seen.get(number) else 0) < cap_showings,
+      "a cap was passed",
+    )
     check(campaign.category != previous, "rivals are side by side")
     check(covers(campaign.languages, feed.language), "a spot aired in the wrong language")
     check(covers(campaign.regions, feed.region), "a spot aired in the wrong region")
@@ -112,6 +123,7 @@ fn audit(feed: Feed, edit campaigns: [Campaign], length: Int, played: Int) -> In
     seconds += campaign.seconds
     if seconds <= played {
       campaign.shown += 1
+      feed.seen.increment(number)
       shown += 1
       billed += campaign.price
     }
@@ -146,11 +158,11 @@ fn play_break(
 
   score.asking += resumed - wicket
   score.reporting += Clock.monotonic() - resumed
-  for feed in feeds {
+  for edit feed in feeds {
     score.waits.push(feed.waited)
     if feed.lineup == "FILLER {length}" { continue }
     score.served += 1
-    score.billed += audit(feed, edit campaigns, length, played)
+    score.billed += audit(edit feed, edit campaigns, length, played)
   }
 }
 
@@ -172,10 +184,21 @@ fn check_counts(edit desk: listener.Connection, campaigns: [Campaign]) {
   }
 }
 
-fn play_day(port: net.Port, least_quota: Int, most_quota: Int) -> Score {
+// The day is played in less than a cap's span, so every spot that was shown still counts.
+fn check_seen(edit desk: listener.Connection, feed: Feed) {
+  for number, count in feed.seen {
+    reply = send(edit desk, "SEEN ad-{number} language-{feed.language} region-{feed.region}")
+    check(reply.contains(" counted={count} "), "an audience's count is wrong")
+  }
+}
+
+fn play_day(port: net.Port, least_quota: Int, most_quota: Int, is_capped: Bool) -> Score {
   var rng = random.new(least_quota), desk = sign_in(port, "desk"), score = Score {}
-  var campaigns =
-    List.filled_by(campaign_count, _ => draw_campaign(edit rng, least_quota, most_quota))
+  var campaigns = List.filled_by(campaign_count, _ => Campaign {
+    ..draw_campaign(edit rng, least_quota, most_quota),
+    is_capped,
+  })
+
   add_campaigns(edit desk, edit rng, campaigns)
   var feeds = List.filled_by(language_count * region_count, i => Feed {
     connection: sign_in(port, "feed"),
@@ -186,6 +209,10 @@ fn play_day(port: net.Port, least_quota: Int, most_quota: Int) -> Score {
   for _ in 0..break_count { play_break(edit feeds, edit campaigns, edit rng, edit score) }
   wait_for_releases(edit desk)
   check_counts(edit desk, campaigns)
+  if is_capped {
+    for i in 0..feeds.size by 99 { check_seen(edit desk, feeds[i]) }
+  }
+
   score
 }
 
@@ -224,14 +251,21 @@ fn main() {
     exec.EnvVar { name: "PLAYERS", value: "feed:the-test-token-of-feed" },
   ]
   options = exec.Start { output: :pipe, error: :inherit, settings: tokens }
-  for (least_quota, most_quota) in [(5, 200), (1_000, 9_000)] {
-    words = ["--listen", "127.0.0.1:{port}", "--data", "data-{least_quota}"]
+  for (least_quota, most_quota, is_capped) in [
+    (5, 200, false),
+    (1_000, 9_000, false),
+    (5, 200, true),
+    (1_000, 9_000, true),
+  ] {
+    words = ["--listen", "127.0.0.1:{port}", "--data", "data-{least_quota}-{is_capped}"]
     :started(server) =
       exec.start(exec.any_program(program, words), options) else panic("the server didn't start")
     check(Exec.stream(server, :output)?.next() is not none, "the server didn't start")
 
-    Console.print("quotas of {least_quota} to {most_quota}:")
-    score = play_day(port, least_quota, most_quota)
+    Console.print(
+      "quotas of {least_quota} to {most_quota}{if is_capped { ", with caps" } else { "" }}:"
+    )
+    score = play_day(port, least_quota, most_quota, is_capped)
     check(score.served > 0, "no call had a lineup")
     report(score)
     stop(server)

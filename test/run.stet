@@ -178,6 +178,89 @@ fn hoard(port: net.Port, name_size: Size, spots: Int) {
   stop(second)
 }
 
+// Asks for a break for a new audience, and plays it. Returns false if it got filler.
+fn play_to(edit connection: listener.Connection, name: Str, spots: Int, played_ms: Int) -> Bool {
+  reply = send(edit connection, "BREAK {name} {name} {spots} 10000")
+  if reply == "FILLER {spots}" { return false }
+  id = (reply.strip_prefix("LINEUP ") else panic("a reply is malformed")).cut(' ').0
+  check(send(edit connection, "END {id} {played_ms}").starts_with("OK "), "a break wasn't ended")
+  true
+}
+
+// Has 16 feeds name up to `most` audiences each, until they're refused. Returns how many they did.
+fn name_audiences(port: net.Port, round: Int, spots: Int, played_ms: Int, most: Int) -> Int {
+  tasks
+    .map_index(16, feed => with_call(port, "feed", connection => {
+      for i in 0..most {
+        if not play_to(edit connection, "{round}-{feed}-{i}".pad_end(32, '-'), spots, played_ms) {
+          return i
+        }
+      }
+
+      most
+    }))
+    .sum()
+}
+
+fn command_each(port: net.Port, count: Int, line: fn(Text) -> Text) {
+  with_call(port, "desk", connection => {
+    for i in 0..count {
+      check(send(edit connection, line(i.zero_pad(32))) == "OK", "a command was refused")
+    }
+  })
+}
+
+// Keeps calling, so that the server is never quiet, and returns whether it's served in the end.
+fn is_served_again(port: net.Port, spots: Int) -> Bool {
+  with_call(port, "feed", connection => {
+    for _ in 0..300 {
+      if play_to(edit connection, "again", spots, 0) { return true }
+      _ = tasks.sleep(100ms)
+    }
+
+    false
+  })
+}
+
+// A player that names ever more audiences fills a small server's memory with what they've seen.
+fn roam(port: net.Port, spots: Int, played_ms: Int) {
+  folder = "roam-{spots}-{played_ms}"
+  first = start(port, folder, "64M")
+  terms = "1 1000 1000000000 2000-01-01T00:00:00Z 9000-01-01T00:00:00Z * *"
+  command_each(port, spots, name => "CAMPAIGN {name} {name} {terms}")
+  command_each(port, spots, name => "CAP {name} 1 86400")
+  if played_ms < 1_000 * spots {
+    // Most of these spots are released, so they mustn't take memory for good.
+    for round in 0..3 {
+      _ = name_audiences(port, round, spots, played_ms, 20)
+      check(is_served_again(port, spots), "released spots have used up the memory")
+    }
+
+    return stop(first)
+  }
+
+  named = name_audiences(port, 0, spots, played_ms, 10_000)
+  check(named * spots >= 10_000, "few spots were counted")
+  check(named < 16 * 10_000, "no call was refused")
+  _ = exec.stop(first, :kill, 10s)
+
+  second = start(port, folder, "64M")
+  audience = "0-0-0".pad_end(32, '-')
+  seen = with_call(port, "desk", it => send(edit it, "SEEN {0.zero_pad(32)} {audience} {audience}"))
+  check(seen.starts_with("OK cap=1 span=86400 counted=1 "), "a count was lost")
+  command_each(port, spots, name => "UNCAP {name}")
+  check(is_served_again(port, spots), "UNCAP freed no memory")
+
+  // As many again fit, over and over, if they stop counting.
+  command_each(port, spots, name => "CAP {name} 1 1")
+  for round in 1..=3 {
+    _ = name_audiences(port, round, spots, played_ms, named / 16)
+    check(is_served_again(port, spots), "spots that no longer count have piled up")
+  }
+
+  stop(second)
+}
+
 fn main() {
   port = settings.port("PORT") else panic("PORT isn't set")
   first = start(port)
@@ -195,4 +278,7 @@ fn main() {
   for name_size in [1, 12, 32] {
     for spots in [2, 20, 600] { hoard(port, name_size, spots) }
   }
+
+  for spots in [1, 20, 600] { roam(port, spots, 1_000 * spots) }
+  roam(port, 600, 1_000)
 }
