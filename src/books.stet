@@ -49,6 +49,7 @@ pub type Books {
   page_count: Size,        // The store's log has this many pages, unless the ledger is stale.
   log_growth: Int,         // About how many bytes have been logged since a fold was last tried.
   held_spots: Int,         // In all the open breaks.
+  marks: Int,              // Those that take memory. One that's been released does until a sweep.
   last_stamp: Int,         // The time in the latest id.
   secrets: List<u8> = [],  // Random bytes for the next ids.
 }
@@ -80,6 +81,7 @@ pub fn Books.new(state: State) -> Books {
   proof journal.empty_page_leads_nowhere(Page {}, ledger, ledger)
   Books {
     saved: proof_only(ledger),
+    marks: ledger.caps.count_marks(),
     ledger,
     page_count: state.log.size(),
     log_growth,
@@ -168,6 +170,13 @@ pub fn Books.remove_campaign(edit self, name: Name) {
 }
 
 pub fn Books.set_cap(edit self, name: Name, cap: Cap?) {
+  claim succeeds == (old @ledger).campaigns.has(name)
+  claim if succeeds {
+    ledger.is_cap_set(old @ledger, name, cap, @ledger)
+  } else {
+    identical(@ledger, old @ledger)
+  }
+
   @ledger.set_cap(name, cap)
   journal.write(edit @unsaved, :set_cap(name, cap))
 }
@@ -178,7 +187,7 @@ pub fn Books.has_memory_for_breaks(self) -> Bool {
     memory_per_break * @ledger.breaks.size
       + memory_per_spot * @held_spots
       + memory_per_audience * @ledger.caps.seen.size
-      + memory_per_mark * @ledger.caps.size
+      + memory_per_mark * @marks
   )
 }
 
@@ -202,6 +211,7 @@ pub fn Books.open_break(edit self, id: BreakId, take open: OpenBreak) {
 
   opened = @ledger.breaks[id]
   @held_spots += opened.lineup.spots.size
+  @marks += opened.lineup.spots.count(spot => @ledger.caps.by_campaign.has(spot.campaign))
   reprice(edit @shelves, @ledger, opened.lineup.spots)
   journal.write(edit @unsaved, journal.opening(id, opened))
 }
@@ -333,6 +343,7 @@ pub fn Books.fold(edit self, now: Moment) {
   is_sweeping = @ledger.caps.is_sweep_due(now)
   if is_sweeping {
     @ledger.sweep(now)
+    @marks = @ledger.caps.count_marks()
     @saved = proof_only(@ledger)
     proof journal.empty_page_leads_nowhere(@unsaved, @saved, @ledger)
   }

@@ -1,7 +1,7 @@
 // The campaigns' caps, and the spots that count toward them for each audience. Other modules can't
 // write its fields.
 import bytes { Bytes }
-import ./lineup { Spot }
+import ./lineup { Lineup, Spot }
 import ./offers { Audience }
 import ./state { OpenBreak }
 import ./units { BreakId, CapShowings, Name, Span }
@@ -21,7 +21,6 @@ pub Seen is Bytes
 pub type Caps {
   pub readonly by_campaign: Map<Name, Cap> = Map(),
   pub readonly seen: Map<Audience, Seen> = Map(),
-  pub readonly size: Int = 0,  // The marks that take memory. One that's gone does until a sweep.
   sweep_from: Moment? = none,  // A sweep would free nothing before then.
 }
 
@@ -30,15 +29,17 @@ pub fn Caps.new() -> Caps { Caps {} }
 pub fn Caps.of(take by_campaign: Map<Name, Cap>, take seen: Map<Audience, Seen>) -> Caps {
   claim identical(result.by_campaign, old by_campaign) and identical(result.seen, old seen)
 
-  Caps { by_campaign, size: count_marks(seen), sweep_from: first_expiry(seen), seen }
+  Caps { by_campaign, sweep_from: first_expiry(seen), seen }
 }
 
 // ## Counts
 
 pub spec fn Caps.marks(self, audience: Audience, name: Name) -> [Mark] {
   seen = @seen.get(audience) else return []
-  seen.marks.get(name) else []
+  seen.of(name)
 }
+
+spec fn Seen.of(self, name: Name) -> [Mark] { @marks.get(name) else [] }
 
 // How many of a campaign's spots count for an audience at this time.
 pub spec fn Caps.counted(self, audience: Audience, name: Name, now: Moment) -> Int {
@@ -100,19 +101,51 @@ pub fn Caps.standing(self, audience: Audience, name: Name, now: Moment) -> Stand
   cap = try @by_campaign.get(name)
   marks = @seen.get(audience)?.marks.get(name) else return Standing { cap, counted: 0, wait: 0 }
   var opens = now
-  for mark in marks {
-    if mark.until > opens and marks.count(other => other.until >= mark.until) >= cap.showings {
+  for at, mark in marks {
+    invariant opens == now or (opens > now and count_lasting(marks, opens) >= cap.showings)
+    invariant every done in marks[..at] {
+      done.until <= opens or count_lasting(marks, done.until) < cap.showings
+    }
+
+    if mark.until > opens and count_lasting(marks, mark.until) >= cap.showings {
       opens = mark.until
+    }
+  }
+
+  prove every later: Moment {
+    if later >= now {
+      (marks.count(mark => later < mark.until) >= cap.showings) == (later < opens)
+    }
+  } by {
+    next_to_expire(marks, later)
+    prove if later < opens {
+      marks.count(mark => later < mark.until) >= count_lasting(marks, opens)
     }
   }
 
   Standing { cap, counted: count_at(marks, now), wait: (opens - now).micros().ceil_div(1_000_000) }
 }
 
+fn count_lasting(marks: [Mark], until: Moment) -> Size { marks.count(mark => mark.until >= until) }
+
+// The marks that count at some time all last as long as one of them.
+proof fn next_to_expire(marks: [Mark], now: Moment) {
+  claim marks.count(mark => now < mark.until) == 0 or any next in marks {
+    now < next.until
+      and marks.count(mark => mark.until >= next.until) >= marks.count(mark => now < mark.until)
+  }
+
+  if marks.filter(mark => now < mark.until).min_by(mark => mark.until) is some(next) {
+    prove marks.has(next) and every mark in marks { mark.until <= now or mark.until >= next.until }
+    prove marks.count(mark => mark.until >= next.until) >= marks.count(mark => now < mark.until)
+  }
+}
+
 // ## Changes
 
 // They have the same caps and marks, however those are laid out.
 pub spec fn is_same(a: Caps, b: Caps) -> Bool {
+  opaque
   a.by_campaign == b.by_campaign
     and every audience: Audience, name: Name { a.marks(audience, name) == b.marks(audience, name) }
 }
@@ -165,14 +198,23 @@ spec fn with_mark(marks: [Mark], cap: Cap?, id: BreakId, booked: Moment) -> [Mar
 pub fn Caps.book(edit self, id: BreakId, open: OpenBreak) {
   claim is_booked(old self, id, open, self)
 
-  for spot in open.lineup.spots {
+  for at, spot in open.lineup.spots {
+    invariant every audience: Audience, name: Name {
+      was = (old self).marks(audience, name)
+      @marks(audience, name)
+        == if audience == open.audience and open.lineup.spots[..at].any(it => it.campaign == name) {
+          with_mark(was, @by_campaign.get(name), id, open.booked)
+        } else {
+          was
+        }
+    }
+
     cap = @by_campaign.get(spot.campaign) else continue
     edit seen = @seen.get_or_insert(open.audience, Seen {})
     until = open.booked + Duration.from_seconds(cap.span)
     edit marks = seen.marks.get_or_insert(spot.campaign, [])
     if marks.is_empty() { marks.reserve(1) }  // Most never have a second.
     marks.push(Mark { until, holder: id })
-    @size += 1
     @sweep_from = min(@sweep_from else until, until)
   }
 }
@@ -211,10 +253,38 @@ pub fn Caps.settle(edit self, id: BreakId, open: OpenBreak, shown: Size) {
   claim is_settled(old self, id, open, shown, self)
 
   edit seen = @seen.get(open.audience) else return
-  for at, spot in open.lineup.spots {
-    edit marks = seen.marks.get(spot.campaign) else continue
+  seen.settle(id, open.lineup, shown)
+  if shown < open.lineup.spots.size { @sweep_from = Moment.epoch() }
+}
+
+fn Seen.settle(edit self, id: BreakId, lineup: Lineup, shown: Size) {
+  proved require shown <= lineup.spots.size
+  claim never panics
+  claim @is_settled_from(old self, id, lineup.spots, lineup.spots[..shown])
+
+  for at, spot in lineup.spots {
+    invariant @is_settled_from(old self, id, lineup.spots[..at], lineup.spots[..shown])
+
+    prove lineup.spots[..shown].any(it => it.campaign == spot.campaign) == (at < shown)
+    edit marks = @marks.get(spot.campaign) else continue
     settle_marks(edit marks, id, at < shown)
-    if at >= shown { @sweep_from = Moment.epoch() }
+  }
+}
+
+spec fn Seen.is_settled_from(
+  self,
+  before: Seen,
+  id: BreakId,
+  spots: [Spot],
+  shown: [Spot],
+) -> Bool {
+  every name: Name {
+    @of(name)
+      == if spots.any(spot => spot.campaign == name) {
+        settled(before.of(name), id, shown.any(spot => spot.campaign == name))
+      } else {
+        before.of(name)
+      }
   }
 }
 
@@ -246,16 +316,21 @@ pub fn Caps.sweep(edit self, now: Moment) {
   for at in 0..@seen.size { @seen.value_at(at).sweep(now) }
   @seen.retain((_, seen) => not seen.marks.is_empty())
   @seen.shrink_to_fit()
-  @size = count_marks(@seen)
   @sweep_from = first_expiry(@seen)
 }
 
 fn Seen.sweep(edit self, now: Moment) {
   claim every name: Name {
-    (@marks.get(name) else []) == ((old @marks).get(name) else []).filter(mark => now < mark.until)
+    @of(name) == (old self).of(name).filter(mark => now < mark.until)
   }
 
   for at in 0..@marks.size {
+    invariant @marks.keys() == (old @marks).keys() and every i in 0..@marks.size {
+      was = (old @marks).value_at(i)
+      @marks.value_at(i)[..]
+        == if i < at { was.filter(mark => now < mark.until)[..] } else { was[..] }
+    }
+
     edit marks = @marks.value_at(at)
     marks.retain(mark => now < mark.until)
     marks.shrink_to_fit()
@@ -265,10 +340,11 @@ fn Seen.sweep(edit self, now: Moment) {
   @marks.shrink_to_fit()
 }
 
-fn count_marks(audiences: Map<Audience, Seen>) -> Int {
+// Returns how many marks take memory. An empty list that hasn't been swept takes as much as one.
+pub fn Caps.count_marks(self) -> Int {
   var count = 0
-  for _, seen in audiences {
-    for _, marks in seen.marks { count += marks.size }
+  for _, seen in @seen {
+    for _, marks in seen.marks { count += max(marks.size, 1) }
   }
 
   count
@@ -283,4 +359,55 @@ fn first_expiry(audiences: Map<Audience, Seen>) -> Moment? {
   }
 
   first
+}
+
+// ## What follows from those
+
+// **Release.** A spot that's released leaves its campaign's marks as they were before its booking.
+pub proof fn release_undoes_booking(
+  before: Caps,
+  id: BreakId,
+  open: OpenBreak,
+  booked: Caps,
+  shown: Int,
+  after: Caps,
+) {
+  require is_booked(before, id, open, booked), is_settled(booked, id, open, shown, after)
+  claim every audience: Audience, name: Name {
+    if not open.lineup.spots[..shown].any(spot => spot.campaign == name)
+        and before.marks(audience, name).all(mark => mark.holder != id) {
+      after.marks(audience, name) == before.marks(audience, name)
+    }
+  }
+}
+
+// A sweep changes no count, then or later.
+pub proof fn sweep_keeps_counts(before: Caps, now: Moment, after: Caps, later: Moment) {
+  require is_swept(before, now, after), now <= later
+  claim every audience: Audience, name: Name {
+    after.counted(audience, name, later) == before.counted(audience, name, later)
+  }
+}
+
+// What a change leads to doesn't depend on how the marks were laid out.
+pub proof fn any_layout(a: Caps, b: Caps, after: Caps) {
+  require is_same(a, b)
+  claim is_same(a, after) == is_same(b, after)
+  claim every name: Name, cap: Cap? {
+    if is_set(a, name, cap, after) { is_set(b, name, cap, after) }
+  }
+
+  claim every id: BreakId, open: OpenBreak {
+    if is_booked(a, id, open, after) { is_booked(b, id, open, after) }
+  }
+
+  claim every id: BreakId, open: OpenBreak, shown: Int {
+    if is_settled(a, id, open, shown, after) { is_settled(b, id, open, shown, after) }
+  }
+}
+
+pub proof fn same_by_rows(a: Caps, b: Caps) {
+  require a.by_campaign == b.by_campaign
+  require every audience: Audience { a.seen.get(audience) == b.seen.get(audience) }
+  claim is_same(a, b)
 }

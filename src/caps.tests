@@ -1,5 +1,3 @@
-import ./lineup { Lineup }
-
 const start = Moment.epoch() + 10h
 const hindi = Audience { language: "hi", region: "north" }
 
@@ -81,7 +79,7 @@ test "a sweep leaves only the marks that still count, and is due just when it wo
   caps.book("late", break_of(["fizz"], 2s))
   expect not caps.is_sweep_due(start + 5s - 1us) and caps.is_sweep_due(start + 5s)
   caps.sweep(start + 5s)
-  expect caps.seen.keys() == [hindi] and caps.size == 1 and caps.fizz_at(5s) == (1, 0)
+  expect caps.seen.keys() == [hindi] and caps.count_marks() == 1 and caps.fizz_at(5s) == (1, 0)
   expect not caps.is_sweep_due(start + 5s)
 
   // Ending a break whose mark has been swept frees nothing else.
@@ -99,5 +97,5 @@ test "a sweep leaves only the marks that still count, and is due just when it wo
 
   expect caps.is_sweep_due(start + 5s)
   caps.sweep(start + 5s)
-  expect caps.seen.is_empty() and caps.size == 0 and not caps.is_sweep_due(start + 24h)
+  expect caps.seen.is_empty() and not caps.is_sweep_due(start + 24h)
 }

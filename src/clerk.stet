@@ -8,7 +8,8 @@ import ./books { Books, Stale }
 import ./desk { Answer, Assignment, Call, Desk, Job, Order, TicketId }
 import ./lineup { Lineup }
 import ./ledger { Ledger }
-import ./units { BreakId }
+import ./offers { Audience }
+import ./units { BreakId, Name }
 import ./protocol { Command }
 import ./state { database, OpenBreak }
 
@@ -290,6 +291,14 @@ fn hold(edit books: Books, call: Call, take lineup: Lineup, now: Moment) -> Answ
     ledger.is_same((old books).ledger, books.ledger)
   }
 
+  // **Caps.** No booking takes any audience's count past its cap, or adds to one that's past it.
+  claim every audience: Audience, name: Name {
+    if books.ledger.caps.by_campaign.get(name) is some(cap) {
+      books.ledger.caps.counted(audience, name, now)
+        <= max(cap.showings, (old books).ledger.caps.counted(audience, name, now))
+    }
+  }
+
   if lineup.spots.is_empty() { return :unserved }
 
   // The shelves only propose a spot. Its campaign's own terms decide.
@@ -324,6 +333,12 @@ fn run_command(edit books: Books, caller: Caller, command: Command) -> Text {
     shown = lineup.completed(played_ms)
     ledger.is_ended(was, id, shown, books.ledger)
       and result == "OK shown={shown} released={lineup.spots.size - shown}"
+  }
+
+  // An operator's CAP or UNCAP of a campaign is done as it was given.
+  claim if command is :set_cap(name, cap) {
+    succeeds == (caller is :operator and was.campaigns.has(name))
+      and if succeeds { ledger.is_cap_set(was, name, cap, books.ledger) }
   }
 
   // A rejection changes nothing, and a player can only list and end breaks.

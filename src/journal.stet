@@ -220,12 +220,40 @@ fn load_caps(state: State) -> Caps? {
     if tables_hold(state, saved) { result is some(loaded) and caps.is_same(loaded, saved.caps) }
   }
 
-  var seen = Map<Audience, Seen>()
-  for audience, packed in state.audiences.all().to_map() {
-    seen[audience] = try bytes.try_decode<Seen>(packed.seen)
+  found = Caps.of(state.caps.all().to_map(), try unpack(state.audiences.all().to_map()))
+  prove every saved: Ledger {
+    if tables_hold(state, saved) { caps.is_same(found, saved.caps) }
+  } by {
+    caps.same_by_rows(found, saved.caps)
   }
 
-  Caps.of(state.caps.all().to_map(), seen)
+  found
+}
+
+fn unpack(rows: Map<Audience, Packed>) -> Map<Audience, Seen>? {
+  claim every saved: Map<Audience, Seen> {
+    if (every audience: Audience { packs(rows.get(audience), saved.get(audience)) }) {
+      result is some(found)
+        and every audience: Audience { found.get(audience) == saved.get(audience) }
+    }
+  }
+
+  var audiences = Map<Audience, Seen>()
+  for audience, packed in rows {
+    invariant every other: Audience {
+      if rows.has(other) and not _rest.has(other) {
+        audiences.has(other) and every seen: Seen {
+          if bytes.spells(rows[other].seen, seen) { audiences[other] == seen }
+        }
+      } else {
+        not audiences.has(other)
+      }
+    }
+
+    audiences[audience] = try bytes.try_decode<Seen>(packed.seen)
+  }
+
+  audiences
 }
 
 pub fn add_page(edit state: State, page: Page) {
@@ -272,6 +300,9 @@ fn replay_page(edit ledger: Ledger, page: Page) {
     } by {
       prove done < history.entries.size
       prove entry == history.entries[done]
+      same_both_ways(before, history.ledgers[done])
+      prove records(history.entries[done], history.ledgers[done], history.ledgers[done + 1])
+      same_entry(entry, history.entries[done], history.ledgers[done], history.ledgers[done + 1])
       any_order(entry, history.ledgers[done], before, history.ledgers[done + 1])
     }
 
@@ -283,6 +314,13 @@ fn replay_page(edit ledger: Ledger, page: Page) {
     }
 
     spec done += 1
+  }
+
+  prove every after: Ledger, history: History {
+    if history.runs(old ledger, page.entries, after) { is_same(ledger, after) }
+  } by {
+    prove done == history.entries.size
+    same_as_one(ledger, after, history.ledgers[done])
   }
 }
 

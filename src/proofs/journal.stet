@@ -20,6 +20,25 @@ proof fn any_order(entry: Entry, a: Ledger, b: Ledger, after: Ledger) {
   claim records(entry, b, after)
 
   ledger.same_breaks_count_alike(a, b)
+  caps.any_layout(a.caps, b.caps, after.caps)
+  prove records(entry, b, after) by { cases entry }
+}
+
+proof fn same_both_ways(a: Ledger, b: Ledger) {
+  require is_same(a, b)
+  claim is_same(b, a)
+}
+
+proof fn same_as_one(a: Ledger, b: Ledger, one: Ledger) {
+  require is_same(a, one), is_same(b, one)
+  claim is_same(a, b)
+}
+
+proof fn same_entry(entry: Entry, logged: Entry, before: Ledger, after: Ledger) {
+  require entry == logged, records(logged, before, after)
+  claim records(entry, before, after)
+
+  prove records(entry, before, after) by { cases entry }
 }
 
 pub proof fn empty_page_leads_nowhere(page: Page, a: Ledger, b: Ledger) {
@@ -70,6 +89,7 @@ pub proof fn leads_from_same(a: Ledger, b: Ledger, page: Page, after: Ledger) {
 proof fn one_more_page(was: State, before: Ledger, page: Page, state: State, after: Ledger) {
   require stores(was, before), leads(before, page, after)
   require identical(state.campaigns, was.campaigns), identical(state.breaks, was.breaks)
+  require identical(state.caps, was.caps), identical(state.audiences, was.audiences)
   require state.log.size() == was.log.size() + 1,
     identical(state.log.row(was.log.size()), some(page))
   require every number in 0..was.log.size() {
