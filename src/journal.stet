@@ -183,6 +183,7 @@ pub fn load(state: State) -> Ledger {
     prove every stages: Stages {
       if stages.are_in(state) { leads(ledger, page, stages.ledgers[number + 1]) }
     } by {
+      same_both_ways(ledger, stages.ledgers[number])
       leads_from_same(stages.ledgers[number], ledger, page, stages.ledgers[number + 1])
     }
 
@@ -191,6 +192,8 @@ pub fn load(state: State) -> Ledger {
 
   prove every saved: Ledger, stages: Stages {
     if stages.end_in(state, saved) { is_same(ledger, saved) }
+  } by {
+    same_as_one(ledger, saved, stages.ledgers[state.log.size()])
   }
 
   ledger

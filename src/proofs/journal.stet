@@ -83,6 +83,10 @@ pub proof fn leads_from_same(a: Ledger, b: Ledger, page: Page, after: Ledger) {
 
   prove every history: History {
     if history.runs(a, page.entries, after) { history.runs(b, page.entries, after) }
+  } by {
+    same_both_ways(a, b)
+    same_both_ways(a, history.ledgers[0])
+    same_as_one(b, history.ledgers[0], a)
   }
 }
 
