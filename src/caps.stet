@@ -1,5 +1,7 @@
 // The campaigns' caps, and the spots that count toward them for each audience. Other modules can't
 // write its fields.
+part proofs/caps
+
 import bytes { Bytes }
 import ./lineup { Lineup, Spot }
 import ./offers { Audience }
@@ -118,28 +120,12 @@ pub fn Caps.standing(self, audience: Audience, name: Name, now: Moment) -> Stand
     }
   } by {
     next_to_expire(marks, later)
-    prove if later < opens {
-      marks.count(mark => later < mark.until) >= count_lasting(marks, opens)
-    }
   }
 
   Standing { cap, counted: count_at(marks, now), wait: (opens - now).micros().ceil_div(1_000_000) }
 }
 
 fn count_lasting(marks: [Mark], until: Moment) -> Size { marks.count(mark => mark.until >= until) }
-
-// The marks that count at some time all last as long as one of them.
-proof fn next_to_expire(marks: [Mark], now: Moment) {
-  claim marks.count(mark => now < mark.until) == 0 or any next in marks {
-    now < next.until
-      and marks.count(mark => mark.until >= next.until) >= marks.count(mark => now < mark.until)
-  }
-
-  if marks.filter(mark => now < mark.until).min_by(mark => mark.until) is some(next) {
-    prove marks.has(next) and every mark in marks { mark.until <= now or mark.until >= next.until }
-    prove marks.count(mark => mark.until >= next.until) >= marks.count(mark => now < mark.until)
-  }
-}
 
 // ## Changes
 
@@ -265,7 +251,6 @@ fn Seen.settle(edit self, id: BreakId, lineup: Lineup, shown: Size) {
   for at, spot in lineup.spots {
     invariant @is_settled_from(old self, id, lineup.spots[..at], lineup.spots[..shown])
 
-    prove lineup.spots[..shown].any(it => it.campaign == spot.campaign) == (at < shown)
     edit marks = @marks.get(spot.campaign) else continue
     settle_marks(edit marks, id, at < shown)
   }
@@ -387,27 +372,4 @@ pub proof fn sweep_keeps_counts(before: Caps, now: Moment, after: Caps, later: M
   claim every audience: Audience, name: Name {
     after.counted(audience, name, later) == before.counted(audience, name, later)
   }
-}
-
-// What a change leads to doesn't depend on how the marks were laid out.
-pub proof fn any_layout(a: Caps, b: Caps, after: Caps) {
-  require is_same(a, b)
-  claim is_same(a, after) == is_same(b, after)
-  claim every name: Name, cap: Cap? {
-    if is_set(a, name, cap, after) { is_set(b, name, cap, after) }
-  }
-
-  claim every id: BreakId, open: OpenBreak {
-    if is_booked(a, id, open, after) { is_booked(b, id, open, after) }
-  }
-
-  claim every id: BreakId, open: OpenBreak, shown: Int {
-    if is_settled(a, id, open, shown, after) { is_settled(b, id, open, shown, after) }
-  }
-}
-
-pub proof fn same_by_rows(a: Caps, b: Caps) {
-  require a.by_campaign == b.by_campaign
-  require every audience: Audience { a.seen.get(audience) == b.seen.get(audience) }
-  claim is_same(a, b)
 }

@@ -184,7 +184,6 @@ pub fn load(state: State) -> Ledger {
       if stages.are_in(state) { leads(ledger, page, stages.ledgers[number + 1]) }
     } by {
       same_both_ways(ledger, stages.ledgers[number])
-      leads_from_same(stages.ledgers[number], ledger, page, stages.ledgers[number + 1])
     }
 
     replay_page(edit ledger, page)
@@ -301,11 +300,8 @@ fn replay_page(edit ledger: Ledger, page: Page) {
           and records(entry, before, history.ledgers[done + 1])
       }
     } by {
-      prove done < history.entries.size
       prove entry == history.entries[done]
       same_both_ways(before, history.ledgers[done])
-      prove records(history.entries[done], history.ledgers[done], history.ledgers[done + 1])
-      same_entry(entry, history.entries[done], history.ledgers[done], history.ledgers[done + 1])
       any_order(entry, history.ledgers[done], before, history.ledgers[done + 1])
     }
 
@@ -322,7 +318,6 @@ fn replay_page(edit ledger: Ledger, page: Page) {
   prove every after: Ledger, history: History {
     if history.runs(old ledger, page.entries, after) { is_same(ledger, after) }
   } by {
-    prove done == history.entries.size
     same_as_one(ledger, after, history.ledgers[done])
   }
 }

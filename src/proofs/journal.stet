@@ -34,13 +34,6 @@ proof fn same_as_one(a: Ledger, b: Ledger, one: Ledger) {
   claim is_same(a, b)
 }
 
-proof fn same_entry(entry: Entry, logged: Entry, before: Ledger, after: Ledger) {
-  require entry == logged, records(logged, before, after)
-  claim records(entry, before, after)
-
-  prove records(entry, before, after) by { cases entry }
-}
-
 pub proof fn empty_page_leads_nowhere(page: Page, a: Ledger, b: Ledger) {
   require page.entries.is_empty()
   claim leads(a, page, b) == is_same(a, b)
@@ -85,7 +78,6 @@ pub proof fn leads_from_same(a: Ledger, b: Ledger, page: Page, after: Ledger) {
     if history.runs(a, page.entries, after) { history.runs(b, page.entries, after) }
   } by {
     same_both_ways(a, b)
-    same_both_ways(a, history.ledgers[0])
     same_as_one(b, history.ledgers[0], a)
   }
 }
