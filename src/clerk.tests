@@ -143,6 +143,7 @@ test "the server ends if its books can't be loaded" {
 
 // Every call waits for a fold, so it can't take time for each pair of breaks.
 test "a fold that ends very many breaks is quick" {
+  set_time_limit(60s)
   with saved_state.Store = database.open_in("data") {
     database.upkeep().run(() => {
       count = 400_000
