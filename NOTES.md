@@ -28,16 +28,18 @@ None.
 - A caller that hangs up, or closes its sending side, while it waits for a lineup gets none and holds nothing.
 - A lineup that came too late, or whose save failed, is released. If the disk refuses that, the server tries again before each batch, and every 10 s. If it stops or crashes first, the break may be open although no caller got it, and `OPEN` shows it.
 - Of several lineups with the same worth, a lone call gets the one that the search comes to first, unless that takes over about a millisecond. When other requests are waiting, it may get any of them.
-- Requests are saved in batches, one batch at a time. So a slow disk also delays `STATUS`, `LIST` and `OPEN`, and a write that would have been rejected may get `ERR down` if its batch can't be saved.
-- Requests also wait while the log is folded into the tables, which takes about a quarter of a second after 8,000 breaks of 20 spots have ended.
-- On a full disk, calls get filler and `CAMPAIGN` gets `ERR down`, but `END` and `REMOVE` work for as long as the store's reserve lasts.
-- Calls get filler, and the server logs it, while the open breaks would need over 70% of its memory (`STET_MEMORY`), at about 1 KB for each held spot. `END` still works.
+- Requests are saved in batches, one batch at a time. So a slow disk also delays `STATUS`, `LIST`, `OPEN` and `SEEN`, and a write that would have been rejected may get `ERR down` if its batch can't be saved.
+- Requests also wait while the log is folded into the tables, which takes about a quarter of a second after 8,000 breaks of 20 spots have ended, or half a second while 400,000 audiences have spots that count.
+- On a full disk, calls get filler and `CAMPAIGN` and `CAP` get `ERR down`, but `END`, `REMOVE` and `UNCAP` work for as long as the store's reserve lasts.
+- Calls get filler, and the server logs it, while the open breaks and the caps' counts would need over 70% of its memory (`STET_MEMORY`). That's at about 1 KB for each held spot, 0.4 KB for each spot that counts toward a cap, and 1.5 KB for each audience that has any. `END` and `UNCAP` still work.
 - If a bug makes the server panic while it serves a batch, that batch's calls get filler and its other requests `ERR down`, and the server goes on from what's saved. It exits with 1 if that happens twice running with no request to blame, as when its data can't be loaded.
 - A campaign airs only if the whole break, counted from when it's booked, is within its dates.
 - Held spots count toward a campaign's pace, as if they'd been shown.
 - New terms don't change a break that's already open, and a quota can't go below what's shown and held. To stop a campaign, move its end into the past.
-- A campaign can't be removed while it's in an open break. Removing one forgets its counts.
+- A campaign can't be removed while it's in an open break. Removing one forgets its counts and its cap.
 - A spot counts toward its campaign's cap, for its break's language and region, from its booking until one span later, unless it's released first. The span is the one in force at the booking, and the booking's time is the one that `OPEN` shows, in whole milliseconds.
 - Spots that were booked while their campaign had no cap never count. Nor do those from before an `UNCAP` or a `REMOVE`.
 - A new number of showings applies at once to the spots that still count. No cap changes a break that's already open.
-- Spots that no longer count don't pile up in memory or on disk.
+- Spots that no longer count are forgotten at the next fold: when the log has grown, after 10 s with no requests, on SIGTERM, or when memory is short.
+- If the clock is set back, spots count for that much longer, but those that have been forgotten don't count again.
+- Once this build has saved anything about caps, a build from before them won't open the data.

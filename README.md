@@ -1,6 +1,6 @@
 # Filling the Cricket Break
 
-An ad selection server for live streams. A player asks for a break with an audience, a length and a deadline, and gets an ordered lineup of spots, padded with filler. The call stays open while the break plays. The player then says how much of it aired: finished spots count as shown, and the rest go back to their campaigns. Campaigns, counts and open breaks are kept on disk.
+An ad selection server for live streams. A player asks for a break with an audience, a length and a deadline, and gets an ordered lineup of spots, padded with filler. The call stays open while the break plays. The player then says how much of it aired: finished spots count as shown, and the rest go back to their campaigns. Campaigns, caps, counts and open breaks are kept on disk.
 
 ## Running it
 
@@ -8,7 +8,7 @@ An ad selection server for live streams. A player asks for a break with an audie
     export OPERATORS=desk:change-this-desk-token PLAYERS=feed:change-this-feed-token
     ./breaks --listen 127.0.0.1:9000 --data data
 
-Each variable holds `name:token` pairs, with commas between them. Use random tokens, and a private network, since the protocol isn't encrypted. It's lines of text over TCP, so `nc 127.0.0.1 9000` will do as a client. An operator sets up the campaigns:
+Each variable holds `name:token` pairs, with commas between them. Use random tokens of 16 bytes or more, and a private network, since the protocol isn't encrypted. It's lines of text over TCP, so `nc 127.0.0.1 9000` will do as a client. An operator sets up the campaigns:
 
     > AUTH change-this-desk-token
     OK
@@ -36,12 +36,15 @@ A connection begins with `AUTH token`. After that, each request gets one reply, 
 | player | `BREAK language region seconds deadline-ms` | `LINEUP id campaign:seconds … filler=seconds`, or `FILLER seconds`, which holds nothing and needs no `END` |
 | both | `END id played-ms` | `OK shown=n released=n`. Send it when the break is over or cut short |
 | both | `OPEN [after-id]` | `OK n`, and a line for each of up to 100 open breaks: id, player, language, region, time booked and lineup |
-| operator | `CAMPAIGN name category seconds price quota starts ends languages regions` | `OK`. It adds a campaign, or changes its terms and keeps its counts |
+| operator | `CAMPAIGN name category seconds price quota starts ends languages regions` | `OK`. It adds a campaign, or changes its terms and keeps its counts and its cap |
 | operator | `STATUS name` | `OK quota=n shown=n held=n` |
 | operator | `LIST [after-name]` | `OK n`, and a line for each of up to 100 campaigns: its name and its counts |
-| operator | `REMOVE name` | `OK` |
+| operator | `REMOVE name` | `OK`. It forgets the campaign's counts and its cap |
+| operator | `CAP name showings span` | `OK`. It gives a campaign a cap for each audience, or changes it and keeps its counts |
+| operator | `UNCAP name` | `OK`, even if there was no cap. It forgets what counted toward it |
+| operator | `SEEN name language region` | `OK cap=n span=n counted=n wait=n`, or `OK cap=none`. `wait` is the seconds, rounded up, until fewer than the cap would count |
 
-Names have 1 to 32 of `a-z`, `0-9` and `-`. Languages and regions are names with commas between them, or `*` for all. Times are in RFC 3339. Seconds go from 1 to 600, a deadline from 1 to 10,000, the price of one showing from 1 to 10^12, and a quota from 0 to 10^9. There's room for 10,000 campaigns, and for 10,000 open breaks for each player.
+Names have 1 to 32 of `a-z`, `0-9` and `-`. Languages and regions are names with commas between them, or `*` for all. Times are in RFC 3339. Seconds go from 1 to 600, a deadline from 1 to 10,000, the price of one showing from 1 to 10^12, a quota from 0 to 10^9, a cap's showings from 1 to 100, and its span from 1 to 86,400 seconds. There's room for 10,000 campaigns, and for 10,000 open breaks for each player.
 
 A rejection is `ERR word`, and changes nothing (src/rejection.stet explains the words). `ERR down` means that a write may or may not have been saved. It's safe to send `END` again, and `ERR missing` then means that the first one counted. The server closes the connection after a bad `AUTH`, `ERR unknown`, `ERR long` (a line over 4,096 bytes), `ERR busy` (too many connections), or 15 minutes of silence.
 
@@ -50,18 +53,22 @@ A rejection is `ERR word`, and changes nothing (src/rejection.stet explains the 
 ## How spots are chosen
 A spot's worth is its price, times how much faster than planned its campaign has to air to keep its promise, from 1 to 4. So one with nothing shown at half time counts double. The server looks for the set of spots with the most worth that fits, and whose rivals can be kept apart. The most valuable go first, since an early return cuts off the end.
 
-For most calls, a planner finds the best set in a few microseconds. A call with too many likely spots for that, as in a very long break, gets a search. It stops when it knows that it has the best set, when other searches are waiting, when the server is told to stop, or halfway to the deadline, which leaves time to save its best so far. If another call has meanwhile taken a chosen campaign's last showing, a short second plan uses what's left. A caller gets only filler if nothing can air, if its spots can't be saved in time, or if memory is short.
+`CAP fizz 2 600` sells "at most twice in ten minutes". Each audience, which is a language and a region together, has its own count. A spot counts for one span from its booking, whether it's held or shown, and stops at once if it's released. While an audience's count is at or over the cap, that campaign isn't on offer to it, however far behind it is.
+
+For most calls, a planner finds the best set in a few microseconds. A call with too many likely spots for that, as in a very long break, gets a search. It stops when it knows that it has the best set, when other searches are waiting, when the server is told to stop, or halfway to the deadline, which leaves time to save its best so far. If another call has meanwhile taken a chosen campaign's last showing or reached its cap, a short second plan uses what's left. A caller gets only filler if nothing can air, if its spots can't be saved in time, or if memory is short.
 
 test/day.stet plays a day of 100 breaks, at each of which 500 feeds ask at once among 3,000 campaigns. On four cores, which it shared with the server, every call had its lineup. All 500 were typically answered in 6 ms, the whole day took about 1 s, and the server's peak memory was about 25 MB. Among 10,000 campaigns, 200 calls at once for the longest break all had lineups within a deadline of 200 ms.
 
-In src/, a request goes from talk to filling (the deadline), and through desk to the clerk. That one task keeps the books: a ledger in memory, which journal saves in the store as a log, with one page for each batch of requests. For a lineup it uses offers (targeting and pacing), shelves, the planner with its prices and knapsack, and ordering. Workers run booking's search, with its ceiling and handicap. The rules are in lineup, campaigns, ledger and state, whose rule on counts has its own tally in audit. Longer proofs are in src/proofs/.
+It also plays the day with every campaign capped at 2 in 600 seconds, and so fast that no spot stops counting. Every call had its lineup, the slowest in under 90 ms, and the peak memory was about 65 MB. The script prints those times, and doesn't fail on them.
+
+In src/, a request goes from talk to filling (the deadline), and through desk to the clerk. That one task keeps the books: a ledger in memory, which journal saves in the store as a log, with one page for each batch of requests. For a lineup it uses offers (targeting and pacing), shelves, the planner with its prices and knapsack, and ordering. Workers run booking's search, with its ceiling and handicap. The rules are in lineup, campaigns, caps, ledger and state, whose rule on counts has its own tally in audit. Longer proofs are in src/proofs/.
 
 src/main.counts is a profile, which saves about 6% of the server's CPU time. After a large change, take it again with `stet build --profile`, under both scripts in test/.
 
 ## What's proved
 **Lineups**
 - A lineup's spots never run over its seconds, and its filler is exactly the rest. Neighbors are never in the same category, and no campaign is in it twice.
-- A campaign is on offer just if it bought the call's audience, the break is within its dates, its spot fits and it has quota left. Its worth follows the pacing rule, from one to four times its price.
+- A campaign is on offer just if it bought the call's audience, the break is within its dates, its spot fits, it has quota left and the audience is under its cap. Its worth follows the pacing rule, from one to four times its price.
 - The break that's held for a call has that call's length, player and audience, and only spots on offer for it. That they're on offer is checked on every call, as is the length of a worker's plan, and it's proved that no break is opened without that. A lineup that passes is held, unless its player has too many breaks open.
 - The times that are set for a call give its search and its save a third of the deadline each, or more. Keeping to them is only tested.
 - The `LINEUP` reply lists just the spots that are held, in order, and a ticket at the desk only gets an answer that was posted for it. Parsing the request, and carrying it and its reply between the connection and the clerk, are only tested.
@@ -74,9 +81,17 @@ src/main.counts is a profile, which saves about 6% of the server's CPU time. Aft
 - The clerk runs a command with its own caller's rights, and counts no showing when it releases a lineup that nobody got.
 - Nothing else in the ledger counts a showing, and only removing a campaign forgets any. A rejected command changes nothing, and the only commands that a player can run are `OPEN` and `END`.
 
+**Caps**
+- No break is held with a campaign whose cap its audience has reached, so no booking takes a count past its cap. That's checked on every call, as part of being on offer. That the planner leaves out just those campaigns, and fills the break from the rest, is only tested.
+- Opening a break makes each of its capped spots count for that audience alone, until one span after the break's time of booking. A spot with no cap adds nothing.
+- Ending a break stops its released spots from counting, and changes no other spot's place or time. That covers a lineup that nobody got.
+- An operator's `CAP` changes just that campaign's cap, and keeps its counts. `UNCAP` and `REMOVE` forget both, and `CAMPAIGN` changes neither.
+- The count and the wait that are worked out for `SEEN` are exact. Putting them in its reply is only tested.
+- Sweeping away the spots that no longer count changes no count, then or later.
+
 **Saving**
-- Every change to the ledger is on the page that's saved next, and the clerk gives a request no answer but filler or `ERR down` until its batch has been saved.
-- If the store had the ledger as it was last saved, then with that page it has the ledger as it is now. A fold leaves it with that ledger too, and loading gives back the same campaigns and open breaks.
+- Every change to the ledger is on the page that's saved next, apart from a sweep, which its fold saves or undoes. The clerk gives a request no answer but filler or `ERR down` until its batch has been saved.
+- If the store had the ledger as it was last saved, then with that page it has the ledger as it is now. A fold leaves it with that ledger too, and loading gives back the same campaigns, open breaks, caps and spots that count toward them.
 - Those proofs take the store's word that it keeps what it's given, through crashes too. That, and catching up after a save whose outcome is unknown, are only tested.
 
 **Planning**
@@ -94,6 +109,6 @@ The store refuses any change that breaks one of these, whatever code makes it. A
 - That replies come by their deadlines, and calls that come at once.
 - That the planner or a finished search gives the best possible set (against trying every one, and against each other), that the shelves leave out no offer that it needs, and that the most valuable spots go first.
 - That the search's sets can air. If one couldn't, it would panic, and nothing would be held.
-- That a panic in the clerk costs only its batch, and that open breaks can't use up the server's memory.
+- That a panic in the clerk costs only its batch, that open breaks and new audiences can't use up the server's memory, and that spots that no longer count leave its memory and disk.
 - Signing in, whose breaks `OPEN` lists, parsing, and the wording of the other replies.
 - That a lineup that was sent stays held through crashes and power failures, that one that wasn't collected is released whatever fails short of a crash, and that a break can be ended on a full disk.
