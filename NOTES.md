@@ -1,7 +1,7 @@
 # Notes
 
 ## Open questions about the spec
-None.
+- **What should `SKIP` do with a spot that's all that parts two rivals?** The ticket moves the later spots up, which in `fizz vault pop` would put two colas side by side, against rule 2. So that skip gets `ERR rivals` and changes nothing. The player can skip the later spots first, or end the break there, but either way it loses a good spot. Reordering the rest, or letting filler part rivals, would save that spot, and each needs the owner to change a rule.
 
 ## Rules that must always hold
 1. A break never runs over its seconds, and filler makes up exactly the rest.
@@ -15,6 +15,8 @@ None.
 9. A campaign is never booked for an audience whose count has reached its cap, however many calls come at once, and even across a crash.
 10. A spot that was released never uses up a cap.
 11. With no caps set, every answer is as it would be without caps, and as quick.
+12. A skipped spot never counts as shown, and goes back to its campaign exactly once, even across a crash.
+13. A skip changes no other break.
 
 ## Other rules that a user would notice
 - A dropped call's spots stay held, and not shown, until its caller or an operator reports. Nothing releases them by itself.
@@ -22,6 +24,7 @@ None.
 - Players have no shares of their own. Requests are served in the order that they come, so one player that floods the server, never ends its breaks or names ever more audiences can leave the others with filler.
 - Markets larger than README.md's day needn't be planned in time, and calls that aren't get filler.
 - A player's report is trusted. The played time isn't compared with the server's clock, and one past the break's end counts every spot.
+- Any spot of an open break can be skipped, however long ago it was booked, since the server doesn't know how far play has got. Nobody tells a player of an operator's skip, and its `END` is still measured along the new lineup.
 - A deadline runs from when the server reads the request, and doesn't include the network. A connection handles one request at a time, so breaks that are wanted at once each need their own.
 - The server gives up a tenth of the deadline early, or 10 ms if that's less, to leave time to send filler.
 - On SIGTERM, calls that are waiting get their answers, and connections are closed within 11 s. Open breaks stay open, and can be ended after the restart.
@@ -30,8 +33,8 @@ None.
 - Of several lineups with the same worth, a lone call gets the one that the search comes to first, unless that takes over about a millisecond. When other requests are waiting, it may get any of them.
 - Requests are saved in batches, one batch at a time. So a slow disk also delays `STATUS`, `LIST`, `OPEN` and `SEEN`, and a write that would have been rejected may get `ERR down` if its batch can't be saved.
 - Requests also wait while the log is folded into the tables, which takes about a quarter of a second after 8,000 breaks of 20 spots have ended, or half a second while 400,000 audiences have spots that count.
-- On a full disk, calls get filler and `CAMPAIGN` and `CAP` get `ERR down`, but `END`, `REMOVE` and `UNCAP` work for as long as the store's reserve lasts.
-- Calls get filler, and the server logs it, while the open breaks and the caps' counts would need over 70% of its memory (`STET_MEMORY`). That's at about 1 KB for each held spot, 0.4 KB for each spot that counts toward a cap, and 1.5 KB for each audience that has any. `END` and `UNCAP` still work.
+- On a full disk, calls get filler and `CAMPAIGN` and `CAP` get `ERR down`, but `END`, `SKIP`, `REMOVE` and `UNCAP` work for as long as the store's reserve lasts.
+- Calls get filler, and the server logs it, while the open breaks and the caps' counts would need over 70% of its memory (`STET_MEMORY`). That's at about 1 KB for each held spot, 0.4 KB for each spot that counts toward a cap, and 1.5 KB for each audience that has any. `END`, `SKIP` and `UNCAP` still work.
 - If a bug makes the server panic while it serves a batch, that batch's calls get filler and its other requests `ERR down`, and the server goes on from what's saved. It exits with 1 if that happens twice running with no request to blame, as when its data can't be loaded.
 - A campaign airs only if the whole break, counted from when it's booked, is within its dates.
 - Held spots count toward a campaign's pace, as if they'd been shown.
