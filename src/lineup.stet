@@ -1,6 +1,7 @@
 // The spots of one break, in the order that they air. Other modules can't write its fields, so no
 // planner can make one that breaks these rules.
 import server/store
+import ./rejection { Rejection }
 import ./units { Name, Seconds }
 
 pub data Spot { campaign: Name, category: Name, seconds: Seconds }
@@ -46,6 +47,37 @@ pub fn Lineup.add(edit self, take spot: Spot) -> Bool {
   if @spots.any(other => other.campaign == spot.campaign) { return false }
   @spots.push(spot)
   true
+}
+
+pub spec fn Lineup.spots_without(self, name: Name) -> [Spot] {
+  @spots.filter(spot => spot.campaign != name)
+}
+
+// The campaign has a spot, and it isn't between two rivals.
+pub spec fn Lineup.may_skip(self, name: Name) -> Bool {
+  @spots.any(spot => spot.campaign == name) and every at in 1..@spots.size - 1 {
+    if @spots[at].campaign == name { @spots[at - 1].category != @spots[at + 1].category }
+  }
+}
+
+// Takes a campaign's spot out and returns it. The later spots move up.
+pub fn Lineup.skip(edit self, name: Name) -> Spot {
+  claim succeeds == (old self).may_skip(name)
+  claim if succeeds {
+    result.campaign == name
+      and @seconds == old @seconds
+      and @spots == (old self).spots_without(name)
+      and @filler() == (old self).filler() + result.seconds
+  } else {
+    identical(self, old self)
+  }
+
+  at = @spots.find_where(spot => spot.campaign == name) else fail Rejection.missing
+  if 0 < at < @spots.size - 1 and @spots[at - 1].category == @spots[at + 1].category {
+    fail Rejection.rivals
+  }
+
+  @spots.remove(at)
 }
 
 // Returns how many spots had finished when the break had played for that long.

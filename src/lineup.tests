@@ -38,3 +38,20 @@ test "a spot is complete only at its last millisecond" {
 
   expect Lineup(60).completed(60_000) == 0
 }
+
+test "a skipped spot's seconds go to the filler, and the later spots move up" {
+  var lineup = lineup_of(50, [fizz, vault, pop])
+  expect lineup.skip("fizz") == fizz
+  expect lineup.spots == [vault, pop] and lineup.filler() == 25
+  expect lineup.completed(15_000) == 1
+  expect lineup.skip("fizz") fails :missing
+}
+
+test "a spot can't be skipped while it parts two rivals" {
+  var lineup = lineup_of(50, [fizz, vault, pop])
+  expect lineup.skip("vault") fails :rivals
+  expect lineup.spots == [fizz, vault, pop]
+
+  _ = lineup.skip(each("fizz", "pop"))
+  expect lineup.skip("vault") == vault
+}
