@@ -283,6 +283,35 @@ fn settle_marks(edit marks: List<Mark>, id: BreakId, was_shown: Bool) {
   }
 }
 
+// The mark that the break holds for this campaign is gone. Nothing else changes.
+pub spec fn is_released(
+  before: Caps,
+  id: BreakId,
+  audience: Audience,
+  name: Name,
+  after: Caps,
+) -> Bool {
+  after.by_campaign == before.by_campaign and every viewers: Audience, other: Name {
+    after.marks(viewers, other)
+      == if viewers == audience and other == name {
+        settled(before.marks(viewers, other), id, false)
+      } else {
+        before.marks(viewers, other)
+      }
+  }
+}
+
+// One spot has been taken out of a break for this audience.
+pub fn Caps.release(edit self, id: BreakId, audience: Audience, name: Name) {
+  claim never panics
+  claim is_released(old self, id, audience, name, self)
+
+  edit seen = @seen.get(audience) else return
+  edit marks = seen.marks.get(name) else return
+  settle_marks(edit marks, id, was_shown: false)
+  @sweep_from = Moment.epoch()
+}
+
 // ## Sweeping
 
 pub fn Caps.is_sweep_due(self, now: Moment) -> Bool { @sweep_from is some(time) and time <= now }

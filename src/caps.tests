@@ -99,3 +99,16 @@ test "a sweep leaves only the marks that still count, and is due just when it wo
   caps.sweep(start + 5s)
   expect caps.seen.is_empty() and not caps.is_sweep_due(start + 24h)
 }
+
+test "a skip frees one spot's place, and leaves the rest of its break counting" {
+  var caps = capped(2, 5)
+  caps.set("pop", Cap { showings: 2, span: 5 })
+  for id in ["kept", "skipped"] { caps.book(id, break_of(["pop", "fizz"])) }
+  caps.release("booked before the cap", hindi, "fizz")
+  expect caps.fizz_at(0s) == (2, 5)
+
+  caps.sweep(start)
+  caps.release("skipped", hindi, "fizz")
+  expect caps.fizz_at(0s) == (1, 0) and caps.standing(hindi, "pop", start)?.counted == 2
+  expect caps.is_sweep_due(start)
+}

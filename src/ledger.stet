@@ -439,3 +439,66 @@ pub fn Ledger.end_break(
   settlement = Settlement { shown, released: open.lineup.spots.size - shown }
   (open.lineup, settlement)
 }
+
+// The break has lost just this campaign's spot, and is closed if that was its last. The spot's hold
+// is gone, and it no longer counts toward a cap. Nothing is shown, and nothing else changes.
+pub spec fn is_skipped(before: Ledger, id: BreakId, name: Name, after: Ledger) -> Bool {
+  before.breaks.get(id) is some(open)
+    and is_left_of(open, name, after.breaks.get(id))
+    and caps.is_released(before.caps, id, open.audience, name, after.caps)
+    and differ_only_at(before.breaks, after.breaks, id)
+    and has_same_terms(before, after)
+    and every other: Name {
+      was = counts(before.campaigns.get(other))
+      counts(after.campaigns.get(other)) == (was.0, was.1 - Int(other == name))
+    }
+}
+
+spec fn is_left_of(open: OpenBreak, name: Name, left: OpenBreak?) -> Bool {
+  spots = open.lineup.spots_without(name)
+  rest = left else return spots.is_empty()
+  not spots.is_empty()
+    and (rest.lineup.spots == spots and rest.lineup.seconds == open.lineup.seconds)
+    and (rest.player == open.player and rest.audience == open.audience)
+    and rest.booked == open.booked
+}
+
+pub spec fn Ledger.may_skip(self, caller: Caller, id: BreakId, name: Name) -> Bool {
+  @breaks.get(id) is some(open)
+    and (caller is :operator or caller == :player(open.player))
+    and open.lineup.may_skip(name)
+}
+
+// Releases one spot of an open break. Returns that spot, and the lineup that's left.
+pub fn Ledger.skip_spot(edit self, caller: Caller, id: BreakId, name: Name) -> (Spot, Lineup) {
+  claim @campaigns.keys() == (old @campaigns).keys()  // The shelves go by their positions.
+  claim never panics
+
+  // **Skipping.** A spot can be skipped once, by its break's own player or an operator.
+  claim succeeds == (old self).may_skip(caller, id, name)
+  claim if succeeds { is_skipped(old self, id, name, self) } else { identical(self, old self) }
+  claim if succeeds { not @may_skip(:operator, id, name) }
+  claim if succeeds {
+    (spot, rest) = result
+    was = (old @breaks)[id].lineup
+    spot.campaign == name and rest.seconds == was.seconds and rest.spots == was.spots_without(name)
+  }
+
+  claim every other: Name {
+    other == name or identical(@campaigns.get(other), (old @campaigns).get(other))
+  }
+
+  edit open = @breaks.get(id) else fail Rejection.missing
+  if not caller.may_manage(open.player) { fail Rejection.missing }
+  spot = open.lineup.skip(name)
+  @campaigns[name].settle(was_completed: false)
+  @caps.release(id, open.audience, name)
+
+  rest = copy open.lineup
+  if rest.spots.is_empty() {
+    @open_by_player[open.player] -= 1
+    @breaks.swap_remove(id)
+  }
+
+  (spot, rest)
+}

@@ -34,6 +34,11 @@ test "a player that never ends its breaks is stopped, and the others aren't" {
 
   _ = ledger.end_break(:operator, "0", 0)
   ledger.open_break("last", break_of_fizz("north"))
+
+  // A break whose last spot is skipped makes room too.
+  _ = ledger.skip_spot(:operator, "1", "fizz")
+  ledger.open_break("one more", break_of_fizz("north"))
+  expect ledger.open_break("too many", break_of_fizz("north")) fails :full
 }
 
 test "a ledger can't be made from holds and breaks that don't match" {
@@ -69,10 +74,10 @@ fn outcome(call: fn() -> Text fails Rejection) -> Text {
 test "any commands have the answers that the plain tables give" (seed: u16) {
   var rng = random.new(seed), ledger = Ledger(), plain = Plain()
   callers: List<Caller> = [:operator, :player("north"), :player("south")]
-  for step in 0..80 {
+  for step in 0..110 {
     name: Name = "c{rng.below(6)}"
     caller = callers[rng.below(3)]
-    match rng.below(6) {
+    match rng.below(8) {
       0 | 1 => {
         next = Terms { ..terms, category: "{rng.below(3)}", quota: rng.below(5) }
         expect outcome(() => {
@@ -104,6 +109,11 @@ test "any commands have the answers that the plain tables give" (seed: u16) {
         open = OpenBreak { player, audience, booked: terms.starts, lineup }
         ledger.open_break("{step % 16}-{step}", open)
         plain.open_break("{step % 16}-{step}", open)
+      }
+      4 | 5 => {
+        id = rng.choice(ledger.breaks.keys()) else "none"
+        expect outcome(() => "{ledger.skip_spot(caller, id, name).1.spots}")
+          == outcome(() => "{plain.skip_spot(caller, id, name).spots}")
       }
       else => {
         id = rng.choice(ledger.breaks.keys()) else "none"

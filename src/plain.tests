@@ -5,6 +5,7 @@ import ./access { Caller }
 import ./campaigns { Campaign, Terms }
 import ./caps { Cap, Standing }
 import ./ledger { Settlement }
+import ./lineup { Lineup }
 import ./offers { Audience, Offer, Slot }
 import ./rejection { Rejection }
 import ./state { OpenBreak }
@@ -140,4 +141,26 @@ pub fn Plain.end_break(edit self, caller: Caller, id: BreakId, played_ms: Size) 
 
   @breaks.remove(id)
   Settlement { shown, released: open.lineup.spots.size - shown }
+}
+
+// Returns the lineup that's left.
+pub fn Plain.skip_spot(edit self, caller: Caller, id: BreakId, name: Name) -> Lineup {
+  open = @breaks.get(id) else fail Rejection.missing
+  if not caller.may_manage(open.player) { fail Rejection.missing }
+  if not open.lineup.spots.any(spot => spot.campaign == name) { fail Rejection.missing }
+
+  var lineup = Lineup(open.lineup.seconds)
+  for spot in open.lineup.spots {
+    if spot.campaign != name and not lineup.add(spot) { fail Rejection.rivals }
+  }
+
+  @edit_campaign(name, campaign => campaign.settle(false))
+  @booked.retain(it => (it.id, it.campaign) != (id, name))
+  if lineup.spots.is_empty() {
+    @breaks.remove(id)
+  } else {
+    @breaks.put(id, OpenBreak { ..open, lineup })
+  }
+
+  lineup
 }
