@@ -9,7 +9,7 @@ pub data Counts { shown: Int, held: Int }
 data Account { seconds: Int = 0, counts: Counts = Counts { shown: 0, held: 0 } }
 
 // A spot of an open break. `account` is a position among the tally's accounts.
-data Airing { account: Size, ends_ms: Int }
+data Airing { account: Size, seconds: Int }
 
 type Tally {
   accounts: Map<Text, Account> = Map(),  // None is removed, so their positions last.
@@ -49,35 +49,43 @@ fn Tally.add(edit self, entry: Entry, state: State) -> ()? {
     :remove_campaign(name) => @accounts[name] = Account {}
     :set_cap(_, _) => {}
     :open_break(id, _, _, _, _, _, campaigns) => {
-      var airings = List<Airing>(), ends_ms = 0
+      var airings = List<Airing>()
       airings.reserve(campaigns.size)
       for name in campaigns {
         account = try @accounts.position(name)
         @accounts.value_at(account).counts.held += 1
-        ends_ms += 1000 * @accounts.value_at(account).seconds
-        airings.push(Airing { account, ends_ms })
+        airings.push(Airing { account, seconds: @accounts.value_at(account).seconds })
       }
 
       @playing[id] = airings
     }
     :end_break(id, played_ms) => {
-      for airing in @playing.swap_remove(id) else try @airings_in_table(id, state) {
+      var ends_ms = 0
+      for airing in try @take_airings(id, state) {
+        ends_ms += 1000 * airing.seconds
         edit counts = @accounts.value_at(airing.account).counts
         counts.held -= 1
-        counts.shown += Int(airing.ends_ms <= played_ms)
+        counts.shown += Int(ends_ms <= played_ms)
       }
+    }
+    :skip_spot(id, name) => {
+      account = try @accounts.position(name)
+      var airings = try @take_airings(id, state)
+      airings.remove(try airings.find_where(airing => airing.account == account))
+      @accounts.value_at(account).counts.held -= 1
+      @playing[id] = airings
     }
   }
 
   ()
 }
 
-// This is for a break that was opened before the last fold.
-fn Tally.airings_in_table(self, id: Str, state: State) -> List<Airing>? {
-  var airings = List<Airing>(), ends_ms = 0
+// A break that the log hasn't mentioned yet was opened before the last fold.
+fn Tally.take_airings(edit self, id: Str, state: State) -> List<Airing>? {
+  if take @playing.swap_remove(id) is some(logged) { return logged }
+  var airings = List<Airing>()
   for spot in (try state.breaks.get(id)).lineup.spots {
-    ends_ms += 1000 * spot.seconds
-    airings.push(Airing { account: try @accounts.position(spot.campaign), ends_ms })
+    airings.push(Airing { account: try @accounts.position(spot.campaign), seconds: spot.seconds })
   }
 
   airings

@@ -7,7 +7,7 @@ import ./access { Caller }
 import ./campaigns { Terms }
 import ./caps { Cap }
 import ./journal
-import ./ledger { is_ended, is_opened, is_same, Ledger, Settlement }
+import ./ledger { is_ended, is_opened, is_same, is_skipped, Ledger, Settlement }
 import ./lineup { Lineup, Spot }
 import ./offers { Offer, Slot }
 import ./ordering
@@ -234,6 +234,25 @@ pub fn Books.end_break(edit self, caller: Caller, id: BreakId, played_ms: Size) 
   reprice(edit @shelves, @ledger, lineup.spots[settlement.shown..])
   journal.write(edit @unsaved, :end_break(id, played_ms))
   settlement
+}
+
+// Returns the lineup that's left.
+pub fn Books.skip_spot(edit self, caller: Caller, id: BreakId, name: Name) -> Lineup {
+  claim succeeds == (old @ledger).may_skip(caller, id, name)
+  claim if succeeds {
+    was = (old @ledger).breaks[id].lineup
+    result.seconds == was.seconds
+      and result.spots == was.spots_without(name)
+      and is_skipped(old @ledger, id, name, @ledger)
+  } else {
+    identical(@ledger, old @ledger)
+  }
+
+  (spot, rest) = @ledger.skip_spot(caller, id, name)
+  @held_spots -= 1
+  reprice(edit @shelves, @ledger, [spot])
+  journal.write(edit @unsaved, :skip_spot(id, name))
+  rest
 }
 
 // Returns 32 hex digits: the time, and then some that can't be guessed. It sorts after the id of

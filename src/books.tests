@@ -66,12 +66,12 @@ fn play(seed: Int, choose: fn(edit Books, Plain, Slot, Moment) -> Lineup) {
   var now = Moment.epoch() + 10h
   market = draw_market(edit rng)
   regular = market.draw_slot(edit rng).audience  // It asks often enough to reach caps.
-  for step in 0..market.campaigns + 40 {
+  for step in 0..market.campaigns + 48 {
     name: Name = "c{rng.below(2 * market.campaigns)}"
     match if step < market.campaigns {
       0
     } else {
-      rng.below(if market.caps == 0 { 16 } else { 18 })
+      rng.below(if market.caps == 0 { 19 } else { 21 })
     } {
       0 => {
         terms = market.draw_terms(edit rng, now)
@@ -93,7 +93,13 @@ fn play(seed: Int, choose: fn(edit Books, Plain, Slot, Moment) -> Lineup) {
         expect books.end_break(:operator, id, played_ms)
           == plain.end_break(:operator, id, played_ms)
       }
-      16 | 17 => {
+      16..=18 => {
+        id = rng.choice(books.ledger.breaks.keys()) else continue
+        spot = rng.choice(books.ledger.breaks[id].lineup.spots) else continue
+        expect (books.skip_spot(:operator, id, spot.campaign) catch _ { continue })
+          == plain.skip_spot(:operator, id, spot.campaign)
+      }
+      19 | 20 => {
         cap: Cap? = if rng.below(2) == 0 { none } else { draw_cap(edit rng) }
         books.set_cap(name, cap) catch _ { continue }
         plain.set_cap(name, cap)

@@ -6,7 +6,7 @@ import bytes { Bytes }
 import server/store
 import ./campaigns { Terms }
 import ./caps { Cap, Caps, Seen }
-import ./ledger { is_cap_set, is_ended, is_opened, is_removed, is_same, is_set, Ledger }
+import ./ledger { is_cap_set, is_ended, is_opened, is_removed, is_same, is_set, is_skipped, Ledger }
 import ./lineup { Lineup, Spot }
 import ./offers { Audience }
 import ./state { OpenBreak, Packed, Page, State }
@@ -28,6 +28,7 @@ pub type Entry =
   )
   | end_break(id: Str, played_ms: Size)
   | set_cap(name: Name, cap: Cap?)
+  | skip_spot(id: Str, name: Name)
 
 pub Entry is Bytes
 
@@ -60,6 +61,8 @@ pub spec fn records(entry: Entry, before: Ledger, after: Ledger) -> Bool {
     :end_break(id, played_ms) => before.breaks.get(id) is some(open)
       and is_ended(before, id, open.lineup.completed(played_ms), after)
     :set_cap(name, cap) => before.campaigns.has(name) and is_cap_set(before, name, cap, after)
+    :skip_spot(id, name) =>
+      before.may_skip(:operator, id, name) and is_skipped(before, id, name, after)
   }
 }
 
@@ -344,6 +347,7 @@ fn replay(edit ledger: Ledger, entry: Entry) {
     }
     :end_break(id, played_ms) => _ = ledger.end_break(:operator, id, played_ms)
     :set_cap(name, cap) => ledger.set_cap(name, cap)
+    :skip_spot(id, name) => _ = ledger.skip_spot(:operator, id, name)
   }
 }
 

@@ -3,6 +3,7 @@ import random
 import server/saved_state
 import ./audit
 import ./offers { Slot }
+import ./rejection { Rejection }
 
 const terms = Terms {
   category: "cola",
@@ -20,7 +21,7 @@ const slot = Slot { audience: Audience { language: "hi", region: "north" }, seco
 // Makes one change, and logs it unless it's rejected.
 fn change(edit ledger: Ledger, edit page: Page, edit rng: random.Rng, id: Str) {
   name: Name = "c{rng.below(6)}"
-  match rng.below(8) {
+  match rng.below(11) {
     0 | 1 => {
       next = Terms { ..terms, category: "{rng.below(3)}", seconds: 5 + rng.below(20) }
       ledger.set_campaign(name, next)
@@ -46,6 +47,11 @@ fn change(edit ledger: Ledger, edit page: Page, edit rng: random.Rng, id: Str) {
       ledger.open_break(id, open)
       write(edit page, opening(id, open))
     }
+    6..=8 => {
+      playing = rng.choice(ledger.breaks.keys()) else "none"
+      _ = ledger.skip_spot(:operator, playing, name)
+      write(edit page, :skip_spot(playing, name))
+    }
     else => {
       ended = rng.choice(ledger.breaks.keys()) else "none"
       played_ms = 10_000 * rng.below(8)
@@ -57,7 +63,7 @@ fn change(edit ledger: Ledger, edit page: Page, edit rng: random.Rng, id: Str) {
 
 test "the ledger is loaded as it was, whenever the log is folded" (seed: u16) {
   var rng = random.new(seed), ledger = Ledger(), state = State()
-  for batch in 0..20 {
+  for batch in 0..28 {
     var page = Page {}
     for i in 0..rng.below(6) {
       change(edit ledger, edit page, edit rng, "{batch}-{i}") catch _ {}
@@ -174,4 +180,21 @@ test "caps and marks that an earlier build saved still load, and damaged marks d
 
   state.audiences.put(slot.audience, Packed { seen: seen[..seen.size - 1] })
   expect load(state) fails Damaged {}
+}
+
+// This page skips fizz in the break "second". Never change it.
+const saved_skip_page = "c25972467365636f6e644466697a7a"
+
+test "a skip that an earlier build saved still loads, and can't be replayed twice" {
+  var state = State()
+  skip = Page { entries: codec.from_hex(saved_skip_page) else panic("it's hex") }
+  add_page(edit state, sample_page())
+  add_page(edit state, skip)
+  loaded = load(state)
+  fizz = loaded.campaign("fizz")
+  expect loaded.breaks.is_empty() and (fizz.shown, fizz.held) == (1, 0)
+
+  add_page(edit state, skip)
+  expect load(state) fails Rejection.missing
+  expect audit.saved_counts(state) is none
 }

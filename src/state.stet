@@ -55,7 +55,7 @@ pub State is saved_state.Stored {
   }
 }
 
-// A page has no counts in it to get wrong. It only says which breaks were opened and ended.
+// A page has no counts in it to get wrong. It only says what happened to which breaks.
 fn only_adds_a_page(before: State, after: State) -> Bool {
   after.campaigns.all_changes(before.campaigns, (_, _, _) => false)
     and after.breaks.all_changes(before.breaks, (_, _, _) => false)

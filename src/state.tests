@@ -102,6 +102,27 @@ test "a fold has to save just the showings that the log reports" {
   }) == if shown == 3 { "" } else { counts_rule }
 }
 
+test "a fold can't count a skipped spot, and measures a report along what's left" {
+  var logged = sample(), open = break_of_fizz("north")
+  expect open.lineup.add(Spot { campaign: "zoom", category: "cars", seconds: 10 })
+  logged.campaigns.insert("zoom", Campaign(Terms { ..terms, category: "cars", seconds: 10 }))
+  if each(false, true) {
+    logged.add_page([journal.opening("both", open)])
+  } else {
+    logged.breaks.insert("both", open)
+    for name in ["fizz", "zoom"] { expect logged.campaigns.update(name, it => it.hold()) }
+  }
+
+  logged.add_page([:skip_spot("both", "fizz"), :end_break("both", each(10_000, 30_000))])
+  (fizz_shown, zoom_shown) = (each(1, 2), each(0, 1))
+  expect broken_rule(logged, state => {
+    state.log.clear()
+    state.breaks.remove("both")
+    state.campaigns.put("fizz", fizz_with(fizz_shown, 1))
+    state.campaigns.put("zoom", fizz_with(zoom_shown, 0))
+  }) == if (fizz_shown, zoom_shown) == (1, 1) { "" } else { counts_rule }
+}
+
 test "a campaign's showings are only forgotten if the log says that it was removed" {
   var logged = sample()
   logged.add_page([:end_break("playing", 20_000)])
