@@ -24,7 +24,8 @@ type Need = nothing | reserve | room
 fn need_of(job: Job) -> Need {
   match job {
     :run(_, :status(_) | :list_campaigns(_) | :list_breaks(_) | :seen(_, _)) => :nothing
-    :release(_) | :run(_, :end_break(_, _) | :remove_campaign(_) | :set_cap(_, none)) => :reserve
+    :release(_) | :run(_, :end_break(_, _) | :skip_spot(_, _)) => :reserve
+    :run(_, :remove_campaign(_) | :set_cap(_, none)) => :reserve
     :fill(_) | :hold(_, _) | :run(_, :set_campaign(_, _) | :set_cap(_, some(_))) => :room
   }
 }
@@ -335,16 +336,27 @@ fn run_command(edit books: Books, caller: Caller, command: Command) -> Text {
       and result == "OK shown={shown} released={lineup.spots.size - shown}"
   }
 
+  // SKIP takes out just that spot, and its reply is what's left of the break.
+  claim if command is :skip_spot(id, name) { succeeds == was.may_skip(caller, id, name) }
+  claim if succeeds and command is :skip_spot(id, name) {
+    ledger.is_skipped(was, id, name, books.ledger)
+      and if books.ledger.breaks.get(id) is some(open) {
+        result == protocol.booked(id, open.lineup)
+      } else {
+        result == "FILLER {was.breaks[id].lineup.seconds}"
+      }
+  }
+
   // An operator's CAP or UNCAP of a campaign is done as it was given.
   claim if command is :set_cap(name, cap) {
     succeeds == (caller is :operator and was.campaigns.has(name))
       and if succeeds { ledger.is_cap_set(was, name, cap, books.ledger) }
   }
 
-  // A rejection changes nothing, and a player can only list and end breaks.
+  // A rejection changes nothing, and a player can only list and end breaks, and skip their spots.
   claim if fails { identical(books.ledger, was) }
   claim if succeeds {
-    caller is :operator or command is :list_breaks(_) | :end_break(_, _)
+    caller is :operator or command is :list_breaks(_) | :end_break(_, _) | :skip_spot(_, _)
   }
 
   match command {
@@ -380,5 +392,6 @@ fn run_command(edit books: Books, caller: Caller, command: Command) -> Text {
       settlement = books.end_break(caller, id, played_ms)
       "OK shown={settlement.shown} released={settlement.released}"
     }
+    :skip_spot(id, name) => protocol.remaining(id, books.skip_spot(caller, id, name))
   }
 }

@@ -651,6 +651,128 @@ test "whatever fails while spots are swept, those that still count are kept" {
   })
 }
 
+// ## Skips
+
+const for_skips: List<Str> = [
+  "fizz cola 20 900 500",
+  "vault bank 15 600 500",
+  "zoom cars 10 300 500",
+]
+
+const full_order = "fizz:20 vault:15 zoom:10 filler=5"
+
+// Starts the server with those campaigns, runs these commands, and books a break with all three.
+fn with_break(commands: [Str], scenario: fn(Str)) {
+  with_server(() => {
+    add_campaigns(for_skips)
+    operate(commands)
+    (id, order) = ask("north", 50)
+    expect order == full_order
+    scenario(id)
+  })
+}
+
+fn skip(id: Str, name: Str, connection: Str = "north") -> Text {
+  send(connection, "SKIP {id} {name}")
+}
+
+test "a skipped spot is released at once, and the break goes on without it" {
+  with_break([], id => {
+    listed = send("north", "OPEN")
+    wait(1s)
+    expect skip(id, "vault") == "LINEUP {id} fizz:20 zoom:10 filler=20"
+    expect status("vault") == "OK quota=500 shown=0 held=0"
+    expect send("north", "OPEN") == listed.trim_suffix(full_order) + "fizz:20 zoom:10 filler=20"
+    expect send("north", "END {id} 30000") == "OK shown=2 released=0"
+    expect status("zoom") == "OK quota=500 shown=1 held=0"
+  })
+}
+
+test "the played time is measured along the lineup that a skip leaves" {
+  with_break([], id => {
+    expect skip(id, "fizz") == "LINEUP {id} vault:15 zoom:10 filler=25"
+    expect send("north", "END {id} 24999") == "OK shown=1 released=1"
+    for name in ["fizz", "vault", "zoom"] {
+      expect status(name) == "OK quota=500 shown={Int(name == "vault")} held=0"
+    }
+  })
+}
+
+test "a break whose spots have all been skipped is closed" {
+  with_break([], id => {
+    expect skip(id, "zoom") == "LINEUP {id} fizz:20 vault:15 filler=15"
+    expect skip(id, "fizz") == "LINEUP {id} vault:15 filler=35"
+    expect skip(id, "vault") == "FILLER 50"
+    expect send("north", "OPEN") == "OK 0"
+    expect send("north", "END {id} 50000") == "ERR missing"
+  })
+}
+
+test "a skip frees a quota and a cap for another break, which the first one's end leaves alone" {
+  with_break(["CAMPAIGN vault bank 15 600 1 {any_time} * *", "CAP fizz 1 600"], id => {
+    expect ask("north", 50).1 == "zoom:10 filler=40"
+    expect skip(id, "vault") == "LINEUP {id} fizz:20 zoom:10 filler=20"
+    expect skip(id, "fizz") == "LINEUP {id} zoom:10 filler=40"
+    expect seen_fizz() == "OK cap=1 span=600 counted=0 wait=0"
+    expect ask("north", 50).1 == full_order
+
+    expect send("north", "END {id} 50000") == "OK shown=1 released=0"
+    expect status("vault") == "OK quota=1 shown=0 held=1"
+    expect seen_fizz() == "OK cap=1 span=600 counted=1 wait=600"
+  })
+}
+
+test "a skip keeps the other spots as they were booked, through a crash before or after a fold" {
+  with_break([], id => {
+    since = checkpoint()
+    add_campaigns(["zoom cars 30 300 500"])
+    wait(each(0s, 11s))
+    expect skip(id, "vault") == "LINEUP {id} fizz:20 zoom:10 filler=20"
+    wait(each(0s, 11s))
+    power_loss()
+    start([])
+
+    sign_in("after", "desk")
+    expect send("after", "OPEN").ends_with(" fizz:20 zoom:10 filler=20")
+    expect skip(id, "vault", "after") == "ERR missing"
+    expect send("after", "REMOVE vault") == "OK"
+    expect send("after", "END {id} 30000") == "OK shown=2 released=0"
+    wait(11s)
+    expect not since.was_logged("can't fold") and scenarios.stored_rows("log").is_empty()
+  })
+}
+
+test "only a break's player or an operator skips a spot, and a rejected skip changes nothing" {
+  with_break([], id => {
+    expect skip(id, "fizz", "south") == "ERR missing"
+    expect skip(id, "nobody") == "ERR missing"
+    expect skip("nothing", "fizz") == "ERR missing"
+    expect skip(id, "Fizz") == "ERR bad"
+    expect send("north", "SKIP {id}") == "ERR args"
+
+    expect skip(id, "zoom", "desk") == "LINEUP {id} fizz:20 vault:15 filler=15"
+    expect send("north", "END {id} 50000") == "OK shown=2 released=0"
+    expect skip(id, "fizz") == "ERR missing"
+  })
+}
+
+test "a skip never puts rivals side by side, going by their categories when they were booked" {
+  with_server(() => {
+    add_campaigns(three)
+    operate(["CAP vault 1 600"])
+    (id, _) = ask("north", 45)
+    add_campaigns(["pop snacks 10 400 1"])
+    for who in ["north", "desk"] { expect skip(id, "vault", who) == "ERR rivals" }
+    expect skip(id, "vault", "south") == "ERR missing"
+    expect send("north", "OPEN").ends_with(" fizz:20 vault:15 pop:10 filler=0")
+    expect status("vault") == "OK quota=1 shown=0 held=1"
+    expect send("desk", "SEEN vault hi north") == "OK cap=1 span=600 counted=1 wait=600"
+
+    expect skip(id, "pop") == "LINEUP {id} fizz:20 vault:15 filler=10"
+    expect skip(id, "vault") == "LINEUP {id} fizz:20 filler=25"
+  })
+}
+
 // ## A full disk
 
 test "on a full disk, a cap can be read and taken off, but not set" {

@@ -19,6 +19,7 @@ pub type Command =
   | list_campaigns(after: Text)
   | list_breaks(after: Text)
   | end_break(id: BreakId, played_ms: Size)
+  | skip_spot(id: BreakId, name: Name)
   | set_cap(name: Name, cap: Cap?)
   | seen(name: Name, audience: Audience)
 
@@ -47,12 +48,13 @@ fn parse_command(words: [Str]) -> Command {
     ["OPEN", after] => :list_breaks(after)
     ["END", id, played_ms] =>
       :end_break(id, Size.of(parse_number(played_ms)) else fail Rejection.bad)
+    ["SKIP", id, name] => :skip_spot(id, parse_name(name))
     ["CAP", name, showings, span] => :set_cap(parse_name(name), parse_cap(showings, span))
     ["UNCAP", name] => :set_cap(parse_name(name), none)
     ["SEEN", name, language, region] => :seen(parse_name(name), parse_audience(language, region))
     ["CAMPAIGN" | "STATUS" | "REMOVE" | "LIST" | "OPEN" | "BREAK" | "END", ..] =>
       fail Rejection.args
-    ["CAP" | "UNCAP" | "SEEN", ..] => fail Rejection.args
+    ["CAP" | "UNCAP" | "SEEN" | "SKIP", ..] => fail Rejection.args
     else => fail Rejection.unknown
   }
 }
@@ -127,6 +129,11 @@ pub fn booked(id: BreakId, lineup: Lineup) -> Text {
   reply.add("LINEUP {id} ")
   add_running_order(edit reply, lineup)
   reply
+}
+
+// The reply to a skip.
+pub fn remaining(id: BreakId, lineup: Lineup) -> Text {
+  if lineup.spots.is_empty() { filler_only(lineup.seconds) } else { booked(id, lineup) }
 }
 
 fn add_running_order(edit line: Text, lineup: Lineup) {

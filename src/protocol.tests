@@ -20,6 +20,8 @@ test "a malformed request is told why" {
     ("BREAK hi north 30 10001", :bad),
     ("END 1f", :args),
     ("END 1f -1", :bad),
+    ("SKIP", :args),
+    ("SKIP 1f fizz pop", :args),
     ("CAMPAIGN", :args),
     ("CAMPAIGN fizz cola 20 900 5 {dates} *", :args),
     ("CAMPAIGN fizz cola 0 900 5 {dates} * *", :bad),
