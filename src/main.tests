@@ -773,7 +773,87 @@ test "a skip never puts rivals side by side, going by their categories when they
   })
 }
 
+test "when a spot is skipped twice and its break is ended, all at once, it goes back or airs once" {
+  with_break([], id => {
+    expect ask("south", 50).1 == full_order
+    sign_in("twin", "north")
+    (first, second, ended) = simulate(
+      only: [],
+      () => tasks.all(
+        () => skip(id, "vault"),
+        () => skip(id, "vault", "desk"),
+        () => send("twin", "END {id} 50000"),
+      ),
+    )
+
+    was_skipped = ended == "OK shown=2 released=0"
+    expect was_skipped or ended == "OK shown=3 released=0"
+    expect [first, second].sorted() == [
+      "ERR missing",
+      if was_skipped { "LINEUP {id} fizz:20 zoom:10 filler=20" } else { "ERR missing" },
+    ]
+    expect status("vault") == "OK quota=500 shown={Int(not was_skipped)} held=1"
+    expect send("south", "OPEN").ends_with(full_order)
+  })
+}
+
+test "two skips at once can't bring rivals together, though either would be allowed" {
+  with_server(() => {
+    add_campaigns(for_skips + ["pop cola 5 100 500"])
+    (id, order) = ask("north", 50)
+    expect order == "fizz:20 vault:15 zoom:10 pop:5 filler=0"
+    replies =
+      simulate(only: [], () => tasks.all(() => skip(id, "vault"), () => skip(id, "zoom", "desk")))
+    expect replies == ("LINEUP {id} fizz:20 zoom:10 pop:5 filler=15", "ERR rivals")
+      or replies == ("ERR rivals", "LINEUP {id} fizz:20 vault:15 pop:5 filler=10")
+  })
+}
+
+test "whatever fails, a skip that's sent again frees its spot exactly once, and no other break's" {
+  with_break(["CAP vault 2 86400"], id => {
+    expect ask("south", 50).1 == full_order
+    reply = simulate(() => {
+      first = skip(id, "vault")
+      wait(11s)  // The log is folded.
+      first
+    })
+
+    sign_in("after", "desk")
+    again = skip(id, "vault", "after")
+    expect again == "ERR missing"
+      or (again == "LINEUP {id} fizz:20 zoom:10 filler=20" and not reply.starts_with("LINEUP"))
+    expect send("after", "END {id} 50000") == "OK shown=2 released=0"
+    expect send("after", "STATUS vault") == "OK quota=500 shown=0 held=1"
+    expect send("after", "SEEN vault hi north") == "OK cap=2 span=86400 counted=1 wait=0"
+    expect send("after", "OPEN").ends_with(full_order)
+  })
+}
+
+test "a player that hangs up before its skip is answered keeps the rest of its break" {
+  with_break([], id => {
+    set_disk_fault(:slow(1s))
+    expect write_bytes("north", "SKIP {id} vault\n", 100ms).bytes() == ""
+    close("north")
+    wait(10s)
+    expect send("desk", "OPEN").ends_with(" fizz:20 zoom:10 filler=20")
+  })
+}
+
 // ## A full disk
+
+test "a spot can be skipped on a full disk, but stays held if the disk refuses every write" {
+  with_break([], id => {
+    set_disk_fault(:full)
+    expect skip(id, "vault") == "ERR down"
+    expect status("vault") == "OK quota=500 shown=0 held=1"
+
+    set_disk_fault(:ok)
+    scenarios.main_host().edit_disk(disk => disk.free_bytes = 0)
+    expect set_campaign("pop cola 20 900 5") == "ERR down"
+    expect skip(id, "vault") == "LINEUP {id} fizz:20 zoom:10 filler=20"
+    expect status("vault") == "OK quota=500 shown=0 held=0"
+  })
+}
 
 test "on a full disk, a cap can be read and taken off, but not set" {
   with_caps(["CAP fizz 2 600"], () => {
