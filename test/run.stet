@@ -146,9 +146,8 @@ fn ask_until_refused(edit connection: listener.Connection, seconds: Int) -> List
   }
 }
 
-// A player that never ends its breaks fills a small server's memory. Each stop folds the log.
-fn hoard(port: net.Port, name_size: Size, spots: Int) {
-  folder = "hoard-{name_size}-{spots}"
+// A player that never ends its breaks fills a small server's memory. Returns each feed's ids.
+fn fill_memory(port: net.Port, folder: Str, name_size: Size, spots: Int) -> List<List<Text>> {
   first = start(port, folder, "64M")
   with_call(port, "desk", connection => {
     for i in 0..spots {
@@ -162,7 +161,13 @@ fn hoard(port: net.Port, name_size: Size, spots: Int) {
     tasks.map_index(16, _ => with_call(port, "feed", it => ask_until_refused(edit it, spots)))
   check(ids_by_feed.flatten().size * spots >= 10_000, "few spots were held")
   stop(first)
+  ids_by_feed
+}
 
+// Those breaks can still be ended. Each stop folds the log.
+fn hoard(port: net.Port, name_size: Size, spots: Int) {
+  folder = "hoard-{name_size}-{spots}"
+  ids_by_feed = fill_memory(port, folder, name_size, spots)
   second = start(port, folder, "64M")
   _ = tasks.map(ids_by_feed, ids => with_call(port, "feed", connection => {
     for id in ids {
@@ -176,6 +181,59 @@ fn hoard(port: net.Port, name_size: Size, spots: Int) {
   reply = with_call(port, "feed", connection => send(edit connection, "BREAK hi north 1 10000"))
   check(reply.starts_with("LINEUP "), "calls are still refused")
   stop(second)
+}
+
+// Skips the first of a hoarded break's spots, which go from the highest number down to 0.
+fn skip_first(edit connection: listener.Connection, id: Str, spots: Int, left: Int) {
+  order = List.filled_by(left - 1, i => "{(left - 2 - i).zero_pad(32)}:1 ").join("")
+  expected = if left == 1 {
+    "FILLER {spots}"
+  } else {
+    "LINEUP {id} {order}filler={spots - left + 1}"
+  }
+
+  check(send(edit connection, "SKIP {id} {(left - 1).zero_pad(32)}") == expected, "wrong skip")
+}
+
+// A skip in each of those breaks has one fold save them all again. Then each feed skips the whole
+// of one break, and the server is killed, so that those skips are replayed.
+fn skip_in_hoard(port: net.Port, spots: Int) {
+  folder = "skip-{spots}"
+  ids_by_feed = fill_memory(port, folder, 32, spots).filter(ids => not ids.is_empty())
+  second = start(port, folder, "64M")
+  _ = tasks.map(ids_by_feed, ids => with_call(port, "feed", connection => {
+    for id in ids { skip_first(edit connection, id, spots, spots) }
+  }))
+
+  stop(second)
+
+  third = start(port, folder, "64M")
+  _ = tasks.map(ids_by_feed, ids => with_call(port, "feed", connection => {
+    for left in reverse 1..spots { skip_first(edit connection, ids[0], spots, left) }
+  }))
+
+  _ = exec.stop(third, :kill, 10s)
+
+  fourth = start(port, folder, "64M")
+  played = ids_by_feed.sum(ids => ids.size - 1)
+  _ = tasks.map(ids_by_feed, ids => with_call(port, "feed", connection => {
+    for at, id in ids {
+      expected = if at == 0 { "ERR missing" } else { "OK shown={spots - 1} released=0" }
+      check(send(edit connection, "END {id} {1_000 * (spots - 1)}") == expected, "wrong settlement")
+    }
+  }))
+
+  with_call(port, "desk", connection => {
+    for i in 0..spots {
+      expected = "OK quota=1000000 shown={if i == spots - 1 { 0 } else { played }} held=0"
+      check(
+        send(edit connection, "STATUS {i.zero_pad(32)}") == expected,
+        "a campaign's counts are wrong",
+      )
+    }
+  })
+
+  stop(fourth)
 }
 
 // Asks for a break for a new audience, and plays it. Returns false if it got filler.
@@ -279,6 +337,7 @@ fn main() {
     for spots in [2, 20, 600] { hoard(port, name_size, spots) }
   }
 
+  for spots in [2, 20, 600] { skip_in_hoard(port, spots) }
   for spots in [1, 20, 600] { roam(port, spots, 1_000 * spots) }
   roam(port, 600, 1_000)
 }
