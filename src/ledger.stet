@@ -490,7 +490,16 @@ pub fn Ledger.skip_spot(edit self, caller: Caller, id: BreakId, name: Name) -> (
 
   edit open = @breaks.get(id) else fail Rejection.missing
   if not caller.may_manage(open.player) { fail Rejection.missing }
+  spec spots = open.lineup.spots
   spot = open.lineup.skip(name)
+  prove every other: Name {
+    is_in(open.lineup.spots, other) == (other != name and is_in(spots, other))
+  }
+
+  prove every other: Name {
+    breaks_with(@breaks, other) == breaks_with(old @breaks, other) - Int(other == name)
+  }
+
   @campaigns[name].settle(was_completed: false)
   @caps.release(id, open.audience, name)
 
@@ -501,4 +510,19 @@ pub fn Ledger.skip_spot(edit self, caller: Caller, id: BreakId, name: Name) -> (
   }
 
   (spot, rest)
+}
+
+// Whatever is then reported of its break, a skipped spot is neither billed nor released again.
+pub proof fn skipped_spot_is_never_shown(
+  before: Ledger,
+  id: BreakId,
+  name: Name,
+  skipped: Ledger,
+  shown: Int,
+  ended: Ledger,
+) {
+  require is_skipped(before, id, name, skipped), is_ended(skipped, id, shown, ended)
+
+  spec was = counts(before.campaigns.get(name))
+  claim counts(ended.campaigns.get(name)) == (was.0, was.1 - 1)
 }
