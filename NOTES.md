@@ -32,7 +32,7 @@
 - A lineup that came too late, or whose save failed, is released. If the disk refuses that, the server tries again before each batch, and every 10 s. If it stops or crashes first, the break may be open although no caller got it, and `OPEN` shows it.
 - Of several lineups with the same worth, a lone call gets the one that the search comes to first, unless that takes over about a millisecond. When other requests are waiting, it may get any of them.
 - Requests are saved in batches, one batch at a time. So a slow disk also delays `STATUS`, `LIST`, `OPEN` and `SEEN`, and a write that would have been rejected may get `ERR down` if its batch can't be saved.
-- Requests also wait while the log is folded into the tables, which takes about a quarter of a second after 8,000 breaks of 20 spots have ended, or half a second while 400,000 audiences have spots that count.
+- Requests also wait while the log is folded into the tables, which takes about a quarter of a second after 8,000 breaks of 20 spots have ended, or half a second while 400,000 audiences have spots that count. A fold saves each break that has had a skip again, which takes about 1.5 s for 1,300 breaks of 600 spots.
 - On a full disk, calls get filler and `CAMPAIGN` and `CAP` get `ERR down`, but `END`, `SKIP`, `REMOVE` and `UNCAP` work for as long as the store's reserve lasts.
 - Calls get filler, and the server logs it, while the open breaks and the caps' counts would need over 70% of its memory (`STET_MEMORY`). That's at about 1 KB for each held spot, 0.4 KB for each spot that counts toward a cap, and 1.5 KB for each audience that has any. `END`, `SKIP` and `UNCAP` still work.
 - If a bug makes the server panic while it serves a batch, that batch's calls get filler and its other requests `ERR down`, and the server goes on from what's saved. It exits with 1 if that happens twice running with no request to blame, as when its data can't be loaded.
@@ -46,3 +46,4 @@
 - Spots that no longer count are forgotten at the next fold: when the log has grown, after 10 s with no requests, on SIGTERM, or when memory is short.
 - If the clock is set back, spots count for that much longer, but those that have been forgotten don't count again.
 - Once this build has saved anything about caps, a build from before them won't open the data.
+- A build from before `SKIP` exits with 1 while the log has a skip in it. A fold, as on SIGTERM, empties the log.

@@ -82,7 +82,12 @@ src/main.counts is a profile, which saves about 6% of the server's CPU time. Aft
 - Opening a break records it as given, and holds one showing for each of its spots. It changes no other campaign or break.
 - `END` works for an open break's own player or an operator, and for nobody else. Each spot that had finished by the reported time adds one showing to its campaign, each other spot is released, and the reply gives those two numbers. The break can't be ended again, and no other campaign or break changes.
 - The clerk runs a command with its own caller's rights, and counts no showing when it releases a lineup that nobody got.
-- Nothing else in the ledger counts a showing, and only removing a campaign forgets any. A rejected command changes nothing, and the only commands that a player can run are `OPEN` and `END`.
+- Nothing else in the ledger counts a showing, and only removing a campaign forgets any. A rejected command changes nothing, and the only commands that a player can run are `OPEN`, `END` and `SKIP`.
+
+**Skips**
+- `SKIP` works for an open break's own player or an operator, just if the campaign is in that break and its spot isn't between two rivals. Which word a rejection gets is only tested.
+- It releases that spot's hold and its place under a cap, and counts no showing. The spot can't be skipped again, and ending its break afterward neither counts nor releases it.
+- The break keeps its other spots in order, and its player, audience, length and time of booking, or is closed if no spot is left. The reply gives just what's left. No other break or campaign changes.
 
 **Caps**
 - No break is held with a campaign whose cap its audience has reached, so no booking takes a count past its cap. That's checked on every call, as part of being on offer. That the planner leaves out just those campaigns, and fills the break from the rest, is only tested.
@@ -109,9 +114,9 @@ The store refuses any change that breaks one of these, whatever code makes it. A
 - A showing is counted only as its hold ends, and stays counted. A change either just adds a page to the log, or leaves every campaign's counts as the tables and the log had them, by a tally that shares no code with the ledger.
 
 ## What's only tested
-- That replies come by their deadlines, and calls that come at once.
+- That replies come by their deadlines, and calls and skips that come at once.
 - That the planner or a finished search gives the best possible set (against trying every one, and against each other), that the shelves leave out no offer that it needs, and that the most valuable spots go first.
 - That the search's sets can air. If one couldn't, it would panic, and nothing would be held.
 - That a panic in the clerk costs only its batch, that open breaks and new audiences can't use up the server's memory, and that spots that no longer count leave its memory and disk.
 - Signing in, whose breaks `OPEN` lists, parsing, and the wording of the other replies.
-- That a lineup that was sent stays held through crashes and power failures, that one that wasn't collected is released whatever fails short of a crash, and that a break can be ended on a full disk.
+- That a lineup that was sent stays held through crashes and power failures, that one that wasn't collected is released whatever fails short of a crash, and that a break can be ended or a spot skipped on a full disk.
