@@ -69,20 +69,25 @@ In src/, a request goes from talk to filling (the deadline), and through desk to
 src/main.counts is a profile, which saves about 6% of the server's CPU time. After a large change, take it again with `stet build --profile`, under both scripts in test/.
 
 ## What's proved
+Three gaps apply throughout:
+- Parsing a request, and carrying it and its reply between the connection and the clerk, are only tested.
+- The rules on `CAMPAIGN`, `REMOVE` and `SEEN` are proved of the functions that do their work. That those commands call the right ones is only tested, as are the counts that `STATUS` and `LIST` show.
+- No proof covers running out of memory.
+
 **Lineups**
 - A lineup's spots never run over its seconds, and its filler is exactly the rest. Neighbors are never in the same category, and no campaign is in it twice.
-- A campaign is on offer just if it bought the call's audience, the break is within its dates, its spot fits, it has quota left and the audience is under its cap. Its worth follows the pacing rule, from one to four times its price.
-- The break that's held for a call has that call's length, player and audience, and only spots on offer for it. That they're on offer is checked on every call, as is the length of a worker's plan, and it's proved that no break is opened without that. A lineup that passes is held, unless its player has too many breaks open.
-- The times that are set for a call give its search and its save a third of the deadline each, or more. Keeping to them is only tested.
-- The `LINEUP` reply lists just the spots that are held, in order, and a ticket at the desk only gets an answer that was posted for it. Parsing the request, and carrying it and its reply between the connection and the clerk, are only tested.
+- A campaign is on offer just if it bought the call's audience, the break is within its dates, its spot fits, it has quota left and the audience is under its cap. Its worth is from one to four times its price, by how far behind it is.
+- The break that's held for a call has that call's length, player and audience. Its length, and that each spot is on offer, are checked on every call, and it's proved that no break is opened without those checks. A lineup that passes is held, unless its player has too many breaks open. That a call gets any spots at all is only tested.
+- A call's search and its save are each allowed at least a third of its deadline. Keeping to those times is only tested.
+- The `LINEUP` reply lists just the spots that are held, in order. A waiting request is only handed an answer that was addressed to it.
 
 **Counts**
 - A campaign's shown and held spots together never exceed its quota.
 - A campaign always holds one showing for each open break that it's in, and no others, so it can't be removed while it's in one.
 - Opening a break records it as given, and holds one showing for each of its spots. It changes no other campaign or break.
 - `END` works for an open break's own player or an operator, and for nobody else. Each spot that had finished by the reported time adds one showing to its campaign, each other spot is released, and the reply gives those two numbers. The break can't be ended again, and no other campaign or break changes.
-- The clerk runs a command with its own caller's rights, and counts no showing when it releases a lineup that nobody got.
-- Nothing else in the ledger counts a showing, and only removing a campaign forgets any. A rejected command changes nothing, and the only commands that a player can run are `OPEN`, `END` and `SKIP`.
+- Only ending a break counts a showing, and only removing a campaign forgets any. Releasing a lineup that nobody got counts none.
+- A command runs with its own caller's rights, and changes nothing if it's rejected. Apart from `BREAK`, a player can only use `OPEN`, `END` and `SKIP`.
 
 **Skips**
 - `SKIP` works for an open break's own player or an operator, just if the campaign is in that break and its spot isn't between two rivals. Which word a rejection gets is only tested.
@@ -91,22 +96,23 @@ src/main.counts is a profile, which saves about 6% of the server's CPU time. Aft
 
 **Caps**
 - No break is held with a campaign whose cap its audience has reached, so no booking takes a count past its cap. That's checked on every call, as part of being on offer. That the planner leaves out just those campaigns, and fills the break from the rest, is only tested.
-- Opening a break makes each of its capped spots count for that audience alone, until one span after the break's time of booking. A spot with no cap adds nothing.
+- Opening a break makes each of its capped spots count for that audience alone, until one span after the break's time of booking. A spot with no cap adds nothing. That the time of booking is the clock's is only tested.
 - Ending a break stops its released spots from counting, and changes no other spot's place or time. That covers a lineup that nobody got.
 - An operator's `CAP` changes just that campaign's cap, and keeps its counts. `UNCAP` and `REMOVE` forget both, and `CAMPAIGN` changes neither.
 - The count and the wait that are worked out for `SEEN` are exact. Putting them in its reply is only tested.
-- Sweeping away the spots that no longer count changes no count, then or later.
+- Forgetting the spots that no longer count changes no count, then or later, unless the clock is set back.
 
 **Saving**
-- Every change to the ledger is on the page that's saved next, apart from a sweep, which its fold saves or undoes. The clerk gives a request no answer but filler or `ERR down` until its batch has been saved.
-- If the store had the ledger as it was last saved, then with that page it has the ledger as it is now. A fold leaves it with that ledger too, and loading gives back the same campaigns, open breaks, caps and spots that count toward them.
+- A request gets no answer but filler or `ERR down` until its changes have been saved.
+- Each save has every change since the last one. The exception is forgetting the spots that no longer count, which is saved when the log is folded into the tables, or else undone.
+- Loading gives back the campaigns, open breaks, caps and caps' counts as they were saved, before or after a fold. That there's memory enough to load them isn't proved, and isn't always so (REVIEWS.md, bug 2).
 - Those proofs take the store's word that it keeps what it's given, through crashes too. That, and catching up after a save whose outcome is unknown, are only tested.
 
 **Planning**
-- The shelves list each campaign once, in order, and at its true worth, even if the clock goes back.
+- The lists that the planner chooses from have each campaign once, in order, and at its true worth, even if the clock goes back.
 - The planner's set has only campaigns that are running and have quota left, with none twice. It fits the break and its rivals can be kept apart, and any such set is put in order with no spot lost. The planner may also give up, and that it seldom does is only tested.
-- Planning a call with the shelves, the prices, the knapsack and the ordering never panics. That leaves out running out of stack, and the search that takes over for long breaks and ties.
-- No set of the candidates that can air is worth more than the planner's ceiling. That the planner finds the best set is only tested.
+- The planner never panics, unless it runs out of stack. That doesn't cover the search, which takes over for long breaks and ties.
+- The planner's upper bound is sound: no lineup of the spots that it considers is worth more. That it finds the best lineup is only tested. Nothing is proved of the worth of a search that's stopped early, which can be far below the best (REVIEWS.md, bug 1).
 
 ## What's checked as it runs
 The store refuses any change that breaks one of these, whatever code makes it. A fold that's refused is logged, and the log still has every change.
