@@ -52,3 +52,65 @@ Each is as NOTES.md says, and I saw each one.
 - Markets of 10,000 campaigns, 100,000 audiences under a cap, and memory full of open breaks. With that memory at 64M and breaks of 600 spots, ten `OPEN`s at once all got `ERR down`, and the server carried on.
 
 I didn't try a power failure, a disk that's really full, or a clock that's set back.
+
+## 2027-01-09, at 84e1fc3 (a second look at the same code)
+Two more bugs, both seen on the built server, and a plainer case of bug 1. None loses data or miscounts a showing. `DATES` is as above.
+
+### Bug 3: in a rush no larger than README.md's day, many feeds get only filler
+**Input.** On a fresh server, add 3,000 campaigns that are sold at a flat rate. For N from 0 to 2,999, the spot has S = 6 + N mod 25 seconds. If N mod 7 is 0, it's in `k0` and pays 2,000 × S. Otherwise it's in `k` followed by 1 + N mod 29, and pays 1,000 × S. The first two are:
+
+    CAMPAIGN ad-0 k0 6 12000 1000000 DATES * *
+    CAMPAIGN ad-1 k2 7 7000 1000000 DATES * *
+
+Sign in 500 connections as a player, and send `BREAK lX rY 120 200` on all of them at once, for 10 languages and 50 regions. End each lineup at 0, wait 0.3 s, and repeat.
+
+**Right answer.** 500 lineups. The spec gives a caller "the best lineup so far" at its deadline. README.md gives only filler if nothing can air, a save is too slow or memory is short, and none of those is so. NOTES.md excuses only markets larger than the day, and this has the day's campaigns, lengths, categories, feeds and deadline.
+
+**What it did.** Up to 234 of the 500 got `FILLER 120`, and nothing was logged. It varies with the machine's speed, so try several servers and many rushes. These are on four cores, shared with the client:
+
+| Campaigns | Break and deadline | Rushes with filler | Feeds that got it |
+|-|-|-|-|
+| those 3,000 | 120 s, 200 ms | 28 of 51, all on two servers of four | up to 234 |
+| the first 1,000 | 120 s, 200 ms | 6 of 31 | up to 161 |
+| those 3,000 | 120 s, 100 ms | 40 of 40 | 262 to 433 |
+| those 3,000 | 60 s, 100 ms | 0 of 40 | none |
+| 3,000, at rates spread by 30% each way | 120 s, 200 ms | 0 of 28 | none |
+
+The spread rates also gave filler at 100 ms. With the day's own rates, targeting and pacing, I saw it at 200 ms only for breaks of 600 s.
+
+### Bug 4: a player's open breaks can stop a server whose campaigns fit
+**Input.** Start a fresh server with `STET_MEMORY=64M`. For N from 0 to 9,999, send this, with K = N mod 30 and the 30 regions written out:
+
+    CAMPAIGN cN kK 15 1000 1000000 DATES * r0,r1,…,r29
+
+Unlike bug 2's, these campaigns load after a restart. As one player, send `BREAK hi r1 120 1000` until it gets filler, which takes about 5,200 calls, and end none. Then send nothing for half a minute.
+
+**Right answer.** It stays up, calls get filler, and `END` still works, as NOTES.md says. README.md lists as tested that open breaks "can't use up the server's memory".
+
+**What it did.** It logged that memory was short, and later, twice, that "the work ran out of memory". It exited with 1 about 20 s after the last call. After a restart it answered, and exited again after 20 s of quiet. Ending the breaks straight after a start cured it, and nothing was lost.
+
+At 128M, with 100 regions each, it did the same after 9,999 calls that all got lineups, with no warning first. At 64M it stayed up with 3,000 open breaks, or with 20 regions each. A busy server isn't safe either: with memory full of breaks, it exited while an operator was changing the campaigns' prices.
+
+### Bug 1 also hits the day's own breaks
+It needs neither a long break nor a large gap in prices. Among bug 3's campaigns, where one category pays just double, a lone call with a deadline of 200 ms got these. "Possible" is from an exact solver.
+
+| Break | It paid | Possible | With 10,000 ms | In a rush of 500 |
+|-|-|-|-|-|
+| 75 s | 138,000 | 138,000 | not tried | 135,000 |
+| 90 s | 120,000 | 168,000 | 126,000 | 102,000 to 114,000 |
+| 150 s | 174,000 | 276,000 | 180,000 | 162,000 to 168,000 |
+
+### Gaps that could hurt, for the owner to decide
+- **A clock that's briefly wrong can shut a campaign out for as long as it was off.** In a simulation, a spot under `CAP fizz 1 600` was shown while the clock was a year ahead. Once it was put right, `SEEN` gave `wait=31536540`. That's as NOTES.md says. `UNCAP` clears it, but for every audience.
+- **A caller that hangs up at once is very rarely left holding its spots.** That happened to 3 of 3,000 that closed right behind their `BREAK`, one after another, and to none of 15,000 in a later try. NOTES.md says that such a caller holds nothing. They're then like any dropped call's, so I don't count it as a bug.
+- **A player's name may have a space in it.** With `PLAYERS="star sports:…"`, each of its `OPEN` lines has an extra word, so a client that goes by position takes `sports` for the language.
+
+### What else I tried, and found right
+- About 70,000 calls of up to 150 s in 1,750 random markets, against an exact solver. They had up to 1,500 campaigns, 200 regions and 70 languages, with pacing, caps, small quotas, changes of terms, and prices from 1 to 10^12. Each call that wasn't cut short got the best worth, in the right order. The 25 that were cut short came within 10%.
+- 16 callers booking, skipping and ending while syncs, writes and truncations failed or were slow, and through seven handovers by `STET_TAKE_OVER`. Every count was exact, and no break was left open.
+- Data from the builds at 5b7147b, 0ee75d6 and 44318ba, after a kill and after a SIGTERM. It opened with the same counts and breaks, which could be skipped and ended.
+- Deadlines of 20 ms through a minute of capped rushes and folds. Of 13,600 replies, four were over 3 ms late, and none over 5 ms.
+- Memory full of caps' counts or audiences, at 48M to 128M, and then new terms, a kill and a restart. Dates in the years 0 and 9999, offsets, and a leap second.
+- In simulation only: a clock set back, three idle days, and 1,000 breaks ended on a full disk, each with power failures.
+
+I didn't try a backup and its restore, or a real power failure or full disk.
