@@ -756,6 +756,17 @@ test "only a break's player or an operator skips a spot, and a rejected skip cha
   })
 }
 
+test "an operator can't skip a spot, so a player's report is measured along what it played" {
+  with_break([], id => {
+    for which in [id, "nothing"] { expect skip(which, "fizz", "desk") == "ERR denied" }
+    expect send("desk", "OPEN").ends_with(full_order)
+    expect send("north", "END {id} 25000") == "OK shown=1 released=2"
+    for name in ["fizz", "vault", "zoom"] {
+      expect status(name) == "OK quota=500 shown={Int(name == "fizz")} held=0"
+    }
+  })
+}
+
 test "a skip never puts rivals side by side, going by their categories when they were booked" {
   with_server(() => {
     add_campaigns(three)
