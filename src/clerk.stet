@@ -347,6 +347,14 @@ fn run_command(edit books: Books, caller: Caller, command: Command) -> Text {
       }
   }
 
+  // **Ownership.** Whatever the command, only a break's own player changes which spots it's to
+  // play. Anyone else leaves it as it was, or ends it.
+  claim every id, open in was.breaks {
+    books.ledger.breaks.get(id) == open
+      or caller == :player(open.player)
+      or (command is :end_break(ended, _) and ended == id and not books.ledger.breaks.has(id))
+  }
+
   // An operator's CAP or UNCAP of a campaign is done as it was given.
   claim if command is :set_cap(name, cap) {
     succeeds == (caller is :operator and was.campaigns.has(name))
