@@ -1,11 +1,11 @@
 # Notes
 
 ## Open questions about the spec
-- **What should `SKIP` do with a spot that's all that parts two rivals?** The ticket moves the later spots up, which in `fizz vault pop` would put two colas side by side, against rule 2. So that skip gets `ERR rivals` and changes nothing. The player can skip the later spots first, or end the break there, but either way it loses a good spot. Reordering the rest, or letting filler part rivals, would save that spot, and each needs the owner to change a rule.
+None.
 
 ## Rules that must always hold
 1. A break never runs over its seconds, and filler makes up exactly the rest.
-2. Rivals never air side by side. Any two campaigns in the same category are rivals, even if one advertiser bought both, and filler doesn't part them.
+2. Rivals never air side by side. Any two campaigns in the same category are rivals, even if one advertiser bought both, and filler doesn't part them. So a skip between two rivals gets `ERR rivals`, and changes nothing.
 3. A campaign never goes past its quota, however many calls come at once, and even across a crash.
 4. Only a spot that played to its end counts as shown, and it counts once. It stays counted until its campaign is removed.
 5. When play resumes early, every spot that didn't finish goes back to its campaign.
@@ -17,6 +17,7 @@
 11. With no caps set, every answer is as it would be without caps, and as quick.
 12. A skipped spot never counts as shown, and goes back to its campaign exactly once, even across a crash.
 13. A skip changes no other break.
+14. Only a break's own player can change which spots it's to play.
 
 ## Other rules that a user would notice
 - A dropped call's spots stay held, and not shown, until its caller or an operator reports. Nothing releases them by itself.
@@ -24,7 +25,7 @@
 - Players have no shares of their own. Requests are served in the order that they come, so one player that floods the server, never ends its breaks or names ever more audiences can leave the others with filler.
 - Markets larger than README.md's day needn't be planned in time, and calls that aren't get filler.
 - A player's report is trusted. The played time isn't compared with the server's clock, and one past the break's end counts every spot.
-- Any spot of an open break can be skipped, however long ago it was booked, since the server doesn't know how far play has got. Nobody tells a player of an operator's skip, and its `END` is still measured along the new lineup.
+- Any spot of an open break can be skipped, however long ago it was booked, since the server doesn't know how far play has got. An operator's skip that an earlier build saved still stands.
 - A deadline runs from when the server reads the request, and doesn't include the network. A connection handles one request at a time, so breaks that are wanted at once each need their own.
 - The server gives up a tenth of the deadline early, or 10 ms if that's less, to leave time to send filler.
 - On SIGTERM, calls that are waiting get their answers, and connections are closed within 11 s. Open breaks stay open, and can be ended after the restart.

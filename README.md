@@ -35,7 +35,7 @@ A connection begins with `AUTH token`. After that, each request gets one reply, 
 |-|-|-|
 | player | `BREAK language region seconds deadline-ms` | `LINEUP id campaign:seconds … filler=seconds`, or `FILLER seconds`, which holds nothing and needs no `END` |
 | both | `END id played-ms` | `OK shown=n released=n`. Send it when the break is over or cut short |
-| both | `SKIP id name` | The lineup to play from now on, as for `BREAK`. It takes that campaign's spot out of an open break |
+| player | `SKIP id name` | The lineup to play from now on, as for `BREAK`. It takes that campaign's spot out of an open break |
 | both | `OPEN [after-id]` | `OK n`, and a line for each of up to 100 open breaks: id, player, language, region, time booked and lineup |
 | operator | `CAMPAIGN name category seconds price quota starts ends languages regions` | `OK`. It adds a campaign, or changes its terms and keeps its counts and its cap |
 | operator | `STATUS name` | `OK quota=n shown=n held=n` |
@@ -49,7 +49,7 @@ Names have 1 to 32 of `a-z`, `0-9` and `-`. Languages and regions are names with
 
 A rejection is `ERR word`, and changes nothing (src/rejection.stet explains the words). `ERR down` means that a write may or may not have been saved. It's safe to send `END` again, and `ERR missing` then means that the first one counted. The server closes the connection after a bad `AUTH`, `ERR unknown`, `ERR long` (a line over 4,096 bytes), `ERR busy` (too many connections), or 15 minutes of silence.
 
-**If a call drops,** its spots stay held. Connect again and send `END`. If the lineup itself was lost, find it with `OPEN`, and end it at 0. A player sees, changes and ends only its own breaks, and an operator anyone's.
+**If a call drops,** its spots stay held. Connect again and send `END`. If the lineup itself was lost, find it with `OPEN`, and end it at 0. A player sees, changes and ends only its own breaks. An operator sees and ends anyone's, but its `SKIP` gets `ERR denied`.
 
 **If a spot won't play,** `SKIP` releases it at once. The later spots move up, its seconds go to the filler, and `END`'s played time is measured along the new lineup, from its start. Skipping the last one that's left gives `FILLER seconds`, and closes the break. A spot that's between two rivals gets `ERR rivals`, and stays: skip the spots after it first, from the last one back, or end the break there. After `ERR down` it's safe to send `SKIP` again. `ERR missing` then means that the first one counted, and `OPEN` shows what's left.
 
@@ -90,7 +90,8 @@ Three gaps apply throughout:
 - A command runs with its own caller's rights, and changes nothing if it's rejected. Apart from `BREAK`, a player can only use `OPEN`, `END` and `SKIP`.
 
 **Skips**
-- `SKIP` works for an open break's own player or an operator, just if the campaign is in that break and its spot isn't between two rivals. Which word a rejection gets is only tested.
+- No command changes an open break's spots unless it's from that break's own player. An operator can only end it.
+- `SKIP` works for an open break's own player and nobody else, just if the campaign is in that break and its spot isn't between two rivals. Which word a rejection gets is only tested.
 - It releases that spot's hold and its place under a cap, and counts no showing. The spot can't be skipped again, and ending its break afterward neither counts nor releases it.
 - The break keeps its other spots in order, and its player, audience, length and time of booking, or is closed if no spot is left. The reply gives just what's left. No other break or campaign changes.
 

@@ -33,7 +33,7 @@ pub fn Caller.player_name(self) -> Text {
   name
 }
 
-// An operator can end a break, or skip its spots, for a player that never came back.
+// An operator can find and end a break for a player that never came back.
 pub fn Caller.may_manage(self, owner: Str) -> Bool {
   match self {
     :operator => true

@@ -237,8 +237,8 @@ pub fn Books.end_break(edit self, caller: Caller, id: BreakId, played_ms: Size) 
 }
 
 // Returns the lineup that's left.
-pub fn Books.skip_spot(edit self, caller: Caller, id: BreakId, name: Name) -> Lineup {
-  claim succeeds == (old @ledger).may_skip(caller, id, name)
+pub fn Books.skip_spot(edit self, player: Str, id: BreakId, name: Name) -> Lineup {
+  claim succeeds == (old @ledger).may_skip(player, id, name)
   claim if succeeds {
     was = (old @ledger).breaks[id].lineup
     result.seconds == was.seconds
@@ -248,7 +248,7 @@ pub fn Books.skip_spot(edit self, caller: Caller, id: BreakId, name: Name) -> Li
     identical(@ledger, old @ledger)
   }
 
-  (spot, rest) = @ledger.skip_spot(caller, id, name)
+  (spot, rest) = @ledger.skip_spot(player, id, name)
   @held_spots -= 1
   reprice(edit @shelves, @ledger, [spot])
   journal.write(edit @unsaved, :skip_spot(id, name))

@@ -96,8 +96,8 @@ fn play(seed: Int, choose: fn(edit Books, Plain, Slot, Moment) -> Lineup) {
       16..=18 => {
         id = rng.choice(books.ledger.breaks.keys()) else continue
         spot = rng.choice(books.ledger.breaks[id].lineup.spots) else continue
-        expect (books.skip_spot(:operator, id, spot.campaign) catch _ { continue })
-          == plain.skip_spot(:operator, id, spot.campaign)
+        expect (books.skip_spot("north", id, spot.campaign) catch _ { continue })
+          == plain.skip_spot("north", id, spot.campaign)
       }
       19 | 20 => {
         cap: Cap? = if rng.below(2) == 0 { none } else { draw_cap(edit rng) }

@@ -337,7 +337,10 @@ fn run_command(edit books: Books, caller: Caller, command: Command) -> Text {
   }
 
   // SKIP takes out just that spot, and its reply is what's left of the break.
-  claim if command is :skip_spot(id, name) { succeeds == was.may_skip(caller, id, name) }
+  claim if command is :skip_spot(id, name) {
+    succeeds == (caller is :player(player) and was.may_skip(player, id, name))
+  }
+
   claim if succeeds and command is :skip_spot(id, name) {
     ledger.is_skipped(was, id, name, books.ledger)
       and if books.ledger.breaks.get(id) is some(open) {
@@ -400,6 +403,6 @@ fn run_command(edit books: Books, caller: Caller, command: Command) -> Text {
       settlement = books.end_break(caller, id, played_ms)
       "OK shown={settlement.shown} released={settlement.released}"
     }
-    :skip_spot(id, name) => protocol.remaining(id, books.skip_spot(caller, id, name))
+    :skip_spot(id, name) => protocol.remaining(id, books.skip_spot(caller.player_name(), id, name))
   }
 }

@@ -9,6 +9,7 @@ import ./caps { Cap, Caps, Seen }
 import ./ledger { is_cap_set, is_ended, is_opened, is_removed, is_same, is_set, is_skipped, Ledger }
 import ./lineup { Lineup, Spot }
 import ./offers { Audience }
+import ./rejection { Rejection }
 import ./state { OpenBreak, Packed, Page, State }
 import ./units { BreakId, Name, Seconds }
 
@@ -61,8 +62,9 @@ pub spec fn records(entry: Entry, before: Ledger, after: Ledger) -> Bool {
     :end_break(id, played_ms) => before.breaks.get(id) is some(open)
       and is_ended(before, id, open.lineup.completed(played_ms), after)
     :set_cap(name, cap) => before.campaigns.has(name) and is_cap_set(before, name, cap, after)
-    :skip_spot(id, name) =>
-      before.may_skip(:operator, id, name) and is_skipped(before, id, name, after)
+    :skip_spot(id, name) => before.breaks.get(id) is some(open)
+      and before.may_skip(open.player, id, name)
+      and is_skipped(before, id, name, after)
   }
 }
 
@@ -347,7 +349,11 @@ fn replay(edit ledger: Ledger, entry: Entry) {
     }
     :end_break(id, played_ms) => _ = ledger.end_break(:operator, id, played_ms)
     :set_cap(name, cap) => ledger.set_cap(name, cap)
-    :skip_spot(id, name) => _ = ledger.skip_spot(:operator, id, name)
+    :skip_spot(id, name) => {
+      // The log doesn't say who skipped it, and earlier builds let operators do that.
+      player = (ledger.breaks.get(id) else fail Rejection.missing).player
+      _ = ledger.skip_spot(player, id, name)
+    }
   }
 }
 

@@ -49,7 +49,7 @@ fn change(edit ledger: Ledger, edit page: Page, edit rng: random.Rng, id: Str) {
     }
     6..=8 => {
       playing = rng.choice(ledger.breaks.keys()) else "none"
-      _ = ledger.skip_spot(:operator, playing, name)
+      _ = ledger.skip_spot("north", playing, name)
       write(edit page, :skip_spot(playing, name))
     }
     else => {

@@ -463,21 +463,22 @@ spec fn is_left_of(open: OpenBreak, name: Name, left: OpenBreak?) -> Bool {
     and rest.booked == open.booked
 }
 
-pub spec fn Ledger.may_skip(self, caller: Caller, id: BreakId, name: Name) -> Bool {
-  @breaks.get(id) is some(open)
-    and (caller is :operator or caller == :player(open.player))
-    and open.lineup.may_skip(name)
+pub spec fn Ledger.may_skip(self, player: Str, id: BreakId, name: Name) -> Bool {
+  @breaks.get(id) is some(open) and open.player == player and open.lineup.may_skip(name)
 }
 
-// Releases one spot of an open break. Returns that spot, and the lineup that's left.
-pub fn Ledger.skip_spot(edit self, caller: Caller, id: BreakId, name: Name) -> (Spot, Lineup) {
+// Releases one spot of a player's open break. Returns that spot, and the lineup that's left.
+//
+// Nobody else may skip it, since the player wouldn't know, and its report would bill the wrong
+// spots.
+pub fn Ledger.skip_spot(edit self, player: Str, id: BreakId, name: Name) -> (Spot, Lineup) {
   claim @campaigns.keys() == (old @campaigns).keys()  // The shelves go by their positions.
   claim never panics
 
-  // **Skipping.** A spot can be skipped once, by its break's own player or an operator.
-  claim succeeds == (old self).may_skip(caller, id, name)
+  // **Skipping.** A spot can be skipped once, by its break's own player.
+  claim succeeds == (old self).may_skip(player, id, name)
   claim if succeeds { is_skipped(old self, id, name, self) } else { identical(self, old self) }
-  claim if succeeds { not @may_skip(:operator, id, name) }
+  claim if succeeds { not @may_skip(player, id, name) }
   claim if succeeds {
     (spot, rest) = result
     was = (old @breaks)[id].lineup
@@ -489,7 +490,7 @@ pub fn Ledger.skip_spot(edit self, caller: Caller, id: BreakId, name: Name) -> (
   }
 
   edit open = @breaks.get(id) else fail Rejection.missing
-  if not caller.may_manage(open.player) { fail Rejection.missing }
+  if open.player != player { fail Rejection.missing }
   spec spots = open.lineup.spots
   spot = open.lineup.skip(name)
   prove every other: Name {

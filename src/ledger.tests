@@ -36,7 +36,7 @@ test "a player that never ends its breaks is stopped, and the others aren't" {
   ledger.open_break("last", break_of_fizz("north"))
 
   // A break whose last spot is skipped makes room too.
-  _ = ledger.skip_spot(:operator, "1", "fizz")
+  _ = ledger.skip_spot("north", "1", "fizz")
   ledger.open_break("one more", break_of_fizz("north"))
   expect ledger.open_break("too many", break_of_fizz("north")) fails :full
 }
@@ -77,6 +77,7 @@ test "any commands have the answers that the plain tables give" (seed: u16) {
   for step in 0..110 {
     name: Name = "c{rng.below(6)}"
     caller = callers[rng.below(3)]
+    player = ["north", "south"][rng.below(2)]
     match rng.below(8) {
       0 | 1 => {
         next = Terms { ..terms, category: "{rng.below(3)}", quota: rng.below(5) }
@@ -105,15 +106,14 @@ test "any commands have the answers that the plain tables give" (seed: u16) {
           _ = lineup.add(offer.spot)
         }
 
-        player = ["north", "south"][rng.below(2)]
         open = OpenBreak { player, audience, booked: terms.starts, lineup }
         ledger.open_break("{step % 16}-{step}", open)
         plain.open_break("{step % 16}-{step}", open)
       }
       4 | 5 => {
         id = rng.choice(ledger.breaks.keys()) else "none"
-        expect outcome(() => "{ledger.skip_spot(caller, id, name).1.spots}")
-          == outcome(() => "{plain.skip_spot(caller, id, name).spots}")
+        expect outcome(() => "{ledger.skip_spot(player, id, name).1.spots}")
+          == outcome(() => "{plain.skip_spot(player, id, name).spots}")
       }
       else => {
         id = rng.choice(ledger.breaks.keys()) else "none"

@@ -734,7 +734,8 @@ test "a skip keeps the other spots as they were booked, through a crash before o
 
     sign_in("after", "desk")
     expect send("after", "OPEN").ends_with(" fizz:20 zoom:10 filler=20")
-    expect skip(id, "vault", "after") == "ERR missing"
+    sign_in("again", "north")
+    expect skip(id, "vault", "again") == "ERR missing"
     expect send("after", "REMOVE vault") == "OK"
     expect send("after", "END {id} 30000") == "OK shown=2 released=0"
     wait(11s)
@@ -742,7 +743,7 @@ test "a skip keeps the other spots as they were booked, through a crash before o
   })
 }
 
-test "only a break's player or an operator skips a spot, and a rejected skip changes nothing" {
+test "only a break's own player skips a spot, and a rejected skip changes nothing" {
   with_break([], id => {
     expect skip(id, "fizz", "south") == "ERR missing"
     expect skip(id, "nobody") == "ERR missing"
@@ -750,8 +751,9 @@ test "only a break's player or an operator skips a spot, and a rejected skip cha
     expect skip(id, "Fizz") == "ERR bad"
     expect send("north", "SKIP {id}") == "ERR args"
 
-    expect skip(id, "zoom", "desk") == "LINEUP {id} fizz:20 vault:15 filler=15"
-    expect send("north", "END {id} 50000") == "OK shown=2 released=0"
+    expect skip(id, "vault", "south") == "ERR missing"
+    expect skip(id, "vault") == "LINEUP {id} fizz:20 zoom:10 filler=20"
+    expect send("desk", "END {id} 30000") == "OK shown=2 released=0"
     expect skip(id, "fizz") == "ERR missing"
   })
 }
@@ -773,7 +775,8 @@ test "a skip never puts rivals side by side, going by their categories when they
     operate(["CAP vault 1 600"])
     (id, _) = ask("north", 45)
     add_campaigns(["pop snacks 10 400 1"])
-    for who in ["north", "desk"] { expect skip(id, "vault", who) == "ERR rivals" }
+    expect skip(id, "vault") == "ERR rivals"
+    expect skip(id, "vault", "desk") == "ERR denied"
     expect skip(id, "vault", "south") == "ERR missing"
     expect send("north", "OPEN").ends_with(" fizz:20 vault:15 pop:10 filler=0")
     expect status("vault") == "OK quota=1 shown=0 held=1"
@@ -787,12 +790,12 @@ test "a skip never puts rivals side by side, going by their categories when they
 test "when a spot is skipped twice and its break is ended, all at once, it goes back or airs once" {
   with_break([], id => {
     expect ask("south", 50).1 == full_order
-    sign_in("twin", "north")
+    for twin in ["twin", "third"] { sign_in(twin, "north") }
     (first, second, ended) = simulate(
       only: [],
       () => tasks.all(
         () => skip(id, "vault"),
-        () => skip(id, "vault", "desk"),
+        () => skip(id, "vault", "third"),
         () => send("twin", "END {id} 50000"),
       ),
     )
@@ -813,8 +816,9 @@ test "two skips at once can't bring rivals together, though either would be allo
     add_campaigns(for_skips + ["pop cola 5 100 500"])
     (id, order) = ask("north", 50)
     expect order == "fizz:20 vault:15 zoom:10 pop:5 filler=0"
+    sign_in("twin", "north")
     replies =
-      simulate(only: [], () => tasks.all(() => skip(id, "vault"), () => skip(id, "zoom", "desk")))
+      simulate(only: [], () => tasks.all(() => skip(id, "vault"), () => skip(id, "zoom", "twin")))
     expect replies == ("LINEUP {id} fizz:20 zoom:10 pop:5 filler=15", "ERR rivals")
       or replies == ("ERR rivals", "LINEUP {id} fizz:20 vault:15 pop:5 filler=10")
   })
@@ -830,7 +834,8 @@ test "whatever fails, a skip that's sent again frees its spot exactly once, and 
     })
 
     sign_in("after", "desk")
-    again = skip(id, "vault", "after")
+    sign_in("again", "north")
+    again = skip(id, "vault", "again")
     expect again == "ERR missing"
       or (again == "LINEUP {id} fizz:20 zoom:10 filler=20" and not reply.starts_with("LINEUP"))
     expect send("after", "END {id} 50000") == "OK shown=2 released=0"

@@ -144,9 +144,9 @@ pub fn Plain.end_break(edit self, caller: Caller, id: BreakId, played_ms: Size) 
 }
 
 // Returns the lineup that's left.
-pub fn Plain.skip_spot(edit self, caller: Caller, id: BreakId, name: Name) -> Lineup {
+pub fn Plain.skip_spot(edit self, player: Str, id: BreakId, name: Name) -> Lineup {
   open = @breaks.get(id) else fail Rejection.missing
-  if not caller.may_manage(open.player) { fail Rejection.missing }
+  if open.player != player { fail Rejection.missing }
   if not open.lineup.spots.any(spot => spot.campaign == name) { fail Rejection.missing }
 
   var lineup = Lineup(open.lineup.seconds)
