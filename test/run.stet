@@ -9,29 +9,10 @@ import random
 import settings
 import tasks
 import server/listener
+import ./support/harness { check, number_in, send, start, stop, with_call }
 
 const campaign_count = 10_000
 const feed_count = 200
-
-fn check(holds: Bool, what: Literal) {
-  if not holds { panic(what) }
-}
-
-fn send(edit connection: listener.Connection, request: Str) -> Text {
-  connection.send("{request}\n")
-  connection.read_line(1 << 16).utf8_lossy()
-}
-
-fn with_call<T: Owned>(
-  port: net.Port,
-  caller: Str,
-  talk: fn(edit listener.Connection) -> T fails listener.EndReason,
-) -> T {
-  socket = net.connect("127.0.0.1", port)
-  var connection = listener.wrap_outgoing(socket.id(), 60s)
-  check(send(edit connection, "AUTH the-test-token-of-{caller}") == "OK", "couldn't sign in")
-  talk(edit connection)
-}
 
 // A campaign's name is its number. Category 0 outbids the rest, which makes the search hard.
 fn category_of(campaign: Int) -> Int { campaign % 8 }
@@ -48,8 +29,6 @@ fn add_campaigns(port: net.Port) {
     }
   }))
 }
-
-fn number_in(word: Str?) -> Int { word?.to_int() else panic("a reply is malformed") }
 
 // Asks for the longest break, and plays part of it. Returns the campaigns that were shown.
 fn play(
@@ -116,24 +95,6 @@ fn run_match(port: net.Port) -> List<Int> {
 
   with_call(port, "desk", connection => check_counts(edit connection, shown))
   shown
-}
-
-fn start(port: net.Port, folder: Str = "data", memory: Setting = "1G") -> exec.Child {
-  program = Env.get("PROGRAM") else panic("PROGRAM isn't set")
-  command = exec.any_program(program, ["--listen", "127.0.0.1:{port}", "--data", folder])
-  variables: List<exec.EnvVar> = [
-    exec.EnvVar { name: "STET_MEMORY", value: memory },
-    exec.EnvVar { name: "OPERATORS", value: "desk:the-test-token-of-desk" },
-    exec.EnvVar { name: "PLAYERS", value: "feed:the-test-token-of-feed" },
-  ]
-  options = exec.Start { output: :pipe, error: :inherit, settings: variables }
-  :started(server) = exec.start(command, options) else panic("the server didn't start")
-  check(Exec.stream(server, :output)?.next() is not none, "the server didn't start")
-  server
-}
-
-fn stop(server: exec.Child) {
-  check(exec.stop(server, :term, 10s) is :exited(0), "the server didn't stop cleanly")
 }
 
 // Asks for breaks until it's refused, and ends none. Returns their ids.
