@@ -1,6 +1,7 @@
 // Starts the built server and calls it, for the scripts. The program's path is in PROGRAM.
 import exec
 import net
+import tasks
 import server/listener
 
 pub fn check(holds: Bool, what: Literal) {
@@ -25,7 +26,7 @@ pub fn with_call<T: Owned>(
 
 pub fn number_in(word: Str?) -> Int { word?.to_int() else panic("a reply is malformed") }
 
-pub fn start(port: net.Port, folder: Str = "data", memory: Setting = "1G") -> exec.Child {
+pub fn launch(port: net.Port, folder: Str, memory: Setting, log: exec.Stdio) -> exec.Child {
   program = Env.get("PROGRAM") else panic("PROGRAM isn't set")
   command = exec.any_program(program, ["--listen", "127.0.0.1:{port}", "--data", folder])
   variables: List<exec.EnvVar> = [
@@ -33,8 +34,13 @@ pub fn start(port: net.Port, folder: Str = "data", memory: Setting = "1G") -> ex
     exec.EnvVar { name: "OPERATORS", value: "desk:the-test-token-of-desk" },
     exec.EnvVar { name: "PLAYERS", value: "feed:the-test-token-of-feed" },
   ]
-  options = exec.Start { output: :pipe, error: :inherit, settings: variables }
+  options = exec.Start { output: :pipe, error: log, settings: variables }
   :started(server) = exec.start(command, options) else panic("the server didn't start")
+  server
+}
+
+pub fn start(port: net.Port, folder: Str = "data", memory: Setting = "1G") -> exec.Child {
+  server = launch(port, folder, memory, :inherit)
   check(Exec.stream(server, :output)?.next() is not none, "the server didn't start")
   server
 }
@@ -42,3 +48,47 @@ pub fn start(port: net.Port, folder: Str = "data", memory: Setting = "1G") -> ex
 pub fn stop(server: exec.Child) {
   check(exec.stop(server, :term, 10s) is :exited(0), "the server didn't stop cleanly")
 }
+
+pub fn kill(server: exec.Child) {
+  check(exec.stop(server, :kill, 10s) is :killed(_), "the server had already stopped")
+}
+
+// Returns all that the server writes to a pipe, once it has ended.
+pub fn read_all(server: exec.Child, stream: exec.Stream) -> Text {
+  pipe = Exec.stream(server, stream) else panic("it isn't a pipe")
+  var written = List<u8>()
+  while pipe.next() is some(chunk) { written.extend(chunk) }
+  written.utf8_lossy()
+}
+
+// Sends the requests on several connections at once, and returns their replies in order.
+pub fn send_all(port: net.Port, caller: Str, requests: [Text]) -> List<Text> {
+  share = requests.size / 50 + 1
+  tasks
+    .map_index(requests.size.ceil_div(share), i => with_call(port, caller, connection => {
+      requests[i * share..].first_items(share).map(request => send(edit connection, request))
+    }))
+    .flatten()
+}
+
+// Returns the first word of each row that LIST or OPEN gives.
+pub fn list_all(port: net.Port, command: Str) -> List<Text> {
+  with_call(port, "desk", connection => {
+    var keys = List<Text>()
+    loop {
+      count =
+        number_in(send(edit connection, "{command} {keys.last() else ""}").strip_prefix("OK "))
+      if count == 0 { return keys }
+      for _ in 0..count {
+        keys.push(connection.read_line(1 << 16).utf8_lossy().cut(' ').0)
+      }
+    }
+  })
+}
+
+// Returns none if the reply isn't a lineup.
+pub fn id_in(reply: Str) -> Text? { (try reply.strip_prefix("LINEUP ")).cut(' ').0 }
+
+pub const dates = "2020-01-01T00:00:00Z 9999-01-01T00:00:00Z"
+
+pub fn regions(count: Size) -> Text { List.filled_by(count, i => "r{i}").join(",") }
