@@ -1,6 +1,7 @@
 import random
 import ./campaigns { Terms }
 import ./caps { Cap }
+import ./name_list { NameList }
 import ./offers { Audience }
 import ./samples { names }
 import ./state { OpenBreak, State }
@@ -28,7 +29,7 @@ test "a plan is replaced if its campaign's terms no longer allow it" {
   for revised in [
     Terms { ..terms, quota: 0 },
     Terms { ..terms, seconds: 21 },
-    Terms { ..terms, regions: :only(["south"]) },
+    Terms { ..terms, regions: :only(NameList.of(["south"])) },
     Terms { ..terms, ends: terms.starts + 1s },
   ] {
     books.set_campaign("fizz", revised)

@@ -1,5 +1,6 @@
 import random
 import ./campaigns { Reach }
+import ./name_list { NameList }
 import ./offers { Audience }
 import ./plain { Plain }
 import ./search
@@ -31,7 +32,9 @@ fn draw_market(edit rng: random.Rng) -> Market {
 
 fn Market.draw_reach(self, edit rng: random.Rng) -> Reach {
   if rng.below(2) == 0 { return :all }
-  :only(List<Name>.filled_by(1 + rng.below(@names / 4 + 1), _ => "n{rng.below(@names)}"))
+  :only(
+    NameList.of(List<Name>.filled_by(1 + rng.below(@names / 4 + 1), _ => "n{rng.below(@names)}"))
+  )
 }
 
 // Some haven't started, and some end soon.

@@ -1,10 +1,11 @@
 // One campaign, and the count of its showings. Other modules can't write its fields.
 import server/store
+import ./name_list { NameList }
 import ./rejection { Rejection }
 import ./units { Name, Price, Seconds, Showings }
 
 // The languages or the regions that a campaign has bought.
-pub type Reach = all | only(List<Name>)
+pub type Reach = all | only(NameList)
 
 // What the advertiser bought.
 pub data Terms {

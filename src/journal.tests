@@ -2,6 +2,7 @@ import codec
 import random
 import server/saved_state
 import ./audit
+import ./name_list { NameList }
 import ./offers { Slot }
 import ./rejection { Rejection }
 
@@ -12,7 +13,7 @@ const terms = Terms {
   quota: 9,
   starts: Moment.epoch(),
   ends: Moment.epoch() + 10h,
-  languages: :only(["hi", "ta"]),
+  languages: :only(NameList.of(["hi", "ta"])),
   regions: :all,
 }
 

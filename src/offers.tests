@@ -1,3 +1,5 @@
+import ./name_list { NameList }
+
 const slot = Slot { audience: Audience { language: "hi", region: "north" }, seconds: 60 }
 
 // It promises 10 showings over 10 hours.
@@ -31,8 +33,12 @@ test "a campaign airs only to an audience whose language and region it bought" {
     ("north", "hi", false),
   ]
   for (language, region, is_offered) in cases {
-    campaign =
-      Campaign(Terms { ..terms, languages: :only(["en", language]), regions: :only([region]) })
+    campaign = Campaign(Terms {
+      ..terms,
+      languages: :only(NameList.of(["en", language])),
+      regions: :only(NameList.of([region])),
+    })
+
     expect (worth(campaign, 0s) is not none) == is_offered
   }
 }

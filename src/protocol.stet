@@ -3,6 +3,7 @@ import time
 import ./campaigns { Campaign, Reach, Terms }
 import ./caps { Cap, Standing }
 import ./lineup { Lineup }
+import ./name_list { NameList }
 import ./offers { Audience, Slot }
 import ./rejection { Rejection }
 import ./state { OpenBreak }
@@ -90,7 +91,11 @@ fn parse_audience(language: Str, region: Str) -> Audience {
 }
 
 fn parse_reach(word: Str) -> Reach {
-  if word == "*" { :all } else { :only(word.split(',').map(name => parse_name(name))) }
+  if word == "*" {
+    :all
+  } else {
+    :only(NameList.of(word.split(',').map(name => parse_name(name))))
+  }
 }
 
 fn parse_deadline(word: Str) -> Deadline {

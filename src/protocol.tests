@@ -5,7 +5,7 @@ test "a campaign's terms are read" {
       is :command(:set_campaign("fizz", terms))
     and (terms.category, terms.seconds, terms.price, terms.quota) == ("cola", 20, 900, 5)
     and terms.ends - terms.starts == 24h
-    and terms.languages == :only(["hi", "ta"])
+    and terms.languages == :only(NameList.of(["hi", "ta"]))
     and terms.regions == :all
 }
 

@@ -13,7 +13,8 @@ import ./prices { Candidate, Prices, Slack }
 import ./state { max_campaigns }
 import ./units { Name, Seconds }
 
-// Each language or region that a campaign names has a bit. If there are more, they share.
+// Each language or region that a campaign names has a bit. If there are more, they share by a hash,
+// so that remembering them takes no more memory.
 const named_bits = 63
 const unnamed_bit = u64(1) << named_bits
 
@@ -40,8 +41,8 @@ pub type Shelves {
   listings: Listings,
   places: List<Place>,  // By number, as is the next.
   lasts_until: List<Moment>,
-  languages: Map<Name, u64>,
-  regions: Map<Name, u64>,
+  languages: Map<Text, u64>,
+  regions: Map<Text, u64>,
   rivals: List<u16>,  // Scratch space: a count for each category, which is 0 between uses.
   pub readonly priced_from: Moment,  // Every worth is right from then, and until the next.
   priced_until: Moment,
@@ -82,14 +83,26 @@ pub spec fn Shelves.has_priced(self, number: Int, campaign: Campaign) -> Bool {
     and @priced_until <= @lasts_until[number]
 }
 
-fn mask_of(reach: Reach, edit bits: Map<Name, u64>) -> u64 {
+fn mask_of(reach: Reach, edit bits: Map<Text, u64>) -> u64 {
   :only(names) = reach else return ~u64(0)
   var mask: u64 = 0
-  for name in names {
-    mask |= bits.get_or_insert(name, u64(1) << (bits.size % named_bits))
+  for name in names.list() {
+    if bits.size <= named_bits {
+      _ = bits.get_or_insert(name, u64(1) << (bits.size % named_bits))
+    }
+
+    mask |= bit_of(name, bits)
   }
 
   mask
+}
+
+fn bit_of(name: Str, bits: Map<Text, u64>) -> u64 {
+  if bits.get(name) is some(bit) { return bit }
+  if bits.size <= named_bits { return unnamed_bit }
+  var hash: u64 = 0
+  for byte in name.bytes { hash = hash *% 131 +% u64(byte) }
+  u64(1) << Int(hash % named_bits)
 }
 
 // Gives each campaign its rank. Returns their numbers by length, then by worth, and then by rank.
@@ -148,7 +161,7 @@ pub fn Shelves.new(campaigns: Map<Name, Campaign>, now: Moment) -> Shelves {
   numbers = put_in_order(edit places, campaigns)
   spec ranked = places
   var shelves = List<Shelf>(), listings = Listings {}
-  var languages = Map<Name, u64>(), regions = Map<Name, u64>(), categories = Map<Str, Int>()
+  var languages = Map<Text, u64>(), regions = Map<Text, u64>(), categories = Map<Str, Int>()
   for at, number in numbers {
     invariant places.size == ranked.size and every i, place in places {
       place.worth == ranked[i].worth and place.rank == ranked[i].rank
@@ -347,8 +360,8 @@ pub fn Shelves.filter(self, slot: Slot, campaigns: Map<Name, Campaign>, caps: Ca
 
   Filter {
     seconds: slot.seconds,
-    language: @languages.get(slot.audience.language) else unnamed_bit,
-    region: @regions.get(slot.audience.region) else unnamed_bit,
+    language: bit_of(slot.audience.language, @languages),
+    region: bit_of(slot.audience.region, @regions),
     ends: @priced_from + Duration.from_seconds(slot.seconds),
     audience: slot.audience,
     campaigns,
