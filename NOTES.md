@@ -18,6 +18,7 @@ None.
 12. A skipped spot never counts as shown, and goes back to its campaign exactly once, even across a crash.
 13. A skip changes no other break.
 14. Only a break's own player can change which spots it's to play.
+15. Whatever the server has accepted, it keeps serving, and starts again, within the same memory limit.
 
 ## Other rules that a user would notice
 - A dropped call's spots stay held, and not shown, until its caller or an operator reports. Nothing releases them by itself.
@@ -35,7 +36,7 @@ None.
 - Requests are saved in batches, one batch at a time. So a slow disk also delays `STATUS`, `LIST`, `OPEN` and `SEEN`, and a write that would have been rejected may get `ERR down` if its batch can't be saved.
 - Requests also wait while the log is folded into the tables, which takes about a quarter of a second after 8,000 breaks of 20 spots have ended, or half a second while 400,000 audiences have spots that count. A fold saves each break that has had a skip again, which takes about 1.5 s for 1,300 breaks of 600 spots.
 - On a full disk, calls get filler and `CAMPAIGN` and `CAP` get `ERR down`, but `END`, `SKIP`, `REMOVE` and `UNCAP` work for as long as the store's reserve lasts.
-- Calls get filler, and the server logs it, while the open breaks and the caps' counts would need over 70% of its memory (`STET_MEMORY`). That's at about 1 KB for each held spot, 0.4 KB for each spot that counts toward a cap, and 1.5 KB for each audience that has any. `END`, `SKIP` and `UNCAP` still work.
+- Room in memory goes by an estimate of what's held, so a restart doesn't change it. While it's full, calls get filler and the server logs it. `CAP` is never refused for memory, and new terms need more room only if their lists of languages and regions have more bytes in all.
 - If a bug makes the server panic while it serves a batch, that batch's calls get filler and its other requests `ERR down`, and the server goes on from what's saved. It exits with 1 if that happens twice running with no request to blame, as when its data can't be loaded.
 - A campaign airs only if the whole break, counted from when it's booked, is within its dates.
 - Held spots count toward a campaign's pace, as if they'd been shown.

@@ -45,13 +45,26 @@ A connection begins with `AUTH token`. After that, each request gets one reply, 
 | operator | `UNCAP name` | `OK`, even if there was no cap. It forgets what counted toward it |
 | operator | `SEEN name language region` | `OK cap=n span=n counted=n wait=n`, or `OK cap=none`. `wait` is the seconds, rounded up, until fewer than the cap would count |
 
-Names have 1 to 32 of `a-z`, `0-9` and `-`. Languages and regions are names with commas between them, or `*` for all. Times are in RFC 3339. Seconds go from 1 to 600, a deadline from 1 to 10,000, the price of one showing from 1 to 10^12, a quota from 0 to 10^9, a cap's showings from 1 to 100, and its span from 1 to 86,400 seconds. There's room for 10,000 campaigns, and for 10,000 open breaks for each player.
+Names have 1 to 32 of `a-z`, `0-9` and `-`. Languages and regions are names with commas between them, or `*` for all. Times are in RFC 3339. Seconds go from 1 to 600, a deadline from 1 to 10,000, the price of one showing from 1 to 10^12, a quota from 0 to 10^9, a cap's showings from 1 to 100, and its span from 1 to 86,400 seconds. There's room for 10,000 campaigns, and for 10,000 open breaks for each player, if they fit in memory (see below).
 
 A rejection is `ERR word`, and changes nothing (src/rejection.stet explains the words). `ERR down` means that a write may or may not have been saved. It's safe to send `END` again, and `ERR missing` then means that the first one counted. The server closes the connection after a bad `AUTH`, `ERR unknown`, `ERR long` (a line over 4,096 bytes), `ERR busy` (too many connections), or 15 minutes of silence.
 
 **If a call drops,** its spots stay held. Connect again and send `END`. If the lineup itself was lost, find it with `OPEN`, and end it at 0. A player sees, changes and ends only its own breaks. An operator sees and ends anyone's, but its `SKIP` gets `ERR denied`.
 
 **If a spot won't play,** `SKIP` releases it at once. The later spots move up, its seconds go to the filler, and `END`'s played time is measured along the new lineup, from its start. Skipping the last one that's left gives `FILLER seconds`, and closes the break. A spot that's between two rivals gets `ERR rivals`, and stays: skip the spots after it first, from the last one back, or end the break there. After `ERR down` it's safe to send `SKIP` again. `ERR missing` then means that the first one counted, and `OPEN` shows what's left.
+
+## How much fits
+The memory limit is `STET_MEMORY`, as in `STET_MEMORY=64M`, or else the container's or the machine's. Data may take 65% of it, and campaigns alone 55%, so that they leave room for breaks.
+
+| Each | Counts as |
+|-|-|
+| campaign | 1.5 KB, and 6 bytes for each byte in its lists of languages and regions |
+| open break | 1.5 KB, and 0.8 KB for each spot |
+| spot that counts toward a cap | 0.55 KB, and 1.5 KB for each audience that has any |
+
+So 64M has room for 10,000 campaigns of 30 regions (`r0` to `r29`) and 2,700 open breaks of 8 spots, or for 9,600 campaigns of 100 regions, or 3,700 of 300. At 512M, any 10,000 campaigns fit.
+
+A campaign that doesn't fit, or new terms that don't, get `ERR full`. Terms that need no more room are always taken, and `REMOVE` makes room at once. When the memory is full, calls get filler, and `END`, `SKIP`, `UNCAP` and `REMOVE` still work.
 
 ## How spots are chosen
 A spot's worth is its price, times how much faster than planned its campaign has to air to keep its promise, from 1 to 4. So one with nothing shown at half time counts double. The server looks for the set of spots with the most worth that fits, and whose rivals can be kept apart. The most valuable go first, since an early return cuts off the end.

@@ -1,6 +1,6 @@
 // The clerk's ledger, together with what it takes to keep the store in step with it.
 import codec
-import server/config
+import system
 import server/rules
 import server/saved_state
 import ./access { Caller }
@@ -9,9 +9,11 @@ import ./caps { Cap }
 import ./journal
 import ./ledger { is_ended, is_opened, is_same, is_skipped, Ledger, Settlement }
 import ./lineup { Lineup, Spot }
+import ./memory { Unfolded }
 import ./offers { Offer, Slot }
 import ./ordering
 import ./planner { Planner }
+import ./rejection { Rejection }
 import ./shelves { offer_of, picks_can_air, same_terms_are_described, Shelves }
 import ./state { database, OpenBreak, Page, State }
 import ./units { BreakId, Name }
@@ -25,15 +27,6 @@ const log_per_break = 2_000
 // New terms are saved whole by the next fold, which needs much memory if there are many.
 const weight_of_terms = 1_500
 
-// The bytes that an open break takes in the ledger and during a fold, which the store doesn't
-// count.
-const memory_per_break = 1_500
-const memory_per_spot = 800
-
-// The same for what counts toward caps. A reload has two ledgers at once.
-const memory_per_audience = 1_500
-const memory_per_mark = 400
-
 const id_stamp_digits = 14
 const id_secret_size = 9
 
@@ -46,10 +39,13 @@ pub type Books {
   planner: Planner = Planner(),
   saved: ProofOnly<Ledger>,  // The ledger as it was last loaded or saved.
   unsaved: Page = Page {},
-  page_count: Size,        // The store's log has this many pages, unless the ledger is stale.
-  log_growth: Int,         // About how many bytes have been logged since a fold was last tried.
-  held_spots: Int,         // In all the open breaks.
-  marks: Int,              // Those that take memory. One that's been released does until a sweep.
+  page_count: Size,  // The store's log has this many pages, unless the ledger is stale.
+  log_growth: Int,   // About how many bytes have been logged since a fold was last tried.
+  held_spots: Int,   // In all the open breaks.
+  marks: Int,        // Those that take memory. One that's been released does until a sweep.
+  campaign_memory: Int,
+  memory_limit: Size,
+  unfolded: Unfolded,
   last_stamp: Int,         // The time in the latest id.
   secrets: List<u8> = [],  // Random bytes for the next ids.
 }
@@ -62,7 +58,7 @@ pub type Books {
     shelves.is_priced(@ledger.campaigns) and shelves.describes(@ledger.campaigns)
   }
 
-pub fn Books.new(state: State) -> Books {
+pub fn Books.new(state: State, memory_limit: Size = system.no_limit) -> Books {
   claim every stored: Ledger {
     if journal.stores(state, stored) { is_same(result.ledger, stored) }
   }
@@ -77,7 +73,15 @@ pub fn Books.new(state: State) -> Books {
     held_spots += open.lineup.spots.size
   }
 
+  var campaign_memory = 0
+  for _, campaign in ledger.campaigns { campaign_memory += memory.of_campaign(campaign.terms) }
   log_growth = state.log.all().map(row => row.read(page => page.entries.size)).sum()
+  unfolded = if state.log.size() == 0 {
+    0
+  } else {
+    memory.of_breaks(ledger.breaks.size, held_spots)
+  }
+
   proof journal.empty_page_leads_nowhere(Page {}, ledger, ledger)
   Books {
     saved: proof_only(ledger),
@@ -86,6 +90,9 @@ pub fn Books.new(state: State) -> Books {
     page_count: state.log.size(),
     log_growth,
     held_spots,
+    campaign_memory,
+    memory_limit,
+    unfolded: Unfolded(first_id_after(last_stamp), unfolded),
     last_stamp,
   }
 }
@@ -156,15 +163,36 @@ spec fn is_priced_but_for(shelves: Shelves, ledger: Ledger, spots: [Spot]) -> Bo
 
 // ## Changes, which last once they're saved
 
+fn Books.memory_of(self, name: Name) -> Int {
+  if @ledger.campaigns.get(name) is some(campaign) { memory.of_campaign(campaign.terms) } else { 0 }
+}
+
 pub fn Books.set_campaign(edit self, name: Name, terms: Terms) {
+  // However full the memory is, a campaign can be stopped, or given any terms with the same lists.
+  claim if (old @ledger).campaigns.get(name) is some(was)
+      and was.terms.languages == terms.languages
+      and was.terms.regions == terms.regions {
+    succeeds == (was.shown + was.held <= terms.quota)
+  }
+
+  claim if fails { identical(self, old self) }
+
+  needed = @campaign_memory - @memory_of(name) + memory.of_campaign(terms)
+  if needed > @campaign_memory and not @memory_use(needed).allows_campaigns(@memory_limit) {
+    fail Rejection.full
+  }
+
   @ledger.set_campaign(name, terms)
+  @campaign_memory = needed
   @shelves = none
   @log_growth += weight_of_terms
   journal.write(edit @unsaved, :set_campaign(name, terms))
 }
 
 pub fn Books.remove_campaign(edit self, name: Name) {
+  freed = @memory_of(name)
   @ledger.remove_campaign(name)
+  @campaign_memory -= freed
   @shelves = none
   journal.write(edit @unsaved, :remove_campaign(name))
 }
@@ -183,12 +211,13 @@ pub fn Books.set_cap(edit self, name: Name, cap: Cap?) {
 
 // Returns false if any more breaks could leave too little memory to fold or load them.
 pub fn Books.has_memory_for_breaks(self) -> Bool {
-  config.has_memory_for_growth(
-    memory_per_break * @ledger.breaks.size
-      + memory_per_spot * @held_spots
-      + memory_per_audience * @ledger.caps.seen.size
-      + memory_per_mark * @marks
-  )
+  @memory_use(@campaign_memory).allows_breaks(@memory_limit)
+}
+
+fn Books.memory_use(self, campaigns: Int) -> memory.Use {
+  others = memory.of_breaks(@ledger.breaks.size, @held_spots)
+    + memory.of_marks(@ledger.caps.seen.size, @marks)
+  memory.Use { campaigns, others }
 }
 
 pub fn Books.open_break(edit self, id: BreakId, take open: OpenBreak) {
@@ -211,6 +240,7 @@ pub fn Books.open_break(edit self, id: BreakId, take open: OpenBreak) {
 
   opened = @ledger.breaks[id]
   @held_spots += opened.lineup.spots.size
+  @unfolded.open(opened.lineup.spots.size)
   @marks += opened.lineup.spots.count(spot => @ledger.caps.by_campaign.has(spot.campaign))
   reprice(edit @shelves, @ledger, opened.lineup.spots)
   journal.write(edit @unsaved, journal.opening(id, opened))
@@ -229,6 +259,7 @@ pub fn Books.end_break(edit self, caller: Caller, id: BreakId, played_ms: Size) 
 
   (lineup, settlement) = @ledger.end_break(caller, id, played_ms)
   @held_spots -= lineup.spots.size
+  @unfolded.end(id, lineup.spots.size)
 
   // A spot that was shown already counted toward its campaign's pace.
   reprice(edit @shelves, @ledger, lineup.spots[settlement.shown..])
@@ -250,10 +281,13 @@ pub fn Books.skip_spot(edit self, player: Str, id: BreakId, name: Name) -> Lineu
 
   (spot, rest) = @ledger.skip_spot(player, id, name)
   @held_spots -= 1
+  @unfolded.change(id, rest.spots.size)
   reprice(edit @shelves, @ledger, [spot])
   journal.write(edit @unsaved, :skip_spot(id, name))
   rest
 }
+
+fn first_id_after(stamp: Int) -> BreakId { (stamp + 1).hex(id_stamp_digits) }
 
 // Returns 32 hex digits: the time, and then some that can't be guessed. It sorts after the id of
 // every open break, even if the clock has gone back.
@@ -315,7 +349,8 @@ pub fn Books.reload(edit self) {
     }
   }
 
-  self = Books(database.state())
+  self = Books(State(), @memory_limit)  // There may not be memory for two ledgers.
+  self = Books(database.state(), @memory_limit)
 }
 
 pub fn Books.reload_if_stale(edit self) {
@@ -340,6 +375,12 @@ pub fn Books.has_work_for_fold(self, now: Moment) -> Bool {
 pub fn Books.is_fold_due(self) -> Bool {
   allowance = log_per_campaign * @ledger.campaigns.size + log_per_break * @ledger.breaks.size
   @log_growth >= min(least_log_to_fold + allowance, most_log_to_keep)
+    or @unfolded.is_enough(@memory_limit)
+}
+
+fn Books.put_off_fold(edit self) {
+  @log_growth = 0
+  @unfolded = Unfolded(first_id_after(@last_stamp))
 }
 
 // It also forgets the spots that no longer count toward a cap. If it fails, the log still has every
@@ -367,7 +408,7 @@ pub fn Books.fold(edit self, now: Moment) {
     proof journal.empty_page_leads_nowhere(@unsaved, @saved, @ledger)
   }
 
-  @log_growth = 0
+  @put_off_fold()
   database.change(rules.no_caller(), (state, _) => {
     claim if succeeds { journal.stores(state, @ledger) }
 
@@ -376,7 +417,7 @@ pub fn Books.fold(edit self, now: Moment) {
   }) catch e {
     if is_sweeping {
       @reload()  // The log has no entry for a sweep.
-      @log_growth = 0
+      @put_off_fold()
     }
 
     fail e

@@ -199,3 +199,70 @@ test "on a day like the ticket's, the planner answers every call, whichever cate
     plain.open_break("{call}", open)
   }
 }
+
+// ## Memory
+
+fn terms_for(region_count: Size) -> Terms {
+  Terms {
+    category: "cola",
+    seconds: 10,
+    price: 7,
+    quota: 1_000_000,
+    starts: Moment.epoch(),
+    ends: Moment.epoch() + 10h,
+    languages: :all,
+    regions: :only(NameList.of(List<Name>.filled_by(region_count, i => "r{i}"))),
+  }
+}
+
+// Opens a break of c0, and returns its id.
+fn Books.open_one(edit self) -> BreakId {
+  var lineup = Lineup(10)
+  expect lineup.add(offers.spot_of("c0", terms_for(1)))
+  audience = Audience { language: "hi", region: "r0" }
+  id = @new_id(Moment.epoch())
+  @open_break(id, OpenBreak { player: "north", audience, booked: Moment.epoch(), lineup })
+  id
+}
+
+test "campaigns that fill the memory leave room for breaks, and can still be changed or removed" {
+  var books = Books(State(), memory_limit: 1 << 20), count = 0
+  loop {
+    books.set_campaign("c{count}", terms_for(100)) catch :full { break }
+    count += 1
+  }
+
+  expect count > 100 and books.ledger.campaigns.size == count and books.has_memory_for_breaks()
+  expect books.set_campaign("c1", terms_for(300)) fails :full
+  expect books.ledger.campaign("c1").terms == terms_for(100)
+  books.remove_campaign("c1")
+  books.set_campaign("other", terms_for(100))
+
+  while books.has_memory_for_breaks() { _ = books.open_one() }
+  books.set_campaign("c0", Terms { ..terms_for(100), category: "a-longer-name", price: 1 })
+  books.set_campaign("c0", terms_for(99))
+  expect books.set_campaign("c0", terms_for(100)) fails :full
+}
+
+test "a fold comes due for many open breaks, but not for those that have ended since the last" {
+  var books = Books(State(), memory_limit: 1 << 20)
+  books.set_campaign("c0", terms_for(1))
+  for _ in 0..100 { _ = books.end_break(:operator, books.open_one(), 0) }
+  expect not books.is_fold_due()
+
+  ids = List.filled_by(100, _ => books.open_one())
+  expect books.is_fold_due()
+  books.put_off_fold()
+  expect not books.is_fold_due()
+
+  is_skipped = each(false, true)
+  for id in ids {
+    if is_skipped {
+      _ = books.skip_spot("north", id, "c0")
+    } else {
+      _ = books.end_break(:operator, id, 0)
+    }
+  }
+
+  expect books.is_fold_due()
+}

@@ -8,6 +8,7 @@ import ./books { Books, Stale }
 import ./desk { Answer, Assignment, Call, Desk, Job, Order, TicketId }
 import ./lineup { Lineup }
 import ./ledger { Ledger }
+import ./memory
 import ./offers { Audience }
 import ./units { BreakId, Name }
 import ./protocol { Command }
@@ -53,8 +54,8 @@ pub fn run() {
 }
 
 fn keep_books() {
-  var books = Books(database.state()), batch_time = least_batch_time, had_memory = true
-  var next_sweep = Clock.monotonic()
+  var books = Books(database.state(), memory.limit())
+  var batch_time = least_batch_time, had_memory = true, next_sweep = Clock.monotonic()
   loop {
     is_quiet =
       not desk.orders_changed.wait_until(quiet_time, () => Desk.has_orders() or Desk.is_stopped())
@@ -247,7 +248,7 @@ fn answer_to(edit books: Books, order: Order, is_alone: Bool) -> Answer? {
 
   match order.job {
     :fill(call) | :hold(call, _) if Clock.monotonic() >= call.due => :unserved
-    :fill(_) if not books.has_memory_for_breaks() => :unserved
+    :fill(_) | :hold(_, _) if not books.has_memory_for_breaks() => :unserved
     :fill(call) => {
       now = Clock.now()
       hold(edit books, call, try plan(edit books, order.ticket, call, now, is_alone), now)

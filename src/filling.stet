@@ -6,10 +6,11 @@ import server/listener
 import ./access { Caller }
 import ./booking
 import ./desk { Answer, Assignment, Call, Desk, TicketId }
+import ./memory
 import ./offers { Slot }
 import ./protocol { Command, Deadline }
 
-const workers_per_core = 64
+const most_workers_per_core = 64
 
 // ## The caller's side
 
@@ -71,7 +72,7 @@ pub fn run(caller: Caller, take command: Command) -> Answer {
 pub fn run_workers() {
   tasks.cancel_when(
     () => tasks.workers(
-      max_tasks: workers_per_core,
+      max_tasks: memory.searches_that_fit(memory.limit()).clamp(1, most_workers_per_core),
       () => desk.searches_changed.wait_for_item(() => Desk.next_search()),
       search => work_on(search),
     ),

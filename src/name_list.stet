@@ -12,6 +12,7 @@ fn join(names: [Text]) -> NameList {
   NameList { text }
 }
 
+pub fn NameList.byte_count(self) -> Size { @text.size }
 pub fn NameList.list(self) -> List<Str> { @text.split(',').list() }
 
 pub fn NameList.has(self, name: Name) -> Bool {

@@ -7,5 +7,5 @@ pub type Rejection =
   | missing  // There's no such campaign, or the caller has no such open break or spot.
   | quota    // The new quota is less than what's already shown or held.
   | held     // The campaign can't be removed, because it's in an open break.
-  | full     // There are too many campaigns, or the player has too many open breaks.
+  | full     // There's no room for the campaign or its terms, or the player has too many breaks.
   | rivals   // The spot can't be skipped, because the two beside it are rivals.

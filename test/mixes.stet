@@ -144,8 +144,10 @@ fn play(port: net.Port, seed: Int) {
     if life == 2 { held.end_breaks(port, 0) } else { held.take_step(port, shape, edit rng) }
 
     // A stop folds the log, as a quiet spell does.
-    if life < 2 and rng.chance(0.5) { kill(server) } else { stop(server) }
+    is_killed = life < 2 and rng.chance(0.5)
+    _ = Exec.signal(server, if is_killed { :kill } else { :term }, false)
     check(not read_all(server, :error).contains("out of memory"), "the server ran out of memory")
+    if is_killed { kill(server) } else { stop(server) }
   }
 }
 

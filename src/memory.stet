@@ -1,0 +1,77 @@
+// How much the server may take on, so that it can always fold its log and load its data again.
+//
+// These estimates cover the ledger, the store and a fold that rewrites every row. They only go by
+// what's held, so they're the same after a restart. test/mixes.stet tries them on the built server.
+import runtime
+import system
+import ./campaigns { Reach, Terms }
+import ./units { BreakId }
+
+const per_campaign = 1_500  // With its cap.
+const per_listed_byte = 6
+const per_break = 1_500
+const per_spot = 800
+const per_audience = 1_500
+const per_mark = 550
+const per_search = 1_000_000
+
+// The runtime may stop the clerk once three quarters of the limit is in use, and connections need
+// some of that. Campaigns get less, so that they always leave room for breaks.
+const percent_for_all = 65
+const percent_for_campaigns = 55
+
+// This is STET_MEMORY, or else the container's or the machine's.
+pub fn limit() -> Size {
+  Size.of(runtime.read(:memory_limit) else system.no_limit) else panic("it's a size")
+}
+
+pub fn of_campaign(terms: Terms) -> Int {
+  per_campaign + per_listed_byte * (listed_bytes(terms.languages) + listed_bytes(terms.regions))
+}
+
+fn listed_bytes(reach: Reach) -> Int {
+  if reach is :only(names) { names.byte_count() } else { 0 }
+}
+
+pub fn of_breaks(breaks: Int, spots: Int) -> Int { per_break * breaks + per_spot * spots }
+
+// That's for the spots that count toward caps.
+pub fn of_marks(audiences: Int, marks: Int) -> Int { per_audience * audiences + per_mark * marks }
+
+// In bytes.
+pub data Use { campaigns: Int, others: Int }
+
+pub fn Use.allows_breaks(self, limit: Size) -> Bool {
+  @campaigns + @others <= limit / 100 * percent_for_all
+}
+
+pub fn Use.allows_campaigns(self, limit: Size) -> Bool {
+  @allows_breaks(limit) and @campaigns <= limit / 100 * percent_for_campaigns
+}
+
+// Searches take their memory from what the data has to leave free.
+pub fn searches_that_fit(limit: Size) -> Int { limit / 16 / per_search }
+
+// The memory of the breaks whose rows the next fold has to add, change or remove. A row takes
+// several times more during that than afterward, so a fold mustn't wait for too many.
+pub type Unfolded {
+  new_from: BreakId,  // Breaks with earlier ids may have rows.
+  bytes: Int,
+  changed: Set<BreakId> = Set(),
+}
+
+pub fn Unfolded.new(take new_from: BreakId, bytes: Int = 0) -> Unfolded {
+  Unfolded { new_from, bytes }
+}
+
+pub fn Unfolded.open(edit self, spots: Size) { @bytes += of_breaks(1, spots) }
+
+pub fn Unfolded.change(edit self, id: BreakId, spots: Size) {
+  if id < @new_from and @changed.add(id) { @bytes += of_breaks(1, spots) }
+}
+
+pub fn Unfolded.end(edit self, id: BreakId, spots: Size) {
+  if id < @new_from { @change(id, spots) } else { @bytes -= of_breaks(1, spots) }
+}
+
+pub fn Unfolded.is_enough(self, limit: Size) -> Bool { @bytes > limit / 8 }
