@@ -37,6 +37,7 @@ None.
 - Requests also wait while the log is folded into the tables, which takes about a quarter of a second after 8,000 breaks of 20 spots have ended, or half a second while 400,000 audiences have spots that count. A fold saves each break that has had a skip again, which takes about 1.5 s for 1,300 breaks of 600 spots.
 - On a full disk, calls get filler and `CAMPAIGN` and `CAP` get `ERR down`, but `END`, `SKIP`, `REMOVE` and `UNCAP` work for as long as the store's reserve lasts.
 - Room in memory goes by an estimate of what's held, so a restart doesn't change it. While it's full, calls get filler and the server logs it. `CAP` is never refused for memory, and new terms need more room only if their lists of languages and regions have more bytes in all.
+- The server doesn't listen until it has loaded its data.
 - If a bug makes the server panic while it serves a batch, that batch's calls get filler and its other requests `ERR down`, and the server goes on from what's saved. It exits with 1 if that happens twice running with no request to blame, as when its data can't be loaded.
 - A campaign airs only if the whole break, counted from when it's booked, is within its dates.
 - Held spots count toward a campaign's pace, as if they'd been shown.

@@ -66,6 +66,8 @@ So 64M has room for 10,000 campaigns of 30 regions (`r0` to `r29`) and 2,700 ope
 
 A campaign that doesn't fit, or new terms that don't, get `ERR full`. Terms that need no more room are always taken, and `REMOVE` makes room at once. When the memory is full, calls get filler, and `END`, `SKIP`, `UNCAP` and `REMOVE` still work.
 
+If the data is already past that, as after lowering the limit, the server says so at the start, and names `STET_MEMORY`. It goes on if it can load the data, so that you can remove some. If it can't, it exits with 1 before it listens.
+
 ## How spots are chosen
 A spot's worth is its price, times how much faster than planned its campaign has to air to keep its promise, from 1 to 4. So one with nothing shown at half time counts double. The server looks for the set of spots with the most worth that fits, and whose rivals can be kept apart. The most valuable go first, since an early return cuts off the end.
 

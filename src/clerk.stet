@@ -40,11 +40,16 @@ pub fn run() {
   var was_unprovoked = false
   loop {
     tasks.isolated(keep_books) catch tasks.StopReport(report) {
+      if report.reason is :memory and not Desk.is_open() { quit_for_memory() }
       Log.line("the clerk dropped a batch: {report}")
 
       // If this keeps happening with no caller's order in hand, starting again won't cure it.
       is_unprovoked = not Desk.drop_batch()
-      if is_unprovoked and was_unprovoked { tasks.quit(1) }
+      if is_unprovoked and was_unprovoked {
+        if report.reason is :memory { quit_for_memory() }
+        tasks.quit(1)
+      }
+
       was_unprovoked = is_unprovoked
       continue
     }
@@ -53,9 +58,32 @@ pub fn run() {
   }
 }
 
-fn keep_books() {
+fn quit_for_memory() -> never {
+  Log.line("the data is too large for the memory limit, so raise STET_MEMORY")
+  tasks.quit(1)
+}
+
+fn log_shortage() {
+  Log.line("memory is short, so calls get filler until there's less data, or you raise STET_MEMORY")
+}
+
+// Data that was saved under a higher limit may not fit. It's better to find that out before the
+// server says that it's listening, so this then does the fold that would come soon anyway.
+fn open_books() -> Books {
   var books = Books(database.state(), memory.limit())
-  var batch_time = least_batch_time, had_memory = true, next_sweep = Clock.monotonic()
+  if not Desk.is_open() and not books.has_memory_for_breaks() {
+    if memory.is_nearly_used_up() { quit_for_memory() }
+    log_shortage()
+    if books.has_work_for_fold(Clock.now()) { fold(edit books) }
+  }
+
+  Desk.open()
+  books
+}
+
+fn keep_books() {
+  var books = open_books(), batch_time = least_batch_time
+  var had_memory = books.has_memory_for_breaks(), next_sweep = Clock.monotonic()
   loop {
     is_quiet =
       not desk.orders_changed.wait_until(quiet_time, () => Desk.has_orders() or Desk.is_stopped())
@@ -71,10 +99,7 @@ fn keep_books() {
     batch_time = min(max(Clock.monotonic() - start, least_batch_time), most_batch_time)
 
     has_memory = books.has_memory_for_breaks()
-    if had_memory and not has_memory {
-      Log.line("memory is short, so calls get filler until breaks end or spots stop counting")
-    }
-
+    if had_memory and not has_memory { log_shortage() }
     had_memory = has_memory
 
     is_over = Desk.is_stopped() and not Desk.has_orders()

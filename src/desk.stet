@@ -12,6 +12,7 @@ const max_waiting_searches = 4
 
 pub const orders_changed = tasks.Notify.new()
 pub const searches_changed = tasks.Notify.new()
+pub const opened = tasks.Notify.new()
 const answer_posted = tasks.Notify.new()
 
 pub type TicketId = distinct Int
@@ -57,6 +58,8 @@ pub locked port Desk = Tickets {
   next_search,
   has_searches,
   hand_back,
+  open,
+  is_open,
   stop,
   is_stopped,
 }
@@ -67,6 +70,7 @@ pub type Tickets {
   orders: Deque<Order> = Deque(),
   searches: Deque<Assignment> = Deque(),
   answers: Map<TicketId, Answer?> = Map(),
+  was_opened: Bool = false,
   was_stopped: Bool = false,
 
   // What the clerk has taken for its batch, in case it panics.
@@ -123,6 +127,13 @@ fn Tickets.abandon(edit self, ticket: TicketId) { @discard(ticket, @collect(tick
 
 // ## For the clerk
 
+// The books have been loaded, so callers can be let in.
+fn Tickets.open(edit self) {
+  @was_opened = true
+  opened.wake_all()
+}
+
+fn Tickets.is_open(self) -> Bool { @was_opened }
 fn Tickets.has_orders(self) -> Bool { not @orders.is_empty() }
 
 // Returns the oldest orders, skipping those whose callers have stopped waiting.

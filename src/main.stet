@@ -50,6 +50,7 @@ fn run_cores(address: net.Address, keyring: Keyring) {
   cores.each(cores.count().clamp(3, max_cores), core => {
     if core == 1 { return clerk.run() }
     if core > 1 { return filling.run_workers() }
+    _ = desk.opened.wait_until(forever, () => Desk.is_open())
     run_listener(address, keyring)
     Desk.stop()
   })

@@ -4,6 +4,7 @@
 // what's held, so they're the same after a restart. test/mixes.stet tries them on the built server.
 import runtime
 import system
+import tasks
 import ./campaigns { Reach, Terms }
 import ./units { BreakId }
 
@@ -17,12 +18,19 @@ const per_search = 1_000_000
 
 // The runtime may stop the clerk once three quarters of the limit is in use, and connections need
 // some of that. Campaigns get less, so that they always leave room for breaks.
+const most_percent_in_use = 70
 const percent_for_all = 65
 const percent_for_campaigns = 55
 
 // This is STET_MEMORY, or else the container's or the machine's.
 pub fn limit() -> Size {
   Size.of(runtime.read(:memory_limit) else system.no_limit) else panic("it's a size")
+}
+
+// This is measured, for data that's past the estimates but may still be served.
+pub fn is_nearly_used_up() -> Bool {
+  _ = tasks.sleep(20ms)  // The runtime only takes a sample every 10 ms.
+  runtime.read(:memory) is some(used) and used > limit() / 100 * most_percent_in_use
 }
 
 pub fn of_campaign(terms: Terms) -> Int {

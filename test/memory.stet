@@ -69,9 +69,12 @@ fn revise_until_full(port: net.Port) {
   stop(second)
 }
 
-fn start_with_too_much(port: net.Port) {
+fn start_with_too_much(port: net.Port, region_count: Size) {
   first = start(port, "large", "1G")
-  check(not offer_all(port, colas(1_000, regions(800))).has(false), "a campaign was refused")
+  check(
+    not offer_all(port, colas(1_000, regions(region_count))).has(false),
+    "a campaign was refused",
+  )
   stop(first)
 
   second = launch(port, "large", "64M", :pipe)
@@ -91,5 +94,7 @@ fn main() {
   }
 
   revise_until_full(port)
-  start_with_too_much(port)
+
+  // The first of these can be loaded, but would leave no memory to work in.
+  for region_count in [450, 800] { start_with_too_much(port, region_count) }
 }
