@@ -13,6 +13,17 @@ pub fn send(edit connection: listener.Connection, request: Str) -> Text {
   connection.read_line(1 << 16).utf8_lossy()
 }
 
+fn authenticate(edit connection: listener.Connection, caller: Str) {
+  check(send(edit connection, "AUTH the-test-token-of-{caller}") == "OK", "couldn't sign in")
+}
+
+// The connection stays open until the script ends.
+pub fn sign_in(port: net.Port, caller: Str) -> listener.Connection {
+  var connection = listener.wrap_outgoing(net.connect("127.0.0.1", port).into_id(), 60s)
+  authenticate(edit connection, caller)
+  connection
+}
+
 pub fn with_call<T: Owned>(
   port: net.Port,
   caller: Str,
@@ -20,7 +31,7 @@ pub fn with_call<T: Owned>(
 ) -> T {
   socket = net.connect("127.0.0.1", port)
   var connection = listener.wrap_outgoing(socket.id(), 60s)
-  check(send(edit connection, "AUTH the-test-token-of-{caller}") == "OK", "couldn't sign in")
+  authenticate(edit connection, caller)
   talk(edit connection)
 }
 

@@ -1,0 +1,74 @@
+// Times rushes and lone calls on the built server, in markets where one category pays well. It
+// needs four cores to itself, so it can't run beside the scripts in test/.
+//
+// README.md says how to run this.
+import net
+import settings
+import tasks
+import server/listener
+import ../test/support/harness { check, dates, id_in, send, send_all, sign_in, start, stop }
+
+const feed_count = 500
+
+data Campaign { name: Text, category: Text, seconds: Int, price: Int }
+
+fn flat_market() -> List<Campaign> {
+  List.filled_by(3_000, n => {
+    (category, rate) = if n % 7 == 0 { (0, 2_000) } else { (1 + n % 29, 1_000) }
+    seconds = 6 + n % 25
+    Campaign { name: "ad-{n}", category: "k{category}", seconds, price: rate * seconds }
+  })
+}
+
+type Feed { connection: listener.Connection, lineup: Text = "" }
+type Match { feeds: List<Feed>, prices: Map<Text, Int> }
+
+fn with_match(
+  port: net.Port,
+  folder: Str,
+  market: [Campaign],
+  play: fn(edit Match) fails listener.EndReason,
+) {
+  server = start(port, folder)
+  lines =
+    market.map(it => "CAMPAIGN {it.name} {it.category} {it.seconds} {it.price} 1000000 {dates} * *")
+  check(send_all(port, "desk", lines).all(reply => reply == "OK"), "a campaign was refused")
+  var game = Match {
+    feeds: List.filled_by(feed_count, _ => Feed { connection: sign_in(port, "feed") }),
+    prices: Map.of(market, it => (copy it.name, it.price)),
+  }
+
+  play(edit game)
+  stop(server)
+}
+
+// Has this many feeds ask at once, and ends their breaks at 0. Returns the least that one paid.
+fn Match.ask(edit self, count: Size, seconds: Int, deadline_ms: Int) -> Int {
+  tasks.each(edit @feeds[..count], (i, feed) => {
+    feed.lineup = send(edit feed.connection, "BREAK l{i % 10} r{i / 10} {seconds} {deadline_ms}")
+  })
+
+  tasks.each(edit @feeds[..count], (_, feed) => {
+    id = id_in(feed.lineup) else panic("a feed got no lineup")
+    check(send(edit feed.connection, "END {id} 0").starts_with("OK "), "a break wasn't ended")
+  })
+
+  paid = @feeds[..count].map(feed => {
+    words = feed.lineup.words().list()
+    words[2..words.size - 1].sum(word => @prices[word.cut(':').0])
+  })
+
+  _ = tasks.sleep(300ms)
+  paid.min() else panic("a feed asked")
+}
+
+fn main() {
+  port = settings.port("PORT") else panic("PORT isn't set")
+  with_match(port, "flat", flat_market(), game => {
+    for deadline_ms in [200, 100] {
+      for _ in 0..10 {
+        check(game.ask(feed_count, 120, deadline_ms) >= 210_900, "a lineup in a rush paid little")
+      }
+    }
+  })
+}
