@@ -20,6 +20,14 @@ fn flat_market() -> List<Campaign> {
   })
 }
 
+fn small_market() -> List<Campaign> {
+  List.filled_by(90, n => {
+    (category, rate) = [("game", 1_000), ("cola", 100), ("bank", 100)][n / 30]
+    seconds = 10 + 10 * (n / 10 % 3)
+    Campaign { name: "{category}-{seconds}-{n % 10}", category, seconds, price: rate * seconds }
+  })
+}
+
 type Feed { connection: listener.Connection, lineup: Text = "" }
 type Match { feeds: List<Feed>, prices: Map<Text, Int> }
 
@@ -65,10 +73,20 @@ fn Match.ask(edit self, count: Size, seconds: Int, deadline_ms: Int) -> Int {
 fn main() {
   port = settings.port("PORT") else panic("PORT isn't set")
   with_match(port, "flat", flat_market(), game => {
+    check(game.ask(1, 60, 200) == 114_000 and game.ask(1, 75, 200) == 138_000, "it isn't the best")
+    for (seconds, least) in [(90, 159_600), (150, 262_200), (600, 1_048_800)] {
+      check(game.ask(1, seconds, 200) >= least, "a lone call's lineup paid little")
+    }
+
     for deadline_ms in [200, 100] {
       for _ in 0..10 {
         check(game.ask(feed_count, 120, deadline_ms) >= 210_900, "a lineup in a rush paid little")
       }
     }
+  })
+
+  with_match(port, "small", small_market(), game => {
+    check(game.ask(1, 180, 100) == 144_000, "it isn't the best")
+    check(game.ask(1, 240, 100) >= 176_700, "a lone call's lineup paid little")
   })
 }

@@ -3,7 +3,7 @@ import ./campaigns { Terms }
 import ./caps { Cap }
 import ./name_list { NameList }
 import ./offers { Audience }
-import ./samples { names }
+import ./samples { flat_market, names, small_market, worth_of }
 import ./state { OpenBreak, State }
 
 const slot = Slot { audience: Audience { language: "hi", region: "north" }, seconds: 20 }
@@ -103,4 +103,13 @@ test "a tie is broken as the search breaks it" {
   offers = books.offers(slot, terms.starts)
   expect found.is_tied and names(break_tie(offers, 20, found)) == "a b"
   expect names(plan(offers, 20, () => true)) == "a b"
+}
+
+test "when one category pays well, a search that's stopped at once is still close to the best" {
+  (flat, small) = (flat_market(), small_market())
+  for (seconds, best) in [(90, 168_000), (120, 222_000), (150, 276_000), (600, 1_104_000)] {
+    expect worth_of(plan(flat, seconds, () => false), flat) >= 95 * best
+  }
+
+  expect worth_of(plan(small, 240, () => false), small) >= 95 * 186_000
 }

@@ -8,3 +8,30 @@ pub fn offer(campaign: Name, category: Name, seconds: Seconds, price: Int) -> Of
 }
 
 pub fn names(lineup: Lineup) -> Text { lineup.spots.map(spot => spot.campaign).join(" ") }
+
+// One category pays double, and every other pays the same for each second.
+pub fn flat_market() -> List<Offer> {
+  List.filled_by(3_000, n => {
+    (category, rate) = if n % 7 == 0 { (0, 2_000) } else { (1 + n % 29, 1_000) }
+    offer("ad-{n}", "k{category}", 6 + n % 25, rate * (6 + n % 25))
+  })
+}
+
+pub fn small_market() -> List<Offer> {
+  List.filled_by(90, n => {
+    (category, rate) = [("game", 1_000), ("cola", 100), ("bank", 100)][n / 30]
+    seconds = 10 + 10 * (n / 10 % 3)
+    offer(
+      "{category}-{seconds}-{n % 10}",
+      Name.of(category) else panic("it's a name"),
+      seconds,
+      rate * seconds,
+    )
+  })
+}
+
+pub fn worth_of(lineup: Lineup, offers: [Offer]) -> Int {
+  lineup.spots.sum(
+    spot => offers.first_where(it => it.spot == spot)?.worth else panic("it's on offer")
+  )
+}
