@@ -3,6 +3,7 @@
 //
 // README.md says how to run this.
 import net
+import random
 import settings
 import tasks
 import server/listener
@@ -25,6 +26,18 @@ fn small_market() -> List<Campaign> {
     (category, rate) = [("game", 1_000), ("cola", 100), ("bank", 100)][n / 30]
     seconds = 10 + 10 * (n / 10 % 3)
     Campaign { name: "{category}-{seconds}-{n % 10}", category, seconds, price: rate * seconds }
+  })
+}
+
+// One or two categories outbid the rest, in a market of the day's size.
+fn draw_market(edit rng: random.Rng) -> List<Campaign> {
+  (shortest, longest) = [(6, 30), (1, 30), (5, 60), (1, 150)][rng.below(4)]
+  (categories, leaders) = ([3, 8, 30][rng.below(3)], 1 + rng.below(2))
+  (factor, spread) = ([2, 3, 100][rng.below(3)], [1, 20, 600][rng.below(3)])
+  List.filled_by(3_000, n => {
+    (category, seconds) = (rng.below(categories), shortest + rng.below(longest - shortest + 1))
+    rate = (1_000 + rng.below(spread)) * if category < leaders { factor } else { 1 }
+    Campaign { name: "ad-{n}", category: "k{category}", seconds, price: rate * seconds }
   })
 }
 
@@ -89,4 +102,16 @@ fn main() {
     check(game.ask(1, 180, 100) == 144_000, "it isn't the best")
     check(game.ask(1, 240, 100) >= 176_700, "a lone call's lineup paid little")
   })
+
+  // Every feed gets a lineup, and up to 150 seconds, one that's close to what a lone call gets.
+  for seed in 0..20 {
+    var rng = random.new(seed)
+    with_match(port, "drawn-{seed}", draw_market(edit rng), game => {
+      for seconds in [30 + 6 * seed, 150, 600] {
+        (alone, least) = (game.ask(1, seconds, 200), game.ask(feed_count, seconds, 200))
+        Console.print("market {seed}, {seconds} s: {alone} alone, and at least {least} in a rush")
+        check(seconds > 150 or 100 * least >= 95 * alone, "a lineup in a rush paid little")
+      }
+    })
+  }
 }

@@ -1,6 +1,7 @@
 import random
 import ./campaigns { Terms }
 import ./caps { Cap }
+import ./markets
 import ./name_list { NameList }
 import ./offers { Audience }
 import ./samples { flat_market, names, small_market, worth_of }
@@ -112,4 +113,13 @@ test "when one category pays well, a search that's stopped at once is still clos
   }
 
   expect worth_of(plan(small, 240, () => false), small) >= 95 * 186_000
+}
+
+test "whichever categories pay best, a search that's stopped at once has 95% of the best" {
+  set_time_limit(120s)
+  var rng = random.new(each(0..60))
+  offers = markets.draw_offers(edit rng, 1_200)
+  seconds: Seconds = 1 + rng.below(if rng.chance(0.8) { 150 } else { 300 })
+  worth = worth_of(plan(offers, seconds, () => false), offers)
+  expect 100 * worth >= 95 * markets.most_possible(offers, seconds)
 }
