@@ -1,6 +1,7 @@
-// Plans a lineup. The planner finds the best one for most calls, and the rest get a search that can
-// be stopped at any point.
+// Plans a lineup. The planner finds the best one for most calls, and the rest get a draft, and a
+// search that can be stopped at any point.
 import ./books { Books, Found }
+import ./draft
 import ./lineup { Lineup }
 import ./offers { Offer, Slot }
 import ./search { Search }
@@ -10,15 +11,24 @@ const steps_per_round = 20_000  // These take about a tenth of a millisecond.
 const steps_per_look = 500
 const most_steps_on_a_tie = 5 * steps_per_round
 
-// Searches in rounds, for as long as `may_continue` allows, and returns the best lineup so far.
-pub fn plan(offers: [Offer], seconds: Seconds, may_continue: fn() -> Bool) -> Lineup {
+// Searches in rounds, for as long as `may_continue` allows, and returns the best lineup so far. A
+// search that's stopped may be far from the best, so there's a draft to fall back on.
+pub fn plan(
+  offers: [Offer],
+  seconds: Seconds,
+  draft_time: Duration,
+  may_continue: fn() -> Bool,
+) -> Lineup {
   claim result.seconds == seconds
 
+  (drafted, worth) = draft.of_offers(offers, seconds, draft_time)
   var search = Search(offers, seconds)
   loop {
     search.advance(steps_per_round)
-    if search.is_finished or not may_continue() { return search.lineup() }
+    if search.is_finished or not may_continue() { break }
   }
+
+  if search.worth() >= worth { search.lineup() } else { drafted }
 }
 
 // Which of several equal lineups the planner finds depends on the calls before. This returns the
@@ -47,5 +57,5 @@ pub fn confirm(edit books: Books, slot: Slot, take planned: Lineup, now: Moment)
   }
 
   if take books.find_best(slot, now) is some(found) { return found.lineup }
-  plan(books.offers(slot, now), slot.seconds, () => false)
+  plan(books.offers(slot, now), slot.seconds, 1ms, () => false)
 }

@@ -3,6 +3,7 @@ import ./campaigns { Reach }
 import ./name_list { NameList }
 import ./offers { Audience }
 import ./plain { Plain }
+import ./samples { worth_of }
 import ./search
 
 // How varied one run's campaigns are. With few of everything, offers often tie or crowd each other.
@@ -129,12 +130,6 @@ test "the shelves give the shortlist that a look at every campaign does" (seed: 
     expect books.offers(slot, now) == expected.sorted_by(offer => offer.spot.campaign[..])
     search.Search(expected, slot.seconds).lineup()
   })
-}
-
-fn worth_of(lineup: Lineup, offers: [Offer]) -> Int {
-  lineup.spots.sum(
-    spot => offers.first_where(it => it.spot == spot)?.worth else panic("it's on offer")
-  )
 }
 
 test "the planner gives the lineup that a finished search does, or one that ties with it" (

@@ -299,7 +299,7 @@ fn plan(edit books: Books, ticket: TicketId, call: Call, now: Moment, is_alone: 
 
   offers = books.offers(call.slot, now)
   if Desk.assign(Assignment { ticket, call, offers }) { return none }
-  booking.plan(offers, call.slot.seconds, () => false)
+  booking.plan(offers, call.slot.seconds, 1ms, () => false)
 }
 
 fn hold(edit books: Books, call: Call, take lineup: Lineup, now: Moment) -> Answer {

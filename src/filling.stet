@@ -84,9 +84,10 @@ pub fn run_workers() {
 
 fn work_on(search: Assignment) {
   Assignment { ticket, call, offers } = search
+  draft_time = (call.due - Clock.monotonic()) / 8
 
   // Another call's first lineup matters more than a slightly better one for this call.
-  planned = booking.plan(offers, call.slot.seconds, () => {
+  planned = booking.plan(offers, call.slot.seconds, draft_time, () => {
     tasks.sleep(0s) is :woke
       and Clock.monotonic() < call.search_until
       and not Desk.has_searches()

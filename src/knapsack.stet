@@ -392,7 +392,7 @@ fn Knapsack.judge_trial(edit self) {
 
 // Returns the category whose rivals can't be kept apart. It would have over half of the picks, so
 // it's the one that's left when unlike picks cancel out.
-fn find_crowding(picks: [Candidate]) -> u16? {
+pub fn find_crowding(picks: [Candidate]) -> u16? {
   claim every category: u16 { is_crowded(picks, category) == (result == category) }
 
   var left_over: u16 = 0, lead = 0

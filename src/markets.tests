@@ -47,7 +47,8 @@ pub fn most_possible(offers: [Offer], seconds: Seconds) -> Int {
   if search.is_finished { return search.worth() }
 
   kept = shortlist(offers, seconds)
-  List.filled_by(5, category => most_parting(kept, seconds, "{category}")).min() else panic("there are five")
+  List.filled_by(5, category => most_parting(kept, seconds, "{category}")).min()
+    else panic("there are five")
 }
 
 // Returns the most worth that fits, if only this category's spots have to be kept apart.

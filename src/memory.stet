@@ -57,8 +57,9 @@ pub fn Use.allows_campaigns(self, limit: Size) -> Bool {
   @allows_breaks(limit) and @campaigns <= limit / 100 * percent_for_campaigns
 }
 
-// Searches take their memory from what the data has to leave free.
+// Searches and drafts take their memory from what the data has to leave free.
 pub fn searches_that_fit(limit: Size) -> Int { limit / 16 / per_search }
+pub fn for_a_draft(limit: Size) -> Int { limit / 8 }
 
 // The memory of the breaks whose rows the next fold has to add, change or remove. A row takes
 // several times more during that than afterward, so a fold mustn't wait for too many.

@@ -40,8 +40,12 @@ fn Shape.rows_after(self, rows: Int, shelf: Shelf) -> Int {
   min(rows + @step * shelf.size, min(@seconds / shelf[0].seconds, @most_spots) + 1)
 }
 
-// Returns how many cells a table would have, and about how many vectors of them it would visit.
-pub fn Shape.cost(self, shelves: [Shelf]) -> (Int, Int) {
+// How many cells a table has, and about how many vectors of them are visited to make it.
+pub data Cost { cells: Int, visits: Int }
+
+pub fn Cost.is_within(self, most: Cost) -> Bool { @cells <= most.cells and @visits <= most.visits }
+
+pub fn Shape.cost(self, shelves: [Shelf]) -> Cost {
   var rows = 1, cells = 0, visits = 0
   for shelf in shelves {
     visits += rows * (shelf.size + 1) * (4 + @width() / lanes) / 3
@@ -49,7 +53,7 @@ pub fn Shape.cost(self, shelves: [Shelf]) -> (Int, Int) {
     cells += rows * @width()
   }
 
-  (cells, visits + cells / lanes)
+  Cost { cells, visits: visits + cells / lanes }
 }
 
 pub type Packing {
