@@ -4,6 +4,7 @@ import ./books { Books, Found }
 import ./draft
 import ./lineup { Lineup }
 import ./offers { Offer, Slot }
+import ./pace { Pace }
 import ./search { Search }
 import ./units { Seconds }
 
@@ -45,10 +46,28 @@ pub fn break_tie(offers: [Offer], seconds: Seconds, take found: Found) -> Lineup
   found.lineup
 }
 
+// Returns none if the planner gives up, or has had its share of the time.
+pub fn find_best(edit books: Books, edit pace: Pace, slot: Slot, now: Moment) -> Found? {
+  claim if result is some(found) { found.lineup.seconds == slot.seconds }
+  claim identical(books.ledger, (old books).ledger)
+
+  if not pace.start_call() { return none }
+  start = Clock.monotonic()
+  found = books.find_best(slot, now)
+  pace.charge_planner(Clock.monotonic() - start)
+  found
+}
+
 // Since a worker made its plan, another call may have taken a campaign's last showing or
 // reached its cap, or an operator may have changed its terms. If so, this plans again from what's
-// really left. Other orders wait for that, so a search gets one round.
-pub fn confirm(edit books: Books, slot: Slot, take planned: Lineup, now: Moment) -> Lineup {
+// really left. Other orders wait for that, so there's no search.
+pub fn confirm(
+  edit books: Books,
+  edit pace: Pace,
+  slot: Slot,
+  take planned: Lineup,
+  now: Moment,
+) -> Lineup {
   claim result.seconds == slot.seconds
   claim identical(books.ledger, (old books).ledger)
 
@@ -56,6 +75,6 @@ pub fn confirm(edit books: Books, slot: Slot, take planned: Lineup, now: Moment)
     return planned
   }
 
-  if take books.find_best(slot, now) is some(found) { return found.lineup }
-  plan(books.offers(slot, now), slot.seconds, 1ms, () => false)
+  if take find_best(edit books, edit pace, slot, now) is some(found) { return found.lineup }
+  books.draft(slot, now, pace.draft_time())
 }

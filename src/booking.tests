@@ -20,12 +20,17 @@ const terms = Terms {
   regions: :all,
 }
 
+fn confirm_alone(edit books: Books, planned: Lineup, now: Moment) -> Lineup {
+  var pace = Pace()
+  confirm(edit books, edit pace, slot, planned, now)
+}
+
 test "a plan is replaced if its campaign's terms no longer allow it" {
   var books = Books(State())
   books.set_campaign("fizz", terms)
   planned = Search(books.offers(slot, terms.starts), slot.seconds).lineup()
   books.set_campaign("pop", Terms { ..terms, price: 1 })
-  expect names(confirm(edit books, slot, planned, terms.starts)) == "fizz"
+  expect names(confirm_alone(edit books, planned, terms.starts)) == "fizz"
 
   for revised in [
     Terms { ..terms, quota: 0 },
@@ -34,11 +39,11 @@ test "a plan is replaced if its campaign's terms no longer allow it" {
     Terms { ..terms, ends: terms.starts + 1s },
   ] {
     books.set_campaign("fizz", revised)
-    expect names(confirm(edit books, slot, planned, terms.starts)) == "pop"
+    expect names(confirm_alone(edit books, planned, terms.starts)) == "pop"
   }
 
   books.set_campaign("fizz", Terms { ..terms, seconds: 15 })
-  expect confirm(edit books, slot, planned, terms.starts).filler() == 5
+  expect confirm_alone(edit books, planned, terms.starts).filler() == 5
 }
 
 test "a plan is replaced if another call has since brought its audience to a cap" {
@@ -55,15 +60,15 @@ test "a plan is replaced if another call has since brought its audience to a cap
     lineup: planned,
   })
 
-  expect names(confirm(edit books, slot, planned, now + 5s - 1us)) == "pop"
-  expect names(confirm(edit books, slot, planned, now + 5s)) == "fizz"
+  expect names(confirm_alone(edit books, planned, now + 5s - 1us)) == "pop"
+  expect names(confirm_alone(edit books, planned, now + 5s)) == "fizz"
 }
 
 test "a plan for a break of another length is replaced" {
   var books = Books(State())
   books.set_campaign("fizz", terms)
   planned = Search(books.offers(slot, terms.starts), 30).lineup()
-  expect confirm(edit books, slot, planned, terms.starts).seconds == 20
+  expect confirm_alone(edit books, planned, terms.starts).seconds == 20
 }
 
 test "a search that's stopped gives its best so far, and one with more time does better" {

@@ -6,6 +6,7 @@ import server/saved_state
 import ./access { Caller }
 import ./campaigns { Terms }
 import ./caps { Cap }
+import ./draft
 import ./journal
 import ./ledger { is_ended, is_opened, is_same, is_skipped, Ledger, Settlement }
 import ./lineup { Lineup, Spot }
@@ -136,6 +137,15 @@ pub fn Books.find_best(edit self, slot: Slot, now: Moment) -> Found? {
   proof picks_can_air(shelves, @ledger.campaigns, best, chosen, slot.seconds)
   lineup = ordering.arrange(chosen, slot.seconds)
   Found { lineup, worth: best.worth, is_tied }
+}
+
+// Returns a lineup that's nearly always the best, in about this much time at most.
+pub fn Books.draft(edit self, slot: Slot, now: Moment, time: Duration) -> Lineup {
+  claim result.seconds == slot.seconds
+
+  candidates = stock(edit @shelves, @ledger, now).candidates(slot, @ledger.campaigns, @ledger.caps)
+  picks = draft.choose(candidates, slot.seconds, time)
+  draft.arrange(picks.map(pick => offer_of(pick, @ledger.campaigns)), slot.seconds)
 }
 
 // Brings the shelves up to date, if only these spots' campaigns are out of date.

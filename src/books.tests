@@ -150,6 +150,15 @@ test "the planner gives the lineup that a finished search does, or one that ties
   })
 }
 
+test "a draft has only spots that are on offer, and 95% of the best worth" (seed: u32) {
+  play(seed, (edit books, plain, slot, now) => {
+    offers = plain.offers(slot, now)
+    lineup = books.draft(slot, now, 1ms)
+    expect 100 * worth_of(lineup, offers) >= 95 * (books.find_best(slot, now)?.worth else 0)
+    lineup
+  })
+}
+
 test "on a day like the ticket's, the planner answers every call, whichever category leads" {
   var rng = random.new(5), books = Books(State()), plain = Plain()
   now = Moment.epoch() + 100h

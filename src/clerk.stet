@@ -10,6 +10,7 @@ import ./lineup { Lineup }
 import ./ledger { Ledger }
 import ./memory
 import ./offers { Audience }
+import ./pace { Pace }
 import ./units { BreakId, Name }
 import ./protocol { Command }
 import ./state { database, OpenBreak }
@@ -82,7 +83,7 @@ fn open_books() -> Books {
 }
 
 fn keep_books() {
-  var books = open_books(), batch_time = least_batch_time
+  var books = open_books(), pace = Pace(), batch_time = least_batch_time
   var had_memory = books.has_memory_for_breaks(), next_sweep = Clock.monotonic()
   loop {
     is_quiet =
@@ -90,7 +91,7 @@ fn keep_books() {
     books.reload_if_stale()
     release_unsent(edit books)
     sweep_if_short(edit books, edit next_sweep)
-    batch = serve_for(edit books, batch_time)
+    batch = serve_for(edit books, edit pace, batch_time)
 
     // A batch is as long as a save, so a slow disk gets fewer syncs and a quick one answers sooner.
     start = Clock.monotonic()
@@ -157,21 +158,31 @@ fn fold(edit books: Books) {
 }
 
 // Serves orders until there are no more or the time is up.
-fn serve_for(edit books: Books, time: Duration) -> Batch {
+fn serve_for(edit books: Books, edit pace: Pace, time: Duration) -> Batch {
   until = Clock.monotonic() + time
   var batch = Batch {}
   loop {
     orders = Desk.take_orders(orders_per_visit)
     if orders.is_empty() { return batch }
     is_alone = orders.size == 1 and batch.served.is_empty()
-    for order in take orders { batch.serve(edit books, order, is_alone) }
+    set_pace(edit pace, orders)
+    for order in take orders { batch.serve(edit books, edit pace, order, is_alone) }
     if Clock.monotonic() >= until { return batch }
   }
 }
 
-fn Batch.serve(edit self, edit books: Books, take order: Order, is_alone: Bool) {
-  answer =
-    answer_to(edit books, order, is_alone) catch reason { :reply("ERR {reason.name}") } else return
+// It goes by the call that's due first, which may be last in the line.
+fn set_pace(edit pace: Pace, taken: [Order]) {
+  var (waiting, first) = Desk.backlog()
+  for order in taken { first = order.earlier_due(first) }
+  if first is some(due) { pace.set(waiting + taken.size, due - Clock.monotonic()) }
+}
+
+fn Batch.serve(edit self, edit books: Books, edit pace: Pace, take order: Order, is_alone: Bool) {
+  answer = answer_to(edit books, edit pace, order, is_alone) catch reason {
+    :reply("ERR {reason.name}")
+  } else return
+
   if Int(need_of(order.job)) > Int(@need) { @need = need_of(order.job) }
   @served.push((order, answer))
 }
@@ -217,11 +228,11 @@ fn post_answers(take batch: Batch) {
 // unless they'd then be done twice.
 fn recover(edit books: Books, failed: Batch, had_no_effect: Bool) {
   books.reload()
-  var again = Batch {}
+  var again = Batch {}, pace = Pace()
   for (order, _) in failed.served {
     need = need_of(order.job)
     if need is :nothing or (had_no_effect and need != failed.need) {
-      again.serve(edit books, order, is_alone: false)
+      again.serve(edit books, edit pace, order, is_alone: false)
     } else if order.job is :release(id) {
       Log.line("break {id} was never sent, and may still hold its spots")
       Desk.add_unsent([id])
@@ -245,7 +256,7 @@ spec fn is_booked(before: Ledger, call: Call, now: Moment, id: BreakId, after: L
 }
 
 // Returns none if the order has gone on to a worker.
-fn answer_to(edit books: Books, order: Order, is_alone: Bool) -> Answer? {
+fn answer_to(edit books: Books, edit pace: Pace, order: Order, is_alone: Bool) -> Answer? {
   // **Booking.** The lineup that a call is sent is the one that's held for it. A call that gets any
   // other answer holds nothing.
   claim if order.job is :fill(call) | :hold(call, _) {
@@ -276,11 +287,16 @@ fn answer_to(edit books: Books, order: Order, is_alone: Bool) -> Answer? {
     :fill(_) | :hold(_, _) if not books.has_memory_for_breaks() => :unserved
     :fill(call) => {
       now = Clock.now()
-      hold(edit books, call, try plan(edit books, order.ticket, call, now, is_alone), now)
+      hold(
+        edit books,
+        call,
+        try plan(edit books, edit pace, order.ticket, call, now, is_alone),
+        now,
+      )
     }
     :hold(call, planned) => {
       now = Clock.now()
-      hold(edit books, call, booking.confirm(edit books, call.slot, planned, now), now)
+      hold(edit books, call, booking.confirm(edit books, edit pace, call.slot, planned, now), now)
     }
     :release(id) => :reply(run_command(edit books, :operator, :end_break(id, 0)))
     :run(caller, command) => :reply(run_command(edit books, caller, command))
@@ -288,18 +304,29 @@ fn answer_to(edit books: Books, order: Order, is_alone: Bool) -> Answer? {
 }
 
 // Returns none if a worker is to search for the lineup.
-fn plan(edit books: Books, ticket: TicketId, call: Call, now: Moment, is_alone: Bool) -> Lineup? {
+fn plan(
+  edit books: Books,
+  edit pace: Pace,
+  ticket: TicketId,
+  call: Call,
+  now: Moment,
+  is_alone: Bool,
+) -> Lineup? {
   claim if result is some(lineup) { lineup.seconds == call.slot.seconds }
 
-  if take books.find_best(call.slot, now) is some(found) {
+  if take booking.find_best(edit books, edit pace, call.slot, now) is some(found) {
     // A tie isn't worth making anyone else wait for.
     if not (found.is_tied and is_alone and not Desk.has_orders()) { return found.lineup }
     return booking.break_tie(books.offers(call.slot, now), call.slot.seconds, found)
   }
 
-  offers = books.offers(call.slot, now)
-  if Desk.assign(Assignment { ticket, call, offers }) { return none }
-  booking.plan(offers, call.slot.seconds, 1ms, () => false)
+  if pace.has_time_to_search() {
+    if Desk.assign(Assignment { ticket, call, offers: books.offers(call.slot, now) }) {
+      return none
+    }
+  }
+
+  books.draft(call.slot, now, pace.draft_time())
 }
 
 fn hold(edit books: Books, call: Call, take lineup: Lineup, now: Moment) -> Answer {

@@ -21,11 +21,16 @@ const terms = Terms {
   regions: :all,
 }
 
+fn serve_waiting(edit books: Books) -> Batch {
+  var pace = Pace()
+  serve_for(edit books, edit pace, 1s)
+}
+
 // Serves the commands as one batch, and returns their replies.
 fn serve_together(edit books: Books, commands: [Command]) -> List<Text> {
   tickets =
     commands.map(command => Desk.submit(:run(:operator, command)) else panic("there's room"))
-  batch = serve_for(edit books, 1s)
+  batch = serve_waiting(edit books)
   finish(edit books, batch)
   tickets.map(ticket => (Desk.collect(ticket) else panic("it's answered")).into_reply() else "down")
 }
@@ -85,13 +90,13 @@ test "an unsent break is released even if its save lands after the books were lo
       running = Terms { ..terms, ends: Clock.now() + 10h }
       expect serve_together(edit books, [:set_campaign("fizz", running)]) == ["OK"]
       sent = submit(fill_job())
-      first = serve_for(edit books, 1s)
+      first = serve_waiting(edit books)
       finish(edit books, first)
       :booked(sent_id, _) = wait_for_answer(sent) else panic("it's on offer")
 
       // The clerk is stopped in its next save, and starts again before that has landed.
       _ = submit(fill_job())
-      Desk.add_unsent(serve_for(edit books, 1s).booked_ids())
+      Desk.add_unsent(serve_waiting(edit books).booked_ids())
       var restarted = Books(database.state())
       books.save(may_use_reserve: false)
 

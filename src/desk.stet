@@ -27,6 +27,11 @@ pub type Job =
   | run(Caller, Command)
 
 pub data Order { ticket: TicketId, job: Job }
+
+pub fn Order.earlier_due(self, other: MonotonicTime?) -> MonotonicTime? {
+  if @job is :fill(call) | :hold(call, _) { min(call.due, other else call.due) } else { other }
+}
+
 pub data Assignment { ticket: TicketId, call: Call, offers: List<Offer> }
 
 pub type Answer =
@@ -48,6 +53,7 @@ pub locked port Desk = Tickets {
   abandon,
   has_orders,
   take_orders,
+  backlog,
   post,
   close_batch,
   drop_batch,
@@ -153,6 +159,13 @@ fn Tickets.take_orders(edit self, most: Size) -> List<Order> {
   }
 
   taken
+}
+
+// Returns how many orders are waiting, and when the first of their calls is due.
+fn Tickets.backlog(self) -> (Size, MonotonicTime?) {
+  var first: MonotonicTime? = none
+  for order in @orders { first = order.earlier_due(first) }
+  (@orders.size, first)
 }
 
 fn Tickets.post(edit self, take answers: List<(TicketId, Answer)>) {

@@ -575,6 +575,22 @@ pub fn offer_of(candidate: Candidate, campaigns: Map<Name, Campaign>) -> Offer {
   Offer { spot, worth: candidate.worth }
 }
 
+// Returns the whole shortlist, in order of length and then of worth.
+pub fn Shelves.candidates(
+  edit self,
+  slot: Slot,
+  campaigns: Map<Name, Campaign>,
+  caps: Caps,
+) -> List<Candidate> {
+  require campaigns.size == @places.size
+  claim never panics
+  claim @is_shortlist(result, slot.seconds)
+
+  var found = List<Candidate>()
+  @shortlist(@filter(slot, campaigns, caps), Prices {}, 0, edit found)
+  found
+}
+
 // Returns the whole shortlist as offers, in the order of their names.
 pub fn Shelves.offers(
   edit self,
@@ -585,8 +601,7 @@ pub fn Shelves.offers(
   require campaigns.size == @places.size
   claim never panics
 
-  var found = List<Candidate>()
-  @shortlist(@filter(slot, campaigns, caps), Prices {}, 0, edit found)
+  var found = @candidates(slot, campaigns, caps)
   found.sort_by_int(candidate => @places[candidate.number].rank)
   found.map(candidate => offer_of(candidate, campaigns))
 }
