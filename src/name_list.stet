@@ -15,10 +15,33 @@ fn join(names: [Text]) -> NameList {
 pub fn NameList.byte_count(self) -> Size { @text.size }
 pub fn NameList.list(self) -> List<Str> { @text.split(',').list() }
 
-pub fn NameList.has(self, name: Name) -> Bool {
-  claim result == @list().has(name)
+spec fn is_at(text: [u8], name: [u8], at: Int) -> Bool {
+  appears_at(text, name, at)
+    and (at == 0 or text.get(at - 1) == ',')
+    and (at + name.size == text.size or text.get(at + name.size) == ',')
+}
 
-  @text.split(',').has(name)
+// A call may ask this of hundreds of campaigns, and splitting the text takes ten times as long.
+pub fn NameList.has(self, name: Name) -> Bool {
+  // The whole of one of its names is this one.
+  claim result == any at in 0..@text.size { is_at(@text.bytes, name.bytes, at) }
+
+  text = @text.bytes
+  var from: Size = 0
+  loop {
+    invariant from <= text.size and every at in 0..from { not is_at(text, name.bytes, at) }
+
+    prove every at in from..text.size {
+      appears_at(text, name.bytes, at) == appears_at(text[from..], name.bytes, at - from)
+    }
+
+    start = from + (text[from..].find_bytes(name) else return false)
+    end = start + name.size
+    is_whole = (start == 0 or text[start - 1] == ',') and (end == text.size or text[end] == ',')
+    prove is_whole == is_at(text, name.bytes, start)
+    if is_whole { return true }
+    from = start + 1
+  }
 }
 
 // It's saved as a list, as it always has been.
