@@ -54,7 +54,7 @@ pub fn find_best(edit books: Books, edit pace: Pace, slot: Slot, now: Moment) ->
   if not pace.start_call() { return none }
   start = Clock.monotonic()
   found = books.find_best(slot, now)
-  pace.charge_planner(Clock.monotonic() - start)
+  pace.charge_planner(Clock.monotonic() - start, gave_up: found is none)
   found
 }
 

@@ -320,7 +320,7 @@ fn plan(
     return booking.break_tie(books.offers(call.slot, now), call.slot.seconds, found)
   }
 
-  if pace.has_time_to_search() {
+  if pace.is_at_ease() {
     if Desk.assign(Assignment { ticket, call, offers: books.offers(call.slot, now) }) {
       return none
     }

@@ -11,7 +11,7 @@ fn rush(
     pace.set(left, deadline - spent)
     spent += 20us
     if pace.start_call() {
-      pace.charge_planner(cost)
+      pace.charge_planner(cost, gave_up: not does_planner_succeed)
       spent += cost
       planned += 1
       if does_planner_succeed { continue }
@@ -36,7 +36,7 @@ test "the planner has every call if it's quick, or if there's time" {
 
 test "a lone call gets the planner and a search, whatever came before" {
   var pace = Pace()
-  pace.charge_planner(1h)
-  pace.set(1, 90ms)
-  expect pace.start_call() and pace.has_time_to_search()
+  pace.charge_planner(1h, gave_up: true)
+  pace.set(1, 9ms)
+  expect pace.start_call() and pace.is_at_ease()
 }
