@@ -6,8 +6,23 @@ pub type NameList { text: Text }  // With commas between them.
 
 pub fn NameList.of(names: [Name]) -> NameList { join(names) }
 
+spec fn is_split(list: NameList, names: [Text]) -> Bool {
+  names.map(name => name.bytes) == list.text.bytes.parts(',')
+}
+
 fn join(names: [Text]) -> NameList {
+  // It undoes a split, so a list that's saved reads back as it was.
+  claim every list: NameList {
+    if is_split(list, names) { result == list }
+  }
+
   var text = names.join(",")
+  prove every list: NameList {
+    if is_split(list, names) { text == list.text }
+  } by {
+    parts_rejoin(list.text.bytes, names.map(name => name.bytes), [','])
+  }
+
   text.shrink_to_fit()
   NameList { text }
 }
@@ -46,7 +61,12 @@ pub fn NameList.has(self, name: Name) -> Bool {
 
 // It's saved as a list, as it always has been.
 pub NameList is StandIn {
-  fn stand_in(self) -> List<Text> { @text.split(',').map(name => copy name) }
+  fn stand_in(self) -> List<Text> {
+    claim is_split(self, result)
+
+    @text.split(',').map(name => copy name)
+  }
+
   fn from_stand_in(take names: List<Text>) -> NameList? { join(names) }
 }
 
