@@ -6,7 +6,9 @@ import ./campaigns { Terms }
 import ./desk { Tickets }
 import ./filling
 import ./offers { Audience, Slot }
+import ./samples
 import ./state { Page }
+import ./units { Seconds }
 
 with Fs, Disk, FileInfo, FileControl = FakeDisk.new()
 
@@ -77,8 +79,8 @@ fn wait_for_answer(ticket: TicketId) -> Answer {
 
 fn submit(job: Job) -> TicketId { Desk.submit(job) else panic("there's room") }
 
-fn fill_job() -> Job {
-  slot = Slot { audience: Audience { language: "hi", region: "north" }, seconds: 20 }
+fn fill_job(seconds: Seconds = 20) -> Job {
+  slot = Slot { audience: Audience { language: "hi", region: "north" }, seconds }
   due = Clock.monotonic() + 1s
   :fill(Call { player: "north", slot, search_until: due, due })
 }
@@ -128,6 +130,31 @@ test "a panic costs only its own batch, none of which is saved" with Random = Tr
         Desk.stop()
       })
     })
+  }
+}
+
+test "in a rush that the planner gives up on, the clerk drafts each lineup, close to the best" {
+  set_time_limit(120s)
+  with Desk = Tickets() {
+    var books = Books(state.State())
+    market = samples.flat_market()
+    for offer in market {
+      books.set_campaign(offer.spot.campaign, Terms {
+        ..terms,
+        category: offer.spot.category,
+        seconds: offer.spot.seconds,
+        price: offer.worth / 100,
+        quota: 1_000,
+        ends: Clock.now() + 1_000_000h,
+      })
+    }
+
+    for _ in 0..2 * orders_per_visit { _ = submit(fill_job(120)) }
+    batch = serve_waiting(edit books)
+    expect batch.booked_ids().size == 2 * orders_per_visit and not Desk.has_searches()
+    for _, open in books.ledger.breaks {
+      expect samples.worth_of(open.lineup, market) >= 95 * 222_000
+    }
   }
 }
 
