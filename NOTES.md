@@ -38,7 +38,7 @@ None.
 - On a full disk, calls get filler and `CAMPAIGN` and `CAP` get `ERR down`, but `END`, `SKIP`, `REMOVE` and `UNCAP` work for as long as the store's reserve lasts.
 - Room in memory goes by an estimate of what's held, so a restart doesn't change it. While it's full, calls get filler and the server logs it. `CAP` is never refused for memory, and new terms need more room only if their lists of languages and regions have more bytes in all.
 - The server doesn't listen until it has loaded its data.
-- If a bug makes the server panic while it serves a batch, that batch's calls get filler and its other requests `ERR down`, and the server goes on from what's saved. It exits with 1 if that happens twice running with no request to blame, as when its data can't be loaded.
+- If a bug makes the server panic while it serves a batch, that batch's calls get filler and its other requests `ERR down`, and the server goes on from what's saved. It exits with 1 if that happens twice running with no request to blame, as when its data can't be loaded. A fold that runs out of memory, as it may when the memory is full and hundreds are connected, is put off instead.
 - A campaign airs only if the whole break, counted from when it's booked, is within its dates.
 - Held spots count toward a campaign's pace, as if they'd been shown.
 - New terms don't change a break that's already open, and a quota can't go below what's shown and held. To stop a campaign, move its end into the past.

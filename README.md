@@ -54,15 +54,15 @@ A rejection is `ERR word`, and changes nothing (src/rejection.stet explains the 
 **If a spot won't play,** `SKIP` releases it at once. The later spots move up, its seconds go to the filler, and `END`'s played time is measured along the new lineup, from its start. Skipping the last one that's left gives `FILLER seconds`, and closes the break. A spot that's between two rivals gets `ERR rivals`, and stays: skip the spots after it first, from the last one back, or end the break there. After `ERR down` it's safe to send `SKIP` again. `ERR missing` then means that the first one counted, and `OPEN` shows what's left.
 
 ## How much fits
-The memory limit is `STET_MEMORY`, as in `STET_MEMORY=64M`, or else the container's or the machine's. Data may take 65% of it, and campaigns alone 55%, so that they leave room for breaks.
+The memory limit is `STET_MEMORY`, as in `STET_MEMORY=64M`, or else the container's or the machine's. The program keeps 6 MB of it. Data may take 65% of the rest, and campaigns alone 55%, so that they leave room for breaks.
 
 | Each | Counts as |
 |-|-|
-| campaign | 1.5 KB, and 6 bytes for each byte in its lists of languages and regions |
+| campaign | 1.7 KB, and 7 bytes for each byte in its lists of languages and regions |
 | open break | 1.5 KB, and 0.8 KB for each spot |
 | spot that counts toward a cap | 0.55 KB, and 1.5 KB for each audience that has any |
 
-So 64M has room for 10,000 campaigns of 30 regions (`r0` to `r29`) and 2,700 open breaks of 8 spots, or for 9,600 campaigns of 100 regions, or 3,700 of 300. At 512M, any 10,000 campaigns fit.
+So 64M has room for 10,000 campaigns of 30 regions (`r0` to `r29`) and 1,900 open breaks of 8 spots, or for 7,500 campaigns of 100 regions, or 2,900 of 300. At 600M, any 10,000 campaigns fit.
 
 A campaign that doesn't fit, or new terms that don't, get `ERR full`. Terms that need no more room are always taken, and `REMOVE` makes room at once. When the memory is full, calls get filler, and `END`, `SKIP`, `UNCAP` and `REMOVE` still work.
 

@@ -251,6 +251,7 @@ pub fn Books.open_break(edit self, id: BreakId, take open: OpenBreak) {
   opened = @ledger.breaks[id]
   @held_spots += opened.lineup.spots.size
   @unfolded.open(opened.lineup.spots.size)
+  @unfolded.recount(opened.lineup.spots, @ledger.campaigns)
   @marks += opened.lineup.spots.count(spot => @ledger.caps.by_campaign.has(spot.campaign))
   reprice(edit @shelves, @ledger, opened.lineup.spots)
   journal.write(edit @unsaved, journal.opening(id, opened))
@@ -269,7 +270,7 @@ pub fn Books.end_break(edit self, caller: Caller, id: BreakId, played_ms: Size) 
 
   (lineup, settlement) = @ledger.end_break(caller, id, played_ms)
   @held_spots -= lineup.spots.size
-  @unfolded.end(id, lineup.spots.size)
+  @unfolded.end(id, lineup.spots, @ledger.campaigns)
 
   // A spot that was shown already counted toward its campaign's pace.
   reprice(edit @shelves, @ledger, lineup.spots[settlement.shown..])
@@ -291,7 +292,8 @@ pub fn Books.skip_spot(edit self, player: Str, id: BreakId, name: Name) -> Lineu
 
   (spot, rest) = @ledger.skip_spot(player, id, name)
   @held_spots -= 1
-  @unfolded.change(id, rest.spots.size)
+  @unfolded.change(id, rest.spots.size + 1)
+  @unfolded.recount([spot], @ledger.campaigns)
   reprice(edit @shelves, @ledger, [spot])
   journal.write(edit @unsaved, :skip_spot(id, name))
   rest
@@ -388,7 +390,8 @@ pub fn Books.is_fold_due(self) -> Bool {
     or @unfolded.is_enough(@memory_limit)
 }
 
-fn Books.put_off_fold(edit self) {
+// Starts counting toward the next fold again.
+pub fn Books.put_off_fold(edit self) {
   @log_growth = 0
   @unfolded = Unfolded(first_id_after(@last_stamp))
 }

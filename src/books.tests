@@ -230,7 +230,7 @@ fn Books.open_one(edit self) -> BreakId {
 }
 
 test "campaigns that fill the memory leave room for breaks, and can still be changed or removed" {
-  var books = Books(State(), memory_limit: 1 << 20), count = 0
+  var books = Books(State(), memory_limit: 7_000_000), count = 0
   loop {
     books.set_campaign("c{count}", terms_for(100)) catch :full { break }
     count += 1
@@ -248,13 +248,28 @@ test "campaigns that fill the memory leave room for breaks, and can still be cha
   expect books.set_campaign("c0", terms_for(100)) fails :full
 }
 
+test "a fold comes due for a break that changes the counts of many large campaigns" {
+  var books = Books(State(), memory_limit: 16 << 20), lineup = Lineup(600)
+  for i in 0..100 {
+    terms = Terms { ..terms_for(800), category: "k{i}", seconds: 1 }
+    books.set_campaign("c{i}", terms)
+    expect lineup.add(offers.spot_of("c{i}", terms))
+  }
+
+  books.put_off_fold()
+  audience = Audience { language: "hi", region: "r0" }
+  id = books.new_id(Moment.epoch())
+  books.open_break(id, OpenBreak { player: "north", audience, booked: Moment.epoch(), lineup })
+  expect books.is_fold_due()
+}
+
 test "a fold comes due for many open breaks, but not for those that have ended since the last" {
-  var books = Books(State(), memory_limit: 1 << 20)
+  var books = Books(State(), memory_limit: 7_000_000)
   books.set_campaign("c0", terms_for(1))
-  for _ in 0..100 { _ = books.end_break(:operator, books.open_one(), 0) }
+  for _ in 0..400 { _ = books.end_break(:operator, books.open_one(), 0) }
   expect not books.is_fold_due()
 
-  ids = List.filled_by(100, _ => books.open_one())
+  ids = List.filled_by(400, _ => books.open_one())
   expect books.is_fold_due()
   books.put_off_fold()
   expect not books.is_fold_due()

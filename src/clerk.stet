@@ -40,14 +40,18 @@ type Batch { served: List<(Order, Answer)> = [], need: Need = :nothing }
 pub fn run() {
   var was_unprovoked = false
   loop {
+    loads = Desk.loads()
     tasks.isolated(keep_books) catch tasks.StopReport(report) {
-      if report.reason is :memory and not Desk.is_open() { quit_for_memory() }
+      is_short = report.reason is :memory
+      if is_short and Desk.loads() == 0 { quit_for_memory() }
       Log.line("the clerk dropped a batch: {report}")
 
-      // If this keeps happening with no caller's order in hand, starting again won't cure it.
-      is_unprovoked = not Desk.drop_batch()
+      // If this keeps happening with no caller's order in hand, starting again won't cure it. But a
+      // fold that a crowd of connections left no memory for can wait.
+      may_pass = is_short and Desk.loads() > loads and not Desk.is_stopped()
+      is_unprovoked = not Desk.drop_batch() and not may_pass
       if is_unprovoked and was_unprovoked {
-        if report.reason is :memory { quit_for_memory() }
+        if is_short { quit_for_memory() }
         tasks.quit(1)
       }
 
@@ -72,13 +76,15 @@ fn log_shortage() {
 // server says that it's listening, so this then does the fold that would come soon anyway.
 fn open_books() -> Books {
   var books = Books(database.state(), memory.limit())
-  if not Desk.is_open() and not books.has_memory_for_breaks() {
+  if Desk.loads() > 0 {
+    books.put_off_fold()  // It may be what stopped the clerk.
+  } else if not books.has_memory_for_breaks() {
     if memory.is_nearly_used_up() { quit_for_memory() }
     log_shortage()
     if books.has_work_for_fold(Clock.now()) { fold(edit books) }
   }
 
-  Desk.open()
+  Desk.count_load()
   books
 }
 

@@ -12,7 +12,7 @@ const max_waiting_searches = 4
 
 pub const orders_changed = tasks.Notify.new()
 pub const searches_changed = tasks.Notify.new()
-pub const opened = tasks.Notify.new()
+pub const books_loaded = tasks.Notify.new()
 const answer_posted = tasks.Notify.new()
 
 pub type TicketId = distinct Int
@@ -64,8 +64,8 @@ pub locked port Desk = Tickets {
   next_search,
   has_searches,
   hand_back,
-  open,
-  is_open,
+  count_load,
+  loads,
   stop,
   is_stopped,
 }
@@ -76,7 +76,7 @@ pub type Tickets {
   orders: Deque<Order> = Deque(),
   searches: Deque<Assignment> = Deque(),
   answers: Map<TicketId, Answer?> = Map(),
-  was_opened: Bool = false,
+  load_count: Int = 0,
   was_stopped: Bool = false,
 
   // What the clerk has taken for its batch, in case it panics.
@@ -133,13 +133,13 @@ fn Tickets.abandon(edit self, ticket: TicketId) { @discard(ticket, @collect(tick
 
 // ## For the clerk
 
-// The books have been loaded, so callers can be let in.
-fn Tickets.open(edit self) {
-  @was_opened = true
-  opened.wake_all()
+// The clerk has started, or started again, and has loaded its books.
+fn Tickets.count_load(edit self) {
+  @load_count += 1
+  books_loaded.wake_all()
 }
 
-fn Tickets.is_open(self) -> Bool { @was_opened }
+fn Tickets.loads(self) -> Int { @load_count }
 fn Tickets.has_orders(self) -> Bool { not @orders.is_empty() }
 
 // Returns the oldest orders, skipping those whose callers have stopped waiting.

@@ -50,7 +50,7 @@ fn run_cores(address: net.Address, keyring: Keyring) {
   cores.each(cores.count().clamp(3, max_cores), core => {
     if core == 1 { return clerk.run() }
     if core > 1 { return filling.run_workers() }
-    _ = desk.opened.wait_until(forever, () => Desk.is_open())
+    _ = desk.books_loaded.wait_until(forever, () => Desk.loads() > 0)
     run_listener(address, keyring)
     Desk.stop()
   })

@@ -5,16 +5,18 @@
 import runtime
 import system
 import tasks
-import ./campaigns { Reach, Terms }
-import ./units { BreakId }
+import ./campaigns { Campaign, Reach, Terms }
+import ./lineup { Spot }
+import ./units { BreakId, Name }
 
-const per_campaign = 1_500  // With its cap.
-const per_listed_byte = 6
+const per_campaign = 1_700  // With its cap.
+const per_listed_byte = 7
 const per_break = 1_500
 const per_spot = 800
 const per_audience = 1_500
 const per_mark = 550
 const per_search = 1_000_000
+const for_the_program = 6_000_000  // Its code, the log and a batch.
 
 // The runtime may stop the clerk once three quarters of the limit is in use, and connections need
 // some of that. Campaigns get less, so that they always leave room for breaks.
@@ -46,27 +48,30 @@ pub fn of_breaks(breaks: Int, spots: Int) -> Int { per_break * breaks + per_spot
 // That's for the spots that count toward caps.
 pub fn of_marks(audiences: Int, marks: Int) -> Int { per_audience * audiences + per_mark * marks }
 
+fn share(limit: Size, percent: Int) -> Int { (limit - for_the_program) / 100 * percent }
+
 // In bytes.
 pub data Use { campaigns: Int, others: Int }
 
 pub fn Use.allows_breaks(self, limit: Size) -> Bool {
-  @campaigns + @others <= limit / 100 * percent_for_all
+  @campaigns + @others <= share(limit, percent_for_all)
 }
 
 pub fn Use.allows_campaigns(self, limit: Size) -> Bool {
-  @allows_breaks(limit) and @campaigns <= limit / 100 * percent_for_campaigns
+  @allows_breaks(limit) and @campaigns <= share(limit, percent_for_campaigns)
 }
 
 // Searches and drafts take their memory from what the data has to leave free.
 pub fn searches_that_fit(limit: Size) -> Int { limit / 16 / per_search }
 pub fn for_a_draft(limit: Size) -> Int { limit / 8 }
 
-// The memory of the breaks whose rows the next fold has to add, change or remove. A row takes
-// several times more during that than afterward, so a fold mustn't wait for too many.
+// The memory of the rows that the next fold has to add, change or remove. A row takes several
+// times more during that than afterward, so a fold mustn't wait for too many.
 pub type Unfolded {
   new_from: BreakId,  // Breaks with earlier ids may have rows.
   bytes: Int,
   changed: Set<BreakId> = Set(),
+  recounted: Set<Name> = Set(),
 }
 
 pub fn Unfolded.new(take new_from: BreakId, bytes: Int = 0) -> Unfolded {
@@ -79,8 +84,21 @@ pub fn Unfolded.change(edit self, id: BreakId, spots: Size) {
   if id < @new_from and @changed.add(id) { @bytes += of_breaks(1, spots) }
 }
 
-pub fn Unfolded.end(edit self, id: BreakId, spots: Size) {
-  if id < @new_from { @change(id, spots) } else { @bytes -= of_breaks(1, spots) }
+pub fn Unfolded.end(edit self, id: BreakId, spots: [Spot], campaigns: Map<Name, Campaign>) {
+  if id >= @new_from {
+    @bytes -= of_breaks(1, spots.size)
+    return
+  }
+
+  @change(id, spots.size)
+  @recount(spots, campaigns)
+}
+
+// A campaign's row is written whole when its counts change.
+pub fn Unfolded.recount(edit self, spots: [Spot], campaigns: Map<Name, Campaign>) {
+  for spot in spots {
+    if @recounted.add(spot.campaign) { @bytes += of_campaign(campaigns[spot.campaign].terms) }
+  }
 }
 
 pub fn Unfolded.is_enough(self, limit: Size) -> Bool { @bytes > limit / 8 }
