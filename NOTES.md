@@ -1,7 +1,7 @@
 # Notes
 
 ## Open questions about the spec
-None.
+- **How short a deadline, and how long a break, does rule 16 cover?** The ticket gives 200 ms and 150 seconds for worth, and 100 ms for its own market, so that's how it's taken. README.md says what was seen beyond that.
 
 ## Rules that must always hold
 1. A break never runs over its seconds, and filler makes up exactly the rest.
@@ -19,6 +19,7 @@ None.
 13. A skip changes no other break.
 14. Only a break's own player can change which spots it's to play.
 15. Whatever the server has accepted, it keeps serving, and starts again, within the same memory limit.
+16. In a rush up to the day's size, every caller that has something to air gets a lineup by its deadline, worth close to the best.
 
 ## Other rules that a user would notice
 - A dropped call's spots stay held, and not shown, until its caller or an operator reports. Nothing releases them by itself.

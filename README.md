@@ -62,7 +62,7 @@ The memory limit is `STET_MEMORY`, as in `STET_MEMORY=64M`, or else the containe
 | open break | 1.5 KB, and 0.8 KB for each spot |
 | spot that counts toward a cap | 0.55 KB, and 1.5 KB for each audience that has any |
 
-So 64M has room for 10,000 campaigns of 30 regions (`r0` to `r29`) and 1,900 open breaks of 8 spots, or for 7,500 campaigns of 100 regions, or 2,900 of 300. At 600M, any 10,000 campaigns fit.
+So 64M has room for 10,000 campaigns of 30 regions (`r0` to `r29`) and 1,900 open breaks of 8 spots, or for 7,500 campaigns of 100 regions, or 2,900 of 300. At 600M, any 10,000 campaigns fit. A full 64M also has room for about 500 connections, so allow another 15 KB for each one more.
 
 A campaign that doesn't fit, or new terms that don't, get `ERR full`. Terms that need no more room are always taken, and `REMOVE` makes room at once. When the memory is full, calls get filler, and `END`, `SKIP`, `UNCAP` and `REMOVE` still work.
 
@@ -73,15 +73,21 @@ A spot's worth is its price, times how much faster than planned its campaign has
 
 `CAP fizz 2 600` sells "at most twice in ten minutes". Each audience, which is a language and a region together, has its own count. A spot counts for one span from its booking, whether it's held or shown, and stops at once if it's released. While an audience's count is at or over the cap, that campaign isn't on offer to it, however far behind it is.
 
-For most calls, a planner finds the best set in a few microseconds. A call with too many likely spots for that, as in a very long break, gets a search. It stops when it knows that it has the best set, when other searches are waiting, when the server is told to stop, or halfway to the deadline, which leaves time to save its best so far. If another call has meanwhile taken a chosen campaign's last showing or reached its cap, a short second plan uses what's left. A caller gets only filler if nothing can air, if its spots can't be saved in time, or if memory is short.
+For most calls, a planner finds the best set in a few microseconds. A call with too many likely spots for that, as in a very long break or among equal rates, gets a draft, which takes some tens of microseconds and is nearly always the best set too. If the call is alone, or nearly, it also gets a search, and has the better of the two. That stops when it knows that it has the best set, when other searches are waiting, when the server is told to stop, or halfway to the deadline, which leaves time to save. If another call has meanwhile taken a chosen campaign's last showing or reached its cap, a short second plan uses what's left. In a rush, the time until the first deadline is shared among the calls that are waiting, and a planner that has been slow is skipped. A caller gets only filler if nothing can air, if its spots can't be planned and saved in time, or if memory is short.
+
+**How good a lineup is.** With up to 3,000 campaigns and a deadline of 200 ms, it has at least 95% of the best worth, whichever categories pay best. That's for a lone call of any length, and for a rush of 500 with breaks of up to 150 seconds. It's tested on drawn markets, and isn't proved. Beyond that, nothing is promised:
+- A draft that lacks the time or memory fills part of the break greedily. In 1,000 drawn markets, 600-second drafts with a rush's share of time had over 96% of a full one's worth, but a market can be made to do worse.
+- On four cores, 500 calls for 120 seconds at a flat rate were all answered in about 40 ms, and for 600 seconds in about 80. Where the best spots are only a second or two long it takes three times that, so some calls get filler at 100 ms, or with the longest breaks.
 
 test/day.stet plays a day of 100 breaks, at each of which 500 feeds ask at once among 3,000 campaigns. On four cores, which it shared with the server, every call had its lineup. All 500 were typically answered in 6 ms, the whole day took about 1 s, and the server's peak memory was about 25 MB. Among 10,000 campaigns, 200 calls at once for the longest break all had lineups within a deadline of 200 ms.
 
 It also plays the day with every campaign capped at 2 in 600 seconds, and so fast that no spot stops counting. Every call had its lineup, the slowest in under 90 ms, and the peak memory was about 65 MB. The script prints those times, and doesn't fail on them.
 
-In src/, a request goes from talk to filling (the deadline), and through desk to the clerk. That one task keeps the books: a ledger in memory, which journal saves in the store as a log, with one page for each batch of requests. For a lineup it uses offers (targeting and pacing), shelves, the planner with its prices and knapsack, and ordering. Workers run booking's search, with its ceiling and handicap. The rules are in lineup, campaigns, caps, ledger and state, whose rule on counts has its own tally in audit. Longer proofs are in src/proofs/.
+In src/, a request goes from talk to filling (the deadline), and through desk to the clerk. That one task keeps the books: a ledger in memory, which journal saves in the store as a log, with one page for each batch of requests. For a lineup it uses offers (targeting and pacing), shelves, the planner with its prices and knapsack, or else a draft with its packing, and ordering. Pace shares out its time, and memory says what fits. Workers run booking's search, with its ceiling and handicap. The rules are in lineup, campaigns, caps, ledger and state, whose rule on counts has its own tally in audit. Longer proofs are in src/proofs/.
 
-src/main.counts is a profile, which saves about 6% of the server's CPU time. After a large change, take it again with `stet build --profile`, under both scripts in test/.
+src/main.counts is a profile, which saves about 6% of the server's CPU time. After a large change, take it again with `stet build --profile`, under test/day.stet, test/run.stet and slow/rush.stet.
+
+The scripts in slow/ take over a minute each, and the gate doesn't run them. rush.stet checks deadlines and worth by the clock, and quiet.stet leaves a full server alone. Build one with `stet build slow/rush.stet -o rush`, and run it in an empty folder, with the server's path in `PROGRAM` and a free port in `PORT`.
 
 ## What's proved
 Three gaps apply throughout:
@@ -121,14 +127,15 @@ Three gaps apply throughout:
 **Saving**
 - A request gets no answer but filler or `ERR down` until its changes have been saved.
 - Each save has every change since the last one. The exception is forgetting the spots that no longer count, which is saved when the log is folded into the tables, or else undone.
-- Loading gives back the campaigns, open breaks, caps and caps' counts as they were saved, before or after a fold. That there's memory enough to load them isn't proved, and isn't always so (REVIEWS.md, bug 2).
+- Loading gives back the campaigns, open breaks, caps and caps' counts as they were saved, before or after a fold. That there's memory enough to load them is only tested.
+- However full the memory is, a campaign can be given any terms that have the same lists and a large enough quota.
 - Those proofs take the store's word that it keeps what it's given, through crashes too. That, and catching up after a save whose outcome is unknown, are only tested.
 
 **Planning**
 - The lists that the planner chooses from have each campaign once, in order, and at its true worth, even if the clock goes back.
 - The planner's set has only campaigns that are running and have quota left, with none twice. It fits the break and its rivals can be kept apart, and any such set is put in order with no spot lost. The planner may also give up, and that it seldom does is only tested.
-- The planner never panics, unless it runs out of stack. That doesn't cover the search, which takes over for long breaks and ties.
-- The planner's upper bound is sound: no lineup of the spots that it considers is worth more. That it finds the best lineup is only tested. Nothing is proved of the worth of a search that's stopped early, which can be far below the best (REVIEWS.md, bug 1).
+- The planner never panics, unless it runs out of stack. That doesn't cover the draft or the search, which take over for long breaks, ties and rushes.
+- The planner's upper bound is sound: no lineup of the spots that it considers is worth more. That it finds the best lineup is only tested. Nothing is proved of the worth of a draft or a search.
 
 ## What's checked as it runs
 The store refuses any change that breaks one of these, whatever code makes it. A fold that's refused is logged, and the log still has every change.
@@ -138,7 +145,8 @@ The store refuses any change that breaks one of these, whatever code makes it. A
 ## What's only tested
 - That replies come by their deadlines, and calls and skips that come at once.
 - That the planner or a finished search gives the best possible set (against trying every one, and against each other), that the shelves leave out no offer that it needs, and that the most valuable spots go first.
-- That the search's sets can air. If one couldn't, it would panic, and nothing would be held.
-- That a panic in the clerk costs only its batch, that open breaks and new audiences can't use up the server's memory, and that spots that no longer count leave its memory and disk.
+- That a draft is close to the best, against a plain model, and that every call in a rush gets one in time.
+- That the sets of the draft and the search can air. If one couldn't, it would panic, and nothing would be held.
+- That a panic in the clerk costs only its batch, that no mix of campaigns, open breaks and new audiences stops the server or keeps it from starting, and that spots that no longer count leave its memory and disk.
 - Signing in, whose breaks `OPEN` lists, parsing, and the wording of the other replies.
 - That a lineup that was sent stays held through crashes and power failures, that one that wasn't collected is released whatever fails short of a crash, and that a break can be ended or a spot skipped on a full disk.

@@ -1,4 +1,5 @@
 # Reviews
+Bugs 1 to 4 have since been fixed, and an operator can no longer skip. The other gaps stand.
 
 ## 2027-01-09, at 4608061 (after SKIP)
 Two bugs, both seen on the built server. Neither is in `SKIP`. Below, `DATES` stands for `2020-01-01T00:00:00Z 9999-01-01T00:00:00Z`.

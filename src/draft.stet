@@ -21,7 +21,7 @@ const bisections = 10
 
 type Picks = List<Candidate>
 
-pub fn worth_of(picks: [Candidate]) -> Int { picks.sum(pick => pick.worth) }
+fn worth_of(picks: [Candidate]) -> Int { picks.sum(pick => pick.worth) }
 
 // Returns a set that can air, in about this much time on a typical machine. The candidates have to
 // be in order of length, and then of worth.
@@ -47,7 +47,7 @@ pub fn of_offers(offers: [Offer], seconds: Seconds, time: Duration) -> (Lineup, 
   (arrange(picks.map(pick => offers[pick.number]), seconds), worth_of(picks))
 }
 
-pub fn to_candidates(offers: [Offer]) -> List<Candidate> {
+fn to_candidates(offers: [Offer]) -> List<Candidate> {
   var categories = Map<Str, Size>(), candidates = List<Candidate>()
   for number, offer in offers {
     category = u16(categories.get_or_insert(offer.spot.category, categories.size))
@@ -153,6 +153,7 @@ fn Sides.join(self, start: [Candidate], most_spots: Int, edit best: Picks) -> u1
 simd fn rank_rows(leaders: Packing, others: Packing) -> List<Rows> {
   var found = List<Rows>(), even = Rows { leaders: 0, others: 0, worth: 0.0 }
   for count in 0..leaders.rows() {
+    // Reversed, it goes by the seconds that it leaves for the others.
     reversed = leaders.row(count).reversed()
     room = reversed.partition_point(worth => worth >= 0.0)
     for other_count in max(count - 1, 0)..others.rows() {
