@@ -77,7 +77,7 @@ For most calls, a planner finds the best set in a few microseconds. A call with 
 
 **How good a lineup is.** With up to 3,000 campaigns and a deadline of 200 ms, it has at least 95% of the best worth, whichever categories pay best. That's for a lone call of any length, and for a rush of 500 with breaks of up to 150 seconds. It's tested on drawn markets, and isn't proved. Beyond that, nothing is promised:
 - A draft that lacks the time or memory fills part of the break greedily. In 1,000 drawn markets, 600-second drafts with a rush's share of time had over 96% of a full one's worth, but a market can be made to do worse.
-- On four cores, 500 calls for 120 seconds at a flat rate were all answered in about 40 ms, and for 600 seconds in about 80. Where the best spots are only a second or two long it takes three times that, so some calls get filler at 100 ms, or with the longest breaks.
+- On four cores, 500 calls for 120 seconds at a flat rate were all answered in about 30 ms, and for 600 seconds in about 60. Where the best spots are only a second or two long it takes three times that, so on a busy machine some calls get filler at 100 ms, or with the longest breaks.
 
 test/day.stet plays a day of 100 breaks, at each of which 500 feeds ask at once among 3,000 campaigns. On four cores, which it shared with the server, every call had its lineup. All 500 were typically answered in 6 ms, the whole day took about 1 s, and the server's peak memory was about 25 MB. Among 10,000 campaigns, 200 calls at once for the longest break all had lineups within a deadline of 200 ms.
 
