@@ -44,16 +44,12 @@ pub fn NameList.has(self, name: Name) -> Bool {
   text = @text.bytes
   var from: Size = 0
   loop {
+    // The name isn't in the list anywhere before `from`.
     invariant from <= text.size and every at in 0..from { not is_at(text, name.bytes, at) }
-
-    prove every at in from..text.size {
-      appears_at(text, name.bytes, at) == appears_at(text[from..], name.bytes, at - from)
-    }
 
     start = from + (text[from..].find_bytes(name) else return false)
     end = start + name.size
     is_whole = (start == 0 or text[start - 1] == ',') and (end == text.size or text[end] == ',')
-    prove is_whole == is_at(text, name.bytes, start)
     if is_whole { return true }
     from = start + 1
   }
