@@ -40,7 +40,7 @@ A connection begins with `AUTH token`. After that, each request gets one reply, 
 | operator | `CAMPAIGN name category seconds price quota starts ends languages regions` | `OK`. It adds a campaign, or changes its terms and keeps its counts and its cap |
 | operator | `STATUS name` | `OK quota=n shown=n held=n` |
 | operator | `LIST [after-name]` | `OK n`, and a line for each of up to 100 campaigns: its name and its counts |
-| operator | `REMOVE name` | `OK`. It forgets the campaign's counts and its cap |
+| operator | `REMOVE name` | `OK`, unless the campaign is in an open break. It forgets its counts and its cap |
 | operator | `CAP name showings span` | `OK`. It gives a campaign a cap for each audience, or changes it and keeps its counts |
 | operator | `UNCAP name` | `OK`, even if there was no cap. It forgets what counted toward it |
 | operator | `SEEN name language region` | `OK cap=n span=n counted=n wait=n`, or `OK cap=none`. `wait` is the seconds, rounded up, until fewer than the cap would count |
@@ -49,7 +49,7 @@ Names have 1 to 32 of `a-z`, `0-9` and `-`. Languages and regions are names with
 
 A rejection is `ERR word`, and changes nothing (src/rejection.stet explains the words). `ERR down` means that a write may or may not have been saved. It's safe to send `END` again, and `ERR missing` then means that the first one counted. The server closes the connection after a bad `AUTH`, `ERR unknown`, `ERR long` (a line over 4,096 bytes), `ERR busy` (too many connections), or 15 minutes of silence.
 
-**If a call drops,** its spots stay held. Connect again and send `END`. If the lineup itself was lost, find it with `OPEN`, and end it at 0. A player sees, changes and ends only its own breaks. An operator sees and ends anyone's, but its `SKIP` gets `ERR denied`.
+**If a call drops,** its spots stay held, and nothing releases them by itself. Connect again and send `END`. If the lineup itself was lost, find it with `OPEN`, and end it at 0. A player sees, changes and ends only its own breaks. An operator sees and ends anyone's, but its `SKIP` gets `ERR denied`.
 
 **If a spot won't play,** `SKIP` releases it at once. The later spots move up, its seconds go to the filler, and `END`'s played time is measured along the new lineup, from its start. Skipping the last one that's left gives `FILLER seconds`, and closes the break. A spot that's between two rivals gets `ERR rivals`, and stays: skip the spots after it first, from the last one back, or end the break there. After `ERR down` it's safe to send `SKIP` again. `ERR missing` then means that the first one counted, and `OPEN` shows what's left.
 
