@@ -95,6 +95,25 @@ test "a campaign can be removed, unless it's in an open break" {
   })
 }
 
+test "a list starts after any name, and the wrong number of words leaves the connection open" {
+  with_server(() => {
+    add_campaigns(for_skips)
+    expect send("desk", "LIST g")
+      == "OK 2\nvault quota=500 shown=0 held=0\nzoom quota=500 shown=0 held=0"
+    for request in ["LIST a b", "OPEN a b", "REMOVE"] { expect send("desk", request) == "ERR args" }
+    expect status("fizz") == "OK quota=500 shown=0 held=0"
+  })
+}
+
+test "a campaign that's stopped leaves later breaks, and still counts in one that was open" {
+  with_break([], id => {
+    operate(["CAMPAIGN fizz cola 20 900 500 2020-01-01T00:00:00Z 2021-01-01T00:00:00Z * *"])
+    expect ask("north", 50).1 == "vault:15 zoom:10 filler=25"
+    expect send("north", "END {id} 999999999") == "OK shown=3 released=0"
+    expect status("fizz") == "OK quota=500 shown=1 held=0"
+  })
+}
+
 // ## Breaks
 
 test "a call stays open through the longest break, and then its spots count as shown" {
@@ -708,6 +727,16 @@ test "a break whose spots have all been skipped is closed" {
   })
 }
 
+test "a campaign that's named filler is a spot like any other" {
+  with_server(() => {
+    add_campaigns(for_skips + ["filler tea 5 100 500"])
+    (id, order) = ask("north", 50)
+    expect order == "fizz:20 vault:15 zoom:10 filler:5 filler=0"
+    expect skip(id, "filler") == "LINEUP {id} {full_order}"
+    expect skip(id, "filler") == "ERR missing"
+  })
+}
+
 test "a skip frees a quota and a cap for another break, which the first one's end leaves alone" {
   with_break(["CAMPAIGN vault bank 15 600 1 {any_time} * *", "CAP fizz 1 600"], id => {
     expect ask("north", 50).1 == "zoom:10 filler=40"
@@ -1119,6 +1148,17 @@ test "the server doesn't start if a player's token is also an operator's" {
   scenarios.run(main, autostart: false, settings: ["OPERATORS=a:same", "PLAYERS=b:same"], () => {
     result = scenarios.run_command("--listen 127.0.0.1:8090")
     expect result.exit_code == 2 and result.stderr.contains("can't share a token")
+  })
+}
+
+test "lines that come in one write are answered in order, whatever their spaces and endings" {
+  with_server(() => {
+    add_campaigns(for_skips)
+    lines = "BREAK hi north 20 1000\r\n  BREAK  hi   north 5  1000  \nSTATUS fizz\nEND nothing 0\n"
+    replies = write_bytes("north", lines, 10s).bytes().utf8_lossy()
+    (id, rest) = replies.trim_prefix("LINEUP ").cut(' ')
+    expect replies.starts_with("LINEUP ") and id.size == 32
+    expect rest == "fizz:20 filler=0\nFILLER 5\nERR denied\nERR missing\n"
   })
 }
 

@@ -87,6 +87,28 @@ fn start_with_too_much(port: net.Port, region_count: Size) {
   stop(third)
 }
 
+// Data that's over the estimate but still loads can be trimmed, under the lower limit.
+fn trim_after_lowering(port: net.Port) {
+  first = start(port, "lowered", "1G")
+  check(not offer_all(port, colas(1_000_000, regions(100))).has(false), "a campaign was refused")
+  stop(first)
+
+  second = launch(port, "lowered", "64M", :pipe)
+  check(Exec.stream(second, :output)?.next() is not none, "the server didn't start")
+  check(ask(port, "feed", "BREAK hi r1 10 1000") == "FILLER 10", "a call got more than filler")
+  check(ask(port, "desk", "CAP c0 1 600") == "OK", "a cap was refused")
+  removals = List.filled_by(3_000, n => "REMOVE c{7_000 + n}")
+  check(send_all(port, "desk", removals).all(reply => reply == "OK"), "a removal was refused")
+  check(
+    ask(port, "feed", "BREAK hi r1 10 1000").words().list() is ["LINEUP", _, _, "filler=0"],
+    "REMOVE made no room for a break",
+  )
+
+  _ = Exec.signal(second, :term, false)
+  check(read_all(second, :error).contains("raise STET_MEMORY"), "it didn't say what to raise")
+  stop(second)
+}
+
 fn main() {
   port = settings.port("PORT") else panic("PORT isn't set")
   for region_count in [100, 300] {
@@ -94,6 +116,7 @@ fn main() {
   }
 
   revise_until_full(port)
+  trim_after_lowering(port)
 
   // The first of these can be loaded, but would leave no memory to work in.
   for region_count in [450, 800] { start_with_too_much(port, region_count) }

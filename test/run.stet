@@ -9,7 +9,9 @@ import random
 import settings
 import tasks
 import server/listener
-import ./support/harness { check, number_in, send, start, stop, with_call }
+import ./support/harness {
+  check, dates, id_in, launch, number_in, read_all, send, start, stop, with_call,
+}
 
 const campaign_count = 10_000
 const feed_count = 200
@@ -280,6 +282,23 @@ fn roam(port: net.Port, spots: Int, played_ms: Int) {
   stop(second)
 }
 
+fn start_twice(port: net.Port) {
+  first = start(port, "shared")
+  with_call(port, "desk", connection => {
+    for terms in ["fizz cola 20 900 500", "vault bank 15 600 500", "zoom cars 10 300 500"] {
+      check(send(edit connection, "CAMPAIGN {terms} {dates} * *") == "OK", "a campaign was refused")
+    }
+  })
+
+  second = launch(port + 1, "shared", "1G", :pipe)
+  check(read_all(second, :output) == "", "a second server said that it was listening")
+  check(exec.stop(second, :kill, 10s) is :exited(3), "a second server didn't exit with 3")
+
+  reply = with_call(port, "feed", connection => send(edit connection, "BREAK hi north 20 1000"))
+  check(reply == "LINEUP {id_in(reply) else ""} fizz:20 filler=0", "the first server was disturbed")
+  stop(first)
+}
+
 fn main() {
   port = settings.port("PORT") else panic("PORT isn't set")
   first = start(port)
@@ -292,6 +311,8 @@ fn main() {
     with_call(port, "desk", connection => check_counts(edit connection, shown))
     stop(server)
   }
+
+  start_twice(port)
 
   // Short names put many spots in the log before it's folded, and long ones make large rows.
   for name_size in [1, 12, 32] {
