@@ -4,7 +4,7 @@
 import settings
 import tasks
 import ../test/support/harness {
-  check, dates, id_in, list_all, regions, send, send_all, start, stop, with_call,
+  ask, check, command_all, dates, id_in, list_all, regions, send, send_all, start, stop, with_call,
 }
 
 fn main() {
@@ -12,7 +12,7 @@ fn main() {
   first = start(port, "quiet", "64M")
   lines =
     List.filled_by(10_000, n => "CAMPAIGN c{n} k{n % 30} 15 1000 1000000 {dates} * {regions(30)}")
-  check(send_all(port, "desk", lines).all(reply => reply == "OK"), "a campaign was refused")
+  command_all(port, lines)
   ids = with_call(port, "feed", connection => {
     var opened = List<Text>()
     while id_in(send(edit connection, "BREAK hi r1 120 1000")) is some(id) { opened.push(id) }
@@ -29,6 +29,6 @@ fn main() {
   check(list_all(port, "OPEN") == ids, "the open breaks aren't those that were opened")
   settled = send_all(port, "feed", ids.map(id => "END {id} 120000"))
   check(settled.all(reply => reply == "OK shown=8 released=0"), "wrong settlement")
-  check(id_in(send_all(port, "feed", ["BREAK hi r1 120 1000"])[0]) is not none, "no lineup")
+  check(id_in(ask(port, "feed", "BREAK hi r1 120 1000")) is not none, "no lineup")
   stop(second)
 }

@@ -7,7 +7,7 @@ import random
 import settings
 import tasks
 import server/listener
-import ../test/support/harness { check, dates, id_in, send, send_all, sign_in, start, stop }
+import ../test/support/harness { check, command_all, dates, id_of, send, sign_in, start, stop }
 
 const feed_count = 500
 
@@ -53,7 +53,7 @@ fn with_match(
   server = start(port, folder)
   lines =
     market.map(it => "CAMPAIGN {it.name} {it.category} {it.seconds} {it.price} 1000000 {dates} * *")
-  check(send_all(port, "desk", lines).all(reply => reply == "OK"), "a campaign was refused")
+  command_all(port, lines)
   var game = Match {
     feeds: List.filled_by(feed_count, _ => Feed { connection: sign_in(port, "feed") }),
     prices: Map.of(market, it => (copy it.name, it.price)),
@@ -70,7 +70,7 @@ fn Match.ask(edit self, count: Size, seconds: Int, deadline_ms: Int) -> Int {
   })
 
   tasks.each(edit @feeds[..count], (_, feed) => {
-    id = id_in(feed.lineup) else panic("a feed got no lineup")
+    id = id_of(feed.lineup)
     check(send(edit feed.connection, "END {id} 0").starts_with("OK "), "a break wasn't ended")
   })
 

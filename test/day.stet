@@ -9,6 +9,7 @@ import random
 import settings
 import tasks
 import server/listener
+import ./support/harness { check, id_in, number_in, send, sign_in, start, stop, wait_for_releases }
 
 const campaign_count = 3_000
 const category_count = 30
@@ -49,21 +50,6 @@ data Score {
   waits: List<Duration> = [],
 }
 
-fn check(holds: Bool, what: Literal) {
-  if not holds { panic(what) }
-}
-
-fn send(edit connection: listener.Connection, request: Str) -> Text {
-  connection.send("{request}\n")
-  connection.read_line(1 << 16).utf8_lossy()
-}
-
-fn sign_in(port: net.Port, caller: Str) -> listener.Connection {
-  var connection = listener.wrap_outgoing(net.connect("127.0.0.1", port).into_id(), 60s)
-  check(send(edit connection, "AUTH the-test-token-of-{caller}") == "OK", "couldn't sign in")
-  connection
-}
-
 fn draw_reach(edit rng: random.Rng, count: Size, most: Int) -> List<Int> {
   if rng.chance(0.5) { return [] }
   rng.sample(List.filled_by(count, i => i), 1 + rng.below(most))
@@ -101,7 +87,6 @@ fn add_campaigns(edit desk: listener.Connection, edit rng: random.Rng, campaigns
   }
 }
 
-fn number_in(word: Str?) -> Int { word?.to_int() else panic("a reply is malformed") }
 fn covers(reach: [Int], number: Int) -> Bool { reach.is_empty() or reach.has(number) }
 
 // Checks what a feed was told, and counts the spots that it showed. Returns their price.
@@ -151,8 +136,8 @@ fn play_break(
 
   resumed = Clock.monotonic()
   tasks.each(edit feeds, (_, feed) => {
-    if feed.lineup.strip_prefix("LINEUP ") is some(rest) {
-      feed.settled = send(edit feed.connection, "END {rest.cut(' ').0} {1_000 * played}")
+    if id_in(feed.lineup) is some(id) {
+      feed.settled = send(edit feed.connection, "END {id} {1_000 * played}")
     }
   })
 
@@ -163,16 +148,6 @@ fn play_break(
     if feed.lineup == "FILLER {length}" { continue }
     score.served += 1
     score.billed += audit(edit feed, edit campaigns, length, played)
-  }
-}
-
-// A lineup that came too late is released after its caller has had filler.
-fn wait_for_releases(edit desk: listener.Connection) {
-  for _ in 0..300 {
-    open = number_in(send(edit desk, "OPEN").strip_prefix("OK "))
-    if open == 0 { return }
-    for _ in 0..open { desk.skip_line() }
-    _ = tasks.sleep(100ms)
   }
 }
 
@@ -207,7 +182,7 @@ fn play_day(port: net.Port, least_quota: Int, most_quota: Int, is_capped: Bool) 
   })
 
   for _ in 0..break_count { play_break(edit feeds, edit campaigns, edit rng, edit score) }
-  wait_for_releases(edit desk)
+  wait_for_releases(port)
   check_counts(edit desk, campaigns)
   if is_capped {
     for i in 0..feeds.size by 99 { check_seen(edit desk, feeds[i]) }
@@ -226,7 +201,7 @@ fn report(score: Score) {
 }
 
 // Prints the server's peak memory, if this system tells it, and its CPU time.
-fn stop(server: exec.Child) {
+fn stop_and_measure(server: exec.Child) {
   status = io.read("/proc/{Exec.pid(server)}/status") catch _ { [] }
   for line in status.utf8_lossy().lines() {
     if line.strip_prefix("VmHWM:") is some(peak) { Console.print("  peak memory {peak.trim()}") }
@@ -240,34 +215,24 @@ fn stop(server: exec.Child) {
     )
   }
 
-  check(exec.stop(server, :term, 1s) is :exited(0), "the server didn't stop cleanly")
+  stop(server)
 }
 
 fn main() {
-  program = Env.get("PROGRAM") else panic("PROGRAM isn't set")
   port = settings.port("PORT") else panic("PORT isn't set")
-  tokens: List<exec.EnvVar> = [
-    exec.EnvVar { name: "OPERATORS", value: "desk:the-test-token-of-desk" },
-    exec.EnvVar { name: "PLAYERS", value: "feed:the-test-token-of-feed" },
-  ]
-  options = exec.Start { output: :pipe, error: :inherit, settings: tokens }
   for (least_quota, most_quota, is_capped) in [
     (5, 200, false),
     (1_000, 9_000, false),
     (5, 200, true),
     (1_000, 9_000, true),
   ] {
-    words = ["--listen", "127.0.0.1:{port}", "--data", "data-{least_quota}-{is_capped}"]
-    :started(server) =
-      exec.start(exec.any_program(program, words), options) else panic("the server didn't start")
-    check(Exec.stream(server, :output)?.next() is not none, "the server didn't start")
-
+    server = start(port, "data-{least_quota}-{is_capped}", memory: none)
     Console.print(
       "quotas of {least_quota} to {most_quota}{if is_capped { ", with caps" } else { "" }}:"
     )
     score = play_day(port, least_quota, most_quota, is_capped)
     check(score.served > 0, "no call had a lineup")
     report(score)
-    stop(server)
+    stop_and_measure(server)
   }
 }

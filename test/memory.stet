@@ -4,17 +4,12 @@
 import exec
 import net
 import settings
-import tasks
 import ./support/harness {
-  check, dates, id_in, kill, launch, list_all, read_all, regions, send, send_all, start, stop,
-  with_call,
+  ask, check, command_all, dates, id_in, id_of, kill, launch, list_all, read_all, regions, send_all,
+  start, stop,
 }
 
 const campaign_count = 10_000
-
-fn ask(port: net.Port, caller: Str, request: Str) -> Text {
-  with_call(port, caller, connection => send(edit connection, request))
-}
 
 fn colas(quota: Int, reach: Str) -> List<Text> {
   List.filled_by(campaign_count, n => "CAMPAIGN c{n} cola 10 100 {quota} {dates} * {reach}")
@@ -32,7 +27,7 @@ fn add_until_full(port: net.Port, region_count: Size, is_killed: Bool) {
   lines = colas(1_000_000, regions(region_count))
   first = start(port, folder, "64M")
   check(ask(port, "desk", lines[0]) == "OK", "the first campaign was refused")
-  id = id_in(ask(port, "feed", "BREAK hi r1 10 10000")) else panic("there was no lineup")
+  id = id_of(ask(port, "feed", "BREAK hi r1 10 10000"))
   were_accepted = [true] + offer_all(port, lines[1..])
   if is_killed { kill(first) } else { stop(first) }
 
@@ -47,7 +42,7 @@ fn add_until_full(port: net.Port, region_count: Size, is_killed: Bool) {
 fn revise_until_full(port: net.Port) {
   (narrow, wide) = (colas(1_000_000, "*"), colas(2_000, regions(300)))
   first = start(port, "revised", "64M")
-  check(not offer_all(port, narrow).has(false), "a small campaign was refused")
+  command_all(port, narrow)
   were_accepted = offer_all(port, wide)
   kill(first)
 
@@ -71,10 +66,7 @@ fn revise_until_full(port: net.Port) {
 
 fn start_with_too_much(port: net.Port, region_count: Size) {
   first = start(port, "large", "1G")
-  check(
-    not offer_all(port, colas(1_000, regions(region_count))).has(false),
-    "a campaign was refused",
-  )
+  command_all(port, colas(1_000, regions(region_count)))
   stop(first)
 
   second = launch(port, "large", "64M", :pipe)
@@ -90,15 +82,13 @@ fn start_with_too_much(port: net.Port, region_count: Size) {
 // Data that's over the estimate but still loads can be trimmed, under the lower limit.
 fn trim_after_lowering(port: net.Port) {
   first = start(port, "lowered", "1G")
-  check(not offer_all(port, colas(1_000_000, regions(100))).has(false), "a campaign was refused")
+  command_all(port, colas(1_000_000, regions(100)))
   stop(first)
 
-  second = launch(port, "lowered", "64M", :pipe)
-  check(Exec.stream(second, :output)?.next() is not none, "the server didn't start")
+  second = start(port, "lowered", "64M", :pipe)
   check(ask(port, "feed", "BREAK hi r1 10 1000") == "FILLER 10", "a call got more than filler")
   check(ask(port, "desk", "CAP c0 1 600") == "OK", "a cap was refused")
-  removals = List.filled_by(3_000, n => "REMOVE c{7_000 + n}")
-  check(send_all(port, "desk", removals).all(reply => reply == "OK"), "a removal was refused")
+  command_all(port, List.filled_by(3_000, n => "REMOVE c{7_000 + n}"))
   check(
     ask(port, "feed", "BREAK hi r1 10 1000").words().list() is ["LINEUP", _, _, "filler=0"],
     "REMOVE made no room for a break",

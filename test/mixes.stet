@@ -8,7 +8,8 @@ import random
 import settings
 import tasks
 import ./support/harness {
-  check, dates, id_in, kill, launch, list_all, read_all, send, send_all, stop, with_call,
+  check, command_all, dates, id_of, kill, list_all, read_all, send, send_all, start, stop,
+  with_call,
 }
 
 const campaign_count = 10_000
@@ -55,10 +56,6 @@ fn Shape.campaign(self, n: Int, price: Int) -> Text {
 // What the server has accepted.
 data Held { campaigns: Set<Int> = Set(), lineups: List<Text> = [], audiences: Int = 0 }
 
-fn command_all(port: net.Port, lines: [Text]) {
-  check(send_all(port, "desk", lines).all(reply => reply == "OK"), "a command was refused")
-}
-
 fn Held.add_campaigns(edit self, port: net.Port, shape: Shape, count: Size) {
   numbers = List.filled_by(count, n => n).filter(n => not @campaigns.has(n))
   for at, reply in send_all(port, "desk", numbers.map(n => shape.campaign(n, 1_000))) {
@@ -87,8 +84,6 @@ fn Held.open_breaks(edit self, port: net.Port, shape: Shape) {
   @audiences += 1_000_000
   @lineups.append(opened.flatten())
 }
-
-fn id_of(lineup: Str) -> Text { id_in(lineup) else panic("a reply isn't a lineup") }
 
 fn Held.skip_first_spots(edit self, port: net.Port) {
   skips = @lineups.map(lineup => "SKIP {id_of(lineup)} {lineup.words().list()[2].cut(':').0}")
@@ -132,8 +127,7 @@ fn play(port: net.Port, seed: Int) {
   shape = draw_shape(edit rng)
   Console.print("mix {seed}: {shape}")
   for life in 0..3 {
-    server = launch(port, "mix-{seed}", "64M", :pipe)
-    check(Exec.stream(server, :output)?.next() is not none, "the server didn't start")
+    server = start(port, "mix-{seed}", "64M", :pipe)
     check(list_all(port, "LIST").size == held.campaigns.size, "the campaigns have changed")
     if life == 0 {
       held.add_campaigns(port, shape, pick(edit rng, [600, campaign_count, campaign_count]))

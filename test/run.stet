@@ -10,7 +10,8 @@ import settings
 import tasks
 import server/listener
 import ./support/harness {
-  check, dates, id_in, launch, number_in, read_all, send, start, stop, with_call,
+  ask, check, command_all, dates, id_of, kill, launch, number_in, read_all, send, start, stop,
+  wait_for_releases, with_call,
 }
 
 const campaign_count = 10_000
@@ -25,8 +26,7 @@ fn add_campaigns(port: net.Port) {
     for number in first..campaign_count by 50 {
       seconds = [6, 10, 15, 20, 30, 45][rng.below(6)]
       price = seconds * (rng.below(1_000) + if category_of(number) == 0 { 3_000 } else { 500 })
-      terms =
-        "{category_of(number)} {seconds} {price} 1 2000-01-01T00:00:00Z 9000-01-01T00:00:00Z * *"
+      terms = "{category_of(number)} {seconds} {price} 1 {dates} * *"
       check(send(edit connection, "CAMPAIGN {number} {terms}") == "OK", "a campaign was refused")
     }
   }))
@@ -88,13 +88,7 @@ fn run_match(port: net.Port) -> List<Int> {
   }
 
   check(shown.size > feed_count, "few spots were shown")
-
-  // A lineup that came too late is released after its caller has had filler.
-  for _ in 0..300 {
-    if with_call(port, "desk", connection => send(edit connection, "OPEN")) == "OK 0" { break }
-    _ = tasks.sleep(100ms)
-  }
-
+  wait_for_releases(port)
   with_call(port, "desk", connection => check_counts(edit connection, shown))
   shown
 }
@@ -105,20 +99,17 @@ fn ask_until_refused(edit connection: listener.Connection, seconds: Int) -> List
   loop {
     reply = send(edit connection, "BREAK hi north {seconds} 10000")
     if reply == "FILLER {seconds}" or reply == "ERR full" { return ids }
-    ids.push((reply.strip_prefix("LINEUP ") else panic("a reply is malformed")).cut(' ').0)
+    ids.push(id_of(reply))
   }
 }
 
 // A player that never ends its breaks fills a small server's memory. Returns each feed's ids.
 fn fill_memory(port: net.Port, folder: Str, name_size: Size, spots: Int) -> List<List<Text>> {
   first = start(port, folder, "64M")
-  with_call(port, "desk", connection => {
-    for i in 0..spots {
-      names = "{i.zero_pad(name_size)} {(i % 30).zero_pad(name_size)}"
-      terms = "1 {1_000 + i} 1000000 2000-01-01T00:00:00Z 9000-01-01T00:00:00Z * *"
-      check(send(edit connection, "CAMPAIGN {names} {terms}") == "OK", "a campaign was refused")
-    }
-  })
+  command_all(port, List.filled_by(spots, i => {
+    names = "{i.zero_pad(name_size)} {(i % 30).zero_pad(name_size)}"
+    "CAMPAIGN {names} 1 {1_000 + i} 1000000 {dates} * *"
+  }))
 
   ids_by_feed =
     tasks.map_index(16, _ => with_call(port, "feed", it => ask_until_refused(edit it, spots)))
@@ -141,7 +132,7 @@ fn hoard(port: net.Port, name_size: Size, spots: Int) {
     }
   }))
 
-  reply = with_call(port, "feed", connection => send(edit connection, "BREAK hi north 1 10000"))
+  reply = ask(port, "feed", "BREAK hi north 1 10000")
   check(reply.starts_with("LINEUP "), "calls are still refused")
   stop(second)
 }
@@ -175,7 +166,7 @@ fn skip_in_hoard(port: net.Port, spots: Int) {
     for left in reverse 1..spots { skip_first(edit connection, ids[0], spots, left) }
   }))
 
-  _ = exec.stop(third, :kill, 10s)
+  kill(third)
 
   fourth = start(port, folder, "64M")
   played = ids_by_feed.sum(ids => ids.size - 1)
@@ -203,7 +194,7 @@ fn skip_in_hoard(port: net.Port, spots: Int) {
 fn play_to(edit connection: listener.Connection, name: Str, spots: Int, played_ms: Int) -> Bool {
   reply = send(edit connection, "BREAK {name} {name} {spots} 10000")
   if reply == "FILLER {spots}" { return false }
-  id = (reply.strip_prefix("LINEUP ") else panic("a reply is malformed")).cut(' ').0
+  id = id_of(reply)
   check(send(edit connection, "END {id} {played_ms}").starts_with("OK "), "a break wasn't ended")
   true
 }
@@ -223,14 +214,6 @@ fn name_audiences(port: net.Port, round: Int, spots: Int, played_ms: Int, most: 
     .sum()
 }
 
-fn command_each(port: net.Port, count: Int, line: fn(Text) -> Text) {
-  with_call(port, "desk", connection => {
-    for i in 0..count {
-      check(send(edit connection, line(i.zero_pad(32))) == "OK", "a command was refused")
-    }
-  })
-}
-
 // Keeps calling, so that the server is never quiet, and returns whether it's served in the end.
 fn is_served_again(port: net.Port, spots: Int) -> Bool {
   with_call(port, "feed", connection => {
@@ -247,9 +230,10 @@ fn is_served_again(port: net.Port, spots: Int) -> Bool {
 fn roam(port: net.Port, spots: Int, played_ms: Int) {
   folder = "roam-{spots}-{played_ms}"
   first = start(port, folder, "64M")
-  terms = "1 1000 1000000000 2000-01-01T00:00:00Z 9000-01-01T00:00:00Z * *"
-  command_each(port, spots, name => "CAMPAIGN {name} {name} {terms}")
-  command_each(port, spots, name => "CAP {name} 1 86400")
+  names = List.filled_by(spots, i => i.zero_pad(32))
+  terms = "1 1000 1000000000 {dates} * *"
+  command_all(port, names.map(name => "CAMPAIGN {name} {name} {terms}"))
+  command_all(port, names.map(name => "CAP {name} 1 86400"))
   if played_ms < 1_000 * spots {
     // Most of these spots are released, so they mustn't take memory for good.
     for round in 0..3 {
@@ -263,17 +247,17 @@ fn roam(port: net.Port, spots: Int, played_ms: Int) {
   named = name_audiences(port, 0, spots, played_ms, 10_000)
   check(named * spots >= 10_000, "few spots were counted")
   check(named < 16 * 10_000, "no call was refused")
-  _ = exec.stop(first, :kill, 10s)
+  kill(first)
 
   second = start(port, folder, "64M")
   audience = "0-0-0".pad_end(32, '-')
-  seen = with_call(port, "desk", it => send(edit it, "SEEN {0.zero_pad(32)} {audience} {audience}"))
+  seen = ask(port, "desk", "SEEN {0.zero_pad(32)} {audience} {audience}")
   check(seen.starts_with("OK cap=1 span=86400 counted=1 "), "a count was lost")
-  command_each(port, spots, name => "UNCAP {name}")
+  command_all(port, names.map(name => "UNCAP {name}"))
   check(is_served_again(port, spots), "UNCAP freed no memory")
 
   // As many again fit, over and over, if they stop counting.
-  command_each(port, spots, name => "CAP {name} 1 1")
+  command_all(port, names.map(name => "CAP {name} 1 1"))
   for round in 1..=3 {
     _ = name_audiences(port, round, spots, played_ms, named / 16)
     check(is_served_again(port, spots), "spots that no longer count have piled up")
@@ -284,18 +268,15 @@ fn roam(port: net.Port, spots: Int, played_ms: Int) {
 
 fn start_twice(port: net.Port) {
   first = start(port, "shared")
-  with_call(port, "desk", connection => {
-    for terms in ["fizz cola 20 900 500", "vault bank 15 600 500", "zoom cars 10 300 500"] {
-      check(send(edit connection, "CAMPAIGN {terms} {dates} * *") == "OK", "a campaign was refused")
-    }
-  })
+  campaigns = ["fizz cola 20 900 500", "vault bank 15 600 500", "zoom cars 10 300 500"]
+  command_all(port, campaigns.map(words => "CAMPAIGN {words} {dates} * *"))
 
   second = launch(port + 1, "shared", "1G", :pipe)
   check(read_all(second, :output) == "", "a second server said that it was listening")
   check(exec.stop(second, :kill, 10s) is :exited(3), "a second server didn't exit with 3")
 
-  reply = with_call(port, "feed", connection => send(edit connection, "BREAK hi north 20 1000"))
-  check(reply == "LINEUP {id_in(reply) else ""} fizz:20 filler=0", "the first server was disturbed")
+  reply = ask(port, "feed", "BREAK hi north 20 1000")
+  check(reply == "LINEUP {id_of(reply)} fizz:20 filler=0", "the first server was disturbed")
   stop(first)
 }
 
@@ -303,7 +284,7 @@ fn main() {
   port = settings.port("PORT") else panic("PORT isn't set")
   first = start(port)
   shown = run_match(port)
-  _ = exec.stop(first, :kill, 10s)
+  kill(first)
 
   // The first restart replays the log, and the second reads the tables that it was folded into.
   for _ in 0..2 {

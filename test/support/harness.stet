@@ -35,23 +35,38 @@ pub fn with_call<T: Owned>(
   talk(edit connection)
 }
 
+// Sends one request, on a connection of its own.
+pub fn ask(port: net.Port, caller: Str, request: Str) -> Text {
+  with_call(port, caller, connection => send(edit connection, request))
+}
+
 pub fn number_in(word: Str?) -> Int { word?.to_int() else panic("a reply is malformed") }
 
-pub fn launch(port: net.Port, folder: Str, memory: Setting, log: exec.Stdio) -> exec.Child {
+// With no `memory`, the limit is the machine's.
+pub fn launch(port: net.Port, folder: Str, memory: Setting?, log: exec.Stdio) -> exec.Child {
   program = Env.get("PROGRAM") else panic("PROGRAM isn't set")
   command = exec.any_program(program, ["--listen", "127.0.0.1:{port}", "--data", folder])
-  variables: List<exec.EnvVar> = [
-    exec.EnvVar { name: "STET_MEMORY", value: memory },
+  var variables: List<exec.EnvVar> = [
     exec.EnvVar { name: "OPERATORS", value: "desk:the-test-token-of-desk" },
     exec.EnvVar { name: "PLAYERS", value: "feed:the-test-token-of-feed" },
   ]
+  if memory is some(limit) {
+    variables.push(exec.EnvVar { name: "STET_MEMORY", value: limit })
+  }
+
   options = exec.Start { output: :pipe, error: log, settings: variables }
   :started(server) = exec.start(command, options) else panic("the server didn't start")
   server
 }
 
-pub fn start(port: net.Port, folder: Str = "data", memory: Setting = "1G") -> exec.Child {
-  server = launch(port, folder, memory, :inherit)
+// Returns once the server is listening.
+pub fn start(
+  port: net.Port,
+  folder: Str = "data",
+  memory: Setting? = "1G",
+  log: exec.Stdio = :inherit,
+) -> exec.Child {
+  server = launch(port, folder, memory, log)
   check(Exec.stream(server, :output)?.next() is not none, "the server didn't start")
   server
 }
@@ -82,6 +97,19 @@ pub fn send_all(port: net.Port, caller: Str, requests: [Text]) -> List<Text> {
     .flatten()
 }
 
+// Sends an operator's commands, which all have to get OK.
+pub fn command_all(port: net.Port, lines: [Text]) {
+  check(send_all(port, "desk", lines).all(reply => reply == "OK"), "a command was refused")
+}
+
+// A lineup that came too late is released after its caller has had filler.
+pub fn wait_for_releases(port: net.Port) {
+  for _ in 0..300 {
+    if ask(port, "desk", "OPEN") == "OK 0" { return }
+    _ = tasks.sleep(100ms)
+  }
+}
+
 // Returns the first word of each row that LIST or OPEN gives.
 pub fn list_all(port: net.Port, command: Str) -> List<Text> {
   with_call(port, "desk", connection => {
@@ -99,6 +127,8 @@ pub fn list_all(port: net.Port, command: Str) -> List<Text> {
 
 // Returns none if the reply isn't a lineup.
 pub fn id_in(reply: Str) -> Text? { (try reply.strip_prefix("LINEUP ")).cut(' ').0 }
+
+pub fn id_of(lineup: Str) -> Text { id_in(lineup) else panic("a reply isn't a lineup") }
 
 pub const dates = "2020-01-01T00:00:00Z 9999-01-01T00:00:00Z"
 
