@@ -3,22 +3,11 @@ import ./campaigns { Terms }
 import ./caps { Cap }
 import ./markets
 import ./name_list { NameList }
-import ./offers { Audience }
 import ./samples { flat_market, names, small_market, worth_of }
 import ./state { OpenBreak, State }
 
-const slot = Slot { audience: Audience { language: "hi", region: "north" }, seconds: 20 }
-
-const terms = Terms {
-  category: "cola",
-  seconds: 20,
-  price: 9,
-  quota: 1,
-  starts: Moment.epoch(),
-  ends: Moment.epoch() + 10h,
-  languages: :all,
-  regions: :all,
-}
+const slot = Slot { audience: samples.audience, seconds: 20 }
+const terms = Terms { ..samples.terms, price: 9, quota: 1 }
 
 fn confirm_alone(edit books: Books, planned: Lineup, now: Moment) -> Lineup {
   var pace = Pace()

@@ -3,7 +3,7 @@ import ./campaigns { Reach }
 import ./name_list { NameList }
 import ./offers { Audience }
 import ./plain { Plain }
-import ./samples { worth_of }
+import ./samples { pick, worth_of }
 import ./search
 
 // How varied one run's campaigns are. With few of everything, offers often tie or crowd each other.
@@ -16,8 +16,6 @@ data Market {
   longest_break: Int,
   caps: Int = 0,  // In four of the campaigns that are added or changed.
 }
-
-fn pick(edit rng: random.Rng, choices: [Int]) -> Int { choices[rng.below(choices.size)] }
 
 fn draw_market(edit rng: random.Rng) -> Market {
   Market {
@@ -159,7 +157,7 @@ test "a draft has only spots that are on offer, and 95% of the best worth" (seed
   })
 }
 
-test "on a day like the ticket's, the planner answers every call, whichever category leads" {
+test "in a market like a real day's, the planner answers every call, whichever category leads" {
   var rng = random.new(5), books = Books(State()), plain = Plain()
   now = Moment.epoch() + 100h
   market = Market {
@@ -207,16 +205,8 @@ test "on a day like the ticket's, the planner answers every call, whichever cate
 // ## Memory
 
 fn terms_for(region_count: Size) -> Terms {
-  Terms {
-    category: "cola",
-    seconds: 10,
-    price: 7,
-    quota: 1_000_000,
-    starts: Moment.epoch(),
-    ends: Moment.epoch() + 10h,
-    languages: :all,
-    regions: :only(NameList.of(List<Name>.filled_by(region_count, i => "r{i}"))),
-  }
+  regions = NameList.of(List<Name>.filled_by(region_count, i => "r{i}"))
+  Terms { ..samples.terms, seconds: 10, regions: :only(regions) }
 }
 
 // Opens a break of c0, and returns its id.

@@ -5,23 +5,14 @@ import server/saved_state
 import ./campaigns { Terms }
 import ./desk { Tickets }
 import ./filling
-import ./offers { Audience, Slot }
+import ./offers { Slot }
 import ./samples
 import ./state { Page }
 import ./units { Seconds }
 
 with Fs, Disk, FileInfo, FileControl = FakeDisk.new()
 
-const terms = Terms {
-  category: "cola",
-  seconds: 20,
-  price: 7,
-  quota: 5,
-  starts: Moment.epoch(),
-  ends: Moment.epoch() + 10h,
-  languages: :all,
-  regions: :all,
-}
+const terms = Terms { ..samples.terms, quota: 5 }
 
 fn serve_waiting(edit books: Books) -> Batch {
   var pace = Pace()
@@ -80,7 +71,7 @@ fn wait_for_answer(ticket: TicketId) -> Answer {
 fn submit(job: Job) -> TicketId { Desk.submit(job) else panic("there's room") }
 
 fn fill_job(seconds: Seconds = 20) -> Job {
-  slot = Slot { audience: Audience { language: "hi", region: "north" }, seconds }
+  slot = Slot { audience: samples.audience, seconds }
   due = Clock.monotonic() + 1s
   :fill(Call { player: "north", slot, search_until: due, due })
 }
@@ -182,12 +173,11 @@ test "a fold that ends very many breaks is quick" {
       var books = Books(database.state()), lineup = Lineup(20)
       books.set_campaign("fizz", Terms { ..terms, quota: count })
       expect lineup.add(offers.spot_of("fizz", terms))
-      audience = Audience { language: "hi", region: "north" }
       ids = List.filled_by(count, _ => books.new_id(terms.starts))
       for i, id in ids {
         books.open_break(id, OpenBreak {
           player: "{i % 40}",
-          audience,
+          audience: samples.audience,
           booked: terms.starts,
           lineup,
         })

@@ -1,7 +1,7 @@
-import ./offers { Audience }
+import ./samples
 
 fn call() -> Call {
-  slot = Slot { audience: Audience { language: "hi", region: "north" }, seconds: 20 }
+  slot = Slot { audience: samples.audience, seconds: 20 }
   Call { player: "north", slot, search_until: Clock.monotonic(), due: Clock.monotonic() }
 }
 

@@ -5,19 +5,10 @@ import ./audit
 import ./name_list { NameList }
 import ./offers { Slot }
 import ./rejection { Rejection }
+import ./samples
 
-const terms = Terms {
-  category: "cola",
-  seconds: 20,
-  price: 7,
-  quota: 9,
-  starts: Moment.epoch(),
-  ends: Moment.epoch() + 10h,
-  languages: :only(NameList.of(["hi", "ta"])),
-  regions: :all,
-}
-
-const slot = Slot { audience: Audience { language: "hi", region: "north" }, seconds: 60 }
+const terms = Terms { ..samples.terms, quota: 9, languages: :only(NameList.of(["hi", "ta"])) }
+const slot = Slot { audience: samples.audience, seconds: 60 }
 
 // Makes one change, and logs it unless it's rejected.
 fn change(edit ledger: Ledger, edit page: Page, edit rng: random.Rng, id: Str) {

@@ -1,25 +1,6 @@
 import random
-import ./offers { Audience }
 import ./plain { Plain }
-
-const terms = Terms {
-  category: "cola",
-  seconds: 20,
-  price: 7,
-  quota: 1_000_000,
-  starts: Moment.epoch(),
-  ends: Moment.epoch() + 10h,
-  languages: :all,
-  regions: :all,
-}
-
-const audience = Audience { language: "hi", region: "north" }
-
-fn break_of_fizz(player: Str) -> OpenBreak {
-  var lineup = Lineup(30)
-  expect lineup.add(Spot { campaign: "fizz", category: "cola", seconds: 20 })
-  OpenBreak { player, audience, booked: Moment.epoch(), lineup }
-}
+import ./samples { audience, break_of_fizz, terms }
 
 test "a player that never ends its breaks is stopped, and the others aren't" {
   var ledger = Ledger()

@@ -1,7 +1,7 @@
 // Markets in which some categories outbid the rest, and a plain model of what they can pay.
 import random
 import ./offers { Offer }
-import ./samples { offer }
+import ./samples { offer, pick }
 import ./search { Search, shortlist }
 import ./units { Seconds }
 
@@ -13,8 +13,6 @@ const length_sets: List<List<Int>> = [
   List.filled_by(30, i => 1 + i),
   List.filled_by(120, i => 1 + i),
 ]
-
-fn pick(edit rng: random.Rng, choices: [Int]) -> Int { choices[rng.below(choices.size)] }
 
 // `slope` is what each second of a spot's length adds to its rate, in thousandths.
 data Category { lengths: List<Int>, rate: Int, slope: Int }

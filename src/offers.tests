@@ -1,28 +1,13 @@
 import ./name_list { NameList }
+import ./samples { campaign_with }
 
-const slot = Slot { audience: Audience { language: "hi", region: "north" }, seconds: 60 }
+const slot = Slot { audience: samples.audience, seconds: 60 }
 
 // It promises 10 showings over 10 hours.
-const terms = Terms {
-  category: "cola",
-  seconds: 20,
-  price: 7,
-  quota: 10,
-  starts: Moment.epoch(),
-  ends: Moment.epoch() + 10h,
-  languages: :all,
-  regions: :all,
-}
+const terms = Terms { ..samples.terms, quota: 10 }
 
 fn worth(campaign: Campaign, after: Duration) -> Int? {
   offer("fizz", campaign, slot, Moment.epoch() + after)?.worth
-}
-
-fn campaign_with(shown: Int, held: Int) -> Campaign {
-  var campaign = Campaign(terms)
-  for _ in 0..shown + held { campaign.hold() }
-  for _ in 0..shown { campaign.settle(true) }
-  campaign
 }
 
 test "a campaign airs only to an audience whose language and region it bought" {
@@ -54,17 +39,17 @@ test "a campaign isn't offered if its spot is too long, or nothing is left of it
   expect worth(Campaign(Terms { ..terms, seconds: 60 }), 0s) is not none
   expect worth(Campaign(Terms { ..terms, seconds: 61 }), 0s) is none
   expect worth(Campaign(Terms { ..terms, quota: 0 }), 0s) is none
-  expect worth(campaign_with(4, 5), 0s) is not none
-  expect worth(campaign_with(4, 6), 0s) is none
+  expect worth(campaign_with(terms, 4, 5), 0s) is not none
+  expect worth(campaign_with(terms, 4, 6), 0s) is none
 }
 
 test "a campaign is worth more the further it's behind, up to four times its price" {
-  expect worth(campaign_with(9, 0), 5h) == 700  // It's ahead.
-  expect worth(campaign_with(5, 0), 5h) == 700  // It's on pace.
-  expect worth(campaign_with(2, 3), 5h) == 700  // What's held is about to air.
-  expect worth(campaign_with(4, 0), 5h) == 840
-  expect worth(campaign_with(0, 0), 5h) == 1_400
-  expect worth(campaign_with(0, 0), 9h) == 2_800
+  expect worth(campaign_with(terms, 9, 0), 5h) == 700  // It's ahead.
+  expect worth(campaign_with(terms, 5, 0), 5h) == 700  // It's on pace.
+  expect worth(campaign_with(terms, 2, 3), 5h) == 700  // What's held is about to air.
+  expect worth(campaign_with(terms, 4, 0), 5h) == 840
+  expect worth(campaign_with(terms, 0, 0), 5h) == 1_400
+  expect worth(campaign_with(terms, 0, 0), 9h) == 2_800
 }
 
 test "the largest terms don't overflow" {
@@ -86,7 +71,7 @@ test "a quote is the offer's worth, up to the microsecond at which it runs out" 
   shown: Aired,
   seconds: Elapsed,
 ) {
-  campaign = campaign_with(shown, 0)
+  campaign = campaign_with(terms, shown, 0)
   (quoted, until) = quote(campaign, Moment.epoch() + Duration.from_seconds(seconds))
   expect quoted == worth(campaign, Duration.from_seconds(seconds))
   expect quote(campaign, until - 1us) == (quoted, until)

@@ -1,7 +1,38 @@
-// Offers for tests.
+// Terms, breaks and offers that several modules' tests share.
+import random
+import ./campaigns { Campaign, Terms }
 import ./lineup { Lineup, Spot }
-import ./offers { Offer }
+import ./offers { Audience, Offer }
+import ./state { OpenBreak }
 import ./units { Name, Seconds }
+
+pub const audience = Audience { language: "hi", region: "north" }
+
+pub const terms = Terms {
+  category: "cola",
+  seconds: 20,
+  price: 7,
+  quota: 1_000_000,
+  starts: Moment.epoch(),
+  ends: Moment.epoch() + 10h,
+  languages: :all,
+  regions: :all,
+}
+
+pub fn campaign_with(bought: Terms, shown: Int, held: Int) -> Campaign {
+  var campaign = Campaign(bought)
+  for _ in 0..shown + held { campaign.hold() }
+  for _ in 0..shown { campaign.settle(true) }
+  campaign
+}
+
+pub fn break_of_fizz(player: Str) -> OpenBreak {
+  var lineup = Lineup(30)
+  expect lineup.add(Spot { campaign: "fizz", category: "cola", seconds: 20 })
+  OpenBreak { player, audience, booked: Moment.epoch(), lineup }
+}
+
+pub fn pick(edit rng: random.Rng, choices: [Int]) -> Int { choices[rng.below(choices.size)] }
 
 pub fn offer(campaign: Name, category: Name, seconds: Seconds, price: Int) -> Offer {
   Offer { spot: Spot { campaign, category, seconds }, worth: 100 * price }

@@ -1,5 +1,5 @@
 import random
-import ./samples { names, offer }
+import ./samples { names, offer, worth_of }
 
 test "the first lineup takes what pays most for each second, and skips rivals it can't part" {
   offers = [
@@ -19,10 +19,6 @@ fn finish(offers: [Offer], seconds: Seconds) -> Lineup {
   search.advance(1_000_000)
   expect search.is_finished
   search.lineup()
-}
-
-fn worth_of(lineup: Lineup, offers: [Offer]) -> Int {
-  offers.filter(it => lineup.spots.has(it.spot)).sum(it => it.worth)
 }
 
 test "the search finds what a greedy choice misses" {

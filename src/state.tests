@@ -1,24 +1,7 @@
 import ./campaigns { Terms }
 import ./journal { Entry }
 import ./lineup { Spot }
-
-const terms = Terms {
-  category: "cola",
-  seconds: 20,
-  price: 7,
-  quota: 1_000_000,
-  starts: Moment.epoch(),
-  ends: Moment.epoch() + 10h,
-  languages: :all,
-  regions: :all,
-}
-
-fn break_of_fizz(player: Str) -> OpenBreak {
-  var lineup = Lineup(30)
-  expect lineup.add(Spot { campaign: "fizz", category: "cola", seconds: 20 })
-  audience = Audience { language: "hi", region: "north" }
-  OpenBreak { player, audience, booked: Moment.epoch(), lineup }
-}
+import ./samples { break_of_fizz, campaign_with, terms }
 
 fn State.hold_fizz(edit self) { expect @campaigns.update("fizz", it => it.hold()) }
 fn State.settle_fizz(edit self) { expect @campaigns.update("fizz", it => it.settle(false)) }
@@ -33,16 +16,9 @@ fn State.add_page(edit self, entries: [Entry]) {
 // Returns a State in which fizz has been shown once, and is in the break "playing".
 fn sample() -> State {
   var state = State {}
-  state.campaigns.insert("fizz", fizz_with(1, 1))
+  state.campaigns.insert("fizz", campaign_with(terms, 1, 1))
   state.breaks.insert("playing", break_of_fizz("north"))
   state
-}
-
-fn fizz_with(shown: Int, held: Int) -> Campaign {
-  var campaign = Campaign(terms)
-  for _ in 0..shown + held { campaign.hold() }
-  for _ in 0..shown { campaign.settle(true) }
-  campaign
 }
 
 // Returns the rule that this edit breaks, or "" if it's allowed.
@@ -82,7 +58,7 @@ test "holds and open breaks can only change together" {
 
 test "a showing can't be counted without a break, or forgotten" {
   shown = each(0, 2)
-  expect broken_rule(sample(), state => state.campaigns.put("fizz", fizz_with(shown, 1)))
+  expect broken_rule(sample(), state => state.campaigns.put("fizz", campaign_with(terms, shown, 1)))
     == counts_rule
 }
 
@@ -98,7 +74,7 @@ test "a fold has to save just the showings that the log reports" {
   expect broken_rule(logged, state => {
     state.log.clear()
     state.breaks.clear()
-    state.campaigns.put("fizz", fizz_with(shown, 0))
+    state.campaigns.put("fizz", campaign_with(terms, shown, 0))
   }) == if shown == 3 { "" } else { counts_rule }
 }
 
@@ -118,8 +94,8 @@ test "a fold can't count a skipped spot, and measures a report along what's left
   expect broken_rule(logged, state => {
     state.log.clear()
     state.breaks.remove("both")
-    state.campaigns.put("fizz", fizz_with(fizz_shown, 1))
-    state.campaigns.put("zoom", fizz_with(zoom_shown, 0))
+    state.campaigns.put("fizz", campaign_with(terms, fizz_shown, 1))
+    state.campaigns.put("zoom", campaign_with(terms, zoom_shown, 0))
   }) == if (fizz_shown, zoom_shown) == (1, 1) { "" } else { counts_rule }
 }
 
