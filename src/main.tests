@@ -18,10 +18,12 @@ const settings: List<Str> = [
   "PLAYERS=north:the-test-token-of-north,south:the-test-token-of-south",
 ]
 
+const callers: List<Str> = ["desk", "north", "south"]
+
 // Starts the server, with a connection signed in for the operator and for each player.
 fn with_server(scenario: fn()) {
   scenarios.run(main, settings: settings, () => {
-    for name in ["desk", "north", "south"] { sign_in(name, name) }
+    for caller in callers { sign_in(caller, caller) }
     scenario()
   })
 }
@@ -29,6 +31,22 @@ fn with_server(scenario: fn()) {
 // Opens the named connection.
 fn sign_in(connection: Str, caller: Str) {
   expect send(connection, "AUTH the-test-token-of-{caller}") == "OK"
+}
+
+// Replaces a caller's connection, which a simulated fault may have broken.
+fn reconnect(caller: Str) {
+  close(caller)
+  sign_in(caller, caller)
+}
+
+fn start_again() {
+  start([])
+  for caller in callers { reconnect(caller) }
+}
+
+fn restart_after_power_loss() {
+  power_loss()
+  start_again()
 }
 
 // Sends a request on the named connection, which stays open. Returns the reply, which is empty if
@@ -46,8 +64,40 @@ fn add_campaigns(all: [Str]) {
   for words in all { expect set_campaign(words) == "OK" }
 }
 
-// These three fill 45 seconds, in this order.
-const three: List<Str> = ["fizz cola 20 900 1", "vault bank 15 500 1", "pop cola 10 400 1"]
+fn operate(commands: [Str]) {
+  for command in commands { expect send("desk", command) == "OK" }
+}
+
+// The campaigns that most tests use, in the order that they air.
+table Usual | category: Str | seconds: Int | price: Int {
+  fizz      | "cola"        | 20           | 900
+  vault     | "bank"        | 15           | 600
+  pop       | "cola"        | 10           | 400
+  zoom      | "cars"        | 10           | 300
+}
+
+fn add_usual(campaigns: [Usual], quota: Int) {
+  for it in campaigns {
+    expect set_campaign("{it.name} {it.category} {it.seconds} {it.price} {quota}") == "OK"
+  }
+}
+
+// Starts the server with three campaigns that one break uses up, and of which two are rivals.
+fn with_one_showing_each(scenario: fn()) {
+  with_server(() => {
+    add_usual([:fizz, :vault, :pop], quota: 1)
+    scenario()
+  })
+}
+
+// Starts the server with three campaigns that don't run out, and runs these commands.
+fn with_plenty(commands: [Str], scenario: fn()) {
+  with_server(() => {
+    add_usual([:fizz, :vault, :zoom], quota: 500)
+    operate(commands)
+    scenario()
+  })
+}
 
 // Asks for a break. Returns its id and its running order, or no id and the whole reply.
 fn ask(connection: Str, seconds: Int) -> (Text, Text) {
@@ -64,10 +114,8 @@ test "a campaign can be added and revised, and survives a power failure" {
     expect set_campaign("fizz cola 20 900 5") == "OK"
     expect set_campaign("fizz cola 20 900 7") == "OK"
 
-    power_loss()
-    start([])
-    sign_in("after", "desk")
-    expect send("after", "STATUS fizz") == "OK quota=7 shown=0 held=0"
+    restart_after_power_loss()
+    expect status("fizz") == "OK quota=7 shown=0 held=0"
   })
 }
 
@@ -81,8 +129,7 @@ test "a campaign that can't be saved isn't added" {
 }
 
 test "a campaign can be removed, unless it's in an open break" {
-  with_server(() => {
-    add_campaigns(three)
+  with_one_showing_each(() => {
     (id, _) = ask("north", 20)
     expect send("desk", "REMOVE fizz") == "ERR held"
     expect send("desk", "REMOVE vault") == "OK"
@@ -96,8 +143,7 @@ test "a campaign can be removed, unless it's in an open break" {
 }
 
 test "a list starts after any name, and the wrong number of words leaves the connection open" {
-  with_server(() => {
-    add_campaigns(for_skips)
+  with_plenty([], () => {
     expect send("desk", "LIST g")
       == "OK 2\nvault quota=500 shown=0 held=0\nzoom quota=500 shown=0 held=0"
     for request in ["LIST a b", "OPEN a b", "REMOVE"] { expect send("desk", request) == "ERR args" }
@@ -117,8 +163,7 @@ test "a campaign that's stopped leaves later breaks, and still counts in one tha
 // ## Breaks
 
 test "a call stays open through the longest break, and then its spots count as shown" {
-  with_server(() => {
-    add_campaigns(three)
+  with_one_showing_each(() => {
     (id, order) = ask("north", 600)
     expect order == "fizz:20 vault:15 pop:10 filler=555"
     expect status("pop") == "OK quota=1 shown=0 held=1"
@@ -131,8 +176,7 @@ test "a call stays open through the longest break, and then its spots count as s
 }
 
 test "an early return releases the spot that was cut off and those after it, for another region" {
-  with_server(() => {
-    add_campaigns(three)
+  with_one_showing_each(() => {
     (id, _) = ask("north", 45)
     expect ask("south", 45).1 == "FILLER 45"
 
@@ -145,23 +189,19 @@ test "an early return releases the spot that was cut off and those after it, for
 }
 
 test "a dropped call's spots stay held through a power failure, until its player reports" {
-  with_server(() => {
-    add_campaigns(three)
-    (id, _) = ask("north", 45)
-    close("north")
+  with_one_showing_each(() => {
+    sign_in("dropped", "north")
+    (id, _) = ask("dropped", 45)
+    close("dropped")
     wait(1m)
-    power_loss()
-    start([])
-
-    sign_in("again", "north")
-    expect ask("again", 45).1 == "FILLER 45"
-    expect send("again", "END {id} 35000") == "OK shown=2 released=1"
+    restart_after_power_loss()
+    expect ask("north", 45).1 == "FILLER 45"
+    expect send("north", "END {id} 35000") == "OK shown=2 released=1"
   })
 }
 
 test "only a player asks for a break, and only that player or an operator ends it" {
-  with_server(() => {
-    add_campaigns(three)
+  with_one_showing_each(() => {
     expect ask("desk", 45).1 == "ERR denied"
     (id, _) = ask("north", 45)
     expect send("south", "END {id} 0") == "ERR missing"
@@ -170,8 +210,7 @@ test "only a player asks for a break, and only that player or an operator ends i
 }
 
 test "new terms can't undercut what's held, and don't change a break that's playing" {
-  with_server(() => {
-    add_campaigns(three)
+  with_one_showing_each(() => {
     (id, _) = ask("north", 45)
     expect set_campaign("fizz cola 20 900 0") == "ERR quota"
     expect set_campaign("fizz cola 5 900 2") == "OK"
@@ -200,8 +239,7 @@ test "calls with too many offers for the planner go to the workers, and still sh
 }
 
 test "when a break is ended twice at once, it counts once" {
-  with_server(() => {
-    add_campaigns(three)
+  with_one_showing_each(() => {
     (id, _) = ask("north", 45)
     replies =
       simulate(only: [], () => tasks.map(["north", "desk"], who => send(who, "END {id} 20000")))
@@ -210,8 +248,7 @@ test "when a break is ended twice at once, it counts once" {
 }
 
 test "a player can list its own open breaks, and an operator everyone's" {
-  with_server(() => {
-    add_campaigns(three)
+  with_one_showing_each(() => {
     (first, _) = ask("north", 20)
     (second, _) = ask("south", 30)
     expect send("south", "OPEN").words().list()
@@ -231,18 +268,17 @@ test "whatever fails, a lineup that was sent is held, and a quota of one airs on
     ids = simulate(() => tasks.map(["north", "south"], who => ask(who, 20).0))
     wait(10s)  // A slow disk may still be saving the release of a lineup that came too late.
 
-    sign_in("after", "north")
-    sent = (ids + [ask("after", 20).0]).filter(id => id != "")
+    reconnect("north")
+    sent = (ids + [ask("north", 20).0]).filter(id => id != "")
     expect sent.size <= 1
-    sign_in("audit", "desk")
-    open = send("audit", "OPEN")
+    reconnect("desk")
+    open = send("desk", "OPEN")
     expect open.starts_with("OK 1\n") and sent.all(id => open.contains(id))
   })
 }
 
 test "whatever fails, a lineup stays held, and short of a crash, filler holds nothing" {
-  with_server(() => {
-    add_campaigns(three)
+  with_one_showing_each(() => {
     set_disk_fault(each(:ok, :slow(1s)))
     since = checkpoint()
     (id, order) = simulate(() => {
@@ -257,26 +293,23 @@ test "whatever fails, a lineup stays held, and short of a crash, filler holds no
 
     // After a crash, the server can't know which lineups it sent.
     has_crashed = since.output().contains("listening on")
-    power_loss()
-    start([])
-    sign_in("after", "desk")
-    counts = send("after", "STATUS fizz")
+    restart_after_power_loss()
+    counts = status("fizz")
     if id != "" { expect counts == "OK quota=1 shown=0 held=1" }
     if order == "FILLER 45" and not has_crashed { expect counts == "OK quota=1 shown=0 held=0" }
   })
 }
 
 test "whatever fails, a report that's sent again counts exactly once" {
-  with_server(() => {
-    add_campaigns(three)
+  with_one_showing_each(() => {
     (id, _) = ask("north", 45)
     reply = simulate(() => send("north", "END {id} 20000"))
 
-    sign_in("after", "desk")
-    again = send("after", "END {id} 20000")
+    reconnect("desk")
+    again = send("desk", "END {id} 20000")
     expect again == "ERR missing"
       or (again == "OK shown=1 released=2" and not reply.starts_with("OK"))
-    expect send("after", "LIST")
+    expect send("desk", "LIST")
       == "OK 3\nfizz quota=1 shown=1 held=0\npop quota=1 shown=0 held=0\nvault quota=1 shown=0 held=0"
   })
 }
@@ -284,7 +317,7 @@ test "whatever fails, a report that's sent again counts exactly once" {
 test "the store accepts a fold, and then the next, of a campaign that's removed and added again" {
   with_server(() => {
     since = checkpoint()
-    add_campaigns(three)
+    add_usual([:fizz, :vault, :pop], quota: 1)
     (id, _) = ask("north", 45)
     wait(11s)
     expect send("north", "END {id} 35000") == "OK shown=2 released=1"
@@ -294,26 +327,23 @@ test "the store accepts a fold, and then the next, of a campaign that's removed 
     wait(11s)
     expect not since.was_logged("can't fold")
 
-    power_loss()
-    start([])
-    sign_in("after", "desk")
-    expect send("after", "LIST")
+    restart_after_power_loss()
+    expect send("desk", "LIST")
       == "OK 3\nfizz quota=1 shown=0 held=0\npop quota=1 shown=0 held=0\nvault quota=1 shown=1 held=0"
   })
 }
 
 test "whatever fails while the log is folded into the tables, no count changes" {
-  with_server(() => {
-    add_campaigns(three)
+  with_one_showing_each(() => {
     (first, _) = ask("north", 20)
     expect send("north", "END {first} 20000") == "OK shown=1 released=0"
     (second, _) = ask("north", 45)
     simulate(() => wait(11s))
 
-    sign_in("after", "desk")
-    expect send("after", "LIST")
+    reconnect("desk")
+    expect send("desk", "LIST")
       == "OK 3\nfizz quota=1 shown=1 held=0\npop quota=1 shown=0 held=1\nvault quota=1 shown=0 held=1"
-    expect send("after", "END {second} 15000") == "OK shown=1 released=1"
+    expect send("desk", "END {second} 15000") == "OK shown=1 released=1"
   })
 }
 
@@ -323,16 +353,13 @@ test "ids keep their order when the clock goes back, even across a restart" {
     (first, _) = ask("north", 20)
     scenarios.move_clock(-1h)
     (second, _) = ask("north", 20)
-    power_loss()
-    start([])
-    sign_in("after", "north")
-    expect first.size == 32 and first < second < ask("after", 20).0
+    restart_after_power_loss()
+    expect first.size == 32 and first < second < ask("north", 20).0
   })
 }
 
 test "a read doesn't see or share the failure of the writes that came with it" {
-  with_server(() => {
-    add_campaigns(three)
+  with_one_showing_each(() => {
     set_disk_fault(:full)
     replies = simulate(only: [], () => tasks.all(() => ask("north", 45).1, () => status("fizz")))
     expect replies == ("FILLER 45", "OK quota=1 shown=0 held=0")
@@ -426,27 +453,12 @@ test "however far a campaign is behind, it counts for four times its price at mo
 
 // ## Caps
 
-const for_caps: List<Str> = ["fizz cola 20 900 500", "pop cola 20 600 500", "vault bank 10 300 500"]
-
-// Starts the server with those campaigns, and runs these commands.
-fn with_caps(commands: [Str], scenario: fn()) {
-  with_server(() => {
-    add_campaigns(for_caps)
-    operate(commands)
-    scenario()
-  })
-}
-
-fn operate(commands: [Str]) {
-  for command in commands { expect send("desk", command) == "OK" }
-}
-
-fn seen_fizz(connection: Str = "desk") -> Text { send(connection, "SEEN fizz hi north") }
+fn seen_fizz() -> Text { send("desk", "SEEN fizz hi north") }
 
 // Asks for 20 seconds, which have to go to this campaign. Returns the break's id.
-fn book(name: Str, connection: Str = "north") -> Text {
-  (id, order) = ask(connection, 20)
-  expect order == "{name}:20 filler=0"
+fn book(campaign: Usual) -> Text {
+  (id, order) = ask("north", 20)
+  expect order == "{campaign.name}:{campaign.seconds} filler={20 - campaign.seconds}"
   id
 }
 
@@ -455,7 +467,7 @@ fn end(id: Str, played_ms: Int) {
 }
 
 test "a command on caps that's rejected changes nothing" {
-  with_caps([], () => {
+  with_plenty([], () => {
     for (who, request, word) in [
       ("desk", "CAP fizz 0 600", "bad"),
       ("desk", "CAP fizz 101 600", "bad"),
@@ -483,25 +495,22 @@ test "a command on caps that's rejected changes nothing" {
 }
 
 test "caps and counts survive a power failure, before or after a fold, and can still be released" {
-  with_caps(["CAP fizz 3 600", "CAP pop 1 5", "UNCAP pop"], () => {
-    end(book("fizz"), 20_000)
-    end(book("fizz"), 19_999)
-    open = book("fizz")
+  with_plenty(["CAP fizz 3 600", "CAP vault 1 5", "UNCAP vault"], () => {
+    end(book(:fizz), 20_000)
+    end(book(:fizz), 19_999)
+    open = book(:fizz)
     wait(each(0s, 11s))
-    power_loss()
-    start([])
-
-    sign_in("after", "desk")
-    expect seen_fizz("after") == "OK cap=3 span=600 counted=2 wait=0"
-    expect send("after", "SEEN pop hi north") == "OK cap=none"
-    expect send("after", "END {open} 0") == "OK shown=0 released=1"
-    expect seen_fizz("after") == "OK cap=3 span=600 counted=1 wait=0"
+    restart_after_power_loss()
+    expect seen_fizz() == "OK cap=3 span=600 counted=2 wait=0"
+    expect send("desk", "SEEN vault hi north") == "OK cap=none"
+    expect send("desk", "END {open} 0") == "OK shown=0 released=1"
+    expect seen_fizz() == "OK cap=3 span=600 counted=1 wait=0"
   })
 }
 
 test "a campaign at its cap isn't on offer to that audience, and still is to others" {
-  with_caps(["CAP fizz 2 600"], () => {
-    for name in ["fizz", "fizz", "pop"] { end(book(name), 20_000) }
+  with_plenty(["CAP fizz 2 600"], () => {
+    for campaign in [Usual.fizz, :fizz, :vault] { end(book(campaign), 20_000) }
     expect seen_fizz() == "OK cap=2 span=600 counted=2 wait=600"
     expect send("desk", "SEEN fizz ta north") == "OK cap=2 span=600 counted=0 wait=0"
     for audience in ["ta north", "hi south"] {
@@ -511,40 +520,37 @@ test "a campaign at its cap isn't on offer to that audience, and still is to oth
 }
 
 test "a held spot counts for every player, and a released one stops counting at once" {
-  with_caps(["CAP fizz 1 600", "CAP vault 1 600"], () => {
+  with_plenty(["CAP fizz 1 600", "CAP zoom 1 600"], () => {
     (id, order) = ask("north", 30)
-    expect order == "fizz:20 vault:10 filler=0"
-    expect ask("south", 30).1 == "pop:20 filler=10"
+    expect order == "fizz:20 zoom:10 filler=0"
+    expect ask("south", 30).1 == "vault:15 filler=15"
     expect send("north", "END {id} 25000") == "OK shown=1 released=1"
-    expect ask("north", 30).1 == "pop:20 vault:10 filler=0"
+    expect ask("north", 30).1 == "vault:15 zoom:10 filler=5"
   })
 }
 
 test "calls that come at once share a cap, which holds across a crash" {
-  with_caps(["CAP fizz 3 600"], () => {
+  with_plenty(["CAP fizz 3 600"], () => {
     for i in 0..50 { sign_in("feed-{i}", "north") }
     calls = tasks.map_index(50, i => ask("feed-{i}", 20))
     fizzes = calls.filter(call => call.1 == "fizz:20 filler=0")
-    expect fizzes.size == 3 and calls.count(call => call.1 == "pop:20 filler=0") == 47
+    expect fizzes.size == 3 and calls.count(call => call.1 == "vault:15 filler=5") == 47
 
-    power_loss()
-    start([])
-    sign_in("audit", "desk")
-    sign_in("after", "north")
-    expect seen_fizz("audit").contains(" counted=3 ")
-    _ = book("pop", "after")
-    expect send("after", "END {fizzes[1].0} 0") == "OK shown=0 released=1"
-    _ = book("fizz", "after")
+    restart_after_power_loss()
+    expect seen_fizz().contains(" counted=3 ")
+    _ = book(:vault)
+    expect send("north", "END {fizzes[1].0} 0") == "OK shown=0 released=1"
+    _ = book(:fizz)
   })
 }
 
 test "a spot stops counting after one span, even if its break is still open" {
-  with_caps(["CAP fizz 1 5"], () => {
-    first = book("fizz")
+  with_plenty(["CAP fizz 1 5"], () => {
+    first = book(:fizz)
     wait(4s)
-    _ = book("pop")
+    _ = book(:vault)
     wait(1s)
-    _ = book("fizz")
+    _ = book(:fizz)
 
     played_ms = each(20_000, 0)
     end(first, played_ms)
@@ -554,34 +560,34 @@ test "a spot stops counting after one span, even if its break is still open" {
 }
 
 test "a new number of showings applies at once, and a new span only to later spots" {
-  with_caps(["CAP fizz 3 600"], () => {
+  with_plenty(["CAP fizz 3 600"], () => {
     for _ in 0..3 {
-      end(book("fizz"), 20_000)
+      end(book(:fizz), 20_000)
       wait(10s)
     }
 
     operate(["CAP fizz 2 5"])
     expect seen_fizz() == "OK cap=2 span=5 counted=3 wait=580"
     wait(575s)
-    _ = book("pop")
+    _ = book(:vault)
     wait(5s)
-    _ = book("fizz")
+    _ = book(:fizz)
   })
 }
 
 test "CAMPAIGN keeps a cap and its counts, and UNCAP and REMOVE forget them" {
-  with_caps([], () => {
-    first = book("fizz")
+  with_plenty([], () => {
+    first = book(:fizz)
     operate(["CAP fizz 1 600"])
-    second = book("fizz")
+    second = book(:fizz)
     end(first, 0)
     add_campaigns(["fizz cola 20 950 500"])
-    _ = book("pop")
+    _ = book(:vault)
 
     operate(["UNCAP fizz", "CAP fizz 1 600"])
-    fourth = book("fizz")
+    fourth = book(:fizz)
     end(second, 0)
-    _ = book("pop")
+    _ = book(:vault)
 
     end(fourth, 20_000)
     operate(["REMOVE fizz"])
@@ -593,8 +599,8 @@ test "CAMPAIGN keeps a cap and its counts, and UNCAP and REMOVE forget them" {
 }
 
 test "an audience that has reached every cap gets filler" {
-  with_caps(["CAP fizz 1 600", "CAP pop 1 600", "CAP vault 1 600"], () => {
-    for order in ["fizz:20 filler=0", "pop:20 filler=0", "vault:10 filler=10", "FILLER 20"] {
+  with_plenty(["CAP fizz 1 600", "CAP vault 1 600", "CAP zoom 1 600"], () => {
+    for order in ["fizz:20 filler=0", "vault:15 filler=5", "zoom:10 filler=10", "FILLER 20"] {
       expect ask("north", 20).1 == order
     }
   })
@@ -614,40 +620,40 @@ test "calls that go to the workers share the caps too" {
 }
 
 test "a lineup that nobody got doesn't use up a cap" {
-  with_caps(["CAP fizz 1 600"], () => {
+  with_plenty(["CAP fizz 1 600"], () => {
     set_disk_fault(:slow(1s))
     expect ask("north", 20).1 == "FILLER 20"
     set_disk_fault(each(:ok, :full, :error))
     wait(3s)
     set_disk_fault(:ok)
-    _ = book("fizz")
+    _ = book(:fizz)
   })
 }
 
 test "whatever fails, a cap of one is used once, by a break that's open" {
-  with_caps(["CAP fizz 1 600"], () => {
+  with_plenty(["CAP fizz 1 600"], () => {
     orders = simulate(() => tasks.map(["north", "south"], who => ask(who, 20).1))
     wait(10s)  // A slow disk may still be saving the release of a lineup that came too late.
 
-    sign_in("after", "north")
-    expect (orders + [ask("after", 20).1]).count(order => order.starts_with("fizz")) <= 1
-    sign_in("audit", "desk")
-    expect seen_fizz("audit").contains(" counted=1 ")
-    expect send("audit", "STATUS fizz") == "OK quota=500 shown=0 held=1"
+    reconnect("north")
+    expect (orders + [ask("north", 20).1]).count(order => order.starts_with("fizz")) <= 1
+    reconnect("desk")
+    expect seen_fizz().contains(" counted=1 ")
+    expect status("fizz") == "OK quota=500 shown=0 held=1"
   })
 }
 
 test "spots that no longer count leave the disk, even with no more requests, and the rest stay" {
-  with_caps(["CAP fizz 1 60", "CAP vault 1 600"], () => {
-    end(book("fizz"), 20_000)
-    expect send("north", "BREAK ta north 30 200").ends_with(" fizz:20 vault:10 filler=0")
+  with_plenty(["CAP fizz 1 60", "CAP zoom 1 600"], () => {
+    end(book(:fizz), 20_000)
+    expect send("north", "BREAK ta north 30 200").ends_with(" fizz:20 zoom:10 filler=0")
     wait(30s)
     expect scenarios.stored_rows("audiences").size == 2
 
     set_disk_fault(each(:ok, :full))
     wait(1m)
     set_disk_fault(:ok)
-    expect send("desk", "SEEN vault ta north").contains(" counted=1 ")
+    expect send("desk", "SEEN zoom ta north").contains(" counted=1 ")
     wait(11s)
     expect scenarios.stored_rows("audiences").size == 1
     wait(10m)
@@ -656,35 +662,27 @@ test "spots that no longer count leave the disk, even with no more requests, and
 }
 
 test "whatever fails while spots are swept, those that still count are kept" {
-  with_caps(["CAP fizz 3 5"], () => {
-    end(book("fizz"), 20_000)
+  with_plenty(["CAP fizz 3 5"], () => {
+    end(book(:fizz), 20_000)
     operate(["CAP fizz 3 86400"])
-    end(book("fizz"), 20_000)
-    open = book("fizz")
+    end(book(:fizz), 20_000)
+    open = book(:fizz)
     simulate(() => wait(11s))
 
-    sign_in("after", "desk")
-    expect seen_fizz("after") == "OK cap=3 span=86400 counted=2 wait=0"
-    expect send("after", "END {open} 0") == "OK shown=0 released=1"
-    expect seen_fizz("after") == "OK cap=3 span=86400 counted=1 wait=0"
+    reconnect("desk")
+    expect seen_fizz() == "OK cap=3 span=86400 counted=2 wait=0"
+    expect send("desk", "END {open} 0") == "OK shown=0 released=1"
+    expect seen_fizz() == "OK cap=3 span=86400 counted=1 wait=0"
   })
 }
 
 // ## Skips
 
-const for_skips: List<Str> = [
-  "fizz cola 20 900 500",
-  "vault bank 15 600 500",
-  "zoom cars 10 300 500",
-]
-
 const full_order = "fizz:20 vault:15 zoom:10 filler=5"
 
-// Starts the server with those campaigns, runs these commands, and books a break with all three.
+// Does as `with_plenty` does, and books a break with all three.
 fn with_break(commands: [Str], scenario: fn(Str)) {
-  with_server(() => {
-    add_campaigns(for_skips)
-    operate(commands)
+  with_plenty(commands, () => {
     (id, order) = ask("north", 50)
     expect order == full_order
     scenario(id)
@@ -728,8 +726,8 @@ test "a break whose spots have all been skipped is closed" {
 }
 
 test "a campaign that's named filler is a spot like any other" {
-  with_server(() => {
-    add_campaigns(for_skips + ["filler tea 5 100 500"])
+  with_plenty([], () => {
+    add_campaigns(["filler tea 5 100 500"])
     (id, order) = ask("north", 50)
     expect order == "fizz:20 vault:15 zoom:10 filler:5 filler=0"
     expect skip(id, "filler") == "LINEUP {id} {full_order}"
@@ -758,15 +756,11 @@ test "a skip keeps the other spots as they were booked, through a crash before o
     wait(each(0s, 11s))
     expect skip(id, "vault") == "LINEUP {id} fizz:20 zoom:10 filler=20"
     wait(each(0s, 11s))
-    power_loss()
-    start([])
-
-    sign_in("after", "desk")
-    expect send("after", "OPEN").ends_with(" fizz:20 zoom:10 filler=20")
-    sign_in("again", "north")
-    expect skip(id, "vault", "again") == "ERR missing"
-    expect send("after", "REMOVE vault") == "OK"
-    expect send("after", "END {id} 30000") == "OK shown=2 released=0"
+    restart_after_power_loss()
+    expect send("desk", "OPEN").ends_with(" fizz:20 zoom:10 filler=20")
+    expect skip(id, "vault") == "ERR missing"
+    expect send("desk", "REMOVE vault") == "OK"
+    expect send("desk", "END {id} 30000") == "OK shown=2 released=0"
     wait(11s)
     expect not since.was_logged("can't fold") and scenarios.stored_rows("log").is_empty()
   })
@@ -799,8 +793,7 @@ test "an operator can't skip a spot, so a player's report is measured along what
 }
 
 test "a skip never puts rivals side by side, going by their categories when they were booked" {
-  with_server(() => {
-    add_campaigns(three)
+  with_one_showing_each(() => {
     operate(["CAP vault 1 600"])
     (id, _) = ask("north", 45)
     add_campaigns(["pop snacks 10 400 1"])
@@ -841,8 +834,8 @@ test "when a spot is skipped twice and its break is ended, all at once, it goes 
 }
 
 test "two skips at once can't bring rivals together, though either would be allowed" {
-  with_server(() => {
-    add_campaigns(for_skips + ["pop cola 5 100 500"])
+  with_plenty([], () => {
+    add_campaigns(["pop cola 5 100 500"])
     (id, order) = ask("north", 50)
     expect order == "fizz:20 vault:15 zoom:10 pop:5 filler=0"
     sign_in("twin", "north")
@@ -862,15 +855,15 @@ test "whatever fails, a skip that's sent again frees its spot exactly once, and 
       first
     })
 
-    sign_in("after", "desk")
-    sign_in("again", "north")
-    again = skip(id, "vault", "again")
+    reconnect("desk")
+    reconnect("north")
+    again = skip(id, "vault")
     expect again == "ERR missing"
       or (again == "LINEUP {id} fizz:20 zoom:10 filler=20" and not reply.starts_with("LINEUP"))
-    expect send("after", "END {id} 50000") == "OK shown=2 released=0"
-    expect send("after", "STATUS vault") == "OK quota=500 shown=0 held=1"
-    expect send("after", "SEEN vault hi north") == "OK cap=2 span=86400 counted=1 wait=0"
-    expect send("after", "OPEN").ends_with(full_order)
+    expect send("desk", "END {id} 50000") == "OK shown=2 released=0"
+    expect status("vault") == "OK quota=500 shown=0 held=1"
+    expect send("desk", "SEEN vault hi north") == "OK cap=2 span=86400 counted=1 wait=0"
+    expect send("desk", "OPEN").ends_with(full_order)
   })
 }
 
@@ -901,8 +894,8 @@ test "a spot can be skipped on a full disk, but stays held if the disk refuses e
 }
 
 test "on a full disk, a cap can be read and taken off, but not set" {
-  with_caps(["CAP fizz 2 600"], () => {
-    _ = book("fizz")
+  with_plenty(["CAP fizz 2 600"], () => {
+    _ = book(:fizz)
     scenarios.main_host().edit_disk(disk => disk.free_bytes = 0)
     expect send("desk", "CAP fizz 1 5") == "ERR down"
     expect seen_fizz() == "OK cap=2 span=600 counted=1 wait=0"
@@ -912,25 +905,21 @@ test "on a full disk, a cap can be read and taken off, but not set" {
 }
 
 test "a break can be ended on a full disk, and its counts survive a power failure" {
-  with_server(() => {
-    add_campaigns(three)
+  with_one_showing_each(() => {
     (id, _) = ask("north", 45)
     scenarios.main_host().edit_disk(disk => disk.free_bytes = 0)
     expect set_campaign("zoom car 20 900 5") == "ERR down"
     expect send("north", "END {id} 20000") == "OK shown=1 released=2"
     expect ask("north", 45).1 == "FILLER 45"
 
-    power_loss()
-    start([])
-    sign_in("after", "desk")
-    expect send("after", "LIST")
+    restart_after_power_loss()
+    expect send("desk", "LIST")
       == "OK 3\nfizz quota=1 shown=1 held=0\npop quota=1 shown=0 held=0\nvault quota=1 shown=0 held=0"
   })
 }
 
 test "a fold that a full disk refuses loses nothing, and is done once there's room" {
-  with_server(() => {
-    add_campaigns(three)
+  with_one_showing_each(() => {
     (id, _) = ask("north", 45)
     expect send("north", "END {id} 20000") == "OK shown=1 released=2"
     since = checkpoint()
@@ -946,8 +935,7 @@ test "a fold that a full disk refuses loses nothing, and is done once there's ro
 }
 
 test "if the disk refuses every write, a break stays open, and counts once when it's ended again" {
-  with_server(() => {
-    add_campaigns(three)
+  with_one_showing_each(() => {
     (id, _) = ask("north", 45)
     set_disk_fault(:full)
     expect send("north", "END {id} 20000") == "ERR down"
@@ -962,8 +950,7 @@ test "if the disk refuses every write, a break stays open, and counts once when 
 // ## Deadlines
 
 test "if the disk is too slow, each call gets filler by its deadline, and nothing stays held" {
-  with_server(() => {
-    add_campaigns(three)
+  with_one_showing_each(() => {
     set_disk_fault(:slow(3s))
     for _ in 0..2 {
       expect write_bytes("north", "BREAK hi north 45 200\n", 200ms).bytes() == "FILLER 45\n"
@@ -1011,8 +998,7 @@ test "a long search leaves time to save its lineup on a slow disk" {
 }
 
 test "if the disk is full, a call gets filler" {
-  with_server(() => {
-    add_campaigns(three)
+  with_one_showing_each(() => {
     set_disk_fault(:full)
     expect ask("north", 45).1 == "FILLER 45"
     set_disk_fault(:ok)
@@ -1021,8 +1007,7 @@ test "if the disk is full, a call gets filler" {
 }
 
 test "a caller that hangs up before its lineup is ready holds nothing" {
-  with_server(() => {
-    add_campaigns(three)
+  with_one_showing_each(() => {
     set_disk_fault(:slow(1s))
     expect write_bytes("north", "BREAK hi north 45 5000\n", 100ms).bytes() == ""
     close("north")
@@ -1032,8 +1017,7 @@ test "a caller that hangs up before its lineup is ready holds nothing" {
 }
 
 test "when a save ends right at the deadline, the spots are held only if the caller got them" {
-  with_server(() => {
-    add_campaigns(three)
+  with_one_showing_each(() => {
     set_disk_fault(:slow(each(188ms, 189ms, 190ms, 191ms)))
     (id, _) = simulate(only: [], () => ask("north", 45))
     wait(10s)
@@ -1042,8 +1026,7 @@ test "when a save ends right at the deadline, the spots are held only if the cal
 }
 
 test "a lineup that came too late is released, even if the disk refuses that at first" {
-  with_server(() => {
-    add_campaigns(three)
+  with_one_showing_each(() => {
     set_disk_fault(:slow(1s))
     expect ask("north", 45).1 == "FILLER 45"
     set_disk_fault(each(:full, :error))
@@ -1065,21 +1048,18 @@ fn shut_down_after(time: Duration) {
 }
 
 test "a shutdown answers a call that's being filled, and its break can be ended after a restart" {
-  with_server(() => {
-    add_campaigns(three)
+  with_one_showing_each(() => {
     set_disk_fault(:slow(100ms))
     ((id, _), _) = tasks.all(() => ask("north", 45), () => shut_down_after(20ms))
 
     set_disk_fault(:ok)
-    start([])
-    sign_in("again", "north")
-    expect send("again", "END {id} 45000") == "OK shown=3 released=0"
+    start_again()
+    expect send("north", "END {id} 45000") == "OK shown=3 released=0"
   })
 }
 
 test "a shutdown doesn't drop a call that's waiting for a slow disk" {
-  with_server(() => {
-    add_campaigns(three)
+  with_one_showing_each(() => {
     set_disk_fault(:slow(4s))
     (reply, _) = tasks.all(() => call_by(10s, 45), () => shut_down_after(20ms))
     expect reply.ends_with(" fizz:20 vault:15 pop:10 filler=0\n")
@@ -1101,8 +1081,7 @@ test "a shutdown ends a search, whose caller gets the best lineup so far" {
 
 test "whenever a shutdown comes, a call is answered by its deadline, and holds just what it got" {
   set_time_limit(120s)
-  with_server(() => {
-    add_campaigns(three)
+  with_one_showing_each(() => {
     deadline = each(200ms, 4s, protocol.max_deadline)
     set_disk_fault(:slow(deadline * each(1, 8, 12) / 10))
     (reply, _, _) = tasks.all(
@@ -1117,9 +1096,8 @@ test "whenever a shutdown comes, a call is answered by its deadline, and holds j
     was_booked = reply.starts_with("LINEUP ")
     expect was_booked or reply == "FILLER 45\n"
 
-    start([])
-    sign_in("after", "desk")
-    expect send("after", "STATUS fizz") == "OK quota=1 shown=0 held={Int(was_booked)}"
+    start_again()
+    expect status("fizz") == "OK quota=1 shown=0 held={Int(was_booked)}"
   })
 }
 
@@ -1152,8 +1130,7 @@ test "the server doesn't start if a player's token is also an operator's" {
 }
 
 test "lines that come in one write are answered in order, whatever their spaces and endings" {
-  with_server(() => {
-    add_campaigns(for_skips)
+  with_plenty([], () => {
     lines = "BREAK hi north 20 1000\r\n  BREAK  hi   north 5  1000  \nSTATUS fizz\nEND nothing 0\n"
     replies = write_bytes("north", lines, 10s).bytes().utf8_lossy()
     (id, rest) = replies.trim_prefix("LINEUP ").cut(' ')
