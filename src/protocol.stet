@@ -11,6 +11,10 @@ import ./units { BreakId, CapShowings, Name, Price, Seconds, Showings, Span }
 
 pub const max_deadline = 10s
 
+const command_words: List<Str> = [
+  "BREAK", "END", "SKIP", "OPEN", "CAMPAIGN", "STATUS", "LIST", "REMOVE", "CAP", "UNCAP", "SEEN",
+]
+
 pub type Deadline = Duration where 1ms <= it <= max_deadline
 
 pub type Command =
@@ -53,9 +57,7 @@ fn parse_command(words: [Str]) -> Command {
     ["CAP", name, showings, span] => :set_cap(parse_name(name), parse_cap(showings, span))
     ["UNCAP", name] => :set_cap(parse_name(name), none)
     ["SEEN", name, language, region] => :seen(parse_name(name), parse_audience(language, region))
-    ["CAMPAIGN" | "STATUS" | "REMOVE" | "LIST" | "OPEN" | "BREAK" | "END", ..] =>
-      fail Rejection.args
-    ["CAP" | "UNCAP" | "SEEN" | "SKIP", ..] => fail Rejection.args
+    [first, ..] if command_words.has(first) => fail Rejection.args
     else => fail Rejection.unknown
   }
 }
