@@ -172,10 +172,6 @@ pub spec fn is_set(before: Ledger, name: Name, terms: Terms, after: Ledger) -> B
 
 // Adds a campaign, or gives it new terms and keeps its counts and its cap.
 pub fn Ledger.set_campaign(edit self, name: Name, terms: Terms) {
-  claim every other: Name {
-    counts(@campaigns.get(other)) == counts((old @campaigns).get(other))
-  }
-
   claim succeeds == (old self).may_set(name, terms)
   claim if succeeds { is_set(old self, name, terms, self) } else { identical(self, old self) }
 
@@ -198,10 +194,6 @@ pub spec fn is_removed(before: Ledger, name: Name, after: Ledger) -> Bool {
 pub fn Ledger.remove_campaign(edit self, name: Name) {
   claim succeeds == (old self).may_remove(name)
   claim if succeeds { is_removed(old self, name, self) } else { identical(self, old self) }
-  claim if succeeds { counts((old @campaigns).get(name)).1 == 0 }
-  claim every other: Name {
-    (succeeds and other == name) or identical(@campaigns.get(other), (old @campaigns).get(other))
-  }
 
   if @campaign(name).held > 0 { fail Rejection.held }
   @campaigns.swap_remove(name)
@@ -341,13 +333,6 @@ pub fn Ledger.breaks_after(self, caller: Caller, after: Str) -> List<(BreakId, O
 
 pub data Settlement { shown: Size, released: Size }
 
-spec fn is_settled(before: Campaign?, after: Campaign?, was_completed: Bool) -> Bool {
-  before is some(was)
-    and after is some(now)
-    and now.held == was.held - 1
-    and now.shown == was.shown + Int(was_completed)
-}
-
 // The break is gone, and so are its holds. Its first spots count as shown, and the rest no longer
 // count toward a cap. Nothing else changes.
 pub spec fn is_ended(before: Ledger, id: BreakId, shown: Int, after: Ledger) -> Bool {
@@ -378,34 +363,16 @@ pub fn Ledger.end_break(
   claim succeeds
     == ((old @breaks).get(id) is some(open)
       and (caller is :operator or caller == :player(open.player)))
-  claim if succeeds {
-    is_ended(old self, id, result.1.shown, self)
-  } else {
-    identical(self, old self)
-  }
 
+  // **Settling.** A break ends once. A spot that finished is shown, and any other is free again.
   claim if succeeds {
     (lineup, settlement) = result
     lineup == (old @breaks)[id].lineup
+      and settlement.shown == lineup.completed(played_ms)
       and settlement.shown + settlement.released == lineup.spots.size
-  }
-
-  // **Settling.** A break ends once. A spot that finished is shown, and any other is free again.
-  claim if succeeds { (old @breaks).has(id) and not @breaks.has(id) }
-  claim if succeeds and (old @breaks).get(id) is some(open) {
-    result.1.shown == open.lineup.completed(played_ms) and every at, spot in open.lineup.spots {
-      is_settled(
-        (old @campaigns).get(spot.campaign),
-        @campaigns.get(spot.campaign),
-        at < result.1.shown,
-      )
-    }
-  }
-
-  // No other campaign is counted or released.
-  claim every name: Name {
-    (succeeds and (old @breaks).get(id) is some(open) and is_in(open.lineup.spots, name))
-      or identical(@campaigns.get(name), (old @campaigns).get(name))
+      and is_ended(old self, id, settlement.shown, self)
+  } else {
+    identical(self, old self)
   }
 
   if not (@breaks.get(id) is some(found) and caller.may_manage(found.player)) {
@@ -416,16 +383,13 @@ pub fn Ledger.end_break(
   @open_by_player[open.player] -= 1
   shown = open.lineup.completed(played_ms)
   for at, spot in open.lineup.spots {
-    invariant every i, other in open.lineup.spots {
-      if i < at {
-        is_settled((old @campaigns).get(other.campaign), @campaigns.get(other.campaign), i < shown)
-      } else {
-        identical(@campaigns.get(other.campaign), (old @campaigns).get(other.campaign))
-      }
-    }
-
     invariant every name: Name {
-      is_in(open.lineup.spots, name) or identical(@campaigns.get(name), (old @campaigns).get(name))
+      (was, spots) = (counts((old @campaigns).get(name)), open.lineup.spots)
+      counts(@campaigns.get(name))
+        == (
+          was.0 + Int(is_in(spots[..min(at, shown)], name)),
+          was.1 - Int(is_in(spots[..at], name)),
+        )
     }
 
     invariant every name: Name {
