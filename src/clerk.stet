@@ -2,18 +2,13 @@
 // sync, and it answers none of a batch until the batch is on disk.
 import error
 import tasks
-import ./access { Caller }
-import ./booking
+import ./answering { answer_to }
 import ./books { Books, Stale }
-import ./desk { Answer, Assignment, Call, Desk, Job, Order, TicketId }
-import ./lineup { Lineup }
-import ./ledger { Ledger }
+import ./desk { Answer, Desk, Job, Order, TicketId }
 import ./memory
-import ./offers { Audience }
 import ./pace { Pace }
-import ./units { BreakId, Name }
-import ./protocol { Command }
-import ./state { database, OpenBreak }
+import ./state { database }
+import ./units { BreakId }
 
 const orders_per_visit = 16  // Taking several at once keeps the desk free for the connections.
 const least_batch_time = 250us
@@ -248,220 +243,4 @@ fn recover(edit books: Books, failed: Batch, had_no_effect: Bool) {
   }
 
   finish(edit books, again)
-}
-
-// The break that was opened is this call's, has its length, and has only spots on offer for it.
-spec fn is_booked(before: Ledger, call: Call, now: Moment, id: BreakId, after: Ledger) -> Bool {
-  after.breaks.get(id) is some(open)
-    and not before.breaks.has(id)
-    and ledger.is_opened(before, id, open, after)
-    and open.player == call.player
-    and open.audience == call.slot.audience
-    and open.lineup.seconds == call.slot.seconds
-    and every spot in open.lineup.spots { before.is_on_offer(spot, call.slot, now) }
-}
-
-// Returns none if the order has gone on to a worker.
-fn answer_to(edit books: Books, edit pace: Pace, order: Order, is_alone: Bool) -> Answer? {
-  // **Booking.** The lineup that a call is sent is the one that's held for it. A call that gets any
-  // other answer holds nothing.
-  claim if order.job is :fill(call) | :hold(call, _) {
-    if succeeds and result is some(:booked(id, reply)) {
-      books.ledger.breaks.get(id) is some(open)
-        and reply == protocol.booked(id, open.lineup)
-        and any Clock.now returned now {
-          is_booked((old books).ledger, call, now, id, books.ledger)
-        }
-    } else {
-      ledger.is_same((old books).ledger, books.ledger)
-    }
-  }
-
-  // A lineup that nobody got is never billed, and its spots all go back.
-  claim if order.job is :release(id) and (old books).ledger.breaks.has(id) {
-    succeeds and ledger.is_ended((old books).ledger, id, 0, books.ledger)
-  }
-
-  // A command is run as it was given, and with its own caller's rights.
-  claim before run_command(_, caller, command) {
-    order.job is :release(_)
-      or (order.job is :run(asker, asked) and caller == asker and command == asked)
-  }
-
-  match order.job {
-    :fill(call) | :hold(call, _) if Clock.monotonic() >= call.due => :unserved
-    :fill(_) | :hold(_, _) if not books.has_memory_for_breaks() => :unserved
-    :fill(call) => {
-      now = Clock.now()
-      hold(
-        edit books,
-        call,
-        try plan(edit books, edit pace, order.ticket, call, now, is_alone),
-        now,
-      )
-    }
-    :hold(call, planned) => {
-      now = Clock.now()
-      hold(edit books, call, booking.confirm(edit books, edit pace, call.slot, planned, now), now)
-    }
-    :release(id) => :reply(run_command(edit books, :operator, :end_break(id, 0)))
-    :run(caller, command) => :reply(run_command(edit books, caller, command))
-  }
-}
-
-// Returns none if a worker is to search for the lineup.
-fn plan(
-  edit books: Books,
-  edit pace: Pace,
-  ticket: TicketId,
-  call: Call,
-  now: Moment,
-  is_alone: Bool,
-) -> Lineup? {
-  claim if result is some(lineup) { lineup.seconds == call.slot.seconds }
-
-  if take booking.find_best(edit books, edit pace, call.slot, now) is some(found) {
-    // A tie isn't worth making anyone else wait for.
-    if not (found.is_tied and is_alone and not Desk.has_orders()) { return found.lineup }
-    return booking.break_tie(books.offers(call.slot, now), call.slot.seconds, found)
-  }
-
-  if pace.is_at_ease() {
-    if Desk.assign(Assignment { ticket, call, offers: books.offers(call.slot, now) }) {
-      return none
-    }
-  }
-
-  books.draft(call.slot, now, pace.draft_time())
-}
-
-fn hold(edit books: Books, call: Call, take lineup: Lineup, now: Moment) -> Answer {
-  proved require lineup.seconds == call.slot.seconds
-  spec is_valid = not (old lineup).spots.is_empty()
-    and every spot in (old lineup).spots { (old books).ledger.is_on_offer(spot, call.slot, now) }
-
-  // A lineup that's on offer is held, unless its player has too many breaks open.
-  claim (succeeds and result is :booked(_, _))
-    == (is_valid and (old books).ledger.has_room_for(call.player))
-  claim if succeeds and result is :booked(id, reply) {
-    books.ledger.breaks.get(id)?.lineup == old lineup
-      and is_booked((old books).ledger, call, now, id, books.ledger)
-      and reply == protocol.booked(id, old lineup)
-  } else {
-    ledger.is_same((old books).ledger, books.ledger)
-  }
-
-  // **Caps.** No booking takes any audience's count past its cap, or adds to one that's past it.
-  claim every audience: Audience, name: Name {
-    if books.ledger.caps.by_campaign.get(name) is some(cap) {
-      books.ledger.caps.counted(audience, name, now)
-        <= max(cap.showings, (old books).ledger.caps.counted(audience, name, now))
-    }
-  }
-
-  if lineup.spots.is_empty() { return :unserved }
-
-  // The shelves only propose a spot. Its campaign's own terms decide.
-  if not books.ledger.are_on_offer(lineup.spots, call.slot, now) {
-    Log.line("a lineup was dropped, since it had a spot that isn't on offer")
-    return :unserved
-  }
-
-  id = books.new_id(now)
-  reply = protocol.booked(id, lineup)
-  booked = now.round_down(1ms)
-  books.open_break(id, OpenBreak {
-    player: call.player,
-    audience: call.slot.audience,
-    booked,
-    lineup,
-  })
-
-  :booked(id, reply)
-}
-
-fn run_command(edit books: Books, caller: Caller, command: Command) -> Text {
-  spec was = (old books).ledger
-
-  // **Reporting.** END settles the break by the time that it gives, and says what it did.
-  claim if command is :end_break(id, _) {
-    succeeds == (was.breaks.get(id) is some(open) and caller.may_manage(open.player))
-  }
-
-  claim if succeeds and command is :end_break(id, played_ms) {
-    lineup = was.breaks[id].lineup
-    shown = lineup.completed(played_ms)
-    ledger.is_ended(was, id, shown, books.ledger)
-      and result == "OK shown={shown} released={lineup.spots.size - shown}"
-  }
-
-  // SKIP takes out just that spot, and its reply is what's left of the break.
-  claim if command is :skip_spot(id, name) {
-    succeeds == (caller is :player(player) and was.may_skip(player, id, name))
-  }
-
-  claim if succeeds and command is :skip_spot(id, name) {
-    ledger.is_skipped(was, id, name, books.ledger)
-      and if books.ledger.breaks.get(id) is some(open) {
-        result == protocol.booked(id, open.lineup)
-      } else {
-        result == "FILLER {was.breaks[id].lineup.seconds}"
-      }
-  }
-
-  // **Ownership.** Whatever the command, only a break's own player changes which spots it's to
-  // play. Anyone else leaves it as it was, or ends it.
-  claim every id, open in was.breaks {
-    books.ledger.breaks.get(id) == open
-      or caller == :player(open.player)
-      or (command is :end_break(ended, _) and ended == id and not books.ledger.breaks.has(id))
-  }
-
-  // An operator's CAP or UNCAP of a campaign is done as it was given.
-  claim if command is :set_cap(name, cap) {
-    succeeds == (caller is :operator and was.campaigns.has(name))
-      and if succeeds { ledger.is_cap_set(was, name, cap, books.ledger) }
-  }
-
-  // A rejection changes nothing, and a player can only list and end breaks, and skip their spots.
-  claim if fails { identical(books.ledger, was) }
-  claim if succeeds {
-    caller is :operator or command is :list_breaks(_) | :end_break(_, _) | :skip_spot(_, _)
-  }
-
-  match command {
-    :set_campaign(name, terms) => {
-      caller.check_operator()
-      books.set_campaign(name, terms)
-      "OK"
-    }
-    :status(name) => {
-      caller.check_operator()
-      "OK {protocol.counts(books.ledger.campaign(name))}"
-    }
-    :remove_campaign(name) => {
-      caller.check_operator()
-      books.remove_campaign(name)
-      "OK"
-    }
-    :set_cap(name, cap) => {
-      caller.check_operator()
-      books.set_cap(name, cap)
-      "OK"
-    }
-    :seen(name, audience) => {
-      caller.check_operator()
-      "OK {protocol.standing(books.ledger.standing(name, audience, Clock.now()))}"
-    }
-    :list_campaigns(after) => {
-      caller.check_operator()
-      protocol.campaign_listing(books.ledger.campaigns_after(after))
-    }
-    :list_breaks(after) => protocol.break_listing(books.ledger.breaks_after(caller, after))
-    :end_break(id, played_ms) => {
-      settlement = books.end_break(caller, id, played_ms)
-      "OK shown={settlement.shown} released={settlement.released}"
-    }
-    :skip_spot(id, name) => protocol.remaining(id, books.skip_spot(caller.player_name(), id, name))
-  }
 }

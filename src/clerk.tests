@@ -3,11 +3,13 @@ import system { FakeDisk }
 import server/rules
 import server/saved_state
 import ./campaigns { Terms }
-import ./desk { Tickets }
+import ./desk { Call, Tickets }
 import ./filling
+import ./lineup { Lineup }
 import ./offers { Slot }
+import ./protocol { Command }
 import ./samples
-import ./state { Page }
+import ./state { OpenBreak, Page }
 import ./units { Seconds }
 
 with Fs, Disk, FileInfo, FileControl = FakeDisk.new()

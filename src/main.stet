@@ -10,6 +10,7 @@ import tasks
 import server/listener
 import server/saved_state
 import ./access { Keyring }
+import ./answering
 import ./books { Books }
 import ./clerk
 import ./desk { Desk, Tickets }
@@ -18,7 +19,7 @@ import ./state { database }
 import ./talk
 
 // No break is opened but by the function that checks its lineup against its call.
-claim never uses Books.open_break except [clerk.answer_to]
+claim never uses Books.open_break except [answering.answer_to]
 
 // Nor is anything saved but a page of the log, or a fold. The last of these changes nothing.
 claim never uses saved_state.Database.change except [Books.save, Books.fold, Books.check_fresh]
