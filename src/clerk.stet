@@ -2,33 +2,17 @@
 // sync, and it answers none of a batch until the batch is on disk.
 import error
 import tasks
-import ./answering { answer_to }
-import ./books { Books, Stale }
-import ./desk { Answer, Desk, Job, Order, TicketId }
+import ./batches { Batch }
+import ./books { Books }
+import ./desk { Desk, Order }
 import ./memory
 import ./pace { Pace }
 import ./state { database }
-import ./units { BreakId }
 
 const orders_per_visit = 16  // Taking several at once keeps the desk free for the connections.
 const least_batch_time = 250us
 const most_batch_time = 10ms
 const quiet_time = 10s  // After this long with no orders, a fold is unlikely to keep one waiting.
-
-// What a job needs from the disk. A full one keeps a reserve, so that breaks can still end.
-type Need = nothing | reserve | room
-
-fn need_of(job: Job) -> Need {
-  match job {
-    :run(_, :status(_) | :list_campaigns(_) | :list_breaks(_) | :seen(_, _)) => :nothing
-    :release(_) | :run(_, :end_break(_, _) | :skip_spot(_, _)) => :reserve
-    :run(_, :remove_campaign(_) | :set_cap(_, none)) => :reserve
-    :fill(_) | :hold(_, _) | :run(_, :set_campaign(_, _) | :set_cap(_, some(_))) => :room
-  }
-}
-
-// Orders that have been served, and whose answers are waiting for a save.
-type Batch { served: List<(Order, Answer)> = [], need: Need = :nothing }
 
 // Runs until the desk is stopped and has no orders left. A panic, as in planning a lineup, costs
 // only the batch that it's in, since the books can be loaded again from the store.
@@ -90,13 +74,13 @@ fn keep_books() {
     is_quiet =
       not desk.orders_changed.wait_until(quiet_time, () => Desk.has_orders() or Desk.is_stopped())
     books.reload_if_stale()
-    release_unsent(edit books)
+    batches.release_unsent(edit books)
     sweep_if_short(edit books, edit next_sweep)
     batch = serve_for(edit books, edit pace, batch_time)
 
     // A batch is as long as a save, so a slow disk gets fewer syncs and a quick one answers sooner.
     start = Clock.monotonic()
-    finish(edit books, batch)
+    batches.finish(edit books, batch)
     Desk.close_batch()
     batch_time = min(max(Clock.monotonic() - start, least_batch_time), most_batch_time)
 
@@ -111,34 +95,6 @@ fn keep_books() {
 
     if is_over { return }
   }
-}
-
-// Releases the breaks that a failure has left open. If it can't, it tries again before the next
-// batch.
-fn release_unsent(edit books: Books) {
-  claim before Books.end_break(_, _, id, played_ms) {
-    played_ms == 0 and any Desk.list_unsent returned unsent { unsent.has(id) }
-  }
-
-  ids = Desk.list_unsent()
-  if ids.is_empty() { return }
-  for id in ids {
-    if not books.ledger.breaks.has(id) { continue }
-    _ = books.end_break(:operator, id, 0) catch _ { panic("an operator can end any open break") }
-  }
-
-  {
-    books.save(may_use_reserve: true)
-    books.check_fresh()  // A break that's missing may be in a save that's still under way.
-  } catch e {
-    if e is error.Error(failure) {
-      Log.line("can't release the breaks that weren't sent: {failure}")
-    }
-
-    return books.reload()
-  }
-
-  Desk.clear_unsent()
 }
 
 // Calls that get filler add nothing to the log, so no fold would come due while they kept coming.
@@ -161,11 +117,11 @@ fn fold(edit books: Books) {
 // Serves orders until there are no more or the time is up.
 fn serve_for(edit books: Books, edit pace: Pace, time: Duration) -> Batch {
   until = Clock.monotonic() + time
-  var batch = Batch {}
+  var batch = Batch()
   loop {
     orders = Desk.take_orders(orders_per_visit)
     if orders.is_empty() { return batch }
-    is_alone = orders.size == 1 and batch.served.is_empty()
+    is_alone = orders.size == 1 and batch.is_empty()
     set_pace(edit pace, orders)
     for order in take orders { batch.serve(edit books, edit pace, order, is_alone) }
     if Clock.monotonic() >= until { return batch }
@@ -177,70 +133,4 @@ fn set_pace(edit pace: Pace, taken: [Order]) {
   var (waiting, first) = Desk.backlog()
   for order in taken { first = order.earlier_due(first) }
   if first is some(due) { pace.set(waiting + taken.size, due - Clock.monotonic()) }
-}
-
-fn Batch.serve(edit self, edit books: Books, edit pace: Pace, take order: Order, is_alone: Bool) {
-  answer = answer_to(edit books, edit pace, order, is_alone) catch reason {
-    :reply("ERR {reason.name}")
-  } else return
-
-  if Int(need_of(order.job)) > Int(@need) { @need = need_of(order.job) }
-  @served.push((order, answer))
-}
-
-fn Batch.booked_ids(self) -> List<BreakId> {
-  @served.filter_map(((_, answer)) => if answer is :booked(id, _) { id } else { none })
-}
-
-// Saves the batch, and posts its answers.
-fn finish(edit books: Books, take batch: Batch) {
-  // **Durability.** A batch is only answered once it has been saved.
-  claim before post_answers(_) { last Books.save returned _ }
-  claim before Desk.post(posted) {
-    last Books.save returned _ or every (_, answer) in posted { answer is :unserved }
-  }
-
-  // A save that fails or is stopped may still go through.
-  Desk.add_unsent(batch.booked_ids())
-  books.save(batch.need is not :room) catch e {
-    had_no_effect = match e {
-      Stale(_) => true
-      error.Error(failure) => {
-        Log.line("can't save a change: {failure}")
-        failure.had_no_effect()
-      }
-    }
-
-    // allow(may-not-terminate): each try has less need, and one with none has nothing to save
-    return recover(edit books, batch, had_no_effect)
-  }
-
-  post_answers(batch)
-}
-
-fn post_answers(take batch: Batch) {
-  var answers = List<(TicketId, Answer)>()
-  answers.reserve(batch.served.size)
-  for (order, answer) in take batch.served { answers.push((order.ticket, answer)) }
-  Desk.post(answers)
-}
-
-// Undoes a batch that couldn't be saved. Its orders that need less of the disk get another try,
-// unless they'd then be done twice.
-fn recover(edit books: Books, failed: Batch, had_no_effect: Bool) {
-  books.reload()
-  var again = Batch {}, pace = Pace()
-  for (order, _) in failed.served {
-    need = need_of(order.job)
-    if need is :nothing or (had_no_effect and need != failed.need) {
-      again.serve(edit books, edit pace, order, is_alone: false)
-    } else if order.job is :release(id) {
-      Log.line("break {id} was never sent, and may still hold its spots")
-      Desk.add_unsent([id])
-    } else {
-      Desk.post([(order.ticket, :unserved)])
-    }
-  }
-
-  finish(edit books, again)
 }

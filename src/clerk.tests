@@ -2,8 +2,9 @@ import sim
 import system { FakeDisk }
 import server/rules
 import server/saved_state
+import ./batches { finish, release_unsent }
 import ./campaigns { Terms }
-import ./desk { Call, Tickets }
+import ./desk { Answer, Call, Job, TicketId, Tickets }
 import ./filling
 import ./lineup { Lineup }
 import ./offers { Slot }

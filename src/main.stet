@@ -11,6 +11,7 @@ import server/listener
 import server/saved_state
 import ./access { Keyring }
 import ./answering
+import ./batches
 import ./books { Books }
 import ./clerk
 import ./desk { Desk, Tickets }
@@ -25,7 +26,7 @@ claim never uses Books.open_break except [answering.answer_to]
 claim never uses saved_state.Database.change except [Books.save, Books.fold, Books.check_fresh]
 
 // Nor is an order answered but by the function that saves its batch, or as unserved.
-claim never uses Desk.post except [clerk.finish, Desk.drop_batch]
+claim never uses Desk.post except [batches.finish, Desk.drop_batch]
 
 const max_cores = 256  // This is the most that the runtime starts.
 
