@@ -1,10 +1,10 @@
 // The one task that reads and changes the books. It serves orders in batches, so that many share a
 // sync, and it answers none of a batch until the batch is on disk.
-import error
 import tasks
 import ./batches { Batch }
 import ./books { Books }
 import ./desk { Desk, Order }
+import ./folding
 import ./memory
 import ./pace { Pace }
 import ./state { database }
@@ -60,7 +60,7 @@ fn open_books() -> Books {
   } else if not books.has_memory_for_breaks() {
     if memory.is_nearly_used_up() { quit_for_memory() }
     log_shortage()
-    if books.has_work_for_fold(Clock.now()) { fold(edit books) }
+    if books.has_work_for_fold(Clock.now()) { folding.fold(edit books) }
   }
 
   Desk.count_load()
@@ -75,7 +75,7 @@ fn keep_books() {
       not desk.orders_changed.wait_until(quiet_time, () => Desk.has_orders() or Desk.is_stopped())
     books.reload_if_stale()
     batches.release_unsent(edit books)
-    sweep_if_short(edit books, edit next_sweep)
+    folding.sweep_if_short(edit books, edit next_sweep)
     batch = serve_for(edit books, edit pace, batch_time)
 
     // A batch is as long as a save, so a slow disk gets fewer syncs and a quick one answers sooner.
@@ -89,28 +89,8 @@ fn keep_books() {
     had_memory = has_memory
 
     is_over = Desk.is_stopped() and not Desk.has_orders()
-    if books.is_fold_due() or ((is_quiet or is_over) and books.has_work_for_fold(Clock.now())) {
-      fold(edit books)
-    }
-
+    folding.fold_if_needed(edit books, is_idle: is_quiet or is_over)
     if is_over { return }
-  }
-}
-
-// Calls that get filler add nothing to the log, so no fold would come due while they kept coming.
-// This leaves four fifths of the time for orders.
-fn sweep_if_short(edit books: Books, edit next_sweep: MonotonicTime) {
-  if not books.ledger.caps.is_sweep_due(Clock.now()) or books.has_memory_for_breaks() { return }
-  start = Clock.monotonic()
-  if start < next_sweep { return }
-  fold(edit books)
-  finished = Clock.monotonic()
-  next_sweep = finished + 4 * (finished - start)
-}
-
-fn fold(edit books: Books) {
-  books.fold(Clock.now()) catch e {
-    if e is error.Error(failure) { Log.line("can't fold the log into the tables: {failure}") }
   }
 }
 
