@@ -1,74 +1,20 @@
 // The one task that reads and changes the books. It serves orders in batches, so that many share a
 // sync, and it answers none of a batch until the batch is on disk.
-import tasks
 import ./batches { Batch }
 import ./books { Books }
 import ./desk { Desk, Order }
 import ./folding
 import ./memory
 import ./pace { Pace }
-import ./state { database }
 
 const orders_per_visit = 16  // Taking several at once keeps the desk free for the connections.
 const least_batch_time = 250us
 const most_batch_time = 10ms
 const quiet_time = 10s  // After this long with no orders, a fold is unlikely to keep one waiting.
 
-// Runs until the desk is stopped and has no orders left. A panic, as in planning a lineup, costs
-// only the batch that it's in, since the books can be loaded again from the store.
-pub fn run() {
-  var was_unprovoked = false
-  loop {
-    loads = Desk.loads()
-    tasks.isolated(keep_books) catch tasks.StopReport(report) {
-      is_short = report.reason is :memory
-      if is_short and Desk.loads() == 0 { quit_for_memory() }
-      Log.line("the clerk dropped a batch: {report}")
-
-      // If this keeps happening with no caller's order in hand, starting again won't cure it. But a
-      // fold that a crowd of connections left no memory for can wait.
-      may_pass = is_short and Desk.loads() > loads and not Desk.is_stopped()
-      is_unprovoked = not Desk.drop_batch() and not may_pass
-      if is_unprovoked and was_unprovoked {
-        if is_short { quit_for_memory() }
-        tasks.quit(1)
-      }
-
-      was_unprovoked = is_unprovoked
-      continue
-    }
-
-    return
-  }
-}
-
-fn quit_for_memory() -> never {
-  Log.line("the data is too large for the memory limit, so raise STET_MEMORY")
-  tasks.quit(1)
-}
-
-fn log_shortage() {
-  Log.line("memory is short, so calls get filler until there's less data, or you raise STET_MEMORY")
-}
-
-// Data that was saved under a higher limit may not fit. It's better to find that out before the
-// server says that it's listening, so this then does the fold that would come soon anyway.
-fn open_books() -> Books {
-  var books = Books(database.state(), memory.limit())
-  if Desk.loads() > 0 {
-    books.put_off_fold()  // It may be what stopped the clerk.
-  } else if not books.has_memory_for_breaks() {
-    if memory.is_nearly_used_up() { quit_for_memory() }
-    log_shortage()
-    if books.has_work_for_fold(Clock.now()) { folding.fold(edit books) }
-  }
-
-  Desk.count_load()
-  books
-}
-
-fn keep_books() {
-  var books = open_books(), pace = Pace(), batch_time = least_batch_time
+// Runs until the desk is stopped and has no orders left.
+pub fn keep_books(edit books: Books) {
+  var pace = Pace(), batch_time = least_batch_time
   var had_memory = books.has_memory_for_breaks(), next_sweep = Clock.monotonic()
   loop {
     is_quiet =
@@ -85,7 +31,7 @@ fn keep_books() {
     batch_time = min(max(Clock.monotonic() - start, least_batch_time), most_batch_time)
 
     has_memory = books.has_memory_for_breaks()
-    if had_memory and not has_memory { log_shortage() }
+    if had_memory and not has_memory { memory.log_shortage() }
     had_memory = has_memory
 
     is_over = Desk.is_stopped() and not Desk.has_orders()

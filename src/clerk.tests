@@ -1,21 +1,18 @@
-import sim
 import system { FakeDisk }
-import server/rules
 import server/saved_state
 import ./batches { finish, release_unsent }
 import ./campaigns { Terms }
 import ./desk { Answer, Call, Job, TicketId, Tickets }
-import ./filling
 import ./lineup { Lineup }
 import ./offers { Slot }
 import ./protocol { Command }
 import ./samples
-import ./state { OpenBreak, Page }
+import ./state { database, OpenBreak }
 import ./units { Seconds }
 
 with Fs, Disk, FileInfo, FileControl = FakeDisk.new()
 
-const terms = Terms { ..samples.terms, quota: 5 }
+pub const terms = Terms { ..samples.terms, quota: 5 }
 
 fn serve_waiting(edit books: Books) -> Batch {
   var pace = Pace()
@@ -54,26 +51,14 @@ test "a batch that can't be saved is undone, and its orders that need less room 
   }
 }
 
-// This stands in for a bug. The clerk draws random bytes for the first lineup that it holds.
-shared type Tripwire { is_set: Bool = false }
-
-Tripwire is Random {
-  fn below(self, n: Int) -> Int { max(n - 1, 0) }
-
-  fn bytes(self, n: Int) -> List<u8> {
-    if @is_set { panic("a planted bug") }
-    List.filled(n, 7)
-  }
-}
-
-fn wait_for_answer(ticket: TicketId) -> Answer {
+pub fn wait_for_answer(ticket: TicketId) -> Answer {
   expect desk.answered(ticket).wait_until(5s, () => Desk.has_answer(ticket))
   Desk.collect(ticket) else panic("it's answered")
 }
 
-fn submit(job: Job) -> TicketId { Desk.submit(job) else panic("there's room") }
+pub fn submit(job: Job) -> TicketId { Desk.submit(job) else panic("there's room") }
 
-fn fill_job(seconds: Seconds = 20) -> Job {
+pub fn fill_job(seconds: Seconds = 20) -> Job {
   slot = Slot { audience: samples.audience, seconds }
   due = Clock.monotonic() + 1s
   :fill(Call { player: "north", slot, search_until: due, due })
@@ -103,30 +88,6 @@ test "an unsent break is released even if its save lands after the books were lo
   }
 }
 
-test "a panic costs only its own batch, none of which is saved" with Random = Tripwire {} {
-  sim.allow_panics(3)
-  running = Terms { ..terms, ends: Clock.now() + 10h }
-  with saved_state.Store = database.open_in("data"), Desk = Tickets() {
-    database.upkeep().run(() => {
-      _ = tasks.all(run, () => {
-        expect filling.run(:operator, :set_campaign("fizz", running)) is :reply("OK")
-
-        Random.is_set = true
-        for _ in 0..3 {
-          batch = [submit(:run(:operator, :set_campaign("pop", running))), submit(fill_job())]
-          for ticket in batch { expect wait_for_answer(ticket) is :unserved }
-        }
-
-        Random.is_set = false
-        expect wait_for_answer(submit(fill_job())) is :booked(_, _)
-        expect filling.run(:operator, :list_campaigns(""))
-          is :reply("OK 1\nfizz quota=5 shown=0 held=1")
-        Desk.stop()
-      })
-    })
-  }
-}
-
 test "in a rush that the planner gives up on, the clerk drafts each lineup, close to the best" {
   set_time_limit(120s)
   with Desk = Tickets() {
@@ -150,21 +111,6 @@ test "in a rush that the planner gives up on, the clerk drafts each lineup, clos
       expect samples.worth_of(open.lineup, market) >= 95 * 222_000
     }
   }
-}
-
-test "the server ends if its books can't be loaded" {
-  sim.allow_panics(2)
-  with saved_state.Store = database.open_in("data"), Desk = Tickets() {
-    database.upkeep().run(() => {
-      database.change(rules.no_caller(), (state, _) => state.log.insert(0, Page {
-        entries: [0xff],
-      }))
-    })
-
-    tasks.each_index(1, _ => run())
-  }
-
-  expect tasks.Exit.quit(1) called
 }
 
 // Every call waits for a fold, so it can't take time for each pair of breaks.

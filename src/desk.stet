@@ -12,7 +12,7 @@ const max_waiting_searches = 4
 
 pub const orders_changed = tasks.Notify.new()
 pub const searches_changed = tasks.Notify.new()
-pub const books_loaded = tasks.Notify.new()
+pub const stage_changed = tasks.Notify.new()
 const answer_posted = tasks.Notify.new()
 
 pub type TicketId = distinct Int
@@ -46,6 +46,12 @@ pub fn Answer.into_reply(take self) -> Text? {
   }
 }
 
+// How far the clerk has got. It's kept here so that it outlasts a panic in the clerk.
+pub type Stage =
+  | first_load  // The books have never been loaded, so the server isn't listening yet.
+  | serving
+  | reload  // The clerk was stopped as it served, and hasn't loaded the books again yet.
+
 pub locked port Desk = Tickets {
   submit,
   has_answer,
@@ -64,8 +70,8 @@ pub locked port Desk = Tickets {
   next_search,
   has_searches,
   hand_back,
-  count_load,
-  loads,
+  set_stage,
+  stage,
   stop,
   is_stopped,
 }
@@ -76,7 +82,7 @@ pub type Tickets {
   orders: Deque<Order> = Deque(),
   searches: Deque<Assignment> = Deque(),
   answers: Map<TicketId, Answer?> = Map(),
-  load_count: Int = 0,
+  clerk_stage: Stage = :first_load,
   was_stopped: Bool = false,
 
   // What the clerk has taken for its batch, in case it panics.
@@ -133,13 +139,6 @@ fn Tickets.abandon(edit self, ticket: TicketId) { @discard(ticket, @collect(tick
 
 // ## For the clerk
 
-// The clerk has started, or started again, and has loaded its books.
-fn Tickets.count_load(edit self) {
-  @load_count += 1
-  books_loaded.wake_all()
-}
-
-fn Tickets.loads(self) -> Int { @load_count }
 fn Tickets.has_orders(self) -> Bool { not @orders.is_empty() }
 
 // Returns the oldest orders, skipping those whose callers have stopped waiting.
@@ -240,7 +239,14 @@ fn Tickets.hand_back(edit self, ticket: TicketId, take call: Call, take planned:
   @enqueue(Order { ticket, job: :hold(call, planned) }, true)
 }
 
-// ## For main
+// ## For starting and stopping
+
+fn Tickets.set_stage(edit self, stage: Stage) {
+  @clerk_stage = stage
+  stage_changed.wake_all()
+}
+
+fn Tickets.stage(self) -> Stage { @clerk_stage }
 
 fn Tickets.stop(edit self) {
   @was_stopped = true

@@ -13,10 +13,10 @@ import ./access { Keyring }
 import ./answering
 import ./batches
 import ./books { Books }
-import ./clerk
 import ./desk { Desk, Tickets }
 import ./filling
 import ./state { database }
+import ./supervisor
 import ./talk
 
 // No break is opened but by the function that checks its lineup against its call.
@@ -50,9 +50,9 @@ fn run_listener(address: net.Address, keyring: Keyring) {
 // The listener and the clerk each have a core, so that no search can make a call miss its deadline.
 fn run_cores(address: net.Address, keyring: Keyring) {
   cores.each(cores.count().clamp(3, max_cores), core => {
-    if core == 1 { return clerk.run() }
+    if core == 1 { return supervisor.run() }
     if core > 1 { return filling.run_workers() }
-    _ = desk.books_loaded.wait_until(forever, () => Desk.loads() > 0)
+    _ = desk.stage_changed.wait_until(forever, () => Desk.stage() is not :first_load)
     run_listener(address, keyring)
     Desk.stop()
   })

@@ -35,6 +35,10 @@ pub fn is_nearly_used_up() -> Bool {
   runtime.read(:memory) is some(used) and used > limit() / 100 * most_percent_in_use
 }
 
+pub fn log_shortage() {
+  Log.line("memory is short, so calls get filler until there's less data, or you raise STET_MEMORY")
+}
+
 pub fn of_campaign(terms: Terms) -> Int {
   per_campaign + per_listed_byte * (listed_bytes(terms.languages) + listed_bytes(terms.regions))
 }
