@@ -1,5 +1,4 @@
 // The clerk's ledger, together with what it takes to keep the store in step with it.
-import codec
 import system
 import server/rules
 import server/saved_state
@@ -7,6 +6,7 @@ import ./access { Caller }
 import ./campaigns { Terms }
 import ./caps { Cap }
 import ./draft
+import ./ids { Ids }
 import ./journal
 import ./ledger { is_ended, is_opened, is_same, is_skipped, Ledger, Settlement }
 import ./lineup { Lineup, Spot }
@@ -28,9 +28,6 @@ const log_per_break = 2_000
 // New terms are saved whole by the next fold, which needs much memory if there are many.
 const weight_of_terms = 1_500
 
-const id_stamp_digits = 14
-const id_secret_size = 9
-
 // A change that failed was saved after all, so the ledger is out of date.
 pub data Stale {}
 
@@ -47,8 +44,7 @@ pub type Books {
   campaign_memory: Int,
   memory_limit: Size,
   unfolded: Unfolded,
-  last_stamp: Int,         // The time in the latest id.
-  secrets: List<u8> = [],  // Random bytes for the next ids.
+  ids: Ids,
 }
   // **Logging.** Every change since the last save is on the page that the next one writes.
   claim journal.leads(@saved, @unsaved, @ledger)
@@ -67,13 +63,9 @@ pub fn Books.new(state: State, memory_limit: Size = system.no_limit) -> Books {
   claim identical(result.saved, result.ledger)
 
   ledger = journal.load(state) catch _ { panic("the store only has what the journal wrote") }
-  var last_stamp = 0, held_spots = 0
-  for id, open in ledger.breaks {
-    stamp = id.first_bytes(id_stamp_digits).parse_digits(16) else panic("an id begins with a time")
-    last_stamp = max(last_stamp, stamp)
-    held_spots += open.lineup.spots.size
-  }
-
+  ids = Ids(ledger.breaks)
+  var held_spots = 0
+  for _, open in ledger.breaks { held_spots += open.lineup.spots.size }
   var campaign_memory = 0
   for _, campaign in ledger.campaigns { campaign_memory += memory.of_campaign(campaign.terms) }
   log_growth = state.log.all().map(row => row.read(page => page.entries.size)).sum()
@@ -93,8 +85,8 @@ pub fn Books.new(state: State, memory_limit: Size = system.no_limit) -> Books {
     held_spots,
     campaign_memory,
     memory_limit,
-    unfolded: Unfolded(first_id_after(last_stamp), unfolded),
-    last_stamp,
+    unfolded: Unfolded(ids.boundary(), unfolded),
+    ids,
   }
 }
 
@@ -299,19 +291,7 @@ pub fn Books.skip_spot(edit self, player: Str, id: BreakId, name: Name) -> Lineu
   rest
 }
 
-fn first_id_after(stamp: Int) -> BreakId { (stamp + 1).hex(id_stamp_digits) }
-
-// Returns 32 hex digits: the time, and then some that can't be guessed. It sorts after the id of
-// every open break, even if the clock has gone back.
-pub fn Books.new_id(edit self, now: Moment) -> BreakId {
-  if @secrets.is_empty() { @secrets = Random.bytes(256 * id_secret_size) }
-  @last_stamp = max(@last_stamp + 1, now.micros())
-  var id = @last_stamp.hex(id_stamp_digits)
-  rest = @secrets.size - id_secret_size
-  codec.add_hex(edit id, @secrets[rest..])
-  @secrets.truncate(rest)
-  id
-}
+pub fn Books.new_id(edit self, now: Moment) -> BreakId { @ids.next(now) }
 
 // ## Saving
 
@@ -393,7 +373,7 @@ pub fn Books.is_fold_due(self) -> Bool {
 // Starts counting toward the next fold again.
 pub fn Books.put_off_fold(edit self) {
   @log_growth = 0
-  @unfolded = Unfolded(first_id_after(@last_stamp))
+  @unfolded = Unfolded(@ids.boundary())
 }
 
 // It also forgets the spots that no longer count toward a cap. If it fails, the log still has every
