@@ -10,23 +10,15 @@ import ./ids { Ids }
 import ./journal
 import ./ledger { is_ended, is_opened, is_same, is_skipped, Ledger, Settlement }
 import ./lineup { Lineup, Spot }
-import ./memory { Unfolded }
+import ./memory
 import ./offers { Offer, Slot }
 import ./ordering
 import ./planner { Planner }
 import ./rejection { Rejection }
 import ./shelves { offer_of, picks_can_air, same_terms_are_described, Shelves }
 import ./state { database, OpenBreak, Page, State }
+import ./unfolded { Unfolded }
 import ./units { BreakId, Name }
-
-// A fold takes time for each row, and most for an open break, so it waits for a log to match.
-const least_log_to_fold = 256 << 10
-const most_log_to_keep = 2 << 20
-const log_per_campaign = 100
-const log_per_break = 2_000
-
-// New terms are saved whole by the next fold, which needs much memory if there are many.
-const weight_of_terms = 1_500
 
 // A change that failed was saved after all, so the ledger is out of date.
 pub data Stale {}
@@ -38,7 +30,6 @@ pub type Books {
   saved: ProofOnly<Ledger>,  // The ledger as it was last loaded or saved.
   unsaved: Page = Page {},
   page_count: Size,  // The store's log has this many pages, unless the ledger is stale.
-  log_growth: Int,   // About how many bytes have been logged since a fold was last tried.
   held_spots: Int,   // In all the open breaks.
   marks: Int,        // Those that take memory. One that's been released does until a sweep.
   campaign_memory: Int,
@@ -64,28 +55,18 @@ pub fn Books.new(state: State, memory_limit: Size = system.no_limit) -> Books {
 
   ledger = journal.load(state) catch _ { panic("the store only has what the journal wrote") }
   ids = Ids(ledger.breaks)
-  var held_spots = 0
-  for _, open in ledger.breaks { held_spots += open.lineup.spots.size }
   var campaign_memory = 0
   for _, campaign in ledger.campaigns { campaign_memory += memory.of_campaign(campaign.terms) }
-  log_growth = state.log.all().map(row => row.read(page => page.entries.size)).sum()
-  unfolded = if state.log.size() == 0 {
-    0
-  } else {
-    memory.of_breaks(ledger.breaks.size, held_spots)
-  }
-
   proof journal.empty_page_leads_nowhere(Page {}, ledger, ledger)
   Books {
     saved: proof_only(ledger),
     marks: ledger.caps.count_marks(),
+    held_spots: ledger.count_spots(),
+    unfolded: Unfolded.loaded(state, ledger, ids.boundary()),
     ledger,
     page_count: state.log.size(),
-    log_growth,
-    held_spots,
     campaign_memory,
     memory_limit,
-    unfolded: Unfolded(ids.boundary(), unfolded),
     ids,
   }
 }
@@ -187,7 +168,7 @@ pub fn Books.set_campaign(edit self, name: Name, terms: Terms) {
   @ledger.set_campaign(name, terms)
   @campaign_memory = needed
   @shelves = none
-  @log_growth += weight_of_terms
+  @unfolded.set_campaign()
   journal.write(edit @unsaved, :set_campaign(name, terms))
 }
 
@@ -242,8 +223,7 @@ pub fn Books.open_break(edit self, id: BreakId, take open: OpenBreak) {
 
   opened = @ledger.breaks[id]
   @held_spots += opened.lineup.spots.size
-  @unfolded.open(opened.lineup.spots.size)
-  @unfolded.recount(opened.lineup.spots, @ledger.campaigns)
+  @unfolded.open_break(opened.lineup.spots, @ledger)
   @marks += opened.lineup.spots.count(spot => @ledger.caps.by_campaign.has(spot.campaign))
   reprice(edit @shelves, @ledger, opened.lineup.spots)
   journal.write(edit @unsaved, journal.opening(id, opened))
@@ -262,7 +242,7 @@ pub fn Books.end_break(edit self, caller: Caller, id: BreakId, played_ms: Size) 
 
   (lineup, settlement) = @ledger.end_break(caller, id, played_ms)
   @held_spots -= lineup.spots.size
-  @unfolded.end(id, lineup.spots, @ledger.campaigns)
+  @unfolded.end_break(id, lineup.spots, @ledger)
 
   // A spot that was shown already counted toward its campaign's pace.
   reprice(edit @shelves, @ledger, lineup.spots[settlement.shown..])
@@ -284,8 +264,7 @@ pub fn Books.skip_spot(edit self, player: Str, id: BreakId, name: Name) -> Lineu
 
   (spot, rest) = @ledger.skip_spot(player, id, name)
   @held_spots -= 1
-  @unfolded.change(id, rest.spots.size + 1)
-  @unfolded.recount([spot], @ledger.campaigns)
+  @unfolded.skip_spot(id, spot, rest.spots.size, @ledger)
   reprice(edit @shelves, @ledger, [spot])
   journal.write(edit @unsaved, :skip_spot(id, name))
   rest
@@ -320,7 +299,7 @@ pub fn Books.save(edit self, may_use_reserve: Bool) {
   })
 
   @page_count += 1
-  @log_growth += @unsaved.entries.size
+  @unfolded.add_page(@unsaved.entries.size)
   @unsaved.entries.clear()
   @saved = proof_only(@ledger)
 }
@@ -364,17 +343,10 @@ pub fn Books.has_work_for_fold(self, now: Moment) -> Bool {
   @page_count > 0 or @ledger.caps.is_sweep_due(now)
 }
 
-pub fn Books.is_fold_due(self) -> Bool {
-  allowance = log_per_campaign * @ledger.campaigns.size + log_per_break * @ledger.breaks.size
-  @log_growth >= min(least_log_to_fold + allowance, most_log_to_keep)
-    or @unfolded.is_enough(@memory_limit)
-}
+pub fn Books.is_fold_due(self) -> Bool { @unfolded.is_due(@ledger, @memory_limit) }
 
-// Starts counting toward the next fold again.
-pub fn Books.put_off_fold(edit self) {
-  @log_growth = 0
-  @unfolded = Unfolded(@ids.boundary())
-}
+// No fold comes due until as much has changed again.
+pub fn Books.put_off_fold(edit self) { @unfolded = Unfolded(@ids.boundary()) }
 
 // It also forgets the spots that no longer count toward a cap. If it fails, the log still has every
 // change.
@@ -401,7 +373,7 @@ pub fn Books.fold(edit self, now: Moment) {
     proof journal.empty_page_leads_nowhere(@unsaved, @saved, @ledger)
   }
 
-  @put_off_fold()
+  @unfolded = Unfolded(@ids.boundary())  // The count starts again, whether or not this succeeds.
   database.change(rules.no_caller(), (state, _) => {
     claim if succeeds { journal.stores(state, @ledger) }
 

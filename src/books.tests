@@ -238,6 +238,14 @@ test "campaigns that fill the memory leave room for breaks, and can still be cha
   expect books.set_campaign("c0", terms_for(100)) fails :full
 }
 
+test "a fold comes due for many new terms, however much memory there is" {
+  var books = Books(State())
+  for _ in 0..174 { books.set_campaign("c0", terms_for(1)) }
+  expect not books.is_fold_due()
+  books.set_campaign("c0", terms_for(1))
+  expect books.is_fold_due()
+}
+
 test "a fold comes due for a break that changes the counts of many large campaigns" {
   var books = Books(State(), memory_limit: 16 << 20), lineup = Lineup(600)
   for i in 0..100 {

@@ -326,6 +326,13 @@ pub fn Ledger.open_break(edit self, take id: BreakId, take open: OpenBreak) {
   @breaks.put(id, open)
 }
 
+// Returns how many spots the open breaks have in all.
+pub fn Ledger.count_spots(self) -> Int {
+  var count = 0
+  for _, open in @breaks { count += open.lineup.spots.size }
+  count
+}
+
 // Returns a page of the breaks that the caller may end, oldest first.
 pub fn Ledger.breaks_after(self, caller: Caller, after: Str) -> List<(BreakId, OpenBreak)> {
   page_of(@breaks, (id, open) => id > after and caller.may_manage(open.player))

@@ -5,9 +5,7 @@
 import runtime
 import system
 import tasks
-import ./campaigns { Campaign, Reach, Terms }
-import ./lineup { Spot }
-import ./units { BreakId, Name }
+import ./campaigns { Reach, Terms }
 
 const per_campaign = 1_700  // With its cap.
 const per_listed_byte = 7
@@ -68,41 +66,3 @@ pub fn Use.allows_campaigns(self, limit: Size) -> Bool {
 // Searches and drafts take their memory from what the data has to leave free.
 pub fn searches_that_fit(limit: Size) -> Int { limit / 16 / per_search }
 pub fn for_a_draft(limit: Size) -> Int { limit / 8 }
-
-// The memory of the rows that the next fold has to add, change or remove. A row takes several
-// times more during that than afterward, so a fold mustn't wait for too many.
-pub type Unfolded {
-  new_from: BreakId,  // Breaks with earlier ids may have rows.
-  bytes: Int,
-  changed: Set<BreakId> = Set(),
-  recounted: Set<Name> = Set(),
-}
-
-pub fn Unfolded.new(take new_from: BreakId, bytes: Int = 0) -> Unfolded {
-  Unfolded { new_from, bytes }
-}
-
-pub fn Unfolded.open(edit self, spots: Size) { @bytes += of_breaks(1, spots) }
-
-pub fn Unfolded.change(edit self, id: BreakId, spots: Size) {
-  if id < @new_from and @changed.add(id) { @bytes += of_breaks(1, spots) }
-}
-
-pub fn Unfolded.end(edit self, id: BreakId, spots: [Spot], campaigns: Map<Name, Campaign>) {
-  if id >= @new_from {
-    @bytes -= of_breaks(1, spots.size)
-    return
-  }
-
-  @change(id, spots.size)
-  @recount(spots, campaigns)
-}
-
-// A campaign's row is written whole when its counts change.
-pub fn Unfolded.recount(edit self, spots: [Spot], campaigns: Map<Name, Campaign>) {
-  for spot in spots {
-    if @recounted.add(spot.campaign) { @bytes += of_campaign(campaigns[spot.campaign].terms) }
-  }
-}
-
-pub fn Unfolded.is_enough(self, limit: Size) -> Bool { @bytes > limit / 8 }
