@@ -6,6 +6,7 @@ import ./access { Caller }
 import ./campaigns { Terms }
 import ./caps { Cap }
 import ./draft
+import ./footprint { Footprint }
 import ./ids { Ids }
 import ./journal
 import ./ledger { is_ended, is_opened, is_same, is_skipped, Ledger, Settlement }
@@ -30,10 +31,7 @@ pub type Books {
   saved: ProofOnly<Ledger>,  // The ledger as it was last loaded or saved.
   unsaved: Page = Page {},
   page_count: Size,  // The store's log has this many pages, unless the ledger is stale.
-  held_spots: Int,   // In all the open breaks.
-  marks: Int,        // Those that take memory. One that's been released does until a sweep.
-  campaign_memory: Int,
-  memory_limit: Size,
+  footprint: Footprint,
   unfolded: Unfolded,
   ids: Ids,
 }
@@ -55,18 +53,13 @@ pub fn Books.new(state: State, memory_limit: Size = system.no_limit) -> Books {
 
   ledger = journal.load(state) catch _ { panic("the store only has what the journal wrote") }
   ids = Ids(ledger.breaks)
-  var campaign_memory = 0
-  for _, campaign in ledger.campaigns { campaign_memory += memory.of_campaign(campaign.terms) }
   proof journal.empty_page_leads_nowhere(Page {}, ledger, ledger)
   Books {
     saved: proof_only(ledger),
-    marks: ledger.caps.count_marks(),
-    held_spots: ledger.count_spots(),
+    footprint: Footprint(ledger, memory_limit),
     unfolded: Unfolded.loaded(state, ledger, ids.boundary()),
     ledger,
     page_count: state.log.size(),
-    campaign_memory,
-    memory_limit,
     ids,
   }
 }
@@ -146,10 +139,6 @@ spec fn is_priced_but_for(shelves: Shelves, ledger: Ledger, spots: [Spot]) -> Bo
 
 // ## Changes, which last once they're saved
 
-fn Books.memory_of(self, name: Name) -> Int {
-  if @ledger.campaigns.get(name) is some(campaign) { memory.of_campaign(campaign.terms) } else { 0 }
-}
-
 pub fn Books.set_campaign(edit self, name: Name, terms: Terms) {
   // However full the memory is, a campaign can be stopped, or given any terms with the same lists.
   claim if (old @ledger).campaigns.get(name) is some(was)
@@ -160,22 +149,20 @@ pub fn Books.set_campaign(edit self, name: Name, terms: Terms) {
 
   claim if fails { identical(self, old self) }
 
-  needed = @campaign_memory - @memory_of(name) + memory.of_campaign(terms)
-  if needed > @campaign_memory and not @memory_use(needed).allows_campaigns(@memory_limit) {
-    fail Rejection.full
-  }
+  growth = memory.of_campaign(terms) - footprint.of_campaign(@ledger, name)
+  if not @footprint.allows_growth(growth, @ledger) { fail Rejection.full }
 
   @ledger.set_campaign(name, terms)
-  @campaign_memory = needed
+  @footprint.change_campaigns(growth)
   @shelves = none
   @unfolded.set_campaign()
   journal.write(edit @unsaved, :set_campaign(name, terms))
 }
 
 pub fn Books.remove_campaign(edit self, name: Name) {
-  freed = @memory_of(name)
+  freed = footprint.of_campaign(@ledger, name)
   @ledger.remove_campaign(name)
-  @campaign_memory -= freed
+  @footprint.change_campaigns(-freed)
   @shelves = none
   journal.write(edit @unsaved, :remove_campaign(name))
 }
@@ -193,15 +180,7 @@ pub fn Books.set_cap(edit self, name: Name, cap: Cap?) {
 }
 
 // Returns false if any more breaks could leave too little memory to fold or load them.
-pub fn Books.has_memory_for_breaks(self) -> Bool {
-  @memory_use(@campaign_memory).allows_breaks(@memory_limit)
-}
-
-fn Books.memory_use(self, campaigns: Int) -> memory.Use {
-  others = memory.of_breaks(@ledger.breaks.size, @held_spots)
-    + memory.of_marks(@ledger.caps.seen.size, @marks)
-  memory.Use { campaigns, others }
-}
+pub fn Books.has_memory_for_breaks(self) -> Bool { @footprint.allows_breaks(@ledger) }
 
 pub fn Books.open_break(edit self, id: BreakId, take open: OpenBreak) {
   proved require every spot in open.lineup.spots { journal.is_current(spot, @ledger) }
@@ -222,9 +201,8 @@ pub fn Books.open_break(edit self, id: BreakId, take open: OpenBreak) {
   }
 
   opened = @ledger.breaks[id]
-  @held_spots += opened.lineup.spots.size
+  @footprint.hold(opened.lineup.spots, @ledger)
   @unfolded.open_break(opened.lineup.spots, @ledger)
-  @marks += opened.lineup.spots.count(spot => @ledger.caps.by_campaign.has(spot.campaign))
   reprice(edit @shelves, @ledger, opened.lineup.spots)
   journal.write(edit @unsaved, journal.opening(id, opened))
 }
@@ -241,7 +219,7 @@ pub fn Books.end_break(edit self, caller: Caller, id: BreakId, played_ms: Size) 
   }
 
   (lineup, settlement) = @ledger.end_break(caller, id, played_ms)
-  @held_spots -= lineup.spots.size
+  @footprint.let_go(lineup.spots.size)
   @unfolded.end_break(id, lineup.spots, @ledger)
 
   // A spot that was shown already counted toward its campaign's pace.
@@ -263,7 +241,7 @@ pub fn Books.skip_spot(edit self, player: Str, id: BreakId, name: Name) -> Lineu
   }
 
   (spot, rest) = @ledger.skip_spot(player, id, name)
-  @held_spots -= 1
+  @footprint.let_go(1)
   @unfolded.skip_spot(id, spot, rest.spots.size, @ledger)
   reprice(edit @shelves, @ledger, [spot])
   journal.write(edit @unsaved, :skip_spot(id, name))
@@ -320,8 +298,8 @@ pub fn Books.reload(edit self) {
     }
   }
 
-  self = Books(State(), @memory_limit)  // There may not be memory for two ledgers.
-  self = Books(database.state(), @memory_limit)
+  self = Books(State(), @footprint.limit)  // There may not be memory for two ledgers.
+  self = Books(database.state(), @footprint.limit)
 }
 
 pub fn Books.reload_if_stale(edit self) {
@@ -343,7 +321,7 @@ pub fn Books.has_work_for_fold(self, now: Moment) -> Bool {
   @page_count > 0 or @ledger.caps.is_sweep_due(now)
 }
 
-pub fn Books.is_fold_due(self) -> Bool { @unfolded.is_due(@ledger, @memory_limit) }
+pub fn Books.is_fold_due(self) -> Bool { @unfolded.is_due(@ledger, @footprint.limit) }
 
 // No fold comes due until as much has changed again.
 pub fn Books.put_off_fold(edit self) { @unfolded = Unfolded(@ids.boundary()) }
@@ -368,7 +346,7 @@ pub fn Books.fold(edit self, now: Moment) {
   is_sweeping = @ledger.caps.is_sweep_due(now)
   if is_sweeping {
     @ledger.sweep(now)
-    @marks = @ledger.caps.count_marks()
+    @footprint.recount_marks(@ledger)
     @saved = proof_only(@ledger)
     proof journal.empty_page_leads_nowhere(@unsaved, @saved, @ledger)
   }

@@ -120,6 +120,12 @@ fn play(seed: Int, choose: fn(edit Books, Plain, Slot, Moment) -> Lineup) {
       }
     }
   }
+
+  // Once the marks have been swept, the estimate is the one that a restart would make.
+  var swept = copy books.ledger, kept = copy books.footprint
+  swept.sweep(now)
+  kept.recount_marks(swept)
+  expect kept == Footprint(swept, kept.limit)
 }
 
 test "the shelves give the shortlist that a look at every campaign does" (seed: u32) {
