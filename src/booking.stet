@@ -1,11 +1,12 @@
 // Plans a lineup. The planner finds the best one for most calls, and the rest get a draft, and a
 // search that can be stopped at any point.
-import ./books { Books, Found }
+import ./books { Books }
 import ./draft
 import ./lineup { Lineup }
 import ./offers { Offer, Slot }
 import ./pace { Pace }
 import ./search { Search }
+import ./stock { Found }
 import ./units { Seconds }
 
 const steps_per_round = 20_000  // These take about a tenth of a millisecond.
@@ -53,7 +54,7 @@ pub fn find_best(edit books: Books, edit pace: Pace, slot: Slot, now: Moment) ->
 
   if not pace.start_call() { return none }
   start = Clock.monotonic()
-  found = books.find_best(slot, now)
+  found = books.best_lineup(slot, now)
   pace.charge_planner(Clock.monotonic() - start, gave_up: found is none)
   found
 }

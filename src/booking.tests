@@ -97,7 +97,7 @@ test "a tie is broken as the search breaks it" {
     books.set_campaign(name, Terms { ..terms, category: name, seconds, price: seconds })
   }
 
-  found = books.find_best(slot, terms.starts) else panic("the planner gave up")
+  found = books.best_lineup(slot, terms.starts) else panic("the planner gave up")
   offers = books.offers(slot, terms.starts)
   expect found.is_tied and names(break_tie(offers, 20, found)) == "a b"
   expect names(plan(offers, 20, 20ms, () => true)) == "a b"

@@ -5,19 +5,17 @@ import server/saved_state
 import ./access { Caller }
 import ./campaigns { Terms }
 import ./caps { Cap }
-import ./draft
 import ./footprint { Footprint }
 import ./ids { Ids }
 import ./journal
 import ./ledger { is_ended, is_opened, is_same, is_skipped, Ledger, Settlement }
-import ./lineup { Lineup, Spot }
+import ./lineup { Lineup }
 import ./memory
 import ./offers { Offer, Slot }
-import ./ordering
-import ./planner { Planner }
 import ./rejection { Rejection }
-import ./shelves { offer_of, picks_can_air, same_terms_are_described, Shelves }
+import ./shelves { same_terms_are_described }
 import ./state { database, OpenBreak, Page, State }
+import ./stock { Found, Stock }
 import ./unfolded { Unfolded }
 import ./units { BreakId, Name }
 
@@ -26,8 +24,7 @@ pub data Stale {}
 
 pub type Books {
   pub readonly ledger: Ledger,
-  shelves: Shelves? = none,  // They are made when a call needs them.
-  planner: Planner = Planner(),
+  stock: Stock = Stock(),
   saved: ProofOnly<Ledger>,  // The ledger as it was last loaded or saved.
   unsaved: Page = Page {},
   page_count: Size,  // The store's log has this many pages, unless the ledger is stale.
@@ -40,9 +37,7 @@ pub type Books {
   claim every method except [save, fold, reload, reload_if_stale] { identical(@saved, old @saved) }
 
   // **Pricing.** The shelves never go by a campaign's old terms or counts.
-  claim if @shelves is some(shelves) {
-    shelves.is_priced(@ledger.campaigns) and shelves.describes(@ledger.campaigns)
-  }
+  claim @stock.is_current(@ledger)
 
 pub fn Books.new(state: State, memory_limit: Size = system.no_limit) -> Books {
   claim every stored: Ledger {
@@ -64,77 +59,27 @@ pub fn Books.new(state: State, memory_limit: Size = system.no_limit) -> Books {
   }
 }
 
-// ## Offers
+// ## Offers and lineups, which stock.stet describes
 
-fn stock(edit shelves: Shelves?, ledger: Ledger, now: Moment) -> edit Shelves {
-  if shelves is none { shelves = Shelves(ledger.campaigns, now) }
-  edit current = shelves else panic("they were just made")
-  current.move_to(now, ledger.campaigns)
-  current
-}
-
-// Returns the offers that the best lineup may need, in the order of their names.
 pub fn Books.offers(edit self, slot: Slot, now: Moment) -> List<Offer> {
   claim never panics
-  claim @shelves is some(shelves) and shelves.priced_from == now
+  claim @stock.is_priced_at(now)
 
-  stock(edit @shelves, @ledger, now).offers(slot, @ledger.campaigns, @ledger.caps)
+  @stock.offers(@ledger, slot, now)
 }
 
-// A lineup that no other is worth more than.
-pub data Found { lineup: Lineup, worth: Int, is_tied: Bool }
-
-// Returns none if it would take too long to find.
-pub fn Books.find_best(edit self, slot: Slot, now: Moment) -> Found? {
+pub fn Books.best_lineup(edit self, slot: Slot, now: Moment) -> Found? {
   claim never panics except ["deep recursion"]
-  claim @shelves is some(stocked) and stocked.priced_from == now
+  claim @stock.is_priced_at(now)
   claim if result is some(found) { found.lineup.seconds == slot.seconds }
 
-  edit shelves = stock(edit @shelves, @ledger, now)
-  filter = shelves.filter(slot, @ledger.campaigns, @ledger.caps)
-  var best = try @planner.find_best(edit shelves, filter)
-  best.picks.sort_by(pick => -pick.worth)
-  var is_tied = best.is_tied
-  for at in 1..best.picks.size {
-    if best.picks[at - 1].worth == best.picks[at].worth { is_tied = true }
-  }
-
-  chosen = best.picks.map(pick => offer_of(pick, @ledger.campaigns))
-  proof picks_can_air(shelves, @ledger.campaigns, best, chosen, slot.seconds)
-  lineup = ordering.arrange(chosen, slot.seconds)
-  Found { lineup, worth: best.worth, is_tied }
+  @stock.best_lineup(@ledger, slot, now)
 }
 
-// Returns a lineup that's nearly always the best, in about this much time at most.
 pub fn Books.draft(edit self, slot: Slot, now: Moment, time: Duration) -> Lineup {
   claim result.seconds == slot.seconds
 
-  candidates = stock(edit @shelves, @ledger, now).candidates(slot, @ledger.campaigns, @ledger.caps)
-  picks = draft.choose(candidates, slot.seconds, time)
-  draft.arrange(picks.map(pick => offer_of(pick, @ledger.campaigns)), slot.seconds)
-}
-
-// Brings the shelves up to date, if only these spots' campaigns are out of date.
-fn reprice(edit shelves: Shelves?, ledger: Ledger, spots: [Spot]) {
-  proved require if shelves is some(stale) { is_priced_but_for(stale, ledger, spots) }
-  claim if shelves is some(fresh) {
-    fresh.is_priced(ledger.campaigns) and fresh.describes(ledger.campaigns)
-  }
-
-  edit current = shelves else return
-  for done, spot in spots {
-    invariant is_priced_but_for(current, ledger, spots[done..])
-
-    number = ledger.campaigns.position(spot.campaign) else panic("a lineup's campaigns exist")
-    current.reprice(number, ledger.campaigns.value_at(number))
-  }
-}
-
-spec fn is_priced_but_for(shelves: Shelves, ledger: Ledger, spots: [Spot]) -> Bool {
-  shelves.describes(ledger.campaigns) and every number in 0..ledger.campaigns.size {
-    spots.any(spot => spot.campaign == ledger.campaigns.key_at(number))
-      or shelves.has_priced(number, ledger.campaigns.value_at(number))
-  }
+  @stock.draft(@ledger, slot, now, time)
 }
 
 // ## Changes, which last once they're saved
@@ -154,7 +99,7 @@ pub fn Books.set_campaign(edit self, name: Name, terms: Terms) {
 
   @ledger.set_campaign(name, terms)
   @footprint.change_campaigns(growth)
-  @shelves = none
+  @stock.clear()
   @unfolded.set_campaign()
   journal.write(edit @unsaved, :set_campaign(name, terms))
 }
@@ -163,7 +108,7 @@ pub fn Books.remove_campaign(edit self, name: Name) {
   freed = footprint.of_campaign(@ledger, name)
   @ledger.remove_campaign(name)
   @footprint.change_campaigns(-freed)
-  @shelves = none
+  @stock.clear()
   journal.write(edit @unsaved, :remove_campaign(name))
 }
 
@@ -196,14 +141,14 @@ pub fn Books.open_break(edit self, id: BreakId, take open: OpenBreak) {
     @ledger.campaigns.value_at(number).terms == (old @ledger).campaigns.value_at(number).terms
   }
 
-  proof if @shelves is some(stocked) {
+  proof if @stock.shelves is some(stocked) {
     same_terms_are_described(stocked, (old @ledger).campaigns, @ledger.campaigns)
   }
 
   opened = @ledger.breaks[id]
   @footprint.hold(opened.lineup.spots, @ledger)
   @unfolded.open_break(opened.lineup.spots, @ledger)
-  reprice(edit @shelves, @ledger, opened.lineup.spots)
+  @stock.reprice(@ledger, opened.lineup.spots)
   journal.write(edit @unsaved, journal.opening(id, opened))
 }
 
@@ -223,7 +168,7 @@ pub fn Books.end_break(edit self, caller: Caller, id: BreakId, played_ms: Size) 
   @unfolded.end_break(id, lineup.spots, @ledger)
 
   // A spot that was shown already counted toward its campaign's pace.
-  reprice(edit @shelves, @ledger, lineup.spots[settlement.shown..])
+  @stock.reprice(@ledger, lineup.spots[settlement.shown..])
   journal.write(edit @unsaved, :end_break(id, played_ms))
   settlement
 }
@@ -243,7 +188,7 @@ pub fn Books.skip_spot(edit self, player: Str, id: BreakId, name: Name) -> Lineu
   (spot, rest) = @ledger.skip_spot(player, id, name)
   @footprint.let_go(1)
   @unfolded.skip_spot(id, spot, rest.spots.size, @ledger)
-  reprice(edit @shelves, @ledger, [spot])
+  @stock.reprice(@ledger, [spot])
   journal.write(edit @unsaved, :skip_spot(id, name))
   rest
 }

@@ -143,7 +143,7 @@ test "the planner gives the lineup that a finished search does, or one that ties
     offers = plain.offers(slot, now)
     var full = search.Search(offers, slot.seconds)
     full.advance(200_000)
-    found = books.find_best(slot, now) else return full.lineup()
+    found = books.best_lineup(slot, now) else return full.lineup()
     expect worth_of(found.lineup, offers) == found.worth and found.worth >= full.worth()
     if full.is_finished {
       expect found.worth == full.worth()
@@ -158,7 +158,7 @@ test "a draft has only spots that are on offer, and 95% of the best worth" (seed
   play(seed, (edit books, plain, slot, now) => {
     offers = plain.offers(slot, now)
     lineup = books.draft(slot, now, 1ms)
-    expect 100 * worth_of(lineup, offers) >= 95 * (books.find_best(slot, now)?.worth else 0)
+    expect 100 * worth_of(lineup, offers) >= 95 * (books.best_lineup(slot, now)?.worth else 0)
     lineup
   })
 }
@@ -197,7 +197,7 @@ test "in a market like a real day's, the planner answers every call, whichever c
       seconds: 150 - 3 * call,
     }
 
-    found = books.find_best(slot, now) else panic("the planner gave up")
+    found = books.best_lineup(slot, now) else panic("the planner gave up")
     var full = search.Search(plain.offers(slot, now), slot.seconds)
     full.advance(200_000)
     expect if full.is_finished { found.worth == full.worth() } else { found.worth >= full.worth() }
