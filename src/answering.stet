@@ -1,14 +1,14 @@
 // Works out the answer to one order. For a call, that holds its lineup in the books.
-import ./booking
 import ./books { Books }
+import ./choosing
 import ./commands { run_command }
 import ./desk { Answer, Assignment, Call, Desk, Order, TicketId }
 import ./ledger { Ledger }
 import ./lineup { Lineup }
 import ./offers { Audience }
-import ./pace { Pace }
 import ./protocol
 import ./state { OpenBreak }
+import ./time_budget { TimeBudget }
 import ./units { BreakId, Name }
 
 // The break that was opened is this call's, has its length, and has only spots on offer for it.
@@ -23,7 +23,12 @@ spec fn is_booked(before: Ledger, call: Call, now: Moment, id: BreakId, after: L
 }
 
 // Returns none if the order has gone on to a worker.
-pub fn answer_to(edit books: Books, edit pace: Pace, order: Order, is_alone: Bool) -> Answer? {
+pub fn answer_to(
+  edit books: Books,
+  edit budget: TimeBudget,
+  order: Order,
+  is_alone: Bool,
+) -> Answer? {
   // **Booking.** The lineup that a call is sent is the one that's held for it. A call that gets any
   // other answer holds nothing.
   claim if order.job is :fill(call) | :hold(call, _) {
@@ -57,13 +62,18 @@ pub fn answer_to(edit books: Books, edit pace: Pace, order: Order, is_alone: Boo
       hold(
         edit books,
         call,
-        try plan(edit books, edit pace, order.ticket, call, now, is_alone),
+        try plan(edit books, edit budget, order.ticket, call, now, is_alone),
         now,
       )
     }
     :hold(call, planned) => {
       now = Clock.now()
-      hold(edit books, call, booking.confirm(edit books, edit pace, call.slot, planned, now), now)
+      hold(
+        edit books,
+        call,
+        choosing.confirm(edit books, edit budget, call.slot, planned, now),
+        now,
+      )
     }
     :release(id) => :reply(run_command(edit books, :operator, :end_break(id, 0)))
     :run(caller, command) => :reply(run_command(edit books, caller, command))
@@ -73,7 +83,7 @@ pub fn answer_to(edit books: Books, edit pace: Pace, order: Order, is_alone: Boo
 // Returns none if a worker is to search for the lineup.
 fn plan(
   edit books: Books,
-  edit pace: Pace,
+  edit budget: TimeBudget,
   ticket: TicketId,
   call: Call,
   now: Moment,
@@ -81,19 +91,19 @@ fn plan(
 ) -> Lineup? {
   claim if result is some(lineup) { lineup.seconds == call.slot.seconds }
 
-  if take booking.find_best(edit books, edit pace, call.slot, now) is some(found) {
+  if take choosing.find_best(edit books, edit budget, call.slot, now) is some(found) {
     // A tie isn't worth making anyone else wait for.
     if not (found.is_tied and is_alone and not Desk.has_orders()) { return found.lineup }
-    return booking.break_tie(books.offers(call.slot, now), call.slot.seconds, found)
+    return choosing.break_tie(books.offers(call.slot, now), call.slot.seconds, found)
   }
 
-  if pace.is_at_ease() {
+  if budget.is_at_ease() {
     if Desk.assign(Assignment { ticket, call, offers: books.offers(call.slot, now) }) {
       return none
     }
   }
 
-  books.draft(call.slot, now, pace.draft_time())
+  books.draft(call.slot, now, budget.draft_time())
 }
 
 fn hold(edit books: Books, call: Call, take lineup: Lineup, now: Moment) -> Answer {

@@ -4,7 +4,7 @@ import error
 import ./answering { answer_to }
 import ./books { Books, Stale }
 import ./desk { Answer, Desk, Job, Order, TicketId }
-import ./pace { Pace }
+import ./time_budget { TimeBudget }
 import ./units { BreakId }
 
 // What a job needs from the disk. A full one keeps a reserve, so that breaks can still end.
@@ -35,11 +35,11 @@ pub fn Batch.is_empty(self) -> Bool { @served.is_empty() }
 pub fn Batch.serve(
   edit self,
   edit books: Books,
-  edit pace: Pace,
+  edit budget: TimeBudget,
   take order: Order,
   is_alone: Bool,
 ) {
-  answer = answer_to(edit books, edit pace, order, is_alone) catch reason {
+  answer = answer_to(edit books, edit budget, order, is_alone) catch reason {
     :reply("ERR {reason.name}")
   } else return
 
@@ -88,11 +88,11 @@ fn post_answers(take batch: Batch) {
 // unless they'd then be done twice.
 fn recover(edit books: Books, failed: Batch, had_no_effect: Bool) {
   books.reload()
-  var again = Batch(), pace = Pace()
+  var again = Batch(), budget = TimeBudget()
   for (order, _) in failed.served {
     need = need_of(order.job)
     if need is :nothing or (had_no_effect and need != failed.need) {
-      again.serve(edit books, edit pace, order, is_alone: false)
+      again.serve(edit books, edit budget, order, is_alone: false)
     } else if order.job is :release(id) {
       Log.line("break {id} was never sent, and may still hold its spots")
       Desk.add_unsent([id])

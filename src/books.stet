@@ -165,7 +165,7 @@ pub fn Books.end_break(edit self, caller: Caller, id: BreakId, played_ms: Size) 
   @footprint.let_go(lineup.spots.size)
   @unfolded.end_break(id, lineup.spots, @ledger)
 
-  // A spot that was shown already counted toward its campaign's pace.
+  // A spot that was shown already counted toward its campaign's promise.
   @stock.reprice(@ledger, lineup.spots[settlement.shown..])
   journal.write(edit @unsaved, :end_break(id, played_ms))
   settlement

@@ -5,7 +5,7 @@ import ./books { Books }
 import ./desk { Desk, Order }
 import ./folding
 import ./memory
-import ./pace { Pace }
+import ./time_budget { TimeBudget }
 
 const orders_per_visit = 16  // Taking several at once keeps the desk free for the connections.
 const least_batch_time = 250us
@@ -14,7 +14,7 @@ const quiet_time = 10s  // After this long with no orders, a fold is unlikely to
 
 // Runs until the desk is stopped and has no orders left.
 pub fn keep_books(edit books: Books) {
-  var pace = Pace(), batch_time = least_batch_time
+  var budget = TimeBudget(), batch_time = least_batch_time
   var had_memory = books.has_memory_for_breaks(), next_sweep = Clock.monotonic()
   loop {
     is_quiet =
@@ -22,7 +22,7 @@ pub fn keep_books(edit books: Books) {
     books.reload_if_stale()
     batches.release_unsent(edit books)
     folding.sweep_if_short(edit books, edit next_sweep)
-    batch = serve_for(edit books, edit pace, batch_time)
+    batch = serve_for(edit books, edit budget, batch_time)
 
     // A batch is as long as a save, so a slow disk gets fewer syncs and a quick one answers sooner.
     start = Clock.monotonic()
@@ -41,22 +41,22 @@ pub fn keep_books(edit books: Books) {
 }
 
 // Serves orders until there are no more or the time is up.
-fn serve_for(edit books: Books, edit pace: Pace, time: Duration) -> Batch {
+fn serve_for(edit books: Books, edit budget: TimeBudget, time: Duration) -> Batch {
   until = Clock.monotonic() + time
   var batch = Batch()
   loop {
     orders = Desk.take_orders(orders_per_visit)
     if orders.is_empty() { return batch }
     is_alone = orders.size == 1 and batch.is_empty()
-    set_pace(edit pace, orders)
-    for order in take orders { batch.serve(edit books, edit pace, order, is_alone) }
+    set_budget(edit budget, orders)
+    for order in take orders { batch.serve(edit books, edit budget, order, is_alone) }
     if Clock.monotonic() >= until { return batch }
   }
 }
 
 // It goes by the call that's due first, which may be last in the line.
-fn set_pace(edit pace: Pace, taken: [Order]) {
+fn set_budget(edit budget: TimeBudget, taken: [Order]) {
   var (waiting, first) = Desk.backlog()
   for order in taken { first = order.earlier_due(first) }
-  if first is some(due) { pace.set(waiting + taken.size, due - Clock.monotonic()) }
+  if first is some(due) { budget.set(waiting + taken.size, due - Clock.monotonic()) }
 }

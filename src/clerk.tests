@@ -15,8 +15,8 @@ with Fs, Disk, FileInfo, FileControl = FakeDisk.new()
 pub const terms = Terms { ..samples.terms, quota: 5 }
 
 fn serve_waiting(edit books: Books) -> Batch {
-  var pace = Pace()
-  serve_for(edit books, edit pace, 1s)
+  var budget = TimeBudget()
+  serve_for(edit books, edit budget, 1s)
 }
 
 // Serves the commands as one batch, and returns their replies.

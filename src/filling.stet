@@ -4,7 +4,7 @@
 import tasks
 import server/listener
 import ./access { Caller }
-import ./booking
+import ./choosing
 import ./desk { Answer, Assignment, Call, Desk, TicketId }
 import ./memory
 import ./offers { Slot }
@@ -87,7 +87,7 @@ fn work_on(search: Assignment) {
   draft_time = (call.due - Clock.monotonic()) / 8
 
   // Another call's first lineup matters more than a slightly better one for this call.
-  planned = booking.plan(offers, call.slot.seconds, draft_time, () => {
+  planned = choosing.plan(offers, call.slot.seconds, draft_time, () => {
     tasks.sleep(0s) is :woke
       and Clock.monotonic() < call.search_until
       and not Desk.has_searches()

@@ -88,7 +88,7 @@ fn covers(reach: Reach, name: Name) -> Bool {
 }
 
 // Returns how fast the campaign has to air from now on to keep its promise, as a percentage of the
-// even pace that was planned. Being ahead costs it nothing, and the cap keeps a cheap campaign
+// even rate that was planned. Being ahead costs it nothing, and the cap keeps a cheap campaign
 // that's nearly out of time from pushing out every other.
 fn urgency(campaign: Campaign, now: Moment) -> Int {
   require campaign.left() > 0, now < campaign.terms.ends
@@ -105,13 +105,14 @@ pub spec fn worth_at(campaign: Campaign, now: Moment) -> Int {
   terms = campaign.terms
   left = terms.quota - campaign.shown - campaign.held
   if left <= 0 or not terms.starts <= now < terms.ends { return 0 }
-  terms.price * pace(
+  terms.price * urgency_from(
     100 * left * (terms.ends - terms.starts).micros(),
     terms.quota * (terms.ends - now).micros(),
   )
 }
 
-spec fn pace(needed: Int, planned: Int) -> Int {
+// A campaign's urgency as the claims define it, apart from the code above.
+spec fn urgency_from(needed: Int, planned: Int) -> Int {
   if planned <= 0 { 400 } else { max(100, min(needed / planned, 400)) }
 }
 
@@ -138,7 +139,7 @@ pub fn quote(campaign: Campaign, now: Moment) -> (Amount, Moment) {
   if now < terms.starts { return (0, terms.starts) }
 
   percent = urgency(campaign, now)
-  prove percent == pace(
+  prove percent == urgency_from(
     100 * campaign.left() * (terms.ends - terms.starts).micros(),
     terms.quota * (terms.ends - now).micros(),
   )
@@ -153,7 +154,7 @@ pub fn quote(campaign: Campaign, now: Moment) -> (Amount, Moment) {
       worth_at(campaign, time) == terms.price * percent
     }
   } by {
-    same_pace(
+    same_urgency(
       100 * needed,
       terms.quota,
       (terms.ends - now).micros(),
@@ -165,11 +166,15 @@ pub fn quote(campaign: Campaign, now: Moment) -> (Amount, Moment) {
   (terms.price * percent, terms.ends - 1us * micros_left)
 }
 
-// As the time that's left runs down, the pace stays the same until it's due for its next percent.
-proof fn same_pace(needed: Int, quota: Int, time_left: Int, later: Int, percent: Int) {
-  require needed >= 0, quota > 0, 0 < later <= time_left, percent == pace(needed, quota * time_left)
+// As the time that's left runs down, the urgency stays the same until it's due for its next
+// percent.
+proof fn same_urgency(needed: Int, quota: Int, time_left: Int, later: Int, percent: Int) {
+  require needed >= 0,
+    quota > 0,
+    0 < later <= time_left,
+    percent == urgency_from(needed, quota * time_left)
   require percent == 400 or later > needed / (quota * (percent + 1))
-  claim pace(needed, quota * later) == percent
+  claim urgency_from(needed, quota * later) == percent
 
   prove needed / (quota * time_left) <= needed / (quota * later)
 

@@ -12,16 +12,16 @@ const most_draft_time = 1ms
 const most_orders_at_ease = 4
 const least_share_at_ease = 2ms
 
-pub type Pace {
+pub type TimeBudget {
   orders: Size = 1,
   share: Duration = forever,       // The time that's left for each of them.
   credit: Duration = most_credit,  // What the planner may still spend.
 }
 
-pub fn Pace.new() -> Pace { Pace {} }
+pub fn TimeBudget.new() -> TimeBudget { TimeBudget {} }
 
 // This many orders have to be served within that time.
-pub fn Pace.set(edit self, orders: Size, time_left: Duration) {
+pub fn TimeBudget.set(edit self, orders: Size, time_left: Duration) {
   require orders > 0
 
   (@orders, @share) = (orders, max(time_left, 0s) / orders)
@@ -29,22 +29,22 @@ pub fn Pace.set(edit self, orders: Size, time_left: Duration) {
 
 // There's time for everything, including a search. Even handing one to a worker takes longer than a
 // draft does.
-pub fn Pace.is_at_ease(self) -> Bool {
+pub fn TimeBudget.is_at_ease(self) -> Bool {
   @orders <= most_orders_at_ease and @share >= least_share_at_ease
 }
 
 // Returns whether this call gets the planner. Each call earns it a little time, so in a market
 // where it takes much more, most calls in a rush go straight to a draft.
-pub fn Pace.start_call(edit self) -> Bool {
+pub fn TimeBudget.start_call(edit self) -> Bool {
   @credit = min(@credit + max(@share / 8, least_earned), most_credit)
   @credit > 0s or @is_at_ease()
 }
 
-pub fn Pace.charge_planner(edit self, spent: Duration, gave_up: Bool) {
+pub fn TimeBudget.charge_planner(edit self, spent: Duration, gave_up: Bool) {
   @credit = max(@credit - if gave_up { weight_of_waste * spent } else { spent }, -most_credit)
 }
 
 // The rest of a share is for holding the lineup and saving it.
-pub fn Pace.draft_time(self) -> Duration {
+pub fn TimeBudget.draft_time(self) -> Duration {
   min(max(@share / 5 * 3, least_draft_time), most_draft_time)
 }

@@ -10,8 +10,8 @@ const slot = Slot { audience: samples.audience, seconds: 20 }
 const terms = Terms { ..samples.terms, price: 9, quota: 1 }
 
 fn confirm_alone(edit books: Books, planned: Lineup, now: Moment) -> Lineup {
-  var pace = Pace()
-  confirm(edit books, edit pace, slot, planned, now)
+  var budget = TimeBudget()
+  confirm(edit books, edit budget, slot, planned, now)
 }
 
 test "a plan is replaced if its campaign's terms no longer allow it" {

@@ -6,18 +6,18 @@ fn rush(
   cost: Duration,
   does_planner_succeed: Bool,
 ) -> (Duration, Int) {
-  var pace = Pace(), spent = 0s, planned = 0
+  var budget = TimeBudget(), spent = 0s, planned = 0
   for left in reverse 1..calls + 1 {
-    pace.set(left, deadline - spent)
+    budget.set(left, deadline - spent)
     spent += 20us
-    if pace.start_call() {
-      pace.charge_planner(cost, gave_up: not does_planner_succeed)
+    if budget.start_call() {
+      budget.charge_planner(cost, gave_up: not does_planner_succeed)
       spent += cost
       planned += 1
       if does_planner_succeed { continue }
     }
 
-    spent += pace.draft_time() / 2
+    spent += budget.draft_time() / 2
   }
 
   (spent, planned)
@@ -35,8 +35,8 @@ test "the planner has every call if it's quick, or if there's time" {
 }
 
 test "a lone call gets the planner and a search, whatever came before" {
-  var pace = Pace()
-  pace.charge_planner(1h, gave_up: true)
-  pace.set(1, 9ms)
-  expect pace.start_call() and pace.is_at_ease()
+  var budget = TimeBudget()
+  budget.charge_planner(1h, gave_up: true)
+  budget.set(1, 9ms)
+  expect budget.start_call() and budget.is_at_ease()
 }

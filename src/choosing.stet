@@ -4,9 +4,9 @@ import ./books { Books }
 import ./draft
 import ./lineup { Lineup }
 import ./offers { Offer, Slot }
-import ./pace { Pace }
 import ./search { Search }
 import ./stock { Found }
+import ./time_budget { TimeBudget }
 import ./units { Seconds }
 
 const steps_per_round = 20_000  // These take about a tenth of a millisecond.
@@ -48,14 +48,14 @@ pub fn break_tie(offers: [Offer], seconds: Seconds, take found: Found) -> Lineup
 }
 
 // Returns none if the planner gives up, or has had its share of the time.
-pub fn find_best(edit books: Books, edit pace: Pace, slot: Slot, now: Moment) -> Found? {
+pub fn find_best(edit books: Books, edit budget: TimeBudget, slot: Slot, now: Moment) -> Found? {
   claim if result is some(found) { found.lineup.seconds == slot.seconds }
   claim identical(books.ledger, (old books).ledger)
 
-  if not pace.start_call() { return none }
+  if not budget.start_call() { return none }
   start = Clock.monotonic()
   found = books.best_lineup(slot, now)
-  pace.charge_planner(Clock.monotonic() - start, gave_up: found is none)
+  budget.charge_planner(Clock.monotonic() - start, gave_up: found is none)
   found
 }
 
@@ -64,7 +64,7 @@ pub fn find_best(edit books: Books, edit pace: Pace, slot: Slot, now: Moment) ->
 // really left. Other orders wait for that, so there's no search.
 pub fn confirm(
   edit books: Books,
-  edit pace: Pace,
+  edit budget: TimeBudget,
   slot: Slot,
   take planned: Lineup,
   now: Moment,
@@ -76,6 +76,6 @@ pub fn confirm(
     return planned
   }
 
-  if take find_best(edit books, edit pace, slot, now) is some(found) { return found.lineup }
-  books.draft(slot, now, pace.draft_time())
+  if take find_best(edit books, edit budget, slot, now) is some(found) { return found.lineup }
+  books.draft(slot, now, budget.draft_time())
 }
