@@ -2,7 +2,7 @@
 import ./books { Books }
 import ./choosing
 import ./commands { run_command }
-import ./desk { Answer, Assignment, Call, Desk, Order, TicketId }
+import ./desk { Answer, Call, Order }
 import ./ledger { Ledger }
 import ./lineup { Lineup }
 import ./offers { Audience }
@@ -62,7 +62,7 @@ pub fn answer_to(
       hold(
         edit books,
         call,
-        try plan(edit books, edit budget, order.ticket, call, now, is_alone),
+        try choosing.for_call(edit books, edit budget, order.ticket, call, now, is_alone),
         now,
       )
     }
@@ -78,32 +78,6 @@ pub fn answer_to(
     :release(id) => :reply(run_command(edit books, :operator, :end_break(id, 0)))
     :run(caller, command) => :reply(run_command(edit books, caller, command))
   }
-}
-
-// Returns none if a worker is to search for the lineup.
-fn plan(
-  edit books: Books,
-  edit budget: TimeBudget,
-  ticket: TicketId,
-  call: Call,
-  now: Moment,
-  is_alone: Bool,
-) -> Lineup? {
-  claim if result is some(lineup) { lineup.seconds == call.slot.seconds }
-
-  if take choosing.find_best(edit books, edit budget, call.slot, now) is some(found) {
-    // A tie isn't worth making anyone else wait for.
-    if not (found.is_tied and is_alone and not Desk.has_orders()) { return found.lineup }
-    return choosing.break_tie(books.offers(call.slot, now), call.slot.seconds, found)
-  }
-
-  if budget.is_at_ease() {
-    if Desk.assign(Assignment { ticket, call, offers: books.offers(call.slot, now) }) {
-      return none
-    }
-  }
-
-  books.draft(call.slot, now, budget.draft_time())
 }
 
 fn hold(edit books: Books, call: Call, take lineup: Lineup, now: Moment) -> Answer {

@@ -76,7 +76,7 @@ test "a search that's stopped gives its best so far, and one with more time does
   offers = books.offers(Slot { ..slot, seconds: 180 }, terms.starts)
   worths = [1, 20].map(limit => {
     var rounds = 0
-    lineup = plan(offers, 180, 0s, () => {
+    lineup = search_or_draft(offers, 180, 0s, () => {
       rounds += 1
       rounds < limit
     })
@@ -100,16 +100,16 @@ test "a tie is broken as the search breaks it" {
   found = books.best_lineup(slot, terms.starts) else panic("the planner gave up")
   offers = books.offers(slot, terms.starts)
   expect found.is_tied and names(break_tie(offers, 20, found)) == "a b"
-  expect names(plan(offers, 20, 20ms, () => true)) == "a b"
+  expect names(search_or_draft(offers, 20, 20ms, () => true)) == "a b"
 }
 
 test "when one category pays well, a search that's stopped at once is still close to the best" {
   (flat, small) = (flat_market(), small_market())
   for (seconds, best) in [(90, 168_000), (120, 222_000), (150, 276_000), (600, 1_104_000)] {
-    expect worth_of(plan(flat, seconds, 20ms, () => false), flat) >= 95 * best
+    expect worth_of(search_or_draft(flat, seconds, 20ms, () => false), flat) >= 95 * best
   }
 
-  expect worth_of(plan(small, 240, 20ms, () => false), small) >= 95 * 186_000
+  expect worth_of(search_or_draft(small, 240, 20ms, () => false), small) >= 95 * 186_000
 }
 
 test "whichever categories pay best, a search that's stopped at once has 95% of the best" {
@@ -117,6 +117,6 @@ test "whichever categories pay best, a search that's stopped at once has 95% of 
   var rng = random.new(each(0..60))
   offers = markets.draw_offers(edit rng, 1_200)
   seconds: Seconds = 1 + rng.below(if rng.chance(0.8) { 150 } else { 300 })
-  worth = worth_of(plan(offers, seconds, 20ms, () => false), offers)
+  worth = worth_of(search_or_draft(offers, seconds, 20ms, () => false), offers)
   expect 100 * worth >= 95 * markets.most_possible(offers, seconds)
 }

@@ -84,15 +84,5 @@ pub fn run_workers() {
 
 fn work_on(search: Assignment) {
   Assignment { ticket, call, offers } = search
-  draft_time = (call.due - Clock.monotonic()) / 8
-
-  // Another call's first lineup matters more than a slightly better one for this call.
-  planned = choosing.plan(offers, call.slot.seconds, draft_time, () => {
-    tasks.sleep(0s) is :woke
-      and Clock.monotonic() < call.search_until
-      and not Desk.has_searches()
-      and not listener.is_stopping()
-  })
-
-  Desk.hand_back(ticket, call, planned)
+  Desk.hand_back(ticket, call, choosing.on_worker(call, offers))
 }

@@ -48,3 +48,7 @@ pub fn TimeBudget.charge_planner(edit self, spent: Duration, gave_up: Bool) {
 pub fn TimeBudget.draft_time(self) -> Duration {
   min(max(@share / 5 * 3, least_draft_time), most_draft_time)
 }
+
+// A worker has no share to keep to. But its draft can't be stopped, and has to leave time for the
+// search, which ends halfway to the deadline.
+pub fn worker_draft_time(time_left: Duration) -> Duration { time_left / 8 }
