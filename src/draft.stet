@@ -10,7 +10,7 @@ import ./lineup { Lineup }
 import ./memory
 import ./offers { Offer }
 import ./ordering
-import ./packing { Cost, Packing, Shape, Shelf, shelve }
+import ./packing { Cost, Packing, Shape, Pile, pile_up }
 import ./prices { Candidate }
 import ./units { Seconds }
 
@@ -26,9 +26,9 @@ fn worth_of(picks: [Candidate]) -> Int { picks.sum(pick => pick.worth) }
 // Returns a set that can air, in about this much time on a typical machine. The candidates have to
 // be in order of length, and then of worth.
 pub fn choose(candidates: [Candidate], seconds: Seconds, time: Duration) -> Picks {
-  shelves = shelve(candidates, seconds)
+  piles = pile_up(candidates, seconds)
   var unparted = Picks()
-  Packing(shelves, Shape { seconds, step: 0 }).unpack(0, seconds, edit unparted)
+  Packing(piles, Shape { seconds, step: 0 }).unpack(0, seconds, edit unparted)
   var leader = find_crowding(unparted) else return unparted
 
   // Parting one category's spots may let another crowd the break.
@@ -70,7 +70,7 @@ pub fn arrange(take chosen: List<Offer>, seconds: Seconds) -> Lineup {
 }
 
 // The offers in the leading category and outside it, and the room that's left for them.
-type Sides { leaders: List<Shelf>, others: List<Shelf>, room: Int }
+type Sides { leaders: List<Pile>, others: List<Pile>, room: Int }
 
 // Replaces `best` if it finds a better set. Returns a category that crowded a still better one.
 fn part(
@@ -84,8 +84,8 @@ fn part(
   others = candidates.filter(it => it.category != leader)
   most_spots = most_parted(leaders, others, seconds)
   var sides = Sides {
-    leaders: shelve(leaders, seconds, most_spots),
-    others: shelve(others, seconds),
+    leaders: pile_up(leaders, seconds, most_spots),
+    others: pile_up(others, seconds),
     room: seconds,
   }
 
@@ -189,7 +189,7 @@ inline fn most_together(a: [F32], b: [F32]) -> F32 {
 
 // ## The greedy start
 
-// If the tables would cost too much, this takes pairs of spots off the shelves, one from each side.
+// If the tables would cost too much, this takes pairs of spots off the piles, one from each side.
 // It then aims well under the limits, since every call in a rush of long breaks would reach them.
 fn Sides.shorten(edit self, most_spots: Int, most_visits: Int) -> Picks {
   most = Cost { cells: memory.for_a_draft(memory.limit()) / 4, visits: most_visits }
@@ -212,9 +212,7 @@ fn Sides.shorten(edit self, most_spots: Int, most_visits: Int) -> Picks {
 // Returns about the highest price at which the pairs that are worth it would nearly fill the room.
 fn Sides.price_of_a_second(self) -> F64 {
   var low = 0.0, high = 0.0
-  for shelf in @leaders + @others {
-    high = max(high, F64(shelf[0].worth) / F64(shelf[0].seconds))
-  }
+  for pile in @leaders + @others { high = max(high, F64(pile[0].worth) / F64(pile[0].seconds)) }
 
   for _ in 0..bisections {
     second = (low + high) / 2.0
@@ -228,19 +226,19 @@ fn Sides.price_of_a_second(self) -> F64 {
   low
 }
 
-// Returns the shelves of a pair that fits in `room` and is worth it at this price, with the best
+// Returns the piles of a pair that fits in `room` and is worth it at this price, with the best
 // of the leader's spots that it can have.
 fn Sides.best_pair(self, second: F64, room: Int) -> (Size, Size)? {
-  (led, led_margin) = try best_shelf(@leaders, second, room - (try @others.last())[0].seconds)
-  (other, other_margin) = try best_shelf(@others, second, room - @leaders[led][0].seconds)
+  (led, led_margin) = try best_pile(@leaders, second, room - (try @others.last())[0].seconds)
+  (other, other_margin) = try best_pile(@others, second, room - @leaders[led][0].seconds)
   if led_margin + other_margin > 0.0 { (led, other) } else { none }
 }
 
-fn best_shelf(shelves: [Shelf], second: F64, room: Int) -> (Size, F64)? {
+fn best_pile(piles: [Pile], second: F64, room: Int) -> (Size, F64)? {
   var best: (Size, F64)? = none
-  for at, shelf in shelves {
-    margin = F64(shelf[0].worth) - second * F64(shelf[0].seconds)
-    if shelf[0].seconds <= room and not (best is some((_, most)) and most >= margin) {
+  for at, pile in piles {
+    margin = F64(pile[0].worth) - second * F64(pile[0].seconds)
+    if pile[0].seconds <= room and not (best is some((_, most)) and most >= margin) {
       best = (at, margin)
     }
   }
@@ -254,8 +252,8 @@ fn Sides.take_pair(edit self, second: F64) -> (Candidate, Candidate)? {
   (take_first(edit @leaders, led), take_first(edit @others, other))
 }
 
-fn take_first(edit shelves: List<Shelf>, at: Size) -> Candidate {
-  first = shelves[at][0]
-  if shelves[at].size == 1 { _ = shelves.remove(at) } else { shelves[at] = shelves[at][1..] }
+fn take_first(edit piles: List<Pile>, at: Size) -> Candidate {
+  first = piles[at][0]
+  if piles[at].size == 1 { _ = piles.remove(at) } else { piles[at] = piles[at][1..] }
   first
 }

@@ -1,34 +1,34 @@
 // A table of the most that each number of spots can be worth in each number of seconds, if rivals
 // could be side by side. Of two spots with the same length, a best set never has just the poorer,
-// so the table only has to choose how many to take from each shelf.
+// so the table only has to choose how many to take from each pile.
 //
 // Its cells are floats, so it may not tell apart two sets that differ by a millionth.
 import ./prices { Candidate }
 import ./units { Seconds }
 
 // Offers of one length, with the most worth first. It's never empty.
-pub type Shelf = [Candidate]
+pub type Pile = [Candidate]
 
 const lanes = 16
 const impossible = -F32.infinity()
 
-// Returns the shelves, longest first, with just the offers that fit. `candidates` has to be in
+// Returns the piles, longest first, with just the offers that fit. `candidates` has to be in
 // order of length, and then of worth.
-pub fn shelve(
+pub fn pile_up(
   candidates: [Candidate],
   seconds: Int,
   most_spots: Int = units.max_seconds,
-) -> List<Shelf> {
-  var shelves = List<Shelf>(), end = candidates.size
+) -> List<Pile> {
+  var piles = List<Pile>(), end = candidates.size
   while end > 0 {
     length = candidates[end - 1].seconds
     start = candidates[..end].partition_point(it => it.seconds < length)
-    shelf = candidates[start..end].first_items(min(seconds / length, most_spots))
-    if not shelf.is_empty() { shelves.push(shelf) }
+    pile = candidates[start..end].first_items(min(seconds / length, most_spots))
+    if not pile.is_empty() { piles.push(pile) }
     end = start
   }
 
-  shelves
+  piles
 }
 
 // What a table has to hold. With a `step` of 0 it has one row, for any number of spots.
@@ -36,8 +36,8 @@ pub data Shape { seconds: Int, most_spots: Int = units.max_seconds, step: Int = 
 
 fn Shape.width(self) -> Size { @seconds + lanes }
 
-fn Shape.rows_after(self, rows: Int, shelf: Shelf) -> Int {
-  min(rows + @step * shelf.size, min(@seconds / shelf[0].seconds, @most_spots) + 1)
+fn Shape.rows_after(self, rows: Int, pile: Pile) -> Int {
+  min(rows + @step * pile.size, min(@seconds / pile[0].seconds, @most_spots) + 1)
 }
 
 // How many cells a table has, and about how many vectors of them are visited to make it.
@@ -45,11 +45,11 @@ pub data Cost { cells: Int, visits: Int }
 
 pub fn Cost.is_within(self, most: Cost) -> Bool { @cells <= most.cells and @visits <= most.visits }
 
-pub fn Shape.cost(self, shelves: [Shelf]) -> Cost {
+pub fn Shape.cost(self, piles: [Pile]) -> Cost {
   var rows = 1, cells = 0, visits = 0
-  for shelf in shelves {
-    visits += rows * (shelf.size + 1) * (4 + @width() / lanes) / 3
-    rows = @rows_after(rows, shelf)
+  for pile in piles {
+    visits += rows * (pile.size + 1) * (4 + @width() / lanes) / 3
+    rows = @rows_after(rows, pile)
     cells += rows * @width()
   }
 
@@ -58,24 +58,24 @@ pub fn Shape.cost(self, shelves: [Shelf]) -> Cost {
 
 pub type Packing {
   shape: Shape,
-  shelves: [Shelf],
-  layers: List<List<F32>>,  // For no shelves, and then for each one more.
+  piles: [Pile],
+  layers: List<List<F32>>,  // For no piles, and then for each one more.
 }
 
-pub fn Packing.new(shelves: [Shelf], shape: Shape) -> Packing {
+pub fn Packing.new(piles: [Pile], shape: Shape) -> Packing {
   var layers: List<List<F32>> = [List.filled(shape.width(), F32(0))], shortest = 0
-  for shelf in shelves {
-    layers.push(add_shelf(layers[layers.size - 1], shortest, shelf, shape))
-    shortest = shelf[0].seconds
+  for pile in piles {
+    layers.push(add_pile(layers[layers.size - 1], shortest, pile, shape))
+    shortest = pile[0].seconds
   }
 
-  Packing { shape, shelves, layers }
+  Packing { shape, piles, layers }
 }
 
 // None of the spots so far is under `shortest` seconds, so a row's first cells can be skipped.
-simd fn add_shelf(before: [F32], shortest: Int, shelf: Shelf, shape: Shape) -> List<F32> {
-  (width, length) = (shape.width(), shelf[0].seconds)
-  rows = shape.rows_after(before.size / width, shelf)
+simd fn add_pile(before: [F32], shortest: Int, pile: Pile, shape: Shape) -> List<F32> {
+  (width, length) = (shape.width(), pile[0].seconds)
+  rows = shape.rows_after(before.size / width, pile)
   var after = List<F32>()
   after.reserve(rows * width)
   after.extend(before)
@@ -83,7 +83,7 @@ simd fn add_shelf(before: [F32], shortest: Int, shelf: Shelf, shape: Shape) -> L
   for row in 0..before.size / width {
     var worth = F32(0), to_row = row, column = row * shortest
     from = before[row * width + column..(row + 1) * width]
-    for candidate in shelf {
+    for candidate in pile {
       (worth, to_row, column) = (worth + F32(candidate.worth), to_row + shape.step, column + length)
       if column > shape.seconds or to_row >= rows { break }
       raise(edit after[to_row * width + column..(to_row + 1) * width], from, worth)
@@ -111,23 +111,23 @@ pub inline fn larger(a: F32, b: F32) -> F32 {
   if a > b { a } else { b }
 }
 
-pub fn Packing.rows(self) -> Size { @layers[@shelves.size].size / @shape.width() }
+pub fn Packing.rows(self) -> Size { @layers[@piles.size].size / @shape.width() }
 
 // Returns the most worth for each number of seconds, which is below 0 if that many spots can't fit.
 pub fn Packing.row(self, spots: Size) -> [F32] {
   from self
 
-  @layers[@shelves.size][spots * @shape.width()..][..@shape.seconds + 1]
+  @layers[@piles.size][spots * @shape.width()..][..@shape.seconds + 1]
 }
 
 // Adds the spots behind one cell to `picks`.
 pub fn Packing.unpack(self, spots: Size, seconds: Int, edit picks: List<Candidate>) {
   width = @shape.width()
   var row: Int = spots, room = seconds
-  for at, shelf in reverse @shelves {
-    (before, length) = (@layers[at], shelf[0].seconds)
+  for at, pile in reverse @piles {
+    (before, length) = (@layers[at], pile[0].seconds)
     var most = before.get(row * width + room) else impossible, best_count = 0, worth = F32(0)
-    for done, candidate in shelf {
+    for done, candidate in pile {
       (from_row, rest) = (row - (done + 1) * @shape.step, room - (done + 1) * length)
       if from_row < 0 or rest < 0 { break }
       worth += F32(candidate.worth)
@@ -135,7 +135,7 @@ pub fn Packing.unpack(self, spots: Size, seconds: Int, edit picks: List<Candidat
       if total > most { (most, best_count) = (total, done + 1) }
     }
 
-    picks.extend(shelf[..best_count])
+    picks.extend(pile[..best_count])
     (row, room) = (row - best_count * @shape.step, room - best_count * length)
   }
 }

@@ -31,7 +31,7 @@ test "each cell has the most that its spots can be worth, and unpacks to such a 
     .sorted_by(it => (it.seconds, -it.worth))
 
   shape = Shape { seconds: rng.below(50), step: rng.below(2) }
-  table = Packing(shelve(items, shape.seconds), shape)
+  table = Packing(pile_up(items, shape.seconds), shape)
   room = rng.below(shape.seconds + 1)
   expect most_of_all(items, table.rows(), room) == -1 or shape.step == 0
   for spots in 0..table.rows() {
