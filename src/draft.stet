@@ -28,7 +28,7 @@ fn worth_of(picks: [Candidate]) -> Int { picks.sum(pick => pick.worth) }
 pub fn choose(candidates: [Candidate], seconds: Seconds, time: Duration) -> Picks {
   piles = pile_up(candidates, seconds)
   var unparted = Picks()
-  Packing(piles, Shape { seconds, step: 0 }).unpack(0, seconds, edit unparted)
+  Packing(piles, Shape { seconds, counts_spots: false }).unpack(0, seconds, edit unparted)
   var leader = find_crowding(unparted) else return unparted
 
   // Parting one category's spots may let another crowd the break.
@@ -192,7 +192,8 @@ inline fn most_together(a: [F32], b: [F32]) -> F32 {
 // If the tables would cost too much, this takes pairs of spots off the piles, one from each side.
 // It then aims well under the limits, since every call in a rush of long breaks would reach them.
 fn Sides.shorten(edit self, most_spots: Int, most_visits: Int) -> Picks {
-  most = Cost { cells: memory.for_a_draft(memory.limit()) / 4, visits: most_visits }
+  most_cells = memory.for_a_draft(memory.limit()) / packing.bytes_per_cell
+  most = Cost { cells: most_cells, visits: most_visits }
   var start = Picks()
   if @cost(most_spots).is_within(most) { return start }
 

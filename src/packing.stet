@@ -9,6 +9,8 @@ import ./units { Seconds }
 // Offers of one length, with the most worth first. It's never empty.
 pub type Pile = [Candidate]
 
+pub const bytes_per_cell = 4  // Each is an F32.
+
 const lanes = 16
 const impossible = -F32.infinity()
 
@@ -31,13 +33,18 @@ pub fn pile_up(
   piles
 }
 
-// What a table has to hold. With a `step` of 0 it has one row, for any number of spots.
-pub data Shape { seconds: Int, most_spots: Int = units.max_seconds, step: Int = 1 }
+// What a table has to hold. It has a row for each number of spots, or else one for any number.
+pub data Shape { seconds: Int, most_spots: Int = units.max_seconds, counts_spots: Bool = true }
+
+// Returns how many rows on a set is after it takes this many more spots.
+fn Shape.rows_for(self, spots: Int) -> Int {
+  if @counts_spots { spots } else { 0 }
+}
 
 fn Shape.width(self) -> Size { @seconds + lanes }
 
 fn Shape.rows_after(self, rows: Int, pile: Pile) -> Int {
-  min(rows + @step * pile.size, min(@seconds / pile[0].seconds, @most_spots) + 1)
+  min(rows + @rows_for(pile.size), min(@seconds / pile[0].seconds, @most_spots) + 1)
 }
 
 // How many cells a table has, and about how many vectors of them are visited to make it.
@@ -74,7 +81,7 @@ pub fn Packing.new(piles: [Pile], shape: Shape) -> Packing {
 
 // None of the spots so far is under `shortest` seconds, so a row's first cells can be skipped.
 simd fn add_pile(before: [F32], shortest: Int, pile: Pile, shape: Shape) -> List<F32> {
-  (width, length) = (shape.width(), pile[0].seconds)
+  (width, length, step) = (shape.width(), pile[0].seconds, shape.rows_for(1))
   rows = shape.rows_after(before.size / width, pile)
   var after = List<F32>()
   after.reserve(rows * width)
@@ -84,7 +91,7 @@ simd fn add_pile(before: [F32], shortest: Int, pile: Pile, shape: Shape) -> List
     var worth = F32(0), to_row = row, column = row * shortest
     from = before[row * width + column..(row + 1) * width]
     for candidate in pile {
-      (worth, to_row, column) = (worth + F32(candidate.worth), to_row + shape.step, column + length)
+      (worth, to_row, column) = (worth + F32(candidate.worth), to_row + step, column + length)
       if column > shape.seconds or to_row >= rows { break }
       raise(edit after[to_row * width + column..(to_row + 1) * width], from, worth)
     }
@@ -128,7 +135,7 @@ pub fn Packing.unpack(self, spots: Size, seconds: Int, edit picks: List<Candidat
     (before, length) = (@layers[at], pile[0].seconds)
     var most = before.get(row * width + room) else impossible, best_count = 0, worth = F32(0)
     for done, candidate in pile {
-      (from_row, rest) = (row - (done + 1) * @shape.step, room - (done + 1) * length)
+      (from_row, rest) = (row - @shape.rows_for(done + 1), room - (done + 1) * length)
       if from_row < 0 or rest < 0 { break }
       worth += F32(candidate.worth)
       total = (before.get(from_row * width + rest) else continue) + worth
@@ -136,6 +143,6 @@ pub fn Packing.unpack(self, spots: Size, seconds: Int, edit picks: List<Candidat
     }
 
     picks.extend(pile[..best_count])
-    (row, room) = (row - best_count * @shape.step, room - best_count * length)
+    (row, room) = (row - @shape.rows_for(best_count), room - best_count * length)
   }
 }

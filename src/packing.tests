@@ -30,19 +30,19 @@ test "each cell has the most that its spots can be worth, and unpacks to such a 
     })
     .sorted_by(it => (it.seconds, -it.worth))
 
-  shape = Shape { seconds: rng.below(50), step: rng.below(2) }
+  shape = Shape { seconds: rng.below(50), counts_spots: rng.below(2) == 1 }
   table = Packing(pile_up(items, shape.seconds), shape)
   room = rng.below(shape.seconds + 1)
-  expect most_of_all(items, table.rows(), room) == -1 or shape.step == 0
+  expect most_of_all(items, table.rows(), room) == -1 or not shape.counts_spots
   for spots in 0..table.rows() {
-    most = most_of_all(items, if shape.step == 0 { none } else { spots }, room)
+    most = most_of_all(items, if shape.counts_spots { spots } else { none }, room)
     expect (table.row(spots)[room] < 0.0) == (most < 0)
     if most < 0 { continue }
 
     var picks = List<Candidate>()
     table.unpack(spots, room, edit picks)
     expect table.row(spots)[room] == F32(most) and picks.sum(it => it.worth) == most
-    expect picks.sum(it => it.seconds) <= room and (picks.size == spots or shape.step == 0)
+    expect picks.sum(it => it.seconds) <= room and (picks.size == spots or not shape.counts_spots)
     expect Set.of(picks.map(it => it.number)).size == picks.size
   }
 }

@@ -10,7 +10,8 @@
 import ./offers { Amount }
 import ./units { Seconds }
 
-// An offer, in numbers. `number` is its campaign's position in the ledger.
+// An offer, in numbers. `number` leads back to the offer: from the shelves it's the campaign's
+// position in the ledger, and in `draft.of_offers` it's the offer's position in that list.
 pub data Candidate { worth: Amount, seconds: Seconds, number: u16, category: u16 }
 
 pub fn Candidate.blank() -> Candidate { Candidate { worth: 0, seconds: 1, number: 0, category: 0 } }
