@@ -95,7 +95,7 @@ pub fn Stock.reprice(edit self, ledger: Ledger, spots: [Spot]) {
   }
 }
 
-pub spec fn is_priced_but_for(shelves: Shelves, ledger: Ledger, spots: [Spot]) -> Bool {
+spec fn is_priced_but_for(shelves: Shelves, ledger: Ledger, spots: [Spot]) -> Bool {
   shelves.describes(ledger.campaigns) and every number in 0..ledger.campaigns.size {
     spots.any(spot => spot.campaign == ledger.campaigns.key_at(number))
       or shelves.has_priced(number, ledger.campaigns.value_at(number))
