@@ -30,6 +30,8 @@ There are none.
 - Players have no shares of their own. Requests are served in the order that they come, so one player that floods the server, never ends its breaks or names ever more audiences can leave the others with filler.
 - A deadline runs from when the server reads the request, and doesn't include the network. A connection handles one request at a time, so breaks that are wanted at once each need their own.
 - The server gives up a tenth of the deadline early, or 10 ms if that's less, to leave time to send filler.
+- A search stops early if it knows that it has the best set, if other searches are waiting, or if the server is told to stop. If a chosen campaign has meanwhile run out or reached its cap, the call is planned again from what's left.
+- In a rush, the time until the first deadline is shared among the calls that are waiting, and a planner that has been slow is skipped. A draft that lacks the time or memory fills part of the break greedily.
 - Of several lineups with the same worth, a lone call gets the one that the search comes to first, unless that takes over about a millisecond. When other requests are waiting, it may get any of them.
 - A caller that hangs up, or closes its sending side, while it waits for a lineup gets none, and its spots are released. Rarely, one that closes right behind its `BREAK` is left with an open break, as for any dropped call.
 - A lineup that came too late, or whose save failed, is released. If the disk refuses that, the server tries again before each batch, and every 10 s. If it stops or crashes first, the break may be open although no caller got it, and `OPEN` shows it.
@@ -38,13 +40,13 @@ There are none.
 
 ### The disk and memory
 - Requests are saved in batches, one batch at a time. So a slow disk also delays `STATUS`, `LIST`, `OPEN` and `SEEN`, and a write that would have been rejected may get `ERR down` if its batch can't be saved.
-- The log of changes is folded into the tables when it has grown, after 10 s with no requests, on SIGTERM, or when memory is short. That empties the log, and forgets the spots that no longer count toward a cap.
+- The log of changes is folded into the tables when it has grown, after 10 s with no requests, on SIGTERM, or when memory is short. That empties the log, and forgets the spots that no longer count toward a cap. A fold that fails is logged, and the log still has every change.
 - Requests wait during a fold, which takes about a quarter of a second after 8,000 breaks of 20 spots have ended, or half a second while 400,000 audiences have spots that count. A fold saves each break that has had a skip again, which takes about 1.5 s for 1,300 breaks of 600 spots.
 - On a full disk, calls get filler and `CAMPAIGN` and `CAP` get `ERR down`, but `END`, `SKIP`, `REMOVE` and `UNCAP` work for as long as the store's reserve lasts.
-- Room in memory goes by an estimate of what's held, so a restart doesn't change it. The server logs that it's full. `CAP` is never refused for memory.
+- Room in memory goes by an estimate of what's held, so a restart doesn't change it. The server logs that it's full. `CAP` is never refused for memory, and new terms need more room only if their lists of languages and regions have more bytes in all.
 
 ### Starting and stopping
-- The server doesn't listen until it has loaded its data.
+- The server doesn't listen until it has loaded its data. A second server on the same data exits with 3.
 - On SIGTERM, calls that are waiting get their answers, and connections are closed within 11 s. Open breaks stay open, and can be ended after the restart.
 - If a bug makes the server panic while it serves a batch, that batch's calls get filler and its other requests `ERR down`, and the server goes on from what's saved. It exits with 1 if that happens twice running with no request to blame, as when its data can't be loaded. A fold that runs out of memory, as it may when the memory is full and hundreds are connected, is put off instead.
 - An operator's skip that an earlier build saved still stands.
