@@ -4,7 +4,7 @@
 //
 // Its cells are floats, so it may not tell apart two sets that differ by a millionth.
 import ./prices { Candidate }
-import ./units { Seconds }
+import ./units
 
 // Offers of one length, with the most worth first. It's never empty.
 pub type Pile = [Candidate]

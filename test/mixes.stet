@@ -2,7 +2,6 @@
 // starts again. Each mix is drawn from a seed. Set MIXES to try more of them.
 //
 // This starts in an empty folder, with the program's path in PROGRAM and a free port in PORT.
-import exec
 import net
 import random
 import settings
