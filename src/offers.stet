@@ -176,6 +176,7 @@ proof fn same_urgency(needed: Int, quota: Int, time_left: Int, later: Int, perce
   require percent == 400 or later > needed / (quota * (percent + 1))
   claim urgency_from(needed, quota * later) == percent
 
+  // It can't fall as the time runs down.
   prove needed / (quota * time_left) <= needed / (quota * later)
 
   if percent < 400 { prove needed < later * (quota * (percent + 1)) }

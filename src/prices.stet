@@ -114,6 +114,8 @@ pub proof fn ceiling_is_never_beaten(
   claim picks.sum(pick => pick.worth) <= prices.ceiling(candidates, seconds)
 
   worth_by_margins(prices, picks)
+
+  // The picks' margins over 0 are among the candidates'.
   permutation_sum(picks + rest, candidates, it => max(prices.margin(it), 0))
 }
 

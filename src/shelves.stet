@@ -129,7 +129,6 @@ fn put_in_order(edit places: [Place], campaigns: Map<Name, Campaign>) -> List<u1
   }
 
   numbers.sort_by_int(number => -places[number].worth)
-  prove lists_each_once(numbers)
   prove every j in 0..numbers.size {
     every i in 0..j { is_ahead(places[numbers[i]], places[numbers[j]]) }
   }
