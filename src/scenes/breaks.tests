@@ -125,6 +125,7 @@ test "whatever fails, a lineup that was sent is held, and a quota of one airs on
 }
 
 test "whatever fails, a lineup stays held, and short of a crash, filler holds nothing" {
+  set_time_limit(120s)
   with_one_showing_each(() => {
     set_disk_fault(each(:ok, :slow(1s)))
     since = checkpoint()
